@@ -1,0 +1,129 @@
+// Green nodes, which have no position and no parent.
+
+part of syntax
+
+// What a kind of token is for. Spaces and comments together are called trivia.
+pub type Role = code | space | comment
+
+// Your type of node kinds opts in with a line such as `MyKind is syntax.Kind { … }`.
+pub trait Kind: Plain + Equal {
+  // A number that no other kind has. For a variant whose cases hold nothing, it's `Int(self)`.
+  number(self) -> Int uses nothing
+
+  // Only a token's kind is asked for this, since a branch always counts as code.
+  role(self) -> Role uses nothing
+}
+
+// A token, which holds text, or a branch, which holds other nodes. A copy shares all of its memory.
+pub type Node<K: Kind> { green: Frozen<Green<K>> }
+
+type Green<K: Kind> {
+  kind: K,
+  width: Size,
+  // A hash of the kinds, the shape and the text.
+  fingerprint: u64,
+  contents: Contents<K>,
+}
+  claim @width == printed_contents(@contents).size
+
+type Contents<K: Kind> = token(Text) | branch(List<Child<K>>)
+
+// The offset is from the start of the parent. It lets a search skip most of a wide branch.
+type Child<K: Kind> { node: Node<K>, offset: Size }
+
+pub fn Node.token(kind: K, text: Str) -> Node<K> {
+  claim result.kind() == kind and result.printed() == text.bytes
+
+  fingerprint = xxh.xxh64(text, u64.wrap(kind.number()))
+  Node { green: Frozen.of(Green { kind, width: text.size, fingerprint, contents: :token(text) }) }
+}
+
+pub fn Node.branch(kind: K, nodes: [Node<K>]) -> Node<K> {
+  claim result.kind() == kind and result.printed() == printed_all(nodes)
+
+  var children = List<Child<K>>(), width = 0
+  var fingerprint = splitmix.mix(u64.wrap(kind.number()) +% splitmix.increment)
+  children.reserve(nodes.size)
+  for node in nodes {
+    children.push(Child { node, offset: width })
+    width += node.width()
+    fingerprint = splitmix.mix(fingerprint +% splitmix.increment) ^ node.green.fingerprint
+  }
+
+  fingerprint = splitmix.mix(fingerprint)
+  Node { green: Frozen.of(Green { kind, width, fingerprint, contents: :branch(children) }) }
+}
+
+pub fn Node.kind(self) -> K { @green.kind }
+
+// The size of the node's text, in bytes.
+pub fn Node.width(self) -> Size {
+  claim result == @printed().size
+
+  @green.width
+}
+
+pub fn Node.is_token(self) -> Bool { @green.contents is :token(_) }
+
+pub fn Node.role(self) -> Role {
+  if @is_token() { @kind().role() } else { :code }
+}
+
+pub fn Node.is_trivia(self) -> Bool { @role() != :code }
+
+// Returns a token's text without copying it, or none for a branch.
+pub fn Node.token_text(self) -> Str? {
+  if @green.contents is :token(text) { text[..] } else { none }
+}
+
+pub fn Node.children(self) -> List<Node<K>> { @entries().map(child => child.node) }
+
+fn Node.entries(self) -> [Child<K>] {
+  if @green.contents is :branch(children) { children[..] } else { [] }
+}
+
+// Returns the text of all the node's tokens, spaces and comments included.
+pub fn Node.text(self) -> Text {
+  claim result.bytes == @printed()
+
+  var text = "", waiting: List<Node<K>> = [self]
+  while waiting.pop() is some(node) {
+    invariant text.bytes + printed_stack(waiting) == @printed()
+
+    if node.token_text() is some(piece) { text.add(piece) }
+    children = node.entries()
+    spec later = printed_stack(waiting)
+    for index, child in reverse children {
+      invariant printed_stack(waiting) == printed_entries(children[index..]) + later
+
+      waiting.push(child.node)
+    }
+  }
+
+  text
+}
+
+// The claims call a node's text `printed`. These definitions are never compiled.
+
+pub spec fn Node.printed(self) -> [u8] { printed_contents(@green.contents) }
+
+spec fn printed_contents<K: Kind>(contents: Contents<K>) -> [u8] {
+  match contents {
+    :token(text) => text.bytes
+    :branch(children) => children.flat_map(child => printed_contents(child.node.green.contents))
+  }
+}
+
+pub spec fn printed_all<K: Kind>(nodes: [Node<K>]) -> [u8] {
+  nodes.flat_map(node => node.printed())
+}
+
+spec fn printed_entries<K: Kind>(children: [Child<K>]) -> [u8] {
+  children.flat_map(child => printed_contents(child.node.green.contents))
+}
+
+// The text of a stack of nodes, starting from its top.
+spec fn printed_stack<K: Kind>(stack: [Node<K>]) -> [u8] {
+  top = stack.last() else return []
+  top.printed() + printed_stack(stack[..stack.size - 1])
+}
