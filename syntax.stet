@@ -8,7 +8,7 @@
 
 pub module
 
-part parts/node
+part parts/node, parts/tree, parts/builder
 
 import splitmix
 import xxh

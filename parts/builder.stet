@@ -1,0 +1,147 @@
+// The builder that a parser drives.
+
+part of syntax
+
+// Builds a tree from the bottom up. A parser cuts tokens off the source, and wraps whatever it has
+// emitted since a mark in a branch. It never supplies text, so it can't lose or change any.
+pub type Builder<K: Kind> {
+  source: Str,
+  // How much of the source has been emitted.
+  pub readonly offset: Size = 0,
+  // The nodes that have no parent yet, and the ones among those that aren't trivia.
+  pending: List<Node<K>> = [],
+  pending_code: List<PendingCode> = [],
+  last_serial: Int = 0,
+}
+  claim @offset <= @source.size and printed_all(@pending) == @source.bytes[..@offset]
+
+// No two have the same serial, so a mark can tell whether the node before it is still pending.
+type PendingCode { index: Size, serial: Int }
+
+// A place where a branch may begin. A mark can be used any number of times, or not at all, until
+// the code before it is wrapped.
+pub type Mark { code_count: Size, serial: Int }
+
+// A mistake in the parser. Each case holds the builder's offset.
+pub type BuildError = bad_token_size(Size) | stale_mark(Size) | unread_source(Size)
+
+BuildError is Shown {
+  fn text(self) -> Text {
+    match self {
+      :bad_token_size(at) => "the token at byte {at} doesn't end between two characters"
+      :stale_mark(at) => "at byte {at}, a mark is inside a branch that was already wrapped"
+      :unread_source(at) => "the source from byte {at} on wasn't emitted"
+    }
+  }
+}
+
+pub fn Builder.new(source: Str) -> Builder<K> {
+  claim result.whole_source() == source.bytes
+
+  Builder { source }
+}
+
+// The source that hasn't been emitted yet.
+pub fn Builder.rest(self) -> Str { @source[@offset..] }
+
+// Emits the next `size` bytes of the source as a token. A space is cut after each "\n", so that a
+// line's ending and the next line's indentation can belong to different nodes.
+pub fn Builder.token(edit self, kind: K, size: Int) fails BuildError {
+  claim @whole_source() == (old self).whole_source()
+  claim if succeeds { @offset == old @offset + size } else { identical(self, old self) }
+
+  text = @source[@offset..].slice(0, size) else fail :bad_token_size(@offset)
+  if kind.role() == :code {
+    @last_serial += 1
+    @pending_code.push(PendingCode { index: @pending.size, serial: @last_serial })
+  }
+
+  if kind.role() == :space {
+    push_lines(edit @pending, kind, text)
+  } else {
+    @pending.push(Node.token(kind, text))
+  }
+
+  @offset += size
+}
+
+fn push_lines<K: Kind>(edit nodes: List<Node<K>>, kind: K, text: Str) {
+  claim printed_all(nodes) == printed_all(old nodes) + text.bytes
+
+  var start = 0
+  while start < text.size {
+    invariant start <= text.size
+    invariant printed_all(nodes) == printed_all(old nodes) + text.bytes[..start]
+
+    end = if text[start..].bytes.find('\n') is some(at) { start + at + 1 } else { text.size }
+    nodes.push(Node.token(kind, text[start..end]))
+    start = end
+  }
+}
+
+// Marks the place after the last code that was emitted. So it makes no difference whether the
+// trivia after that has been emitted yet.
+pub fn Builder.mark(self) -> Mark {
+  Mark { code_count: @pending_code.size, serial: @pending_code.last()?.serial else 0 }
+}
+
+// Wraps what was emitted since the mark in a branch. Trivia at either end stays outside, so that
+// replacing the branch won't disturb it. With no code to wrap, this leaves an empty branch right
+// after the last code, which can stand for something that's missing.
+pub fn Builder.wrap(edit self, mark: Mark, kind: K) fails BuildError {
+  claim @whole_source() == (old self).whole_source() and @offset == old @offset
+  claim if fails { identical(self, old self) }
+
+  (start, end) = @code_since(mark)
+  @wrap_range(mark, kind, start, end)
+}
+
+// Returns the range of pending nodes from the first code after the mark to the last.
+fn Builder.code_since(self, mark: Mark) -> (Size, Size) fails BuildError {
+  is_usable = mark.code_count == 0 or @pending_code.get(mark.code_count - 1)?.serial == mark.serial
+  if not is_usable { fail :stale_mark(@offset) }
+
+  end = @end_of_code(@pending_code.size)
+  (@pending_code.get(mark.code_count)?.index else end, end)
+}
+
+// Returns the index in `pending` that follows the first `count` nodes of code.
+fn Builder.end_of_code(self, count: Size) -> Size {
+  if count == 0 { 0 } else { @pending_code[count - 1].index + 1 }
+}
+
+fn Builder.wrap_range(edit self, mark: Mark, kind: K, start: Size, end: Size) {
+  claim @whole_source() == (old self).whole_source() and @offset == old @offset
+
+  gather(edit @pending, kind, start, end)
+  @last_serial += 1
+  @pending_code.truncate(mark.code_count)
+  @pending_code.push(PendingCode { index: start, serial: @last_serial })
+}
+
+// Replaces a range of nodes with one branch that holds them.
+fn gather<K: Kind>(edit nodes: List<Node<K>>, kind: K, start: Size, end: Size) {
+  require start <= end <= nodes.size
+  claim printed_all(nodes) == printed_all(old nodes)
+
+  spec before = nodes[..start]
+  spec inside = nodes[start..end]
+  spec after = nodes[end..]
+  branch = Node.branch(kind, nodes[start..end])
+  prove identical(nodes, before + inside + after)
+  nodes.remove_range(start, end)
+  nodes.insert(start, branch)
+  prove identical(nodes, before + [nodes[start]] + after)
+}
+
+// Wraps everything in a root. It fails if any of the source is left, so emit what you can't parse
+// as tokens of an error kind.
+pub fn Builder.finish(self, kind: K) -> Tree<K> fails BuildError {
+  claim fails == (@offset < @whole_source().size)
+  claim if succeeds { result.root_node().printed() == @whole_source() }
+
+  if @offset < @source.size { fail :unread_source(@offset) }
+  Tree.new(Node.branch(kind, @pending))
+}
+
+pub spec fn Builder.whole_source(self) -> [u8] { @source.bytes }
