@@ -8,7 +8,7 @@
 
 pub module
 
-part parts/node, parts/tree, parts/builder
+part parts/node, parts/tree, parts/builder, parts/cursor
 
 import splitmix
 import xxh

@@ -15,3 +15,26 @@ pub fn Tree.text(self) -> Text {
 
   @node.text()
 }
+
+pub fn Tree.root(self) -> Cursor<K> {
+  Cursor { tree: self, node: @node, start: 0, index: 0, depth: 0, above: none }
+}
+
+// Returns the token that holds the byte at `offset`, or none if the text has no such byte.
+pub fn Tree.token_at(self, offset: Int) -> Cursor<K>? {
+  if 0 <= offset < @node.width() { @covering(offset, offset + 1) } else { none }
+}
+
+// Returns the deepest node that holds all of a range of bytes, or none if the text has no such
+// range. An empty range between two nodes belongs to the later one.
+pub fn Tree.covering(self, start: Int, end: Int) -> Cursor<K>? {
+  if not 0 <= start <= end <= @node.width() { return none }
+
+  var cursor = @root()
+  loop {
+    index = cursor.node.entries().partition_point(child => cursor.start + child.offset <= start) - 1
+    child = cursor.child(index) else return cursor
+    if child.end() < end { return cursor }
+    cursor = child
+  }
+}

@@ -1,7 +1,7 @@
 // A toy language that the tests share. It has words, (groups), # line comments and <block
 // comments>.
 
-import syntax { Builder, Mark, Node, Role, Tree }
+import syntax { Builder, Cursor, Mark, Node, Role, Tree }
 
 pub type Toy = word | space | comment | group | list | file
 
@@ -50,3 +50,23 @@ fn next_token(text: Str) -> (Toy, Int) {
 pub fn shape(node: Node<Toy>) -> Text {
   if node.is_token() { node.text() } else { "[{node.children().map(shape).join("|")}]" }
 }
+
+// Returns the first node below the root that has this text.
+pub fn find(tree: Tree<Toy>, text: Str) -> Cursor<Toy> {
+  found = tree.root().walk().first_where(cursor => cursor.depth > 0 and cursor.text() == text)
+  found else panic("the test names a node that's in its tree")
+}
+
+// Random text seldom nests, so generated tests build their source from pieces.
+pub table Piece | spelling: Str {
+  letter        | "a"
+  accent        | "é"
+  open          | "("
+  close         | ")"
+  blank         | " "
+  line          | "\n"
+  remark        | "#r\n"
+  aside         | "<s>"
+}
+
+pub fn source_of(pieces: [Piece]) -> Text { pieces.map(piece => piece.spelling).join("") }

@@ -1,0 +1,98 @@
+// Red nodes, which are made on demand as you move around a tree.
+
+part of syntax
+
+// A node, along with its place in one tree. A cursor keeps that tree alive, and is cheap to copy.
+pub type Cursor<K: Kind> {
+  pub readonly tree: Tree<K>,
+  pub readonly node: Node<K>,
+  // The offset of the node's first byte.
+  pub readonly start: Size,
+  // How many siblings come before the node, counting trivia.
+  pub readonly index: Size,
+  // How many ancestors the node has.
+  pub readonly depth: Size,
+  above: Frozen<Cursor<K>>?,
+}
+
+pub fn Cursor.kind(self) -> K { @node.kind() }
+
+pub fn Cursor.text(self) -> Text { @node.text() }
+
+// The offset just past the node's last byte.
+pub fn Cursor.end(self) -> Size { @start + @node.width() }
+
+pub fn Cursor.parent(self) -> Cursor<K>? { (try @above).value }
+
+pub fn Cursor.child(self, index: Int) -> Cursor<K>? {
+  if 0 <= index < @node.entries().size { child_of(Frozen.of(self), index) } else { none }
+}
+
+pub fn Cursor.children(self) -> List<Cursor<K>> {
+  parent = Frozen.of(self)
+  List.filled_by(@node.entries().size, index => child_of(parent, index))
+}
+
+// Returns the first child of a kind.
+pub fn Cursor.find_child(self, kind: K) -> Cursor<K>? {
+  @child(try @node.entries().find_where(child => child.node.kind() == kind))
+}
+
+pub fn Cursor.next_sibling(self) -> Cursor<K>? { @sibling(@index + 1) }
+
+pub fn Cursor.previous_sibling(self) -> Cursor<K>? { @sibling(@index - 1) }
+
+fn Cursor.sibling(self, index: Int) -> Cursor<K>? {
+  parent = try @above
+  if 0 <= index < parent.node.entries().size { child_of(parent, index) } else { none }
+}
+
+fn child_of<K: Kind>(parent: Frozen<Cursor<K>>, index: Size) -> Cursor<K> {
+  child = parent.node.entries()[index]
+  Cursor {
+    tree: parent.tree,
+    node: child.node,
+    start: parent.start + child.offset,
+    index,
+    depth: parent.depth + 1,
+    above: parent,
+  }
+}
+
+// Goes through the node's parent, that one's parent, and so on up to the root.
+pub fn Cursor.ancestors(self) -> Ancestors<K> { Ancestors { upcoming: @parent() } }
+
+pub type Ancestors<K: Kind> { upcoming: Cursor<K>? }
+
+pub Ancestors<K> is Iterator {
+  fn next(edit self) -> Cursor<K>? {
+    cursor = try @upcoming.take()
+    @upcoming = cursor.parent()
+    cursor
+  }
+}
+
+// Goes through the node and everything in it, in the order of the text, each branch before its
+// children.
+pub fn Cursor.walk(self) -> Walk<K> { Walk { upcoming: self, top_depth: @depth } }
+
+pub type Walk<K: Kind> { upcoming: Cursor<K>?, top_depth: Size }
+
+pub Walk<K> is Iterator {
+  fn next(edit self) -> Cursor<K>? {
+    cursor = try @upcoming.take()
+    @upcoming = cursor.child(0) else cursor.next_outside(@top_depth)
+    cursor
+  }
+}
+
+// Returns the first node that follows all of this one, without leaving the ancestor at `top_depth`.
+fn Cursor.next_outside(self, top_depth: Size) -> Cursor<K>? {
+  var cursor = self
+  while cursor.depth > top_depth {
+    if cursor.next_sibling() is some(sibling) { return sibling }
+    cursor = try cursor.parent()
+  }
+
+  none
+}
