@@ -3,12 +3,17 @@
 // A Node is the green half: it's immutable, knows only its kind, contents and width, and so can be
 // shared between trees. Offsets and widths count bytes of UTF-8.
 //
+// Inside the package, a place in a tree is a position on its tour. The tour goes through the tree
+// in the order of the text, and takes one step over a token, one into a branch and one out of it.
+// So unlike an offset, a position tells apart nested nodes and empty ones. A node covers a range of
+// positions, and each gap between siblings is a single one.
+//
 // Nothing here recurses, since a parser's loop can build a tree that's as deep as its input is
 // long.
 
 pub module
 
-part parts/node, parts/tree, parts/builder, parts/cursor
+part parts/node, parts/tree, parts/builder, parts/cursor, parts/pointer
 
 import splitmix
 import xxh

@@ -12,6 +12,7 @@ pub type Cursor<K: Kind> {
   pub readonly index: Size,
   // How many ancestors the node has.
   pub readonly depth: Size,
+  position: Size,
   above: Frozen<Cursor<K>>?,
 }
 
@@ -55,6 +56,7 @@ fn child_of<K: Kind>(parent: Frozen<Cursor<K>>, index: Size) -> Cursor<K> {
     start: parent.start + child.offset,
     index,
     depth: parent.depth + 1,
+    position: parent.position + child.position,
     above: parent,
   }
 }

@@ -20,6 +20,8 @@ pub type Node<K: Kind> { green: Frozen<Green<K>> }
 type Green<K: Kind> {
   kind: K,
   width: Size,
+  // How many steps the tour takes through this node.
+  steps: Size,
   // A hash of the kinds, the shape and the text.
   fingerprint: u64,
   contents: Contents<K>,
@@ -28,30 +30,33 @@ type Green<K: Kind> {
 
 type Contents<K: Kind> = token(Text) | branch(List<Child<K>>)
 
-// The offset is from the start of the parent. It lets a search skip most of a wide branch.
-type Child<K: Kind> { node: Node<K>, offset: Size }
+// The offset and position count from the parent's. They let a search skip most of a wide branch.
+type Child<K: Kind> { node: Node<K>, offset: Size, position: Size }
 
 pub fn Node.token(kind: K, text: Str) -> Node<K> {
   claim result.kind() == kind and result.printed() == text.bytes
 
   fingerprint = xxh.xxh64(text, u64.wrap(kind.number()))
-  Node { green: Frozen.of(Green { kind, width: text.size, fingerprint, contents: :token(text) }) }
+  green = Green { kind, width: text.size, steps: 1, fingerprint, contents: :token(text) }
+  Node { green: Frozen.of(green) }
 }
 
 pub fn Node.branch(kind: K, nodes: [Node<K>]) -> Node<K> {
   claim result.kind() == kind and result.printed() == printed_all(nodes)
 
-  var children = List<Child<K>>(), width = 0
+  var children = List<Child<K>>(), width = 0, position = 1
   var fingerprint = splitmix.mix(u64.wrap(kind.number()) +% splitmix.increment)
   children.reserve(nodes.size)
   for node in nodes {
-    children.push(Child { node, offset: width })
+    children.push(Child { node, offset: width, position })
     width += node.width()
+    position += node.steps()
     fingerprint = splitmix.mix(fingerprint +% splitmix.increment) ^ node.green.fingerprint
   }
 
   fingerprint = splitmix.mix(fingerprint)
-  Node { green: Frozen.of(Green { kind, width, fingerprint, contents: :branch(children) }) }
+  green = Green { kind, width, steps: position + 1, fingerprint, contents: :branch(children) }
+  Node { green: Frozen.of(green) }
 }
 
 pub fn Node.kind(self) -> K { @green.kind }
@@ -62,6 +67,8 @@ pub fn Node.width(self) -> Size {
 
   @green.width
 }
+
+fn Node.steps(self) -> Size { @green.steps }
 
 pub fn Node.is_token(self) -> Bool { @green.contents is :token(_) }
 

@@ -10,6 +10,8 @@ pub fn Tree.new(root: Node<K>) -> Tree<K> { Tree { node: root } }
 
 pub fn Tree.root_node(self) -> Node<K> { @node }
 
+fn Tree.fingerprint(self) -> u64 { @node.green.fingerprint }
+
 pub fn Tree.text(self) -> Text {
   claim result.bytes == @root_node().printed()
 
@@ -17,7 +19,7 @@ pub fn Tree.text(self) -> Text {
 }
 
 pub fn Tree.root(self) -> Cursor<K> {
-  Cursor { tree: self, node: @node, start: 0, index: 0, depth: 0, above: none }
+  Cursor { tree: self, node: @node, start: 0, index: 0, depth: 0, position: 0, above: none }
 }
 
 // Returns the token that holds the byte at `offset`, or none if the text has no such byte.

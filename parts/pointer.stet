@@ -1,0 +1,40 @@
+// Names for nodes that can be stored without the tree.
+
+part of syntax
+
+// Names one node of one version of a tree. It's 16 bytes, keeps nothing alive, and can be a Map's
+// key. Trees with the same kinds, shape and text count as one version.
+pub type Pointer { fingerprint: u64, position: Size }
+
+Pointer is Equal
+
+// A pointer was used with a tree other than the one that it's for.
+pub data WrongTree {}
+
+WrongTree is Shown {
+  fn text(self) -> Text {
+    "the pointer is for another tree, or another version of this one"
+  }
+}
+
+pub fn Cursor.pointer(self) -> Pointer {
+  Pointer { fingerprint: @tree.fingerprint(), position: @position }
+}
+
+// Returns the node that a pointer names.
+pub fn Tree.find(self, pointer: Pointer) -> Cursor<K> fails WrongTree {
+  claim if succeeds { result.pointer() == pointer }
+
+  if pointer.fingerprint != @fingerprint() { fail WrongTree {} }
+
+  var cursor = @root()
+  while cursor.position != pointer.position {
+    wanted = pointer.position - cursor.position
+    index = cursor.node.entries().partition_point(child => child.position <= wanted) - 1
+
+    // Only another tree with the same fingerprint could have a node where this one has none.
+    cursor = cursor.child(index) else fail WrongTree {}
+  }
+
+  cursor
+}
