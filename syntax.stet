@@ -13,7 +13,7 @@
 
 pub module
 
-part parts/node, parts/tree, parts/builder, parts/cursor, parts/pointer
+part parts/node, parts/tree, parts/builder, parts/cursor, parts/pointer, parts/batch, parts/rebuild
 
 import splitmix
 import xxh

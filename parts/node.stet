@@ -98,16 +98,22 @@ pub fn Node.text(self) -> Text {
     invariant text.bytes + printed_stack(waiting) == @printed()
 
     if node.token_text() is some(piece) { text.add(piece) }
-    children = node.entries()
-    spec later = printed_stack(waiting)
-    for index, child in reverse children {
-      invariant printed_stack(waiting) == printed_entries(children[index..]) + later
-
-      waiting.push(child.node)
-    }
+    push_children(edit waiting, node)
   }
 
   text
+}
+
+// Pushes a node's children on a stack, so that the first is on top.
+fn push_children<K: Kind>(edit stack: List<Node<K>>, node: Node<K>) {
+  claim printed_stack(stack) == printed_entries(node.entries()) + printed_stack(old stack)
+
+  children = node.entries()
+  for index, child in reverse children {
+    invariant printed_stack(stack) == printed_entries(children[index..]) + printed_stack(old stack)
+
+    stack.push(child.node)
+  }
 }
 
 // The claims call a node's text `printed`. These definitions are never compiled.

@@ -8,12 +8,12 @@ pub type Pointer { fingerprint: u64, position: Size }
 
 Pointer is Equal
 
-// A pointer was used with a tree other than the one that it's for.
+// A pointer or a cursor was used with a tree other than the one that it's for.
 pub data WrongTree {}
 
 WrongTree is Shown {
   fn text(self) -> Text {
-    "the pointer is for another tree, or another version of this one"
+    "that node is in another tree, or another version of this one"
   }
 }
 

@@ -1,0 +1,104 @@
+// Edits that are collected against one tree, and then applied all at once.
+
+part of syntax
+
+// Every edit names nodes of the tree as it was, so none has to allow for another. A call that fails
+// adds nothing to the batch.
+pub type Batch<K: Kind> {
+  tree: Tree<K>,
+  splices: List<Splice<K>> = [],
+  // How many edits have been added, which is also the number of the next one.
+  pub readonly size: Size = 0,
+}
+
+// Puts nodes in place of a run of siblings. Either may be empty.
+type Splice<K: Kind> { span: Span, nodes: List<Node<K>>, edit_number: Size }
+
+// A run of siblings, as positions on the tour and as bytes.
+type Span { from: Size, to: Size, start: Size, end: Size } where from <= to
+
+// An edit that makes no sense for its node.
+pub type BadEdit = outside_root | not_a_token
+
+BadEdit is Shown {
+  fn text(self) -> Text {
+    match self {
+      :outside_root => "a tree has one root, which can only be replaced"
+      :not_a_token => "only a token's text can be set"
+    }
+  }
+}
+
+// Two edits that touch the same node. They're numbered from 0 in the order that they were added,
+// and `offset` is where in the old text they begin to overlap.
+pub data Overlap { first: Size, second: Size, offset: Size }
+
+Overlap is Shown {
+  fn text(self) -> Text { "edits {@first} and {@second} overlap at byte {@offset}" }
+}
+
+// What a batch made.
+pub type Rewrite<K: Kind> { pub readonly tree: Tree<K> }
+
+pub fn Batch.new(tree: Tree<K>) -> Batch<K> { Batch { tree } }
+
+// Puts another node in this one's place. The trivia around it stays.
+pub fn Batch.replace(edit self, target: Cursor<K>, node: Node<K>) fails WrongTree {
+  @check_tree(target.tree)
+  @add_splice(target.span(), [node])
+  @size += 1
+}
+
+// Changes a token's text, as in a rename.
+pub fn Batch.set_text(edit self, target: Cursor<K>, text: Str) fails WrongTree | BadEdit {
+  @check_tree(target.tree)
+  if not target.node.is_token() { fail BadEdit.not_a_token }
+  @add_splice(target.span(), [Node.token(target.kind(), text)])
+  @size += 1
+}
+
+// Removes a node. The trivia around it stays.
+pub fn Batch.remove(edit self, target: Cursor<K>) fails WrongTree | BadEdit {
+  @check_child(target)
+  @add_splice(target.span(), [])
+  @size += 1
+}
+
+fn Batch.check_tree(self, tree: Tree<K>) fails WrongTree {
+  if tree.fingerprint() != @tree.fingerprint() { fail WrongTree {} }
+}
+
+fn Batch.check_child(self, target: Cursor<K>) fails WrongTree | BadEdit {
+  @check_tree(target.tree)
+  if target.depth == 0 { fail BadEdit.outside_root }
+}
+
+fn Batch.add_splice(edit self, span: Span, take nodes: List<Node<K>>) {
+  @splices.push(Splice { span, nodes, edit_number: @size })
+}
+
+fn Cursor.span(self) -> Span {
+  Span { from: @position, to: @position + @node.steps(), start: @start, end: @end() }
+}
+
+// Makes a new tree with all of the edits, or fails if any two overlap. The new tree shares every
+// node with the old one, except for those on the paths from the edits to the root.
+pub fn Batch.apply(self) -> Rewrite<K> fails Overlap {
+  splices = @splices.sorted_by(splice => (splice.span.from, splice.span.to))
+  refuse_overlap(splices)
+  Rewrite { tree: Tree.new(rebuild(@tree.node, splices)) }
+}
+
+// In sorted splices, if any two overlap then so do two neighbors.
+fn refuse_overlap<K: Kind>(splices: [Splice<K>]) fails Overlap {
+  for index in 1..splices.size {
+    (earlier, later) = (splices[index - 1], splices[index])
+    if later.span.from < earlier.span.to {
+      fail Overlap {
+        first: min(earlier.edit_number, later.edit_number),
+        second: max(earlier.edit_number, later.edit_number),
+        offset: later.span.start,
+      }
+    }
+  }
+}
