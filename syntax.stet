@@ -13,7 +13,14 @@
 
 pub module
 
-part parts/node, parts/tree, parts/builder, parts/cursor, parts/pointer, parts/batch, parts/rebuild
+part parts/node
+part parts/tree
+part parts/builder
+part parts/cursor
+part parts/pointer
+part parts/slot
+part parts/batch
+part parts/rebuild
 
 import splitmix
 import xxh

@@ -12,7 +12,7 @@ pub type Batch<K: Kind> {
 }
 
 // Puts nodes in place of a run of siblings. Either may be empty.
-type Splice<K: Kind> { span: Span, nodes: List<Node<K>>, edit_number: Size }
+type Splice<K: Kind> { span: Span, nodes: List<Node<K>>, edit_number: Size, anchor: Anchor }
 
 // A run of siblings, as positions on the tour and as bytes.
 type Span { from: Size, to: Size, start: Size, end: Size } where from <= to
@@ -29,8 +29,9 @@ BadEdit is Shown {
   }
 }
 
-// Two edits that touch the same node. They're numbered from 0 in the order that they were added,
-// and `offset` is where in the old text they begin to overlap.
+// Two edits that touch the same node, or of which one is inside what the other takes away. They're
+// numbered from 0 in the order that they were added, and `offset` is where in the old text they
+// begin to overlap.
 pub data Overlap { first: Size, second: Size, offset: Size }
 
 Overlap is Shown {
@@ -44,14 +45,14 @@ pub fn Batch.new(tree: Tree<K>) -> Batch<K> { Batch { tree } }
 
 // Puts another node in this one's place. The trivia around it stays.
 pub fn Batch.replace(edit self, target: Cursor<K>, node: Node<K>) fails WrongTree {
-  @check_tree(target.tree)
+  @check_tree(target.tree.fingerprint())
   @add_splice(target.span(), [node])
   @size += 1
 }
 
 // Changes a token's text, as in a rename.
 pub fn Batch.set_text(edit self, target: Cursor<K>, text: Str) fails WrongTree | BadEdit {
-  @check_tree(target.tree)
+  @check_tree(target.tree.fingerprint())
   if not target.node.is_token() { fail BadEdit.not_a_token }
   @add_splice(target.span(), [Node.token(target.kind(), text)])
   @size += 1
@@ -64,17 +65,30 @@ pub fn Batch.remove(edit self, target: Cursor<K>) fails WrongTree | BadEdit {
   @size += 1
 }
 
-fn Batch.check_tree(self, tree: Tree<K>) fails WrongTree {
-  if tree.fingerprint() != @tree.fingerprint() { fail WrongTree {} }
+// Inserts nodes, with no spaces or separators but the ones that you give. Edits that use the same
+// slot don't overlap, and their nodes come out in the order of the calls.
+pub fn Batch.insert(edit self, slot: Slot, nodes: [Node<K>]) fails WrongTree | BadEdit {
+  @check_slot(slot)
+  @add_splice(slot.span(), copy nodes, slot.anchor)
+  @size += 1
+}
+
+fn Batch.check_tree(self, fingerprint: u64) fails WrongTree {
+  if fingerprint != @tree.fingerprint() { fail WrongTree {} }
+}
+
+fn Batch.check_slot(self, slot: Slot) fails WrongTree | BadEdit {
+  @check_tree(slot.fingerprint)
+  if not 0 < slot.position < @tree.node.steps() { fail BadEdit.outside_root }
 }
 
 fn Batch.check_child(self, target: Cursor<K>) fails WrongTree | BadEdit {
-  @check_tree(target.tree)
+  @check_tree(target.tree.fingerprint())
   if target.depth == 0 { fail BadEdit.outside_root }
 }
 
-fn Batch.add_splice(edit self, span: Span, take nodes: List<Node<K>>) {
-  @splices.push(Splice { span, nodes, edit_number: @size })
+fn Batch.add_splice(edit self, span: Span, take nodes: List<Node<K>>, anchor: Anchor = :by_index) {
+  @splices.push(Splice { span, nodes, edit_number: @size, anchor })
 }
 
 fn Cursor.span(self) -> Span {
@@ -84,7 +98,7 @@ fn Cursor.span(self) -> Span {
 // Makes a new tree with all of the edits, or fails if any two overlap. The new tree shares every
 // node with the old one, except for those on the paths from the edits to the root.
 pub fn Batch.apply(self) -> Rewrite<K> fails Overlap {
-  splices = @splices.sorted_by(splice => (splice.span.from, splice.span.to))
+  splices = @splices.sorted_by(splice => (splice.span.from, splice.span.to, Int(splice.anchor)))
   refuse_overlap(splices)
   Rewrite { tree: Tree.new(rebuild(@tree.node, splices)) }
 }

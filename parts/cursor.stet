@@ -26,12 +26,12 @@ pub fn Cursor.end(self) -> Size { @start + @node.width() }
 pub fn Cursor.parent(self) -> Cursor<K>? { (try @above).value }
 
 pub fn Cursor.child(self, index: Int) -> Cursor<K>? {
-  if 0 <= index < @node.entries().size { child_of(Frozen.of(self), index) } else { none }
+  if 0 <= index < @node.child_count() { child_of(Frozen.of(self), index) } else { none }
 }
 
 pub fn Cursor.children(self) -> List<Cursor<K>> {
   parent = Frozen.of(self)
-  List.filled_by(@node.entries().size, index => child_of(parent, index))
+  List.filled_by(@node.child_count(), index => child_of(parent, index))
 }
 
 // Returns the first child of a kind.
@@ -45,7 +45,7 @@ pub fn Cursor.previous_sibling(self) -> Cursor<K>? { @sibling(@index - 1) }
 
 fn Cursor.sibling(self, index: Int) -> Cursor<K>? {
   parent = try @above
-  if 0 <= index < parent.node.entries().size { child_of(parent, index) } else { none }
+  if 0 <= index < parent.node.child_count() { child_of(parent, index) } else { none }
 }
 
 fn child_of<K: Kind>(parent: Frozen<Cursor<K>>, index: Size) -> Cursor<K> {

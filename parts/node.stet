@@ -83,6 +83,8 @@ pub fn Node.token_text(self) -> Str? {
   if @green.contents is :token(text) { text[..] } else { none }
 }
 
+pub fn Node.child_count(self) -> Size { @entries().size }
+
 pub fn Node.children(self) -> List<Node<K>> { @entries().map(child => child.node) }
 
 fn Node.entries(self) -> [Child<K>] {

@@ -1,0 +1,32 @@
+// The places where nodes can be inserted.
+
+part of syntax
+
+// A place between two siblings, or at either end of a branch's children.
+pub type Slot { fingerprint: u64, position: Size, pub readonly offset: Size, anchor: Anchor }
+
+// What a slot was asked for as. Nodes that are inserted in one place come out in this order, so
+// that each is beside the node that it was meant for.
+type Anchor = after_node | by_index | before_node
+
+// The slot that touches the start of this node.
+pub fn Cursor.before(self) -> Slot { @slot(@position, @start, :before_node) }
+
+// The slot that touches the end of this node.
+pub fn Cursor.after(self) -> Slot { @slot(@position + @node.steps(), @end(), :after_node) }
+
+// Returns the slot in this branch that has `index` children before it. This can reach into an empty
+// branch. A token has no slots.
+pub fn Cursor.slot_at(self, index: Int) -> Slot? {
+  if @child(index) is some(child) { return @slot(child.position, child.start, :by_index) }
+  if @node.is_token() or index != @node.child_count() { return none }
+  @slot(@position + @node.steps() - 1, @end(), :by_index)
+}
+
+fn Cursor.slot(self, position: Size, offset: Size, anchor: Anchor) -> Slot {
+  Slot { fingerprint: @tree.fingerprint(), position, offset, anchor }
+}
+
+fn Slot.span(self) -> Span {
+  Span { from: @position, to: @position, start: @offset, end: @offset }
+}
