@@ -20,7 +20,7 @@ part parts/cursor
 part parts/pointer
 part parts/slot
 part parts/batch
-part parts/rebuild
+part parts/rebuild, parts/rewrite
 
 import splitmix
 import xxh

@@ -12,7 +12,14 @@ pub type Batch<K: Kind> {
 }
 
 // Puts nodes in place of a run of siblings. Either may be empty.
-type Splice<K: Kind> { span: Span, nodes: List<Node<K>>, edit_number: Size, anchor: Anchor }
+type Splice<K: Kind> {
+  span: Span,
+  nodes: List<Node<K>>,
+  // The old nodes that these are, if they aren't new.
+  origin: Span?,
+  anchor: Anchor,
+  edit_number: Size,
+}
 
 // A run of siblings, as positions on the tour and as bytes.
 type Span { from: Size, to: Size, start: Size, end: Size } where from <= to
@@ -38,9 +45,6 @@ Overlap is Shown {
   fn text(self) -> Text { "edits {@first} and {@second} overlap at byte {@offset}" }
 }
 
-// What a batch made.
-pub type Rewrite<K: Kind> { pub readonly tree: Tree<K> }
-
 pub fn Batch.new(tree: Tree<K>) -> Batch<K> { Batch { tree } }
 
 // Puts another node in this one's place. The trivia around it stays.
@@ -50,11 +54,11 @@ pub fn Batch.replace(edit self, target: Cursor<K>, node: Node<K>) fails WrongTre
   @size += 1
 }
 
-// Changes a token's text, as in a rename.
+// Changes a token's text, as in a rename. It stays the same node, so pointers to it survive.
 pub fn Batch.set_text(edit self, target: Cursor<K>, text: Str) fails WrongTree | BadEdit {
   @check_tree(target.tree.fingerprint())
   if not target.node.is_token() { fail BadEdit.not_a_token }
-  @add_splice(target.span(), [Node.token(target.kind(), text)])
+  @add_splice(target.span(), [Node.token(target.kind(), text)], origin: target.span())
   @size += 1
 }
 
@@ -69,7 +73,7 @@ pub fn Batch.remove(edit self, target: Cursor<K>) fails WrongTree | BadEdit {
 // slot don't overlap, and their nodes come out in the order of the calls.
 pub fn Batch.insert(edit self, slot: Slot, nodes: [Node<K>]) fails WrongTree | BadEdit {
   @check_slot(slot)
-  @add_splice(slot.span(), copy nodes, slot.anchor)
+  @add_splice(slot.span(), copy nodes, anchor: slot.anchor)
   @size += 1
 }
 
@@ -87,8 +91,14 @@ fn Batch.check_child(self, target: Cursor<K>) fails WrongTree | BadEdit {
   if target.depth == 0 { fail BadEdit.outside_root }
 }
 
-fn Batch.add_splice(edit self, span: Span, take nodes: List<Node<K>>, anchor: Anchor = :by_index) {
-  @splices.push(Splice { span, nodes, edit_number: @size, anchor })
+fn Batch.add_splice(
+  edit self,
+  span: Span,
+  take nodes: List<Node<K>>,
+  origin: Span? = none,
+  anchor: Anchor = :by_index,
+) {
+  @splices.push(Splice { span, nodes, origin, anchor, edit_number: @size })
 }
 
 fn Cursor.span(self) -> Span {
@@ -100,7 +110,11 @@ fn Cursor.span(self) -> Span {
 pub fn Batch.apply(self) -> Rewrite<K> fails Overlap {
   splices = @splices.sorted_by(splice => (splice.span.from, splice.span.to, Int(splice.anchor)))
   refuse_overlap(splices)
-  Rewrite { tree: Tree.new(rebuild(@tree.node, splices)) }
+  Rewrite {
+    tree: Tree.new(rebuild(@tree.node, splices)),
+    old_fingerprint: @tree.fingerprint(),
+    survivors: find_survivors(@tree.node, splices),
+  }
 }
 
 // In sorted splices, if any two overlap then so do two neighbors.
