@@ -36,9 +36,9 @@ BadEdit is Shown {
   }
 }
 
-// Two edits that touch the same node, or of which one is inside what the other takes away. They're
-// numbered from 0 in the order that they were added, and `offset` is where in the old text they
-// begin to overlap.
+// Two edits of one node, or an edit inside a node that another replaces, removes or moves. Edits
+// are numbered from 0 in the order that they were added, and a move into itself has one number
+// twice. `offset` is where in the old text they begin to overlap.
 pub data Overlap { first: Size, second: Size, offset: Size }
 
 Overlap is Shown {
@@ -77,6 +77,14 @@ pub fn Batch.insert(edit self, slot: Slot, nodes: [Node<K>]) fails WrongTree | B
   @size += 1
 }
 
+// Moves a node to a slot, and leaves the trivia around it behind. Pointers into the node follow it.
+pub fn Batch.move(edit self, target: Cursor<K>, slot: Slot) fails WrongTree | BadEdit {
+  @check_child(target)
+  @check_slot(slot)
+  @add_move(target.span(), [target.node], slot)
+  @size += 1
+}
+
 fn Batch.check_tree(self, fingerprint: u64) fails WrongTree {
   if fingerprint != @tree.fingerprint() { fail WrongTree {} }
 }
@@ -99,6 +107,11 @@ fn Batch.add_splice(
   anchor: Anchor = :by_index,
 ) {
   @splices.push(Splice { span, nodes, origin, anchor, edit_number: @size })
+}
+
+fn Batch.add_move(edit self, span: Span, take nodes: List<Node<K>>, slot: Slot) {
+  @add_splice(span, [])
+  @add_splice(slot.span(), nodes, origin: span, anchor: slot.anchor)
 }
 
 fn Cursor.span(self) -> Span {
