@@ -20,7 +20,10 @@ part parts/cursor
 part parts/pointer
 part parts/slot
 part parts/batch
-part parts/rebuild, parts/rewrite
+part parts/rebuild
+part parts/rewrite
+part parts/comments
+part parts/by_lines
 
 import splitmix
 import xxh

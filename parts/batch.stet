@@ -124,7 +124,7 @@ pub fn Batch.apply(self) -> Rewrite<K> fails Overlap {
   splices = @splices.sorted_by(splice => (splice.span.from, splice.span.to, Int(splice.anchor)))
   refuse_overlap(splices)
   Rewrite {
-    tree: Tree.new(rebuild(@tree.node, splices)),
+    tree: Tree { node: rebuild(@tree.node, splices), rule: @tree.rule },
     old_fingerprint: @tree.fingerprint(),
     survivors: find_survivors(@tree.node, splices),
   }

@@ -6,6 +6,7 @@ part of syntax
 // emitted since a mark in a branch. It never supplies text, so it can't lose or change any.
 pub type Builder<K: Kind> {
   source: Str,
+  rule: CommentRule<K>,
   // How much of the source has been emitted.
   pub readonly offset: Size = 0,
   // The nodes that have no parent yet, and the ones among those that aren't trivia.
@@ -35,10 +36,11 @@ BuildError is Shown {
   }
 }
 
-pub fn Builder.new(source: Str) -> Builder<K> {
+// The rule says which node each comment belongs to, in the tree and in all of its rewrites.
+pub fn Builder.new(source: Str, take rule: CommentRule<K> = by_lines) -> Builder<K> {
   claim result.whole_source() == source.bytes
 
-  Builder { source }
+  Builder { source, rule }
 }
 
 // The source that hasn't been emitted yet.
@@ -141,7 +143,7 @@ pub fn Builder.finish(self, kind: K) -> Tree<K> fails BuildError {
   claim if succeeds { result.root_node().printed() == @whole_source() }
 
   if @offset < @source.size { fail :unread_source(@offset) }
-  Tree.new(Node.branch(kind, @pending))
+  Tree.new(Node.branch(kind, @pending), @rule)
 }
 
 pub spec fn Builder.whole_source(self) -> [u8] { @source.bytes }

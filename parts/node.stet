@@ -24,6 +24,7 @@ type Green<K: Kind> {
   steps: Size,
   // A hash of the kinds, the shape and the text.
   fingerprint: u64,
+  ends_line: Bool,
   contents: Contents<K>,
 }
   claim @width == printed_contents(@contents).size
@@ -37,25 +38,42 @@ pub fn Node.token(kind: K, text: Str) -> Node<K> {
   claim result.kind() == kind and result.printed() == text.bytes
 
   fingerprint = xxh.xxh64(text, u64.wrap(kind.number()))
-  green = Green { kind, width: text.size, steps: 1, fingerprint, contents: :token(text) }
+  green = Green {
+    kind,
+    width: text.size,
+    steps: 1,
+    fingerprint,
+    ends_line: text.ends_with("\n"),
+    contents: :token(text),
+  }
+
   Node { green: Frozen.of(green) }
 }
 
 pub fn Node.branch(kind: K, nodes: [Node<K>]) -> Node<K> {
   claim result.kind() == kind and result.printed() == printed_all(nodes)
 
-  var children = List<Child<K>>(), width = 0, position = 1
+  var children = List<Child<K>>(), width = 0, position = 1, ends_line = false
   var fingerprint = splitmix.mix(u64.wrap(kind.number()) +% splitmix.increment)
   children.reserve(nodes.size)
   for node in nodes {
     children.push(Child { node, offset: width, position })
     width += node.width()
     position += node.steps()
+    if node.width() > 0 { ends_line = node.ends_line() }
     fingerprint = splitmix.mix(fingerprint +% splitmix.increment) ^ node.green.fingerprint
   }
 
   fingerprint = splitmix.mix(fingerprint)
-  green = Green { kind, width, steps: position + 1, fingerprint, contents: :branch(children) }
+  green = Green {
+    kind,
+    width,
+    steps: position + 1,
+    fingerprint,
+    ends_line,
+    contents: :branch(children),
+  }
+
   Node { green: Frozen.of(green) }
 }
 
@@ -69,6 +87,9 @@ pub fn Node.width(self) -> Size {
 }
 
 fn Node.steps(self) -> Size { @green.steps }
+
+// Says whether the node's text ends with "\n".
+pub fn Node.ends_line(self) -> Bool { @green.ends_line }
 
 pub fn Node.is_token(self) -> Bool { @green.contents is :token(_) }
 

@@ -3,10 +3,12 @@
 part of syntax
 
 // A tree never changes, and a copy shares all of its memory.
-pub type Tree<K: Kind> { node: Node<K> }
+pub type Tree<K: Kind> { node: Node<K>, rule: Frozen<CommentRule<K>> }
 
 // Makes a tree of nodes that you put together by hand. To parse text, use a Builder.
-pub fn Tree.new(root: Node<K>) -> Tree<K> { Tree { node: root } }
+pub fn Tree.new(root: Node<K>, take rule: CommentRule<K> = by_lines) -> Tree<K> {
+  Tree { node: root, rule: Frozen.of(rule) }
+}
 
 pub fn Tree.root_node(self) -> Node<K> { @node }
 

@@ -1,7 +1,7 @@
 // A toy language that the tests share. It has words, (groups), # line comments and <block
 // comments>.
 
-import syntax { Builder, Cursor, Mark, Node, Role, Tree }
+import syntax { Builder, CommentRule, Cursor, Mark, Node, Role, Tree }
 
 pub type Toy = word | space | comment | group | list | file
 
@@ -24,8 +24,8 @@ pub fn group(children: [Node<Toy>]) -> Node<Toy> { Node.branch(Toy.group, childr
 const spaces = ascii_set(" \t\r\n")
 const word_ends = ascii_set(" \t\r\n()#<")
 
-pub fn parse(source: Str) -> Tree<Toy> {
-  var builder = Builder<Toy>.new(source), open = List<Mark>()
+pub fn parse(source: Str, take rule: CommentRule<Toy> = syntax.by_lines) -> Tree<Toy> {
+  var builder = Builder<Toy>.new(source, rule), open = List<Mark>()
   while builder.rest().get(0) is some(first) {
     (kind, size) = next_token(builder.rest())
     if first == '(' { open.push(builder.mark()) }
