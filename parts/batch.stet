@@ -69,6 +69,13 @@ pub fn Batch.remove(edit self, target: Cursor<K>) fails WrongTree | BadEdit {
   @size += 1
 }
 
+// Removes a node, and the spaces and comments that belong to it.
+pub fn Batch.remove_with_comments(edit self, target: Cursor<K>) fails WrongTree | BadEdit {
+  @check_child(target)
+  @add_splice(target.span_with_trivia(), [])
+  @size += 1
+}
+
 // Inserts nodes, with no spaces or separators but the ones that you give. Edits that use the same
 // slot don't overlap, and their nodes come out in the order of the calls.
 pub fn Batch.insert(edit self, slot: Slot, nodes: [Node<K>]) fails WrongTree | BadEdit {
@@ -82,6 +89,17 @@ pub fn Batch.move(edit self, target: Cursor<K>, slot: Slot) fails WrongTree | Ba
   @check_child(target)
   @check_slot(slot)
   @add_move(target.span(), [target.node], slot)
+  @size += 1
+}
+
+// Moves a node, and the spaces and comments that belong to it. To keep the nodes around the slot
+// with their own comments, get it from `before_comments` or `after_comments`.
+pub fn Batch.move_with_comments(edit self, target: Cursor<K>, slot: Slot)
+    fails WrongTree | BadEdit {
+  @check_child(target)
+  @check_slot(slot)
+  moved = target.with_trivia()
+  @add_move(span_of(moved), moved.map(cursor => cursor.node), slot)
   @size += 1
 }
 
@@ -116,6 +134,11 @@ fn Batch.add_move(edit self, span: Span, take nodes: List<Node<K>>, slot: Slot) 
 
 fn Cursor.span(self) -> Span {
   Span { from: @position, to: @position + @node.steps(), start: @start, end: @end() }
+}
+
+fn span_of<K: Kind>(siblings: [Cursor<K>]) -> Span {
+  (first, last) = (siblings[0], siblings[siblings.size - 1])
+  Span { ..last.span(), from: first.position, start: first.start }
 }
 
 // Makes a new tree with all of the edits, or fails if any two overlap. The new tree shares every

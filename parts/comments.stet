@@ -48,6 +48,11 @@ pub fn Cursor.comments(self) -> List<Cursor<K>> {
   (@leading_trivia() + @trailing_trivia()).filter(token => token.node.role() == :comment)
 }
 
+// This node, along with the trivia that belongs to it.
+fn Cursor.with_trivia(self) -> List<Cursor<K>> { @leading_trivia() + [self] + @trailing_trivia() }
+
+fn Cursor.span_with_trivia(self) -> Span { span_of(@with_trivia()) }
+
 fn Cursor.leading_count(self) -> Size {
   parent = @above else return 0
   if @node.is_trivia() { return 0 }

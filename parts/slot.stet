@@ -7,13 +7,26 @@ pub type Slot { fingerprint: u64, position: Size, pub readonly offset: Size, anc
 
 // What a slot was asked for as. Nodes that are inserted in one place come out in this order, so
 // that each is beside the node that it was meant for.
-type Anchor = after_node | by_index | before_node
+type Anchor = after_node | after_comments | by_index | before_comments | before_node
 
 // The slot that touches the start of this node.
 pub fn Cursor.before(self) -> Slot { @slot(@position, @start, :before_node) }
 
 // The slot that touches the end of this node.
 pub fn Cursor.after(self) -> Slot { @slot(@position + @node.steps(), @end(), :after_node) }
+
+// The slot before the trivia that belongs to this node. What goes here doesn't come between the
+// node and its comments.
+pub fn Cursor.before_comments(self) -> Slot {
+  span = @span_with_trivia()
+  @slot(span.from, span.start, :before_comments)
+}
+
+// The slot after the trivia that belongs to this node.
+pub fn Cursor.after_comments(self) -> Slot {
+  span = @span_with_trivia()
+  @slot(span.to, span.end, :after_comments)
+}
 
 // Returns the slot in this branch that has `index` children before it. This can reach into an empty
 // branch. A token has no slots.

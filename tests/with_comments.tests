@@ -1,0 +1,75 @@
+import syntax { Attachment, Batch, Gap, Overlap }
+import ./toy { Toy, find, parse, word }
+
+const source = "#title\n\n#about a\na #after a\n\n  #about b\n  b\nc #after c\n"
+
+test "a moved node takes its own comments, and pointers to them follow" {
+  tree = parse(source)
+  var batch = Batch.new(tree)
+  batch.move_with_comments(find(tree, "a"), find(tree, "c").after_comments())
+  rewrite = batch.apply()
+  expect rewrite.tree.text() == "#title\n\n\n  #about b\n  b\nc #after c\n#about a\na #after a\n"
+
+  a = rewrite.tree.find(try rewrite.carry(find(tree, "a").pointer()))
+  carried = find(tree, "a").comments().filter_map(comment => rewrite.carry(comment.pointer()))
+  expect carried.size == 2 and a.comments().map(comment => comment.pointer()) == carried
+}
+
+test "a node is removed with its comments only when that's asked for" {
+  tree = parse(source)
+  var batch = Batch.new(tree)
+  batch.remove_with_comments(find(tree, "b"))
+  batch.remove(find(tree, "c"))
+  expect batch.apply().tree.text() == "#title\n\n#about a\na #after a\n\n #after c\n"
+}
+
+test "inserts go inside or outside a node's comments" {
+  tree = parse("a #x\nb\n")
+  (a, b) = (find(tree, "a"), find(tree, "b"))
+  var batch = Batch.new(tree)
+  batch.insert(b.before(), [word("4")])
+  batch.insert(b.before_comments(), [word("3")])
+  batch.insert(a.after_comments(), [word("2")])
+  batch.insert(a.after(), [word("1")])
+  expect batch.apply().tree.text() == "a1 #x\n234b\n"
+}
+
+test "an edit of a comment overlaps a move that takes it" {
+  tree = parse(source)
+  var batch = Batch.new(tree)
+  batch.set_text(find(tree, "#about b"), "#changed")
+  batch.move_with_comments(find(tree, "b"), find(tree, "a").before_comments())
+  expect batch.apply() fails Overlap { first: 0, second: 1, .. }
+}
+
+fn all_to_next(gap: Gap<Toy>) -> Attachment { Attachment { to_after: gap.trivia.size } }
+
+test "the tree's own rule says what moves" {
+  tree = parse("a <x> b <y> c", all_to_next)
+  var batch = Batch.new(tree)
+  batch.move_with_comments(find(tree, "b"), find(tree, "c").after_comments())
+  expect batch.apply().tree.text() == "a <y> c <x> b"
+}
+
+data Entry { above: Bool, beside: Bool, indented: Bool, rank: u8 }
+
+fn entry_text(entry: Entry, name: Int) -> Text {
+  indent = if entry.indented { "\t" } else { "" }
+  above = if entry.above { "{indent}#above {name}\n" } else { "" }
+  beside = if entry.beside { " #beside {name}" } else { "" }
+  "{above}{indent}({name}){beside}\n"
+}
+
+test "sorting a file's entries keeps each with its own lines" (entries: List<Entry>) {
+  texts = List.filled_by(entries.size, name => entry_text(entries[name], name))
+  tree = parse(texts.join(""))
+  groups = tree.root().children().filter(child => child.kind() == :group)
+  order = List.filled_by(entries.size, name => name).sorted_by(name => entries[name].rank)
+
+  var batch = Batch.new(tree)
+  for place, name in order {
+    batch.move_with_comments(groups[name], groups[place].before_comments())
+  }
+
+  expect batch.apply().tree.text() == order.map(name => texts[name]).join("")
+}
