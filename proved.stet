@@ -3,7 +3,7 @@
 import ./syntax { Builder, Kind, Mark }
 
 // Anything that a parser can ask of a builder.
-pub type Step<K: Kind> = token(K, Int) | wrap(Mark, K)
+pub type Step<K: Kind> = token(K, Int) | wrap(Mark, K) | wrap_list(Mark, K)
 
 // Whatever a parser does, even if it ignores failures, a tree that it finishes prints its source.
 pub fn parse_and_print<K: Kind>(source: Str, steps: [Step<K>], root: K) -> Text? {
@@ -16,6 +16,7 @@ pub fn parse_and_print<K: Kind>(source: Str, steps: [Step<K>], root: K) -> Text?
     match step {
       :token(kind, size) => builder.token(kind, size) catch _ { continue }
       :wrap(mark, kind) => builder.wrap(mark, kind) catch _ { continue }
+      :wrap_list(mark, kind) => builder.wrap_list(mark, kind) catch _ { continue }
     }
   }
 

@@ -98,6 +98,33 @@ pub fn Builder.wrap(edit self, mark: Mark, kind: K) fails BuildError {
   @wrap_range(mark, kind, start, end)
 }
 
+// Like `wrap`, for a list with no brackets of its own, such as a section's entries or an indented
+// block. The trivia that belongs to its first and last items goes inside it, where they can own it.
+// So emit the trivia that follows the list before you call this.
+pub fn Builder.wrap_list(edit self, mark: Mark, kind: K) fails BuildError {
+  claim @whole_source() == (old self).whole_source() and @offset == old @offset
+  claim if fails { identical(self, old self) }
+
+  (start, end) = @code_since(mark)
+  trailing = attach(@rule, @gap(end, @pending.size)).to_before
+  if start == end {
+    // An empty list goes where its first item would, after what belongs to the code before it.
+    @wrap_range(mark, kind, end + trailing, end + trailing)
+  } else {
+    leading = attach(@rule, @gap(@end_of_code(mark.code_count), start)).to_after
+    @wrap_range(mark, kind, start - leading, end + trailing)
+  }
+}
+
+fn Builder.gap(self, start: Size, end: Size) -> Gap<K> {
+  Gap {
+    before: @pending.get(start - 1),
+    trivia: copy @pending[start..end],
+    after: @pending.get(end),
+    starts_line: @pending[..start].last_where(node => node.width() > 0)?.ends_line() else true,
+  }
+}
+
 // Returns the range of pending nodes from the first code after the mark to the last.
 fn Builder.code_since(self, mark: Mark) -> (Size, Size) fails BuildError {
   is_usable = mark.code_count == 0 or @pending_code.get(mark.code_count - 1)?.serial == mark.serial

@@ -36,7 +36,7 @@ pub fn parse(source: Str, take rule: CommentRule<Toy> = syntax.by_lines) -> Tree
   builder.finish(:file)
 }
 
-fn next_token(text: Str) -> (Toy, Int) {
+pub fn next_token(text: Str) -> (Toy, Int) {
   match text[0] {
     '(' | ')' => (:word, 1)
     '#' => (:comment, text.bytes.find_in(ascii_set("\r\n")) else text.size)
