@@ -24,6 +24,7 @@ part parts/rebuild
 part parts/rewrite
 part parts/comments
 part parts/by_lines
+part parts/last_line
 
 import splitmix
 import xxh

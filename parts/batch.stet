@@ -9,13 +9,16 @@ pub type Batch<K: Kind> {
   splices: List<Splice<K>> = [],
   // How many edits have been added, which is also the number of the next one.
   pub readonly size: Size = 0,
+  // These two are for a last line that has no line break. See last_line.stet.
+  takes_last_line: Bool = false,
+  moves_of_lines: Set<Size> = Set(),
 }
 
 // Puts nodes in place of a run of siblings. Either may be empty.
 type Splice<K: Kind> {
   span: Span,
   nodes: List<Node<K>>,
-  // The old nodes that these are, if they aren't new.
+  // The old nodes that these begin with, if they aren't all new.
   origin: Span?,
   anchor: Anchor,
   edit_number: Size,
@@ -72,7 +75,9 @@ pub fn Batch.remove(edit self, target: Cursor<K>) fails WrongTree | BadEdit {
 // Removes a node, and the spaces and comments that belong to it.
 pub fn Batch.remove_with_comments(edit self, target: Cursor<K>) fails WrongTree | BadEdit {
   @check_child(target)
-  @add_splice(target.span_with_trivia(), [])
+  removed = target.with_trivia()
+  if lacks_line_break(target, removed) { @takes_last_line = true }
+  @add_splice(span_of(removed), [])
   @size += 1
 }
 
@@ -94,12 +99,21 @@ pub fn Batch.move(edit self, target: Cursor<K>, slot: Slot) fails WrongTree | Ba
 
 // Moves a node, and the spaces and comments that belong to it. To keep the nodes around the slot
 // with their own comments, get it from `before_comments` or `after_comments`.
+//
+// If this would join the file's last line to another because it has no line break, it's given one.
 pub fn Batch.move_with_comments(edit self, target: Cursor<K>, slot: Slot)
     fails WrongTree | BadEdit {
   @check_child(target)
   @check_slot(slot)
   moved = target.with_trivia()
-  @add_move(span_of(moved), moved.map(cursor => cursor.node), slot)
+  var nodes = moved.map(cursor => cursor.node)
+  if lacks_line_break(target, moved) {
+    nodes.push(@tree.line_break())
+    @takes_last_line = true
+  }
+
+  if nodes[nodes.size - 1].ends_line() { @moves_of_lines.add(@size) }
+  @add_move(span_of(moved), nodes, slot)
   @size += 1
 }
 
@@ -144,8 +158,9 @@ fn span_of<K: Kind>(siblings: [Cursor<K>]) -> Span {
 // Makes a new tree with all of the edits, or fails if any two overlap. The new tree shares every
 // node with the old one, except for those on the paths from the edits to the root.
 pub fn Batch.apply(self) -> Rewrite<K> fails Overlap {
-  splices = @splices.sorted_by(splice => (splice.span.from, splice.span.to, Int(splice.anchor)))
+  var splices = @splices.sorted_by(splice => (splice.span.from, splice.span.to, Int(splice.anchor)))
   refuse_overlap(splices)
+  @end_last_line(edit splices)
   Rewrite {
     tree: Tree { node: rebuild(@tree.node, splices), rule: @tree.rule },
     old_fingerprint: @tree.fingerprint(),

@@ -60,9 +60,12 @@ fn entry_text(entry: Entry, name: Int) -> Text {
   "{above}{indent}({name}){beside}\n"
 }
 
-test "sorting a file's entries keeps each with its own lines" (entries: List<Entry>) {
+test "sorting a file's entries keeps each with its own lines" (
+  entries: List<Entry>,
+  ends_line: Bool,
+) {
   texts = List.filled_by(entries.size, name => entry_text(entries[name], name))
-  tree = parse(texts.join(""))
+  tree = parse(if ends_line { texts.join("") } else { texts.join("").trim_suffix("\n") })
   groups = tree.root().children().filter(child => child.kind() == :group)
   order = List.filled_by(entries.size, name => name).sorted_by(name => entries[name].rank)
 

@@ -1,0 +1,42 @@
+// A file's last line may have no line break. If that line were moved, or another were moved after
+// it, the two would run together, and a comment could swallow code. So in just those cases,
+// `move_with_comments` acts as if the break were there. It's the only text that a batch ever adds
+// by itself.
+
+part of syntax
+
+fn Tree.is_open_end(self, offset: Size) -> Bool {
+  offset == @node.width() and not @node.ends_line()
+}
+
+// Says whether a node and its trivia end the file, and would own its last line break if it had one.
+fn lacks_line_break<K: Kind>(target: Cursor<K>, with_trivia: [Cursor<K>]) -> Bool {
+  span = span_of(with_trivia)
+  if span.start == span.end or not target.tree.is_open_end(span.end) { return false }
+
+  starts_line = target.tree.token_at(span.start - 1)?.node.ends_line() else true
+  starts_line or target.trailing_trivia().any(token => token.node.role() == :comment)
+}
+
+// Makes a line break like the file's last one, as a space if the last line shows what kind that is.
+fn Tree.line_break(self) -> Node<K> {
+  var token = @token_at(@node.width() - 1) else panic("a line with no break isn't empty")
+  var kind = token.kind()
+  while not token.node.ends_line() and @token_at(token.start - 1) is some(previous) {
+    token = previous
+    if token.node.role() == :space { kind = token.kind() }
+  }
+
+  Node.token(kind, if token.text().ends_with("\r\n") { "\r\n" } else { "\n" })
+}
+
+// Ends the last line before the first of the lines that are moved after it.
+fn Batch.end_last_line(self, edit sorted: List<Splice<K>>) {
+  if @takes_last_line { return }
+
+  index = sorted.find_where(splice => {
+    @tree.is_open_end(splice.span.start) and @moves_of_lines.has(splice.edit_number)
+  }) else return
+
+  sorted.insert(index, Splice { ..sorted[index], nodes: [@tree.line_break()], origin: none })
+}

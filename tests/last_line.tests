@@ -1,0 +1,50 @@
+import syntax { Batch }
+import ./toy { find, parse }
+
+// Moves each of the nodes in turn to just after `anchor` and its comments.
+fn moved_after(source: Str, names: [Str], anchor: Str) -> Text {
+  tree = parse(source)
+  var batch = Batch.new(tree)
+  for name in names {
+    batch.move_with_comments(find(tree, name), find(tree, anchor).after_comments())
+  }
+
+  batch.apply().tree.text()
+}
+
+test moved_after {
+  "a\nb\nc #x", ["c"], "a"           => "a\nc #x\nb\n"
+  "a\r\nb\r\nc", ["c"], "a"          => "a\r\nc\r\nb\r\n"
+  "a\nb c #x", ["c"], "a"            => "a\nc #x\nb "
+  "a b c #x", ["c"], "a"             => "ac #x\n b "
+  "a\nb\nc #x", ["b", "a"], "c"      => "c #x\nb\na\n"
+  "a\nb\nc #x", ["a", "c", "b"], "c" => "a\nc #x\nb\n"
+  "a\nb\nc #x", ["a"], "b"           => "b\na\nc #x"
+  "a b c", ["c"], "a"                => "ac b "
+  "a b c", ["a"], "c"                => " b ca"
+}
+
+test "a last line that's removed needs no break" {
+  tree = parse("a\nb\nc #x")
+  var batch = Batch.new(tree)
+  batch.move_with_comments(find(tree, "a"), find(tree, "c").after_comments())
+  batch.remove_with_comments(find(tree, "c"))
+  expect batch.apply().tree.text() == "b\na\n"
+}
+
+test "the added break is a space, and pointers allow for it" {
+  tree = parse("a\nb #x")
+  (a, b) = (find(tree, "a"), find(tree, "b"))
+  var batch = Batch.new(tree)
+  if each(true, false) {
+    batch.move_with_comments(a, b.after_comments())
+  } else {
+    batch.move_with_comments(b, a.before_comments())
+  }
+
+  rewrite = batch.apply()
+  expect rewrite.tree.text() == "b #x\na\n" and rewrite.tree.token_at(4)?.kind() == :space
+  for old_token in tree.root().children() {
+    expect rewrite.tree.find(try rewrite.carry(old_token.pointer())).text() == old_token.text()
+  }
+}
