@@ -1,0 +1,44 @@
+// These trees share their subtrees, and have over a trillion tokens. So a test only ends if each
+// call keeps to the paths that it needs.
+
+import syntax { Batch, Tree }
+import ./toy { Toy, group, word }
+
+const width = 1 << 40
+
+fn huge_tree() -> Tree<Toy> {
+  var node = word("a")
+  for _ in 0..40 { node = group([node, node]) }
+  Tree.new(node)
+}
+
+test "edits, searches and pointers only visit their paths" {
+  tree = huge_tree()
+  (first, last) = (try tree.token_at(0), try tree.token_at(width - 1))
+  quarter = try tree.covering(width / 2, width / 4 * 3)
+  var batch = Batch.new(tree)
+  batch.set_text(last, "bc")
+  batch.move_with_comments(quarter, first.before_comments())
+  batch.remove(first)
+  rewrite = batch.apply()
+
+  found = rewrite.tree.find(try rewrite.carry(last.pointer()))
+  expect (found.text(), found.start, found.end()) == ("bc", width - 2, width)
+  expect rewrite.tree.find(try rewrite.carry(quarter.pointer())).start == 0
+}
+
+test "a pointer is carried through a long history, and every version stays as it was" {
+  var versions: List<Tree<Toy>> = [huge_tree()]
+  var pointer = (try versions[0].token_at(width / 3)).pointer()
+  for count in 0..1000 {
+    tree = versions[count]
+    var batch = Batch.new(tree)
+    batch.insert(tree.find(pointer).before(), [word("b")])
+    rewrite = batch.apply()
+    pointer = try rewrite.carry(pointer)
+    versions.push(rewrite.tree)
+  }
+
+  expect versions[1000].find(pointer).start == width / 3 + 1000
+  for count, tree in versions { expect tree.root().end() == width + count }
+}
