@@ -1,0 +1,90 @@
+// Takes a large file and a very deep one through each job, checks the results, and prints the
+// times. An argument sets the number of entries.
+
+import syntax { Batch }
+import ../demo/edits
+import ../demo/grammar
+
+data Mismatch { job: Text }
+data BadCount {}
+
+// Checks a job's result, and prints the time since the last job.
+fn report(edit since: MonotonicTime, job: Str, is_right: Bool) {
+  if not is_right { fail Mismatch { job } }
+  Console.print("{job.pad_end(28)}{Clock.monotonic() - since}")
+  since = Clock.monotonic()
+}
+
+fn wide_source(count: Int) -> Text {
+  var source = ""
+  for n in 0..count {
+    if n % 1000 == 0 { source.add("\n[section{n}]\n") }
+    source.add("# About {n}.\nkey{n} = base + {n}  # Why.\n")
+  }
+
+  source
+}
+
+fn try_wide(count: Int) {
+  source = wide_source(count)
+  renamed_source = source.replace("base", "origin")
+  Console.print("{count} entries, {source.size} bytes")
+
+  var since = Clock.monotonic()
+  tree = grammar.parse(source)
+  report(edit since, "parse", tree.root().end() == source.size)
+  report(edit since, "print", tree.text() == source)
+
+  entries = tree.root().walk().filter(cursor => cursor.kind() == :entry)
+  report(edit since, "walk", entries.size == count)
+
+  var renames = Batch.new(tree)
+  edits.rename(edit renames, tree, "base", "origin")
+  renamed = renames.apply()
+  report(edit since, "rename in each, and print", renamed.tree.text() == renamed_source)
+
+  var moves = Batch.new(tree)
+  for n, entry in entries {
+    moves.move_with_comments(entry, entries[count - 1 - n].before_comments())
+  }
+
+  moved = moves.apply()
+  report(edit since, "move each", moved.tree.root().end() == source.size)
+
+  are_found = entries.all(entry => {
+    pointer = moved.carry(entry.pointer()) else return false
+    moved.tree.find(pointer).text() == entry.text()
+  })
+
+  report(edit since, "carry and find each", are_found)
+
+  var latest = tree, bookmark = entries[count / 2].pointer()
+  for n in 1..=1000 {
+    var batch = Batch.new(latest)
+    edits.set(edit batch, latest.find(bookmark), "{n}")
+    rewrite = batch.apply()
+    bookmark = rewrite.carry(bookmark) else fail Mismatch { job: "bookmark" }
+    latest = rewrite.tree
+  }
+
+  report(edit since, "1,000 edits in turn", latest.find(bookmark).text() == "key{count / 2} = 1000")
+}
+
+fn try_deep(count: Int) {
+  Console.print("A sum that's {count} deep")
+  var since = Clock.monotonic()
+  tree = grammar.parse("x = a" + " + a".repeat(count))
+  report(edit since, "parse, and go to the bottom", tree.token_at(4)?.depth == count + 3)
+
+  var batch = Batch.new(tree)
+  edits.rename(edit batch, tree, "a", "b")
+  is_renamed = batch.apply().tree.text() == "x = b" + " + b".repeat(count)
+  report(edit since, "rename in each, and print", is_renamed)
+}
+
+fn main() {
+  count = if Env.args() is [arg] { arg.to_int() else fail BadCount {} } else { 100_000 }
+  if count < 1 { fail BadCount {} }
+  try_wide(count)
+  try_deep(count)
+}
