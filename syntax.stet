@@ -16,6 +16,7 @@ pub module
 part parts/node
 part parts/tree
 part parts/builder
+part parts/token_cache
 part parts/cursor
 part parts/pointer
 part parts/slot

@@ -13,6 +13,7 @@ pub type Builder<K: Kind> {
   pending: List<Node<K>> = [],
   pending_code: List<PendingCode> = [],
   last_serial: Int = 0,
+  cache: TokenCache<K> = TokenCache {},
 }
   claim @offset <= @source.size and printed_all(@pending) == @source.bytes[..@offset]
 
@@ -59,15 +60,15 @@ pub fn Builder.token(edit self, kind: K, size: Int) fails BuildError {
   }
 
   if kind.role() == :space {
-    push_lines(edit @pending, kind, text)
+    push_lines(edit @pending, edit @cache, kind, text)
   } else {
-    @pending.push(Node.token(kind, text))
+    @pending.push(@cache.token(kind, text))
   }
 
   @offset += size
 }
 
-fn push_lines<K: Kind>(edit nodes: List<Node<K>>, kind: K, text: Str) {
+fn push_lines<K: Kind>(edit nodes: List<Node<K>>, edit cache: TokenCache<K>, kind: K, text: Str) {
   claim printed_all(nodes) == printed_all(old nodes) + text.bytes
 
   var start = 0
@@ -76,7 +77,7 @@ fn push_lines<K: Kind>(edit nodes: List<Node<K>>, kind: K, text: Str) {
     invariant printed_all(nodes) == printed_all(old nodes) + text.bytes[..start]
 
     end = if text[start..].bytes.find('\n') is some(at) { start + at + 1 } else { text.size }
-    nodes.push(Node.token(kind, text[start..end]))
+    nodes.push(cache.token(kind, text[start..end]))
     start = end
   }
 }

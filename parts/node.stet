@@ -37,7 +37,7 @@ type Child<K: Kind> { node: Node<K>, offset: Size, position: Size }
 pub fn Node.token(kind: K, text: Str) -> Node<K> {
   claim result.kind() == kind and result.printed() == text.bytes
 
-  fingerprint = xxh.xxh64(text, u64.wrap(kind.number()))
+  fingerprint = token_fingerprint(kind, text)
   green = Green {
     kind,
     width: text.size,
@@ -48,6 +48,10 @@ pub fn Node.token(kind: K, text: Str) -> Node<K> {
   }
 
   Node { green: Frozen.of(green) }
+}
+
+fn token_fingerprint<K: Kind>(kind: K, text: Str) -> u64 {
+  xxh.xxh64(text, u64.wrap(kind.number()))
 }
 
 pub fn Node.branch(kind: K, nodes: [Node<K>]) -> Node<K> {

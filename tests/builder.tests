@@ -60,6 +60,16 @@ test "a mark inside a branch is refused, even once as many nodes are pending aga
   expect builder.wrap(inner, :group) fails :stale_mark(3)
 }
 
+test "tokens with the same text keep their own kinds and places" {
+  source = "ab".repeat(3000)
+  var builder = Builder<Toy>.new(source)
+  kinds = List.filled_by(source.size, index => Toy.all[index % 3])
+  for kind in kinds { builder.token(kind, 1) }
+  tokens = builder.finish(:file).root().children()
+  expect tokens.map(token => token.kind()) == kinds
+  expect Set.of(tokens.map(token => token.pointer())).size == source.size
+}
+
 type Step = word | space | mark | wrap(u8)
 
 // The model is a list of shapes. A mark is an index in it, or none once it's stale.
