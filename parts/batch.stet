@@ -158,14 +158,24 @@ fn span_of<K: Kind>(siblings: [Cursor<K>]) -> Span {
 // Makes a new tree with all of the edits, or fails if any two overlap. The new tree shares every
 // node with the old one, except for those on the paths from the edits to the root.
 pub fn Batch.apply(self) -> Rewrite<K> fails Overlap {
-  var splices = @splices.sorted_by(splice => (splice.span.from, splice.span.to, Int(splice.anchor)))
-  refuse_overlap(splices)
-  @end_last_line(edit splices)
+  claim if succeeds {
+    result.tree.node.printed() == spliced(@tree.node.printed(), @end_last_line(@sorted_splices()))
+  }
+
+  sorted = @sorted_splices()
+  refuse_overlap(sorted)
+  splices = @end_last_line(sorted)
   Rewrite {
     tree: Tree { node: rebuild(@tree.node, splices), rule: @tree.rule },
     old_fingerprint: @tree.fingerprint(),
     survivors: find_survivors(@tree.node, splices),
   }
+}
+
+fn Batch.sorted_splices(self) -> List<Splice<K>> {
+  claim is_permutation(result, @splices)
+
+  @splices.sorted_by(splice => (splice.span.from, splice.span.to, Int(splice.anchor)))
 }
 
 // In sorted splices, if any two overlap then so do two neighbors.

@@ -31,12 +31,13 @@ fn Tree.line_break(self) -> Node<K> {
 }
 
 // Ends the last line before the first of the lines that are moved after it.
-fn Batch.end_last_line(self, edit sorted: List<Splice<K>>) {
-  if @takes_last_line { return }
+fn Batch.end_last_line(self, take sorted: List<Splice<K>>) -> List<Splice<K>> {
+  if @takes_last_line { return sorted }
 
   index = sorted.find_where(splice => {
     @tree.is_open_end(splice.span.start) and @moves_of_lines.has(splice.edit_number)
-  }) else return
+  }) else return sorted
 
   sorted.insert(index, Splice { ..sorted[index], nodes: [@tree.line_break()], origin: none })
+  sorted
 }
