@@ -158,6 +158,7 @@ fn span_of<K: Kind>(siblings: [Cursor<K>]) -> Span {
 // Makes a new tree with all of the edits, or fails if any two overlap. The new tree shares every
 // node with the old one, except for those on the paths from the edits to the root.
 pub fn Batch.apply(self) -> Rewrite<K> fails Overlap {
+  claim fails == has_overlap(@splices)
   claim if succeeds {
     result.tree.node.printed() == spliced(@tree.node.printed(), @end_last_line(@sorted_splices()))
   }
@@ -173,14 +174,21 @@ pub fn Batch.apply(self) -> Rewrite<K> fails Overlap {
 }
 
 fn Batch.sorted_splices(self) -> List<Splice<K>> {
-  claim is_permutation(result, @splices)
+  claim is_permutation(result, @splices) and is_in_order(result)
+  claim has_overlap(result) == has_overlap(@splices)
 
   @splices.sorted_by(splice => (splice.span.from, splice.span.to, Int(splice.anchor)))
 }
 
 // In sorted splices, if any two overlap then so do two neighbors.
 fn refuse_overlap<K: Kind>(splices: [Splice<K>]) fails Overlap {
+  claim if is_in_order(splices) { fails == has_overlap(splices) }
+
   for index in 1..splices.size {
+    invariant every j in 0..index {
+      every i in 0..j { splices[i].span.to <= splices[j].span.from }
+    }
+
     (earlier, later) = (splices[index - 1], splices[index])
     if later.span.from < earlier.span.to {
       fail Overlap {
@@ -188,6 +196,23 @@ fn refuse_overlap<K: Kind>(splices: [Splice<K>]) fails Overlap {
         second: max(earlier.edit_number, later.edit_number),
         offset: later.span.start,
       }
+    }
+  }
+}
+
+// Two spans overlap if they share a step, or if one is a slot that's inside the other.
+spec fn has_overlap<K: Kind>(splices: [Splice<K>]) -> Bool {
+  any j in 0..splices.size {
+    any i in 0..j {
+      splices[i].span.from < splices[j].span.to and splices[j].span.from < splices[i].span.to
+    }
+  }
+}
+
+spec fn is_in_order<K: Kind>(splices: [Splice<K>]) -> Bool {
+  every j in 0..splices.size {
+    every i in 0..j {
+      (splices[i].span.from, splices[i].span.to) <= (splices[j].span.from, splices[j].span.to)
     }
   }
 }
