@@ -51,6 +51,7 @@ pub fn Builder.rest(self) -> Str { @source[@offset..] }
 // line's ending and the next line's indentation can belong to different nodes.
 pub fn Builder.token(edit self, kind: K, size: Int) fails BuildError {
   claim @whole_source() == (old self).whole_source()
+  claim fails == ((old self).rest().slice(0, size) is none)
   claim if succeeds { @offset == old @offset + size } else { identical(self, old self) }
 
   text = @source[@offset..].slice(0, size) else fail :bad_token_size(@offset)

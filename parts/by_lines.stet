@@ -50,11 +50,11 @@ fn within_line<K: Kind>(gap: Gap<K>) -> Attachment {
   // Some grammars have a token of code for the end of a line, or of the file.
   if after.token_text() is some(text) and text.is_blank() { return whole }
 
-  first = gap.trivia.find_where(token => token.role() == :comment) else return Attachment {}
-  last = gap.trivia.find_last_where(token => token.role() == :comment) else return Attachment {}
   if after.is_token() and gap.before is some(before) and not before.is_token() {
+    last = gap.trivia.find_last_where(token => token.role() == :comment) else return Attachment {}
     Attachment { to_before: last + 1 }
   } else {
+    first = gap.trivia.find_where(token => token.role() == :comment) else return Attachment {}
     Attachment { to_after: gap.trivia.size - first }
   }
 }

@@ -21,6 +21,7 @@ test owned {
   "a <x> <y> b", "b"                 => "<x> <y> b"
   "(a) <x> b", "(a)"                 => "(a) <x>"
   "(a) <x> (b)", "(b)"               => "<x> (b)"
+  "(a) b", "(a)"                     => "(a)"
   "#x\n#y\na", "#y"                  => "#y"
 }
 
