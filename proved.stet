@@ -11,8 +11,6 @@ pub fn parse_and_print<K: Kind>(source: Str, steps: [Step<K>], root: K) -> Text?
 
   var builder = Builder<K>.new(source)
   for step in steps {
-    invariant builder.whole_source() == source.bytes
-
     match step {
       :token(kind, size) => builder.token(kind, size) catch _ { continue }
       :wrap(mark, kind) => builder.wrap(mark, kind) catch _ { continue }

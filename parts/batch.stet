@@ -185,6 +185,7 @@ fn refuse_overlap<K: Kind>(splices: [Splice<K>]) fails Overlap {
   claim if is_in_order(splices) { fails == has_overlap(splices) }
 
   for index in 1..splices.size {
+    // So far, each splice ends before any later one begins.
     invariant every j in 0..index {
       every i in 0..j { splices[i].span.to <= splices[j].span.from }
     }

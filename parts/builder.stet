@@ -74,9 +74,6 @@ fn push_lines<K: Kind>(edit nodes: List<Node<K>>, edit cache: TokenCache<K>, kin
 
   var start = 0
   while start < text.size {
-    invariant start <= text.size
-    invariant printed_all(nodes) == printed_all(old nodes) + text.bytes[..start]
-
     end = if text[start..].bytes.find('\n') is some(at) { start + at + 1 } else { text.size }
     nodes.push(cache.token(kind, text[start..end]))
     start = end

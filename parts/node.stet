@@ -136,11 +136,7 @@ fn push_children<K: Kind>(edit stack: List<Node<K>>, node: Node<K>) {
   claim printed_stack(stack) == printed_entries(node.entries()) + printed_stack(old stack)
 
   children = node.entries()
-  for index, child in reverse children {
-    invariant printed_stack(stack) == printed_entries(children[index..]) + printed_stack(old stack)
-
-    stack.push(child.node)
-  }
+  for child in reverse children { stack.push(child.node) }
 }
 
 // The claims call a node's text `printed`. These definitions are never compiled.

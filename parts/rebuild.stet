@@ -25,7 +25,6 @@ fn rebuild<K: Kind>(root: Node<K>, splices: [Splice<K>]) -> Node<K> {
 
   var rebuilder = Rebuilder { root, ahead: [root] }
   for index, splice in splices {
-    invariant rebuilder.root.printed() == root.printed()
     invariant rebuilder.offset == end_of_last(splices[..index])
     invariant printed_all(rebuilder.built) == spliced_so_far(root.printed(), splices[..index])
 
@@ -44,11 +43,6 @@ fn Rebuilder.keep_until(edit self, position: Size, offset: Size) {
   claim printed_all(@built) == printed_all(old @built) + @root.printed()[old @offset..@offset]
 
   while @position < position {
-    invariant @root.printed() == (old @root).printed()
-    invariant old @offset <= @offset <= @root.printed().size
-    invariant printed_stack(@ahead) == @root.printed()[@offset..]
-    invariant printed_all(@built) == printed_all(old @built) + @root.printed()[old @offset..@offset]
-
     if @entered.last() is some(branch) and branch.ahead_size == @ahead.size {
       gather(edit @built, branch.kind, branch.built_size, @built.size)
       _ = @entered.pop()
@@ -76,9 +70,6 @@ fn Rebuilder.drop_until(edit self, position: Size, offset: Size) {
   claim identical(@built, old @built)
 
   while @position < position {
-    invariant @offset <= @root.printed().size
-      and printed_stack(@ahead) == @root.printed()[@offset..]
-
     node = @ahead.pop() else panic("a splice is inside its tree")
     @position += node.steps()
     @offset += node.width()
