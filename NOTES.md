@@ -16,3 +16,20 @@
 5. A pointer finds the node that I made it for, or says that it can't. It never finds another.
 6. A declaration that I move takes its own comments along, and nobody else's.
 7. A small edit to a large file is cheap, and no tree is too deep to use.
+
+## Other rules that a user would notice
+- Only "\n" ends a line, with or without a "\r" before it.
+- The builder cuts a space token after each "\n", and emits nothing for an empty one.
+- Wrapping no code leaves an empty branch right after the last code. An empty `wrap_list` goes after
+  the trivia that belongs to that code.
+- A mark is refused once the code before it has been wrapped.
+- A comment between two nodes on one line goes to the later, unless that's a token and the earlier
+  is a branch.
+- Comments only belong to their siblings, and the rule is asked anew for each version of a tree.
+- Inserts and moves to one place don't overlap. Those placed after the earlier node come first, and
+  those placed before the later node come last. Otherwise they're in the order of the calls.
+- If `move_with_comments` would join a last line that has no line break to another, it adds one,
+  like the file's last. A batch adds no other text by itself.
+- The root can be replaced, but not removed, moved or given a sibling.
+- An edit that's refused as it's added leaves the batch as it was.
+- Trees with the same kinds, shape and text are one version, and accept each other's pointers.
