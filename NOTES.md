@@ -30,6 +30,8 @@
   those placed before the later node come last. Otherwise they're in the order of the calls.
 - If `move_with_comments` would join a last line that has no line break to another, it adds one,
   like the file's last. A batch adds no other text by itself.
+- An added break has the kind of the last break if that's a space, or else of the file's last space,
+  or else of its last token.
 - The root can be replaced, but not removed, moved or given a sibling.
 - An edit that's refused as it's added leaves the batch as it was.
 - Trees with the same kinds, shape and text are one version, and accept each other's pointers.

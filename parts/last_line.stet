@@ -18,16 +18,25 @@ fn lacks_line_break<K: Kind>(target: Cursor<K>, with_trivia: [Cursor<K>]) -> Boo
   starts_line or target.trailing_trivia().any(token => token.node.role() == :comment)
 }
 
-// Makes a line break like the file's last one, as a space if the last line shows what kind that is.
+// Makes a line break like the file's last one, as a space if the file shows what kind that is.
 fn Tree.line_break(self) -> Node<K> {
-  var token = @token_at(@node.width() - 1) else panic("a line with no break isn't empty")
-  var kind = token.kind()
-  while not token.node.ends_line() and @token_at(token.start - 1) is some(previous) {
-    token = previous
-    if token.node.role() == :space { kind = token.kind() }
+  last_break = @node.width() - @node.green.last_line_width - 1
+  kind = if @token_at(last_break) is some(token) and token.node.role() == :space {
+    token.kind()
+  } else {
+    @node.green.space_kind else @last_token().kind()
   }
 
-  Node.token(kind, if token.text().ends_with("\r\n") { "\r\n" } else { "\n" })
+  Node.token(kind, if @byte_at(last_break - 1) == '\r' { "\r\n" } else { "\n" })
+}
+
+fn Tree.last_token(self) -> Cursor<K> {
+  @token_at(@node.width() - 1) else panic("a line with no break isn't empty")
+}
+
+fn Tree.byte_at(self, offset: Int) -> u8? {
+  token = try @token_at(offset)
+  (try token.node.token_text()).get(offset - token.start)
 }
 
 // Ends the last line before the first of the lines that are moved after it.

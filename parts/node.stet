@@ -24,7 +24,10 @@ type Green<K: Kind> {
   steps: Size,
   // A hash of the kinds, the shape and the text.
   fingerprint: u64,
-  ends_line: Bool,
+  // How many bytes follow the last "\n", or the whole width if there's none.
+  last_line_width: Size,
+  // The kind of the last space token. With these two, making a line break needs no search.
+  space_kind: K?,
   contents: Contents<K>,
 }
   claim @width == printed_contents(@contents).size
@@ -43,7 +46,8 @@ pub fn Node.token(kind: K, text: Str) -> Node<K> {
     width: text.size,
     steps: 1,
     fingerprint,
-    ends_line: text.ends_with("\n"),
+    last_line_width: text.size - (text.bytes.find_last('\n') else -1) - 1,
+    space_kind: if kind.role() == :space { kind } else { none },
     contents: :token(text),
   }
 
@@ -57,14 +61,17 @@ fn token_fingerprint<K: Kind>(kind: K, text: Str) -> u64 {
 pub fn Node.branch(kind: K, nodes: [Node<K>]) -> Node<K> {
   claim result.kind() == kind and result.printed() == printed_all(nodes)
 
-  var children = List<Child<K>>(), width = 0, position = 1, ends_line = false
+  var children = List<Child<K>>(), width = 0, position = 1
+  var last_line_width = 0, space_kind: K? = none
   var fingerprint = splitmix.mix(u64.wrap(kind.number()) +% splitmix.increment)
   children.reserve(nodes.size)
   for node in nodes {
     children.push(Child { node, offset: width, position })
     width += node.width()
     position += node.steps()
-    if node.width() > 0 { ends_line = node.ends_line() }
+    if node.has_line_break() { last_line_width = 0 }
+    last_line_width += node.green.last_line_width
+    space_kind = node.green.space_kind else space_kind
     fingerprint = splitmix.mix(fingerprint +% splitmix.increment) ^ node.green.fingerprint
   }
 
@@ -74,7 +81,8 @@ pub fn Node.branch(kind: K, nodes: [Node<K>]) -> Node<K> {
     width,
     steps: position + 1,
     fingerprint,
-    ends_line,
+    last_line_width,
+    space_kind,
     contents: :branch(children),
   }
 
@@ -93,7 +101,9 @@ pub fn Node.width(self) -> Size {
 fn Node.steps(self) -> Size { @green.steps }
 
 // Says whether the node's text ends with "\n".
-pub fn Node.ends_line(self) -> Bool { @green.ends_line }
+pub fn Node.ends_line(self) -> Bool { @has_line_break() and @green.last_line_width == 0 }
+
+fn Node.has_line_break(self) -> Bool { @green.last_line_width < @green.width }
 
 pub fn Node.is_token(self) -> Bool { @green.contents is :token(_) }
 

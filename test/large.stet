@@ -82,9 +82,25 @@ fn try_deep(count: Int) {
   report(edit since, "rename in each, and print", is_renamed)
 }
 
+// The last line has no break, so each move has to make one.
+fn try_open_end(count: Int) {
+  Console.print("The same sum, as a last line with no break")
+  long_line = "x = a" + " + a".repeat(count)
+  tree = grammar.parse("y = 1\n" + long_line)
+  (short, long) = (edits.find_entry(tree, "y"), edits.find_entry(tree, "x"))
+
+  var since = Clock.monotonic(), down = Batch.new(tree), up = Batch.new(tree)
+  down.move_with_comments(short, long.after_comments())
+  up.move_with_comments(long, short.before_comments())
+  swapped = [down.apply().tree, up.apply().tree]
+  report(edit since, "swap the lines, both ways", Clock.monotonic() - since < 10s)
+  report(edit since, "print", swapped.all(each => each.text() == long_line + "\ny = 1\n"))
+}
+
 fn main() {
   count = if Env.args() is [arg] { arg.to_int() else fail BadCount {} } else { 100_000 }
   if count < 1 { fail BadCount {} }
   try_wide(count)
   try_deep(count)
+  try_open_end(count)
 }

@@ -1,5 +1,5 @@
-import syntax { Attachment, Batch, Cursor, Gap, Node, Tree }
-import ./toy { Piece, Toy, find, group, parse, source_of, word }
+import syntax { Attachment, Batch, Cursor, Gap, Tree }
+import ./toy { Piece, Toy, comment, find, group, parse, source_of, space, word }
 
 fn owned_text(cursor: Cursor<Toy>) -> Text {
   (cursor.leading_trivia() + [cursor] + cursor.trailing_trivia()).map(part => part.text()).join("")
@@ -29,10 +29,6 @@ test "a node's comments leave out the spaces" {
   expect find(parse("#x\na #y\n"), "a").comments().map(each => each.text()) == ["#x", "#y"]
   expect parse("#x\na").root().comments().is_empty()
 }
-
-fn space(text: Str) -> Node<Toy> { Node.token(Toy.space, text) }
-
-fn comment(text: Str) -> Node<Toy> { Node.token(Toy.comment, text) }
 
 test "the default rule sees line breaks in any kind of token" {
   tree = Tree.new(group([

@@ -2,7 +2,7 @@
 // call keeps to the paths that it needs.
 
 import syntax { Batch, Tree }
-import ./toy { Toy, group, word }
+import ./toy { Toy, group, space, word }
 
 const width = 1 << 40
 
@@ -41,4 +41,28 @@ test "a pointer is carried through a long history, and every version stays as it
 
   expect versions[1000].find(pointer).start == width / 3 + 1000
   for count, tree in versions { expect tree.root().end() == width + count }
+}
+
+test "a last line that has no break isn't searched, however long it is" {
+  ending = each("\n", "\r\n")
+  tree = Tree.new(group([word("x"), space(ending), huge_tree().root_node()]))
+  (short, long) = (try tree.root().child(0), try tree.root().child(2))
+  var batch = Batch.new(tree)
+  if each(true, false) {
+    batch.move_with_comments(short, long.after_comments())
+  } else {
+    batch.move_with_comments(long, short.before_comments())
+  }
+
+  moved = batch.apply().tree
+  expect moved.root().end() == width + 1 + 2 * ending.size
+  expect moved.token_at(width)?.text() == ending
+}
+
+test "a file that's all one line isn't searched for a break" {
+  tree = Tree.new(group([huge_tree().root_node()]))
+  line = try tree.root().child(0)
+  var batch = Batch.new(tree)
+  batch.move_with_comments(line, line.before_comments())
+  expect batch.apply().tree.token_at(width)?.text() == "\n"
 }

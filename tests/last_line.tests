@@ -1,4 +1,4 @@
-import syntax { Batch }
+import syntax { Batch, Node, Role, Tree }
 import ./toy { find, parse }
 
 // Moves each of the nodes in turn to just after `anchor` and its comments.
@@ -47,4 +47,36 @@ test "the added break is a space, and pointers allow for it" {
   for old_token in tree.root().children() {
     expect rewrite.tree.find(try rewrite.carry(old_token.pointer())).text() == old_token.text()
   }
+}
+
+type Layout = name | blank | newline | file
+
+Layout is syntax.Kind {
+  fn number(self) -> Int { Int(self) }
+
+  fn role(self) -> Role {
+    if self is :blank | :newline { :space } else { :code }
+  }
+}
+
+// The kind and text of the break that's given to a last line which follows these tokens.
+fn added_break(tokens: [(Layout, Str)]) -> (Layout, Text) {
+  nodes = tokens.map(((kind, text)) => Node.token(kind, text)) + [Node.token(Layout.name, "z")]
+  tree = Tree.new(Node.branch(Layout.file, nodes))
+  last = tree.root().child(tokens.size) else panic("the last line was just added")
+  var batch = Batch.new(tree)
+  batch.move_with_comments(last, last.before_comments())
+  added = batch.apply().tree.root().child(nodes.size) else panic("a break was added")
+  (added.kind(), added.text())
+}
+
+test added_break {
+  [(:newline, "\n"), (:blank, " ")]      => (:newline, "\n")
+  [(:newline, "\n"), (:newline, "\r\n")] => (:newline, "\r\n")
+  [(:newline, "\r\n"), (:newline, "\n")] => (:newline, "\n")
+  [(:name, "a\r"), (:newline, "\n")]     => (:newline, "\r\n")
+  [(:name, "a\r\n"), (:blank, " ")]      => (:blank, "\r\n")
+  [(:blank, " "), (:name, "a"), (:name, "\n")] => (:blank, "\n")
+  [(:name, "a\n")]                       => (:name, "\n")
+  []                                     => (:name, "\n")
 }

@@ -19,6 +19,10 @@ pub Toy is syntax.Kind {
 
 pub fn word(text: Str) -> Node<Toy> { Node.token(Toy.word, text) }
 
+pub fn space(text: Str) -> Node<Toy> { Node.token(Toy.space, text) }
+
+pub fn comment(text: Str) -> Node<Toy> { Node.token(Toy.comment, text) }
+
 pub fn group(children: [Node<Toy>]) -> Node<Toy> { Node.branch(Toy.group, children) }
 
 const spaces = ascii_set(" \t\r\n")
