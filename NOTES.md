@@ -22,6 +22,8 @@
 - The builder cuts a space token after each "\n", and emits nothing for an empty one.
 - Wrapping no code leaves an empty branch right after the last code. An empty `wrap_list` goes after
   the trivia that belongs to that code.
+- `wrap_list` can't see the code that follows, so the rule is told that there's none. By default the
+  last item then gets all the trivia up to the end of its line, even if more code is on that line.
 - A mark is refused once the code before it has been wrapped.
 - A comment between two nodes on one line goes to the later, unless that's a token and the earlier
   is a branch.

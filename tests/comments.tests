@@ -1,8 +1,6 @@
-import syntax { Attachment, Batch, Cursor, Gap, Tree }
-import ./toy { Piece, Toy, comment, find, group, parse, source_of, space, word }
-
-fn owned_text(cursor: Cursor<Toy>) -> Text {
-  (cursor.leading_trivia() + [cursor] + cursor.trailing_trivia()).map(part => part.text()).join("")
+import syntax { Batch, Tree }
+import ./toy {
+  Piece, all_to_previous, comment, find, group, owned_text, parse, source_of, space, word,
 }
 
 // The text that belongs to one node of a source, by the default rule.
@@ -53,8 +51,6 @@ test "a gap at the start of a branch knows whether it starts a line" {
   expect owned_text(find(Tree.new(group([word("a"), inner])), "b")) == "b"
   expect owned_text(find(Tree.new(group([word("a\n"), inner])), "b")) == " b"
 }
-
-fn all_to_previous(gap: Gap<Toy>) -> Attachment { Attachment { to_before: gap.trivia.size } }
 
 test "a rule of your own holds for a tree and its rewrites" {
   tree = parse("a\n#x\nb", all_to_previous)

@@ -1,9 +1,12 @@
-import syntax { Batch, Builder, Tree }
-import ./toy { Toy, find, next_token, shape, word }
+import syntax { Batch, Builder, CommentRule, Cursor, Tree }
+import ./toy {
+  Piece, Rule, Toy, all_to_next, all_to_previous, find, next_token, owned_text, parse, shape,
+  source_of, word,
+}
 
 // Each capital letter is a heading, and the words up to the next one are its list.
-fn parse_sections(source: Str) -> Tree<Toy> {
-  var builder = Builder<Toy>.new(source)
+fn parse_sections(source: Str, take rule: CommentRule<Toy> = syntax.by_lines) -> Tree<Toy> {
+  var builder = Builder<Toy>.new(source, rule)
   while not builder.rest().is_empty() {
     section = builder.mark()
     builder.token(:word, 1)
@@ -46,4 +49,78 @@ test "items move between lists, and stay in them" {
   moved = batch.apply().tree
   expect moved.text() == "A #1\nc #3\nx\n#4\nD #5\n#2\nb\n#6\nE\n"
   expect find(moved, each("b", "x\n")).parent()?.kind() == :list
+}
+
+test "the builder's own rule says what a list holds at each end" {
+  source = "A #1\n#2\nb #3\n#4\nC #5\n#6\n"
+  expect shape(parse_sections(source, all_to_previous).root_node())
+    == "[[A| |#1|\n|#2|\n|[b| |#3|\n|#4|\n]]|[C| |#5|\n|#6|\n|[]]]"
+  expect shape(parse_sections(source, all_to_next).root_node())
+    == "[[A|[ |#1|\n|#2|\n|b]]| |#3|\n|#4|\n|[C|[]]| |#5|\n|#6|\n]"
+}
+
+// The shape of a comment line and a word, in a list that follows these tokens of code.
+fn list_after(tokens: [Str]) -> Text {
+  source = tokens.join("") + "#1\nb"
+  var builder = Builder<Toy>.new(source)
+  for text in tokens { builder.token(:word, text.size) }
+  items = builder.mark()
+  while not builder.rest().is_empty() {
+    (kind, size) = next_token(builder.rest())
+    builder.token(kind, size)
+  }
+
+  builder.wrap_list(items, :list)
+  shape(builder.finish(:file).root_node())
+}
+
+test list_after {
+  []               => "[[#1|\n|b]]"
+  [""]             => "[|[#1|\n|b]]"
+  ["a\n"]          => "[a\n|[#1|\n|b]]"
+  ["a\n", ""]      => "[a\n||[#1|\n|b]]"
+  ["a"]            => "[a|#1|\n|[b]]"
+  ["a\n", "a", ""] => "[a\n|a||#1|\n|[b]]"
+}
+
+// Each word owns the same trivia in a list as it would with no list around it.
+test "a list neither hides its items' trivia nor takes its neighbors'" (
+  pieces: List<Piece>,
+  from: u8,
+  count: u8,
+) {
+  source = source_of(pieces.filter(piece => piece is not :open | :close))
+  choice = each(Rule.all)
+  rule = choice.rule()
+  flat = parse(source, rule)
+  tokens = flat.root().children()
+  words = tokens.filter(token => not token.node.is_trivia())
+  if words.is_empty() { return }
+  first = Int(from) % words.size
+  last = first + Int(count) % (words.size - first)
+
+  var builder = Builder<Toy>.new(source, rule)
+  end = words.get(last + 1)?.index else tokens.size
+  emit(edit builder, tokens[..words[first].index])
+  items = builder.mark()
+  emit(edit builder, tokens[words[first].index..end])
+  builder.wrap_list(items, :list)
+  emit(edit builder, tokens[end..])
+
+  // The builder can't see what follows a list. So by default, if that's on the same line, the last
+  // item gets all of the trivia up to it.
+  var expected = words.map(owned_text)
+  if choice == :default and words.get(last + 1) is some(next) {
+    if not source[words[last].end()..next.start].has('\n') {
+      expected[last] += source[words[last].end()..next.start]
+      expected[last + 1] = source[next.start..(next.trailing_trivia().last() else next).end()]
+    }
+  }
+
+  listed = builder.finish(:file)
+  expect words.filter_map(item => listed.token_at(item.start)).map(owned_text) == expected
+}
+
+fn emit(edit builder: Builder<Toy>, tokens: [Cursor<Toy>]) {
+  for token in tokens { builder.token(token.kind(), token.node.width()) }
 }

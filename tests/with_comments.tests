@@ -1,5 +1,5 @@
-import syntax { Attachment, Batch, Gap, Overlap }
-import ./toy { Toy, find, parse, word }
+import syntax { Batch, Overlap }
+import ./toy { all_to_next, find, parse, word }
 
 const source = "#title\n\n#about a\na #after a\n\n  #about b\n  b\nc #after c\n"
 
@@ -41,8 +41,6 @@ test "an edit of a comment overlaps a move that takes it" {
   batch.move_with_comments(find(tree, "b"), find(tree, "a").before_comments())
   expect batch.apply() fails Overlap { first: 0, second: 1, .. }
 }
-
-fn all_to_next(gap: Gap<Toy>) -> Attachment { Attachment { to_after: gap.trivia.size } }
 
 test "the tree's own rule says what moves" {
   tree = parse("a <x> b <y> c", all_to_next)
