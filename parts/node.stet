@@ -38,7 +38,7 @@ type Contents<K: Kind> = token(Text) | branch(List<Child<K>>)
 type Child<K: Kind> { node: Node<K>, offset: Size, position: Size }
 
 pub fn Node.token(kind: K, text: Str) -> Node<K> {
-  claim result.kind() == kind and result.printed() == text.bytes
+  claim result.is_token() and result.kind() == kind and result.printed() == text.bytes
 
   fingerprint = token_fingerprint(kind, text)
   green = Green {

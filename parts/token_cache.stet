@@ -9,7 +9,7 @@ const token_slots = 1024
 type TokenCache<K: Kind> { slots: List<Node<K>?> = List.filled(token_slots, none) }
 
 fn TokenCache.token(edit self, kind: K, text: Str) -> Node<K> {
-  claim result.printed() == text.bytes
+  claim result.is_token() and result.kind() == kind and result.printed() == text.bytes
 
   edit slot = @slots[Int(token_fingerprint(kind, text) % token_slots)]
   if slot is some(seen) and seen.kind() == kind and seen.token_text() == text { return seen }

@@ -1,4 +1,4 @@
-import syntax { Builder, Mark }
+import syntax { Builder, Mark, Role }
 import ./toy { Toy, parse, shape }
 
 test "malformed source is printed as it was" {
@@ -109,4 +109,21 @@ test "the builder agrees with a plain list of shapes" (steps: List<Step>) {
   }
 
   expect shape(builder.finish(:file).root_node()) == "[{shapes.join("|")}]"
+}
+
+data Numbered { n: Int }
+
+Numbered is syntax.Kind {
+  fn number(self) -> Int { @n }
+
+  fn role(self) -> Role { :code }
+}
+
+// There are more kinds than the token cache has slots, so some of them have to share one.
+test "tokens with the same text keep their own kinds, even in one slot of the cache" {
+  kinds = List.filled_by(5000, n => Numbered { n })
+  source = "a".repeat(kinds.size)
+  var builder = Builder<Numbered>.new(source)
+  for kind in kinds { builder.token(kind, 1) }
+  expect builder.finish(kinds[0]).root_node().children().map(token => token.kind()) == kinds
 }
