@@ -28,8 +28,8 @@
 - A comment between two nodes on one line goes to the later, unless that's a token and the earlier
   is a branch.
 - Comments only belong to their siblings, and the rule is asked anew for each version of a tree.
-- Inserts and moves to one place don't overlap. Those placed after the earlier node come first, and
-  those placed before the later node come last. Otherwise they're in the order of the calls.
+- Inserts and moves to one place don't overlap. They come out by how their slots were got (`after`,
+  `after_comments`, `slot_at`, `before_comments`, `before`), and then in the order of the calls.
 - If `move_with_comments` would join a last line that has no line break to another, it adds one,
   like the file's last. A batch adds no other text by itself.
 - An added break has the kind of the last break if that's a space, or else of the file's last space,

@@ -112,7 +112,7 @@ pub fn Batch.move_with_comments(edit self, target: Cursor<K>, slot: Slot)
     @takes_last_line = true
   }
 
-  if nodes[nodes.size - 1].ends_line() { @moves_of_lines.add(@size) }
+  if last_ends_line(nodes) == true { @moves_of_lines.add(@size) }
   @add_move(span_of(moved), nodes, slot)
   @size += 1
 }

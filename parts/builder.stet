@@ -120,7 +120,7 @@ fn Builder.gap(self, start: Size, end: Size) -> Gap<K> {
     before: @pending.get(start - 1),
     trivia: copy @pending[start..end],
     after: @pending.get(end),
-    starts_line: @pending[..start].last_where(node => node.width() > 0)?.ends_line() else true,
+    starts_line: last_ends_line(@pending[..start]) else true,
   }
 }
 

@@ -103,6 +103,11 @@ fn Node.steps(self) -> Size { @green.steps }
 // Says whether the node's text ends with "\n".
 pub fn Node.ends_line(self) -> Bool { @has_line_break() and @green.last_line_width == 0 }
 
+// The same for a run of nodes, or none if they have no text.
+fn last_ends_line<K: Kind>(nodes: [Node<K>]) -> Bool? {
+  nodes.last_where(node => node.width() > 0)?.ends_line()
+}
+
 fn Node.has_line_break(self) -> Bool { @green.last_line_width < @green.width }
 
 pub fn Node.is_token(self) -> Bool { @green.contents is :token(_) }

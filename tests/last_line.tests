@@ -1,5 +1,5 @@
 import syntax { Batch, Node, Role, Tree }
-import ./toy { find, parse }
+import ./toy { all_to_next, find, group, parse, space, word }
 
 // Moves each of the nodes in turn to just after `anchor` and its comments.
 fn moved_after(source: Str, names: [Str], anchor: Str) -> Text {
@@ -47,6 +47,13 @@ test "the added break is a space, and pointers allow for it" {
   for old_token in tree.root().children() {
     expect rewrite.tree.find(try rewrite.carry(old_token.pointer())).text() == old_token.text()
   }
+}
+
+test "a moved line counts as one even if an empty node comes last" {
+  tree = Tree.new(group([space("\n"), word(""), word("a")]), all_to_next)
+  var batch = Batch.new(tree)
+  batch.move_with_comments(try tree.root().child(1), find(tree, "a").after_comments())
+  expect batch.apply().tree.text() == "a\n\n"
 }
 
 type Layout = name | blank | newline | file

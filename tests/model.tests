@@ -1,170 +1,270 @@
 // Compares batches with a slow model, in which every node has an id and edits name those ids. It
 // knows nothing of offsets or positions.
 
-import syntax { Batch, Cursor, Node, Overlap, Tree }
-import ./toy { Toy }
-
-// A token has text, and a branch doesn't. A node that an edit made has no id.
-data Model { id: Int?, text: Text?, children: List<Model> = [] }
+import syntax { Batch, Cursor, Overlap, Slot, Tree }
+import ./model_tree {
+  Growth, Model, flatten, grow, id_of, is_comment, is_whole_lines, leaf, model_text, number,
+  owned_range, place_of, text_before, to_node, token_text,
+}
+import ./toy { Rule, Toy }
 
 // The numbers in an edit pick among the tree's nodes.
 type Edit =
   | replace(u8, Fresh)
   | set_text(u8)
   | remove(u8)
-  | insert(u8, u8, Fresh)
-  | move(u8, u8, u8)
+  | remove_with_comments(u8)
+  | insert(SlotPick, Fresh)
+  | move(u8, SlotPick)
+  | move_with_comments(u8, SlotPick)
+
+// The calls that give a slot, in the order that their nodes come out when they share a place.
+type Side = after | after_comments | slot_at | before_comments | before
+
+data SlotPick { side: Side, node: u8, index: u8 }
 
 type Fresh = token | empty | nested
 type Edits = List<Edit> where it.size <= 6
 type Rounds = List<Edits> where it.size <= 4
-type Growth = token | empty_token | open | close
 
-// What a batch does to the model. A key of `arrivals` is a branch's id and an index among its
-// children.
+// A branch's id, and an index among its children.
+data Place { parent: Int, index: Int, side: Side }
+
+data Arrival { place: Place, models: List<Model>, wants_own_line: Bool = false }
+
+// What a batch does to the model.
 data Plan {
+  rule: Rule,
+  // The old tree, flattened.
+  nodes: List<Model>,
   // Each node that's taken out of its place, with what takes that place.
   taken: List<(Int, List<Model>)> = [],
-  arrivals: Map<(Int, Int), List<Model>> = Map(),
-}
-
-fn grow(steps: [Growth]) -> Model {
-  var open: List<List<Model>> = [[]]
-  for index, step in steps + List.filled(steps.size, Growth.close) {
-    match step {
-      :token => open[open.size - 1].push(Model { id: none, text: "t{index % 3}" })
-      :empty_token => open[open.size - 1].push(Model { id: none, text: "" })
-      :open => open.push([])
-      :close => if open.size > 1 and open.pop() is some(children) {
-        open[open.size - 1].push(Model { id: none, text: none, children })
-      }
-    }
-  }
-
-  Model { id: none, text: none, children: open[0] }
+  // The siblings that each edit with comments takes, as their parent and a range.
+  runs: List<(Int, Int, Int)> = [],
+  arrivals: List<Arrival> = [],
+  edit_count: Int = 0,
+  // Whether the text ends in a line that has no break, and that stays where it is.
+  is_open: Bool,
 }
 
 fn fresh_model(fresh: Fresh) -> Model {
   match fresh {
-    :token => Model { id: none, text: "new" }
+    :token => leaf(:word, "new")
     :empty => grow([])
     :nested => grow([:open, :token, :close, :token])
   }
 }
 
-// Gives each node its index in `flatten` as its id.
-fn number(edit model: Model, edit next: Int) {
-  model.id = next
-  next += 1
-  for edit child in model.children { number(edit child, edit next) }
-}
-
-fn flatten(model: Model) -> List<Model> { [model] + model.children.flat_map(flatten) }
-
-fn model_text(model: Model) -> Text { flatten(model).filter_map(each => each.text).join("") }
-
-fn to_node(model: Model) -> Node<Toy> {
-  if model.text is some(text) { toy.word(text) } else { toy.group(model.children.map(to_node)) }
-}
-
-fn rewritten(model: Model, plan: Plan) -> List<Model> {
-  id = model.id else panic("the model was numbered")
-  if plan.taken.first_where(taken => taken.0 == id) is some(taken) { return taken.1 }
+fn rewritten(model: Model, edit plan: Plan) -> List<Model> {
+  parent = id_of(model)
+  if plan.taken.first_where(taken => taken.0 == parent) is some(taken) { return taken.1 }
 
   var children = List<Model>()
   for index in 0..=model.children.size {
-    if plan.arrivals.get((id, index)) is some(arrived) { children.extend(arrived) }
-    if model.children.get(index) is some(child) { children.extend(rewritten(child, plan)) }
+    here = plan.arrivals.filter(each => (each.place.parent, each.place.index) == (parent, index))
+    for arrival in here.sorted_by(each => Int(each.place.side)) {
+      if plan.is_open and arrival.wants_own_line and plan.is_at_end(parent, index) {
+        children.push(plan.line_break())
+        plan.is_open = false
+      }
+
+      children.extend(arrival.models)
+    }
+
+    if model.children.get(index) is some(child) { children.extend(rewritten(child, edit plan)) }
   }
 
   [Model { ..model, children }]
 }
 
-// Edits overlap if anything else happens at or inside a node that's taken.
-fn overlaps(nodes: [Model], plan: Plan) -> Bool {
-  plan.taken.any(((id, _)) => {
-    inside = flatten(nodes[id]).filter_map(node => node.id)
-    plan.taken.count(other => inside.has(other.0)) > 1
-      or plan.arrivals.any((slot, _) => inside.has(slot.0))
+fn Plan.is_at_end(self, parent: Int, index: Int) -> Bool {
+  text_before(@nodes, parent, index) == token_text(@nodes)
+}
+
+fn Plan.line_break(self) -> Model {
+  (earlier_lines, last_line) = token_text(@nodes).cut_last('\n')
+  text = if last_line is not none and earlier_lines.ends_with("\r") { "\r\n" } else { "\n" }
+  last = @nodes.last_where(node => (node.text else "") != "") else panic("the line isn't empty")
+  leaf(if @nodes.any(node => node.kind == :space) { :space } else { last.kind }, text)
+}
+
+// Edits overlap if anything else happens at or inside a node that's taken, or if something arrives
+// among the siblings that one edit takes.
+fn Plan.overlaps(self) -> Bool {
+  splits_run = @runs.any(((parent, start, end)) => {
+    @arrivals.any(each => each.place.parent == parent and start < each.place.index < end)
+  })
+
+  splits_run or @taken.any(((id, _)) => {
+    inside = flatten(@nodes[id]).map(id_of)
+    @taken.count(other => inside.has(other.0)) > 1
+      or @arrivals.any(each => inside.has(each.place.parent))
   })
 }
 
+// Takes out a node and its trivia. Returns those, with a break if they end the last line.
+fn Plan.take_with_trivia(edit self, id: Int) -> List<Model> {
+  (parent, index) = place_of(@nodes, id)
+  (start, end) = owned_range(@nodes, id, @rule)
+  siblings = copy @nodes[parent].children
+  for sibling in siblings[start..end] { @taken.push((id_of(sibling), [])) }
+  @runs.push((parent, start, end))
+
+  is_line =
+    is_whole_lines(text_before(@nodes, parent, start)) or siblings[index + 1..end].any(is_comment)
+  is_unended = not is_whole_lines(model_text(siblings[start..end]))
+  if not (is_line and is_unended and @is_at_end(parent, end)) { return siblings[start..end] }
+
+  @is_open = false
+  siblings[start..end] + [@line_break()]
+}
+
 // Adds an edit to both the batch and the plan, unless the tree has no node that it could be for.
-fn add(
-  change: Edit,
-  nodes: [Model],
-  cursors: [Cursor<Toy>],
-  edit batch: Batch<Toy>,
-  edit plan: Plan,
-) {
+fn add(change: Edit, cursors: [Cursor<Toy>], edit batch: Batch<Toy>, edit plan: Plan) {
   match change {
     :replace(pick, fresh) => {
-      id = Int(pick) % nodes.size
+      id = plan.choose(pick, _ => true) else return
       batch.replace(cursors[id], to_node(fresh_model(fresh)))
       plan.taken.push((id, [fresh_model(fresh)]))
     }
-    :set_text(pick) => if choose(nodes, pick, node => node.text is not none) is some(id) {
+    :set_text(pick) => {
+      id = plan.choose(pick, node => node.text is not none) else return
       batch.set_text(cursors[id], "renamed")
-      plan.taken.push((id, [Model { id, text: "renamed" }]))
+      plan.taken.push((id, [Model { ..plan.nodes[id], text: "renamed" }]))
     }
-    :remove(pick) => if choose(nodes, pick, node => node.id != 0) is some(id) {
+    :remove(pick) => {
+      id = plan.choose_child(pick) else return
       batch.remove(cursors[id])
       plan.taken.push((id, []))
     }
-    :insert(pick, at, fresh) => if choose_slot(nodes, pick, at) is some((parent, index)) {
-      batch.insert(slot_of(cursors[parent], index), [to_node(fresh_model(fresh))])
-      plan.arrivals.get_or_insert((parent, index), []).push(fresh_model(fresh))
+    :remove_with_comments(pick) => {
+      id = plan.choose_child(pick) else return
+      batch.remove_with_comments(cursors[id])
+      _ = plan.take_with_trivia(id)
     }
-    :move(moved, pick, at) => {
-      id = choose(nodes, moved, node => node.id != 0) else return
-      (parent, index) = choose_slot(nodes, pick, at) else return
-      batch.move(cursors[id], slot_of(cursors[parent], index))
+    :insert(at, fresh) => {
+      (place, slot) = plan.choose_slot(at, cursors) else return
+      batch.insert(slot, [to_node(fresh_model(fresh))])
+      plan.arrivals.push(Arrival { place, models: [fresh_model(fresh)] })
+    }
+    :move(pick, at) => {
+      id = plan.choose_child(pick) else return
+      (place, slot) = plan.choose_slot(at, cursors) else return
+      batch.move(cursors[id], slot)
       plan.taken.push((id, []))
-      plan.arrivals.get_or_insert((parent, index), []).push(nodes[id])
+      plan.arrivals.push(Arrival { place, models: [plan.nodes[id]] })
     }
+    :move_with_comments(pick, at) => {
+      id = plan.choose_child(pick) else return
+      (place, slot) = plan.choose_slot(at, cursors) else return
+      batch.move_with_comments(cursors[id], slot)
+      models = plan.take_with_trivia(id)
+      wants_own_line = model_text(models).ends_with("\n")
+      plan.arrivals.push(Arrival { place, models, wants_own_line })
+    }
+  }
+
+  plan.edit_count += 1
+}
+
+// Small numbers are drawn most, so half of them count from the end, where the last line is.
+fn pick_index(pick: u8, count: Int) -> Int {
+  index = Int(pick) / 2 % count
+  if pick % 2 == 0 { index } else { count - 1 - index }
+}
+
+fn Plan.choose(self, pick: u8, suits: fn(Model) -> Bool) -> Int? {
+  suitable = @nodes.filter(suits)
+  if suitable.is_empty() { none } else { suitable[pick_index(pick, suitable.size)].id }
+}
+
+fn Plan.choose_child(self, pick: u8) -> Int? { @choose(pick, node => node.id != 0) }
+
+fn Plan.choose_slot(self, pick: SlotPick, cursors: [Cursor<Toy>]) -> (Place, Slot)? {
+  side = pick.side
+  if side == :slot_at {
+    branch = try @choose(pick.node, node => node.text is none)
+    at = pick_index(pick.index, @nodes[branch].children.size + 1)
+    slot = cursors[branch].slot_at(at) else panic("the model has this slot")
+    return (Place { parent: branch, index: at, side }, slot)
+  }
+
+  id = try @choose_child(pick.node)
+  (parent, index) = place_of(@nodes, id)
+  (start, end) = owned_range(@nodes, id, @rule)
+  match side {
+    :before => (Place { parent, index, side }, cursors[id].before())
+    :after => (Place { parent, index: index + 1, side }, cursors[id].after())
+    :before_comments => (Place { parent, index: start, side }, cursors[id].before_comments())
+    else => (Place { parent, index: end, side }, cursors[id].after_comments())
   }
 }
 
-fn choose(nodes: [Model], pick: u8, suits: fn(Model) -> Bool) -> Int? {
-  suitable = nodes.filter(suits)
-  if suitable.is_empty() { none } else { suitable[Int(pick) % suitable.size].id }
-}
+// Applies some edits to both the model and the tree, and compares all that can be seen of them.
+fn check_round(edit model: Model, edit tree: Tree<Toy>, rule: Rule, edits: [Edit]) {
+  var next_id = 0, batch = Batch.new(tree)
+  number(edit model, edit next_id)
+  old_text = model_text([model])
+  var plan = Plan { rule, nodes: flatten(model), is_open: not is_whole_lines(old_text) }
+  cursors = tree.root().walk().list()
+  for change in edits { add(change, cursors, edit batch, edit plan) }
+  expect batch.size == plan.edit_count
+  if plan.overlaps() {
+    expect batch.apply() fails Overlap { .. }
+    return
+  }
 
-fn choose_slot(nodes: [Model], pick: u8, at: u8) -> (Int, Int)? {
-  parent = try choose(nodes, pick, node => node.text is none)
-  (parent, Int(at) % (nodes[parent].children.size + 1))
-}
+  rewrite = batch.apply()
+  expected = rewritten(model, edit plan)[0]
+  expect rewrite.tree.text() == model_text([expected]) and tree.text() == old_text
+  expect toy.shape(rewrite.tree.root_node()) == toy.shape(to_node(expected))
 
-fn slot_of(parent: Cursor<Toy>, index: Int) -> syntax.Slot {
-  parent.slot_at(index) else panic("the model has this slot")
+  new_cursors = rewrite.tree.root().walk().list()
+  expect new_cursors.map(cursor => cursor.kind()) == flatten(expected).map(node => node.kind)
+
+  new_ids = flatten(expected).map(node => node.id)
+  for id, cursor in cursors {
+    carried = new_ids.find(id).map(index => new_cursors[index].pointer())
+    expect rewrite.carry(cursor.pointer()) == carried
+  }
+
+  (model, tree) = (copy expected, rewrite.tree)
 }
 
 test "batches agree with the model on overlaps, text, shape and pointers" (
   growth: List<Growth>,
+  rule: Rule,
   rounds: Rounds,
 ) {
-  var model = grow(growth), tree = Tree.new(to_node(model))
-  for edits in rounds {
-    var next_id = 0, batch = Batch.new(tree), plan = Plan {}
-    number(edit model, edit next_id)
-    (nodes, cursors) = (flatten(model), tree.root().walk().list())
-    for change in edits { add(change, nodes, cursors, edit batch, edit plan) }
-    if overlaps(nodes, plan) {
-      expect batch.apply() fails Overlap { .. }
-      continue
+  var model = grow(growth), tree = Tree.new(to_node(model), rule.rule())
+  for edits in rounds { check_round(edit model, edit tree, rule, edits) }
+}
+
+type Short = List<Growth> where it.size <= 8
+
+// Drawn edits seldom bring a node to the very end of a file, so this tries every node and slot.
+test "each move with comments in a small tree agrees with the model" (growth: Short, rule: Rule) {
+  start = grow(growth)
+  picks = List.filled_by(flatten(start).size, index => u8(2 * index))
+  for target in picks {
+    for node in picks {
+      for side in Side.all {
+        var model = copy start, tree = Tree.new(to_node(start), rule.rule())
+        change: Edit = :move_with_comments(target, SlotPick { side, node, index: 1 })
+        check_round(edit model, edit tree, rule, [change])
+      }
     }
+  }
+}
 
-    rewrite = batch.apply()
-    expected = rewritten(model, plan)[0]
-    expect rewrite.tree.text() == model_text(expected) and tree.text() == model_text(model)
-    expect toy.shape(rewrite.tree.root_node()) == toy.shape(to_node(expected))
-
-    new_ids = flatten(expected).map(node => node.id)
-    new_pointers = rewrite.tree.root().walk().map(cursor => cursor.pointer())
-    for id, cursor in cursors {
-      expect rewrite.carry(cursor.pointer()) == new_ids.find(id).map(index => new_pointers[index])
-    }
-
-    (model, tree) = (copy expected, rewrite.tree)
+test "each node owns the trivia that the model gives it" (growth: List<Growth>, rule: Rule) {
+  var model = grow(growth), next_id = 0
+  number(edit model, edit next_id)
+  nodes = flatten(model)
+  for id, cursor in Tree.new(to_node(model), rule.rule()).root().walk().list() {
+    if id == 0 { continue }
+    start = cursor.index - cursor.leading_trivia().size
+    end = cursor.index + 1 + cursor.trailing_trivia().size
+    expect (start, end) == owned_range(nodes, id, rule)
   }
 }
