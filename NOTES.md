@@ -7,6 +7,8 @@
   same. A node that's moved, or a token whose text is set, is still the same node.
 - Does an edit inside a node that the same batch moves overlap that move? It's taken to, so the two
   need a batch each.
+- May a batch add a line break that the file's last line lacks? The spec only says that text is
+  preserved. It's taken to be better than letting a comment swallow code, so see the rule below.
 
 ## Rules that must always hold
 1. Printing my tree gives back my source, byte for byte, however broken it is.
@@ -30,8 +32,9 @@
 - Comments only belong to their siblings, and the rule is asked anew for each version of a tree.
 - Inserts and moves to one place don't overlap. They come out by how their slots were got (`after`,
   `after_comments`, `slot_at`, `before_comments`, `before`), and then in the order of the calls.
-- If `move_with_comments` would join a last line that has no line break to another, it adds one,
-  like the file's last. A batch adds no other text by itself.
+- If the last line has no line break, `move_with_comments` adds one, like the file's last. It does so
+  when it moves that line or the end of it with a comment, even to where it was. It also does when it
+  puts a line after that line, or code after its comment. A batch adds no other text by itself.
 - An added break has the kind of the last break if that's a space, or else of the file's last space,
   or else of its last token.
 - The root can be replaced, but not removed, moved or given a sibling.

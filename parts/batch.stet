@@ -9,9 +9,8 @@ pub type Batch<K: Kind> {
   splices: List<Splice<K>> = [],
   // How many edits have been added, which is also the number of the next one.
   pub readonly size: Size = 0,
-  // These two are for a last line that has no line break. See last_line.stet.
+  // Whether it moves or removes a last line that has no line break. See last_line.stet.
   takes_last_line: Bool = false,
-  moves_of_lines: Set<Size> = Set(),
 }
 
 // Puts nodes in place of a run of siblings. Either may be empty.
@@ -22,6 +21,8 @@ type Splice<K: Kind> {
   origin: Span?,
   anchor: Anchor,
   edit_number: Size,
+  // Whether it follows a last line that has no line break, and mustn't run into it.
+  wants_break: Bool,
 }
 
 // A run of siblings, as positions on the tour and as bytes.
@@ -100,7 +101,8 @@ pub fn Batch.move(edit self, target: Cursor<K>, slot: Slot) fails WrongTree | Ba
 // Moves a node, and the spaces and comments that belong to it. To keep the nodes around the slot
 // with their own comments, get it from `before_comments` or `after_comments`.
 //
-// If this would join the file's last line to another because it has no line break, it's given one.
+// If the file's last line has no line break, it's given one where it would otherwise run into
+// another line, or its comment would swallow code.
 pub fn Batch.move_with_comments(edit self, target: Cursor<K>, slot: Slot)
     fails WrongTree | BadEdit {
   @check_child(target)
@@ -112,8 +114,8 @@ pub fn Batch.move_with_comments(edit self, target: Cursor<K>, slot: Slot)
     @takes_last_line = true
   }
 
-  if last_ends_line(nodes) == true { @moves_of_lines.add(@size) }
-  @add_move(span_of(moved), nodes, slot)
+  wants_break = @tree.is_open_end(slot.offset) and needs_own_line(target, nodes)
+  @add_move(span_of(moved), nodes, slot, wants_break)
   @size += 1
 }
 
@@ -137,13 +139,20 @@ fn Batch.add_splice(
   take nodes: List<Node<K>>,
   origin: Span? = none,
   anchor: Anchor = :by_index,
+  wants_break: Bool = false,
 ) {
-  @splices.push(Splice { span, nodes, origin, anchor, edit_number: @size })
+  @splices.push(Splice { span, nodes, origin, anchor, edit_number: @size, wants_break })
 }
 
-fn Batch.add_move(edit self, span: Span, take nodes: List<Node<K>>, slot: Slot) {
+fn Batch.add_move(
+  edit self,
+  span: Span,
+  take nodes: List<Node<K>>,
+  slot: Slot,
+  wants_break: Bool = false,
+) {
   @add_splice(span, [])
-  @add_splice(slot.span(), nodes, origin: span, anchor: slot.anchor)
+  @add_splice(slot.span(), nodes, origin: span, anchor: slot.anchor, wants_break: wants_break)
 }
 
 fn Cursor.span(self) -> Span {

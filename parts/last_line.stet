@@ -9,13 +9,24 @@ fn Tree.is_open_end(self, offset: Size) -> Bool {
   offset == @node.width() and not @node.ends_line()
 }
 
+fn Tree.ends_in_comment(self) -> Bool { @last_token().node.role() == :comment }
+
 // Says whether a node and its trivia end the file, and would own its last line break if it had one.
 fn lacks_line_break<K: Kind>(target: Cursor<K>, with_trivia: [Cursor<K>]) -> Bool {
   span = span_of(with_trivia)
   if span.start == span.end or not target.tree.is_open_end(span.end) { return false }
 
   starts_line = target.tree.token_at(span.start - 1)?.node.ends_line() else true
-  starts_line or target.trailing_trivia().any(token => token.node.role() == :comment)
+  starts_line
+    or target.trailing_trivia().any(token => token.node.role() == :comment)
+    or (not target.node.is_token() and target.tree.ends_in_comment())
+}
+
+// Says whether what's moved after the last line is a line itself, or is code that its comment would
+// swallow.
+fn needs_own_line<K: Kind>(target: Cursor<K>, moved: [Node<K>]) -> Bool {
+  is_line = last_ends_line(moved) else return false
+  is_line or (not target.node.is_trivia() and target.tree.ends_in_comment())
 }
 
 // Makes a line break like the file's last one, as a space if the file shows what kind that is.
@@ -39,13 +50,11 @@ fn Tree.byte_at(self, offset: Int) -> u8? {
   (try token.node.token_text()).get(offset - token.start)
 }
 
-// Ends the last line before the first of the lines that are moved after it.
+// Ends the last line before the first of the moves that would run into it.
 fn Batch.end_last_line(self, take sorted: List<Splice<K>>) -> List<Splice<K>> {
   if @takes_last_line { return sorted }
 
-  index = sorted.find_where(splice => {
-    @tree.is_open_end(splice.span.start) and @moves_of_lines.has(splice.edit_number)
-  }) else return sorted
+  index = sorted.find_where(splice => splice.wants_break) else return sorted
 
   sorted.insert(index, Splice { ..sorted[index], nodes: [@tree.line_break()], origin: none })
   sorted

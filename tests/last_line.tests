@@ -1,5 +1,5 @@
 import syntax { Batch, Node, Role, Tree }
-import ./toy { all_to_next, find, group, parse, space, word }
+import ./toy { all_to_next, comment, find, group, parse, space, word }
 
 // Moves each of the nodes in turn to just after `anchor` and its comments.
 fn moved_after(source: Str, names: [Str], anchor: Str) -> Text {
@@ -20,6 +20,7 @@ test moved_after {
   "a\nb\nc #x", ["b", "a"], "c"      => "c #x\nb\na\n"
   "a\nb\nc #x", ["a", "c", "b"], "c" => "a\nc #x\nb\n"
   "a\nb\nc #x", ["a"], "b"           => "b\na\nc #x"
+  "a b\nc #x", ["a"], "c"            => " b\nc #x\na"
   "a b c", ["c"], "a"                => "ac b "
   "a b c", ["a"], "c"                => " b ca"
 }
@@ -54,6 +55,13 @@ test "a moved line counts as one even if an empty node comes last" {
   var batch = Batch.new(tree)
   batch.move_with_comments(try tree.root().child(1), find(tree, "a").after_comments())
   expect batch.apply().tree.text() == "a\n\n"
+}
+
+test "a branch that ends in the file's last comment is given a break" {
+  tree = Tree.new(group([word("a"), space(" "), group([word("b"), comment("#x")])]))
+  var batch = Batch.new(tree)
+  batch.move_with_comments(find(tree, "b#x"), find(tree, "a").before_comments())
+  expect batch.apply().tree.text() == "b#x\na "
 }
 
 type Layout = name | blank | newline | file

@@ -3,8 +3,8 @@
 
 import syntax { Batch, Cursor, Overlap, Slot, Tree }
 import ./model_tree {
-  Growth, Model, flatten, grow, id_of, is_comment, is_whole_lines, leaf, model_text, number,
-  owned_range, place_of, text_before, to_node, token_text,
+  Growth, Model, flatten, grow, id_of, is_code, is_comment, is_whole_lines, leaf, model_text,
+  number, owned_range, place_of, text_before, to_node, token_text,
 }
 import ./toy { Rule, Toy }
 
@@ -84,8 +84,12 @@ fn Plan.is_at_end(self, parent: Int, index: Int) -> Bool {
 fn Plan.line_break(self) -> Model {
   (earlier_lines, last_line) = token_text(@nodes).cut_last('\n')
   text = if last_line is not none and earlier_lines.ends_with("\r") { "\r\n" } else { "\n" }
-  last = @nodes.last_where(node => (node.text else "") != "") else panic("the line isn't empty")
-  leaf(if @nodes.any(node => node.kind == :space) { :space } else { last.kind }, text)
+  leaf(if @nodes.any(node => node.kind == :space) { :space } else { @last_kind() }, text)
+}
+
+// The kind of the token that the text ends in.
+fn Plan.last_kind(self) -> Toy {
+  @nodes.last_where(node => (node.text else "") != "")?.kind else :file
 }
 
 // Edits overlap if anything else happens at or inside a node that's taken, or if something arrives
@@ -110,8 +114,9 @@ fn Plan.take_with_trivia(edit self, id: Int) -> List<Model> {
   for sibling in siblings[start..end] { @taken.push((id_of(sibling), [])) }
   @runs.push((parent, start, end))
 
-  is_line =
-    is_whole_lines(text_before(@nodes, parent, start)) or siblings[index + 1..end].any(is_comment)
+  is_line = is_whole_lines(text_before(@nodes, parent, start))
+    or siblings[index + 1..end].any(is_comment)
+    or (@nodes[id].text is none and @last_kind() == :comment)
   is_unended = not is_whole_lines(model_text(siblings[start..end]))
   if not (is_line and is_unended and @is_at_end(parent, end)) { return siblings[start..end] }
 
@@ -159,7 +164,9 @@ fn add(change: Edit, cursors: [Cursor<Toy>], edit batch: Batch<Toy>, edit plan: 
       (place, slot) = plan.choose_slot(at, cursors) else return
       batch.move_with_comments(cursors[id], slot)
       models = plan.take_with_trivia(id)
-      wants_own_line = model_text(models).ends_with("\n")
+      text = model_text(models)
+      is_swallowed = plan.last_kind() == :comment and is_code(plan.nodes[id]) and text != ""
+      wants_own_line = text.ends_with("\n") or is_swallowed
       plan.arrivals.push(Arrival { place, models, wants_own_line })
     }
   }

@@ -76,7 +76,7 @@ pub fn is_whole_lines(text: Str) -> Bool { text.is_empty() or text.ends_with("\n
 
 pub fn is_comment(model: Model) -> Bool { model.kind == :comment }
 
-fn is_code(model: Model) -> Bool { model.kind is not :space | :comment }
+pub fn is_code(model: Model) -> Bool { model.kind is not :space | :comment }
 
 // Returns the range of a node's siblings that it makes up along with its trivia.
 pub fn owned_range(nodes: [Model], id: Int, rule: Rule) -> (Int, Int) {

@@ -1,5 +1,5 @@
-import syntax { Batch, Overlap }
-import ./toy { all_to_next, find, parse, word }
+import syntax { Batch, Overlap, Tree }
+import ./toy { Piece, Toy, all_to_next, find, parse, source_of, word }
 
 const source = "#title\n\n#about a\na #after a\n\n  #about b\n  b\nc #after c\n"
 
@@ -73,4 +73,25 @@ test "sorting a file's entries keeps each with its own lines" (
   }
 
   expect batch.apply().tree.text() == order.map(name => texts[name]).join("")
+}
+
+type FewPieces = List<Piece> where it.size <= 10
+
+fn sorted_comments(tree: Tree<Toy>) -> List<Text> {
+  comments = tree.root().walk().filter(cursor => cursor.kind() == :comment)
+  comments.map(cursor => cursor.text()).sorted()
+}
+
+// This reads the new text as the user's parser would, and doesn't ask who owns what.
+test "no move with comments lets a comment swallow code" (pieces: FewPieces) {
+  tree = parse(source_of(pieces) + each("", " #last"))
+  code = tree.root().walk().filter(cursor => cursor.depth > 0 and not cursor.node.is_trivia())
+  for target in code {
+    for slot in code.flat_map(anchor => [anchor.before_comments(), anchor.after_comments()]) {
+      var batch = Batch.new(tree)
+      batch.move_with_comments(target, slot)
+      rewrite = batch.apply() catch Overlap(_) { continue }
+      expect sorted_comments(parse(rewrite.tree.text())) == sorted_comments(tree)
+    }
+  }
 }
