@@ -53,6 +53,9 @@ pub fn Builder.token(edit self, kind: K, size: Int) fails BuildError {
   claim @whole_source() == (old self).whole_source()
   claim fails == ((old self).rest().slice(0, size) is none)
   claim if succeeds { @offset == old @offset + size } else { identical(self, old self) }
+  claim every mark: Mark {
+    if (old self).accepts(mark) { @accepts(mark) }
+  }
 
   text = @source[@offset..].slice(0, size) else fail :bad_token_size(@offset)
   if kind.role() == :code {
@@ -83,6 +86,8 @@ fn push_lines<K: Kind>(edit nodes: List<Node<K>>, edit cache: TokenCache<K>, kin
 // Marks the place after the last code that was emitted. So it makes no difference whether the
 // trivia after that has been emitted yet.
 pub fn Builder.mark(self) -> Mark {
+  claim @accepts(result)
+
   Mark { code_count: @pending_code.size, serial: @pending_code.last()?.serial else 0 }
 }
 
@@ -91,7 +96,8 @@ pub fn Builder.mark(self) -> Mark {
 // after the last code, which can stand for something that's missing.
 pub fn Builder.wrap(edit self, mark: Mark, kind: K) fails BuildError {
   claim @whole_source() == (old self).whole_source() and @offset == old @offset
-  claim if fails { identical(self, old self) }
+  claim fails == not (old self).accepts(mark)
+  claim if succeeds { @accepts(mark) and @ends_in_branch(kind) } else { identical(self, old self) }
 
   (start, end) = @code_since(mark)
   @wrap_range(mark, kind, start, end)
@@ -102,7 +108,8 @@ pub fn Builder.wrap(edit self, mark: Mark, kind: K) fails BuildError {
 // So emit the trivia that follows the list before you call this.
 pub fn Builder.wrap_list(edit self, mark: Mark, kind: K) fails BuildError {
   claim @whole_source() == (old self).whole_source() and @offset == old @offset
-  claim if fails { identical(self, old self) }
+  claim fails == not (old self).accepts(mark)
+  claim if succeeds { @accepts(mark) and @ends_in_branch(kind) } else { identical(self, old self) }
 
   (start, end) = @code_since(mark)
   trailing = attach(@rule, @gap(end, @pending.size)).to_before
@@ -140,6 +147,8 @@ fn Builder.end_of_code(self, count: Size) -> Size {
 
 fn Builder.wrap_range(edit self, mark: Mark, kind: K, start: Size, end: Size) {
   claim @whole_source() == (old self).whole_source() and @offset == old @offset
+  claim @ends_in_branch(kind)
+  claim if (old self).accepts(mark) { @accepts(mark) }
 
   gather(edit @pending, kind, start, end)
   @last_serial += 1
@@ -151,6 +160,7 @@ fn Builder.wrap_range(edit self, mark: Mark, kind: K, start: Size, end: Size) {
 fn gather<K: Kind>(edit nodes: List<Node<K>>, kind: K, start: Size, end: Size) {
   require start <= end <= nodes.size
   claim printed_all(nodes) == printed_all(old nodes)
+  claim start < nodes.size and nodes[start].kind() == kind and not nodes[start].is_token()
 
   spec before = nodes[..start]
   spec inside = nodes[start..end]
@@ -173,3 +183,15 @@ pub fn Builder.finish(self, kind: K) -> Tree<K> fails BuildError {
 }
 
 pub spec fn Builder.whole_source(self) -> [u8] { @source.bytes }
+
+// Says whether the code before a mark is still unwrapped.
+pub spec fn Builder.accepts(self, mark: Mark) -> Bool {
+  mark.code_count == 0
+    or (@pending_code.get(mark.code_count - 1) is some(code) and code.serial == mark.serial)
+}
+
+// Says whether the last code that was emitted is a branch of this kind.
+pub spec fn Builder.ends_in_branch(self, kind: K) -> Bool {
+  code = @pending_code.last() else return false
+  @pending.get(code.index) is some(node) and node.kind() == kind and not node.is_token()
+}

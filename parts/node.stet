@@ -59,7 +59,8 @@ fn token_fingerprint<K: Kind>(kind: K, text: Str) -> u64 {
 }
 
 pub fn Node.branch(kind: K, nodes: [Node<K>]) -> Node<K> {
-  claim result.kind() == kind and result.printed() == printed_all(nodes)
+  claim not result.is_token() and result.kind() == kind
+  claim result.printed() == printed_all(nodes)
 
   var children = List<Child<K>>(), width = 0, position = 1
   var last_line_width = 0, space_kind: K? = none
