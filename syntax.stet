@@ -14,6 +14,7 @@
 pub module
 
 part parts/node
+part parts/tour
 part parts/tree
 part parts/builder
 part parts/token_cache

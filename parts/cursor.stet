@@ -15,6 +15,19 @@ pub type Cursor<K: Kind> {
   position: Size,
   above: Frozen<Cursor<K>>?,
 }
+  // The tree has this node's text at its offset, and this node at its position.
+  claim has_at(@tree.node.printed(), @node.printed(), @start)
+  claim has_at(@tree.node.tour(), @node.tour(), @position)
+  // Those are its own, and not a twin's: they count all that comes before it.
+  claim match @above {
+    none => identical(@node, @tree.node) and @start == 0 and @position == 0 and @depth == 0
+    some(parent) => identical(parent.tree, @tree)
+      and parent.node.entries().get(@index) is some(child)
+      and identical(child.node, @node)
+      and @start == parent.start + child.offset
+      and @position == parent.position + child.position
+      and @depth == parent.depth + 1
+  }
 
 pub fn Cursor.kind(self) -> K { @node.kind() }
 
@@ -50,6 +63,21 @@ fn Cursor.sibling(self, index: Int) -> Cursor<K>? {
 
 fn child_of<K: Kind>(parent: Frozen<Cursor<K>>, index: Size) -> Cursor<K> {
   child = parent.node.entries()[index]
+  proof child_is_in_parent(parent.node, index)
+  proof has_at_nested(
+    parent.tree.node.printed(),
+    parent.node.printed(),
+    child.node.printed(),
+    parent.start,
+    child.offset,
+  )
+  proof has_at_nested(
+    parent.tree.node.tour(),
+    parent.node.tour(),
+    child.node.tour(),
+    parent.position,
+    child.position,
+  )
   Cursor {
     tree: parent.tree,
     node: child.node,

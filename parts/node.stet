@@ -31,6 +31,8 @@ type Green<K: Kind> {
   contents: Contents<K>,
 }
   claim @width == printed_contents(@contents).size
+  claim @steps == tour_of(@kind, @contents).size
+  claim if @contents is :branch(children) { is_laid_out(children) }
 
 type Contents<K: Kind> = token(Text) | branch(List<Child<K>>)
 
@@ -39,6 +41,7 @@ type Child<K: Kind> { node: Node<K>, offset: Size, position: Size }
 
 pub fn Node.token(kind: K, text: Str) -> Node<K> {
   claim result.is_token() and result.kind() == kind and result.printed() == text.bytes
+  claim identical(result.tour(), [:token(kind, text.bytes)])
 
   fingerprint = token_fingerprint(kind, text)
   green = Green {
@@ -61,12 +64,19 @@ fn token_fingerprint<K: Kind>(kind: K, text: Str) -> u64 {
 pub fn Node.branch(kind: K, nodes: [Node<K>]) -> Node<K> {
   claim not result.is_token() and result.kind() == kind
   claim result.printed() == printed_all(nodes)
+  claim identical(result.tour(), [:enter(kind)] + tour_all(nodes) + [:leave])
 
   var children = List<Child<K>>(), width = 0, position = 1
   var last_line_width = 0, space_kind: K? = none
   var fingerprint = splitmix.mix(u64.wrap(kind.number()) +% splitmix.increment)
   children.reserve(nodes.size)
-  for node in nodes {
+  for index, node in nodes {
+    invariant children.size == index and is_laid_out(children)
+    invariant printed_entries(children) == printed_all(nodes[..index])
+    invariant identical(tour_entries(children), tour_all(nodes[..index]))
+    invariant width == printed_entries(children).size
+    invariant position == 1 + tour_entries(children).size
+
     children.push(Child { node, offset: width, position })
     width += node.width()
     position += node.steps()

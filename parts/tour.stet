@@ -1,0 +1,52 @@
+// The tour, as the claims see it. It has all of a tree's kinds, shape and text, in one flat list.
+// These definitions are never compiled.
+
+part of syntax
+
+pub spec type Stop<K: Kind> = token(K, [u8]) | enter(K) | leave
+
+pub spec fn Node.tour(self) -> [Stop<K>] { tour_of(@green.kind, @green.contents) }
+
+spec fn tour_of<K: Kind>(kind: K, contents: Contents<K>) -> [Stop<K>] {
+  match contents {
+    :token(text) => [:token(kind, text.bytes)]
+    :branch(children) => [:enter(kind)]
+      + children.flat_map(child => tour_of(child.node.green.kind, child.node.green.contents))
+      + [:leave]
+  }
+}
+
+pub spec fn tour_all<K: Kind>(nodes: [Node<K>]) -> [Stop<K>] { nodes.flat_map(node => node.tour()) }
+
+spec fn tour_entries<K: Kind>(children: [Child<K>]) -> [Stop<K>] {
+  children.flat_map(child => tour_of(child.node.green.kind, child.node.green.contents))
+}
+
+// Says whether each child's offset and position count all of the children before it.
+spec fn is_laid_out<K: Kind>(children: [Child<K>]) -> Bool {
+  every i in 0..children.size {
+    children[i].offset == printed_entries(children[..i]).size
+      and children[i].position == 1 + tour_entries(children[..i]).size
+  }
+}
+
+// Says whether `part` is what `whole` has from index `at` on.
+spec fn has_at<T: Exact>(whole: [T], part: [T], at: Int) -> Bool {
+  0 <= at <= whole.size - part.size and identical(whole[at..at + part.size], part)
+}
+
+proof fn has_at_nested<T: Exact>(outer: [T], middle: [T], inner: [T], at: Int, inner_at: Int) {
+  require has_at(outer, middle, at), has_at(middle, inner, inner_at)
+  claim has_at(outer, inner, at + inner_at)
+}
+
+proof fn child_is_in_parent<K: Kind>(node: Node<K>, index: Int) {
+  require 0 <= index < node.entries().size
+
+  spec child = node.entries()[index]
+  claim has_at(node.printed(), child.node.printed(), child.offset)
+  claim has_at(node.tour(), child.node.tour(), child.position)
+
+  children = node.entries()
+  prove identical(children, children[..index] + [child] + children[index + 1..])
+}
