@@ -62,6 +62,8 @@ fn Cursor.sibling(self, index: Int) -> Cursor<K>? {
 }
 
 fn child_of<K: Kind>(parent: Frozen<Cursor<K>>, index: Size) -> Cursor<K> {
+  claim result.index == index and identical(result.above, some(parent))
+
   child = parent.node.entries()[index]
   proof child_is_in_parent(parent.node, index)
   proof has_at_nested(

@@ -18,19 +18,31 @@ WrongTree is Shown {
 }
 
 pub fn Cursor.pointer(self) -> Pointer {
+  claim result.fingerprint == @tree.fingerprint() and result.position == @position
+  claim starts_node(@tree.node.tour(), result.position)
+
   Pointer { fingerprint: @tree.fingerprint(), position: @position }
 }
 
 // Returns the node that a pointer names.
 pub fn Tree.find(self, pointer: Pointer) -> Cursor<K> fails WrongTree {
-  claim if succeeds { result.pointer() == pointer }
+  claim if succeeds { result.pointer() == pointer and identical(result.tree, self) }
+  claim if pointer.fingerprint == @fingerprint() and starts_node(@node.tour(), pointer.position) {
+    succeeds
+  }
 
   if pointer.fingerprint != @fingerprint() { fail WrongTree {} }
 
   var cursor = @root()
   while cursor.position != pointer.position {
+    invariant identical(cursor.tree, self)
+    invariant if starts_node(@node.tour(), pointer.position) {
+      starts_node(cursor.node.tour(), pointer.position - cursor.position)
+    }
+
     wanted = pointer.position - cursor.position
     index = cursor.node.entries().partition_point(child => child.position <= wanted) - 1
+    proof children_adjoin(cursor.node, index)
 
     // Only another tree with the same fingerprint could have a node where this one has none.
     cursor = cursor.child(index) else fail WrongTree {}

@@ -22,6 +22,10 @@ spec fn tour_entries<K: Kind>(children: [Child<K>]) -> [Stop<K>] {
   children.flat_map(child => tour_of(child.node.green.kind, child.node.green.contents))
 }
 
+spec fn starts_node<K: Kind>(tour: [Stop<K>], position: Int) -> Bool {
+  0 <= position < tour.size and tour[position] is not :leave
+}
+
 // Says whether each child's offset and position count all of the children before it.
 spec fn is_laid_out<K: Kind>(children: [Child<K>]) -> Bool {
   every i in 0..children.size {
@@ -49,4 +53,21 @@ proof fn child_is_in_parent<K: Kind>(node: Node<K>, index: Int) {
 
   children = node.entries()
   prove identical(children, children[..index] + [child] + children[index + 1..])
+}
+
+// What follows a child, or the branch's start if `index` is -1, is the next child or else the end.
+proof fn children_adjoin<K: Kind>(node: Node<K>, index: Int) {
+  require -1 <= index < node.entries().size
+
+  spec children = node.entries()
+  spec end = if index < 0 { 0 } else { children[index].offset + children[index].node.width() }
+  spec to = if index < 0 { 1 } else { children[index].position + children[index].node.steps() }
+  claim if not node.is_token() {
+    end == (children.get(index + 1)?.offset else node.width())
+      and to == (children.get(index + 1)?.position else (node.steps() - 1))
+  }
+
+  if index >= 0 {
+    prove identical(children[..index + 1], children[..index] + [children[index]])
+  }
 }

@@ -26,17 +26,33 @@ pub fn Tree.root(self) -> Cursor<K> {
 
 // Returns the token that holds the byte at `offset`, or none if the text has no such byte.
 pub fn Tree.token_at(self, offset: Int) -> Cursor<K>? {
+  claim (result is not none) == (0 <= offset < @node.printed().size)
+  claim if result is some(token) {
+    identical(token.tree, self) and token.node.is_token() and token.start <= offset < token.end()
+  }
+
   if 0 <= offset < @node.width() { @covering(offset, offset + 1) } else { none }
 }
 
 // Returns the deepest node that holds all of a range of bytes, or none if the text has no such
 // range. An empty range between two nodes belongs to the later one.
 pub fn Tree.covering(self, start: Int, end: Int) -> Cursor<K>? {
+  claim (result is not none) == (0 <= start <= end <= @node.printed().size)
+  claim if result is some(found) {
+    identical(found.tree, self)
+      and found.start <= start
+      and end <= found.end()
+      and (end != start + 1 or found.node.is_token())
+  }
+
   if not 0 <= start <= end <= @node.width() { return none }
 
   var cursor = @root()
   loop {
+    invariant identical(cursor.tree, self) and cursor.start <= start and end <= cursor.end()
+
     index = cursor.node.entries().partition_point(child => cursor.start + child.offset <= start) - 1
+    proof children_adjoin(cursor.node, index)
     child = cursor.child(index) else return cursor
     if child.end() < end { return cursor }
     cursor = child
