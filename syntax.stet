@@ -22,7 +22,9 @@ part parts/cursor
 part parts/pointer
 part parts/slot
 part parts/batch
+part parts/spliced
 part parts/rebuild
+part parts/rebuild_proof
 part parts/rewrite
 part parts/comments
 part parts/by_lines

@@ -161,6 +161,11 @@ fn gather<K: Kind>(edit nodes: List<Node<K>>, kind: K, start: Size, end: Size) {
   require start <= end <= nodes.size
   claim printed_all(nodes) == printed_all(old nodes)
   claim start < nodes.size and nodes[start].kind() == kind and not nodes[start].is_token()
+  claim identical(nodes, (old nodes)[..start] + [nodes[start]] + (old nodes)[end..])
+  claim identical(
+    nodes[start].tour(),
+    [:enter(kind)] + tour_all((old nodes)[start..end]) + [:leave],
+  )
 
   spec before = nodes[..start]
   spec inside = nodes[start..end]

@@ -160,9 +160,16 @@ pub fn Node.text(self) -> Text {
 // Pushes a node's children on a stack, so that the first is on top.
 fn push_children<K: Kind>(edit stack: List<Node<K>>, node: Node<K>) {
   claim printed_stack(stack) == printed_entries(node.entries()) + printed_stack(old stack)
+  claim stack.size >= old stack.size and identical(stack[..old stack.size], old stack)
+  claim identical(tour_stack(stack[old stack.size..]), tour_entries(node.entries()))
 
   children = node.entries()
-  for child in reverse children { stack.push(child.node) }
+  for index, child in reverse children {
+    invariant stack.size >= old stack.size and identical(stack[..old stack.size], old stack)
+    invariant identical(tour_stack(stack[old stack.size..]), tour_entries(children[index..]))
+
+    stack.push(child.node)
+  }
 }
 
 // The claims call a node's text `printed`. These definitions are never compiled.

@@ -22,6 +22,12 @@ spec fn tour_entries<K: Kind>(children: [Child<K>]) -> [Stop<K>] {
   children.flat_map(child => tour_of(child.node.green.kind, child.node.green.contents))
 }
 
+// The tour of a stack of nodes, starting from its top.
+spec fn tour_stack<K: Kind>(stack: [Node<K>]) -> [Stop<K>] {
+  top = stack.last() else return []
+  top.tour() + tour_stack(stack[..stack.size - 1])
+}
+
 spec fn starts_node<K: Kind>(tour: [Stop<K>], position: Int) -> Bool {
   0 <= position < tour.size and tour[position] is not :leave
 }

@@ -1,0 +1,41 @@
+// What the claims say that splices do. These definitions are never compiled.
+
+part of syntax
+
+// What the splices would do to plain text: each one's bytes are replaced, and the rest are kept.
+spec fn spliced<K: Kind>(text: [u8], splices: [Splice<K>]) -> [u8] {
+  spliced_so_far(text, splices) + between(text, end_of_last(splices), text.size)
+}
+
+spec fn spliced_so_far<K: Kind>(text: [u8], splices: [Splice<K>]) -> [u8] {
+  last = splices.last() else return []
+  earlier = splices[..splices.size - 1]
+  kept = between(text, end_of_last(earlier), last.span.start)
+  spliced_so_far(text, earlier) + kept + printed_all(last.nodes)
+}
+
+spec fn end_of_last<K: Kind>(splices: [Splice<K>]) -> Int { splices.last()?.span.end else 0 }
+
+spec fn between<T: Exact>(items: [T], start: Int, end: Int) -> [T] {
+  if 0 <= start <= end <= items.size { items[start..end] } else { [] }
+}
+
+// What the splices would do to a tour, in the same way.
+spec fn spliced_tour<K: Kind>(tour: [Stop<K>], splices: [Splice<K>]) -> [Stop<K>] {
+  spliced_tour_so_far(tour, splices) + between(tour, to_of_last(splices), tour.size)
+}
+
+spec fn spliced_tour_so_far<K: Kind>(tour: [Stop<K>], splices: [Splice<K>]) -> [Stop<K>] {
+  last = splices.last() else return []
+  earlier = splices[..splices.size - 1]
+  kept = between(tour, to_of_last(earlier), last.span.from)
+  spliced_tour_so_far(tour, earlier) + kept + tour_all(last.nodes)
+}
+
+spec fn to_of_last<K: Kind>(splices: [Splice<K>]) -> Int { splices.last()?.span.to else 0 }
+
+// Says whether each splice ends before the next begins, and the last by position `limit`.
+spec fn are_within<K: Kind>(splices: [Splice<K>], limit: Int) -> Bool {
+  last = splices.last() else return limit >= 0
+  last.span.to <= limit and are_within(splices[..splices.size - 1], last.span.from)
+}
