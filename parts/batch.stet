@@ -12,6 +12,7 @@ pub type Batch<K: Kind> {
   // Whether it moves or removes a last line that has no line break. See last_line.stet.
   takes_last_line: Bool = false,
 }
+  claim every splice in @splices { not splice.wants_break or splice.span.is_open_end_of(@tree) }
 
 // Puts nodes in place of a run of siblings. Either may be empty.
 type Splice<K: Kind> {
@@ -141,6 +142,8 @@ fn Batch.add_splice(
   anchor: Anchor = :by_index,
   wants_break: Bool = false,
 ) {
+  proved require not wants_break or span.is_open_end_of(@tree)
+
   @splices.push(Splice { span, nodes, origin, anchor, edit_number: @size, wants_break })
 }
 
@@ -151,6 +154,8 @@ fn Batch.add_move(
   slot: Slot,
   wants_break: Bool = false,
 ) {
+  proved require not wants_break or slot.span().is_open_end_of(@tree)
+
   @add_splice(span, [])
   @add_splice(slot.span(), nodes, origin: span, anchor: slot.anchor, wants_break: wants_break)
 }
@@ -169,7 +174,7 @@ fn span_of<K: Kind>(siblings: [Cursor<K>]) -> Span {
 pub fn Batch.apply(self) -> Rewrite<K> fails Overlap {
   claim fails == has_overlap(@splices)
   claim if succeeds {
-    result.tree.node.printed() == spliced(@tree.node.printed(), @end_last_line(@sorted_splices()))
+    identical(result.old_root, @tree.node) and @is_applied_as(@sorted_splices(), result.splices)
   }
 
   sorted = @sorted_splices()
@@ -179,12 +184,15 @@ pub fn Batch.apply(self) -> Rewrite<K> fails Overlap {
     tree: Tree { node: rebuild(@tree.node, splices), rule: @tree.rule },
     old_fingerprint: @tree.fingerprint(),
     survivors: find_survivors(@tree.node, splices),
+    old_root: proof_only(@tree.node),
+    splices: proof_only(splices),
   }
 }
 
 fn Batch.sorted_splices(self) -> List<Splice<K>> {
   claim is_permutation(result, @splices) and is_in_order(result)
   claim has_overlap(result) == has_overlap(@splices)
+  claim every splice in result { not splice.wants_break or splice.span.is_open_end_of(@tree) }
 
   @splices.sorted_by(splice => (splice.span.from, splice.span.to, Int(splice.anchor)))
 }

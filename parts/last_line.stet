@@ -31,6 +31,8 @@ fn needs_own_line<K: Kind>(target: Cursor<K>, moved: [Node<K>]) -> Bool {
 
 // Makes a line break like the file's last one, as a space if the file shows what kind that is.
 fn Tree.line_break(self) -> Node<K> {
+  claim result.is_line_break()
+
   last_break = @node.width() - @node.green.last_line_width - 1
   kind = if @token_at(last_break) is some(token) and token.node.role() == :space {
     token.kind()
@@ -52,10 +54,41 @@ fn Tree.byte_at(self, offset: Int) -> u8? {
 
 // Ends the last line before the first of the moves that would run into it.
 fn Batch.end_last_line(self, take sorted: List<Splice<K>>) -> List<Splice<K>> {
+  proved require every splice in sorted {
+    not splice.wants_break or splice.span.is_open_end_of(@tree)
+  }
+
+  claim @is_applied_as(old sorted, result)
+
   if @takes_last_line { return sorted }
 
   index = sorted.find_where(splice => splice.wants_break) else return sorted
 
   sorted.insert(index, Splice { ..sorted[index], nodes: [@tree.line_break()], origin: none })
   sorted
+}
+
+// What a batch applies is what it recorded, with at most one more splice. That one only adds a line
+// break to a text that has none at its end, and only if a move wants it.
+spec fn Batch.is_applied_as(self, recorded: [Splice<K>], applied: [Splice<K>]) -> Bool {
+  index = recorded.find_where(splice => splice.wants_break) else return identical(applied, recorded)
+  if @takes_last_line { return identical(applied, recorded) }
+
+  added = applied.get(index) else return false
+  identical(applied, recorded[..index] + [added] + recorded[index..])
+    and added.span == recorded[index].span
+    and added.span.is_open_end_of(@tree)
+    and added.origin is none
+    and added.nodes is [only]
+    and only.is_line_break()
+}
+
+spec fn Node.is_line_break(self) -> Bool {
+  @is_token() and (@printed() == "\n".bytes or @printed() == "\r\n".bytes)
+}
+
+// Says whether this is a slot at the end of a text that doesn't end in a line break.
+spec fn Span.is_open_end_of<K: Kind>(self, tree: Tree<K>) -> Bool {
+  text = tree.node.printed()
+  @from == @to and @start == text.size and @end == text.size and text.last() != '\n'
 }

@@ -32,6 +32,7 @@ type Green<K: Kind> {
 }
   claim @width == printed_contents(@contents).size
   claim @steps == tour_of(@kind, @contents).size
+  claim is_last_line(printed_contents(@contents), @last_line_width)
   claim if @contents is :branch(children) { is_laid_out(children) }
 
 type Contents<K: Kind> = token(Text) | branch(List<Child<K>>)
@@ -75,6 +76,7 @@ pub fn Node.branch(kind: K, nodes: [Node<K>]) -> Node<K> {
     invariant printed_entries(children) == printed_all(nodes[..index])
     invariant identical(tour_entries(children), tour_all(nodes[..index]))
     invariant width == printed_entries(children).size
+    invariant is_last_line(printed_entries(children), last_line_width)
     invariant position == 1 + tour_entries(children).size
 
     children.push(Child { node, offset: width, position })
@@ -112,7 +114,11 @@ pub fn Node.width(self) -> Size {
 fn Node.steps(self) -> Size { @green.steps }
 
 // Says whether the node's text ends with "\n".
-pub fn Node.ends_line(self) -> Bool { @has_line_break() and @green.last_line_width == 0 }
+pub fn Node.ends_line(self) -> Bool {
+  claim result == (@printed().last() == '\n')
+
+  @has_line_break() and @green.last_line_width == 0
+}
 
 // The same for a run of nodes, or none if they have no text.
 fn last_ends_line<K: Kind>(nodes: [Node<K>]) -> Bool? {
@@ -195,4 +201,10 @@ spec fn printed_entries<K: Kind>(children: [Child<K>]) -> [u8] {
 spec fn printed_stack<K: Kind>(stack: [Node<K>]) -> [u8] {
   top = stack.last() else return []
   top.printed() + printed_stack(stack[..stack.size - 1])
+}
+
+spec fn is_last_line(text: [u8], width: Int) -> Bool {
+  0 <= width <= text.size
+    and (width == text.size or text[text.size - width - 1] == '\n')
+    and every at in text.size - width..text.size { text[at] != '\n' }
 }

@@ -7,7 +7,13 @@ pub type Rewrite<K: Kind> {
   old_fingerprint: u64,
   // In order of `from`. A position that none of these has is gone.
   survivors: List<Survivor>,
+  // What was applied, and to what.
+  old_root: ProofOnly<Node<K>>,
+  splices: ProofOnly<List<Splice<K>>>,
 }
+  // The splices' ranges are replaced, and all the text, kinds and shape outside them are kept.
+  claim @tree.node.printed() == spliced(@old_root.printed(), @splices)
+  claim identical(@tree.node.tour(), spliced_tour(@old_root.tour(), @splices))
 
 // A range of the old tour that's still there, and where it begins on the new one.
 type Survivor { from: Size, to: Size, new_from: Size }
