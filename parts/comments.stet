@@ -35,11 +35,17 @@ fn attach<K: Kind>(rule: fn(Gap<K>) -> Attachment, gap: Gap<K>) -> Attachment {
 
 // The spaces and comments before this node that belong to it.
 pub fn Cursor.leading_trivia(self) -> List<Cursor<K>> {
+  claim result.size == @leading_count() and @are_siblings_from(@index - result.size, result)
+  claim every token in result { token.node.is_trivia() }
+
   @siblings(@index - @leading_count(), @index)
 }
 
 // The spaces and comments after this node that belong to it.
 pub fn Cursor.trailing_trivia(self) -> List<Cursor<K>> {
+  claim result.size == @trailing_count() and @are_siblings_from(@index + 1, result)
+  claim every token in result { token.node.is_trivia() }
+
   @siblings(@index + 1, @index + 1 + @trailing_count())
 }
 
@@ -49,32 +55,71 @@ pub fn Cursor.comments(self) -> List<Cursor<K>> {
 }
 
 // This node, along with the trivia that belongs to it.
-fn Cursor.with_trivia(self) -> List<Cursor<K>> { @leading_trivia() + [self] + @trailing_trivia() }
+fn Cursor.with_trivia(self) -> List<Cursor<K>> {
+  claim identical(result, @leading_trivia() + [self] + @trailing_trivia())
+  claim @are_siblings_from(@index - @leading_count(), result)
+
+  @leading_trivia() + [self] + @trailing_trivia()
+}
 
 fn Cursor.span_with_trivia(self) -> Span { span_of(@with_trivia()) }
 
 fn Cursor.leading_count(self) -> Size {
+  claim result == 0 or @has_trivia_between(@index - result, @index)
+  claim if @above is some(parent) and not @node.is_trivia() {
+    result == parent.attachment_at(@gap_start()).to_after
+  }
+
   parent = @above else return 0
   if @node.is_trivia() { return 0 }
 
+  parent.attachment_at(@gap_start()).to_after
+}
+
+// Returns the index at which the trivia before this node begins.
+fn Cursor.gap_start(self) -> Size {
+  claim if @above is some(parent) {
+    @has_trivia_between(result, @index)
+      and (result == 0 or not parent.node.entries()[result - 1].node.is_trivia())
+  }
+
+  parent = @above else return 0
   previous = parent.node.entries()[..@index].find_last_where(child => not child.node.is_trivia())
-  attach(@tree.rule.value, parent.gap_at((previous else -1) + 1)).to_after
+  (previous else -1) + 1
 }
 
 fn Cursor.trailing_count(self) -> Size {
-  parent = @above else return 0
-  if @node.is_trivia() {
-    0
-  } else {
-    attach(@tree.rule.value, parent.gap_at(@index + 1)).to_before
+  claim result == 0 or @has_trivia_between(@index + 1, @index + 1 + result)
+  claim if @above is some(parent) and not @node.is_trivia() {
+    result == parent.attachment_at(@index + 1).to_before
   }
+
+  parent = @above else return 0
+  if @node.is_trivia() { 0 } else { parent.attachment_at(@index + 1).to_before }
+}
+
+// Asks the rule about the gap that begins at one of this branch's children.
+fn Cursor.attachment_at(self, start: Size) -> Attachment {
+  spec end = start + result.to_before + result.to_after
+  claim end <= @node.entries().size
+    and every at in start..end { @node.entries()[at].node.is_trivia() }
+
+  attach(@tree.rule.value, @gap_at(start))
 }
 
 // Returns the gap that begins at one of this branch's children.
 fn Cursor.gap_at(self, start: Size) -> Gap<K> {
+  spec end = start + result.trivia.size
+  claim end <= @node.entries().size
+  claim every at in start..end { @node.entries()[at].node.is_trivia() }
+  claim if @node.entries().get(end) is some(next) { not next.node.is_trivia() }
+
   children = @node.entries()
   var trivia = List<Node<K>>()
-  for child in children[start..] {
+  for count, child in children[start..] {
+    invariant trivia.size == count
+      and every at in start..start + count { children[at].node.is_trivia() }
+
     if not child.node.is_trivia() { break }
     trivia.push(child.node)
   }
@@ -95,6 +140,30 @@ fn Cursor.is_line_start(self, count: Size) -> Bool {
 }
 
 fn Cursor.siblings(self, start: Size, end: Size) -> List<Cursor<K>> {
+  claim @are_siblings_from(start, result)
+    and result.size == if @above is none { 0 } else { end - start }
+
   parent = @above else return []
   List.filled_by(end - start, index => child_of(parent, start + index))
+}
+
+// Whatever the rule is, two nodes never own the same space or comment.
+pub proof fn no_trivia_is_shared<K: Kind>(earlier: Cursor<K>, later: Cursor<K>) {
+  require identical(earlier.above, later.above), earlier.index < later.index
+  require not earlier.node.is_trivia(), not later.node.is_trivia()
+
+  claim earlier.index + earlier.trailing_trivia().size < later.index - later.leading_trivia().size
+}
+
+// Says whether the cursors are an unbroken run of this one's siblings, from index `start`.
+spec fn Cursor.are_siblings_from(self, start: Int, cursors: [Cursor<K>]) -> Bool {
+  every at, cursor in cursors {
+    identical(cursor.tree, @tree) and identical(cursor.above, @above) and cursor.index == start + at
+  }
+}
+
+spec fn Cursor.has_trivia_between(self, start: Int, end: Int) -> Bool {
+  parent = @above else return false
+  siblings = parent.node.entries()
+  0 <= start <= end <= siblings.size and every at in start..end { siblings[at].node.is_trivia() }
 }
