@@ -22,6 +22,7 @@ part parts/cursor
 part parts/pointer
 part parts/slot
 part parts/batch
+part parts/recorded
 part parts/spliced
 part parts/rebuild
 part parts/rebuild_proof

@@ -50,10 +50,20 @@ Overlap is Shown {
   fn text(self) -> Text { "edits {@first} and {@second} overlap at byte {@offset}" }
 }
 
-pub fn Batch.new(tree: Tree<K>) -> Batch<K> { Batch { tree } }
+pub fn Batch.new(tree: Tree<K>) -> Batch<K> {
+  claim identical(result.tree, tree) and result.size == 0 and result.splices.is_empty()
+
+  Batch { tree }
+}
 
 // Puts another node in this one's place. The trivia around it stays.
 pub fn Batch.replace(edit self, target: Cursor<K>, node: Node<K>) fails WrongTree {
+  claim succeeds == @accepts_node(target)
+  claim if succeeds { @follows(old self) } else { identical(self, old self) }
+  claim if succeeds {
+    @added_to(old self) is [only] and only.replaces([target], [node])
+  }
+
   @check_tree(target.tree.fingerprint())
   @add_splice(target.span(), [node])
   @size += 1
@@ -61,6 +71,17 @@ pub fn Batch.replace(edit self, target: Cursor<K>, node: Node<K>) fails WrongTre
 
 // Changes a token's text, as in a rename. It stays the same node, so pointers to it survive.
 pub fn Batch.set_text(edit self, target: Cursor<K>, text: Str) fails WrongTree | BadEdit {
+  claim succeeds == (@accepts_node(target) and target.node.is_token())
+  claim if succeeds { @follows(old self) } else { identical(self, old self) }
+  claim if succeeds {
+    @added_to(old self) is [only]
+      and only.span.covers([target])
+      and only.origin == only.span
+      and identical(tour_all(only.nodes), [:token(target.kind(), text.bytes)])
+      and printed_all(only.nodes) == text.bytes
+      and not only.wants_break
+  }
+
   @check_tree(target.tree.fingerprint())
   if not target.node.is_token() { fail BadEdit.not_a_token }
   @add_splice(target.span(), [Node.token(target.kind(), text)], origin: target.span())
@@ -69,6 +90,12 @@ pub fn Batch.set_text(edit self, target: Cursor<K>, text: Str) fails WrongTree |
 
 // Removes a node. The trivia around it stays.
 pub fn Batch.remove(edit self, target: Cursor<K>) fails WrongTree | BadEdit {
+  claim succeeds == @accepts_child(target)
+  claim if succeeds { @follows(old self) } else { identical(self, old self) }
+  claim if succeeds {
+    @added_to(old self) is [only] and only.replaces([target], [])
+  }
+
   @check_child(target)
   @add_splice(target.span(), [])
   @size += 1
@@ -76,6 +103,12 @@ pub fn Batch.remove(edit self, target: Cursor<K>) fails WrongTree | BadEdit {
 
 // Removes a node, and the spaces and comments that belong to it.
 pub fn Batch.remove_with_comments(edit self, target: Cursor<K>) fails WrongTree | BadEdit {
+  claim succeeds == @accepts_child(target)
+  claim if succeeds { @follows(old self) } else { identical(self, old self) }
+  claim if succeeds {
+    @added_to(old self) is [only] and only.replaces(target.with_trivia(), [])
+  }
+
   @check_child(target)
   removed = target.with_trivia()
   if lacks_line_break(target, removed) { @takes_last_line = true }
@@ -86,6 +119,16 @@ pub fn Batch.remove_with_comments(edit self, target: Cursor<K>) fails WrongTree 
 // Inserts nodes, with no spaces or separators but the ones that you give. Edits that use the same
 // slot don't overlap, and their nodes come out in the order of the calls.
 pub fn Batch.insert(edit self, slot: Slot, nodes: [Node<K>]) fails WrongTree | BadEdit {
+  claim succeeds == @accepts_slot(slot)
+  claim if succeeds { @follows(old self) } else { identical(self, old self) }
+  claim if succeeds {
+    @added_to(old self) is [only]
+      and only.is_at(slot)
+      and identical(only.nodes, nodes)
+      and only.origin is none
+      and not only.wants_break
+  }
+
   @check_slot(slot)
   @add_splice(slot.span(), copy nodes, anchor: slot.anchor)
   @size += 1
@@ -93,6 +136,17 @@ pub fn Batch.insert(edit self, slot: Slot, nodes: [Node<K>]) fails WrongTree | B
 
 // Moves a node to a slot, and leaves the trivia around it behind. Pointers into the node follow it.
 pub fn Batch.move(edit self, target: Cursor<K>, slot: Slot) fails WrongTree | BadEdit {
+  claim succeeds == (@accepts_child(target) and @accepts_slot(slot))
+  claim if succeeds { @follows(old self) } else { identical(self, old self) }
+  claim if succeeds {
+    @added_to(old self) is [removal, arrival]
+      and removal.replaces([target], [])
+      and arrival.is_at(slot)
+      and identical(arrival.nodes, [target.node])
+      and arrival.origin == removal.span
+      and not arrival.wants_break
+  }
+
   @check_child(target)
   @check_slot(slot)
   @add_move(target.span(), [target.node], slot)
@@ -106,6 +160,15 @@ pub fn Batch.move(edit self, target: Cursor<K>, slot: Slot) fails WrongTree | Ba
 // another line, or its comment would swallow code.
 pub fn Batch.move_with_comments(edit self, target: Cursor<K>, slot: Slot)
     fails WrongTree | BadEdit {
+  claim succeeds == (@accepts_child(target) and @accepts_slot(slot))
+  claim if succeeds { @follows(old self) } else { identical(self, old self) }
+  claim if succeeds {
+    @added_to(old self) is [removal, arrival]
+      and removal.replaces(target.with_trivia(), [])
+      and arrival.is_at(slot)
+      and arrival.brings(target.with_trivia())
+  }
+
   @check_child(target)
   @check_slot(slot)
   moved = target.with_trivia()

@@ -13,6 +13,12 @@ fn Tree.ends_in_comment(self) -> Bool { @last_token().node.role() == :comment }
 
 // Says whether a node and its trivia end the file, and would own its last line break if it had one.
 fn lacks_line_break<K: Kind>(target: Cursor<K>, with_trivia: [Cursor<K>]) -> Bool {
+  claim if result {
+    with_trivia.last() is some(last)
+      and last.end() == target.tree.node.width()
+      and not target.tree.node.ends_line()
+  }
+
   span = span_of(with_trivia)
   if span.start == span.end or not target.tree.is_open_end(span.end) { return false }
 

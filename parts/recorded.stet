@@ -1,0 +1,63 @@
+// What the claims say that each edit records. These definitions are never compiled.
+
+part of syntax
+
+// Says whether this batch is `before` with one more edit, and nothing taken away.
+spec fn Batch.follows(self, before: Batch<K>) -> Bool {
+  identical(@tree, before.tree)
+    and @size == before.size + 1
+    and identical(@splices, before.splices + @added_to(before))
+    and every splice in @added_to(before) { splice.edit_number == before.size }
+}
+
+spec fn Batch.added_to(self, before: Batch<K>) -> [Splice<K>] {
+  between(@splices, before.splices.size, @splices.size)
+}
+
+spec fn Batch.accepts_node(self, target: Cursor<K>) -> Bool {
+  target.tree.node.green.fingerprint == @tree.node.green.fingerprint
+}
+
+spec fn Batch.accepts_child(self, target: Cursor<K>) -> Bool {
+  @accepts_node(target) and target.above is not none
+}
+
+spec fn Batch.accepts_slot(self, slot: Slot) -> Bool {
+  slot.fingerprint == @tree.node.green.fingerprint and 0 < slot.position < @tree.node.tour().size
+}
+
+// Says whether a span goes from the start of a run's first node to the end of its last.
+spec fn Span.covers<K: Kind>(self, run: [Cursor<K>]) -> Bool {
+  first = run.first() else return false
+  last = run[run.size - 1]
+  @from == first.position
+    and @to == last.position + last.node.tour().size
+    and @start == first.start
+    and @end == last.start + last.node.printed().size
+}
+
+spec fn Splice.replaces(self, run: [Cursor<K>], nodes: [Node<K>]) -> Bool {
+  @span.covers(run) and identical(@nodes, nodes) and @origin is none and not @wants_break
+}
+
+spec fn Splice.is_at(self, slot: Slot) -> Bool {
+  @span.from == slot.position
+    and @span.to == slot.position
+    and @span.start == slot.offset
+    and @span.end == slot.offset
+    and @anchor == slot.anchor
+}
+
+// Says whether a splice puts in a run's own nodes, and at most the break that its last line lacks.
+spec fn Splice.brings(self, run: [Cursor<K>]) -> Bool {
+  origin = @origin else return false
+  text = run.first()?.tree.node.printed() else return false
+  is_given_break = @nodes.size == run.size + 1
+    and @nodes[run.size].is_line_break()
+    and origin.end == text.size
+    and text.last() != '\n'
+
+  origin.covers(run)
+    and (@nodes.size == run.size or is_given_break)
+    and every at, cursor in run { identical(@nodes[at], cursor.node) }
+}
