@@ -27,6 +27,7 @@ part parts/spliced
 part parts/rebuild
 part parts/rebuild_proof
 part parts/rewrite
+part parts/rewrite_proof
 part parts/comments
 part parts/by_lines
 part parts/last_line

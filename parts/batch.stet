@@ -13,6 +13,7 @@ pub type Batch<K: Kind> {
   takes_last_line: Bool = false,
 }
   claim every splice in @splices { not splice.wants_break or splice.span.is_open_end_of(@tree) }
+  claim are_accounted_for(@splices)
 
 // Puts nodes in place of a run of siblings. Either may be empty.
 type Splice<K: Kind> {
@@ -172,6 +173,7 @@ pub fn Batch.move_with_comments(edit self, target: Cursor<K>, slot: Slot)
   @check_child(target)
   @check_slot(slot)
   moved = target.with_trivia()
+  proof run_has_no_holes(target, moved[0].index, moved)
   var nodes = moved.map(cursor => cursor.node)
   if lacks_line_break(target, moved) {
     nodes.push(@tree.line_break())
@@ -206,6 +208,11 @@ fn Batch.add_splice(
   wants_break: Bool = false,
 ) {
   proved require not wants_break or span.is_open_end_of(@tree)
+  proved require if origin is some(taken) {
+    taken.to - taken.from <= tour_all(nodes).size and every at in taken.from..taken.to {
+      taken == span or times_put_back(@splices, at) < times_taken(@splices, at)
+    }
+  }
 
   @splices.push(Splice { span, nodes, origin, anchor, edit_number: @size, wants_break })
 }
@@ -218,6 +225,7 @@ fn Batch.add_move(
   wants_break: Bool = false,
 ) {
   proved require not wants_break or slot.span().is_open_end_of(@tree)
+  proved require span.to - span.from <= tour_all(nodes).size
 
   @add_splice(span, [])
   @add_splice(slot.span(), nodes, origin: span, anchor: slot.anchor, wants_break: wants_break)
@@ -254,7 +262,7 @@ pub fn Batch.apply(self) -> Rewrite<K> fails Overlap {
 
 fn Batch.sorted_splices(self) -> List<Splice<K>> {
   claim is_permutation(result, @splices) and is_in_order(result)
-  claim has_overlap(result) == has_overlap(@splices)
+  claim has_overlap(result) == has_overlap(@splices) and are_accounted_for(result)
   claim every splice in result { not splice.wants_break or splice.span.is_open_end_of(@tree) }
 
   @splices.sorted_by(splice => (splice.span.from, splice.span.to, Int(splice.anchor)))

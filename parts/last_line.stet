@@ -65,6 +65,7 @@ fn Batch.end_last_line(self, take sorted: List<Splice<K>>) -> List<Splice<K>> {
   }
 
   claim @is_applied_as(old sorted, result)
+  claim if are_accounted_for(old sorted) { are_accounted_for(result) }
 
   if @takes_last_line { return sorted }
 

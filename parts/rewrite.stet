@@ -14,6 +14,8 @@ pub type Rewrite<K: Kind> {
   // The splices' ranges are replaced, and all the text, kinds and shape outside them are kept.
   claim @tree.node.printed() == spliced(@old_root.printed(), @splices)
   claim identical(@tree.node.tour(), spliced_tour(@old_root.tour(), @splices))
+  claim @old_fingerprint == @old_root.green.fingerprint
+  claim are_survivors_of(@survivors, @old_root.tour().size, @splices)
 
 // A range of the old tour that's still there, and where it begins on the new one.
 type Survivor { from: Size, to: Size, new_from: Size }
@@ -21,9 +23,22 @@ type Survivor { from: Size, to: Size, new_from: Size }
 // Turns a pointer for the old tree into one for the new tree. Returns none if its node was removed
 // or replaced, or was inside one that was.
 pub fn Rewrite.carry(self, pointer: Pointer) -> Pointer? fails WrongTree {
+  spec size = @old_root.tour().size
+  claim fails == (pointer.fingerprint != @old_root.green.fingerprint)
+  claim if succeeds {
+    (result is not none) == survives(size, @splices, pointer.position)
+  }
+
+  // It goes to where its own node went, and never to a twin.
+  claim if succeeds and result is some(carried) {
+    carried.fingerprint == @tree.node.green.fingerprint
+      and sources(size, @splices).get(carried.position) == pointer.position
+  }
+
   if pointer.fingerprint != @old_fingerprint { fail WrongTree {} }
 
   after = @survivors.partition_point(survivor => survivor.from <= pointer.position)
+  proof only_last_holds(@survivors, after, pointer.position)
   survivor = try @survivors.get(after - 1)
   if pointer.position >= survivor.to { return none }
   position = survivor.new_from + (pointer.position - survivor.from)
@@ -32,8 +47,22 @@ pub fn Rewrite.carry(self, pointer: Pointer) -> Pointer? fails WrongTree {
 
 // The splices have to be in order, and not overlap.
 fn find_survivors<K: Kind>(root: Node<K>, splices: [Splice<K>]) -> List<Survivor> {
+  proved require are_within(splices, root.tour().size) and are_accounted_for(splices)
+  claim are_survivors_of(result, root.tour().size, splices)
+
   var survivors = List<Survivor>(), from = 0, new_from = 0
-  for splice in splices {
+  for index, splice in splices {
+    spec done = splices[..index]
+
+    invariant from == to_of_last(done) and new_from == sources_so_far(done).size
+    invariant every survivor in survivors { survivor.is_in(sources_so_far(done)) }
+    invariant every at: Int {
+      times_kept(survivors, at) + times_taken(done, at)
+        == Int(0 <= at < from) + times_put_back(done, at)
+    }
+
+    proof begins_within(splices, root.tour().size, index)
+    proof steps_add_up(splice.nodes)
     survivors.push(Survivor { from, to: splice.span.from, new_from })
     new_from += splice.span.from - from
     from = splice.span.to
@@ -46,6 +75,13 @@ fn find_survivors<K: Kind>(root: Node<K>, splices: [Splice<K>]) -> List<Survivor
   }
 
   survivors.push(Survivor { from, to: root.steps(), new_from })
+  prove every survivor in survivors { survivor.is_in(sources(root.tour().size, splices)) }
+  prove every at: Int {
+    times_kept(survivors, at) == Int(survives(root.tour().size, splices, at))
+  } by {
+    is_taken_once(splices, root.tour().size, at)
+  }
+
   survivors.retain(survivor => survivor.from < survivor.to)
   survivors.sort_by_int(survivor => survivor.from)
   survivors

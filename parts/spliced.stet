@@ -39,3 +39,34 @@ spec fn are_within<K: Kind>(splices: [Splice<K>], limit: Int) -> Bool {
   last = splices.last() else return limit >= 0
   last.span.to <= limit and are_within(splices[..splices.size - 1], last.span.from)
 }
+
+// What the splices would do to a list of the old tour's positions. So for each position on the new
+// tour, this has the one that it came from, or -1 if it's new.
+spec fn sources<K: Kind>(size: Int, splices: [Splice<K>]) -> [Int] {
+  sources_so_far(splices) + range_list(to_of_last(splices), size)
+}
+
+spec fn sources_so_far<K: Kind>(splices: [Splice<K>]) -> [Int] {
+  last = splices.last() else return []
+  earlier = splices[..splices.size - 1]
+  sources_so_far(earlier) + range_list(to_of_last(earlier), last.span.from) + last.sources()
+}
+
+spec fn Splice.sources(self) -> [Int] {
+  range_list(0, tour_all(@nodes).size).map(at => {
+    if @origin is some(origin) and origin.from + at < origin.to { origin.from + at } else { -1 }
+  })
+}
+
+// Says whether a position of the old tour is left alone, moved or renamed.
+spec fn survives<K: Kind>(size: Int, splices: [Splice<K>], position: Int) -> Bool {
+  0 <= position < size
+    and (not splices.any(splice => splice.takes(position))
+      or splices.any(splice => splice.puts_back(position)))
+}
+
+spec fn Splice.takes(self, position: Int) -> Bool { @span.from <= position < @span.to }
+
+spec fn Splice.puts_back(self, position: Int) -> Bool {
+  @origin is some(origin) and origin.from <= position < origin.to
+}
