@@ -1,6 +1,6 @@
 // This file is only here for its proofs. The package's users can't import it.
 
-import ./syntax { Builder, Kind, Mark }
+import ./syntax { Batch, Builder, Cursor, Kind, Mark, Node, Pointer, Slot, Tree }
 
 // Anything that a parser can ask of a builder.
 pub type Step<K: Kind> = token(K, Int) | wrap(Mark, K) | wrap_list(Mark, K)
@@ -40,4 +40,57 @@ spec fn emitted<K: Kind>(source: [u8], steps: [Step<K>]) -> Int {
 // In UTF-8, only the bytes from 0x80 to 0xbf continue a character.
 spec fn is_between_chars(source: [u8], at: Int) -> Bool {
   at == source.size or (0 <= at < source.size and not 0x80 <= source[at] <= 0xbf)
+}
+
+// Replacing a node changes its own text, and none before or after it.
+pub fn replace_and_print<K: Kind>(target: Cursor<K>, node: Node<K>) -> Text {
+  spec text = target.tree.root_node().printed()
+  claim succeeds and result.bytes == text[..target.start] + node.printed() + text[target.end()..]
+
+  var batch = Batch.new(target.tree)
+  batch.replace(target, node)
+  batch.apply().tree.text()
+}
+
+// Anything that a tool can ask of a batch.
+pub type Edit<K: Kind> =
+  | replace(Pointer, Node<K>)
+  | set_text(Pointer, Text)
+  | remove(Pointer)
+  | remove_with_comments(Pointer)
+  | insert(Slot, List<Node<K>>)
+  | move(Pointer, Slot)
+  | move_with_comments(Pointer, Slot)
+
+// Whatever a batch does, a pointer that it doesn't report as gone finds a node of the same kind.
+pub fn edit_and_follow<K: Kind>(bookmark: Cursor<K>, edits: [Edit<K>]) -> Cursor<K>? {
+  claim succeeds
+  claim if succeeds and result is some(found) {
+    identical(found.kind(), bookmark.kind()) and found.node.is_token() == bookmark.node.is_token()
+  }
+
+  tree = bookmark.tree
+  var batch = Batch.new(tree)
+  for change in edits {
+    invariant batch.is_for(tree)
+
+    add(edit batch, tree, change) catch _ { continue }
+  }
+
+  rewrite = batch.apply() catch _ { return none }
+  rewrite.tree.find(try rewrite.carry(bookmark.pointer()))
+}
+
+fn add<K: Kind>(edit batch: Batch<K>, tree: Tree<K>, change: Edit<K>) {
+  claim if (old batch).is_for(tree) { batch.is_for(tree) }
+
+  match change {
+    :replace(target, node) => batch.replace(tree.find(target), node)
+    :set_text(target, text) => batch.set_text(tree.find(target), text)
+    :remove(target) => batch.remove(tree.find(target))
+    :remove_with_comments(target) => batch.remove_with_comments(tree.find(target))
+    :insert(slot, nodes) => batch.insert(slot, nodes)
+    :move(target, slot) => batch.move(tree.find(target), slot)
+    :move_with_comments(target, slot) => batch.move_with_comments(tree.find(target), slot)
+  }
 }

@@ -248,6 +248,8 @@ pub fn Batch.apply(self) -> Rewrite<K> fails Overlap {
     identical(result.old_root, @tree.node) and @is_applied_as(@sorted_splices(), result.splices)
   }
 
+  claim if succeeds and @is_for(@tree) { are_faithful(@tree.node.tour(), result.splices) }
+
   sorted = @sorted_splices()
   refuse_overlap(sorted)
   splices = @end_last_line(sorted)

@@ -58,6 +58,34 @@ spec fn Splice.brings(self, run: [Cursor<K>]) -> Bool {
     and text.last() != '\n'
 
   origin.covers(run)
+    and has_at(
+      run[0].tree.node.tour(),
+      between(tour_all(@nodes), 0, origin.to - origin.from),
+      origin.from,
+    )
     and (@nodes.size == run.size or is_given_break)
     and every at, cursor in run { identical(@nodes[at], cursor.node) }
+}
+
+// Says whether this is a batch of `tree`, whose moved and renamed nodes have the kinds and shape
+// that they have there. Only a cursor of another tree with the same fingerprint could break that.
+pub spec fn Batch.is_for(self, tree: Tree<K>) -> Bool {
+  identical(@tree, tree) and are_faithful(tree.node.tour(), @splices)
+}
+
+spec fn are_faithful<K: Kind>(tour: [Stop<K>], splices: [Splice<K>]) -> Bool {
+  every splice in splices { splice.is_faithful(tour) }
+}
+
+spec fn Splice.is_faithful(self, tour: [Stop<K>]) -> Bool {
+  origin = @origin else return true
+  new_tour = tour_all(@nodes)
+  origin.to <= tour.size
+    and origin.to - origin.from <= new_tour.size
+    and every at in origin.from..origin.to { are_alike(tour[at], new_tour[at - origin.from]) }
+}
+
+// Says whether two stops are the same, but for a token's text.
+spec fn are_alike<K: Kind>(a: Stop<K>, b: Stop<K>) -> Bool {
+  identical(a, b) or (a is :token(kind, _) and b is :token(other, _) and identical(kind, other))
 }

@@ -15,6 +15,7 @@ pub type Rewrite<K: Kind> {
   claim @tree.node.printed() == spliced(@old_root.printed(), @splices)
   claim identical(@tree.node.tour(), spliced_tour(@old_root.tour(), @splices))
   claim @old_fingerprint == @old_root.green.fingerprint
+  claim are_within(@splices, @old_root.tour().size)
   claim are_survivors_of(@survivors, @old_root.tour().size, @splices)
 
 // A range of the old tour that's still there, and where it begins on the new one.
@@ -35,6 +36,11 @@ pub fn Rewrite.carry(self, pointer: Pointer) -> Pointer? fails WrongTree {
       and sources(size, @splices).get(carried.position) == pointer.position
   }
 
+  // The new tree has a node of the same kind there.
+  claim if succeeds and result is some(carried) and are_faithful(@old_root.tour(), @splices) {
+    are_alike(@old_root.tour()[pointer.position], @tree.node.tour()[carried.position])
+  }
+
   if pointer.fingerprint != @old_fingerprint { fail WrongTree {} }
 
   after = @survivors.partition_point(survivor => survivor.from <= pointer.position)
@@ -42,6 +48,12 @@ pub fn Rewrite.carry(self, pointer: Pointer) -> Pointer? fails WrongTree {
   survivor = try @survivors.get(after - 1)
   if pointer.position >= survivor.to { return none }
   position = survivor.new_from + (pointer.position - survivor.from)
+  prove if are_faithful(@old_root.tour(), @splices) {
+    come_from(@tree.node.tour(), @old_root.tour(), sources(size, @splices))
+  } by {
+    sources_are_alike(@old_root.tour(), @splices, size)
+  }
+
   Pointer { fingerprint: @tree.fingerprint(), position }
 }
 

@@ -64,14 +64,15 @@ proof fn begins_within<K: Kind>(splices: [Splice<K>], limit: Int, count: Int) {
   }
 }
 
-// A run of siblings is as long on the tour as its nodes are.
+// A run of siblings makes up all of the tour from its first to its last.
 proof fn run_has_no_holes<K: Kind>(cursor: Cursor<K>, start: Int, run: [Cursor<K>]) {
   require run.size > 0, cursor.are_siblings_from(start, run), cursor.above is not none
   decreases run.size
 
   spec last = run[run.size - 1]
-  claim last.position + last.node.steps()
-    == run[0].position + tour_all(run.map(each => each.node)).size
+  spec run_tour = tour_all(run.map(each => each.node))
+  claim last.position + last.node.steps() == run[0].position + run_tour.size
+  claim has_at(cursor.tree.node.tour(), run_tour, run[0].position)
 
   if run.size > 1 and cursor.above is some(parent) {
     run_has_no_holes(cursor, start, run[..run.size - 1])
@@ -107,4 +108,19 @@ proof fn only_last_holds(survivors: [Survivor], after: Int, position: Size) {
 
 proof fn steps_add_up<K: Kind>(nodes: [Node<K>]) {
   claim nodes.sum(node => node.steps()) == tour_all(nodes).size
+}
+
+proof fn sources_are_alike<K: Kind>(tour: [Stop<K>], splices: [Splice<K>], limit: Int) {
+  require are_within(splices, limit), limit <= tour.size, are_faithful(tour, splices)
+  claim come_from(spliced_tour_so_far(tour, splices), tour, sources_so_far(splices))
+
+  if splices.last() is some(last) {
+    sources_are_alike(tour, splices[..splices.size - 1], last.span.from)
+  }
+}
+
+spec fn come_from<K: Kind>(new_tour: [Stop<K>], tour: [Stop<K>], origins: [Int]) -> Bool {
+  new_tour.size == origins.size and every at, source in origins {
+    source < 0 or (source < tour.size and are_alike(tour[source], new_tour[at]))
+  }
 }
