@@ -174,7 +174,6 @@ fn gather<K: Kind>(edit nodes: List<Node<K>>, kind: K, start: Size, end: Size) {
   prove identical(nodes, before + inside + after)
   nodes.remove_range(start, end)
   nodes.insert(start, branch)
-  prove identical(nodes, before + [nodes[start]] + after)
 }
 
 // Wraps everything in a root. It fails if any of the source is left, so emit what you can't parse

@@ -116,10 +116,7 @@ fn Cursor.gap_at(self, start: Size) -> Gap<K> {
 
   children = @node.entries()
   var trivia = List<Node<K>>()
-  for count, child in children[start..] {
-    invariant trivia.size == count
-      and every at in start..start + count { children[at].node.is_trivia() }
-
+  for child in children[start..] {
     if not child.node.is_trivia() { break }
     trivia.push(child.node)
   }

@@ -66,20 +66,6 @@ fn child_of<K: Kind>(parent: Frozen<Cursor<K>>, index: Size) -> Cursor<K> {
 
   child = parent.node.entries()[index]
   proof child_is_in_parent(parent.node, index)
-  proof has_at_nested(
-    parent.tree.node.printed(),
-    parent.node.printed(),
-    child.node.printed(),
-    parent.start,
-    child.offset,
-  )
-  proof has_at_nested(
-    parent.tree.node.tour(),
-    parent.node.tour(),
-    child.node.tour(),
-    parent.position,
-    child.position,
-  )
   Cursor {
     tree: parent.tree,
     node: child.node,

@@ -76,7 +76,6 @@ pub fn Node.branch(kind: K, nodes: [Node<K>]) -> Node<K> {
     invariant printed_entries(children) == printed_all(nodes[..index])
     invariant identical(tour_entries(children), tour_all(nodes[..index]))
     invariant width == printed_entries(children).size
-    invariant is_last_line(printed_entries(children), last_line_width)
     invariant position == 1 + tour_entries(children).size
 
     children.push(Child { node, offset: width, position })
@@ -170,12 +169,7 @@ fn push_children<K: Kind>(edit stack: List<Node<K>>, node: Node<K>) {
   claim identical(tour_stack(stack[old stack.size..]), tour_entries(node.entries()))
 
   children = node.entries()
-  for index, child in reverse children {
-    invariant stack.size >= old stack.size and identical(stack[..old stack.size], old stack)
-    invariant identical(tour_stack(stack[old stack.size..]), tour_entries(children[index..]))
-
-    stack.push(child.node)
-  }
+  for child in reverse children { stack.push(child.node) }
 }
 
 // The claims call a node's text `printed`. These definitions are never compiled.

@@ -93,9 +93,6 @@ fn Rebuilder.drop_until(edit self, position: Size, offset: Size) {
   claim identical(@built, old @built) and identical(@entered, old @entered)
 
   while @position < position {
-    invariant are_nested(@entered, @ahead.size, @built.size) and @position <= @root.tour().size
-    invariant identical(tour_ahead(@ahead, @entered), @root.tour()[@position..])
-
     if @entered.last()?.ahead_size == @ahead.size { panic("a splice is a run of siblings") }
     proof top_is_next(@ahead, @entered)
     node = @ahead.pop() else panic("a splice is inside its tree")

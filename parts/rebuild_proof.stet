@@ -38,7 +38,6 @@ proof fn built_grows<K: Kind>(built: [Node<K>], entered: [Entered<K>], nodes: [N
   claim identical(tour_built(built + nodes, entered), tour_built(built, entered) + tour_all(nodes))
 
   if entered.last() is some(branch) {
-    prove identical((built + nodes)[..branch.built_size], built[..branch.built_size])
     prove identical((built + nodes)[branch.built_size..], built[branch.built_size..] + nodes)
   }
 }

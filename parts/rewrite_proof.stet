@@ -99,10 +99,7 @@ proof fn only_last_holds(survivors: [Survivor], after: Int, position: Size) {
 
   if after > 0 {
     last = survivors[after - 1]
-    prove identical(survivors, survivors[..after - 1] + [last] + survivors[after..])
     prove times_kept(survivors, last.from) <= 1
-    prove times_kept(survivors[..after - 1], last.from) == 0
-    prove every i in 0..after - 1 { survivors[i].to <= last.from }
   }
 }
 

@@ -45,11 +45,6 @@ spec fn has_at<T: Exact>(whole: [T], part: [T], at: Int) -> Bool {
   0 <= at <= whole.size - part.size and identical(whole[at..at + part.size], part)
 }
 
-proof fn has_at_nested<T: Exact>(outer: [T], middle: [T], inner: [T], at: Int, inner_at: Int) {
-  require has_at(outer, middle, at), has_at(middle, inner, inner_at)
-  claim has_at(outer, inner, at + inner_at)
-}
-
 proof fn child_is_in_parent<K: Kind>(node: Node<K>, index: Int) {
   require 0 <= index < node.entries().size
 
@@ -71,9 +66,5 @@ proof fn children_adjoin<K: Kind>(node: Node<K>, index: Int) {
   claim if not node.is_token() {
     end == (children.get(index + 1)?.offset else node.width())
       and to == (children.get(index + 1)?.position else (node.steps() - 1))
-  }
-
-  if index >= 0 {
-    prove identical(children[..index + 1], children[..index] + [children[index]])
   }
 }

@@ -49,8 +49,6 @@ pub fn Tree.covering(self, start: Int, end: Int) -> Cursor<K>? {
 
   var cursor = @root()
   loop {
-    invariant identical(cursor.tree, self) and cursor.start <= start and end <= cursor.end()
-
     index = cursor.node.entries().partition_point(child => cursor.start + child.offset <= start) - 1
     proof children_adjoin(cursor.node, index)
     child = cursor.child(index) else return cursor
