@@ -92,6 +92,7 @@ test added_break {
   [(:name, "a\r"), (:newline, "\n")]     => (:newline, "\r\n")
   [(:name, "a\r\n"), (:blank, " ")]      => (:blank, "\r\n")
   [(:blank, " "), (:name, "a"), (:name, "\n")] => (:blank, "\n")
+  [(:newline, "\n"), (:blank, " "), (:name, "a\n")] => (:blank, "\n")
   [(:name, "a\n")]                       => (:name, "\n")
   []                                     => (:name, "\n")
 }
