@@ -32,9 +32,12 @@
 - Comments only belong to their siblings, and the rule is asked anew for each version of a tree.
 - Inserts and moves to one place don't overlap. They come out by how their slots were got (`after`,
   `after_comments`, `slot_at`, `before_comments`, `before`), and then in the order of the calls.
-- If the last line has no line break, `move_with_comments` adds one, like the file's last. It does so
-  when it moves that line or the end of it with a comment, even to where it was. It also does when it
-  puts a line after that line, or code after its comment. A batch adds no other text by itself.
+- If the last line has no line break, `move_with_comments` adds one, like the file's last:
+  - after what it moves, if that's the last line, or is code that takes the line's closing comment.
+    That's so even for a move to where it already is.
+  - before what it moves to the end of the file, if that's a line, or is code that would follow a
+    comment. That's left out if the batch also moves or removes the last line with its comments.
+- A batch adds no other text by itself.
 - An added break has the kind of the last break if that's a space, or else of the file's last space,
   or else of its last token.
 - The root can be replaced, but not removed, moved or given a sibling.

@@ -109,19 +109,41 @@ rest. Nothing recurses, so a tree can be any depth. On one core, a file of 50 MB
 entries took about 1 s to parse, 0.25 s to print, and 0.3 ms for each edit.
 
 ## What's proved
-- Whatever calls a parser makes, a tree that it finishes prints exactly its source. A token is
-  refused only if it doesn't end between two characters of the source, and `finish` only if some of
-  the source is left.
-- A node's width is the size of its text.
-- A batch records each edit as ranges to replace. It's refused exactly when two of those overlap.
-  Otherwise, the new text is the old with those ranges replaced, and all that's outside them kept.
-  That a range's byte offsets match its nodes is checked on every call. Recording the right range
-  for an edit is only tested, and so is the line break that a moved last line is given.
-- The default comment rule never gives one token to two nodes. For a rule of your own, that's
-  checked on every call.
+- **Printing.** Whatever calls a parser makes, a tree that it finishes prints exactly its source. A
+  token is refused only if it doesn't end between two characters of the source, and `finish` only if
+  some of the source is left. A mark that was just made is accepted.
+- **Positions.** A node's width is the size of its text, and a cursor's offset counts all the text
+  before its node. `token_at` and `covering` find a node that holds what you ask for, whenever the
+  text has it.
+- **Edits.** Each edit records just the node or slot that you name, along with that node's trivia if
+  it has `comments` in its name. It's refused only for another tree's node or slot, for the root or
+  a slot beside it, or for `set_text` on a branch, and then it leaves the batch as it was.
+- **Batches.** `apply` is refused exactly when two recorded ranges overlap. Otherwise the new tree is
+  the old one with those ranges replaced, and all the text, kinds and shape outside them are kept.
+  The only text that it adds by itself is a line break, after a last line that has none. When that
+  break is needed, and whether it's "\n" or "\r\n", is only tested.
+- **Pointers.** `find` returns the node at a pointer's place in its tree. `carry` returns none
+  exactly when the node was removed or replaced, or was inside one that was. Otherwise it gives the
+  place that this node went to, and the new tree has a node of the same kind there.
+- **Comments.** A node only owns trivia that's right beside it, and no token is owned by two nodes.
+  The default rule is proved not to give away more than a gap has. For a rule of your own, that's
+  checked on every call, and one that does panics.
 
-The proofs are about calls that return. The rest is only tested:
-- The shape that the builder gives a tree, and the result of a batch with its carried pointers, are
-  compared with slow models.
-- Cursors, and which node a comment goes to, are tested by examples and on generated text.
-- Cost is tested on a tree that's too large to visit, and on large and deep files in test/large.stet.
+Where the proofs stop:
+- They're about calls that return. `apply` checks on every call that each range is a run of siblings
+  whose byte offsets match, and panics if not. That it doesn't panic is only tested.
+- "Another tree" means one with another 64-bit hash. That different trees get different hashes is
+  only tested.
+- They're made for the demo's kinds, or for a sample type, and for the comment rules that this
+  package passes. To have one proved for yours, put a claim on your own function that makes the call.
+
+The rest is only tested:
+- Batches are compared with a slow model, on generated trees with trivia, three comment rules, every
+  kind of edit and slot, and last lines with no break. That covers which node a comment goes to, the
+  order of inserts in one place, and that the old tree is unchanged. Another test parses the text
+  again after each move, to see that no comment has swallowed code.
+- The shape that `wrap` gives a tree, and when a mark goes stale, are compared with another model.
+  `wrap_list` is compared with the same text in no list.
+- Moving around with cursors is tested by examples and on generated text.
+- Cost is tested on trees that are too large to visit, and on large and deep files in
+  test/large.stet. Both include a last line with no break.

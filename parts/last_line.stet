@@ -1,5 +1,5 @@
-// A file's last line may have no line break. If that line were moved, or another were moved after
-// it, the two would run together, and a comment could swallow code. So in just those cases,
+// A file's last line may have no line break. If that line were moved, or something were moved after
+// it, two lines could run together, or a comment could swallow code. So in just those cases,
 // `move_with_comments` acts as if the break were there. It's the only text that a batch ever adds
 // by itself.
 
