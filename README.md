@@ -118,10 +118,10 @@ entries took about 1 s to parse, 0.25 s to print, and 0.3 ms for each edit.
 - **Edits.** Each edit records just the node or slot that you name, along with that node's trivia if
   it has `comments` in its name. It's refused only for another tree's node or slot, for the root or
   a slot beside it, or for `set_text` on a branch, and then it leaves the batch as it was.
-- **Batches.** `apply` is refused exactly when two recorded ranges overlap. Otherwise the new tree is
-  the old one with those ranges replaced, and all the text, kinds and shape outside them are kept.
-  The only text that it adds by itself is a line break, after a last line that has none. When that
-  break is needed, and whether it's "\n" or "\r\n", is only tested.
+- **Batches.** `apply` is refused exactly when two recorded ranges overlap. Otherwise the new tree
+  is the old one with those ranges replaced, and all the text, kinds and shape outside them kept.
+  The only text that a batch adds by itself is a line break, for a last line that has none. When
+  that break is needed, and whether it's "\n" or "\r\n", is only tested.
 - **Pointers.** `find` returns the node at a pointer's place in its tree. `carry` returns none
   exactly when the node was removed or replaced, or was inside one that was. Otherwise it gives the
   place that this node went to, and the new tree has a node of the same kind there.
@@ -135,7 +135,7 @@ Where the proofs stop:
 - "Another tree" means one with another 64-bit hash. That different trees get different hashes is
   only tested.
 - They're made for the demo's kinds, or for a sample type, and for the comment rules that this
-  package passes. To have one proved for yours, put a claim on your own function that makes the call.
+  package passes. To have one proved for yours, put a claim on your function that makes the call.
 
 The rest is only tested:
 - Batches are compared with a slow model, on generated trees with trivia, three comment rules, every
