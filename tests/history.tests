@@ -34,3 +34,87 @@ test "a last heading gets its break before its empty list" {
   second = moved(find_entry(first, "y"), try all_of(first, :entries)[1].slot_at(0))
   expect second.text() == "[a] # c\ny = 2\nx = 1\n"
 }
+
+type Code = heading | setting | no_value | sum
+
+data Line { code: Code, above: Bool, beside: Bool }
+
+fn line_text(line: Line) -> Text {
+  code = match line.code {
+    :heading => "[s]"
+    :setting => "  a = 1"
+    :no_value => "b ="
+    :sum => "c = a + 2"
+  }
+
+  "{if line.above { "# above\n" } else { "" }}{code}{if line.beside { " # beside" } else { "" }}\n"
+}
+
+type Action = remove | move_before | move_after | move_to_start | move_to_end
+
+// The numbers pick among the tree's sections or entries, counting from the end.
+data Change { action: Action, is_section: Bool, target: u8, anchor: u8 }
+
+type Lines = List<Line> where it.size <= 6
+type Changes = List<Change> where it.size <= 3
+type History = List<Changes> where it.size <= 4
+
+fn pick(tree: Tree<Kind>, kind: Kind, number: u8) -> Cursor<Kind>? {
+  found = all_of(tree, kind)
+  if found.is_empty() { none } else { found[found.size - 1 - Int(number) % found.size] }
+}
+
+fn add(edit batch: Batch<Kind>, tree: Tree<Kind>, change: Change) {
+  kind: Kind = if change.is_section { :section } else { :entry }
+  target = pick(tree, kind, change.target) else return
+  anchor = pick(tree, kind, change.anchor) else return
+  list = if change.is_section {
+    tree.root()
+  } else {
+    pick(tree, :entries, change.anchor) else return
+  }
+
+  // A file's first child is the list of entries that have no heading.
+  slot = match change.action {
+    :remove => return batch.remove_with_comments(target)
+    :move_before => anchor.before_comments()
+    :move_after => anchor.after_comments()
+    :move_to_start => list.slot_at(Int(change.is_section)) else panic("a list has a start")
+    :move_to_end => list.slot_at(list.node.child_count()) else panic("a list has an end")
+  }
+
+  batch.move_with_comments(target, slot)
+}
+
+// Returns the tree as it was if the changes overlap.
+fn changed(tree: Tree<Kind>, changes: [Change]) -> Tree<Kind> {
+  var batch = Batch.new(tree)
+  for change in changes { add(edit batch, tree, change) }
+  rewrite = batch.apply() catch _ { return tree }
+  for cursor in tree.root().walk() {
+    carried = rewrite.carry(cursor.pointer()) else continue
+    found = rewrite.tree.find(carried)
+    expect found.kind() == cursor.kind() and found.node.token_text() == cursor.node.token_text()
+  }
+
+  rewrite.tree
+}
+
+fn outline(tree: Tree<Kind>) -> List<(Int, Kind, Text)> {
+  tree.root().walk().map(cursor => (Int(cursor.depth), cursor.kind(), cursor.text()))
+}
+
+// The parser is the judge, so this doesn't ask when a break is added, or where.
+test "moving whole lines gives the tree that parsing would, with or without a last break" (
+  lines: Lines,
+  history: History,
+) {
+  source = "top = 0\n" + lines.map(line_text).join("")
+  var ended = parse(source), open = parse(source.trim_suffix("\n"))
+  for changes in history {
+    (ended, open) = (changed(ended, changes), changed(open, changes))
+    expect open.text().trim_suffix("\n") == ended.text().trim_suffix("\n")
+    expect outline(ended) == outline(parse(ended.text()))
+    expect outline(open) == outline(parse(open.text()))
+  }
+}
