@@ -19,8 +19,10 @@ pub type Batch<K: Kind> {
 type Splice<K: Kind> {
   span: Span,
   nodes: List<Node<K>>,
-  // The old nodes that these begin with, if they aren't all new.
+  // The old nodes that these are, if they aren't new.
   origin: Span?,
+  // The position in the origin at which they were given the last line's break.
+  break_at: Size?,
   anchor: Anchor,
   edit_number: Size,
   // Whether it follows a last line that has no line break, and mustn't run into it.
@@ -78,6 +80,7 @@ pub fn Batch.set_text(edit self, target: Cursor<K>, text: Str) fails WrongTree |
     @added_to(old self) is [only]
       and only.span.covers([target])
       and only.origin == only.span
+      and only.break_at is none
       and identical(tour_all(only.nodes), [:token(target.kind(), text.bytes)])
       and printed_all(only.nodes) == text.bytes
       and not only.wants_break
@@ -145,6 +148,7 @@ pub fn Batch.move(edit self, target: Cursor<K>, slot: Slot) fails WrongTree | Ba
       and arrival.is_at(slot)
       and identical(arrival.nodes, [target.node])
       and arrival.origin == removal.span
+      and arrival.break_at is none
       and not arrival.wants_break
   }
 
@@ -174,14 +178,18 @@ pub fn Batch.move_with_comments(edit self, target: Cursor<K>, slot: Slot)
   @check_slot(slot)
   moved = target.with_trivia()
   proof run_has_no_holes(target, moved[0].index, moved)
+  span = span_of(moved)
   var nodes = moved.map(cursor => cursor.node)
+  var break_at: Size? = none
   if lacks_line_break(target, moved) {
-    nodes.push(@tree.line_break())
+    position = min(@tree.place_for_break(), span.to)
+    nodes = with_break(nodes, position - span.from, @tree.line_break())
+    break_at = position
     @takes_last_line = true
   }
 
   wants_break = @tree.is_open_end(slot.offset) and needs_own_line(target, nodes)
-  @add_move(span_of(moved), nodes, slot, wants_break)
+  @add_move(span, nodes, slot, break_at, wants_break)
   @size += 1
 }
 
@@ -205,16 +213,17 @@ fn Batch.add_splice(
   take nodes: List<Node<K>>,
   origin: Span? = none,
   anchor: Anchor = :by_index,
+  break_at: Size? = none,
   wants_break: Bool = false,
 ) {
   proved require not wants_break or span.is_open_end_of(@tree)
   proved require if origin is some(taken) {
-    taken.to - taken.from <= tour_all(nodes).size and every at in taken.from..taken.to {
+    has_room(nodes, taken, break_at) and every at in taken.from..taken.to {
       taken == span or times_put_back(@splices, at) < times_taken(@splices, at)
     }
   }
 
-  @splices.push(Splice { span, nodes, origin, anchor, edit_number: @size, wants_break })
+  @splices.push(Splice { span, nodes, origin, break_at, anchor, edit_number: @size, wants_break })
 }
 
 fn Batch.add_move(
@@ -222,13 +231,14 @@ fn Batch.add_move(
   span: Span,
   take nodes: List<Node<K>>,
   slot: Slot,
+  break_at: Size? = none,
   wants_break: Bool = false,
 ) {
   proved require not wants_break or slot.span().is_open_end_of(@tree)
-  proved require span.to - span.from <= tour_all(nodes).size
+  proved require has_room(nodes, span, break_at)
 
   @add_splice(span, [])
-  @add_splice(slot.span(), nodes, origin: span, anchor: slot.anchor, wants_break: wants_break)
+  @add_splice(slot.span(), nodes, span, slot.anchor, break_at, wants_break)
 }
 
 fn Cursor.span(self) -> Span {
@@ -254,7 +264,7 @@ pub fn Batch.apply(self) -> Rewrite<K> fails Overlap {
   refuse_overlap(sorted)
   splices = @end_last_line(sorted)
   Rewrite {
-    tree: Tree { node: rebuild(@tree.node, splices), rule: @tree.rule },
+    tree: Tree { node: rebuild(@tree.node, splices), layout: @tree.layout },
     old_fingerprint: @tree.fingerprint(),
     survivors: find_survivors(@tree.node, splices),
     old_root: proof_only(@tree.node),

@@ -6,7 +6,7 @@ part of syntax
 // emitted since a mark in a branch. It never supplies text, so it can't lose or change any.
 pub type Builder<K: Kind> {
   source: Str,
-  rule: CommentRule<K>,
+  layout: Layout<K>,
   // How much of the source has been emitted.
   pub readonly offset: Size = 0,
   // The nodes that have no parent yet, and the ones among those that aren't trivia.
@@ -41,7 +41,7 @@ BuildError is Shown {
 pub fn Builder.new(source: Str, take rule: CommentRule<K> = by_lines) -> Builder<K> {
   claim result.whole_source() == source.bytes
 
-  Builder { source, rule }
+  Builder { source, layout: Layout { rule } }
 }
 
 // The source that hasn't been emitted yet.
@@ -112,12 +112,13 @@ pub fn Builder.wrap_list(edit self, mark: Mark, kind: K) fails BuildError {
   claim if succeeds { @accepts(mark) and @ends_in_branch(kind) } else { identical(self, old self) }
 
   (start, end) = @code_since(mark)
-  trailing = attach(@rule, @gap(end, @pending.size)).to_before
+  @layout.list_kinds.push_unique(kind)
+  trailing = attach(@layout.rule, @gap(end, @pending.size)).to_before
   if start == end {
     // An empty list goes where its first item would, after what belongs to the code before it.
     @wrap_range(mark, kind, end + trailing, end + trailing)
   } else {
-    leading = attach(@rule, @gap(@end_of_code(mark.code_count), start)).to_after
+    leading = attach(@layout.rule, @gap(@end_of_code(mark.code_count), start)).to_after
     @wrap_range(mark, kind, start - leading, end + trailing)
   }
 }
@@ -183,7 +184,7 @@ pub fn Builder.finish(self, kind: K) -> Tree<K> fails BuildError {
   claim if succeeds { result.root_node().printed() == @whole_source() }
 
   if @offset < @source.size { fail :unread_source(@offset) }
-  Tree.new(Node.branch(kind, @pending), @rule)
+  Tree { node: Node.branch(kind, @pending), layout: Frozen.of(@layout) }
 }
 
 pub spec fn Builder.whole_source(self) -> [u8] { @source.bytes }

@@ -104,7 +104,7 @@ fn Cursor.attachment_at(self, start: Size) -> Attachment {
   claim end <= @node.entries().size
     and every at in start..end { @node.entries()[at].node.is_trivia() }
 
-  attach(@tree.rule.value, @gap_at(start))
+  attach(@tree.layout.rule, @gap_at(start))
 }
 
 // Returns the gap that begins at one of this branch's children.

@@ -49,6 +49,56 @@ fn Tree.line_break(self) -> Node<K> {
   Node.token(kind, if @byte_at(last_break - 1) == '\r' { "\r\n" } else { "\n" })
 }
 
+// Returns the position at which a Builder would have put the last line's break. That's inside the
+// list that holds the line, so that a later batch finds the break among the line's trivia.
+fn Tree.place_for_break(self) -> Size {
+  var last = @last_token()
+  while not last.node.is_trivia() {
+    if last.next_sibling() is some(next) {
+      // It's empty. A missing part comes before trivia, and an empty token or list after it.
+      if next.walk().any(part => part.node.is_token() or @is_list(part.node)) { break }
+      last = next
+    } else {
+      parent = last.parent() else break
+      if parent.depth == 0 or @is_list(parent.node) { break }
+      last = parent
+    }
+  }
+
+  last.after().position
+}
+
+fn Tree.is_list(self, branch: Node<K>) -> Bool { @layout.list_kinds.has(branch.kind()) }
+
+// Puts a break after all the text of a run of siblings, once the tour has taken `steps` in them.
+fn with_break<K: Kind>(nodes: [Node<K>], steps: Size, line_break: Node<K>) -> List<Node<K>> {
+  proved require line_break.is_line_break() and steps <= tour_all(nodes).size
+  claim is_given_break(nodes, steps, result)
+
+  // The kind of this root makes no difference, since only its children are kept.
+  run = Node.branch(line_break.kind(), nodes)
+  ended = rebuild(run, [break_splice(line_break, 1 + steps, run.width())])
+  spec tour = tour_all(nodes)
+  spec inside = tour[..steps] + line_break.tour() + tour[steps..]
+  prove identical(ended.tour(), [:enter(line_break.kind())] + inside + [:leave])
+  prove not ended.is_token()
+  prove identical(tour_entries(ended.entries()), inside)
+  prove ended.printed() == printed_all(nodes) + line_break.printed()
+  ended.children()
+}
+
+fn break_splice<K: Kind>(line_break: Node<K>, position: Size, offset: Size) -> Splice<K> {
+  Splice {
+    span: Span { from: position, to: position, start: offset, end: offset },
+    nodes: [line_break],
+    origin: none,
+    break_at: none,
+    anchor: :by_index,
+    edit_number: 0,
+    wants_break: false,
+  }
+}
+
 fn Tree.last_token(self) -> Cursor<K> {
   @token_at(@node.width() - 1) else panic("a line with no break isn't empty")
 }
@@ -71,7 +121,11 @@ fn Batch.end_last_line(self, take sorted: List<Splice<K>>) -> List<Splice<K>> {
 
   index = sorted.find_where(splice => splice.wants_break) else return sorted
 
-  sorted.insert(index, Splice { ..sorted[index], nodes: [@tree.line_break()], origin: none })
+  // The break goes in its own place, unless another edit comes between that and the move.
+  (own, arrival) = (@tree.place_for_break(), sorted[index].span.from)
+  is_free = (sorted.get(index - 1)?.span.to else 0) <= own <= arrival
+  position = if is_free { own } else { arrival }
+  sorted.insert(index, break_splice(@tree.line_break(), position, @tree.node.width()))
   sorted
 }
 
@@ -83,16 +137,27 @@ spec fn Batch.is_applied_as(self, recorded: [Splice<K>], applied: [Splice<K>]) -
 
   added = applied.get(index) else return false
   identical(applied, recorded[..index] + [added] + recorded[index..])
-    and added.span == recorded[index].span
+    and added.span.to <= recorded[index].span.from
     and added.span.is_open_end_of(@tree)
     and added.origin is none
     and added.nodes is [only]
     and only.is_line_break()
 }
 
-spec fn Node.is_line_break(self) -> Bool {
-  @is_token() and (@printed() == "\n".bytes or @printed() == "\r\n".bytes)
+// Says whether `after` is `before` with one more token, which is a line break that ends the text.
+spec fn is_given_break<K: Kind>(before: [Node<K>], steps: Int, after: [Node<K>]) -> Bool {
+  tour = tour_all(before)
+  added = tour_all(after).get(steps) else return false
+  steps <= tour.size
+    and identical(tour_all(after), tour[..steps] + [added] + tour[steps..])
+    and added is :token(_, text)
+    and is_break(text)
+    and printed_all(after) == printed_all(before) + text
 }
+
+spec fn Node.is_line_break(self) -> Bool { @is_token() and is_break(@printed()) }
+
+spec fn is_break(text: [u8]) -> Bool { text == "\n".bytes or text == "\r\n".bytes }
 
 // Says whether this is a slot at the end of a text that doesn't end in a line break.
 spec fn Span.is_open_end_of<K: Kind>(self, tree: Tree<K>) -> Bool {

@@ -141,7 +141,12 @@ pub fn Node.token_text(self) -> Str? {
 
 pub fn Node.child_count(self) -> Size { @entries().size }
 
-pub fn Node.children(self) -> List<Node<K>> { @entries().map(child => child.node) }
+pub fn Node.children(self) -> List<Node<K>> {
+  claim printed_all(result) == printed_entries(@entries())
+  claim identical(tour_all(result), tour_entries(@entries()))
+
+  @entries().map(child => child.node)
+}
 
 fn Node.entries(self) -> [Child<K>] {
   if @green.contents is :branch(children) { children[..] } else { [] }

@@ -51,20 +51,13 @@ spec fn Splice.is_at(self, slot: Slot) -> Bool {
 // Says whether a splice puts in a run's own nodes, and at most the break that its last line lacks.
 spec fn Splice.brings(self, run: [Cursor<K>]) -> Bool {
   origin = @origin else return false
-  text = run.first()?.tree.node.printed() else return false
-  is_given_break = @nodes.size == run.size + 1
-    and @nodes[run.size].is_line_break()
-    and origin.end == text.size
-    and text.last() != '\n'
-
+  tree = run.first()?.tree.node else return false
+  nodes = run.map(cursor => cursor.node)
+  cut = @break_at else return origin.covers(run) and identical(@nodes, nodes)
   origin.covers(run)
-    and has_at(
-      run[0].tree.node.tour(),
-      between(tour_all(@nodes), 0, origin.to - origin.from),
-      origin.from,
-    )
-    and (@nodes.size == run.size or is_given_break)
-    and every at, cursor in run { identical(@nodes[at], cursor.node) }
+    and origin.end == tree.printed().size
+    and tree.printed().last() != '\n'
+    and is_given_break(nodes, cut - origin.from, @nodes)
 }
 
 // Says whether this is a batch of `tree`, whose moved and renamed nodes have the kinds and shape
@@ -80,9 +73,9 @@ spec fn are_faithful<K: Kind>(tour: [Stop<K>], splices: [Splice<K>]) -> Bool {
 spec fn Splice.is_faithful(self, tour: [Stop<K>]) -> Bool {
   origin = @origin else return true
   new_tour = tour_all(@nodes)
-  origin.to <= tour.size
-    and origin.to - origin.from <= new_tour.size
-    and every at in origin.from..origin.to { are_alike(tour[at], new_tour[at - origin.from]) }
+  origin.to <= tour.size and every step, stop in new_tour {
+    @source_of(step) < 0 or (tour.get(@source_of(step)) is some(source) and are_alike(source, stop))
+  }
 }
 
 // Says whether two stops are the same, but for a token's text.

@@ -80,7 +80,11 @@ fn find_survivors<K: Kind>(root: Node<K>, splices: [Splice<K>]) -> List<Survivor
     from = splice.span.to
 
     if splice.origin is some(origin) {
-      survivors.push(Survivor { from: origin.from, to: origin.to, new_from })
+      survivors.push(Survivor { from: origin.from, to: splice.break_at else origin.to, new_from })
+      if splice.break_at is some(cut) {
+        after_break = new_from + (cut - origin.from) + 1
+        survivors.push(Survivor { from: cut, to: origin.to, new_from: after_break })
+      }
     }
 
     new_from += splice.nodes.sum(node => node.steps())

@@ -12,7 +12,12 @@ spec fn are_accounted_for<K: Kind>(splices: [Splice<K>]) -> Bool {
 
 spec fn Splice.fits_origin(self) -> Bool {
   origin = @origin else return true
-  origin.to - origin.from <= tour_all(@nodes).size
+  has_room(@nodes, origin, @break_at)
+}
+
+spec fn has_room<K: Kind>(nodes: [Node<K>], origin: Span, break_at: Size?) -> Bool {
+  position = break_at else return origin.to - origin.from <= tour_all(nodes).size
+  origin.from <= position <= origin.to and origin.to - origin.from < tour_all(nodes).size
 }
 
 spec fn times_taken<K: Kind>(splices: [Splice<K>], position: Int) -> Int {

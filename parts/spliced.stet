@@ -53,9 +53,14 @@ spec fn sources_so_far<K: Kind>(splices: [Splice<K>]) -> [Int] {
 }
 
 spec fn Splice.sources(self) -> [Int] {
-  range_list(0, tour_all(@nodes).size).map(at => {
-    if @origin is some(origin) and origin.from + at < origin.to { origin.from + at } else { -1 }
-  })
+  range_list(0, tour_all(@nodes).size).map(at => @source_of(at))
+}
+
+spec fn Splice.source_of(self, step: Int) -> Int {
+  origin = @origin else return -1
+  position = origin.from + step
+  if position < (@break_at else origin.to) { return position }
+  if @break_at is some(cut) and cut < position <= origin.to { position - 1 } else { -1 }
 }
 
 // Says whether a position of the old tour is left alone, moved or renamed.

@@ -3,11 +3,18 @@
 part of syntax
 
 // A tree never changes, and a copy shares all of its memory.
-pub type Tree<K: Kind> { node: Node<K>, rule: Frozen<CommentRule<K>> }
+pub type Tree<K: Kind> { node: Node<K>, layout: Frozen<Layout<K>> }
+
+// What a tree and all of its rewrites know about where trivia belongs.
+type Layout<K: Kind> {
+  rule: CommentRule<K>,
+  // The kinds that `wrap_list` was given. Such a branch holds the trivia of its last item.
+  list_kinds: List<K> = [],
+}
 
 // Makes a tree of nodes that you put together by hand. To parse text, use a Builder.
 pub fn Tree.new(root: Node<K>, take rule: CommentRule<K> = by_lines) -> Tree<K> {
-  Tree { node: root, rule: Frozen.of(rule) }
+  Tree { node: root, layout: Frozen.of(Layout { rule }) }
 }
 
 pub fn Tree.root_node(self) -> Node<K> { @node }

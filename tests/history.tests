@@ -1,6 +1,6 @@
 // A tool goes on to edit the tree that a batch gave it, without parsing the text again.
 
-import syntax { Batch, Cursor, Slot, Tree }
+import syntax { Batch, Cursor, Node, Slot, Tree }
 import ../demo/edits { find_entry }
 import ../demo/grammar { Kind, parse }
 
@@ -33,6 +33,15 @@ test "a last heading gets its break before its empty list" {
   first = moved(find_entry(tree, "x"), try all_of(tree, :entries)[1].slot_at(0))
   second = moved(find_entry(first, "y"), try all_of(first, :entries)[1].slot_at(0))
   expect second.text() == "[a] # c\ny = 2\nx = 1\n"
+}
+
+test "text that's inserted at the end of the last line stays before its break" {
+  tree = parse("[a]\n[b]\ny = 2")
+  [a, b] = all_of(tree, :section) else panic("there are two")
+  var batch = Batch.new(tree)
+  batch.insert(each(b, find_entry(tree, "y")).after(), [Node.token(Kind.comment, "# c")])
+  batch.move_with_comments(a, b.after_comments())
+  expect batch.apply().tree.text() == "[b]\ny = 2# c\n[a]\n"
 }
 
 type Code = heading | setting | no_value | sum

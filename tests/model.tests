@@ -3,8 +3,8 @@
 
 import syntax { Batch, Cursor, Overlap, Slot, Tree }
 import ./model_tree {
-  Growth, Model, flatten, grow, id_of, is_code, is_comment, is_whole_lines, leaf, model_text,
-  number, owned_range, place_of, text_before, to_node, token_text,
+  Growth, Model, break_place, flatten, grow, id_of, is_code, is_comment, is_whole_lines, leaf,
+  model_text, number, owned_range, place_of, text_before, to_node, token_text,
 }
 import ./toy { Rule, Toy }
 
@@ -45,6 +45,10 @@ data Plan {
   edit_count: Int = 0,
   // Whether the text ends in a line that has no break, and that stays where it is.
   is_open: Bool,
+  // Whether `rewritten` has met no edit since the place where that line's break belongs.
+  is_just_past_break: Bool = false,
+  // Whether that was so when it met the first arrival that needs the break.
+  can_break_in_place: Bool = false,
 }
 
 fn fresh_model(fresh: Fresh) -> Model {
@@ -57,7 +61,10 @@ fn fresh_model(fresh: Fresh) -> Model {
 
 fn rewritten(model: Model, edit plan: Plan) -> List<Model> {
   parent = id_of(model)
-  if plan.taken.first_where(taken => taken.0 == parent) is some(taken) { return taken.1 }
+  if plan.taken.first_where(taken => taken.0 == parent) is some(taken) {
+    plan.is_just_past_break = false
+    return taken.1
+  }
 
   var children = List<Model>()
   for index in 0..=model.children.size {
@@ -66,15 +73,32 @@ fn rewritten(model: Model, edit plan: Plan) -> List<Model> {
       if plan.is_open and arrival.wants_own_line and plan.is_at_end(parent, index) {
         children.push(plan.line_break())
         plan.is_open = false
+        plan.can_break_in_place = plan.is_just_past_break
       }
 
       children.extend(arrival.models)
+      plan.is_just_past_break = false
+    }
+
+    if plan.is_open and break_place(plan.nodes) == (parent, index) {
+      plan.is_just_past_break = true
     }
 
     if model.children.get(index) is some(child) { children.extend(rewritten(child, edit plan)) }
   }
 
   [Model { ..model, children }]
+}
+
+// The last line's break goes in its own place if it can, and else right before what needs it.
+fn outcome(model: Model, edit plan: Plan) -> Model {
+  first_try = rewritten(model, edit plan)[0]
+  if not plan.can_break_in_place { return first_try }
+
+  (parent, index) = break_place(plan.nodes) else panic("the first try passed that place")
+  place = Place { parent, index, side: :before }
+  plan.arrivals.push(Arrival { place, models: [plan.line_break()] })
+  rewritten(model, edit plan)[0]
 }
 
 fn Plan.is_at_end(self, parent: Int, index: Int) -> Bool {
@@ -121,7 +145,18 @@ fn Plan.take_with_trivia(edit self, id: Int) -> List<Model> {
   if not (is_line and is_unended and @is_at_end(parent, end)) { return siblings[start..end] }
 
   @is_open = false
-  siblings[start..end] + [@line_break()]
+  (branch, at) = break_place(@nodes) else panic("the line has text")
+  is_inside = flatten(@nodes[id]).map(id_of).has(branch) or (branch == parent and at <= end)
+  if not is_inside { return siblings[start..end] + [@line_break()] }
+
+  ended = with_child(@nodes[parent], branch, at, @line_break())
+  ended.children[start..end + Int(branch == parent)]
+}
+
+fn with_child(model: Model, branch: Int, index: Int, child: Model) -> Model {
+  var children = model.children.map(each => with_child(each, branch, index, child))
+  if model.id == branch { children.insert(index, child) }
+  Model { ..model, children }
 }
 
 // Adds an edit to both the batch and the plan, unless the tree has no node that it could be for.
@@ -222,7 +257,7 @@ fn check_round(edit model: Model, edit tree: Tree<Toy>, rule: Rule, edits: [Edit
   }
 
   rewrite = batch.apply()
-  expected = rewritten(model, edit plan)[0]
+  expected = outcome(model, edit plan)
   expect rewrite.tree.text() == model_text([expected]) and tree.text() == old_text
   expect toy.shape(rewrite.tree.root_node()) == toy.shape(to_node(expected))
 

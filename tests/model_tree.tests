@@ -72,6 +72,24 @@ pub fn text_before(nodes: [Model], parent: Int, index: Int) -> Text {
   token_text(nodes[..parent]) + model_text(nodes[parent].children[..index])
 }
 
+// Where a break at the end of the text belongs, as a branch's id and an index in it. That's right
+// after trivia. After code, it's before the next token, or else at the end of the root.
+pub fn break_place(nodes: [Model]) -> (Int, Int)? {
+  last = try nodes.find_last_where(node => (node.text else "") != "")
+  if last == 0 { return none }
+
+  var id = last
+  loop {
+    (parent, index) = place_of(nodes, id)
+    if not is_code(nodes[last]) { return (parent, index + 1) }
+
+    later = nodes[parent].children[index + 1..]
+    next = later.find_where(node => flatten(node).any(part => part.text is not none))
+    if next is not none or parent == 0 { return (parent, index + 1 + (next else later.size)) }
+    id = parent
+  }
+}
+
 pub fn is_whole_lines(text: Str) -> Bool { text.is_empty() or text.ends_with("\n") }
 
 pub fn is_comment(model: Model) -> Bool { model.kind == :comment }
