@@ -1,7 +1,7 @@
 // A parser leaves an empty branch for a part that's absent, such as a declaration's modifiers.
 
 import syntax { Batch, Builder, Cursor, Tree }
-import ./toy { Toy, next_token }
+import ./toy { Piece, Rule, Toy, next_token, owned_text, parse, source_of }
 
 // How a parser makes an absent part, and whether it has emitted the trivia ahead of it by then.
 data Absent { is_list: Bool, is_after_trivia: Bool }
@@ -47,4 +47,35 @@ test "a declaration with no modifiers has its own comments, and nobody else's" {
   var batch = Batch.new(tree)
   batch.remove_with_comments(declarations(tree)[1])
   expect batch.apply().tree.text() == "a #on a\n\n#title\n\n"
+}
+
+type Parts = List<Absent> where it.size <= 3
+
+// Each word is a declaration, and those after the first are in a list. The list and each
+// declaration begin with the next of the absent parts, while there are any.
+fn parse_declarations(source: Str, rule: Rule, absent: [Parts]) -> Tree<Toy> {
+  count = parse(source).root().children().count(token => not token.node.is_trivia())
+  parts = absent + List.filled(count + 1, Parts([]))
+  var builder = Builder<Toy>.new(source, rule.rule())
+  declare(edit builder, parts[0])
+
+  items = builder.mark()
+  emit_absent(edit builder, parts[1])
+  for index in 1..count { declare(edit builder, parts[index + 1]) }
+  emit_trivia(edit builder)
+  builder.wrap_list(items, :list)
+  builder.finish(:file)
+}
+
+test "absent parts at a branch's start change neither its text nor whose comments are whose" (
+  pieces: List<Piece>,
+  rule: Rule,
+  absent: List<Parts>,
+) {
+  filler = source_of(pieces.filter(piece => piece is not :open | :close))
+  source = "{filler}a {filler}z {filler}"
+  (tree, plain) = (parse_declarations(source, rule, absent), parse_declarations(source, rule, []))
+  expect declarations(tree).map(each => each.text()) == declarations(plain).map(each => each.text())
+  expect declarations(tree).map(owned_text) == declarations(plain).map(owned_text)
+  expect tree.root().find_child(:list)?.text() == plain.root().find_child(:list)?.text()
 }
