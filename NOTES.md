@@ -23,7 +23,8 @@
 - Only "\n" ends a line, with or without a "\r" before it.
 - The builder cuts a space token after each "\n", and emits nothing for an empty one.
 - Wrapping no code leaves an empty branch right after the last code. An empty `wrap_list` goes after
-  the trivia that belongs to that code.
+  the trivia that belongs to that code. A branch that begins with empty ones takes them up to its
+  first real code, so that they bring no trivia in.
 - `wrap_list` can't see the code that follows, so the rule is told that there's none. By default the
   last item then gets all the trivia up to the end of its line, even if more code is on that line.
 - A mark is refused once the code before it has been wrapped.

@@ -9,6 +9,7 @@ test with_port {
   "\tport  =  1 + a  # b\r\n" => "\tport  =  2  # b\r\n"
   "port = # b"                => "port =2 # b"
   "port # b"                  => "port = 2 # b"
+  "port = + 1"                => "port = 2"
   "port = 1 oops"             => "port = 2 oops"
 }
 

@@ -93,14 +93,15 @@ pub fn Builder.mark(self) -> Mark {
 
 // Wraps what was emitted since the mark in a branch. Trivia at either end stays outside, so that
 // replacing the branch won't disturb it. With no code to wrap, this leaves an empty branch right
-// after the last code, which can stand for something that's missing.
+// after the last code, which can stand for something that's missing. If another branch then begins
+// with it, it's moved up to that branch's first real code, past the trivia between them.
 pub fn Builder.wrap(edit self, mark: Mark, kind: K) fails BuildError {
   claim @whole_source() == (old self).whole_source() and @offset == old @offset
   claim fails == not (old self).accepts(mark)
   claim if succeeds { @accepts(mark) and @ends_in_branch(kind) } else { identical(self, old self) }
 
   (start, end) = @code_since(mark)
-  @wrap_range(mark, kind, start, end)
+  @wrap_range(mark, kind, @begin_branch(start, @first_real_code(start, end), 0), end)
 }
 
 // Like `wrap`, for a list with no brackets of its own, such as a section's entries or an indented
@@ -118,15 +119,45 @@ pub fn Builder.wrap_list(edit self, mark: Mark, kind: K) fails BuildError {
     // An empty list goes where its first item would, after what belongs to the code before it.
     @wrap_range(mark, kind, end + trailing, end + trailing)
   } else {
-    leading = attach(@layout.rule, @gap(@end_of_code(mark.code_count), start)).to_after
-    @wrap_range(mark, kind, start - leading, end + trailing)
+    (from, first) = (@end_of_code(mark.code_count), @first_real_code(start, end))
+    leading = attach(@layout.rule, @gap(from, first)).to_after
+    @wrap_range(mark, kind, @begin_branch(from, first, leading), end + trailing)
   }
+}
+
+// Passes over the empty branches at the start of a range, but never over its last node.
+fn Builder.first_real_code(self, start: Size, end: Size) -> Size {
+  found = @pending[start..end].find_where(node => not node.is_trivia() and not node.is_absent())
+  if found is some(index) { start + index } else { max(start, end - 1) }
+}
+
+fn Node.is_absent(self) -> Bool { not @is_token() and @width() == 0 }
+
+// Returns where a branch begins if it holds the `leading` trivia before `first`. Any empty branches
+// from `from` on are moved there, or they'd draw the trivia of earlier code into the branch.
+fn Builder.begin_branch(edit self, from: Size, first: Size, leading: Size) -> Size {
+  claim identical(self, Builder { ..old self, pending: @pending })
+
+  if not @pending[from..first].any(node => node.is_absent()) { return first - leading }
+
+  (absent, rest) = split_absent(@pending[from..first])
+  outside = rest.size - leading
+  following = @pending.split_off(first)
+  @pending.truncate(from)
+  @pending += rest[..outside] + absent + rest[outside..] + following
+  from + outside
+}
+
+fn split_absent<K: Kind>(nodes: [Node<K>]) -> (List<Node<K>>, List<Node<K>>) {
+  claim printed_all(result.0).is_empty() and printed_all(result.1) == printed_all(nodes)
+
+  (nodes.filter(node => node.is_absent()), nodes.filter(node => not node.is_absent()))
 }
 
 fn Builder.gap(self, start: Size, end: Size) -> Gap<K> {
   Gap {
     before: @pending.get(start - 1),
-    trivia: copy @pending[start..end],
+    trivia: @pending[start..end].filter(node => node.is_trivia()),
     after: @pending.get(end),
     starts_line: last_ends_line(@pending[..start]) else true,
   }

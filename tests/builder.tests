@@ -97,10 +97,13 @@ test "the builder agrees with a plain list of shapes" (steps: List<Step>) {
         }
 
         builder.wrap(marks[chosen], :group)
-        start = place + (shapes[place..].find_where(shown => shown != " ") else 0)
-        wrapped = "[{shapes[start..code_end].join("|")}]"
-        shapes.remove_range(start, code_end)
-        shapes.insert(start, wrapped)
+
+        // Each space before the first word stays outside, even if an empty branch came before it.
+        run = copy shapes[place..code_end]
+        first_word = run.find_where(shown => shown.has('a')) else run.size
+        inside = run[..first_word].filter(shown => shown != " ") + run[first_word..]
+        outside = run[..first_word].filter(shown => shown == " ")
+        shapes = shapes[..place] + outside + ["[{inside.join("|")}]"] + shapes[code_end..]
         for edit other in places {
           if other is some(at) and at > place { other = none }
         }
