@@ -66,3 +66,14 @@ test "a file that's all one line isn't searched for a break" {
   batch.move_with_comments(line, line.before_comments())
   expect batch.apply().tree.token_at(width)?.text() == "\n"
 }
+
+// As in `a + b + c`, each branch is the first child of the next.
+fn chain(depth: Int) -> Tree<Toy> {
+  var node = word("a")
+  for _ in 0..depth { node = group([node, space(" "), word("a")]) }
+  Tree.new(node)
+}
+
+test "listing the comments of a long chain doesn't climb it again for each link" {
+  expect chain(100_000).root().walk().all(cursor => cursor.comments().is_empty())
+}
