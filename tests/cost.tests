@@ -1,7 +1,7 @@
-// These trees share their subtrees, and have over a trillion tokens. So a test only ends if each
-// call keeps to the paths that it needs.
+// Most of these trees share their subtrees, and have over a trillion tokens. So a test only ends if
+// each call keeps to the paths that it needs. The rest only end in time if no work is quadratic.
 
-import syntax { Batch, Tree }
+import syntax { Batch, Builder, Node, Tree }
 import ./toy { Toy, group, space, word }
 
 const width = 1 << 40
@@ -76,4 +76,37 @@ fn chain(depth: Int) -> Tree<Toy> {
 
 test "listing the comments of a long chain doesn't climb it again for each link" {
   expect chain(100_000).root().walk().all(cursor => cursor.comments().is_empty())
+}
+
+// What each level of a deep tree adds around the one below, or a wide tree has over and over.
+type Pattern = first_child | last_child | after_empty | indented | empty_siblings | lines
+
+fn repeated(pattern: Pattern, count: Int) -> Node<Toy> {
+  var node = word("a"), siblings = List<Node<Toy>>()
+  for _ in 0..count {
+    match pattern {
+      :first_child => node = group([node, word("a")])
+      :last_child => node = group([word("a"), node])
+      :after_empty => node = group([group([]), node])
+      :indented => node = group([space(" "), node])
+      :empty_siblings => siblings.push(group([]))
+      :lines => siblings.extend([word("a"), space("\n")])
+    }
+  }
+
+  group(siblings + [node])
+}
+
+test "what a cursor says of its own node and neighbors is cheap in a tree of any shape" {
+  for cursor in Tree.new(repeated(each(Pattern.all), 50_000)).root().walk() {
+    _ = (cursor.pointer(), cursor.parent(), cursor.next_sibling(), cursor.previous_sibling())
+    expect cursor.before_comments().offset <= cursor.start and cursor.comments().is_empty()
+    expect cursor.after_comments().offset >= cursor.end()
+  }
+}
+
+test "a builder doesn't look back over all its empty lists to make another" {
+  var builder = Builder<Toy>.new("")
+  for _ in 0..200_000 { builder.wrap_list(builder.mark(), :list) }
+  expect builder.finish(:file).root_node().child_count() == 200_000
 }
