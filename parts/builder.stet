@@ -114,13 +114,13 @@ pub fn Builder.wrap_list(edit self, mark: Mark, kind: K) fails BuildError {
 
   (start, end) = @code_since(mark)
   @layout.list_kinds.push_unique(kind)
-  trailing = attach(@layout.rule, @gap(end, @pending.size)).to_before
+  trailing = @attachment(end, @pending.size).to_before
   if start == end {
     // An empty list goes where its first item would, after what belongs to the code before it.
     @wrap_range(mark, kind, end + trailing, end + trailing)
   } else {
     (from, first) = (@end_of_code(mark.code_count), @first_real_code(start, end))
-    leading = attach(@layout.rule, @gap(from, first)).to_after
+    leading = @attachment(from, first).to_after
     @wrap_range(mark, kind, @begin_branch(from, first, leading), end + trailing)
   }
 }
@@ -154,13 +154,19 @@ fn split_absent<K: Kind>(nodes: [Node<K>]) -> (List<Node<K>>, List<Node<K>>) {
   (nodes.filter(node => node.is_absent()), nodes.filter(node => not node.is_absent()))
 }
 
-fn Builder.gap(self, start: Size, end: Size) -> Gap<K> {
-  Gap {
+// Asks the rule about the trivia in a range of pending nodes, if there's any.
+fn Builder.attachment(self, start: Size, end: Size) -> Attachment {
+  trivia = @pending[start..end].filter(node => node.is_trivia())
+  if trivia.is_empty() { return Attachment {} }
+
+  gap = Gap {
     before: @pending.get(start - 1),
-    trivia: @pending[start..end].filter(node => node.is_trivia()),
+    trivia,
     after: @pending.get(end),
     starts_line: last_ends_line(@pending[..start]) else true,
   }
+
+  attach(@layout.rule, gap)
 }
 
 // Returns the range of pending nodes from the first code after the mark to the last.

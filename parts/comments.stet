@@ -23,8 +23,6 @@ pub data Attachment { to_before: Size = 0, to_after: Size = 0 }
 pub type CommentRule<K: Kind> = fn(Gap<K>) -> Attachment
 
 fn attach<K: Kind>(rule: fn(Gap<K>) -> Attachment, gap: Gap<K>) -> Attachment {
-  if gap.trivia.is_empty() { return Attachment {} }
-
   attachment = rule(gap)
   if attachment.to_before + attachment.to_after > gap.trivia.size {
     panic("a comment rule gave away more tokens than its gap has")
@@ -103,6 +101,9 @@ fn Cursor.attachment_at(self, start: Size) -> Attachment {
   spec end = start + result.to_before + result.to_after
   claim end <= @node.entries().size
     and every at in start..end { @node.entries()[at].node.is_trivia() }
+
+  // Most gaps are empty, and finding whether one of those starts a line could climb to the root.
+  if @node.entries()[start..].first()?.node.is_trivia() != true { return Attachment {} }
 
   attach(@tree.layout.rule, @gap_at(start))
 }
