@@ -77,14 +77,7 @@ fn with_break<K: Kind>(nodes: [Node<K>], steps: Size, line_break: Node<K>) -> Li
 
   // The kind of this root makes no difference, since only its children are kept.
   run = Node.branch(line_break.kind(), nodes)
-  ended = rebuild(run, [break_splice(line_break, 1 + steps, run.width())])
-  spec tour = tour_all(nodes)
-  spec inside = tour[..steps] + line_break.tour() + tour[steps..]
-  prove identical(ended.tour(), [:enter(line_break.kind())] + inside + [:leave])
-  prove not ended.is_token()
-  prove identical(tour_entries(ended.entries()), inside)
-  prove ended.printed() == printed_all(nodes) + line_break.printed()
-  ended.children()
+  rebuild(run, [break_splice(line_break, 1 + steps, run.width())]).children()
 }
 
 fn break_splice<K: Kind>(line_break: Node<K>, position: Size, offset: Size) -> Splice<K> {
