@@ -44,6 +44,14 @@ test "text that's inserted at the end of the last line stays before its break" {
   expect batch.apply().tree.text() == "[b]\ny = 2# c\n[a]\n"
 }
 
+test "an added break is a space even after a batch has removed every other" {
+  tree = parse("top = 0\n[s]")
+  var batch = Batch.new(tree)
+  batch.remove_with_comments(find_entry(tree, "top"))
+  section = all_of(batch.apply().tree, :section)[0]
+  expect moved(section, section.after_comments()).token_at(3)?.kind() == :space
+}
+
 type Code = heading | setting | no_value | sum
 
 data Line { code: Code, above: Bool, beside: Bool }
