@@ -44,7 +44,7 @@
   branch of a kind that `wrap_list` was given, so a tree from `Tree.new` has none. If another edit
   lies between that place and the move that needs the break, it goes right before the move.
 - An added break has the kind of the last break if that's a space, or else of the file's last space,
-  or else of its last token.
+  or else of the last space in the tree's first version, or else of its last token.
 - The root can be replaced, but not removed, moved or given a sibling.
 - An edit that's refused as it's added leaves the batch as it was.
 - Trees with the same kinds, shape and text are one version, and accept each other's pointers.

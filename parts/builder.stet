@@ -6,7 +6,8 @@ part of syntax
 // emitted since a mark in a branch. It never supplies text, so it can't lose or change any.
 pub type Builder<K: Kind> {
   source: Str,
-  layout: Layout<K>,
+  rule: CommentRule<K>,
+  list_kinds: List<K> = [],
   // How much of the source has been emitted.
   pub readonly offset: Size = 0,
   // The nodes that have no parent yet, and the ones among those that aren't trivia.
@@ -41,7 +42,7 @@ BuildError is Shown {
 pub fn Builder.new(source: Str, take rule: CommentRule<K> = by_lines) -> Builder<K> {
   claim result.whole_source() == source.bytes
 
-  Builder { source, layout: Layout { rule } }
+  Builder { source, rule }
 }
 
 // The source that hasn't been emitted yet.
@@ -113,7 +114,7 @@ pub fn Builder.wrap_list(edit self, mark: Mark, kind: K) fails BuildError {
   claim if succeeds { @accepts(mark) and @ends_in_branch(kind) } else { identical(self, old self) }
 
   (start, end) = @code_since(mark)
-  @layout.list_kinds.push_unique(kind)
+  @list_kinds.push_unique(kind)
   trailing = @attachment(end, @pending.size).to_before
   if start == end {
     // An empty list goes where its first item would, after what belongs to the code before it.
@@ -166,7 +167,7 @@ fn Builder.attachment(self, start: Size, end: Size) -> Attachment {
     starts_line: last_ends_line(@pending[..start]) else true,
   }
 
-  attach(@layout.rule, gap)
+  attach(@rule, gap)
 }
 
 // Returns the range of pending nodes from the first code after the mark to the last.
@@ -221,7 +222,7 @@ pub fn Builder.finish(self, kind: K) -> Tree<K> fails BuildError {
   claim if succeeds { result.root_node().printed() == @whole_source() }
 
   if @offset < @source.size { fail :unread_source(@offset) }
-  Tree { node: Node.branch(kind, @pending), layout: Frozen.of(@layout) }
+  first_version(Node.branch(kind, @pending), @rule, @list_kinds)
 }
 
 pub spec fn Builder.whole_source(self) -> [u8] { @source.bytes }

@@ -43,7 +43,7 @@ fn Tree.line_break(self) -> Node<K> {
   kind = if @token_at(last_break) is some(token) and token.node.role() == :space {
     token.kind()
   } else {
-    @node.green.space_kind else @last_token().kind()
+    @node.green.space_kind else @layout.space_kind else @last_token().kind()
   }
 
   Node.token(kind, if @byte_at(last_break - 1) == '\r' { "\r\n" } else { "\n" })

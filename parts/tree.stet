@@ -9,12 +9,19 @@ pub type Tree<K: Kind> { node: Node<K>, layout: Frozen<Layout<K>> }
 type Layout<K: Kind> {
   rule: CommentRule<K>,
   // The kinds that `wrap_list` was given. Such a branch holds the trivia of its last item.
-  list_kinds: List<K> = [],
+  list_kinds: List<K>,
+  // The kind of the first version's last space, in case a batch removes them all.
+  space_kind: K?,
 }
 
 // Makes a tree of nodes that you put together by hand. To parse text, use a Builder.
 pub fn Tree.new(root: Node<K>, take rule: CommentRule<K> = by_lines) -> Tree<K> {
-  Tree { node: root, layout: Frozen.of(Layout { rule }) }
+  first_version(root, rule, [])
+}
+
+fn first_version<K: Kind>(root: Node<K>, take rule: CommentRule<K>, list_kinds: [K]) -> Tree<K> {
+  layout = Layout { rule, list_kinds: copy list_kinds, space_kind: root.green.space_kind }
+  Tree { node: root, layout: Frozen.of(layout) }
 }
 
 pub fn Tree.root_node(self) -> Node<K> { @node }

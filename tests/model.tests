@@ -35,6 +35,8 @@ data Arrival { place: Place, models: List<Model>, wants_own_line: Bool = false }
 // What a batch does to the model.
 data Plan {
   rule: Rule,
+  // The tree's first version, flattened.
+  first: List<Model>,
   // The old tree, flattened.
   nodes: List<Model>,
   // Each node that's taken out of its place, with what takes that place.
@@ -108,7 +110,8 @@ fn Plan.is_at_end(self, parent: Int, index: Int) -> Bool {
 fn Plan.line_break(self) -> Model {
   (earlier_lines, last_line) = token_text(@nodes).cut_last('\n')
   text = if last_line is not none and earlier_lines.ends_with("\r") { "\r\n" } else { "\n" }
-  leaf(if @nodes.any(node => node.kind == :space) { :space } else { @last_kind() }, text)
+  has_space = (@first + @nodes).any(node => node.kind == :space)
+  leaf(if has_space { :space } else { @last_kind() }, text)
 }
 
 // The kind of the token that the text ends in.
@@ -243,11 +246,17 @@ fn Plan.choose_slot(self, pick: SlotPick, cursors: [Cursor<Toy>]) -> (Place, Slo
 }
 
 // Applies some edits to both the model and the tree, and compares all that can be seen of them.
-fn check_round(edit model: Model, edit tree: Tree<Toy>, rule: Rule, edits: [Edit]) {
+fn check_round(edit model: Model, edit tree: Tree<Toy>, first: Model, rule: Rule, edits: [Edit]) {
   var next_id = 0, batch = Batch.new(tree)
   number(edit model, edit next_id)
   old_text = model_text([model])
-  var plan = Plan { rule, nodes: flatten(model), is_open: not is_whole_lines(old_text) }
+  var plan = Plan {
+    rule,
+    first: flatten(first),
+    nodes: flatten(model),
+    is_open: not is_whole_lines(old_text),
+  }
+
   cursors = tree.root().walk().list()
   for change in edits { add(change, cursors, edit batch, edit plan) }
   expect batch.size == plan.edit_count
@@ -279,7 +288,9 @@ test "batches agree with the model on overlaps, text, shape and pointers" (
   rounds: Rounds,
 ) {
   var model = grow(growth), tree = Tree.new(to_node(model), rule.rule())
-  for edits in rounds { check_round(edit model, edit tree, rule, edits) }
+  for edits in rounds {
+    check_round(edit model, edit tree, grow(growth), rule, edits)
+  }
 }
 
 type Short = List<Growth> where it.size <= 8
@@ -293,7 +304,7 @@ test "each move with comments in a small tree agrees with the model" (growth: Sh
       for side in Side.all {
         var model = copy start, tree = Tree.new(to_node(start), rule.rule())
         change: Edit = :move_with_comments(target, SlotPick { side, node, index: 1 })
-        check_round(edit model, edit tree, rule, [change])
+        check_round(edit model, edit tree, start, rule, [change])
       }
     }
   }
