@@ -9,6 +9,27 @@
   need a batch each.
 - May a batch add a line break that the file's last line lacks? The spec only says that text is
   preserved. It's taken to be better than letting a comment swallow code, so see the rule below.
+  So sorting a file that's already sorted gives it a last break. A file that never had a space gets
+  one with the kind of its last token, which only a new member of `Kind` could avoid.
+- Should `insert` and `move` add that break too? They don't, so inserting `b` after the comments of
+  a last line `a #x` gives `a #xb`.
+- How far does rule 6 go? In these cases a comment goes to a node that a reader wouldn't choose:
+  - A list ends, and more code follows on its line. In `a /* on b */ b`, removing the list's `a`
+    with its comments removes b's. Keeping that trivia out of the list would instead cost the last
+    item its own comment before a `}` or a newline token.
+  - A separator is the item's sibling. In `a, # on a` the comma owns the comment, so it stays when
+    `a` moves. The parser can wrap the comma with its item, or a rule could look past separators.
+  - A parser ends a branch with an empty token, after it has emitted the trivia ahead. The branch
+    then holds the next one's comments. That suits a dedent or the end of a file, so it's kept. For
+    a missing part, wrap nothing instead.
+  - A node shares its line. It owns the line's break, so removing `b` from `a b` joins `a` to the
+    next line, and to any comment there. The break could instead stay unless a comment needs it.
+  - Lines end in a lone "\r". The file counts as one line, so each comment goes to the node after
+    it. The default rule could count "\r" too.
+- Does a "stored pointer" have to outlive the process? It's taken not to, so it has no saved form.
+- Must a pointer that wasn't carried be refused? It isn't if the rewrite left the same kinds, shape
+  and text, so after two identical lines are swapped it finds the twin. Refusing it would need
+  version numbers, and then a pointer wouldn't work in another parse of the same text.
 
 ## Rules that must always hold
 1. Printing my tree gives back my source, byte for byte, however broken it is.

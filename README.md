@@ -88,7 +88,8 @@ Offsets and widths count bytes of UTF-8. Spaces and comments are called *trivia*
 
 **Building.** Wrap from the same mark again to nest to the left, as in `a + b + c`. Trivia at a
 branch's ends stays outside it. For a list that has no brackets, such as a section's entries, use
-`wrap_list`, so that its first and last items keep their comments.
+`wrap_list`, so that its first and last items keep their comments. For a part that's absent, wrap
+nothing: an empty token counts as code, and can draw a neighbor's comments into its branch.
 
 **Comments.** Pass a `CommentRule` to `Builder.new`. It's given each run of trivia with the nodes on
 both sides, and says how many of its tokens each one gets. The default, `by_lines`, gives a node its
@@ -121,7 +122,7 @@ entries took about 1 s to parse, 0.25 s to print, and 0.3 ms for each edit.
 - **Batches.** `apply` is refused exactly when two recorded ranges overlap. Otherwise the new tree
   is the old one with those ranges replaced, and all the text, kinds and shape outside them kept.
   The only text that a batch adds by itself is a line break, for a last line that has none. When
-  that break is needed, and whether it's "\n" or "\r\n", is only tested.
+  that break is needed, which branch it goes in, and whether it's "\n" or "\r\n", is only tested.
 - **Pointers.** `find` returns the node at a pointer's place in its tree. `carry` returns none
   exactly when the node was removed or replaced, or was inside one that was. Otherwise it gives the
   place that this node went to, and the new tree has a node of the same kind there.
@@ -141,9 +142,11 @@ The rest is only tested:
 - Batches are compared with a slow model, on generated trees with trivia, three comment rules, every
   kind of edit and slot, and last lines with no break. That covers which node a comment goes to, the
   order of inserts in one place, and that the old tree is unchanged. Another test parses the text
-  again after each move, to see that no comment has swallowed code.
+  again after each move, to see that no comment has swallowed code. Runs of batches that move whole
+  lines are compared with a new parse, with and without a last line break.
 - The shape that `wrap` gives a tree, and when a mark goes stale, are compared with another model.
-  `wrap_list` is compared with the same text in no list.
+  `wrap_list` is compared with the same text in no list, and a parse that has absent parts with one
+  that has none. So it's only tested that a branch doesn't hold its neighbor's comments.
 - Moving around with cursors is tested by examples and on generated text.
 - Cost is tested on trees that are too large to visit, and on large and deep files in
   test/large.stet. Both include a last line with no break.
