@@ -52,6 +52,32 @@ test "an added break is a space even after a batch has removed every other" {
   expect moved(section, section.after_comments()).token_at(3)?.kind() == :space
 }
 
+fn last_of(tree: Tree<Kind>, kind: Kind) -> Cursor<Kind> {
+  all_of(tree, kind).last() else panic("the test's text has one")
+}
+
+// Replaces the last node of a kind with the one from another text, and moves section a after b.
+fn replaced_and_swapped(source: Str, kind: Kind, other: Str) -> Tree<Kind> {
+  tree = parse(source)
+  [a, b] = all_of(tree, :section) else panic("there are two")
+  var batch = Batch.new(tree)
+  batch.replace(last_of(tree, kind), last_of(parse(other), kind).node)
+  batch.move_with_comments(a, b.after_comments())
+  batch.apply().tree
+}
+
+test "the last entry of a replacement owns the break that it was given" {
+  kind = each(Kind.section, :entries)
+  commented = replaced_and_swapped("[a]\nx = 1\n[b]\ny = 2 # c", kind, "[b]\ny = 3 # c")
+  expect commented.text() == "[b]\ny = 3 # c\n[a]\nx = 1\n"
+  expect moved(find_entry(commented, "x"), find_entry(commented, "y").after_comments()).text()
+    == "[b]\ny = 3 # c\nx = 1\n[a]\n"
+
+  plain = replaced_and_swapped("[a]\nx = 1\n[b]\ny = 2", kind, "[b]\ny = 3")
+  expect moved(find_entry(plain, "y"), find_entry(plain, "x").before_comments()).text()
+    == "[b]\n[a]\ny = 3\nx = 1\n"
+}
+
 type Code = heading | setting | no_value | sum
 
 data Line { code: Code, above: Bool, beside: Bool }
