@@ -161,3 +161,64 @@ test "moving whole lines gives the tree that parsing would, with or without a la
     expect outline(open) == outline(parse(open.text()))
   }
 }
+
+// An edit of the last node of a kind that adds no break, and takes no trivia but what it names.
+type Exact = replace(Part) | remove(Part) | move_in_place(Part) | add_entry | add_comment
+
+table Part | kind: Kind {
+  section  | :section
+  entries  | :entries
+  entry    | :entry
+  comment  | :comment
+}
+
+type Exacts = List<Exact> where it.size <= 2
+
+// New nodes come from `other`.
+fn add_exact(edit batch: Batch<Kind>, tree: Tree<Kind>, other: Tree<Kind>, change: Exact) {
+  list = last_of(tree, :entries)
+  end = list.slot_at(list.node.child_count()) else panic("a list has an end")
+  match change {
+    :replace(part) => batch.replace(
+      pick(tree, part.kind, 0) else return,
+      pick(other, part.kind, 0)?.node else return,
+    )
+    :remove(part) => batch.remove(pick(tree, part.kind, 0) else return)
+    :move_in_place(part) => {
+      target = pick(tree, part.kind, 0) else return
+      batch.move(target, target.after())
+    }
+    :add_entry => {
+      batch.insert(end, [Node.token(Kind.space, "\n"), pick(other, :entry, 0)?.node else return])
+    }
+    :add_comment => batch.insert(end, [Node.token(Kind.comment, "# new")])
+  }
+}
+
+type FewLines = List<Line> where it.size <= 2
+
+test "an added break goes where parsing would put it, whatever else its batch does" (
+  lines: FewLines,
+  other_lines: FewLines,
+  exacts: Exacts,
+) {
+  tree = parse("[a]\nx = 1\n[b]\n{lines.map(line_text).join("")}".trim_suffix("\n"))
+  other_text = "[c]\n{other_lines.map(line_text).join("")}"
+  other = parse(each(other_text, Text(other_text.trim_suffix("\n"))))
+  var batch = Batch.new(tree)
+  for change in exacts { add_exact(edit batch, tree, other, change) }
+
+  // Some exact edits leave a tree that no parser would make, with no break added.
+  edited = batch.apply() catch _ { return }
+  if outline(edited.tree) != outline(parse(edited.tree.text())) { return }
+
+  list = last_of(tree, :entries)
+  if each(true, false) {
+    batch.move_with_comments(all_of(tree, :section)[0], last_of(tree, :section).after_comments())
+  } else {
+    batch.move_with_comments(find_entry(tree, "x"), try list.slot_at(list.node.child_count()))
+  }
+
+  rewrite = batch.apply() catch _ { return }
+  expect outline(rewrite.tree) == outline(parse(rewrite.tree.text()))
+}
