@@ -255,20 +255,23 @@ fn span_of<K: Kind>(siblings: [Cursor<K>]) -> Span {
 pub fn Batch.apply(self) -> Rewrite<K> fails Overlap {
   claim fails == has_overlap(@splices)
   claim if succeeds {
-    identical(result.old_root, @tree.node) and @is_applied_as(@sorted_splices(), result.splices)
+    identical(result.edits.old_root, @tree.node)
+      and identical(result.edits.splices, @sorted_splices())
+      and are_paid_by(@owed_breaks(@sorted_splices()), @sorted_splices(), result.breaks.splices)
   }
 
-  claim if succeeds and @is_for(@tree) { are_faithful(@tree.node.tour(), result.splices) }
+  claim if succeeds and @is_for(@tree) { are_faithful(@tree.node.tour(), result.edits.splices) }
 
   sorted = @sorted_splices()
   refuse_overlap(sorted)
-  splices = @end_last_line(sorted)
+  edits = Pass.new(@tree.node, sorted)
+  edited = Tree { node: edits.root, layout: @tree.layout }
+  breaks = Pass.new(edited.node, edited.place_breaks(sorted, @owed_breaks(sorted)))
   Rewrite {
-    tree: Tree { node: rebuild(@tree.node, splices), layout: @tree.layout },
+    tree: Tree { node: breaks.root, layout: @tree.layout },
     old_fingerprint: @tree.fingerprint(),
-    survivors: find_survivors(@tree.node, splices),
-    old_root: proof_only(@tree.node),
-    splices: proof_only(splices),
+    edits,
+    breaks,
   }
 }
 

@@ -114,3 +114,25 @@ fn Cursor.next_outside(self, top_depth: Size) -> Cursor<K>? {
 
   none
 }
+
+// Returns the last token before a position that suits, and only enters branches that suit too. The
+// search sets out from this node, so it's cheap if that's near.
+fn Cursor.token_before(self, position: Size, suits: fn(Node<K>) -> Bool) -> Cursor<K>? {
+  var cursor = self, end = position
+  while not cursor.position < end < cursor.position + cursor.node.steps() {
+    cursor = try cursor.parent()
+  }
+
+  while not cursor.node.is_token() {
+    children = cursor.node.entries()
+    count = children.partition_point(child => cursor.position + child.position < end)
+    if children[..count].find_last_where(child => suits(child.node)) is some(index) {
+      cursor = child_of(Frozen.of(cursor), index)
+    } else {
+      end = cursor.position
+      cursor = try cursor.parent()
+    }
+  }
+
+  cursor
+}

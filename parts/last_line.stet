@@ -49,26 +49,13 @@ fn Tree.line_break(self) -> Node<K> {
   Node.token(kind, if @byte_at(last_break - 1) == '\r' { "\r\n" } else { "\n" })
 }
 
-// Returns the position at which a Builder would have put the last line's break. That's inside the
-// list that holds the line, so that a later batch finds the break among the line's trivia.
+// Returns the position at which a Builder would have put the last line's break. If the line ends in
+// trivia, its branch evidently holds that, whether or not it's known to be a list.
 fn Tree.place_for_break(self) -> Size {
-  var last = @last_token()
-  while not last.node.is_trivia() {
-    if last.next_sibling() is some(next) {
-      // It's empty. A missing part comes before trivia, and an empty token or list after it.
-      if next.walk().any(part => part.node.is_token() or @is_list(part.node)) { break }
-      last = next
-    } else {
-      parent = last.parent() else break
-      if parent.depth == 0 or @is_list(parent.node) { break }
-      last = parent
-    }
-  }
-
-  last.after().position
+  last = @last_token()
+  limit = if last.node.is_trivia() { last.after().position } else { @node.steps() }
+  last.place_for_break(@line_break(), limit)
 }
-
-fn Tree.is_list(self, branch: Node<K>) -> Bool { @layout.list_kinds.has(branch.kind()) }
 
 // Puts a break after all the text of a run of siblings, once the tour has taken `steps` in them.
 fn with_break<K: Kind>(nodes: [Node<K>], steps: Size, line_break: Node<K>) -> List<Node<K>> {
@@ -80,18 +67,6 @@ fn with_break<K: Kind>(nodes: [Node<K>], steps: Size, line_break: Node<K>) -> Li
   rebuild(run, [break_splice(line_break, 1 + steps, run.width())]).children()
 }
 
-fn break_splice<K: Kind>(line_break: Node<K>, position: Size, offset: Size) -> Splice<K> {
-  Splice {
-    span: Span { from: position, to: position, start: offset, end: offset },
-    nodes: [line_break],
-    origin: none,
-    break_at: none,
-    anchor: :by_index,
-    edit_number: 0,
-    wants_break: false,
-  }
-}
-
 fn Tree.last_token(self) -> Cursor<K> {
   @token_at(@node.width() - 1) else panic("a line with no break isn't empty")
 }
@@ -101,40 +76,23 @@ fn Tree.byte_at(self, offset: Int) -> u8? {
   (try token.node.token_text()).get(offset - token.start)
 }
 
-// Ends the last line before the first of the moves that would run into it.
-fn Batch.end_last_line(self, take sorted: List<Splice<K>>) -> List<Splice<K>> {
-  proved require every splice in sorted {
-    not splice.wants_break or splice.span.is_open_end_of(@tree)
-  }
+// Returns the break that ends the last line before the first of the moves that would run into it.
+fn Batch.last_line_break(self, sorted: [Splice<K>]) -> OwedBreak<K>? {
+  claim result?.index
+    == if @takes_last_line { none } else { sorted.find_where(splice => splice.wants_break) }
 
-  claim @is_applied_as(old sorted, result)
-  claim if are_accounted_for(old sorted) { are_accounted_for(result) }
+  if @takes_last_line { return none }
 
-  if @takes_last_line { return sorted }
+  index = try sorted.find_where(splice => splice.wants_break)
 
-  index = sorted.find_where(splice => splice.wants_break) else return sorted
-
-  // The break goes in its own place, unless another edit comes between that and the move.
+  // The break goes no further than its own place, unless another edit comes after that.
   (own, arrival) = (@tree.place_for_break(), sorted[index].span.from)
   is_free = (sorted.get(index - 1)?.span.to else 0) <= own <= arrival
-  position = if is_free { own } else { arrival }
-  sorted.insert(index, break_splice(@tree.line_break(), position, @tree.node.width()))
-  sorted
+  OwedBreak { token: @tree.line_break(), index, limit: if is_free { own } else { arrival } }
 }
 
-// What a batch applies is what it recorded, with at most one more splice. That one only adds a line
-// break to a text that has none at its end, and only if a move wants it.
-spec fn Batch.is_applied_as(self, recorded: [Splice<K>], applied: [Splice<K>]) -> Bool {
-  index = recorded.find_where(splice => splice.wants_break) else return identical(applied, recorded)
-  if @takes_last_line { return identical(applied, recorded) }
-
-  added = applied.get(index) else return false
-  identical(applied, recorded[..index] + [added] + recorded[index..])
-    and added.span.to <= recorded[index].span.from
-    and added.span.is_open_end_of(@tree)
-    and added.origin is none
-    and added.nodes is [only]
-    and only.is_line_break()
+fn Batch.owed_breaks(self, sorted: [Splice<K>]) -> List<OwedBreak<K>> {
+  if @last_line_break(sorted) is some(debt) { [debt] } else { [] }
 }
 
 // Says whether `after` is `before` with one more token, which is a line break that ends the text.
@@ -147,10 +105,6 @@ spec fn is_given_break<K: Kind>(before: [Node<K>], steps: Int, after: [Node<K>])
     and is_break(text)
     and printed_all(after) == printed_all(before) + text
 }
-
-spec fn Node.is_line_break(self) -> Bool { @is_token() and is_break(@printed()) }
-
-spec fn is_break(text: [u8]) -> Bool { text == "\n".bytes or text == "\r\n".bytes }
 
 // Says whether this is a slot at the end of a text that doesn't end in a line break.
 spec fn Span.is_open_end_of<K: Kind>(self, tree: Tree<K>) -> Bool {

@@ -5,6 +5,17 @@ part of syntax
 pub type Rewrite<K: Kind> {
   pub readonly tree: Tree<K>,
   old_fingerprint: u64,
+  // The batch's edits are made first, and then any line breaks are added.
+  edits: Pass<K>,
+  breaks: Pass<K>,
+}
+  claim @old_fingerprint == @edits.old_root.green.fingerprint
+  claim identical(@breaks.old_root, @edits.root) and identical(@tree.node, @breaks.root)
+  claim every splice in @breaks.splices { splice.only_adds_break() }
+
+// What one list of splices made of a tree.
+type Pass<K: Kind> {
+  root: Node<K>,
   // In order of `from`. A position that none of these has is gone.
   survivors: List<Survivor>,
   // What was applied, and to what.
@@ -12,49 +23,80 @@ pub type Rewrite<K: Kind> {
   splices: ProofOnly<List<Splice<K>>>,
 }
   // The splices' ranges are replaced, and all the text, kinds and shape outside them are kept.
-  claim @tree.node.printed() == spliced(@old_root.printed(), @splices)
-  claim identical(@tree.node.tour(), spliced_tour(@old_root.tour(), @splices))
-  claim @old_fingerprint == @old_root.green.fingerprint
+  claim @root.printed() == spliced(@old_root.printed(), @splices)
+  claim identical(@root.tour(), spliced_tour(@old_root.tour(), @splices))
   claim are_within(@splices, @old_root.tour().size)
   claim are_survivors_of(@survivors, @old_root.tour().size, @splices)
 
 // A range of the old tour that's still there, and where it begins on the new one.
 type Survivor { from: Size, to: Size, new_from: Size }
 
+// The splices have to be in order, and not overlap.
+fn Pass.new(old_root: Node<K>, splices: [Splice<K>]) -> Pass<K> {
+  proved require are_accounted_for(splices)
+  claim identical(result.old_root, old_root) and identical(result.splices, splices)
+
+  Pass {
+    root: rebuild(old_root, splices),
+    survivors: find_survivors(old_root, splices),
+    old_root: proof_only(old_root),
+    splices: proof_only(copy splices),
+  }
+}
+
 // Turns a pointer for the old tree into one for the new tree. Returns none if its node was removed
 // or replaced, or was inside one that was.
 pub fn Rewrite.carry(self, pointer: Pointer) -> Pointer? fails WrongTree {
-  spec size = @old_root.tour().size
-  claim fails == (pointer.fingerprint != @old_root.green.fingerprint)
+  spec old_tour = @edits.old_root.tour()
+  claim fails == (pointer.fingerprint != @edits.old_root.green.fingerprint)
   claim if succeeds {
-    (result is not none) == survives(size, @splices, pointer.position)
+    (result is not none) == survives(old_tour.size, @edits.splices, pointer.position)
   }
 
   // It goes to where its own node went, and never to a twin.
   claim if succeeds and result is some(carried) {
     carried.fingerprint == @tree.node.green.fingerprint
-      and sources(size, @splices).get(carried.position) == pointer.position
+      and @breaks.source_of(carried.position) is some(edited)
+      and @edits.source_of(edited) == pointer.position
   }
 
   // The new tree has a node of the same kind there.
-  claim if succeeds and result is some(carried) and are_faithful(@old_root.tour(), @splices) {
-    are_alike(@old_root.tour()[pointer.position], @tree.node.tour()[carried.position])
+  claim if succeeds and result is some(carried) and are_faithful(old_tour, @edits.splices) {
+    are_alike(old_tour[pointer.position], @tree.node.tour()[carried.position])
   }
 
   if pointer.fingerprint != @old_fingerprint { fail WrongTree {} }
 
-  after = @survivors.partition_point(survivor => survivor.from <= pointer.position)
-  proof only_last_holds(@survivors, after, pointer.position)
+  position = try @breaks.carry(try @edits.carry(pointer.position))
+  Pointer { fingerprint: @tree.fingerprint(), position }
+}
+
+fn Pass.carry(self, position: Size) -> Size? {
+  spec size = @old_root.tour().size
+  claim (result is not none) == survives(size, @splices, position)
+  claim if result is some(carried) {
+    @source_of(carried) == position and carried < @root.tour().size
+  }
+
+  claim if result is some(carried) and are_faithful(@old_root.tour(), @splices) {
+    are_alike(@old_root.tour()[position], @root.tour()[carried])
+  }
+
+  after = @survivors.partition_point(survivor => survivor.from <= position)
+  proof only_last_holds(@survivors, after, position)
   survivor = try @survivors.get(after - 1)
-  if pointer.position >= survivor.to { return none }
-  position = survivor.new_from + (pointer.position - survivor.from)
+  if position >= survivor.to { return none }
   prove if are_faithful(@old_root.tour(), @splices) {
-    come_from(@tree.node.tour(), @old_root.tour(), sources(size, @splices))
+    come_from(@root.tour(), @old_root.tour(), sources(size, @splices))
   } by {
     sources_are_alike(@old_root.tour(), @splices, size)
   }
 
-  Pointer { fingerprint: @tree.fingerprint(), position }
+  survivor.new_from + (position - survivor.from)
+}
+
+spec fn Pass.source_of(self, position: Int) -> Int? {
+  sources(@old_root.tour().size, @splices).get(position)
 }
 
 // The splices have to be in order, and not overlap.

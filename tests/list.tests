@@ -1,4 +1,4 @@
-import syntax { Batch, Builder, CommentRule, Cursor, Tree }
+import syntax { Attachment, Batch, Builder, CommentRule, Cursor, Gap, Tree }
 import ./toy {
   Piece, Rule, Toy, all_to_next, all_to_previous, find, next_token, owned_text, parse, shape,
   source_of, word,
@@ -57,6 +57,28 @@ test "the builder's own rule says what a list holds at each end" {
     == "[[A| |#1|\n|#2|\n|[b| |#3|\n|#4|\n]]|[C| |#5|\n|#6|\n|[]]]"
   expect shape(parse_sections(source, all_to_next).root_node())
     == "[[A|[ |#1|\n|#2|\n|b]]| |#3|\n|#4|\n|[C|[]]| |#5|\n|#6|\n]"
+}
+
+fn to_nobody(_gap: Gap<Toy>) -> Attachment { Attachment {} }
+
+test "the tree's own rule says whether a list holds an added break" {
+  rule: CommentRule<Toy> = if each(true, false) { all_to_previous } else { syntax.by_lines }
+  tree = parse_sections("A\nb\nC\nd", rule)
+  [a, c] = tree.root().children() else panic("there are two sections")
+  var batch = Batch.new(tree)
+  batch.replace(c, (try parse_sections(each("C\ne", "C\ne\n", "C\n"), rule).root().child(0)).node)
+  batch.move_with_comments(a, c.after_comments())
+  swapped = batch.apply().tree
+  expect shape(swapped.root_node()) == shape(parse_sections(swapped.text(), rule).root_node())
+}
+
+test "a list doesn't hold an added break that its last item wouldn't own" {
+  tree = parse_sections("A\nb", to_nobody)
+  section = try tree.root().child(0)
+  var batch = Batch.new(tree)
+  batch.move_with_comments(section, section.before_comments())
+  expect shape(batch.apply().tree.root_node())
+    == shape(parse_sections("A\nb\n", to_nobody).root_node())
 }
 
 // The shape of a comment line and a word, in a list that follows these tokens of code.

@@ -3,8 +3,8 @@
 
 import syntax { Batch, Cursor, Overlap, Slot, Tree }
 import ./model_tree {
-  Growth, Model, break_place, flatten, grow, id_of, is_code, is_comment, is_whole_lines, leaf,
-  model_text, number, owned_range, place_of, text_before, to_node, token_text,
+  Growth, Model, added, break_place, flatten, grow, id_of, is_code, is_comment, is_whole_lines,
+  leaf, model_text, number, owned_range, place_of, settled, text_before, to_node, token_text,
 }
 import ./toy { Rule, Toy }
 
@@ -73,7 +73,7 @@ fn rewritten(model: Model, edit plan: Plan) -> List<Model> {
     here = plan.arrivals.filter(each => (each.place.parent, each.place.index) == (parent, index))
     for arrival in here.sorted_by(each => Int(each.place.side)) {
       if plan.is_open and arrival.wants_own_line and plan.is_at_end(parent, index) {
-        children.push(plan.line_break())
+        children.push(Model { ..plan.line_break(), id: added })
         plan.is_open = false
         plan.can_break_in_place = plan.is_just_past_break
       }
@@ -99,7 +99,7 @@ fn outcome(model: Model, edit plan: Plan) -> Model {
 
   (parent, index) = break_place(plan.nodes) else panic("the first try passed that place")
   place = Place { parent, index, side: :before }
-  plan.arrivals.push(Arrival { place, models: [plan.line_break()] })
+  plan.arrivals.push(Arrival { place, models: [Model { ..plan.line_break(), id: added }] })
   rewritten(model, edit plan)[0]
 }
 
@@ -266,7 +266,7 @@ fn check_round(edit model: Model, edit tree: Tree<Toy>, first: Model, rule: Rule
   }
 
   rewrite = batch.apply()
-  expected = outcome(model, edit plan)
+  expected = settled(outcome(model, edit plan))
   expect rewrite.tree.text() == model_text([expected]) and tree.text() == old_text
   expect toy.shape(rewrite.tree.root_node()) == toy.shape(to_node(expected))
 

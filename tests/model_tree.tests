@@ -90,6 +90,50 @@ pub fn break_place(nodes: [Model]) -> (Int, Int)? {
   }
 }
 
+// The id that marks a break which a batch adds outside the nodes that it moves.
+pub const added = -1
+
+data Row { depth: Int, model: Model }
+
+fn rows_of(model: Model, depth: Int) -> List<Row> {
+  [Row { depth, model }] + model.children.flat_map(child => rows_of(child, depth + 1))
+}
+
+fn from_rows(rows: [Row]) -> Model {
+  inside = rows[1..].find_where(row => row.depth <= rows[0].depth) else (rows.size - 1)
+  starts = List.filled_by(inside, at => at + 1).filter(at => rows[at].depth == rows[0].depth + 1)
+  Model { ..rows[0].model, children: starts.map(at => from_rows(rows[at..])) }
+}
+
+// Moves each added break back over the empty tokens since the last text, and out of the branches
+// that have begun since then. One that starts the text is a child of the root, right before the
+// rest.
+pub fn settled(model: Model) -> Model {
+  var rows = rows_of(model, 0)
+  for at in 0..rows.size {
+    if rows[at].model.id != added { continue }
+    last = rows[..at].find_last_where(has_text)
+    start = (last else 0) + 1
+    end = if last is none {
+      at + 1 + (rows[at + 1..].find_where(has_text) else continue)
+    } else {
+      start + (rows[start..].find_where(row => row.model.text is not none) else continue)
+    }
+
+    var place = start
+    for next in start..=end {
+      if rows[next].depth <= rows[place].depth { place = next }
+    }
+
+    rows.insert(place, Row { depth: rows[place].depth, model: rows[at].model })
+    _ = rows.remove(if place <= at { at + 1 } else { at })
+  }
+
+  from_rows(rows)
+}
+
+fn has_text(row: Row) -> Bool { (row.model.text else "") != "" }
+
 pub fn is_whole_lines(text: Str) -> Bool { text.is_empty() or text.ends_with("\n") }
 
 pub fn is_comment(model: Model) -> Bool { model.kind == :comment }

@@ -1,0 +1,128 @@
+// Where a line break that a batch adds goes in the tree. A later batch only finds it among a line's
+// trivia if it's where a Builder would have put it. Any edit may have changed the end of that line,
+// so the edits are made first, and the breaks are added to the tree that they give.
+
+part of syntax
+
+// A break that has to come right before the text of the sorted splice at `index`. `limit` is a
+// position on the old tour that has the same offset, and isn't inside or before an earlier splice.
+type OwedBreak<K: Kind> { token: Node<K>, index: Size, limit: Size }
+  claim @token.is_line_break()
+
+// Turns breaks that are owed, in order, into splices of the tree that the edits gave.
+fn Tree.place_breaks(self, edits: [Splice<K>], owed: [OwedBreak<K>]) -> List<Splice<K>> {
+  claim are_paid_by(owed, edits, result)
+
+  var breaks = List<Splice<K>>(), near = @root()
+  var done = 0, steps_gained = 0, bytes_gained = 0
+  for count, debt in owed {
+    invariant are_paid_by(owed[..count], edits, breaks)
+    invariant 0 <= done <= edits.size and bytes_gained == growth(edits[..done])
+
+    for splice in edits[done..debt.index] {
+      steps_gained += splice.nodes.sum(node => node.steps()) - (splice.span.to - splice.span.from)
+      bytes_gained += splice.nodes.sum(node => node.width()) - (splice.span.end - splice.span.start)
+    }
+
+    done = debt.index
+    var position = debt.limit + steps_gained
+    if near.token_before(position, node => node.width() > 0) is some(last) {
+      position = last.place_for_break(debt.token, position)
+      near = last
+    } else if @node.entries().first_where(child => child.node.width() > 0) is some(first) {
+      // It's a blank first line, which is nobody's.
+      position = first.position
+    }
+
+    breaks.push(break_splice(debt.token, position, edits[done].span.start + bytes_gained))
+  }
+
+  breaks
+}
+
+// Returns the position at which a Builder would have put a break that follows this token. It goes
+// no further than `limit`, unless that would leave it with a list that has no claim to it.
+fn Cursor.place_for_break(self, line_break: Node<K>, limit: Size) -> Size {
+  // A comment that's left without the break could swallow what's moved to the end of its list.
+  is_tied = @node.is_trivia() and not @node.ends_line()
+  var last = self, is_past_list = false
+  while last.parent() is some(parent) {
+    next = last.next_sibling()
+    if next is none and parent.depth == 0 { break }
+
+    // A missing part comes before trivia, and an empty token after it.
+    if next is some(part) and part.has_token() { break }
+
+    is_at_list = if next is some(part) { part.has_list() } else { parent.is_list() }
+    if is_at_list {
+      if is_tied or last.would_keep(line_break) { break }
+      is_past_list = true
+    }
+
+    last_passed = next else parent
+    if not is_past_list and last_passed.after().position > limit { break }
+    last = last_passed
+  }
+
+  last.after().position
+}
+
+fn Cursor.is_list(self) -> Bool { @tree.layout.list_kinds.has(@kind()) }
+
+fn Cursor.has_list(self) -> Bool { @walk().any(part => part.is_list()) }
+
+fn Cursor.has_token(self) -> Bool {
+  @node.width() > 0 or @walk().any(part => part.node.is_token())
+}
+
+// Asks the rule, as `wrap_list` would, whether a break after this node belongs to earlier code.
+fn Cursor.would_keep(self, line_break: Node<K>) -> Bool {
+  parent = @above else return false
+  var gap = parent.gap_at(if @node.is_trivia() { @gap_start() } else { @index + 1 })
+  gap.trivia.push(line_break)
+  gap.after = none
+  attach(@tree.layout.rule, gap).to_before == gap.trivia.size
+}
+
+fn break_splice<K: Kind>(line_break: Node<K>, position: Size, offset: Size) -> Splice<K> {
+  Splice {
+    span: Span { from: position, to: position, start: offset, end: offset },
+    nodes: [line_break],
+    origin: none,
+    break_at: none,
+    anchor: :by_index,
+    edit_number: 0,
+    wants_break: false,
+  }
+}
+
+// Says whether the splices add just the breaks that are owed, each at its own place in the text.
+spec fn are_paid_by<K: Kind>(
+  owed: [OwedBreak<K>],
+  edits: [Splice<K>],
+  breaks: [Splice<K>],
+) -> Bool {
+  breaks.size == owed.size and every at, debt in owed {
+    breaks[at].only_adds_break()
+      and identical(breaks[at].nodes, [debt.token])
+      and debt.index < edits.size
+      and breaks[at].span.start == edits[debt.index].span.start + growth(edits[..debt.index])
+  }
+}
+
+// How many bytes longer the splices make the text.
+spec fn growth<K: Kind>(splices: [Splice<K>]) -> Int {
+  splices.sum(splice => printed_all(splice.nodes).size - (splice.span.end - splice.span.start))
+}
+
+spec fn Splice.only_adds_break(self) -> Bool {
+  @span.from == @span.to
+    and @span.start == @span.end
+    and @origin is none
+    and @nodes is [only]
+    and only.is_line_break()
+}
+
+spec fn Node.is_line_break(self) -> Bool { @is_token() and is_break(@printed()) }
+
+spec fn is_break(text: [u8]) -> Bool { text == "\n".bytes or text == "\r\n".bytes }
