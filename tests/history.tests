@@ -235,3 +235,18 @@ test "an added break goes where parsing would put it, whatever else its batch do
   rewrite = batch.apply() catch _ { return }
   expect coarse_outline(rewrite.tree) == coarse_outline(parse(rewrite.tree.text()))
 }
+
+// The same nodes, as if they'd been put together by hand.
+fn by_hand(tree: Tree<Kind>) -> Tree<Kind> { Tree.new(tree.root_node()) }
+
+test "the last entry owns its added break in a tree that wasn't parsed" {
+  [a, b] = all_of(by_hand(parse("[a]\nx = 1\n[b]\ny = 2")), :section) else panic("there are two")
+  swapped = if each(true, false) {
+    moved(b, a.before_comments())
+  } else {
+    moved(a, b.after_comments())
+  }
+
+  (x, y) = (find_entry(swapped, "x"), find_entry(swapped, "y"))
+  expect moved(x, y.after_comments()).text() == "[b]\ny = 2\nx = 1\n[a]\n"
+}
