@@ -250,3 +250,12 @@ test "the last entry owns its added break in a tree that wasn't parsed" {
   (x, y) = (find_entry(swapped, "x"), find_entry(swapped, "y"))
   expect moved(x, y.after_comments()).text() == "[b]\ny = 2\nx = 1\n[a]\n"
 }
+
+test "a tree that wasn't parsed edits as a parsed one does" (lines: Lines, history: History) {
+  source = "top = 0\n" + lines.map(line_text).join("")
+  var parsed = parse(source.trim_suffix("\n")), built = by_hand(parsed)
+  for changes in history {
+    (parsed, built) = (changed(parsed, changes), changed(built, changes))
+    expect outline(built) == outline(parsed)
+  }
+}
