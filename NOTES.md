@@ -63,8 +63,8 @@
 - An added break goes where a parser would have put it in the batch's result. That's in the
   innermost list that holds the line, and before any empty list or empty token. A list that the rule
   wouldn't give it to is passed over, so by default a blank line is in none. A branch that already
-  ended in the line's trivia holds the break too. A list is a branch of a kind that `wrap_list` was
-  given, so a tree from `Tree.new` has none.
+  ended in the line's trivia holds the break too. A list is a branch of a kind that `wrap_list` or
+  `Tree.new` was given when the tree's first version was made.
 - An added break has the kind of the last break if that's a space, or else of the file's last space,
   or else of the last space in the tree's first version, or else of its last token.
 - The root can be replaced, but not removed, moved or given a sibling.

@@ -91,6 +91,11 @@ branch's ends stays outside it. For a list that has no brackets, such as a secti
 `wrap_list`, so that its first and last items keep their comments. For a part that's absent, wrap
 nothing: an empty token counts as code, and can draw a neighbor's comments into its branch.
 
+To put a tree together by hand, say which kinds are lists, as in
+`Tree.new(root, list_kinds: [Kind.entries])`, and it edits as a parsed one does. Without that it has
+no lists, so a line break that a batch adds can land outside one, and a later move can run into that
+line. A parsed tree only knows the kinds that its own parse gave to `wrap_list`.
+
 **Comments.** Pass a `CommentRule` to `Builder.new`. It's given each run of trivia with the nodes on
 both sides, and says how many of its tokens each one gets. The default, `by_lines`, gives a node its
 indentation, the comment lines right above it, and the rest of its last line. Only the calls that

@@ -222,7 +222,7 @@ pub fn Builder.finish(self, kind: K) -> Tree<K> fails BuildError {
   claim if succeeds { result.root_node().printed() == @whole_source() }
 
   if @offset < @source.size { fail :unread_source(@offset) }
-  first_version(Node.branch(kind, @pending), @rule, @list_kinds)
+  Tree.new(Node.branch(kind, @pending), @rule, @list_kinds)
 }
 
 pub spec fn Builder.whole_source(self) -> [u8] { @source.bytes }

@@ -8,18 +8,21 @@ pub type Tree<K: Kind> { node: Node<K>, layout: Frozen<Layout<K>> }
 // What a tree and all of its rewrites know about where trivia belongs.
 type Layout<K: Kind> {
   rule: CommentRule<K>,
-  // The kinds that `wrap_list` was given. Such a branch holds the trivia of its last item.
+  // The kinds of branch that hold the trivia of their last item, as those from `wrap_list` do.
   list_kinds: List<K>,
   // The kind of the first version's last space, in case a batch removes them all.
   space_kind: K?,
 }
 
 // Makes a tree of nodes that you put together by hand. To parse text, use a Builder.
-pub fn Tree.new(root: Node<K>, take rule: CommentRule<K> = by_lines) -> Tree<K> {
-  first_version(root, rule, [])
-}
-
-fn first_version<K: Kind>(root: Node<K>, take rule: CommentRule<K>, list_kinds: [K]) -> Tree<K> {
+//
+// `list_kinds` are the kinds that a parser would give to `wrap_list`. If one is left out, a line
+// break that a batch adds can land outside its list, and a later move can run into that line.
+pub fn Tree.new(
+  root: Node<K>,
+  take rule: CommentRule<K> = by_lines,
+  list_kinds: [K] = [],
+) -> Tree<K> {
   layout = Layout { rule, list_kinds: copy list_kinds, space_kind: root.green.space_kind }
   Tree { node: root, layout: Frozen.of(layout) }
 }

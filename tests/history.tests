@@ -237,7 +237,9 @@ test "an added break goes where parsing would put it, whatever else its batch do
 }
 
 // The same nodes, as if they'd been put together by hand.
-fn by_hand(tree: Tree<Kind>) -> Tree<Kind> { Tree.new(tree.root_node()) }
+fn by_hand(tree: Tree<Kind>) -> Tree<Kind> {
+  Tree.new(tree.root_node(), list_kinds: [Kind.entries])
+}
 
 test "the last entry owns its added break in a tree that wasn't parsed" {
   [a, b] = all_of(by_hand(parse("[a]\nx = 1\n[b]\ny = 2")), :section) else panic("there are two")
