@@ -73,3 +73,72 @@ test "what's left of the last line gets a break if a line is moved after it" {
   batch.move_with_comments(find(tree, "x"), find(tree, "b").after_comments())
   expect batch.apply().tree.text() == "a; \nx\n"
 }
+
+type Fate = stays | is_removed | is_moved(u8)
+type Fates = List<Fate> where 1 <= it.size <= 3
+type Remark = plain | before_break | with_break
+
+// A line has a word for each fate.
+data Line { fates: Fates, is_indented: Bool, has_above: Bool, remark: Remark, is_crlf: Bool }
+
+type Lines = List<Line> where 1 <= it.size <= 5
+
+fn name_of(line: Int, index: Int) -> Text { "abcdefghijklmno"[3 * line + index..][..1] }
+
+fn line_text(line: Line, number: Int) -> Text {
+  ending = if line.is_crlf { "\r\n" } else { "\n" }
+  above = if line.has_above { "#{number}{ending}" } else { "" }
+  words = List.filled_by(line.fates.size, index => name_of(number, index)).join(" ")
+  remark = match line.remark {
+    :plain => ""
+    :before_break => " #"
+    :with_break => " %"
+  }
+
+  "{above}{if line.is_indented { "  " } else { "" }}{words}{remark}{ending}"
+}
+
+// This reads the new text line by line, and doesn't ask who owns what.
+test "taking words off their lines joins no two lines, and the rest keep their breaks" (
+  lines: Lines,
+  is_open: Bool,
+) {
+  rule = each(Rule.default, :previous)
+  source = List.filled_by(lines.size, number => line_text(lines[number], number)).join("")
+  tree =
+    parse(if is_open { source.trim_suffix("\n").trim_suffix("\r") } else { source }, rule.rule())
+  ends = List.filled_by(lines.size, at => find(tree, name_of(at, lines[at].fates.size - 1)))
+
+  var batch = Batch.new(tree)
+  for number, line in lines {
+    for index, fate in line.fates {
+      word = find(tree, name_of(number, index))
+
+      // A word that moves without a break would join the line that it's put on.
+      is_line = rule == :default
+        and (word.after_comments().offset < tree.root().end()
+          or not is_open
+          or line.remark != :plain
+          or line.fates.size == 1)
+
+      match fate {
+        :stays => {}
+        :is_moved(pick) if is_line and index == line.fates.size - 1 => {
+          batch.move_with_comments(word, ends[Int(pick) % ends.size].after_comments())
+        }
+        else => batch.remove_with_comments(word)
+      }
+    }
+  }
+
+  new_lines = batch.apply().tree.text().split('\n').map(text => Text(text))
+  for at, text in new_lines {
+    origins = text.bytes.filter(byte => byte.is_letter()).map(byte => Int(byte - 'a') / 3)
+    origin = origins.first() else continue
+    expect origins.all(other => other == origin)
+    expect not text.bytes.any(byte => byte.is_digit())
+    if not is_open or origin < lines.size - 1 {
+      expect at < new_lines.size - 1 and text.ends_with("\r") == lines[origin].is_crlf
+    }
+  }
+}
