@@ -39,6 +39,10 @@
 5. A pointer finds the node that I made it for, or says that it can't. It never finds another.
 6. A declaration that I move takes its own comments along, and nobody else's.
 7. A small edit to a large file is cheap, and no tree is too deep to use.
+8. Moving or removing whole lines never makes two of them run together, in this batch or a later one.
+9. Code that stays keeps its line's break when a later node on that line is moved or removed with
+   comments.
+10. The only text that a batch adds by itself is a line break.
 
 ## Other rules that a user would notice
 - Only "\n" ends a line, with or without a "\r" before it.
@@ -58,15 +62,26 @@
   - after what it moves, if that's the last line, or is code that takes the line's closing comment.
     That's so even for a move to where it already is.
   - before what it moves to the end of the file, if that's a line, or is code that would follow a
-    comment. That's left out if the batch also moves or removes the last line with its comments.
+    comment. That's left out if the batch also moves or removes the last line with its comments,
+    unless other code stays on that line and what arrives is a line.
+- A node that's removed or moved with its comments leaves a break behind, if it and its trivia have
+  one with no code after it, and code comes before them on the line where they start.
+  - That's so under any rule, and whichever token holds the break, even if it's the node itself.
+  - It's "\n" or "\r\n" as the first break in them is. What arrives elsewhere keeps its own.
+  - It's left out if the batch removes all of the earlier code, or moves it off the line. Replaced
+    code stays, and code that arrives from elsewhere doesn't count. If a node of several lines goes,
+    the code before it counts for the line that it ended on.
+  - It's left out if the batch ends the line right before the node, or if the node's own text is the
+    next to arrive after it. So a move to where it already is adds no second break.
 - A batch adds no other text by itself.
 - An added break goes where a parser would have put it in the batch's result. That's in the
   innermost list that holds the line, and before any empty list or empty token. A list that the rule
   wouldn't give it to is passed over, so by default a blank line is in none. A branch that already
   ended in the line's trivia holds the break too. A list is a branch of a kind that `wrap_list` or
   `Tree.new` was given when the tree's first version was made.
-- An added break has the kind of the last break if that's a space, or else of the file's last space,
-  or else of the last space in the tree's first version, or else of its last token.
+- An added break has the kind of the one that it's like if that's a space, or else of the file's
+  last space, or else of the last space in the tree's first version, or else of the token that ended
+  its line.
 - The root can be replaced, but not removed, moved or given a sibling.
 - An edit that's refused as it's added leaves the batch as it was.
 - Trees with the same kinds, shape and text are one version, and accept each other's pointers.

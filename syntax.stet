@@ -31,6 +31,7 @@ part parts/rewrite_proof
 part parts/comments
 part parts/by_lines
 part parts/last_line
+part parts/shared_line
 part parts/added_break
 
 import splitmix

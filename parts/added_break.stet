@@ -9,6 +9,25 @@ part of syntax
 type OwedBreak<K: Kind> { token: Node<K>, index: Size, limit: Size }
   claim @token.is_line_break()
 
+fn Batch.owed_breaks(self, sorted: [Splice<K>]) -> List<OwedBreak<K>> {
+  proved require every splice in sorted { splice.may_be_in(@tree) }
+
+  var owed = @shared_line_breaks(sorted)
+  if @last_line_break(sorted) is some(debt) { owed.push(debt) }
+  owed
+}
+
+// Makes a break for a line that ends in a token of this kind, as a space if the file shows what
+// kind that is.
+fn Tree.break_like(self, kind: K, is_crlf: Bool) -> Node<K> {
+  claim result.is_line_break()
+
+  space_kind = if kind.role() == :space { kind } else { @space_kind() else kind }
+  Node.token(space_kind, if is_crlf { "\r\n" } else { "\n" })
+}
+
+fn Tree.space_kind(self) -> K? { @node.green.space_kind else @layout.space_kind }
+
 // Turns breaks that are owed, in order, into splices of the tree that the edits gave.
 fn Tree.place_breaks(self, edits: [Splice<K>], owed: [OwedBreak<K>]) -> List<Splice<K>> {
   claim are_paid_by(owed, edits, result)
@@ -34,6 +53,8 @@ fn Tree.place_breaks(self, edits: [Splice<K>], owed: [OwedBreak<K>]) -> List<Spl
       position = first.position
     }
 
+    // Two breaks can follow one token, and a rule needn't treat them alike.
+    position = max(position, breaks.last()?.span.to else 0)
     breaks.push(break_splice(debt.token, position, edits[done].span.start + bytes_gained))
   }
 
@@ -93,6 +114,7 @@ fn break_splice<K: Kind>(line_break: Node<K>, position: Size, offset: Size) -> S
     anchor: :by_index,
     edit_number: 0,
     wants_break: false,
+    break_left: none,
   }
 }
 

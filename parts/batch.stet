@@ -12,7 +12,7 @@ pub type Batch<K: Kind> {
   // Whether it moves or removes a last line that has no line break. See last_line.stet.
   takes_last_line: Bool = false,
 }
-  claim every splice in @splices { not splice.wants_break or splice.span.is_open_end_of(@tree) }
+  claim every splice in @splices { splice.may_be_in(@tree) }
   claim are_accounted_for(@splices)
 
 // Puts nodes in place of a run of siblings. Either may be empty.
@@ -27,6 +27,8 @@ type Splice<K: Kind> {
   edit_number: Size,
   // Whether it follows a last line that has no line break, and mustn't run into it.
   wants_break: Bool,
+  // The break that takes the old nodes' place if code stays on their line. See shared_line.stet.
+  break_left: Node<K>?,
 }
 
 // A run of siblings, as positions on the tour and as bytes.
@@ -83,7 +85,7 @@ pub fn Batch.set_text(edit self, target: Cursor<K>, text: Str) fails WrongTree |
       and only.break_at is none
       and identical(tour_all(only.nodes), [:token(target.kind(), text.bytes)])
       and printed_all(only.nodes) == text.bytes
-      and not only.wants_break
+      and only.is_exact()
   }
 
   @check_tree(target.tree.fingerprint())
@@ -105,18 +107,19 @@ pub fn Batch.remove(edit self, target: Cursor<K>) fails WrongTree | BadEdit {
   @size += 1
 }
 
-// Removes a node, and the spaces and comments that belong to it.
+// Removes a node, and the spaces and comments that belong to it. If that takes the break of a line
+// on which earlier code stays, the line is given another.
 pub fn Batch.remove_with_comments(edit self, target: Cursor<K>) fails WrongTree | BadEdit {
   claim succeeds == @accepts_child(target)
   claim if succeeds { @follows(old self) } else { identical(self, old self) }
   claim if succeeds {
-    @added_to(old self) is [only] and only.replaces(target.with_trivia(), [])
+    @added_to(old self) is [only] and only.removes(target.with_trivia())
   }
 
   @check_child(target)
   removed = target.with_trivia()
   if lacks_line_break(target, removed) { @takes_last_line = true }
-  @add_splice(span_of(removed), [])
+  @add_splice(span_of(removed), [], break_left: break_left_by(removed))
   @size += 1
 }
 
@@ -130,7 +133,7 @@ pub fn Batch.insert(edit self, slot: Slot, nodes: [Node<K>]) fails WrongTree | B
       and only.is_at(slot)
       and identical(only.nodes, nodes)
       and only.origin is none
-      and not only.wants_break
+      and only.is_exact()
   }
 
   @check_slot(slot)
@@ -149,7 +152,7 @@ pub fn Batch.move(edit self, target: Cursor<K>, slot: Slot) fails WrongTree | Ba
       and identical(arrival.nodes, [target.node])
       and arrival.origin == removal.span
       and arrival.break_at is none
-      and not arrival.wants_break
+      and arrival.is_exact()
   }
 
   @check_child(target)
@@ -161,17 +164,19 @@ pub fn Batch.move(edit self, target: Cursor<K>, slot: Slot) fails WrongTree | Ba
 // Moves a node, and the spaces and comments that belong to it. To keep the nodes around the slot
 // with their own comments, get it from `before_comments` or `after_comments`.
 //
-// If the file's last line has no line break, it's given one where it would otherwise run into
-// another line, or its comment would swallow code.
+// Code that stays on the node's line keeps a break, as in `remove_with_comments`. If the file's
+// last line has none, it's given one where it would otherwise run into another line, or its comment
+// would swallow code.
 pub fn Batch.move_with_comments(edit self, target: Cursor<K>, slot: Slot)
     fails WrongTree | BadEdit {
   claim succeeds == (@accepts_child(target) and @accepts_slot(slot))
   claim if succeeds { @follows(old self) } else { identical(self, old self) }
   claim if succeeds {
     @added_to(old self) is [removal, arrival]
-      and removal.replaces(target.with_trivia(), [])
+      and removal.removes(target.with_trivia())
       and arrival.is_at(slot)
       and arrival.brings(target.with_trivia())
+      and arrival.break_left is none
   }
 
   @check_child(target)
@@ -189,7 +194,7 @@ pub fn Batch.move_with_comments(edit self, target: Cursor<K>, slot: Slot)
   }
 
   wants_break = @tree.is_open_end(slot.offset) and needs_own_line(target, nodes)
-  @add_move(span, nodes, slot, break_at, wants_break)
+  @add_move(span, nodes, slot, break_at, wants_break, break_left_by(moved))
   @size += 1
 }
 
@@ -215,15 +220,26 @@ fn Batch.add_splice(
   anchor: Anchor = :by_index,
   break_at: Size? = none,
   wants_break: Bool = false,
+  break_left: Node<K>? = none,
 ) {
   proved require not wants_break or span.is_open_end_of(@tree)
+  proved require if break_left is some(token) { token.is_line_break() }
   proved require if origin is some(taken) {
     has_room(nodes, taken, break_at) and every at in taken.from..taken.to {
       taken == span or times_put_back(@splices, at) < times_taken(@splices, at)
     }
   }
 
-  @splices.push(Splice { span, nodes, origin, break_at, anchor, edit_number: @size, wants_break })
+  @splices.push(Splice {
+    span,
+    nodes,
+    origin,
+    break_at,
+    anchor,
+    edit_number: @size,
+    wants_break,
+    break_left,
+  })
 }
 
 fn Batch.add_move(
@@ -233,11 +249,13 @@ fn Batch.add_move(
   slot: Slot,
   break_at: Size? = none,
   wants_break: Bool = false,
+  break_left: Node<K>? = none,
 ) {
   proved require not wants_break or slot.span().is_open_end_of(@tree)
+  proved require if break_left is some(token) { token.is_line_break() }
   proved require has_room(nodes, span, break_at)
 
-  @add_splice(span, [])
+  @add_splice(span, [], break_left: break_left)
   @add_splice(slot.span(), nodes, span, slot.anchor, break_at, wants_break)
 }
 
@@ -278,7 +296,7 @@ pub fn Batch.apply(self) -> Rewrite<K> fails Overlap {
 fn Batch.sorted_splices(self) -> List<Splice<K>> {
   claim is_permutation(result, @splices) and is_in_order(result)
   claim has_overlap(result) == has_overlap(@splices) and are_accounted_for(result)
-  claim every splice in result { not splice.wants_break or splice.span.is_open_end_of(@tree) }
+  claim every splice in result { splice.may_be_in(@tree) }
 
   @splices.sorted_by(splice => (splice.span.from, splice.span.to, Int(splice.anchor)))
 }

@@ -1,7 +1,6 @@
 // A file's last line may have no line break. If that line were moved, or something were moved after
 // it, two lines could run together, or a comment could swallow code. So in just those cases,
-// `move_with_comments` acts as if the break were there. It's the only text that a batch ever adds
-// by itself.
+// `move_with_comments` acts as if the break were there.
 
 part of syntax
 
@@ -40,13 +39,12 @@ fn Tree.line_break(self) -> Node<K> {
   claim result.is_line_break()
 
   last_break = @node.width() - @node.green.last_line_width - 1
-  kind = if @token_at(last_break) is some(token) and token.node.role() == :space {
-    token.kind()
+  is_crlf = @byte_at(last_break - 1) == '\r'
+  if @token_at(last_break) is some(token) and token.node.role() == :space {
+    @break_like(token.kind(), is_crlf)
   } else {
-    @node.green.space_kind else @layout.space_kind else @last_token().kind()
+    @break_like(@last_token().kind(), is_crlf)
   }
-
-  Node.token(kind, if @byte_at(last_break - 1) == '\r' { "\r\n" } else { "\n" })
 }
 
 // Returns the position at which a Builder would have put the last line's break. If the line ends in
@@ -78,12 +76,16 @@ fn Tree.byte_at(self, offset: Int) -> u8? {
 
 // Returns the break that ends the last line before the first of the moves that would run into it.
 fn Batch.last_line_break(self, sorted: [Splice<K>]) -> OwedBreak<K>? {
-  claim result?.index
-    == if @takes_last_line { none } else { sorted.find_where(splice => splice.wants_break) }
+  claim if result is some(debt) { sorted.get(debt.index)?.wants_break == true }
+  claim if not @takes_last_line {
+    result?.index == sorted.find_where(splice => splice.wants_break)
+  }
 
-  if @takes_last_line { return none }
-
-  index = try sorted.find_where(splice => splice.wants_break)
+  index = try if @takes_last_line {
+    @first_line_after_rest(sorted)
+  } else {
+    sorted.find_where(splice => splice.wants_break)
+  }
 
   // The break goes no further than its own place, unless another edit comes after that.
   (own, arrival) = (@tree.place_for_break(), sorted[index].span.from)
@@ -91,8 +93,16 @@ fn Batch.last_line_break(self, sorted: [Splice<K>]) -> OwedBreak<K>? {
   OwedBreak { token: @tree.line_break(), index, limit: if is_free { own } else { arrival } }
 }
 
-fn Batch.owed_breaks(self, sorted: [Splice<K>]) -> List<OwedBreak<K>> {
-  if @last_line_break(sorted) is some(debt) { [debt] } else { [] }
+// Once the end of the last line has gone, its comment has too. So the rest of that line only needs
+// a break if it has code, and the first line to arrive after it isn't its own end.
+fn Batch.first_line_after_rest(self, sorted: [Splice<K>]) -> Size? {
+  index =
+    try sorted.find_where(splice => splice.wants_break and last_ends_line(splice.nodes) == true)
+  if sorted[index].break_at is not none { return none }
+
+  end = sorted[index].span
+  nearest = @tree.root().code_or_break_before(end.from)
+  if leaves_code_open(sorted[..index], nearest, end.start) { index } else { none }
 }
 
 // Says whether `after` is `before` with one more token, which is a line break that ends the text.

@@ -28,12 +28,16 @@ type Green<K: Kind> {
   last_line_width: Size,
   // The kind of the last space token. With these two, making a line break needs no search.
   space_kind: K?,
+  ending: Ending,
   contents: Contents<K>,
 }
   claim @width == printed_contents(@contents).size
   claim @steps == tour_of(@kind, @contents).size
   claim is_last_line(printed_contents(@contents), @last_line_width)
   claim if @contents is :branch(children) { is_laid_out(children) }
+
+// Which comes last in a text, of code and a line break. Blanks after a break aren't code.
+type Ending = neither | code | line_break
 
 type Contents<K: Kind> = token(Text) | branch(List<Child<K>>)
 
@@ -52,10 +56,19 @@ pub fn Node.token(kind: K, text: Str) -> Node<K> {
     fingerprint,
     last_line_width: text.size - (text.bytes.find_last('\n') else -1) - 1,
     space_kind: if kind.role() == :space { kind } else { none },
+    ending: token_ending(kind.role(), text),
     contents: :token(text),
   }
 
   Node { green: Frozen.of(green) }
+}
+
+fn token_ending(role: Role, text: Str) -> Ending {
+  if text.cut_last('\n').1 is some(last_line) and (role != :code or last_line.is_blank()) {
+    return :line_break
+  }
+
+  if role == :code and not text.is_empty() { :code } else { :neither }
 }
 
 fn token_fingerprint<K: Kind>(kind: K, text: Str) -> u64 {
@@ -95,6 +108,7 @@ pub fn Node.branch(kind: K, nodes: [Node<K>]) -> Node<K> {
     fingerprint,
     last_line_width,
     space_kind,
+    ending: ending_of(nodes),
     contents: :branch(children),
   }
 
@@ -122,6 +136,12 @@ pub fn Node.ends_line(self) -> Bool {
 // The same for a run of nodes, or none if they have no text.
 fn last_ends_line<K: Kind>(nodes: [Node<K>]) -> Bool? {
   nodes.last_where(node => node.width() > 0)?.ends_line()
+}
+
+fn Node.ending(self) -> Ending { @green.ending }
+
+fn ending_of<K: Kind>(nodes: [Node<K>]) -> Ending {
+  nodes.last_where(node => node.ending() != :neither)?.ending() else :neither
 }
 
 fn Node.has_line_break(self) -> Bool { @green.last_line_width < @green.width }

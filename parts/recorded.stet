@@ -37,7 +37,25 @@ spec fn Span.covers<K: Kind>(self, run: [Cursor<K>]) -> Bool {
 }
 
 spec fn Splice.replaces(self, run: [Cursor<K>], nodes: [Node<K>]) -> Bool {
-  @span.covers(run) and identical(@nodes, nodes) and @origin is none and not @wants_break
+  @span.covers(run) and identical(@nodes, nodes) and @origin is none and @is_exact()
+}
+
+// Says whether a splice takes out a run, and at most leaves a break for one that the run had.
+spec fn Splice.removes(self, run: [Cursor<K>]) -> Bool {
+  @span.covers(run)
+    and @nodes.is_empty()
+    and @origin is none
+    and not @wants_break
+    and (@break_left is none or run.any(cursor => cursor.node.printed().has('\n')))
+}
+
+// Says whether a splice gives the batch no cause to add a break.
+spec fn Splice.is_exact(self) -> Bool { not @wants_break and @break_left is none }
+
+// Says whether a splice only wants a break at the tree's open end, and leaves nothing but a break.
+spec fn Splice.may_be_in(self, tree: Tree<K>) -> Bool {
+  (not @wants_break or @span.is_open_end_of(tree))
+    and if @break_left is some(token) { token.is_line_break() } else { true }
 }
 
 spec fn Splice.is_at(self, slot: Slot) -> Bool {

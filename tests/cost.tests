@@ -110,3 +110,33 @@ test "a builder doesn't look back over all its empty lists to make another" {
   for _ in 0..200_000 { builder.wrap_list(builder.mark(), :list) }
   expect builder.finish(:file).root_node().child_count() == 200_000
 }
+
+test "a shared line isn't searched for its start or its break, however long it is" {
+  long = huge_tree().root_node()
+  tree = Tree.new(group([long, space(" "), group([long, space("\r\n")]), word("z")]))
+  var batch = Batch.new(tree)
+  batch.remove_with_comments(try tree.root().child(2))
+  if each(true, false) {
+    expect batch.apply().tree.token_at(width + 1)?.text() == "\r\n"
+  } else {
+    batch.remove(try tree.root().child(0))
+    expect batch.apply().tree.text() == " z"
+  }
+}
+
+test "the end of each shared line can be removed in a tree of any depth" {
+  line = [word("a"), space(" "), word("b"), space("\n")]
+  var node = group(line)
+  is_left_deep = each(true, false)
+  for _ in 1..30_000 {
+    node = group(if is_left_deep { [node] + line } else { line + [node] })
+  }
+
+  tree = Tree.new(node)
+  var batch = Batch.new(tree)
+  for cursor in tree.root().walk() {
+    if cursor.node.token_text() == "b" { batch.remove_with_comments(cursor) }
+  }
+
+  expect batch.apply().tree.text() == "a \n".repeat(30_000)
+}

@@ -81,6 +81,49 @@ test "a list doesn't hold an added break that its last item wouldn't own" {
     == shape(parse_sections("A\nb\n", to_nobody).root_node())
 }
 
+// What a drawn file is made of, and whether that's removed. A heading goes with its whole section.
+data Item { is_heading: Bool, ends_line: Bool, is_removed: Bool }
+
+type Items = List<Item> where it.size <= 8
+
+// Each word is one letter, so that the text needs no spaces.
+fn parse_letters(source: Str) -> Tree<Toy> {
+  var builder = Builder<Toy>.new(source)
+  while not builder.rest().is_empty() {
+    section = builder.mark()
+    builder.token(:word, 1)
+    items = builder.mark()
+    while builder.rest().get(0) is some(first) and first is not 'A'..='Z' {
+      builder.token(if first == '\n' { :space } else { :word }, 1)
+    }
+
+    builder.wrap_list(items, :list)
+    builder.wrap(section, :group)
+  }
+
+  builder.finish(:file)
+}
+
+test "a break that's left on a shared line goes where parsing would put it" (items: Items) {
+  var source = "A", starts = List<Int>()
+  for item in items {
+    starts.push(source.size)
+    source.add("{if item.is_heading { "B" } else { "c" }}{if item.ends_line { "\n" } else { "" }}")
+  }
+
+  tree = parse_letters(source)
+  var batch = Batch.new(tree)
+  for at, item in items {
+    token = try tree.token_at(starts[at])
+    if item.is_removed {
+      batch.remove_with_comments(if item.is_heading { try token.parent() } else { token })
+    }
+  }
+
+  rewrite = batch.apply() catch _ { return }
+  expect shape(rewrite.tree.root_node()) == shape(parse_letters(rewrite.tree.text()).root_node())
+}
+
 // The shape of a comment line and a word, in a list that follows these tokens of code.
 fn list_after(tokens: [Str]) -> Text {
   source = tokens.join("") + "#1\nb"

@@ -2,6 +2,7 @@
 // knows nothing of offsets or positions.
 
 import syntax { Batch, Cursor, Overlap, Slot, Tree }
+import ./model_line { Event, Part, has_open_code, leaves_break }
 import ./model_tree {
   Growth, Model, added, break_place, flatten, grow, id_of, is_code, is_comment, is_whole_lines,
   leaf, model_text, number, owned_range, place_of, settled, text_before, to_node, token_text,
@@ -47,6 +48,8 @@ data Plan {
   edit_count: Int = 0,
   // Whether the text ends in a line that has no break, and that stays where it is.
   is_open: Bool,
+  // The first of the siblings that end that line, if they're taken with comments.
+  last_line: Int? = none,
   // Whether `rewritten` has met no edit since the place where that line's break belongs.
   is_just_past_break: Bool = false,
   // Whether that was so when it met the first arrival that needs the break.
@@ -70,8 +73,7 @@ fn rewritten(model: Model, edit plan: Plan) -> List<Model> {
 
   var children = List<Model>()
   for index in 0..=model.children.size {
-    here = plan.arrivals.filter(each => (each.place.parent, each.place.index) == (parent, index))
-    for arrival in here.sorted_by(each => Int(each.place.side)) {
+    for arrival in plan.arrivals_at(parent, index) {
       if plan.is_open and arrival.wants_own_line and plan.is_at_end(parent, index) {
         children.push(Model { ..plan.line_break(), id: added })
         plan.is_open = false
@@ -92,8 +94,73 @@ fn rewritten(model: Model, edit plan: Plan) -> List<Model> {
   [Model { ..model, children }]
 }
 
+fn Plan.arrivals_at(self, parent: Int, index: Int) -> List<Arrival> {
+  here = @arrivals.filter(each => (each.place.parent, each.place.index) == (parent, index))
+  here.sorted_by(each => Int(each.place.side))
+}
+
+fn Plan.parts_of(self, model: Model) -> List<Part> {
+  id = id_of(model)
+  if @taken.first_where(taken => taken.0 == id) is some((_, after)) {
+    for (parent, start, end) in @runs {
+      before = copy @nodes[parent].children[start..end]
+      if before[0].id == id { return [Part { event: :taken_with_comments, id, before }] }
+      if before.any(sibling => sibling.id == id) { return [] }
+    }
+
+    event: Event = if after.is_empty() { :taken } else { :replaced }
+    return [Part { event, id, before: [model], after }]
+  }
+
+  if model.text is not none {
+    return [Part { event: :kept, id, before: [model], after: [model] }]
+  }
+
+  var parts = List<Part>()
+  for index in 0..=model.children.size {
+    for arrival in @arrivals_at(id, index) {
+      parts.push(Part { event: :arrived, id: arrival.models[0].id, after: arrival.models })
+    }
+
+    if model.children.get(index) is some(child) { parts.extend(@parts_of(child)) }
+  }
+
+  parts
+}
+
+// Adds the breaks that code on a shared line keeps, or needs before a line that's moved after it.
+fn Plan.end_shared_lines(edit self) {
+  parts = @parts_of(@nodes[0])
+  for at, part in parts {
+    if not leaves_break(parts, at) { continue }
+    (line, _) = model_text(part.before).cut('\n')
+    holder = part.before.flat_map(flatten).filter(token => (token.text else "").has('\n'))[0]
+    line_break = Model { ..@break_after(line, holder.kind), id: added }
+    for edit taken in @taken {
+      if taken.0 == part.id { taken.1 = [line_break] }
+    }
+  }
+
+  if @last_line is none { return }
+
+  text_end = (parts.find_last_where(part => model_text(part.before) != "") else -1) + 1
+  first = text_end
+    + (parts[text_end..].find_where(part => {
+      @runs.any(((parent, start, _)) => @nodes[parent].children[start].id == part.id)
+        and model_text(part.after).ends_with("\n")
+    }) else return)
+
+  if parts[first].id != @last_line and has_open_code(parts[..first]) {
+    @is_open = true
+    for edit arrival in @arrivals {
+      arrival.wants_own_line = arrival.models[0].id == parts[first].id
+    }
+  }
+}
+
 // The last line's break goes in its own place if it can, and else right before what needs it.
 fn outcome(model: Model, edit plan: Plan) -> Model {
+  plan.end_shared_lines()
   first_try = rewritten(model, edit plan)[0]
   if not plan.can_break_in_place { return first_try }
 
@@ -109,9 +176,15 @@ fn Plan.is_at_end(self, parent: Int, index: Int) -> Bool {
 
 fn Plan.line_break(self) -> Model {
   (earlier_lines, last_line) = token_text(@nodes).cut_last('\n')
-  text = if last_line is not none and earlier_lines.ends_with("\r") { "\r\n" } else { "\n" }
+  @break_after(if last_line is none { "" } else { earlier_lines }, @last_kind())
+}
+
+fn Plan.break_after(self, line: Str, kind_if_no_space: Toy) -> Model {
   has_space = (@first + @nodes).any(node => node.kind == :space)
-  leaf(if has_space { :space } else { @last_kind() }, text)
+  leaf(
+    if has_space { :space } else { kind_if_no_space },
+    if line.ends_with("\r") { "\r\n" } else { "\n" },
+  )
 }
 
 // The kind of the token that the text ends in.
@@ -147,7 +220,7 @@ fn Plan.take_with_trivia(edit self, id: Int) -> List<Model> {
   is_unended = not is_whole_lines(model_text(siblings[start..end]))
   if not (is_line and is_unended and @is_at_end(parent, end)) { return siblings[start..end] }
 
-  @is_open = false
+  (@is_open, @last_line) = (false, siblings[start].id)
   (branch, at) = break_place(@nodes) else panic("the line has text")
   is_inside = flatten(@nodes[id]).map(id_of).has(branch) or (branch == parent and at <= end)
   if not is_inside { return siblings[start..end] + [@line_break()] }
@@ -290,6 +363,34 @@ test "batches agree with the model on overlaps, text, shape and pointers" (
   var model = grow(growth), tree = Tree.new(to_node(model), rule.rule())
   for edits in rounds {
     check_round(edit model, edit tree, grow(growth), rule, edits)
+  }
+}
+
+// Drawn trees seldom have several edits on one line, so these lines are short, and all shared.
+test "batches on shared lines agree with the model" (ending: Growth, rule: Rule, edits: Edits) {
+  start = if each(true, false) {
+    grow([:token, :token, :line, :token, :token, ending])
+  } else {
+    grow([
+      :token,
+      :open,
+      :token,
+      :crlf,
+      :token,
+      :close,
+      :token,
+      :line,
+      :token,
+      :open,
+      :token,
+      ending,
+    ])
+  }
+
+  // Each node in turn is removed as well.
+  for target in 0..flatten(start).size - 1 {
+    var model = copy start, tree = Tree.new(to_node(start), rule.rule())
+    check_round(edit model, edit tree, start, rule, edits + [:remove_with_comments(u8(2 * target))])
   }
 }
 

@@ -1,7 +1,7 @@
 // Removing or moving a node that has other code before it on its line.
 
 import syntax { Batch, Builder, CommentRule, Tree }
-import ./toy { Rule, Toy, find }
+import ./toy { Rule, Toy, find, group, space, word }
 
 const spaces = ascii_set(" \r\n")
 
@@ -39,6 +39,14 @@ test removed {
   "[\n  a, # on a\n  b\n]\n", [","], :default      => "[\n  a\n  b\n]\n"
   "[\n  a, # on a\n  b\n]\n", ["a", ","], :default => "[\n  b\n]\n"
   "x\na; b # on b", ["b"], :default                => "x\na; "
+  "a b % on b\r\nc\n", ["b"], :default             => "a \r\nc\n"
+  "a % on a\nc\n", ["% on a\n"], :default          => "a \nc\n"
+  "a b\r\n\n# On c.\n  c\n", ["b"], :previous      => "a \r\nc\n"
+  "a b\nc\n", ["b"], :next                         => "a\nc\n"
+  "a b c\nd\n", ["b", "c"], :default               => "a  \nd\n"
+  "a (b\r\nc)\nd\n", ["(b\r\nc)"], :default        => "a \r\nd\n"
+  "a (b\nc) d\ne\n", ["(b\nc)"], :default          => "a  d\ne\n"
+  "a (b\nc) d\ne\n", ["(b\nc)", "d"], :default     => "a  \ne\n"
 }
 
 test "the next line keeps its comment, and a pointer to it is carried" {
@@ -62,8 +70,16 @@ fn moved(source: Str, moves: [(Str, Str)]) -> Text {
 }
 
 test moved {
-  "a; b # on b\nc\nd\n", [("b", "c")] => "a; \nc\nb # on b\nd\n"
-  "a; b # on b\nc\nd\n", [("b", "b")] => "a; b # on b\nc\nd\n"
+  "a; b # on b\nc\nd\n", [("b", "c")]      => "a; \nc\nb # on b\nd\n"
+  "a; b # on b\nc\nd\n", [("b", "b")]      => "a; b # on b\nc\nd\n"
+  "a b\nc\n", [("b", "a")]                 => "ab\n \nc\n"
+  "a b\nc\n", [("b", "b"), ("c", "b")]     => "a b\nc\n"
+  "a b\nc\n", [("c", "b"), ("b", "b")]     => "a \nc\nb\n"
+  "a b\nc\n", [("a", "c"), ("b", "c")]     => " c\nab\n"
+  "a b\nc\n", [("a", "a"), ("b", "c")]     => "a \nc\nb\n"
+  "x\ny\na b #c", [("b", "x")]             => "x\nb #c\ny\na "
+  "x\ny\na b #c", [("b", "x"), ("y", "b")] => "x\nb #c\na \ny\n"
+  "x\na b #c", [("b", "b"), ("x", "b")]    => "a b #c\nx\n"
 }
 
 test "what's left of the last line gets a break if a line is moved after it" {
@@ -72,6 +88,51 @@ test "what's left of the last line gets a break if a line is moved after it" {
   batch.remove_with_comments(find(tree, "b"))
   batch.move_with_comments(find(tree, "x"), find(tree, "b").after_comments())
   expect batch.apply().tree.text() == "a; \nx\n"
+}
+
+test "a move to just before itself adds no break" {
+  tree = parse("a; b # on b\n  c\n", each(Rule.all).rule())
+  b = find(tree, "b")
+  var batch = Batch.new(tree)
+  batch.move_with_comments(b, b.before_comments())
+  expect batch.apply().tree.text() == tree.text()
+}
+
+test "code that's replaced stays, and code that's inserted doesn't count" {
+  tree = parse("a b\nc\n")
+  a = find(tree, "a")
+  var replacing = Batch.new(tree), inserting = Batch.new(tree)
+  replacing.replace(a, word("z"))
+  replacing.remove_with_comments(find(tree, "b"))
+  expect replacing.apply().tree.text() == "z \nc\n"
+
+  inserting.remove(a)
+  inserting.insert(a.after(), [word("z")])
+  inserting.remove_with_comments(find(tree, "b"))
+  expect inserting.apply().tree.text() == "z c\n"
+}
+
+test "code that's replaced by nothing still counts as staying" {
+  tree = parse("x\nab\nc\n")
+  var batch = Batch.new(tree)
+  batch.replace(find(tree, "a"), group([]))
+  batch.remove_with_comments(find(tree, "b"))
+  expect batch.apply().tree.text() == "x\n\nc\n"
+}
+
+test "an empty token doesn't make a line shared" {
+  tree = Tree.new(group([word(""), word("a"), space("\n"), word("b")]))
+  var batch = Batch.new(tree)
+  batch.remove_with_comments(find(tree, "a"))
+  expect batch.apply().tree.text() == "b"
+}
+
+test "a break that a node holds is left too, even if it's a token of code" {
+  statement = group([word("b"), word(each("\n", "\n  "))])
+  tree = Tree.new(group([word("a;"), space(" "), statement, word("c")]))
+  var batch = Batch.new(tree)
+  batch.remove_with_comments(try tree.root().child(2))
+  expect batch.apply().tree.text() == "a; \nc"
 }
 
 type Fate = stays | is_removed | is_moved(u8)
@@ -112,11 +173,11 @@ test "taking words off their lines joins no two lines, and the rest keep their b
   var batch = Batch.new(tree)
   for number, line in lines {
     for index, fate in line.fates {
-      word = find(tree, name_of(number, index))
+      target = find(tree, name_of(number, index))
 
       // A word that moves without a break would join the line that it's put on.
       is_line = rule == :default
-        and (word.after_comments().offset < tree.root().end()
+        and (target.after_comments().offset < tree.root().end()
           or not is_open
           or line.remark != :plain
           or line.fates.size == 1)
@@ -124,9 +185,9 @@ test "taking words off their lines joins no two lines, and the rest keep their b
       match fate {
         :stays => {}
         :is_moved(pick) if is_line and index == line.fates.size - 1 => {
-          batch.move_with_comments(word, ends[Int(pick) % ends.size].after_comments())
+          batch.move_with_comments(target, ends[Int(pick) % ends.size].after_comments())
         }
-        else => batch.remove_with_comments(word)
+        else => batch.remove_with_comments(target)
       }
     }
   }
