@@ -78,6 +78,12 @@ test "the last entry of a replacement owns the break that it was given" {
     == "[b]\n[a]\ny = 3\nx = 1\n"
 }
 
+test "a line isn't moved into a replacement that lacks the file's last break" {
+  kind = each(Kind.section, :entries)
+  swapped = replaced_and_swapped("[a]\nx = 1\n[b]\ny = 2\n", kind, "[b]\ny = 3 # c")
+  expect swapped.text() == "[b]\ny = 3 # c\n[a]\nx = 1\n"
+}
+
 test "a break that ends up as a blank first line is in no list" {
   tree = parse("x = 1\ny = 2")
   var batch = Batch.new(tree)
