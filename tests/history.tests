@@ -242,6 +242,23 @@ test "an added break goes where parsing would put it, whatever else its batch do
   expect coarse_outline(rewrite.tree) == coarse_outline(parse(rewrite.tree.text()))
 }
 
+test "a line that's moved after a replacement is on a line of its own, however either text ends" (
+  lines: FewLines,
+  other_lines: FewLines,
+) {
+  source = "[a]\nx = 1\n[b]\ny = 2\n{lines.map(line_text).join("")}"
+  other = "[c]\nz = 3\n{other_lines.map(line_text).join("")}{each("", "# end\n")}"
+  tree = parse(source[..source.size - each(0, 1)])
+  kind = each(Kind.section, :entries, :entry)
+  var batch = Batch.new(tree)
+  batch.replace(last_of(tree, kind), last_of(parse(other[..other.size - each(0, 1)]), kind).node)
+  replaced = batch.apply().tree.text()
+  batch.move_with_comments(all_of(tree, :section)[0], last_of(tree, :section).after_comments())
+  expect sorted_lines(batch.apply().tree.text()) == sorted_lines(replaced)
+}
+
+fn sorted_lines(text: Str) -> List<Str> { text.lines().filter(line => line != "").sorted() }
+
 // The same nodes, as if they'd been put together by hand.
 fn by_hand(tree: Tree<Kind>) -> Tree<Kind> {
   Tree.new(tree.root_node(), list_kinds: [Kind.entries])
