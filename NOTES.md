@@ -64,6 +64,8 @@
   - before what it moves to the end of the file, if that's a line, or is code that would follow a
     comment. That's left out if the batch also moves or removes the last line with its comments,
     unless other code stays on that line and what arrives is a line.
+- A line that's moved to the end of the file also gets a break before it if the batch replaces the
+  branch that held the last break with one that has none.
 - A node that's removed or moved with its comments leaves a break behind, if it and its trivia have
   one with no code after it, and code comes before them on the line where they start.
   - That's so under any rule, and whichever token holds the break, even if it's the node itself.

@@ -25,7 +25,7 @@ type Splice<K: Kind> {
   break_at: Size?,
   anchor: Anchor,
   edit_number: Size,
-  // Whether it follows a last line that has no line break, and mustn't run into it.
+  // Whether it follows the last line, and mustn't run into it if that has no line break.
   wants_break: Bool,
   // The break that takes the old nodes' place if code stays on their line. See shared_line.stet.
   break_left: Node<K>?,
@@ -193,7 +193,7 @@ pub fn Batch.move_with_comments(edit self, target: Cursor<K>, slot: Slot)
     @takes_last_line = true
   }
 
-  wants_break = @tree.is_open_end(slot.offset) and needs_own_line(target, nodes)
+  wants_break = slot.offset == @tree.node.width() and needs_own_line(target, nodes)
   @add_move(span, nodes, slot, break_at, wants_break, break_left_by(moved))
   @size += 1
 }
@@ -222,7 +222,7 @@ fn Batch.add_splice(
   wants_break: Bool = false,
   break_left: Node<K>? = none,
 ) {
-  proved require not wants_break or span.is_open_end_of(@tree)
+  proved require not wants_break or span.is_end_of(@tree)
   proved require if break_left is some(token) { token.is_line_break() }
   proved require if origin is some(taken) {
     has_room(nodes, taken, break_at) and every at in taken.from..taken.to {
@@ -251,7 +251,7 @@ fn Batch.add_move(
   wants_break: Bool = false,
   break_left: Node<K>? = none,
 ) {
-  proved require not wants_break or slot.span().is_open_end_of(@tree)
+  proved require not wants_break or slot.span().is_end_of(@tree)
   proved require if break_left is some(token) { token.is_line_break() }
   proved require has_room(nodes, span, break_at)
 

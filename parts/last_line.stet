@@ -31,7 +31,8 @@ fn lacks_line_break<K: Kind>(target: Cursor<K>, with_trivia: [Cursor<K>]) -> Boo
 // swallow.
 fn needs_own_line<K: Kind>(target: Cursor<K>, moved: [Node<K>]) -> Bool {
   is_line = last_ends_line(moved) else return false
-  is_line or (not target.node.is_trivia() and target.tree.ends_in_comment())
+  tree = target.tree
+  is_line or (not target.node.is_trivia() and not tree.node.ends_line() and tree.ends_in_comment())
 }
 
 // Makes a line break like the file's last one, as a space if the file shows what kind that is.
@@ -76,16 +77,19 @@ fn Tree.byte_at(self, offset: Int) -> u8? {
 
 // Returns the break that ends the last line before the first of the moves that would run into it.
 fn Batch.last_line_break(self, sorted: [Splice<K>]) -> OwedBreak<K>? {
+  spec is_unended = @tree.node.printed().last() != '\n' and not @takes_last_line
   claim if result is some(debt) { sorted.get(debt.index)?.wants_break == true }
-  claim if not @takes_last_line {
+  claim if is_unended {
     result?.index == sorted.find_where(splice => splice.wants_break)
   }
 
-  index = try if @takes_last_line {
-    @first_line_after_rest(sorted)
-  } else {
-    sorted.find_where(splice => splice.wants_break)
-  }
+  // If the end of the last line has gone, so has its comment. Then only a line needs a break.
+  is_open = not @tree.node.ends_line() and not @takes_last_line
+  index = try sorted.find_where(splice => {
+    splice.wants_break and (is_open or last_ends_line(splice.nodes) == true)
+  })
+
+  if not is_open and not @tree.is_left_open(sorted[..index], sorted[index]) { return none }
 
   // The break goes no further than its own place, unless another edit comes after that.
   (own, arrival) = (@tree.place_for_break(), sorted[index].span.from)
@@ -93,16 +97,21 @@ fn Batch.last_line_break(self, sorted: [Splice<K>]) -> OwedBreak<K>? {
   OwedBreak { token: @tree.line_break(), index, limit: if is_free { own } else { arrival } }
 }
 
-// Once the end of the last line has gone, its comment has too. So the rest of that line only needs
-// a break if it has code, and the first line to arrive after it isn't its own end.
-fn Batch.first_line_after_rest(self, sorted: [Splice<K>]) -> Size? {
-  index =
-    try sorted.find_where(splice => splice.wants_break and last_ends_line(splice.nodes) == true)
-  if sorted[index].break_at is not none { return none }
+// Says whether a line would run into what the earlier splices make of the end of the text.
+fn Tree.is_left_open(self, earlier: [Splice<K>], line: Splice<K>) -> Bool {
+  end = line.span
+  if not @node.ends_line() {
+    // A line that was given a break is the last line's own end, so it's already in place.
+    return line.break_at is none
+      and leaves_code_open(earlier, @root().code_or_break_before(end.from), end.start)
+  }
 
-  end = sorted[index].span
-  nearest = @tree.root().code_or_break_before(end.from)
-  if leaves_code_open(sorted[..index], nearest, end.start) { index } else { none }
+  // A branch that held the last break may have been replaced by one that has none.
+  last = earlier.last_where(splice => splice.span.start < splice.span.end or splice.adds_text())
+    else return false
+
+  is_branch = last.span.to - last.span.from > 1
+  is_branch and last.span.end == end.start and last_ends_line(last.nodes) == false
 }
 
 // Says whether `after` is `before` with one more token, which is a line break that ends the text.
@@ -116,8 +125,7 @@ spec fn is_given_break<K: Kind>(before: [Node<K>], steps: Int, after: [Node<K>])
     and printed_all(after) == printed_all(before) + text
 }
 
-// Says whether this is a slot at the end of a text that doesn't end in a line break.
-spec fn Span.is_open_end_of<K: Kind>(self, tree: Tree<K>) -> Bool {
-  text = tree.node.printed()
-  @from == @to and @start == text.size and @end == text.size and text.last() != '\n'
+// Says whether this is a slot at the end of the text.
+spec fn Span.is_end_of<K: Kind>(self, tree: Tree<K>) -> Bool {
+  @from == @to and @start == tree.node.printed().size and @end == @start
 }

@@ -52,9 +52,9 @@ spec fn Splice.removes(self, run: [Cursor<K>]) -> Bool {
 // Says whether a splice gives the batch no cause to add a break.
 spec fn Splice.is_exact(self) -> Bool { not @wants_break and @break_left is none }
 
-// Says whether a splice only wants a break at the tree's open end, and leaves nothing but a break.
+// Says whether a splice only wants a break at the text's end, and leaves nothing but a break.
 spec fn Splice.may_be_in(self, tree: Tree<K>) -> Bool {
-  (not @wants_break or @span.is_open_end_of(tree))
+  (not @wants_break or @span.is_end_of(tree))
     and if @break_left is some(token) { token.is_line_break() } else { true }
 }
 

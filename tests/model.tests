@@ -128,8 +128,8 @@ fn Plan.parts_of(self, model: Model) -> List<Part> {
   parts
 }
 
-// Adds the breaks that code on a shared line keeps, or needs before a line that's moved after it.
-fn Plan.end_shared_lines(edit self) {
+// Adds the breaks that shared lines keep, and sees whether the edits leave the last line open.
+fn Plan.end_lines(edit self) {
   parts = @parts_of(@nodes[0])
   for at, part in parts {
     if not leaves_break(parts, at) { continue }
@@ -141,8 +141,6 @@ fn Plan.end_shared_lines(edit self) {
     }
   }
 
-  if @last_line is none { return }
-
   text_end = (parts.find_last_where(part => model_text(part.before) != "") else -1) + 1
   first = text_end
     + (parts[text_end..].find_where(part => {
@@ -150,7 +148,17 @@ fn Plan.end_shared_lines(edit self) {
         and model_text(part.after).ends_with("\n")
     }) else return)
 
-  if parts[first].id != @last_line and has_open_code(parts[..first]) {
+  last = parts[..first].last_where(part => model_text(part.before + part.after) != "") else return
+  has_lost_break = is_whole_lines(token_text(@nodes))
+    and last.event == :replaced
+    and last.before[0].text is none
+    and model_text(last.before) != ""
+    and not is_whole_lines(model_text(last.after))
+
+  is_rest_open =
+    @last_line is not none and parts[first].id != @last_line and has_open_code(parts[..first])
+
+  if has_lost_break or is_rest_open {
     @is_open = true
     for edit arrival in @arrivals {
       arrival.wants_own_line = arrival.models[0].id == parts[first].id
@@ -160,7 +168,7 @@ fn Plan.end_shared_lines(edit self) {
 
 // The last line's break goes in its own place if it can, and else right before what needs it.
 fn outcome(model: Model, edit plan: Plan) -> Model {
-  plan.end_shared_lines()
+  plan.end_lines()
   first_try = rewritten(model, edit plan)[0]
   if not plan.can_break_in_place { return first_try }
 
