@@ -11,6 +11,11 @@ type OwedBreak<K: Kind> { token: Node<K>, index: Size, limit: Size }
 
 fn Batch.owed_breaks(self, sorted: [Splice<K>]) -> List<OwedBreak<K>> {
   proved require every splice in sorted { splice.may_be_in(@tree) }
+  claim every debt in result {
+    sorted.get(debt.index) is some(splice) and not splice.is_exact()
+  }
+
+  claim result.size <= sorted.count(splice => splice.break_left is not none) + 1
 
   var owed = @shared_line_breaks(sorted)
   if @last_line_break(sorted) is some(debt) { owed.push(debt) }
@@ -38,11 +43,9 @@ fn Tree.place_breaks(self, edits: [Splice<K>], owed: [OwedBreak<K>]) -> List<Spl
     invariant are_paid_by(owed[..count], edits, breaks)
     invariant 0 <= done <= edits.size and bytes_gained == growth(edits[..done])
 
-    for splice in edits[done..debt.index] {
-      steps_gained += splice.nodes.sum(node => node.steps()) - (splice.span.to - splice.span.from)
-      bytes_gained += splice.nodes.sum(node => node.width()) - (splice.span.end - splice.span.start)
-    }
-
+    steps_gained += edits[done..debt.index].sum(splice => splice.steps_gained())
+    bytes_gained += bytes_gained_by(edits[done..debt.index])
+    prove identical(edits[..debt.index], edits[..done] + edits[done..debt.index])
     done = debt.index
     var position = debt.limit + steps_gained
     if near.token_before(position, node => node.width() > 0) is some(last) {
@@ -59,6 +62,22 @@ fn Tree.place_breaks(self, edits: [Splice<K>], owed: [OwedBreak<K>]) -> List<Spl
   }
 
   breaks
+}
+
+fn Splice.steps_gained(self) -> Int { @nodes.sum(node => node.steps()) - (@span.to - @span.from) }
+
+fn bytes_gained_by<K: Kind>(splices: [Splice<K>]) -> Int {
+  claim result == growth(splices)
+
+  var gained = 0
+  for index, splice in splices {
+    invariant gained == growth(splices[..index])
+
+    proof widths_add_up(splice.nodes)
+    gained += splice.nodes.sum(node => node.width()) - (splice.span.end - splice.span.start)
+  }
+
+  gained
 }
 
 // Returns the position at which a Builder would have put a break that follows this token. It goes

@@ -86,6 +86,7 @@ fn Pass.carry(self, position: Size) -> Size? {
   proof only_last_holds(@survivors, after, position)
   survivor = try @survivors.get(after - 1)
   if position >= survivor.to { return none }
+  proof each_stop_has_source(@old_root.tour(), @splices, size)
   prove if are_faithful(@old_root.tour(), @splices) {
     come_from(@root.tour(), @old_root.tour(), sources(size, @splices))
   } by {

@@ -112,6 +112,19 @@ proof fn steps_add_up<K: Kind>(nodes: [Node<K>]) {
   claim nodes.sum(node => node.steps()) == tour_all(nodes).size
 }
 
+proof fn widths_add_up<K: Kind>(nodes: [Node<K>]) {
+  claim nodes.sum(node => node.width()) == printed_all(nodes).size
+}
+
+proof fn each_stop_has_source<K: Kind>(tour: [Stop<K>], splices: [Splice<K>], limit: Int) {
+  require are_within(splices, limit), limit <= tour.size
+  claim spliced_tour_so_far(tour, splices).size == sources_so_far(splices).size
+
+  if splices.last() is some(last) {
+    each_stop_has_source(tour, splices[..splices.size - 1], last.span.from)
+  }
+}
+
 proof fn sources_are_alike<K: Kind>(tour: [Stop<K>], splices: [Splice<K>], limit: Int) {
   require are_within(splices, limit), limit <= tour.size, are_faithful(tour, splices)
   claim come_from(spliced_tour_so_far(tour, splices), tour, sources_so_far(splices))

@@ -37,6 +37,7 @@ fn Cursor.code_or_break_before(self, position: Size) -> Cursor<K>? {
 // Returns the breaks that are left behind, now that all of the batch's edits are known.
 fn Batch.shared_line_breaks(self, sorted: [Splice<K>]) -> List<OwedBreak<K>> {
   proved require every splice in sorted { splice.may_be_in(@tree) }
+  claim result.size <= sorted.count(splice => splice.break_left is not none)
   claim every debt in result {
     identical(sorted.get(debt.index)?.break_left, some(debt.token))
   }
