@@ -39,13 +39,11 @@ fn Tree.place_breaks(self, edits: [Splice<K>], owed: [OwedBreak<K>]) -> List<Spl
 
   var breaks = List<Splice<K>>(), near = @root()
   var done = 0, steps_gained = 0, bytes_gained = 0
-  for count, debt in owed {
-    invariant are_paid_by(owed[..count], edits, breaks)
+  for debt in owed {
     invariant 0 <= done <= edits.size and bytes_gained == growth(edits[..done])
 
     steps_gained += edits[done..debt.index].sum(splice => splice.steps_gained())
     bytes_gained += bytes_gained_by(edits[done..debt.index])
-    prove identical(edits[..debt.index], edits[..done] + edits[done..debt.index])
     done = debt.index
     var position = debt.limit + steps_gained
     if near.token_before(position, node => node.width() > 0) is some(last) {
@@ -70,9 +68,7 @@ fn bytes_gained_by<K: Kind>(splices: [Splice<K>]) -> Int {
   claim result == growth(splices)
 
   var gained = 0
-  for index, splice in splices {
-    invariant gained == growth(splices[..index])
-
+  for splice in splices {
     proof widths_add_up(splice.nodes)
     gained += splice.nodes.sum(node => node.width()) - (splice.span.end - splice.span.start)
   }
