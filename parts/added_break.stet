@@ -37,7 +37,7 @@ fn Tree.space_kind(self) -> K? { @node.green.space_kind else @layout.space_kind 
 fn Tree.place_breaks(self, edits: [Splice<K>], owed: [OwedBreak<K>]) -> List<Splice<K>> {
   claim are_paid_by(owed, edits, result)
 
-  var breaks = List<Splice<K>>(), near = @root()
+  var breaks = List<Splice<K>>(), in_a_row = List<Node<K>>(), near = @root()
   var done = 0, steps_gained = 0, bytes_gained = 0
   for debt in owed {
     invariant 0 <= done <= edits.size and bytes_gained == growth(edits[..done])
@@ -45,18 +45,22 @@ fn Tree.place_breaks(self, edits: [Splice<K>], owed: [OwedBreak<K>]) -> List<Spl
     steps_gained += edits[done..debt.index].sum(splice => splice.steps_gained())
     bytes_gained += bytes_gained_by(edits[done..debt.index])
     done = debt.index
+    offset = edits[done].span.start + bytes_gained
+    if breaks.last()?.span.start != offset { in_a_row.clear() }
+    in_a_row.push(debt.token)
+
     var position = debt.limit + steps_gained
     if near.token_before(position, node => node.width() > 0) is some(last) {
-      position = last.place_for_break(debt.token, position)
+      position = last.place_for_break(in_a_row, position)
       near = last
     } else if @node.entries().first_where(child => child.node.width() > 0) is some(first) {
       // It's a blank first line, which is nobody's.
       position = first.position
     }
 
-    // Two breaks can follow one token, and a rule needn't treat them alike.
+    // Whatever the rule says of breaks in a row, they have to stay in order.
     position = max(position, breaks.last()?.span.to else 0)
-    breaks.push(break_splice(debt.token, position, edits[done].span.start + bytes_gained))
+    breaks.push(break_splice(debt.token, position, offset))
   }
 
   breaks
@@ -76,11 +80,12 @@ fn bytes_gained_by<K: Kind>(splices: [Splice<K>]) -> Int {
   gained
 }
 
-// Returns the position at which a Builder would have put a break that follows this token. It goes
-// no further than `limit`, unless that would leave it with a list that has no claim to it.
-fn Cursor.place_for_break(self, line_break: Node<K>, limit: Size) -> Size {
+// Returns the position at which a Builder would have put the last of the breaks that follow this
+// token. It goes no further than `limit`, unless that would leave it with a list that has no claim
+// to it.
+fn Cursor.place_for_break(self, breaks: [Node<K>], limit: Size) -> Size {
   // A comment that's left without the break could swallow what's moved to the end of its list.
-  is_tied = @node.is_trivia() and not @node.ends_line()
+  is_tied = @node.is_trivia() and not @node.ends_line() and breaks.size == 1
   var last = self, is_past_list = false
   while last.parent() is some(parent) {
     next = last.next_sibling()
@@ -91,7 +96,7 @@ fn Cursor.place_for_break(self, line_break: Node<K>, limit: Size) -> Size {
 
     is_at_list = if next is some(part) { part.has_list() } else { parent.is_list() }
     if is_at_list {
-      if is_tied or last.would_keep(line_break) { break }
+      if is_tied or last.would_keep(breaks) { break }
       is_past_list = true
     }
 
@@ -111,11 +116,11 @@ fn Cursor.has_token(self) -> Bool {
   @node.width() > 0 or @walk().any(part => part.node.is_token())
 }
 
-// Asks the rule, as `wrap_list` would, whether a break after this node belongs to earlier code.
-fn Cursor.would_keep(self, line_break: Node<K>) -> Bool {
+// Asks the rule, as `wrap_list` would, whether breaks after this node belong to earlier code.
+fn Cursor.would_keep(self, breaks: [Node<K>]) -> Bool {
   parent = @above else return false
   var gap = parent.gap_at(if @node.is_trivia() { @gap_start() } else { @index + 1 })
-  gap.trivia.push(line_break)
+  gap.trivia.extend(breaks)
   gap.after = none
   attach(@tree.layout.rule, gap).to_before == gap.trivia.size
 }

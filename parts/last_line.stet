@@ -53,7 +53,7 @@ fn Tree.line_break(self) -> Node<K> {
 fn Tree.place_for_break(self) -> Size {
   last = @last_token()
   limit = if last.node.is_trivia() { last.after().position } else { @node.steps() }
-  last.place_for_break(@line_break(), limit)
+  last.place_for_break([@line_break()], limit)
 }
 
 // Puts a break after all the text of a run of siblings, once the tour has taken `steps` in them.

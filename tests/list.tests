@@ -124,6 +124,16 @@ test "a break that's left on a shared line goes where parsing would put it" (ite
   expect shape(rewrite.tree.root_node()) == shape(parse_letters(rewrite.tree.text()).root_node())
 }
 
+test "of two breaks that are added in one place, the list only holds the first" {
+  tree = parse_letters("A\nBcd\ne")
+  [a, b] = tree.root().children() else panic("there are two sections")
+  var batch = Batch.new(tree)
+  batch.remove_with_comments(find(tree, "d"))
+  batch.remove(find(tree, "e"))
+  batch.move_with_comments(a, b.after_comments())
+  expect shape(batch.apply().tree.root_node()) == shape(parse_letters("Bc\n\nA\n").root_node())
+}
+
 // The shape of a comment line and a word, in a list that follows these tokens of code.
 fn list_after(tokens: [Str]) -> Text {
   source = tokens.join("") + "#1\nb"
