@@ -1,9 +1,9 @@
 // Takes a large file and a very deep one through each job, checks the results, and prints the
 // times. An argument sets the number of entries.
 
-import syntax { Batch }
+import syntax { Batch, Node, Tree }
 import ../demo/edits
-import ../demo/grammar
+import ../demo/grammar { Kind }
 
 data Mismatch { job: Text }
 data BadCount {}
@@ -97,10 +97,33 @@ fn try_open_end(count: Int) {
   report(edit since, "print", swapped.all(each => each.text() == long_line + "\ny = 1\n"))
 }
 
+// The demo's language has no shared lines, so these are put together by hand.
+fn try_shared(count: Int) {
+  Console.print("{count} lines of two words")
+  (a, b) = (Node.token(Kind.name, "a"), Node.token(Kind.name, "b"))
+  line = [a, Node.token(Kind.space, " "), b, Node.token(Kind.space, "\n")]
+  var nodes = List<Node<Kind>>()
+  for _ in 0..count { nodes.extend(line) }
+  root = Node.branch(Kind.file, [Node.branch(Kind.entries, nodes)])
+  tree = Tree.new(root, list_kinds: [Kind.entries])
+
+  var since = Clock.monotonic(), batch = Batch.new(tree)
+  for cursor in tree.root().walk() {
+    if cursor.node.token_text() == "b" { batch.remove_with_comments(cursor) }
+  }
+
+  report(
+    edit since,
+    "remove each end, and print",
+    batch.apply().tree.text() == "a \n".repeat(count),
+  )
+}
+
 fn main() {
   count = if Env.args() is [arg] { arg.to_int() else fail BadCount {} } else { 100_000 }
   if count < 1 { fail BadCount {} }
   try_wide(count)
   try_deep(count)
   try_open_end(count)
+  try_shared(count)
 }
