@@ -105,6 +105,12 @@ have `comments` in their names edit any trivia but what you name.
 two edits are of one node, or one is inside a node that another replaces, removes or moves. A batch
 doesn't know your grammar, so commas and other separators are yours to add.
 
+**Line breaks.** The only text that a batch adds by itself is a line break, and only for a call that
+has `comments` in its name. A node that's taken off a line leaves a break behind if earlier code
+stays there, so removing `b` from `a; b\nc` gives `a; \nc`. A last line that has no break gets one
+if it's moved, or a line is moved after it. The break goes where your parser would have put it, so
+you can go on editing without parsing again.
+
 **Pointers.** Carry a pointer through each rewrite. It follows moves and `set_text`, and `carry`
 returns none once its node is removed or replaced. A pointer, cursor or slot that's used with
 another version of the tree fails with `WrongTree`. That's detected by a 64-bit hash, which catches
@@ -113,6 +119,23 @@ mistakes but wouldn't stop text that was crafted to collide.
 **Cost.** A batch rebuilds each branch on the paths from its edits to the root once, and shares the
 rest. Nothing recurses, so a tree can be any depth. On one core, a file of 50 MB with a million
 entries took about 1 s to parse, 0.25 s to print, and 0.3 ms for each edit.
+
+## What may surprise you
+- `insert`, `move` and `replace` are exact, and never add a break. Inserting `b` after the comments
+  of a last line `a #x` gives `a #xb`. A branch that ends in a list holds its last break, so its
+  replacement needs one too.
+- Moving a last line gives it a break even if it stays where it is, as in sorting a sorted file.
+- Lines only move whole if the comment rule gives each node its indentation and its break, as the
+  default does.
+- Source has to be UTF-8, and a lone "\r" ends no line.
+- `wrap_list` can't see the code that follows. If a list ends at `a` in `a /* on b */ b`, the
+  comment is a's.
+- A separator owns the comment after it, so in `a, # on a` the comment stays when `a` moves. Wrap
+  the comma with its item to keep them together.
+- A replaced node is gone, even if its replacement looks the same. An edit inside a node that's
+  moved is an overlap, so the two need a batch each.
+- Pointers have no saved form. Trees with the same kinds, shape and text accept each other's, so
+  after two identical lines are swapped, a pointer that wasn't carried finds the twin.
 
 ## What's proved
 - **Printing.** Whatever calls a parser makes, a tree that it finishes prints exactly its source. A
@@ -126,8 +149,10 @@ entries took about 1 s to parse, 0.25 s to print, and 0.3 ms for each edit.
   a slot beside it, or for `set_text` on a branch, and then it leaves the batch as it was.
 - **Batches.** `apply` is refused exactly when two recorded ranges overlap. Otherwise the new tree
   is the old one with those ranges replaced, and all the text, kinds and shape outside them kept.
-  The only text that a batch adds by itself is a line break, for a last line that has none. When
-  that break is needed, which branch it goes in, and whether it's "\n" or "\r\n", is only tested.
+  The only text that a batch adds by itself is line breaks. Each is where a call with `comments` in
+  its name took out a break, or moved something to the end of the text, or is after a moved last
+  line that had none. When a break is needed, which branch it goes in, and whether it's "\n" or
+  "\r\n", is only tested. So it's only tested that lines don't run together.
 - **Pointers.** `find` returns the node at a pointer's place in its tree. `carry` returns none
   exactly when the node was removed or replaced, or was inside one that was. Otherwise it gives the
   place that this node went to, and the new tree has a node of the same kind there.
@@ -145,13 +170,15 @@ Where the proofs stop:
 
 The rest is only tested:
 - Batches are compared with a slow model, on generated trees with trivia, three comment rules, every
-  kind of edit and slot, and last lines with no break. That covers which node a comment goes to, the
-  order of inserts in one place, and that the old tree is unchanged. Another test parses the text
-  again after each move, to see that no comment has swallowed code. Runs of batches that move whole
-  lines are compared with a new parse, with and without a last line break.
+  kind of edit and slot, shared lines, and last lines with no break. That covers which node a
+  comment goes to, the order of inserts in one place, and that the old tree is unchanged. Other
+  tests read the new text, to see that no comment has swallowed code and no two lines were joined.
+- Where an added break goes is compared with a new parse. That's done for runs of batches that move
+  whole lines, for other edits at the end of the file, and for removals from shared lines. A tree
+  from `Tree.new` is compared with a parsed one.
 - The shape that `wrap` gives a tree, and when a mark goes stale, are compared with another model.
   `wrap_list` is compared with the same text in no list, and a parse that has absent parts with one
   that has none. So it's only tested that a branch doesn't hold its neighbor's comments.
 - Moving around with cursors is tested by examples and on generated text.
 - Cost is tested on trees that are too large to visit, and on large and deep files in
-  test/large.stet. Both include a last line with no break.
+  test/large.stet. Both include shared lines, and a last line with no break.
