@@ -16,6 +16,7 @@ fn Batch.owed_breaks(self, sorted: [Splice<K>]) -> List<OwedBreak<K>> {
   }
 
   claim result.size <= sorted.count(splice => splice.break_left is not none) + 1
+  claim if @last_line_break(sorted) is some(debt) { identical(result.last(), some(debt)) }
 
   var owed = @shared_line_breaks(sorted)
   if @last_line_break(sorted) is some(debt) { owed.push(debt) }
