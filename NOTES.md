@@ -1,17 +1,21 @@
 # Notes
 
 ## Open questions about the spec
-- Is a line shared if only an empty token comes before the node? It's taken not to be, though that
-  token counts as code for comments. Otherwise each line removed after a dedent would leave a blank.
-- Is a break inside a node "its line's break"? It's taken to be only if none of the node's code
-  follows. So removing the group from `a (b\nc) d` gives `a  d`, and doesn't split an expression.
-- Where does a line go that's moved to just before a node which leaves a shared line? That slot is
-  in the middle of the line, so it's taken to join it. Swapping b and c in `a; b\nc\n` gives
-  `a; c\nb\n`, with no blank line.
+- Are "after a" and "before b" one place, if b follows a? They're taken to be two, since a blank
+  line can lie between them, so what's sent after a comes first. After the last item and the list's
+  end are one.
+- Do two items on one line alternate with separators, where breaks are the separator? They're taken
+  not to, so that list is refused. Blank lines are fine.
+- Does an item of several lines share its line, if only its last line has another item? It's taken
+  to, so what's put beside the first item of `{\n}, {\n}` joins that line.
+- Should an inline comment hold on to an item that gets a new separator? The separator comes first,
+  as the ticket says. So adding c to `[[a] /* x */]` gives `[[a], /* x */ c]`, where the default rule
+  gives the comment to c.
 
 ## Rules that must always hold
 1. Printing my tree gives back my source, byte for byte, however broken it is.
-2. A rewrite changes nothing outside the nodes that I told it to touch.
+2. A rewrite changes nothing outside the nodes that I told it to touch. A call on an item changes no
+   text outside the lists that it edits.
 3. If two of my edits overlap, none of the batch happens. If none do, all of it does.
 4. My old tree, with its cursors and pointers, works after a rewrite as it did before.
 5. A pointer finds the node that I made it for, or says that it can't. It never finds another.
@@ -21,7 +25,12 @@
    one.
 9. Code that stays keeps its line's break when a later node on that line is moved or removed with
    comments.
-10. The only text that a batch adds by itself is a line break.
+10. The only text that a batch adds by itself is a line break. The calls on items also add
+    separators and spaces.
+11. A list that the calls on items change has just the items that I asked for, in order, with one
+    separator between each two.
+12. After those calls, no comment swallows code, or is parted from its item.
+13. After those calls, later batches give the text that they'd give on a new parse.
 
 ## Other rules that a user would notice
 - The builder cuts a space token after each "\n", and emits nothing for an empty one.
@@ -48,6 +57,9 @@
 - A node that's removed or moved with its comments leaves a break behind, if it and its trivia have
   one with no code after it, and code comes before them on the line where they start.
   - That's so under any rule, and whichever token holds the break, even if it's the node itself.
+  - An empty token alone doesn't make a line shared, though it counts as code for comments.
+  - A break inside the node isn't left behind if more of its code follows.
+  - A line that's moved to just before the node joins the shared line.
   - It's "\n" or "\r\n" as the first break in them is. What arrives elsewhere keeps its own.
   - It's left out if the batch removes all of the earlier code, or moves it off the line. Replaced
     code stays, and code that arrives from elsewhere doesn't count. If a node of several lines goes,
@@ -64,3 +76,16 @@
   of the token that held the shared line's break, or of the file's last token.
 - The root can be replaced, but not removed, moved or given a sibling.
 - An edit that's refused as it's added leaves the batch as it was.
+- A list's brackets are its first and last code, if those are the described tokens. One that lacks
+  a bracket can still be edited. Of several styles for one kind, the one with its opening bracket is
+  used, or else the first.
+- A space, a comment or the list's own separator is refused as an item to add or move there.
+- An item that's moved keeps its separator if that's on its line and suits the new list. It keeps
+  the break of a line that it had to itself, if it arrives on a line of its own.
+- Where separators begin their lines, removing an item removes the one on its own line.
+- An item that leaves from between two others on a line takes the spaces after it. The last on a
+  line takes those before it.
+- In an empty list, items go before any comment that isn't on the opening line, and `[ ]` becomes
+  `[ c ]`. If it has no brackets, the opening line is that of the code before it.
+- Where breaks are the separator and an item doesn't start its line, what's put beside it gets that
+  line's indentation.
