@@ -33,6 +33,12 @@ part parts/by_lines
 part parts/last_line
 part parts/shared_line
 part parts/added_break
+part parts/list
+part parts/item_edit
+part parts/old_list
+part parts/draft
+part parts/writer
+part parts/item_splices
 
 import splitmix
 import xxh

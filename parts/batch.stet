@@ -11,6 +11,10 @@ pub type Batch<K: Kind> {
   pub readonly size: Size = 0,
   // Whether it moves or removes a last line that has no line break. See last_line.stet.
   takes_last_line: Bool = false,
+  styles: List<ListStyle<K>> = [],
+  item_edits: List<ItemEdit<K>> = [],
+  // The lists that those edit, by position. Each is only checked once, however many calls name it.
+  frames: Map<Size, Frame<K>> = Map(),
 }
   claim every splice in @splices { splice.may_be_in(@tree) }
   claim are_accounted_for(@splices)
@@ -55,10 +59,12 @@ Overlap is Shown {
   fn text(self) -> Text { "edits {@first} and {@second} overlap at byte {@offset}" }
 }
 
-pub fn Batch.new(tree: Tree<K>) -> Batch<K> {
+// `lists` describes the kinds of list whose items the batch may add, remove and move.
+pub fn Batch.new(tree: Tree<K>, lists: [ListStyle<K>] = []) -> Batch<K> {
+  require lists.all(style => style.is_usable())
   claim identical(result.tree, tree) and result.size == 0 and result.splices.is_empty()
 
-  Batch { tree }
+  Batch { tree, styles: copy lists }
 }
 
 // Puts another node in this one's place. The trivia around it stays.
@@ -271,6 +277,10 @@ fn span_of<K: Kind>(siblings: [Cursor<K>]) -> Span {
 // Makes a new tree with all of the edits, or fails if any two overlap. The new tree shares every
 // node with the old one, except for those on the paths from the edits to the root.
 pub fn Batch.apply(self) -> Rewrite<K> fails Overlap {
+  if @item_edits.is_empty() { @apply_splices() } else { @with_item_splices().apply_splices() }
+}
+
+fn Batch.apply_splices(self) -> Rewrite<K> fails Overlap {
   claim fails == has_overlap(@splices)
   claim if succeeds {
     identical(result.edits.old_root, @tree.node)

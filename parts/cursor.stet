@@ -136,3 +136,19 @@ fn Cursor.token_before(self, position: Size, suits: fn(Node<K>) -> Bool) -> Curs
 
   cursor
 }
+
+// Returns the deepest node that has a step of the tour. The search sets out from this node.
+fn Cursor.seek(self, position: Size) -> Cursor<K> {
+  var cursor = self
+  while not cursor.position <= position < cursor.position + cursor.node.steps() {
+    cursor = cursor.parent() else panic("the position is in the tree")
+  }
+
+  while cursor.position < position < cursor.position + cursor.node.steps() - 1 {
+    wanted = position - cursor.position
+    index = cursor.node.entries().partition_point(child => child.position <= wanted) - 1
+    cursor = child_of(Frozen.of(cursor), index)
+  }
+
+  cursor
+}

@@ -1,0 +1,100 @@
+// A language for the tests of items. It has words, `key: value` members, lists in three kinds of
+// bracket, // line comments and /* block comments */.
+
+import syntax { Batch, Builder, CommentRule, Cursor, ListStyle, Mark, Node, Role, Tree }
+
+pub type Commas = word | symbol | space | comment | member | list | file
+
+pub Commas is syntax.Kind {
+  fn number(self) -> Int { Int(self) }
+
+  fn role(self) -> Role {
+    match self {
+      :space => :space
+      :comment => :comment
+      :word | :symbol | :member | :list | :file => :code
+    }
+  }
+}
+
+pub fn word(text: Str) -> Node<Commas> { Node.token(Commas.word, text) }
+
+pub fn symbol(text: Str) -> Node<Commas> { Node.token(Commas.symbol, text) }
+
+pub fn style(open: Str, close: Str, separator: Node<Commas>?) -> ListStyle<Commas> {
+  ListStyle {
+    kind: :list,
+    separator,
+    brackets: (Text(open), Text(close)),
+    step: "  ",
+    space: :space,
+  }
+}
+
+pub fn styles() -> List<ListStyle<Commas>> {
+  [style("[", "]", symbol(",")), style("(", ")", symbol(",")), style("\{", "}", symbol(","))]
+}
+
+// Lexers differ in how much of a line's ending they count as part of its comment.
+pub type Lexer = without_break | with_return | with_break
+
+const spaces = ascii_set(" \t\r\n")
+const word_ends = ascii_set(" \t\r\n()[]\{},;:/")
+
+pub fn next_token(text: Str, lexer: Lexer = :without_break) -> (Commas, Int) {
+  if text.starts_with("/*") {
+    return (:comment, text.bytes.find_bytes("*/").map(at => at + 2) else text.size)
+  }
+
+  match text[0] {
+    '/' => (
+      :comment,
+      match lexer {
+        :without_break => text.bytes.find_in(ascii_set("\r\n")) else text.size
+        :with_return => text.bytes.find_or_end('\n')
+        :with_break => text.bytes.find('\n').map(at => at + 1) else text.size
+      },
+    )
+    '(' | ')' | '[' | ']' | '{' | '}' | ',' | ';' | ':' => (:symbol, 1)
+    ' ' | '\t' | '\r' | '\n' => (:space, text.bytes.skip(0, spaces))
+    else => (:word, text.bytes.find_in(word_ends) else text.size)
+  }
+}
+
+pub fn parse(
+  source: Str,
+  take rule: CommentRule<Commas> = syntax.by_lines,
+  lexer: Lexer = :without_break,
+) -> Tree<Commas> {
+  // What has begun and hasn't ended yet, and where the last value began.
+  var builder = Builder<Commas>.new(source, rule), open = List<(Commas, Mark)>()
+  var value = builder.mark()
+  while builder.rest().get(0) is some(first) {
+    (kind, size) = next_token(builder.rest(), lexer)
+    if kind == :word { value = builder.mark() }
+    if first is '(' | '[' | '{' { open.push((:list, builder.mark())) }
+    if first == ':' { open.push((:member, value)) }
+    builder.token(kind, size)
+
+    is_closing = first is ')' | ']' | '}'
+    if is_closing and open.pop() is some((_, mark)) { builder.wrap(mark, :list) }
+    if (is_closing or kind == :word) and open.last() is some((:member, mark)) {
+      builder.wrap(mark, :member)
+      _ = open.pop()
+    }
+  }
+
+  builder.finish(:file)
+}
+
+// Returns the first node below the root whose text starts with this.
+pub fn find(tree: Tree<Commas>, start: Str) -> Cursor<Commas> {
+  found =
+    tree.root().walk().first_where(cursor => cursor.depth > 0 and cursor.text().starts_with(start))
+  found else panic("the test names a node that's in its tree")
+}
+
+pub fn batch_of(tree: Tree<Commas>) -> Batch<Commas> { Batch.new(tree, lists: styles()) }
+
+// The ticket's J.
+pub const settings = "\{\n  // Size.\n  \"size\": 12, // points\n  \"font\": \"Mono\", // fixed\n  \"wrap\": true // soft\n}\n"
