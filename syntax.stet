@@ -35,6 +35,7 @@ part parts/shared_line
 part parts/added_break
 part parts/list
 part parts/item_edit
+part parts/item_overlap
 part parts/old_list
 part parts/draft
 part parts/writer

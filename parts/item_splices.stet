@@ -31,8 +31,11 @@ fn Batch.requests(self, lists: [OldList<K>]) -> List<List<Request>> {
 }
 
 // Returns a batch that has splices in place of this one's calls on items.
-fn Batch.with_item_splices(self) -> Batch<K> {
+fn Batch.with_item_splices(self) -> Batch<K> fails Overlap {
+  @refuse_named_overlap()
   lists = @old_lists()
+  @refuse_edits_among_children(lists)
+
   var batch = Batch {
     tree: @tree,
     splices: @splices,
