@@ -36,10 +36,13 @@ part parts/added_break
 part parts/list
 part parts/item_edit
 part parts/item_overlap
+part parts/line
 part parts/old_list
 part parts/draft
+part parts/arrival
 part parts/writer
 part parts/item_splices
+part parts/needs
 
 import splitmix
 import xxh

@@ -277,7 +277,7 @@ fn span_of<K: Kind>(siblings: [Cursor<K>]) -> Span {
 // Makes a new tree with all of the edits, or fails if any two overlap. The new tree shares every
 // node with the old one, except for those on the paths from the edits to the root.
 pub fn Batch.apply(self) -> Rewrite<K> fails Overlap {
-  if @item_edits.is_empty() { @apply_splices() } else { @with_item_splices().apply_splices() }
+  if @item_edits.is_empty() { @apply_splices() } else { @apply_with_items() }
 }
 
 fn Batch.apply_splices(self) -> Rewrite<K> fails Overlap {

@@ -6,6 +6,15 @@ type Draft<K: Kind> =
   | piece(Piece<K>)
   // Where code or a comment used to be.
   | gone
+  // What comes next starts a line, with this indentation.
+  | start_line(Text)
+  // The same, if anything has come before it on the line that it used to start.
+  | keep_line_start(Text)
+  // If more comes on this comment's line, it goes on the next, with this indentation.
+  | end_comment(Text)
+  // The same for a whole line, which gets a break even if it's the file's last.
+  | end_line(Text)
+  | new_break
 
 type Piece<K: Kind> {
   node: Node<K>,
@@ -20,29 +29,61 @@ type Source = kept(Size) | added
 
 fn Draft.is_part(self, part: Part) -> Bool { self is :piece(piece) and piece.part == part }
 
-// What a batch's calls ask of one item of a list.
-type Request { is_taken: Bool = false }
+// What a batch's calls ask of one list. Each item's index is the key for what arrives beside it.
+type Requests<K: Kind> {
+  is_taken: List<Bool>,
+  beside: Map<(Size, Side), List<Arrival<K>>> = Map(),
+  into_empty: List<Arrival<K>> = [],
+}
 
-type Drafter<K: Kind> { line_break: Node<K>, drafts: List<Draft<K>> = [] }
+type Arrival<K: Kind> { node: Node<K> }
 
-fn draft<K: Kind>(list: OldList<K>, requests: [Request], line_break: Node<K>) -> List<Draft<K>> {
-  var drafter = Drafter { line_break }
-  for at, piece in list.pieces {
-    if piece.owner is some(item) and requests[item].is_taken {
-      drafter.drop(piece.node)
-    } else {
-      drafter.keep(list, at)
+type Drafter<K: Kind> {
+  is_taken: [Bool],
+  line_break: Node<K>,
+  spacing: Text,
+  drafts: List<Draft<K>> = [],
+  // How many of the old pieces have been drafted.
+  done: Size = 0,
+}
+
+fn draft<K: Kind>(list: OldList<K>, requests: Requests<K>, line_break: Node<K>) -> List<Draft<K>> {
+  var drafter = Drafter { is_taken: requests.is_taken, line_break, spacing: list.spacing() }
+  if not requests.into_empty.is_empty() {
+    drafter.arrive(list, list.spot_in_empty(), requests.into_empty)
+  }
+
+  for item, is_taken in requests.is_taken {
+    for side in Side.all {
+      arrivals = requests.beside.get((item, side)) else continue
+      drafter.arrive(list, list.spot_beside(item, side, stays: not is_taken), arrivals)
     }
   }
 
-  punctuate(drafter.drafts, list.ends_in_separator())
+  drafter.copy_until(list, list.pieces.size)
+  punctuate(drafter.drafts, list.frame.style.separator, list.ends_in_separator())
+}
+
+fn Drafter.copy_until(edit self, list: OldList<K>, end: Size) {
+  require @done <= end
+
+  for at in @done..end {
+    piece = list.pieces[at]
+    if piece.owner is some(item) and @is_taken[item] { @drop(piece.node) } else { @keep(list, at) }
+  }
+
+  @done = end
 }
 
 fn Drafter.keep(edit self, list: OldList<K>, at: Size) {
   piece = list.pieces[at]
   source: Source = if piece.child is some(child) { :kept(child) } else { :added }
   leads = piece.owner is some(item) and list.items[item].first == at
+  if list.starts_comment_line(at) { @drafts.push(:keep_line_start(list.indentation_at(at))) }
   @drafts.push(:piece(Piece { node: piece.node, part: piece.part, source, leads }))
+  if not piece.node.ends_line() and list.ends_line_in_comment(at) {
+    @drafts.push(:end_comment(list.indentation_at(at)))
+  }
 }
 
 // A node may hold the end of its line, or just the "\r" of it, which other code could still need.
@@ -59,13 +100,17 @@ fn Drafter.drop(edit self, node: Node<K>) {
 fn Node.ends_in_return(self) -> Bool { @token_text()?.ends_with("\r") else false }
 
 // Leaves one separator after each item but the last, and after the last if the list ends in one.
-fn punctuate<K: Kind>(drafts: [Draft<K>], ends_in_one: Bool) -> List<Draft<K>> {
+fn punctuate<K: Kind>(
+  drafts: [Draft<K>],
+  separator: Node<K>?,
+  ends_in_one: Bool,
+) -> List<Draft<K>> {
   var punctuated = List<Draft<K>>(), start = 0
   while start < drafts.size {
     next_item = drafts[start + 1..].find_where(next => next.is_part(:item))
     end = if next_item is some(distance) { start + 1 + distance } else { drafts.size }
     is_wanted = drafts[start].is_part(:item) and (next_item is not none or ends_in_one)
-    punctuate_item(edit punctuated, drafts[start..end], is_wanted)
+    punctuate_item(edit punctuated, drafts[start..end], if is_wanted { separator } else { none })
     start = end
   }
 
@@ -74,10 +119,14 @@ fn punctuate<K: Kind>(drafts: [Draft<K>], ends_in_one: Bool) -> List<Draft<K>> {
 
 // The drafts go from an item up to the next. Of several separators the last is kept, since one that
 // begins a line is laid out with the item after it.
-fn punctuate_item<K: Kind>(edit out: List<Draft<K>>, drafts: [Draft<K>], is_wanted: Bool) {
+fn punctuate_item<K: Kind>(edit out: List<Draft<K>>, drafts: [Draft<K>], wanted: Node<K>?) {
   last = drafts.find_last_where(next => next.is_part(:separator))
+  item_end = if drafts.get(1) is some(:end_comment(_)) { 1 } else { 0 }
   for at, next in drafts {
-    is_spare = next.is_part(:separator) and not (is_wanted and last == at)
+    is_spare = next.is_part(:separator) and (wanted is none or last != at)
     out.push(if is_spare { :gone } else { next })
+    if at == item_end and last is none and wanted is some(node) {
+      out.push(:piece(Piece { node, part: :separator }))
+    }
   }
 }

@@ -3,12 +3,24 @@
 
 part of syntax
 
-type ItemEdit<K: Kind> { number: Size, taken: Cursor<K> }
+// Where an item is put: beside another, or after the last item of a list.
+pub type Place<K: Kind> = before(Cursor<K>) | after(Cursor<K>) | end_of(Cursor<K>)
+
+// One call. It takes an item out of its list, or puts a node in a place.
+type ItemEdit<K: Kind> { number: Size, node: Node<K>, taken: Cursor<K>?, place: Place<K>? }
+
+// Adds an item, with the separator, spaces and line break that it needs there. Items that are sent
+// to one place come in the order of the calls.
+pub fn Batch.add_item(edit self, place: Place<K>, item: Node<K>) fails WrongTree | BadListEdit {
+  @remember(@list_for(place, item))
+  @item_edits.push(ItemEdit { number: @size, node: item, taken: none, place })
+  @size += 1
+}
 
 // Removes an item, with its comments and its separator.
 pub fn Batch.remove_item(edit self, item: Cursor<K>) fails WrongTree | BadListEdit {
   @remember(@list_of(item))
-  @item_edits.push(ItemEdit { number: @size, taken: item })
+  @item_edits.push(ItemEdit { number: @size, node: item.node, taken: item, place: none })
   @size += 1
 }
 
@@ -22,6 +34,17 @@ fn Batch.list_of(self, item: Cursor<K>) -> CheckedList<K> fails WrongTree | BadL
   list
 }
 
+fn Batch.list_for(self, place: Place<K>, item: Node<K>) -> CheckedList<K>
+    fails WrongTree | BadListEdit {
+  list = match place {
+    :before(neighbor) | :after(neighbor) => @list_of(neighbor)
+    :end_of(cursor) => @check_list(cursor)
+  }
+
+  if not list.frame.style.can_be_item(item) { fail BadListEdit.not_an_item }
+  list
+}
+
 fn Batch.check_list(self, list: Cursor<K>) -> CheckedList<K> fails WrongTree | BadListEdit {
   @check_tree(list.tree.fingerprint())
   frame = @frames.get(list.position) else frame_of(list.node, @styles)
@@ -32,3 +55,19 @@ fn Batch.remember(edit self, take list: CheckedList<K>) { @frames[list.position]
 
 // The position of the list that holds this item.
 fn Cursor.list_position(self) -> Size { @above?.position else panic("an item is in a list") }
+
+fn Place.list_position(self) -> Size {
+  match self {
+    :before(item) | :after(item) => item.list_position()
+    :end_of(list) => list.position
+  }
+}
+
+// An empty span that's in the list, and in none of its items.
+fn Place.span(self) -> Span {
+  match self {
+    :before(item) => item.before().span()
+    :after(item) => item.after().span()
+    :end_of(list) => list.span_of_children(0, 0)
+  }
+}

@@ -8,7 +8,8 @@ fn Batch.refuse_named_overlap(self) fails Overlap {
   var named = Batch { tree: @tree, splices: @splices }
   for change in @item_edits {
     named.size = change.number
-    named.add_splice(change.taken.span(), [])
+    if change.taken is some(item) { named.add_splice(item.span(), []) }
+    if change.place is some(place) { named.add_splice(place.span(), []) }
   }
 
   refuse_overlap(named.sorted_splices())
@@ -39,6 +40,9 @@ fn OldList.is_item_replaced(self, index: Size, splice: Splice<K>) -> Bool {
 }
 
 fn Batch.first_edit_of(self, list: Size) -> Size {
-  first = @item_edits.first_where(change => change.taken.list_position() == list)
+  first = @item_edits.first_where(change => {
+    change.taken?.list_position() == list or change.place?.list_position() == list
+  })
+
   first?.number else panic("only a list that's edited is remembered")
 }

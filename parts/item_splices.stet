@@ -7,31 +7,52 @@ fn Batch.old_lists(self) -> List<OldList<K>> {
   var lists = List<OldList<K>>(), near = @tree.root()
   for position in @frames.keys().sorted() {
     near = near.seek(position)
-    lists.push(OldList.new(near, @frames[position]))
+    lists.push(OldList.new(near, @frames[position], near.line(lists.last()?.first_line)))
   }
 
   lists
 }
 
-// Returns the index of the list at a position, and of its item that's a given child.
-fn find_item<K: Kind>(lists: [OldList<K>], item: Cursor<K>) -> (Size, Size) {
-  index = lists.partition_point(list => list.cursor.position < item.list_position())
-  (index, lists[index].items.partition_point(other => other.child < item.index))
+fn find_list<K: Kind>(lists: [OldList<K>], position: Size) -> Size {
+  lists.partition_point(list => list.cursor.position < position)
 }
 
-// Returns what the calls ask of each item of each list.
-fn Batch.requests(self, lists: [OldList<K>]) -> List<List<Request>> {
-  var requests = lists.map(list => List.filled(list.items.size, Request {}))
+fn OldList.find_item(self, item: Cursor<K>) -> Size {
+  @items.partition_point(other => other.child < item.index)
+}
+
+// Returns what the calls ask of each list.
+fn Batch.requests(self, lists: [OldList<K>]) -> List<Requests<K>> {
+  var requests = lists.map(list => Requests<K> { is_taken: List.filled(list.items.size, false) })
   for change in @item_edits {
-    (list, item) = find_item(lists, change.taken)
-    requests[list][item].is_taken = true
+    arrival = Arrival { node: change.node }
+    if change.taken is some(item) {
+      list = find_list(lists, item.list_position())
+      requests[list].is_taken[lists[list].find_item(item)] = true
+    }
+
+    if change.place is some(place) {
+      list = find_list(lists, place.list_position())
+      requests[list].send(lists[list], place, arrival)
+    }
   }
 
   requests
 }
 
-// Returns a batch that has splices in place of this one's calls on items.
-fn Batch.with_item_splices(self) -> Batch<K> fails Overlap {
+fn Requests.send(edit self, list: OldList<K>, place: Place<K>, take arrival: Arrival<K>) {
+  key: (Size, Side) = match place {
+    :before(item) => (list.find_item(item), :before)
+    :after(item) => (list.find_item(item), :after)
+    :end_of(_) if list.items.is_empty() => return @into_empty.push(arrival)
+    :end_of(_) => (list.items.size - 1, :after)
+  }
+
+  @beside.get_or_insert(key, []).push(arrival)
+}
+
+// Applies a batch that has calls on items.
+fn Batch.apply_with_items(self) -> Rewrite<K> fails Overlap {
   @refuse_named_overlap()
   lists = @old_lists()
   @refuse_edits_among_children(lists)
@@ -43,18 +64,21 @@ fn Batch.with_item_splices(self) -> Batch<K> fails Overlap {
     takes_last_line: @takes_last_line,
   }
 
+  var needs = List<ListNeeds<K>>()
+  last_break = @tree.last_break()
   for index, requests in @requests(lists) {
     list = lists[index]
+    space = list.frame.style.space
+    line_break = @tree.break_like(last_break.kind else space, last_break.is_crlf)
     var writer = Writer<K> {}
-    for next in draft(list, requests, @tree.new_break(list.frame.style.space)) {
-      writer.write(next)
-    }
-
+    for next in draft(list, requests, line_break) { writer.write(next) }
     writer.finish()
     batch.rewrite_children(list.cursor, writer.written)
+    needs.push(ListNeeds { position: list.cursor.position, needs: writer.needs, line_break, space })
   }
 
-  batch
+  rewrite = batch.apply_splices()
+  rewrite.tidied(rewrite.tree.meet_needs(rewrite.place_needs(needs)))
 }
 
 // Adds the splices that give a list these children, as one edit.
@@ -89,14 +113,12 @@ fn Cursor.span_of_children(self, start: Size, end: Size) -> Span {
   }
 }
 
-// Makes a break like the file's last, of the same kind if that's a space.
-fn Tree.new_break(self, space: K) -> Node<K> {
-  last_break = @node.width() - @node.green.last_line_width - 1
-  kind = if @token_at(last_break) is some(token) and token.node.role() == :space {
-    token.kind()
-  } else {
-    space
-  }
+// What the file's last break is like. It only has a kind if it's a space.
+type LastBreak<K: Kind> { kind: K?, is_crlf: Bool }
 
-  @break_like(kind, is_crlf: @byte_at(last_break - 1) == '\r')
+fn Tree.last_break(self) -> LastBreak<K> {
+  offset = @node.last_line() - 1
+  is_space = @token_at(offset)?.node.role() == :space
+  kind = if is_space { @token_at(offset)?.kind() } else { none }
+  LastBreak { kind, is_crlf: @byte_at(offset - 1) == '\r' }
 }

@@ -5,6 +5,7 @@ part of syntax
 type OldList<K: Kind> {
   cursor: Cursor<K>,
   frame: Frame<K>,
+  first_line: Line,
   pieces: List<OldPiece<K>> = [],
   items: List<Item> = [],
 }
@@ -19,6 +20,8 @@ type OldPiece<K: Kind> {
   owner: Size?,
   // How many of the list's lines have ended before it. A break in the middle of a node ends none.
   row: Size,
+  // The offset of the line that it starts on, which no break inside a comment changes.
+  line_start: Size,
 }
 
 type Item {
@@ -29,19 +32,22 @@ type Item {
   last: Size,
 }
 
-fn OldList.new(cursor: Cursor<K>, frame: Frame<K>) -> OldList<K> {
-  var list = OldList { cursor, frame }, row = 0
+fn OldList.new(cursor: Cursor<K>, frame: Frame<K>, first_line: Line) -> OldList<K> {
+  var list = OldList { cursor, frame, first_line }, row = 0
+  var offset = cursor.start, line_start = first_line.start
   owners = comment_owners(cursor, frame)
-  for index, child in cursor.node.entries() {
-    if not child.node.has_inner_break() {
-      list.add(edit row, child.node, frame.part_of(index, child.node), index, owners[index])
-      continue
-    }
+  for index, entry in cursor.node.entries() {
+    nodes = entry.node.cut_at_breaks()
+    child: Size? = if nodes.size == 1 { index } else { none }
+    for node in nodes {
+      part = frame.part_of(index, node)
+      list.add(OldPiece { node, part, child, owner: owners[index], row, line_start })
+      if node.ends_line() { row += 1 }
+      if node.ends_line() or (part == :item and node.has_line_break()) {
+        line_start = offset + node.last_line()
+      }
 
-    var lines = List<Node<K>>(), cache = TokenCache<K> {}
-    push_lines(edit lines, edit cache, child.node.kind(), child.node.text())
-    for line in lines {
-      list.add(edit row, line, frame.part_of(index, line), none, none)
+      offset += node.width()
     }
   }
 
@@ -49,22 +55,26 @@ fn OldList.new(cursor: Cursor<K>, frame: Frame<K>) -> OldList<K> {
   list
 }
 
-fn Node.has_inner_break(self) -> Bool {
-  @role() == :space and line_breaks(self) > Int(@ends_line())
+// Cuts a space after each "\n", as a Builder would have.
+fn Node.cut_at_breaks(self) -> List<Node<K>> {
+  if @role() != :space or line_breaks(self) == Int(@ends_line()) { return [self] }
+
+  var lines = List<Node<K>>(), cache = TokenCache<K> {}
+  push_lines(edit lines, edit cache, @kind(), @text())
+  lines
 }
 
-fn OldList.add(edit self, edit row: Int, node: Node<K>, part: Part, child: Size?, owner: Size?) {
-  var piece = OldPiece { node, part, child, owner, row }
-  if part == :item and child is some(index) {
+fn OldList.add(edit self, take piece: OldPiece<K>) {
+  at = @pieces.size
+  if piece.part == :item and piece.child is some(child) {
     piece.owner = @items.size
-    @items.push(Item { child: index, at: @pieces.size, first: @pieces.size, last: @pieces.size })
-  } else if part == :separator and @pieces[@items[@items.size - 1].at].row == row {
+    @items.push(Item { child, at, first: at, last: at })
+  } else if piece.part == :separator and @pieces[@items[@items.size - 1].at].row == piece.row {
     // A separator on a later line, as in "a\n, b", is left for whichever item needs it.
     piece.owner = @items.size - 1
   }
 
   @pieces.push(piece)
-  if node.ends_line() { row += 1 }
 }
 
 fn OldList.find_extents(edit self) {
@@ -107,4 +117,71 @@ fn comment_owners<K: Kind>(list: Cursor<K>, frame: Frame<K>) -> List<Size?> {
 
 fn OldList.ends_in_separator(self) -> Bool {
   @pieces.last_where(piece => piece.part is :item | :separator)?.part == :separator
+}
+
+fn OldList.ends_file(self) -> Bool { @cursor.end() == @cursor.tree.node.width() }
+
+// Says whether a line starts after this many pieces.
+fn OldList.is_line_start(self, at: Size) -> Bool {
+  earlier = @pieces[..at].last_where(piece => piece.node.width() > 0)
+  earlier?.node.ends_line() else (@cursor.start == @first_line.start)
+}
+
+// The indentation of the line that a piece starts on, or else of the last piece's.
+fn OldList.indentation_at(self, at: Size) -> Text {
+  start = (@pieces.get(at) else @pieces.last())?.line_start else @first_line.start
+  if start == @first_line.start { @first_line.indentation } else { @cursor.indentation_at(start) }
+}
+
+// Says whether only an indentation comes before the list on its first line.
+fn OldList.starts_line(self) -> Bool {
+  @cursor.start <= @first_line.start + @first_line.indentation.size
+}
+
+// Says whether all that comes before a piece on its line can be passed over.
+fn OldList.is_first_on_line(self, at: Size, is_passed: fn(OldPiece<K>) -> Bool) -> Bool {
+  row = @pieces[at].row
+  earlier = @pieces[..at].last_where(piece => piece.row < row or not is_passed(piece))
+  if earlier is some(piece) { piece.row < row } else { @starts_line() }
+}
+
+fn OldList.is_first_code_on_line(self, at: Size) -> Bool {
+  @is_first_on_line(at, piece => piece.node.is_trivia())
+}
+
+fn OldList.is_last_on_line(self, at: Size) -> Bool {
+  if @pieces[at].node.ends_line() { return true }
+
+  next = @pieces.get(@skip_blanks(at + 1)) else return @cursor.ahead_of(@cursor.end()) != :text
+  next.part == :line_break
+}
+
+fn OldList.skip_blanks(self, start: Size) -> Size {
+  @pieces[start..].find_where(piece => piece.part != :blank).map(at => start + at) else @pieces.size
+}
+
+// Says whether an item starts its line, and shares it with no other.
+fn OldList.is_alone(self, index: Size) -> Bool {
+  at = @items[index].at
+  is_shared = @items.get(index + 1) is some(next) and @pieces[next.at].row == @pieces[at].row
+  not is_shared and @is_first_code_on_line(at)
+}
+
+// Says whether a piece is the first comment of a line that has no code.
+fn OldList.starts_comment_line(self, at: Size) -> Bool {
+  if @pieces[at].part != :comment or not @is_first_on_line(at, piece => piece.part == :blank) {
+    return false
+  }
+
+  end = @pieces[at..].first_where(piece => not piece.node.is_trivia() or piece.node.ends_line())
+    else return @is_last_on_line(@pieces.size - 1)
+
+  end.node.is_trivia()
+}
+
+// Says whether a piece is a comment, or ends in one, that's the last thing on its line.
+fn OldList.ends_line_in_comment(self, at: Size) -> Bool {
+  @pieces[at].part is :comment | :item
+    and @is_last_on_line(at)
+    and @pieces[at].node.ends_in_comment()
 }

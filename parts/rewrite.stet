@@ -8,6 +8,8 @@ pub type Rewrite<K: Kind> {
   // The batch's edits are made first, and then any line breaks are added.
   edits: Pass<K>,
   breaks: Pass<K>,
+  // After calls on items, the spaces of their lists are then put right.
+  tidying: List<Pass<K>> = [],
 }
   claim @old_fingerprint == @edits.old_root.green.fingerprint
   claim identical(@breaks.old_root, @edits.root) and identical(@tree.node, @breaks.root)
@@ -44,6 +46,12 @@ fn Pass.new(old_root: Node<K>, splices: [Splice<K>]) -> Pass<K> {
   }
 }
 
+// Goes on to make the edits of a batch of the new tree, which mustn't overlap.
+fn Rewrite.tidied(take self, batch: Batch<K>) -> Rewrite<K> {
+  pass = Pass.new(@tree.node, batch.sorted_splices())
+  Rewrite { ..self, tree: Tree { ..@tree, node: pass.root }, tidying: @tidying + [pass] }
+}
+
 // Turns a pointer for the old tree into one for the new tree. Returns none if its node was removed
 // or replaced, or was inside one that was.
 pub fn Rewrite.carry(self, pointer: Pointer) -> Pointer? fails WrongTree {
@@ -67,7 +75,8 @@ pub fn Rewrite.carry(self, pointer: Pointer) -> Pointer? fails WrongTree {
 
   if pointer.fingerprint != @old_fingerprint { fail WrongTree {} }
 
-  position = try @breaks.carry(try @edits.carry(pointer.position))
+  var position = try @breaks.carry(try @edits.carry(pointer.position))
+  for pass in @tidying { position = try pass.carry(position) }
   Pointer { fingerprint: @tree.fingerprint(), position }
 }
 

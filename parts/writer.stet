@@ -1,5 +1,5 @@
 // Turns a list's drafts into its new children. It decides which spaces and lines go with what's
-// gone.
+// gone, and where a line has to start.
 
 part of syntax
 
@@ -10,6 +10,12 @@ type Writer<K: Kind> {
   // If anything has gone since the last thing that was written, the blanks that came before it.
   earlier_blanks: List<Piece<K>>? = none,
   is_line_empty: Bool = false,
+  // Each has how many pieces were written before it.
+  needs: List<(Size, Need)> = [],
+  // What's needed if more is written before the next break.
+  owed: Need? = none,
+  // Whether what has just arrived holds its line's break, or the "\r" of one.
+  is_break_held: Bool = false,
 }
 
 fn Writer.write(edit self, next: Draft<K>) {
@@ -23,24 +29,43 @@ fn Writer.write(edit self, next: Draft<K>) {
       :line_break => @write_break(piece)
       :bracket | :item | :separator | :comment => @write_text(piece)
     }
+    :start_line(indentation) => @start_line(indentation)
+    :keep_line_start(indentation) => if not @is_line_empty { @start_line(indentation) }
+    :end_comment(indentation) => @owed = Need { demand: :comment_end, indentation }
+    :end_line(indentation) => @owed = Need { demand: :line_end, indentation }
+    :new_break => @write_break(none)
   }
 }
 
-fn Writer.write_break(edit self, piece: Piece<K>) {
-  is_emptied = @is_line_empty and @earlier_blanks is not none
-  if not is_emptied {
-    @written.extend(@blanks)
-    @written.push(piece)
-  }
-
+fn Writer.start_line(edit self, indentation: Str) {
+  @needs.push((@written.size, Need { demand: :line_start, indentation }))
   @drop_blanks()
+  @owed = none
   @is_line_empty = true
 }
 
+// Ends the line with an old break, or else with a new one.
+fn Writer.write_break(edit self, piece: Piece<K>?) {
+  is_emptied = @is_line_empty and @earlier_blanks is not none
+  if @is_break_held {
+    @start_line("")
+  } else if not is_emptied {
+    @written.extend(@blanks)
+    if piece is some(old_break) { @written.push(old_break) } else { @start_line("") }
+  }
+
+  @drop_blanks()
+  (@owed, @is_line_empty, @is_break_held) = (none, true, false)
+}
+
 fn Writer.write_text(edit self, piece: Piece<K>) {
+  if @owed.take() is some(need) { @start_line(need.indentation) }
   @write_blanks(keeps_earlier: piece.leads)
   @written.push(piece)
-  if piece.node.width() > 0 { @is_line_empty = piece.node.ends_line() }
+
+  node = piece.node
+  @is_break_held = piece.source is not :kept(_) and (node.ends_line() or node.ends_in_return())
+  if node.width() > 0 { @is_line_empty = node.ends_line() and not @is_break_held }
 }
 
 // Of the blanks on both sides of what's gone, one side's stay. Those before it do if they're an
@@ -61,4 +86,7 @@ fn Writer.drop_blanks(edit self) {
   @earlier_blanks = none
 }
 
-fn Writer.finish(edit self) { @write_blanks(keeps_earlier: false) }
+fn Writer.finish(edit self) {
+  @write_blanks(keeps_earlier: false)
+  if @owed is some(need) { @needs.push((@written.size, need)) }
+}

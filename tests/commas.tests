@@ -1,7 +1,7 @@
 // A language for the tests of items. It has words, `key: value` members, lists in three kinds of
 // bracket, // line comments and /* block comments */.
 
-import syntax { Batch, Builder, CommentRule, Cursor, ListStyle, Mark, Node, Role, Tree }
+import syntax { Batch, Builder, CommentRule, Cursor, ListStyle, Mark, Node, Place, Role, Tree }
 
 pub type Commas = word | symbol | space | comment | member | list | file
 
@@ -92,6 +92,17 @@ pub fn find(tree: Tree<Commas>, start: Str) -> Cursor<Commas> {
   found =
     tree.root().walk().first_where(cursor => cursor.depth > 0 and cursor.text().starts_with(start))
   found else panic("the test names a node that's in its tree")
+}
+
+// Reads "before a", "after a" or "end [".
+pub fn place(tree: Tree<Commas>, words: Str) -> Place<Commas> {
+  (side, start) = words.cut(' ')
+  cursor = find(tree, start else panic("a place has two words"))
+  match side {
+    "before" => :before(cursor)
+    "after" => :after(cursor)
+    else => :end_of(cursor)
+  }
 }
 
 pub fn batch_of(tree: Tree<Commas>) -> Batch<Commas> { Batch.new(tree, lists: styles()) }

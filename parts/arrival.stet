@@ -1,0 +1,146 @@
+// Where the items that are sent to a place go among a list's old pieces, and how they're laid out.
+
+part of syntax
+
+type Side = before | after
+
+type Spot {
+  // How many of the old pieces come before it.
+  at: Size,
+  side: Side,
+  // Whether each item gets a line, or they all join the one that's there.
+  has_own_lines: Bool,
+  indentation: Text,
+}
+
+// Returns the spot beside an item. If that stays, nothing comes between it and its comments.
+fn OldList.spot_beside(self, index: Size, side: Side, stays: Bool) -> Spot {
+  item = @items[index]
+  if @frame.style.separator is none or @is_alone(index) {
+    at = if side == :before { @line_start_before(item.first) } else { @line_end_after(item.last) }
+    return Spot { at, side, has_own_lines: true, indentation: @indentation_at(item.at) }
+  }
+
+  (first, last) = if stays { (item.first, item.last) } else { @extent_on_line(index) }
+  if side == :before {
+    return Spot { at: first, side, has_own_lines: false, indentation: @indentation_at(item.at) }
+  }
+
+  is_after_comment = stays and @pieces[last].part == :comment and @is_last_on_line(last)
+  at = if is_after_comment { @line_end_after(last) } else { last + 1 }
+  indentation = @indentation_at(if @pieces[last].node.ends_line() { last } else { last + 1 })
+  Spot { at, side, has_own_lines: false, indentation }
+}
+
+// The first and last of an item's pieces that are on its own line.
+fn OldList.extent_on_line(self, index: Size) -> (Size, Size) {
+  item = @items[index]
+  var first = item.at, last = item.at
+  for at in item.first..=item.last {
+    if @pieces[at].owner == index and @pieces[at].row == @pieces[item.at].row {
+      (first, last) = (min(first, at), max(last, at))
+    }
+  }
+
+  (first, last)
+}
+
+// Goes back to the start of a piece's line, if only spaces and nobody's comments are in the way.
+fn OldList.line_start_before(self, at: Size) -> Size {
+  start = (@pieces[..at].find_last_where(piece => not piece.is_filler()) else -1) + 1
+  if @is_line_start(start) { start } else { at }
+}
+
+// Goes on past the break of a piece's line in the same way, or else just past the piece.
+fn OldList.line_end_after(self, at: Size) -> Size {
+  if @pieces[at].node.ends_line() { return at + 1 }
+
+  distance = @pieces[at + 1..].find_where(piece => not piece.is_filler())
+    else return if @ends_file() { @pieces.size } else { at + 1 }
+
+  end = @pieces[at + 1 + distance]
+  if end.is_stray() and end.node.ends_line() { at + distance + 2 } else { at + 1 }
+}
+
+fn OldPiece.is_stray(self) -> Bool { @node.is_trivia() and @owner is none }
+
+fn OldPiece.is_filler(self) -> Bool { @is_stray() and not @node.ends_line() }
+
+// Returns the spot for the first items of a list that's empty.
+fn OldList.spot_in_empty(self) -> Spot {
+  opener = @pieces.find_where(piece => piece.child == @frame.start - 1)
+  inside = (opener else -1) + 1
+  closer = @pieces[inside..].find_where(piece => piece.part == :bracket).map(at => inside + at)
+  opening_line = @indentation_at(max(inside - 1, 0))
+  if @frame.style.separator is none or (closer is some(at) and @is_first_code_on_line(at)) {
+    at = if inside > 0 { @line_end_after(inside - 1) } else { 0 }
+    return Spot {
+      at,
+      side: :after,
+      has_own_lines: true,
+      indentation: opening_line + @frame.style.step,
+    }
+  }
+
+  Spot { at: inside, side: :after, has_own_lines: false, indentation: opening_line }
+}
+
+// The blanks after the separator of the first two items that share a line, or else one space.
+fn OldList.spacing(self) -> Text {
+  for index in 1..@items.size {
+    (earlier, later) = (@items[index - 1].at, @items[index].at)
+    if @pieces[earlier].row != @pieces[later].row { continue }
+    separator = @pieces[earlier..later].find_where(piece => piece.part == :separator) else continue
+    return @blanks_from(earlier + separator + 1)
+  }
+
+  " "
+}
+
+fn OldList.blanks_from(self, start: Size) -> Text {
+  @pieces[start..@skip_blanks(start)].map(piece => piece.node.text()).join("")
+}
+
+fn Drafter.arrive(edit self, list: OldList<K>, spot: Spot, arrivals: [Arrival<K>]) {
+  @copy_until(list, spot.at)
+
+  // The blanks at the end of a last line with no break stay on it.
+  starts_line = list.is_line_start(spot.at)
+  if spot.has_own_lines and spot.at == list.pieces.size and list.ends_file() and not starts_line {
+    @drafts.push(:new_break)
+  }
+
+  for index, arrival in arrivals {
+    if spot.has_own_lines or (index == 0 and starts_line and spot.side == :after) {
+      @drafts.push(:start_line(spot.indentation))
+    } else if spot.side == :after {
+      @add_blank(list, if index == 0 and list.items.is_empty() { list.padding() } else { @spacing })
+    }
+
+    @bring(list, arrival, spot.indentation)
+    if spot.has_own_lines and starts_line { @drafts.push(:new_break) }
+    if not spot.has_own_lines and spot.side == :before { @add_blank(list, @spacing) }
+  }
+
+  if not spot.has_own_lines {
+    if starts_line and spot.side == :after { @drafts.push(:new_break) }
+  } else if not starts_line and (spot.side == :before or list.frame.style.separator is none) {
+    @drafts.push(:end_line(list.indentation_at(spot.at)))
+  }
+}
+
+// What goes before the first item of an empty list, so that "[ ]" becomes "[ a ]".
+fn OldList.padding(self) -> Text {
+  is_padded = @pieces.size > 2 and @pieces[1..@pieces.size - 1].all(piece => piece.part == :blank)
+  if is_padded { @blanks_from(1) } else { "" }
+}
+
+fn Drafter.add_blank(edit self, list: OldList<K>, text: Str) {
+  if text.is_empty() { return }
+  @drafts.push(:piece(Piece { node: Node.token(list.frame.style.space, text), part: :blank }))
+}
+
+fn Drafter.bring(edit self, _list: OldList<K>, arrival: Arrival<K>, indentation: Str) {
+  @drafts.push(:piece(Piece { node: arrival.node, part: :item, leads: true }))
+  if arrival.node.ends_in_comment() { @drafts.push(:end_comment(indentation)) }
+}

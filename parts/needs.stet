@@ -1,0 +1,101 @@
+// The breaks and indentation that the calls on items add. Whether a line has ended depends on what
+// any edit has made of the text beside it, so they're added to the tree that the edits give.
+
+part of syntax
+
+// What has to be so at one place among a list's new children.
+type Need {
+  demand: Demand,
+  // For the line that starts there.
+  indentation: Text,
+}
+
+type Demand =
+  // A line starts right here.
+  | line_start
+  // No more text is on this line. It may be the file's last, and have no break.
+  | comment_end
+  // No more text is on this line, and it has a break.
+  | line_end
+
+// The needs of the list at a position on the old tour, each with how many children come before it.
+type ListNeeds<K: Kind> { position: Size, needs: List<(Size, Need)>, line_break: Node<K>, space: K }
+
+type PlacedNeed<K: Kind> { position: Size, need: Need, line_break: Node<K>, space: K }
+
+// Finds each need's position on the tour that the edits and their breaks gave.
+fn Rewrite.place_needs(self, lists: [ListNeeds<K>]) -> List<PlacedNeed<K>> {
+  var placed = List<PlacedNeed<K>>(), near = Tree { ..@tree, node: @edits.root }.root()
+  for list in lists {
+    near = near.seek(@edits.carry(list.position) else panic("a list that's edited stays"))
+    for (index, need) in list.needs {
+      slot = near.span_of_children(index, index).from
+      position = @breaks.carry(slot) else panic("adding breaks takes nothing out")
+      placed.push(PlacedNeed { position, need, line_break: list.line_break, space: list.space })
+    }
+  }
+
+  placed.sort_by_int(each => each.position)
+  placed
+}
+
+// Returns a batch that adds what the needs call for.
+fn Tree.meet_needs(self, needs: [PlacedNeed<K>]) -> Batch<K> {
+  var batch = Batch.new(self), near = @root(), is_pending = false
+  for index, placed in needs {
+    last = near.token_before(placed.position, node => node.width() > 0)
+    near = last else near
+    offset = last?.end() else 0
+    is_pending = is_pending or placed.need.demand.is_unmet(near, offset)
+
+    // Needs with no text between them are met together, with the indentation of the last.
+    next_token = near.token_holding(offset)?.position else @node.steps()
+    if needs.get(index + 1) is some(next) and next.position <= next_token { continue }
+    if is_pending { batch.start_line(near, last, placed) }
+    is_pending = false
+  }
+
+  batch
+}
+
+fn Demand.is_unmet<K: Kind>(self, near: Cursor<K>, offset: Size) -> Bool {
+  match self {
+    :line_start => true
+    :comment_end => near.ahead_of(offset) == :text
+    :line_end => near.ahead_of(offset) != :line_break
+  }
+}
+
+// Makes a line start after the token `last`, or at the start of the text, unless one already does.
+fn Batch.start_line(edit self, near: Cursor<K>, last: Cursor<K>?, placed: PlacedNeed<K>) {
+  var position = placed.position
+  offset = last?.end() else 0
+  if last is some(token) and not token.node.ends_line() {
+    if token.is_indentation() { return }
+
+    var line_break = placed.line_break
+    if token.node.ends_in_return() { line_break = Node.token(line_break.kind(), "\n") }
+    break_position = token.place_for_break([line_break], position)
+    @add_space(break_position, offset, line_break)
+    position = max(position, break_position)
+  }
+
+  // An item that begins with a list may hold its own indentation.
+  indentation = placed.need.indentation
+  if not indentation.is_empty() and near.token_holding(offset)?.node.role() is :code | :comment {
+    @add_space(position, offset, Node.token(placed.space, indentation))
+  }
+}
+
+fn Batch.add_space(edit self, position: Size, offset: Size, space: Node<K>) {
+  @add_splice(Span { from: position, to: position, start: offset, end: offset }, [space])
+}
+
+fn Cursor.is_indentation(self) -> Bool {
+  var token = self
+  while token.node.is_blank() {
+    token = token.token_holding(token.start - 1) else return true
+  }
+
+  token.node.ends_line()
+}
