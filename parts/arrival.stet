@@ -117,8 +117,12 @@ fn Drafter.arrive(edit self, list: OldList<K>, spot: Spot, arrivals: [Arrival<K>
       @add_blank(list, if index == 0 and list.items.is_empty() { list.padding() } else { @spacing })
     }
 
-    @bring(list, arrival, spot.indentation)
-    if spot.has_own_lines and starts_line { @drafts.push(:new_break) }
+    gets_break = spot.has_own_lines and starts_line
+    match arrival {
+      :new(node) => @bring_new(node, spot.indentation, gets_break)
+      :moved(from, item) => @bring_moved(list, from, item, spot.indentation, gets_break)
+    }
+
     if not spot.has_own_lines and spot.side == :before { @add_blank(list, @spacing) }
   }
 
@@ -140,7 +144,84 @@ fn Drafter.add_blank(edit self, list: OldList<K>, text: Str) {
   @drafts.push(:piece(Piece { node: Node.token(list.frame.style.space, text), part: :blank }))
 }
 
-fn Drafter.bring(edit self, _list: OldList<K>, arrival: Arrival<K>, indentation: Str) {
-  @drafts.push(:piece(Piece { node: arrival.node, part: :item, leads: true }))
-  if arrival.node.ends_in_comment() { @drafts.push(:end_comment(indentation)) }
+fn Drafter.bring_new(edit self, node: Node<K>, indentation: Str, gets_break: Bool) {
+  @drafts.push(:piece(Piece { node, part: :item, leads: true }))
+  if node.ends_in_comment() { @drafts.push(:end_comment(indentation)) }
+  if gets_break { @drafts.push(:new_break) }
+}
+
+// Brings an item of the old list `from`, with its comments, and its separator if that suits.
+fn Drafter.bring_moved(
+  edit self,
+  list: OldList<K>,
+  from: Size,
+  index: Size,
+  indentation: Str,
+  gets_break: Bool,
+) {
+  source = @lists[from]
+  item = source.items[index]
+  var previous: Size? = none
+  for at in item.first..=item.last {
+    piece = source.pieces[at]
+    if piece.owner != index { continue }
+
+    if previous is some(earlier) {
+      @bring_gap(list, from, earlier, at, indentation)
+    } else if source.starts_comment_line(at) {
+      @drafts.push(:start_line(indentation))
+    }
+
+    if piece.part == :separator and not list.frame.style.is_separator(piece.node) {
+      @drafts.push(:gone)
+    } else {
+      @bring_piece(from, at, leads: previous is none)
+    }
+
+    if source.ends_line_in_comment(at) { @drafts.push(:end_comment(indentation)) }
+    previous = at
+  }
+
+  if gets_break and not (source.is_alone(index) and @bring_line_end(from, item.last)) {
+    @drafts.push(:new_break)
+  }
+}
+
+// Parts two of a moved item's pieces as they were parted, but leaves what's nobody's behind.
+fn Drafter.bring_gap(
+  edit self,
+  list: OldList<K>,
+  from: Size,
+  earlier: Size,
+  later: Size,
+  indentation: Str,
+) {
+  source = @lists[from]
+  if source.pieces[earlier].row == source.pieces[later].row {
+    for at in earlier + 1..source.skip_blanks(earlier + 1) { @bring_piece(from, at) }
+  } else if source.is_first_on_line(later, piece => piece.part == :blank) {
+    if source.pieces[earlier].node.is_trivia() { _ = @bring_line_end(from, earlier) }
+    @drafts.push(:start_line(indentation))
+  } else {
+    // The comment followed a separator that began its line.
+    @add_blank(list, " ")
+  }
+}
+
+// Brings the blanks and the break after a piece. Returns false if they don't follow it.
+fn Drafter.bring_line_end(edit self, from: Size, last: Size) -> Bool {
+  source = @lists[from]
+  end = source.skip_blanks(last + 1)
+  if source.pieces[last].node.ends_line() or source.pieces.get(end)?.part != :line_break {
+    return false
+  }
+
+  for at in last + 1..=end { @bring_piece(from, at) }
+  true
+}
+
+fn Drafter.bring_piece(edit self, from: Size, at: Size, leads: Bool = false) {
+  piece = @lists[from].pieces[at]
+  source: Source = if piece.child is some(child) { :moved(from, child) } else { :added }
+  @drafts.push(:piece(Piece { node: piece.node, part: piece.part, source, leads }))
 }

@@ -24,8 +24,9 @@ type Piece<K: Kind> {
   leads: Bool = false,
 }
 
-// Where a piece comes from. One that's kept has its index among the list's old children.
-type Source = kept(Size) | added
+// Where a piece comes from. One that's kept has its index among the list's old children, and one
+// that's moved has the index of its old list before that.
+type Source = kept(Size) | moved(Size, Size) | added
 
 fn Draft.is_part(self, part: Part) -> Bool { self is :piece(piece) and piece.part == part }
 
@@ -36,9 +37,11 @@ type Requests<K: Kind> {
   into_empty: List<Arrival<K>> = [],
 }
 
-type Arrival<K: Kind> { node: Node<K> }
+// A new node, or the indexes of an old list and of one of its items.
+type Arrival<K: Kind> = new(Node<K>) | moved(Size, Size)
 
 type Drafter<K: Kind> {
+  lists: [OldList<K>],
   is_taken: [Bool],
   line_break: Node<K>,
   spacing: Text,
@@ -47,8 +50,13 @@ type Drafter<K: Kind> {
   done: Size = 0,
 }
 
-fn draft<K: Kind>(list: OldList<K>, requests: Requests<K>, line_break: Node<K>) -> List<Draft<K>> {
-  var drafter = Drafter { is_taken: requests.is_taken, line_break, spacing: list.spacing() }
+fn draft<K: Kind>(
+  lists: [OldList<K>],
+  list: OldList<K>,
+  requests: Requests<K>,
+  line_break: Node<K>,
+) -> List<Draft<K>> {
+  var drafter = Drafter { lists, is_taken: requests.is_taken, line_break, spacing: list.spacing() }
   if not requests.into_empty.is_empty() {
     drafter.arrive(list, list.spot_in_empty(), requests.into_empty)
   }

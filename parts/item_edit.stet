@@ -6,7 +6,7 @@ part of syntax
 // Where an item is put: beside another, or after the last item of a list.
 pub type Place<K: Kind> = before(Cursor<K>) | after(Cursor<K>) | end_of(Cursor<K>)
 
-// One call. It takes an item out of its list, or puts a node in a place.
+// One call. It takes an item out of its list, or puts a node in a place. A move does both.
 type ItemEdit<K: Kind> { number: Size, node: Node<K>, taken: Cursor<K>?, place: Place<K>? }
 
 // Adds an item, with the separator, spaces and line break that it needs there. Items that are sent
@@ -21,6 +21,15 @@ pub fn Batch.add_item(edit self, place: Place<K>, item: Node<K>) fails WrongTree
 pub fn Batch.remove_item(edit self, item: Cursor<K>) fails WrongTree | BadListEdit {
   @remember(@list_of(item))
   @item_edits.push(ItemEdit { number: @size, node: item.node, taken: item, place: none })
+  @size += 1
+}
+
+// Moves an item and its comments, within its list or to another. Pointers to them follow.
+pub fn Batch.move_item(edit self, item: Cursor<K>, place: Place<K>) fails WrongTree | BadListEdit {
+  (from, to) = (@list_of(item), @list_for(place, item.node))
+  @remember(from)
+  @remember(to)
+  @item_edits.push(ItemEdit { number: @size, node: item.node, taken: item, place })
   @size += 1
 }
 

@@ -25,10 +25,12 @@ fn OldList.find_item(self, item: Cursor<K>) -> Size {
 fn Batch.requests(self, lists: [OldList<K>]) -> List<Requests<K>> {
   var requests = lists.map(list => Requests<K> { is_taken: List.filled(list.items.size, false) })
   for change in @item_edits {
-    arrival = Arrival { node: change.node }
+    var arrival: Arrival<K> = :new(change.node)
     if change.taken is some(item) {
       list = find_list(lists, item.list_position())
-      requests[list].is_taken[lists[list].find_item(item)] = true
+      index = lists[list].find_item(item)
+      requests[list].is_taken[index] = true
+      arrival = :moved(list, index)
     }
 
     if change.place is some(place) {
@@ -57,6 +59,64 @@ fn Batch.apply_with_items(self) -> Rewrite<K> fails Overlap {
   lists = @old_lists()
   @refuse_edits_among_children(lists)
 
+  new_lists = @lay_out(lists)
+  rewrite = @with_children(lists.map(list => list.cursor), new_lists).apply_splices()
+  rewrite.tidied(rewrite.tree.meet_needs(rewrite.place_needs(new_lists)))
+}
+
+// What becomes of the list at a position on the old tour.
+type NewList<K: Kind> {
+  position: Size,
+  children: List<Piece<K>>,
+  // Each has how many of the children come before it.
+  needs: List<(Size, Need)>,
+  line_break: Node<K>,
+  space: K,
+}
+
+fn Batch.lay_out(self, lists: [OldList<K>]) -> List<NewList<K>> {
+  var new_lists = List<NewList<K>>()
+  last_break = @tree.last_break()
+  for index, requests in @requests(lists) {
+    list = lists[index]
+    space = list.frame.style.space
+    line_break = @tree.break_like(last_break.kind else space, last_break.is_crlf)
+    var writer = Writer<K> {}
+    for next in draft(lists, list, requests, line_break) { writer.write(next) }
+    writer.finish()
+    new_lists.push(NewList {
+      position: list.cursor.position,
+      children: writer.written,
+      needs: writer.needs,
+      line_break,
+      space,
+    })
+  }
+
+  new_lists
+}
+
+type Fate = removed | moved | kept
+
+// Says what becomes of each old child of each list. A space can be wanted both where it was and
+// where its item goes. Then it's kept, and the item gets a copy.
+fn fates_of<K: Kind>(lists: [Cursor<K>], new_lists: [NewList<K>]) -> List<List<Fate>> {
+  var fates = lists.map(list => List.filled(list.node.child_count(), Fate.removed))
+  for index, list in new_lists {
+    for piece in list.children {
+      match piece.source {
+        :kept(child) => fates[index][child] = :kept
+        :moved(from, child) => if fates[from][child] == :removed { fates[from][child] = :moved }
+        :added => {}
+      }
+    }
+  }
+
+  fates
+}
+
+// Returns a batch that has splices in place of this one's calls on items. Each list is one edit.
+fn Batch.with_children(self, lists: [Cursor<K>], new_lists: [NewList<K>]) -> Batch<K> {
   var batch = Batch {
     tree: @tree,
     splices: @splices,
@@ -64,42 +124,92 @@ fn Batch.apply_with_items(self) -> Rewrite<K> fails Overlap {
     takes_last_line: @takes_last_line,
   }
 
-  var needs = List<ListNeeds<K>>()
-  last_break = @tree.last_break()
-  for index, requests in @requests(lists) {
-    list = lists[index]
-    space = list.frame.style.space
-    line_break = @tree.break_like(last_break.kind else space, last_break.is_crlf)
-    var writer = Writer<K> {}
-    for next in draft(list, requests, line_break) { writer.write(next) }
-    writer.finish()
-    batch.rewrite_children(list.cursor, writer.written)
-    needs.push(ListNeeds { position: list.cursor.position, needs: writer.needs, line_break, space })
+  fates = fates_of(lists, new_lists)
+  for index, list in lists {
+    batch.remove_children(list, fates[index])
+    batch.add_children(lists, fates, list, new_lists[index].children)
+    batch.size += 1
   }
 
-  rewrite = batch.apply_splices()
-  rewrite.tidied(rewrite.tree.meet_needs(rewrite.place_needs(needs)))
+  batch
 }
 
-// Adds the splices that give a list these children, as one edit.
-fn Batch.rewrite_children(edit self, list: Cursor<K>, pieces: [Piece<K>]) {
-  var next_child = 0, start = 0
+fn Batch.remove_children(edit self, list: Cursor<K>, fates: [Fate]) {
+  var start = 0
+  for end in 0..=fates.size {
+    if fates.get(end) == :removed { continue }
+    if start < end { @add_splice(list.span_of_children(start, end), []) }
+    start = end + 1
+  }
+}
+
+// Puts each run of pieces that aren't kept right before the next that is.
+fn Batch.add_children(
+  edit self,
+  lists: [Cursor<K>],
+  fates: [List<Fate>],
+  list: Cursor<K>,
+  pieces: [Piece<K>],
+) {
+  var start = 0
   for end in 0..=pieces.size {
-    kept = match pieces.get(end)?.source {
+    next_child = match pieces.get(end)?.source {
       some(:kept(child)) => child
       none => list.node.child_count()
       else => continue
     }
 
-    if next_child < kept { @add_splice(list.span_of_children(next_child, kept), []) }
     if start < end {
-      @add_splice(list.span_of_children(kept, kept), pieces[start..end].map(piece => piece.node))
+      @add_pieces(
+        lists,
+        fates,
+        list.slot_at(next_child) else panic("a list has that slot"),
+        pieces[start..end],
+      )
     }
 
-    (next_child, start) = (kept + 1, end + 1)
+    start = end + 1
   }
+}
 
-  @size += 1
+// Pieces that were neighbors are moved together, and new ones are inserted together.
+fn Batch.add_pieces(
+  edit self,
+  lists: [Cursor<K>],
+  fates: [List<Fate>],
+  slot: Slot,
+  pieces: [Piece<K>],
+) {
+  var start = 0
+  while start < pieces.size {
+    origin = pieces[start].origin(fates)
+    var end = start + 1
+    while pieces.get(end) is some(next)
+        and next.origin(fates) == origin.map(((from, child)) => (from, Size(child + end - start))) {
+      end += 1
+    }
+
+    if origin is some((from, child)) {
+      @move_children(lists[from], child, child + end - start, slot)
+    } else {
+      @add_splice(slot.span(), pieces[start..end].map(piece => piece.node))
+    }
+
+    start = end
+  }
+}
+
+fn Piece.origin(self, fates: [List<Fate>]) -> (Size, Size)? {
+  if @source is :moved(from, child) and fates[from][child] == :moved { (from, child) } else { none }
+}
+
+fn Batch.move_children(edit self, parent: Cursor<K>, start: Size, end: Size, slot: Slot) {
+  require start < end
+
+  first = child_of(Frozen.of(parent), start)
+  moved = first.siblings(start, end)
+  proof run_has_no_holes(first, start, moved)
+  @add_move(span_of(moved), moved.map(cursor => cursor.node), slot)
 }
 
 fn Cursor.span_of_children(self, start: Size, end: Size) -> Span {

@@ -18,13 +18,10 @@ type Demand =
   // No more text is on this line, and it has a break.
   | line_end
 
-// The needs of the list at a position on the old tour, each with how many children come before it.
-type ListNeeds<K: Kind> { position: Size, needs: List<(Size, Need)>, line_break: Node<K>, space: K }
-
 type PlacedNeed<K: Kind> { position: Size, need: Need, line_break: Node<K>, space: K }
 
 // Finds each need's position on the tour that the edits and their breaks gave.
-fn Rewrite.place_needs(self, lists: [ListNeeds<K>]) -> List<PlacedNeed<K>> {
+fn Rewrite.place_needs(self, lists: [NewList<K>]) -> List<PlacedNeed<K>> {
   var placed = List<PlacedNeed<K>>(), near = Tree { ..@tree, node: @edits.root }.root()
   for list in lists {
     near = near.seek(@edits.carry(list.position) else panic("a list that's edited stays"))
