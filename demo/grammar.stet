@@ -5,7 +5,7 @@
 //     port = 8080
 //     url = "http://" + host + ":" + port
 
-import syntax { BuildError, Builder, Role, Tree }
+import syntax { BuildError, Builder, ListStyle, Role, Tree }
 
 pub type Kind =
   | space
@@ -32,6 +32,11 @@ pub Kind is syntax.Kind {
       else => :code
     }
   }
+}
+
+// A section's entries are parted by line breaks, and aren't indented.
+pub fn entries_style() -> ListStyle<Kind> {
+  ListStyle { kind: :entries, separator: none, space: :space }
 }
 
 const blanks = ascii_set(" \t")

@@ -71,18 +71,30 @@ fn OldList.spot_in_empty(self) -> Spot {
   opener = @pieces.find_where(piece => piece.child == @frame.start - 1)
   inside = (opener else -1) + 1
   closer = @pieces[inside..].find_where(piece => piece.part == :bracket).map(at => inside + at)
-  opening_line = @indentation_at(max(inside - 1, 0))
-  if @frame.style.separator is none or (closer is some(at) and @is_first_code_on_line(at)) {
-    at = if inside > 0 { @line_end_after(inside - 1) } else { 0 }
-    return Spot {
-      at,
-      side: :after,
-      has_own_lines: true,
-      indentation: opening_line + @frame.style.step,
-    }
+  has_own_lines =
+    @frame.style.separator is none or (closer is some(at) and @is_first_code_on_line(at))
+  if opener is none {
+    is_next_line = has_own_lines or @is_line_start(0)
+    indentation = if is_next_line { @step_in_from_code() } else { @first_line.indentation }
+    return Spot { at: 0, side: :after, has_own_lines, indentation }
   }
 
-  Spot { at: inside, side: :after, has_own_lines: false, indentation: opening_line }
+  opening_line = @indentation_at(inside - 1)
+  if not has_own_lines {
+    return Spot { at: inside, side: :after, has_own_lines, indentation: opening_line }
+  }
+
+  indentation = opening_line + @frame.style.step
+  Spot { at: @line_end_after(inside - 1), side: :after, has_own_lines, indentation }
+}
+
+// A list with no brackets is opened by the code before it, such as a section's heading.
+fn OldList.step_in_from_code(self) -> Text {
+  code = @cursor.token_before(@cursor.position, node => not node.is_trivia() and node.width() > 0)
+    else return @first_line.indentation
+
+  line = if @is_line_start(0) { code.line() } else { @first_line }
+  line.indentation + @frame.style.step
 }
 
 // The blanks after the separator of the first two items that share a line, or else one space.
@@ -117,12 +129,7 @@ fn Drafter.arrive(edit self, list: OldList<K>, spot: Spot, arrivals: [Arrival<K>
       @add_blank(list, if index == 0 and list.items.is_empty() { list.padding() } else { @spacing })
     }
 
-    gets_break = spot.has_own_lines and starts_line
-    match arrival {
-      :new(node) => @bring_new(node, spot.indentation, gets_break)
-      :moved(from, item) => @bring_moved(list, from, item, spot.indentation, gets_break)
-    }
-
+    @bring(list, arrival, spot.indentation, gets_break: spot.has_own_lines and starts_line)
     if not spot.has_own_lines and spot.side == :before { @add_blank(list, @spacing) }
   }
 
@@ -137,6 +144,57 @@ fn Drafter.arrive(edit self, list: OldList<K>, spot: Spot, arrivals: [Arrival<K>
 fn OldList.padding(self) -> Text {
   is_padded = @pieces.size > 2 and @pieces[1..@pieces.size - 1].all(piece => piece.part == :blank)
   if is_padded { @blanks_from(1) } else { "" }
+}
+
+// Gives its first items to a list that has a separator token, and no brackets to keep them apart
+// from the code around it.
+fn Drafter.arrive_bare(edit self, list: OldList<K>, arrivals: [Arrival<K>]) {
+  cursor = list.cursor
+  spot = list.spot_in_empty()
+  is_after_sibling = cursor.gap_start() > 0
+  has_line = list.is_line_start(0) and (is_after_sibling or cursor.depth <= 1)
+  if has_line {
+    // A Builder puts an empty list after the break of the line that opens it.
+    is_item = @lists.get(find_list(@lists, cursor.above?.position else 0))?.cursor.position
+      == cursor.above?.position
+    @drafts.push(
+      if is_after_sibling and not is_item {
+        :rejoin_line(spot.indentation)
+      } else {
+        :start_line(spot.indentation)
+      }
+    )
+  } else if cursor.byte_near(cursor.start - 1) is some(byte) and not needs_no_space.has(byte) {
+    @add_blank(list, " ")
+  }
+
+  for index, arrival in arrivals {
+    if index > 0 { @add_blank(list, @spacing) }
+    @bring(list, arrival, spot.indentation, gets_break: false)
+  }
+
+  if has_line {
+    @drafts.push(:new_break)
+  } else if cursor.byte_near(cursor.start) is some(byte) and not takes_no_space.has(byte) {
+    @add_blank(list, " ")
+  }
+}
+
+// What an item can come right after, and right before, without becoming one token with it.
+const needs_no_space = ascii_set(" \t\r\n([\{<")
+const takes_no_space = ascii_set(" \t\r\n)]}>,;:")
+
+fn Drafter.bring(
+  edit self,
+  list: OldList<K>,
+  arrival: Arrival<K>,
+  indentation: Str,
+  gets_break: Bool,
+) {
+  match arrival {
+    :new(node) => @bring_new(node, indentation, gets_break)
+    :moved(from, item) => @bring_moved(list, from, item, indentation, gets_break)
+  }
 }
 
 fn Drafter.add_blank(edit self, list: OldList<K>, text: Str) {

@@ -10,6 +10,8 @@ type Draft<K: Kind> =
   | start_line(Text)
   // The same, if anything has come before it on the line that it used to start.
   | keep_line_start(Text)
+  // What comes next goes back on the line before, or starts a line if a comment ends that one.
+  | rejoin_line(Text)
   // If more comes on this comment's line, it goes on the next, with this indentation.
   | end_comment(Text)
   // The same for a whole line, which gets a break even if it's the file's last.
@@ -58,7 +60,11 @@ fn draft<K: Kind>(
 ) -> List<Draft<K>> {
   var drafter = Drafter { lists, is_taken: requests.is_taken, line_break, spacing: list.spacing() }
   if not requests.into_empty.is_empty() {
-    drafter.arrive(list, list.spot_in_empty(), requests.into_empty)
+    if list.frame.style.separator is none or list.pieces.any(piece => piece.part == :bracket) {
+      drafter.arrive(list, list.spot_in_empty(), requests.into_empty)
+    } else {
+      drafter.arrive_bare(list, requests.into_empty)
+    }
   }
 
   for item, is_taken in requests.is_taken {

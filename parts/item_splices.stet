@@ -70,6 +70,8 @@ type NewList<K: Kind> {
   children: List<Piece<K>>,
   // Each has how many of the children come before it.
   needs: List<(Size, Need)>,
+  // Whether it comes last in the file, and leaves no line open there.
+  ends_last_line: Bool,
   line_break: Node<K>,
   space: K,
 }
@@ -81,13 +83,14 @@ fn Batch.lay_out(self, lists: [OldList<K>]) -> List<NewList<K>> {
     list = lists[index]
     space = list.frame.style.space
     line_break = @tree.break_like(last_break.kind else space, last_break.is_crlf)
-    var writer = Writer<K> {}
+    var writer = Writer.new(list)
     for next in draft(lists, list, requests, line_break) { writer.write(next) }
-    writer.finish()
+    writer.finish(list)
     new_lists.push(NewList {
       position: list.cursor.position,
       children: writer.written,
       needs: writer.needs,
+      ends_last_line: list.ends_file() and writer.is_line_empty,
       line_break,
       space,
     })
@@ -121,7 +124,7 @@ fn Batch.with_children(self, lists: [Cursor<K>], new_lists: [NewList<K>]) -> Bat
     tree: @tree,
     splices: @splices,
     size: @size,
-    takes_last_line: @takes_last_line,
+    takes_last_line: @takes_last_line or new_lists.any(list => list.ends_last_line),
   }
 
   fates = fates_of(lists, new_lists)

@@ -68,6 +68,11 @@ fn Cursor.token_holding(self, offset: Int) -> Cursor<K>? {
   cursor
 }
 
+fn Cursor.byte_near(self, offset: Int) -> u8? {
+  token = try @token_holding(offset)
+  token.own_text().get(offset - token.start)
+}
+
 // What comes first from an offset on, after any blanks.
 type Ahead = text | line_break | end_of_file
 

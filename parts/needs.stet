@@ -17,6 +17,8 @@ type Demand =
   | comment_end
   // No more text is on this line, and it has a break.
   | line_end
+  // The line before goes on here, if only spaces follow its code. Otherwise a line starts.
+  | same_line
 
 type PlacedNeed<K: Kind> { position: Size, need: Need, line_break: Node<K>, space: K }
 
@@ -48,7 +50,8 @@ fn Tree.meet_needs(self, needs: [PlacedNeed<K>]) -> Batch<K> {
     // Needs with no text between them are met together, with the indentation of the last.
     next_token = near.token_holding(offset)?.position else @node.steps()
     if needs.get(index + 1) is some(next) and next.position <= next_token { continue }
-    if is_pending { batch.start_line(near, last, placed) }
+    is_rejoined = placed.need.demand == :same_line and batch.rejoin_line(last, placed)
+    if is_pending and not is_rejoined { batch.start_line(near, last, placed) }
     is_pending = false
   }
 
@@ -57,7 +60,7 @@ fn Tree.meet_needs(self, needs: [PlacedNeed<K>]) -> Batch<K> {
 
 fn Demand.is_unmet<K: Kind>(self, near: Cursor<K>, offset: Size) -> Bool {
   match self {
-    :line_start => true
+    :line_start | :same_line => true
     :comment_end => near.ahead_of(offset) == :text
     :line_end => near.ahead_of(offset) != :line_break
   }
@@ -82,6 +85,23 @@ fn Batch.start_line(edit self, near: Cursor<K>, last: Cursor<K>?, placed: Placed
   if not indentation.is_empty() and near.token_holding(offset)?.node.role() is :code | :comment {
     @add_space(position, offset, Node.token(placed.space, indentation))
   }
+}
+
+// Takes out the spaces that end with `last`, if they only end the line of the code before them.
+fn Batch.rejoin_line(edit self, last: Cursor<K>?, placed: PlacedNeed<K>) -> Bool {
+  end = last else return false
+  var code = end.previous_sibling() else return false
+  while code.node.is_blank() { code = code.previous_sibling() else return false }
+  if end.node.role() != :space or code.node.is_trivia() or code.node.ending() != :code {
+    return false
+  }
+
+  if code.node.ends_in_comment() { return false }
+
+  is_spaced = code.byte_near(code.end() - 1) is some(byte) and not needs_no_space.has(byte)
+  spaces: List<Node<K>> = if is_spaced { [Node.token(placed.space, " ")] } else { [] }
+  @add_splice(span_of(end.siblings(code.index + 1, end.index + 1)), spaces)
+  true
 }
 
 fn Batch.add_space(edit self, position: Size, offset: Size, space: Node<K>) {

@@ -9,13 +9,21 @@ type Writer<K: Kind> {
   blanks: List<Piece<K>> = [],
   // If anything has gone since the last thing that was written, the blanks that came before it.
   earlier_blanks: List<Piece<K>>? = none,
-  is_line_empty: Bool = false,
+  is_line_empty: Bool,
+  // Whether the list's first line has an indentation that's outside the list.
+  is_indented: Bool,
+  has_dropped_line: Bool = false,
   // Each has how many pieces were written before it.
   needs: List<(Size, Need)> = [],
   // What's needed if more is written before the next break.
   owed: Need? = none,
   // Whether what has just arrived holds its line's break, or the "\r" of one.
   is_break_held: Bool = false,
+}
+
+fn Writer.new(list: OldList<K>) -> Writer<K> {
+  is_line_empty = list.starts_line()
+  Writer { is_line_empty, is_indented: is_line_empty and not list.is_line_start(0) }
 }
 
 fn Writer.write(edit self, next: Draft<K>) {
@@ -31,6 +39,8 @@ fn Writer.write(edit self, next: Draft<K>) {
     }
     :start_line(indentation) => @start_line(indentation)
     :keep_line_start(indentation) => if not @is_line_empty { @start_line(indentation) }
+    :rejoin_line(indentation) =>
+      @needs.push((@written.size, Need { demand: :same_line, indentation }))
     :end_comment(indentation) => @owed = Need { demand: :comment_end, indentation }
     :end_line(indentation) => @owed = Need { demand: :line_end, indentation }
     :new_break => @write_break(none)
@@ -49,7 +59,9 @@ fn Writer.write_break(edit self, piece: Piece<K>?) {
   is_emptied = @is_line_empty and @earlier_blanks is not none
   if @is_break_held {
     @start_line("")
-  } else if not is_emptied {
+  } else if is_emptied {
+    @has_dropped_line = true
+  } else {
     @written.extend(@blanks)
     if piece is some(old_break) { @written.push(old_break) } else { @start_line("") }
   }
@@ -60,6 +72,7 @@ fn Writer.write_break(edit self, piece: Piece<K>?) {
 
 fn Writer.write_text(edit self, piece: Piece<K>) {
   if @owed.take() is some(need) { @start_line(need.indentation) }
+  if @is_indented and @written.is_empty() and @has_dropped_line { @drop_blanks() }
   @write_blanks(keeps_earlier: piece.leads)
   @written.push(piece)
 
@@ -86,7 +99,19 @@ fn Writer.drop_blanks(edit self) {
   @earlier_blanks = none
 }
 
-fn Writer.finish(edit self) {
+// A list with no closing bracket may end in the middle of a line.
+fn Writer.finish(edit self, list: OldList<K>) {
+  if @earlier_blanks is not none {
+    ahead = list.cursor.ahead_of(list.cursor.end())
+    if @is_line_empty and ahead != :text { @drop_blanks() }
+
+    // The emptied line's break is outside the list, so it stands in for the one before.
+    if @is_line_empty and ahead == :line_break and @written.last()?.part == :line_break {
+      _ = @written.pop()
+      @owed = Need { demand: :comment_end, indentation: "" }
+    }
+  }
+
   @write_blanks(keeps_earlier: false)
   if @owed is some(need) { @needs.push((@written.size, need)) }
 }

@@ -1,0 +1,147 @@
+// Lists that have no brackets, or whose separator is a line break.
+
+import syntax { Batch, Builder, Cursor, ListStyle, Node, Tree }
+import ../demo/edits { find_entry }
+import ../demo/grammar { Kind, entries_style }
+import ./commas { Commas, find, next_token, place, style, symbol, word }
+
+fn entries_batch(tree: Tree<Kind>) -> Batch<Kind> { Batch.new(tree, lists: [entries_style()]) }
+
+fn all_of(tree: Tree<Kind>, kind: Kind) -> List<Cursor<Kind>> {
+  tree.root().walk().filter(cursor => cursor.kind() == kind)
+}
+
+fn entry(text: Str) -> Node<Kind> { all_of(grammar.parse(text), :entry)[0].node }
+
+// Adds "y = 2" to the first section.
+fn with_y(source: Str) -> Tree<Kind> {
+  tree = grammar.parse(source)
+  var batch = entries_batch(tree)
+  batch.add_item(:end_of(all_of(tree, :entries)[1]), entry("y = 2"))
+  batch.apply().tree
+}
+
+fn adding_y(source: Str) -> Text { with_y(source).text() }
+
+test adding_y {
+  "[a]"                 => "[a]\ny = 2\n"
+  "[a]\nx = 1 # c"      => "[a]\nx = 1 # c\ny = 2\n"
+  "# top\r\n  [a] # c"  => "# top\r\n  [a] # c\r\n  y = 2\r\n"
+  "[a]\n\tx = 1  "      => "[a]\n\tx = 1  \n\ty = 2\n"
+  "[a]\n\n# On b.\n[b]" => "[a]\ny = 2\n\n# On b.\n[b]"
+  "[a]\nx = 1\n\n[b]\n" => "[a]\nx = 1\ny = 2\n\n[b]\n"
+}
+
+test "an entry that was added to a last line with no break can be moved" {
+  tree = with_y("[a]\nx = 1 # c")
+  var batch = entries_batch(tree)
+  batch.move_item(find_entry(tree, "y"), :before(find_entry(tree, "x")))
+  expect batch.apply().tree.text() == "[a]\ny = 2\nx = 1 # c\n"
+}
+
+test "a last line that has no break leaves whole, and arrives with one" {
+  tree = grammar.parse("[a]\nx = 1\n  y = 2 # c")
+  var batch = entries_batch(tree)
+  batch.move_item(find_entry(tree, "y"), :before(find_entry(tree, "x")))
+  expect batch.apply().tree.text() == "[a]\ny = 2 # c\nx = 1\n"
+}
+
+test "the last line gets one break, whatever else its batch puts after it" {
+  tree = grammar.parse("[a]\n[b]\nx = 1 # c")
+  [a, b] = all_of(tree, :section) else panic("there are two")
+  sections = ListStyle<Kind> { kind: :file, separator: none, space: :space }
+  var batch = Batch.new(tree, lists: [entries_style(), sections])
+  if each(true, false) {
+    batch.move_with_comments(a, b.after_comments())
+  } else {
+    batch.move_item(a, :end_of(tree.root()))
+  }
+
+  if each(true, false) {
+    batch.add_item(:after(find_entry(tree, "x")), entry("y = 2"))
+    expect batch.apply().tree.text() == "[b]\nx = 1 # c\ny = 2\n[a]\n"
+  } else {
+    batch.remove_item(find_entry(tree, "x"))
+    expect batch.apply().tree.text() == "[b]\n[a]\n"
+  }
+}
+
+fn adding_line(source: Str, target: Str) -> Text {
+  tree = commas.parse(source)
+  var batch = Batch.new(tree, lists: [style("\{", "}", none)])
+  batch.add_item(place(tree, target), word("x"))
+  batch.apply().tree.text()
+}
+
+test adding_line {
+  " \{}", "end \{"               => " \{\n   x\n }"
+  "\{ a }", "after a"            => "\{ a\nx\n}"
+  "\{ a }", "before a"           => "\{\nx\na }"
+  "\{\n  a // on a\n}", "end \{" => "\{\n  a // on a\n  x\n}"
+}
+
+expect adding_line("\{\n  a b\n}", "after a") fails :not_alternating
+
+// Each line that starts with "use" has a list of words, which ends at ";" or before the next "use".
+fn parse_uses(source: Str, holds_trivia: Bool) -> Tree<Commas> {
+  var builder = Builder<Commas>.new(source)
+  while not builder.rest().is_empty() {
+    is_use = builder.rest().starts_with("use")
+    emit(edit builder)
+    if not is_use { continue }
+
+    items = builder.mark()
+    while not (builder.rest().is_empty() or builder.rest()[0] is ';' | 'u') { emit(edit builder) }
+    if holds_trivia { builder.wrap_list(items, :list) } else { builder.wrap(items, :list) }
+  }
+
+  builder.finish(:file)
+}
+
+fn emit(edit builder: Builder<Commas>) {
+  (kind, size) = next_token(builder.rest())
+  builder.token(kind, size)
+}
+
+fn uses_batch(tree: Tree<Commas>) -> Batch<Commas> {
+  Batch.new(tree, lists: [
+    ListStyle { kind: :list, separator: symbol(","), step: "  ", space: :space },
+  ])
+}
+
+fn word_at(tree: Tree<Commas>, text: Str) -> Cursor<Commas> {
+  find(tree, text).walk().first_where(cursor => cursor.node.is_token()) else panic("it has text")
+}
+
+fn using(source: Str) -> Text {
+  tree = parse_uses(source, holds_trivia: true)
+  var batch = uses_batch(tree)
+  list = tree.root().find_child(:list) else panic("the text has one")
+  for name in ["x", "y"] { batch.add_item(:end_of(list), word(name)) }
+  batch.apply().tree.text()
+}
+
+test using {
+  "use"             => "use x, y"
+  "use;"            => "use x, y;"
+  "use use"         => "use x, y use"
+  "use \n\nuse"     => "use x, y\n\nuse"
+  "use // c\nuse"   => "use // c\n  x, y\nuse"
+  "use a // c\nuse" => "use a, // c\nx, y\nuse"
+}
+
+test "a comment that's moved to the end of a list swallows nothing after it" {
+  ending = each(";", "\nuse", "")
+  tree = parse_uses("use\n  a, // one\n  b{ending}", holds_trivia: each(true, false))
+  var batch = uses_batch(tree)
+  batch.move_item(word_at(tree, "a"), :after(word_at(tree, "b")))
+  text = batch.apply().tree.text()
+  expect text == "use\n  b,\n  a // one{if ending == ";" { "\n  ;" } else { ending }}"
+}
+
+test "an item takes its line, even if the list doesn't hold the spaces at its ends" {
+  tree = parse_uses("use\n  a,\n  b,\n  c\nuse", holds_trivia: each(true, false))
+  var batch = uses_batch(tree)
+  for name in ["a", "c"] { batch.remove_item(word_at(tree, name)) }
+  expect batch.apply().tree.text() == "use\n  b\nuse"
+}
