@@ -43,6 +43,7 @@ part parts/arrival
 part parts/writer
 part parts/item_splices
 part parts/needs
+part parts/list_end
 
 import splitmix
 import xxh

@@ -61,7 +61,14 @@ fn Batch.apply_with_items(self) -> Rewrite<K> fails Overlap {
 
   new_lists = @lay_out(lists)
   rewrite = @with_children(lists.map(list => list.cursor), new_lists).apply_splices()
-  rewrite.tidied(rewrite.tree.meet_needs(rewrite.place_needs(new_lists)))
+  spaced = rewrite.tidied(rewrite.tree.meet_needs(rewrite.place_needs(new_lists)))
+  bare = lists.filter_map(list => if list.has_loose_ends() {
+    spaced.carry_position(list.cursor.position)
+  } else {
+    none
+  })
+
+  spaced.tidied(spaced.tree.settle_ends(bare))
 }
 
 // What becomes of the list at a position on the old tour.

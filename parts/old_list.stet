@@ -119,6 +119,14 @@ fn OldList.ends_in_separator(self) -> Bool {
   @pieces.last_where(piece => piece.part is :item | :separator)?.part == :separator
 }
 
+// Says whether the list lacks a bracket, and holds the trivia at its ends as a Builder's would.
+fn OldList.has_loose_ends(self) -> Bool {
+  children = @cursor.node.entries()
+  holds_trivia =
+    children.first()?.node.is_trivia() == true or children.last()?.node.is_trivia() == true
+  (@frame.start == 0 or @frame.end == children.size) and (@cursor.is_list() or not holds_trivia)
+}
+
 fn OldList.ends_file(self) -> Bool { @cursor.end() == @cursor.tree.node.width() }
 
 // Says whether a line starts after this many pieces.

@@ -75,9 +75,13 @@ pub fn Rewrite.carry(self, pointer: Pointer) -> Pointer? fails WrongTree {
 
   if pointer.fingerprint != @old_fingerprint { fail WrongTree {} }
 
-  var position = try @breaks.carry(try @edits.carry(pointer.position))
+  Pointer { fingerprint: @tree.fingerprint(), position: try @carry_position(pointer.position) }
+}
+
+fn Rewrite.carry_position(self, old_position: Size) -> Size? {
+  var position = try @breaks.carry(try @edits.carry(old_position))
   for pass in @tidying { position = try pass.carry(position) }
-  Pointer { fingerprint: @tree.fingerprint(), position }
+  position
 }
 
 fn Pass.carry(self, position: Size) -> Size? {

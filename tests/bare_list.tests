@@ -1,6 +1,6 @@
 // Lists that have no brackets, or whose separator is a line break.
 
-import syntax { Batch, Builder, Cursor, ListStyle, Node, Tree }
+import syntax { Batch, Builder, Cursor, ListStyle, Node, Place, Tree }
 import ../demo/edits { find_entry }
 import ../demo/grammar { Kind, entries_style }
 import ./commas { Commas, find, next_token, place, style, symbol, word }
@@ -63,6 +63,77 @@ test "the last line gets one break, whatever else its batch puts after it" {
   } else {
     batch.remove_item(find_entry(tree, "x"))
     expect batch.apply().tree.text() == "[b]\n[a]\n"
+  }
+}
+
+fn outline(tree: Tree<Kind>) -> List<(Int, Kind, Text)> {
+  tree.root().walk().map(cursor => (Int(cursor.depth), cursor.kind(), cursor.text()))
+}
+
+test "comments and blank lines that are left at a list's end are no longer in it" {
+  tree = grammar.parse("[a]\n\nx = 1\n\n# Stray.\n\ny = 2\n[b]")
+  var batch = entries_batch(tree)
+  for name in each("x", "y", "x y").words() { batch.remove_item(find_entry(tree, name)) }
+  rewrite = batch.apply()
+  expect outline(rewrite.tree) == outline(grammar.parse(rewrite.tree.text()))
+  expect rewrite.carry(all_of(tree, :comment)[0].pointer())
+    == all_of(rewrite.tree, :comment)[0].pointer()
+}
+
+table Line         | spelling: Str {
+  heading          | "[s]\n"
+  indented_heading | "  [s] # h\n"
+  setting          | "a = 1\n"
+  indented         | "  b = # c\n"
+  remark           | "# r\n"
+  blank            | "\n"
+}
+
+type Side = before | after | end
+
+// The numbers pick among the tree's entries, or its lists.
+type Change = add(Side, u8) | remove(u8) | move(u8, Side, u8)
+type Lines = List<Line> where it.size <= 10
+type Changes = List<Change> where it.size <= 4
+type History = List<Changes> where it.size <= 3
+
+fn pick(tree: Tree<Kind>, kind: Kind, number: u8) -> Cursor<Kind>? {
+  found = all_of(tree, kind)
+  if found.is_empty() { none } else { found[Int(number) % found.size] }
+}
+
+fn pick_place(tree: Tree<Kind>, side: Side, number: u8) -> Place<Kind>? {
+  match side {
+    :before => :before(try pick(tree, :entry, number))
+    :after => :after(try pick(tree, :entry, number))
+    :end => :end_of(try pick(tree, :entries, number))
+  }
+}
+
+// Returns the tree as it was if the changes overlap.
+fn changed(tree: Tree<Kind>, changes: [Change]) -> Tree<Kind> {
+  var batch = entries_batch(tree)
+  for change in changes {
+    match change {
+      :add(side, at) => batch.add_item(pick_place(tree, side, at) else continue, entry("n = 2"))
+      :remove(item) => batch.remove_item(pick(tree, :entry, item) else continue)
+      :move(item, side, at) => batch.move_item(
+        pick(tree, :entry, item) else continue,
+        pick_place(tree, side, at) else continue,
+      )
+    }
+  }
+
+  rewrite = batch.apply() catch _ { return tree }
+  rewrite.tree
+}
+
+test "editing entries gives the tree that parsing would" (lines: Lines, history: History) {
+  source = lines.map(line => line.spelling).join("")
+  var tree = grammar.parse(each(source[..], source.trim_suffix("\n")))
+  for changes in history {
+    tree = changed(tree, changes)
+    expect outline(tree) == outline(grammar.parse(tree.text()))
   }
 }
 

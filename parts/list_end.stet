@@ -1,0 +1,144 @@
+// A list with no brackets holds just the trivia of its first and last items. Once those have
+// changed, the trivia at its ends is shared out again as a Builder would have. The text stays the
+// same, but a later batch can tell: a blank line that was left in a section would move along with
+// it.
+
+part of syntax
+
+// A run of one branch's children, maybe empty, that's all the trivia between two branches' edges.
+type Nook<K: Kind> { parent: Cursor<K>, start: Size, end: Size }
+
+// Returns a batch that puts the trivia right at the ends of the lists at these positions, in order.
+fn Tree.settle_ends(self, lists: [Size]) -> Batch<K> {
+  var ends = List<Size>(), near = @root()
+  for position in lists {
+    near = near.seek(position)
+    ends += [position + 1, position + near.node.steps() - 1]
+  }
+
+  edited = Set.of(lists)
+  var batch = Batch.new(self), done = 0
+  for position in ends.sorted() {
+    if position <= done { continue }
+
+    near = near.seek(position)
+    nooks = near.nooks_around(position)
+    last = nooks[nooks.size - 1]
+    done = last.parent.span_of_children(last.end, last.end).from
+    if nooks.all(nook => nook.is_as_built() or edited.has(nook.parent.position)) {
+      batch.share_out(nooks)
+    }
+  }
+
+  batch
+}
+
+// Returns all the nooks between the tokens of code on both sides of a position.
+fn Cursor.nooks_around(self, position: Size) -> List<Nook<K>> {
+  code = @token_before(position, node => not node.is_trivia())
+  var parent = code?.parent() else @tree.root(), start = code.map(token => token.index + 1) else 0
+  var nooks = List<Nook<K>>()
+  loop {
+    children = parent.node.entries()
+    end = children[start..]
+        .find_where(child => not child.node.is_trivia())
+        .map(count => start + count)
+      else children.size
+    nooks.push(Nook { parent, start, end })
+    if parent.child(end) is some(next) {
+      if next.node.is_token() { return nooks }
+      (parent, start) = (next, 0)
+    } else {
+      start = parent.index + 1
+      parent = parent.parent() else return nooks
+    }
+  }
+}
+
+// A Builder leaves no trivia at the ends of a branch that isn't a list. If a tree that was made by
+// hand has some, there's no telling where the rest belongs.
+fn Nook.is_as_built(self) -> Bool {
+  is_inner = 0 < @start and @end < @parent.node.child_count()
+  @start == @end or is_inner or @parent.depth == 0 or @parent.is_list()
+}
+
+fn Batch.share_out(edit self, nooks: [Nook<K>]) {
+  trivia = nooks.flat_map(
+    nook => nook.parent.node.entries()[nook.start..nook.end].map(child => child.node)
+  )
+  counts = count_shares(nooks, trivia, @tree.layout.rule)
+  var to = 0, room = counts[0]
+  for from, nook in nooks {
+    for index in nook.start..nook.end {
+      while room == 0 {
+        to += 1
+        room = counts[to]
+      }
+
+      room -= 1
+      if to == from { continue }
+      slot = nooks[to].parent.slot_at(if from < to { nooks[to].start } else { nooks[to].end })
+      @move_children(nook.parent, index, index + 1, slot else panic("a nook is in a branch"))
+    }
+  }
+}
+
+// Says how many of the tokens each nook gets. The lists that end here take theirs first, from the
+// innermost, and then those that begin here. The rest lies between the outermost branches.
+fn count_shares<K: Kind>(
+  nooks: [Nook<K>],
+  trivia: [Node<K>],
+  rule: fn(Gap<K>) -> Attachment,
+) -> List<Size> {
+  top = nooks.map(nook => nook.parent.depth).min() else panic("there's a nook")
+  middle = nooks.find_last_where(nook => nook.parent.depth == top) else panic("one is the top")
+  was_line_start = nooks[0].parent.is_line_start(nooks[0].start)
+  var counts = List.filled(nooks.size, Size(0)), start = 0, end = trivia.size
+
+  var depth = nooks[0].parent.depth
+  for at, nook in nooks[..middle] {
+    if nook.parent.depth > depth { continue }
+    depth = nook.parent.depth
+
+    // An empty list goes after the trivia of the code before it.
+    is_at_list = nook.parent.child(nook.end)?.has_list() else nook.parent.is_list()
+    if is_at_list and start < end {
+      starts_line = last_ends_line(trivia[..start]) else was_line_start
+      gap = Gap {
+        before: nook.code_before(),
+        trivia: copy trivia[start..end],
+        after: none,
+        starts_line,
+      }
+
+      counts[at] = attach(rule, gap).to_before
+      start += counts[at]
+    }
+  }
+
+  depth = nooks[nooks.size - 1].parent.depth + 1
+  for at in reverse middle + 1..nooks.size {
+    nook = nooks[at]
+    if nook.parent.depth >= depth { continue }
+    depth = nook.parent.depth
+
+    if nook.parent.is_list() and start < end {
+      starts_line = last_ends_line(trivia[..start]) else was_line_start
+      after = nook.parent.node.entries().get(nook.end)?.node
+      gap = Gap {
+        before: nooks[middle].code_before(),
+        trivia: copy trivia[start..end],
+        after,
+        starts_line,
+      }
+
+      counts[at] = attach(rule, gap).to_after
+      end -= counts[at]
+    }
+  }
+
+  counts[middle] = end - start
+  counts
+}
+
+fn Nook.code_before(self) -> Node<K>? { @parent.node.entries().get(@start - 1)?.node }
