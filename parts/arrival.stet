@@ -27,7 +27,10 @@ fn OldList.spot_beside(self, index: Size, side: Side, stays: Bool) -> Spot {
   }
 
   is_after_comment = stays and @pieces[last].part == :comment and @is_last_on_line(last)
-  at = if is_after_comment { @line_end_after(last) } else { last + 1 }
+  var at = if is_after_comment { @line_end_after(last) } else { last + 1 }
+
+  // A comment that leaves may hold the break of the line that's joined.
+  if not stays and @pieces[last].part == :comment and @pieces[last].node.ends_line() { at = last }
   indentation = @indentation_at(if @pieces[last].node.ends_line() { last } else { last + 1 })
   Spot { at, side, has_own_lines: false, indentation }
 }

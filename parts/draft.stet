@@ -30,6 +30,14 @@ type Piece<K: Kind> {
 // that's moved has the index of its old list before that.
 type Source = kept(Size) | moved(Size, Size) | added
 
+fn Source.follows(self, earlier: Source) -> Bool {
+  match earlier {
+    :kept(child) => self == :kept(child + 1)
+    :moved(list, child) => self == :moved(list, child + 1)
+    :added => false
+  }
+}
+
 fn Draft.is_part(self, part: Part) -> Bool { self is :piece(piece) and piece.part == part }
 
 // What a batch's calls ask of one list. Each item's index is the key for what arrives beside it.
@@ -83,7 +91,16 @@ fn Drafter.copy_until(edit self, list: OldList<K>, end: Size) {
 
   for at in @done..end {
     piece = list.pieces[at]
-    if piece.owner is some(item) and @is_taken[item] { @drop(piece.node) } else { @keep(list, at) }
+    if @is_leaving(piece) {
+      @drop(piece.node)
+    } else if piece.part == :line_break
+        and list.pieces.get(at - 1) is some(last)
+        and @is_leaving(last)
+        and last.node.ends_in_return() {
+      @drafts.push(:piece(Piece { node: Node.token(piece.node.kind(), "\r\n"), part: :line_break }))
+    } else {
+      @keep(list, at)
+    }
   }
 
   @done = end
@@ -100,13 +117,15 @@ fn Drafter.keep(edit self, list: OldList<K>, at: Size) {
   }
 }
 
-// A node may hold the end of its line, or just the "\r" of it, which other code could still need.
+fn Drafter.is_leaving(self, piece: OldPiece<K>) -> Bool {
+  piece.owner is some(item) and @is_taken[item]
+}
+
+// A node may hold the end of its line, which other code could still need.
 fn Drafter.drop(edit self, node: Node<K>) {
   if node.width() > 0 { @drafts.push(:gone) }
   if node.ends_line() {
     @drafts.push(:piece(Piece { node: @line_break, part: :line_break }))
-  } else if node.ends_in_return() {
-    @drafts.push(:piece(Piece { node: Node.token(@line_break.kind(), "\r"), part: :blank }))
   }
 }
 

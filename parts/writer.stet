@@ -57,7 +57,7 @@ fn Writer.start_line(edit self, indentation: Str) {
 // Ends the line with an old break, or else with a new one.
 fn Writer.write_break(edit self, piece: Piece<K>?) {
   is_emptied = @is_line_empty and @earlier_blanks is not none
-  if @is_break_held {
+  if @is_break_held or (not is_emptied and @would_pad_comment(piece)) {
     @start_line("")
   } else if is_emptied {
     @has_dropped_line = true
@@ -68,6 +68,17 @@ fn Writer.write_break(edit self, piece: Piece<K>?) {
 
   @drop_blanks()
   (@owed, @is_line_empty, @is_break_held) = (none, true, false)
+}
+
+// Blanks that didn't follow a line comment before would become a part of it.
+fn Writer.would_pad_comment(self, line_break: Piece<K>?) -> Bool {
+  comment = @written.last() else return false
+  next = (@blanks.first() else line_break) else return false
+  is_padded = next.node.token_text()?.get(0) is some(byte) and blanks.has(byte)
+  not @is_line_empty
+    and comment.part == :comment
+    and is_padded
+    and not next.source.follows(comment.source)
 }
 
 fn Writer.write_text(edit self, piece: Piece<K>) {

@@ -68,6 +68,14 @@ test "an item can be put beside one that leaves" {
   expect in_place_of_b("[\n  a, b, // on b\n  c\n]", target) == "[\n  a, x,\n  c\n]"
 }
 
+test "an item that's put after a comment that leaves gets all of that comment's break" {
+  tree = parse("[a, b, // on b\r\n c]", lexer: each(Lexer.all))
+  var batch = batch_of(tree)
+  batch.remove_item(find(tree, "b"))
+  batch.add_item(place(tree, "after b"), word("x"))
+  expect batch.apply().tree.text() == "[a, x,\r\n c]"
+}
+
 test "a new item's own comment swallows nothing" {
   tree = parse("[a]")
   var batch = batch_of(tree)

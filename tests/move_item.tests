@@ -31,6 +31,7 @@ test "the ticket's moves" {
 }
 
 test moving {
+  "a", "after b", "[a, // one\n c, b \n]"                  => "[\n c, b, a // one\n]"
   "a b c", "end [", "[ c, a, b, ]"                         => "[ a, b, c, ]"
   "a b", "end [", "[\n  b,\n  a]"                          => "[\n  a,\n  b]"
   "a", "end [", "[\n  a,\n\n  b\n]"                        => "[\n\n  b,\n  a\n]"

@@ -1,0 +1,290 @@
+// Edits generated lists, and reads the new text with the parser. The model only knows each list as
+// the names of its items, and says nothing of spaces. Every word and comment in a text is unique.
+
+import syntax { Attachment, Batch, CommentRule, Cursor, Gap, Place, Tree }
+import ./commas { Commas, Lexer, batch_of, parse, word }
+
+// What comes between two pieces of code. Each "#" is numbered.
+table Space  | spelling: Str {
+  nothing    | ""
+  blank      | " "
+  line       | "\n  "
+  bare_line  | " \n"
+  blank_line | "\n\n\t"
+  beside     | " // #\n  "
+  above      | "\n  // #\n  "
+  stray      | "\n // #\n\n  "
+  inline     | " /* # */ "
+  block_line | "\n  /* # */ /* # */\n"
+}
+
+type Shape = word | member | open | close
+data Growth { shape: Shape, before_comma: Space?, after_comma: Space, has_last_comma: Bool }
+type Growths = List<Growth> where it.size <= 8
+
+fn source_of(growths: [Growth]) -> Text {
+  var text = "before [", depth = 1, is_first = true
+  closing = Growth { shape: :close, before_comma: none, after_comma: :line, has_last_comma: false }
+  for growth in growths + List.filled(growths.size + 1, closing) {
+    if depth == 0 { break }
+    if not is_first and (growth.shape != :close or growth.has_last_comma) {
+      text.add("{growth.before_comma?.spelling else ""},")
+    }
+
+    text.add(growth.after_comma.spelling)
+    text.add(match growth.shape {
+      :word => "w#"
+      :member => "k#: v#"
+      :open => "k#: ["
+      :close => "]"
+    })
+
+    depth += Int(growth.shape == :open) - Int(growth.shape == :close)
+    is_first = growth.shape == :open
+  }
+
+  var numbered = ""
+  for index, part in "{text} after".split('#').list() {
+    numbered.add(if index == 0 { Text(part) } else { "{index}{part}" })
+  }
+
+  numbered
+}
+
+fn lists_of(tree: Tree<Commas>) -> List<Cursor<Commas>> {
+  tree.root().walk().filter(node => node.kind() == :list)
+}
+
+fn items_of(list: Cursor<Commas>) -> List<Cursor<Commas>> {
+  list.children().filter(child => child.kind() is :word | :member)
+}
+
+// An item is named by its first word, and a list by the item that it's in.
+fn name_of(node: Cursor<Commas>) -> Text {
+  match node.kind() {
+    :list => node.parent().map(name_of) else ""
+    :member => node.child(0)?.text() else ""
+    :file => "file"
+    else => node.text()
+  }
+}
+
+// A list's code, with each item as its name.
+fn code_of(list: Cursor<Commas>) -> Text {
+  list.children().filter(child => not child.node.is_trivia()).map(name_of).join(" ")
+}
+
+// The comments that the rule gives to an item, or to the comma after it.
+fn comments_of(item: Cursor<Commas>) -> List<Cursor<Commas>> {
+  var next = item.next_sibling()
+  while next is some(token) and token.node.is_trivia() { next = token.next_sibling() }
+  if next is some(comma) and comma.text() == "," {
+    item.comments() + comma.comments()
+  } else {
+    item.comments()
+  }
+}
+
+type Side = before | after | end
+
+// The numbers pick among the tree's items, or its lists.
+type Change = add(Side, u8) | remove(u8) | move(u8, Side, u8)
+type Changes = List<Change> where it.size <= 5
+type History = List<Changes> where it.size <= 3
+
+// What the calls ask for, by name. A place is a side and an item, or the end and an empty list.
+data Plan { taken: List<Text> = [], removed: List<Text> = [], sent: List<(Side, Text, Text)> = [] }
+
+fn record(
+  edit batch: Batch<Commas>,
+  edit plan: Plan,
+  tree: Tree<Commas>,
+  change: Change,
+  round: Int,
+) {
+  lists = lists_of(tree)
+  items = lists.flat_map(items_of)
+  item = match change {
+    :add(_, _) => none
+    :remove(number) | :move(number, _, _) => items.get(Int(number) % max(items.size, 1)) else return
+  }
+
+  (side, at) = match change {
+    :add(to, number) | :move(_, to, number) => (to, Int(number))
+    :remove(_) => (Side.end, 0)
+  }
+
+  anchor = if side == :end {
+    lists[at % lists.size]
+  } else {
+    items.get(at % max(items.size, 1)) else return
+  }
+
+  place: Place<Commas> = match side {
+    :before => :before(anchor)
+    :after => :after(anchor)
+    :end => :end_of(anchor)
+  }
+
+  name = item.map(name_of) else "new{round}_{batch.size}"
+  if item is some(taken) {
+    plan.taken.push(name)
+    if change is :remove(_) {
+      plan.removed.push(name)
+      return batch.remove_item(taken)
+    }
+
+    batch.move_item(taken, place)
+  } else {
+    batch.add_item(place, word(name))
+  }
+
+  last = if side == :end { items_of(anchor).last() } else { none }
+  plan.sent.push(
+    if last is some(end) { (:after, name_of(end), name) } else { (side, name_of(anchor), name) }
+  )
+}
+
+fn Plan.sent_to(self, side: Side, anchor: Str) -> List<Text> {
+  @sent.filter(sent => sent.0 == side and sent.1 == anchor).map(sent => sent.2)
+}
+
+fn Plan.code_for(self, list: Cursor<Commas>) -> Text {
+  var names = @sent_to(:end, name_of(list))
+  for name in items_of(list).map(name_of) {
+    names += @sent_to(:before, name)
+    if not @taken.has(name) { names.push(name) }
+    names += @sent_to(:after, name)
+  }
+
+  if names.is_empty() { return "[ ]" }
+  "[ {names.join(" , ")}{if code_of(list).ends_with(", ]") { " ," } else { "" }} ]"
+}
+
+fn Plan.overlaps(self, tree: Tree<Commas>) -> Bool {
+  is_in_taken = lists_of(tree).any(list => {
+    is_edited = not @sent_to(:end, name_of(list)).is_empty()
+      or items_of(list).map(name_of).any(name => {
+        @taken.has(name) or @sent.any(sent => sent.0 != :end and sent.1 == name)
+      })
+
+    is_edited
+      and list.ancestors().any(above => above.kind() == :member and @taken.has(name_of(above)))
+  })
+
+  is_in_taken or Set.of(@taken).size < @taken.size
+}
+
+// Says whether a node goes with an item that's removed.
+fn Plan.loses(self, node: Cursor<Commas>) -> Bool {
+  lists_of(node.tree).flat_map(items_of).any(item => {
+    @removed.has(name_of(item))
+      and (item.start <= node.start < item.end()
+        or comments_of(item).any(own => own.start == node.start))
+  })
+}
+
+fn all_comments(tree: Tree<Commas>) -> List<Cursor<Commas>> {
+  tree.root().walk().filter(node => node.kind() == :comment)
+}
+
+// The text on a comment's line before it, and after it.
+fn line_around(comment: Cursor<Commas>) -> (Text, Text) {
+  text = comment.tree.text()
+  start = text[..comment.start].bytes.find_last('\n').map(at => at + 1) else 0
+  after = text[comment.start + comment.text().trim().size..].cut('\n').0
+  (Text(text[start..comment.start].trim()), Text(after.trim()))
+}
+
+fn expect_as_planned(tree: Tree<Commas>, plan: Plan, parsed: Tree<Commas>) {
+  kept_lists = lists_of(tree).filter(list => not plan.loses(list))
+  expect lists_of(parsed).map(list => (name_of(list), code_of(list))).sorted()
+    == kept_lists.map(list => (name_of(list), plan.code_for(list))).sorted()
+
+  // A comment that had swallowed code would have a new text.
+  kept = all_comments(tree).filter(comment => not plan.loses(comment))
+  expect all_comments(parsed).map(comment => comment.text()).sorted()
+    == kept.map(comment => comment.text()).sorted()
+  for comment in kept {
+    now = all_comments(parsed).first_where(other => other.text() == comment.text()) else continue
+    (before, after) = line_around(comment)
+    if after == "" { expect line_around(now).1 == "" }
+    if before == "" and after == "" { expect line_around(now).0 == "" }
+  }
+
+  text = parsed.text()
+  expect text.starts_with("before [") and text.ends_with("] after")
+  if plan.removed.is_empty() { expect blank_lines(text) == blank_lines(tree.text()) }
+  expect text.count("\r") == 0 or text.count("\r\n") == text.count("\n") == text.count("\r")
+}
+
+fn blank_lines(text: Str) -> Int { text.lines().count(line => line.is_blank()) }
+
+// Between an item and each of its comments, there's no other item.
+fn expect_comments_stay_near(tree: Tree<Commas>, plan: Plan, parsed: Tree<Commas>) {
+  for item in lists_of(tree).flat_map(items_of).filter(each => not plan.loses(each)) {
+    now = lists_of(parsed).flat_map(items_of).first_where(other => name_of(other) == name_of(item))
+      else panic("it's there")
+    siblings = now.parent()?.children() else []
+    for comment in comments_of(item) {
+      at = siblings.find_where(other => other.text() == comment.text())
+        else panic("it's in the item's list")
+      expect (at < now.index) == (comment.start < item.start)
+      between = siblings[min(at, now.index) + 1..max(at, now.index)]
+      expect not between.any(other => other.kind() is :word | :member)
+    }
+  }
+}
+
+fn all_to_previous(gap: Gap<Commas>) -> Attachment { Attachment { to_before: gap.trivia.size } }
+
+fn all_to_next(gap: Gap<Commas>) -> Attachment { Attachment { to_after: gap.trivia.size } }
+
+type Rule = default | previous | next
+
+fn Rule.rule(self) -> CommentRule<Commas> {
+  match self {
+    :default => syntax.by_lines
+    :previous => all_to_previous
+    :next => all_to_next
+  }
+}
+
+test "each list has the items that were asked for, and each comment stays whole and with its item" (
+  growths: Growths,
+  history: History,
+  rule: Rule,
+  lexer: Lexer,
+  is_crlf: Bool,
+) {
+  source = source_of(growths).replace("\n", if is_crlf { "\r\n" } else { "\n" })
+  var tree = parse(source, rule.rule(), lexer)
+  for round, changes in history {
+    var batch = batch_of(tree), plan = Plan {}
+    for change in changes { record(edit batch, edit plan, tree, change, round) }
+    rewrite = batch.apply() catch _ {
+      expect plan.overlaps(tree)
+      continue
+    }
+
+    expect not plan.overlaps(tree)
+    parsed = parse(rewrite.tree.text(), rule.rule(), lexer)
+    expect_as_planned(tree, plan, parsed)
+    expect_comments_stay_near(tree, plan, parsed)
+
+    for node in tree.root()
+        .walk()
+        .filter(each => each.kind() is :word | :member | :list | :comment) {
+      carried = rewrite.carry(node.pointer())
+      expect carried.map(pointer => name_of(rewrite.tree.find(pointer)))
+        == if plan.loses(node) { none } else { name_of(node) }
+    }
+
+    // The tree was left by earlier batches, and a new parse of its text has to edit the same.
+    fresh = parse(tree.text(), rule.rule(), lexer)
+    var again = batch_of(fresh), unused = Plan {}
+    for change in changes { record(edit again, edit unused, fresh, change, round) }
+    expect again.apply().tree.text() == rewrite.tree.text()
+    tree = rewrite.tree
+  }
+}
