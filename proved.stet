@@ -1,6 +1,6 @@
 // This file is only here for its proofs. The package's users can't import it.
 
-import ./syntax { Batch, Builder, Cursor, Kind, Mark, Node, Pointer, Slot, Tree }
+import ./syntax { Batch, Builder, Cursor, Kind, ListStyle, Mark, Node, Place, Pointer, Slot, Tree }
 
 // Anything that a parser can ask of a builder.
 pub type Step<K: Kind> = token(K, Int) | wrap(Mark, K) | wrap_list(Mark, K)
@@ -61,16 +61,23 @@ pub type Edit<K: Kind> =
   | insert(Slot, List<Node<K>>)
   | move(Pointer, Slot)
   | move_with_comments(Pointer, Slot)
+  | add_item(Place<K>, Node<K>)
+  | remove_item(Pointer)
+  | move_item(Pointer, Place<K>)
 
 // Whatever a batch does, a pointer that it doesn't report as gone finds a node of the same kind.
-pub fn edit_and_follow<K: Kind>(bookmark: Cursor<K>, edits: [Edit<K>]) -> Cursor<K>? {
+pub fn edit_and_follow<K: Kind>(
+  bookmark: Cursor<K>,
+  edits: [Edit<K>],
+  lists: [ListStyle<K>],
+) -> Cursor<K>? {
   claim succeeds
   claim if succeeds and result is some(found) {
     identical(found.kind(), bookmark.kind()) and found.node.is_token() == bookmark.node.is_token()
   }
 
   tree = bookmark.tree
-  var batch = Batch.new(tree)
+  var batch = Batch.new(tree, lists)
   for change in edits {
     invariant batch.is_for(tree)
 
@@ -92,5 +99,8 @@ fn add<K: Kind>(edit batch: Batch<K>, tree: Tree<K>, change: Edit<K>) {
     :insert(slot, nodes) => batch.insert(slot, nodes)
     :move(target, slot) => batch.move(tree.find(target), slot)
     :move_with_comments(target, slot) => batch.move_with_comments(tree.find(target), slot)
+    :add_item(place, node) => batch.add_item(place, node)
+    :remove_item(target) => batch.remove_item(tree.find(target))
+    :move_item(target, place) => batch.move_item(tree.find(target), place)
   }
 }

@@ -63,6 +63,7 @@ Overlap is Shown {
 pub fn Batch.new(tree: Tree<K>, lists: [ListStyle<K>] = []) -> Batch<K> {
   require lists.all(style => style.is_usable())
   claim identical(result.tree, tree) and result.size == 0 and result.splices.is_empty()
+  claim result.item_edits.is_empty()
 
   Batch { tree, styles: copy lists }
 }
@@ -277,6 +278,17 @@ fn span_of<K: Kind>(siblings: [Cursor<K>]) -> Span {
 // Makes a new tree with all of the edits, or fails if any two overlap. The new tree shares every
 // node with the old one, except for those on the paths from the edits to the root.
 pub fn Batch.apply(self) -> Rewrite<K> fails Overlap {
+  claim if @item_edits.is_empty() { fails == has_overlap(@splices) }
+  claim if succeeds and @item_edits.is_empty() {
+    identical(result.edits.old_root, @tree.node)
+      and identical(result.edits.splices, @sorted_splices())
+      and are_paid_by(@owed_breaks(@sorted_splices()), @sorted_splices(), result.breaks.splices)
+      and result.tidying is none
+  }
+
+  claim if succeeds { identical(result.edits.old_root, @tree.node) }
+  claim if succeeds and @is_for(@tree) { are_faithful(@tree.node.tour(), result.edits.splices) }
+
   if @item_edits.is_empty() { @apply_splices() } else { @apply_with_items() }
 }
 
@@ -286,6 +298,7 @@ fn Batch.apply_splices(self) -> Rewrite<K> fails Overlap {
     identical(result.edits.old_root, @tree.node)
       and identical(result.edits.splices, @sorted_splices())
       and are_paid_by(@owed_breaks(@sorted_splices()), @sorted_splices(), result.breaks.splices)
+      and result.tidying is none
   }
 
   claim if succeeds and @is_for(@tree) { are_faithful(@tree.node.tour(), result.edits.splices) }
@@ -300,6 +313,7 @@ fn Batch.apply_splices(self) -> Rewrite<K> fails Overlap {
     old_fingerprint: @tree.fingerprint(),
     edits,
     breaks,
+    tidying: none,
   }
 }
 

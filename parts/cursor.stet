@@ -118,6 +118,8 @@ fn Cursor.next_outside(self, top_depth: Size) -> Cursor<K>? {
 // Returns the last token before a position that suits, and only enters branches that suit too. The
 // search sets out from this node, so it's cheap if that's near.
 fn Cursor.token_before(self, position: Size, suits: fn(Node<K>) -> Bool) -> Cursor<K>? {
+  claim if result is some(token) { identical(token.tree, @tree) }
+
   var cursor = self, end = position
   while not cursor.position < end < cursor.position + cursor.node.steps() {
     cursor = try cursor.parent()
@@ -139,6 +141,8 @@ fn Cursor.token_before(self, position: Size, suits: fn(Node<K>) -> Bool) -> Curs
 
 // Returns the deepest node that has a step of the tour. The search sets out from this node.
 fn Cursor.seek(self, position: Size) -> Cursor<K> {
+  claim identical(result.tree, @tree)
+
   var cursor = self
   while not cursor.position <= position < cursor.position + cursor.node.steps() {
     cursor = cursor.parent() else panic("the position is in the tree")

@@ -12,6 +12,8 @@ type ItemEdit<K: Kind> { number: Size, node: Node<K>, taken: Cursor<K>?, place: 
 // Adds an item, with the separator, spaces and line break that it needs there. Items that are sent
 // to one place come in the order of the calls.
 pub fn Batch.add_item(edit self, place: Place<K>, item: Node<K>) fails WrongTree | BadListEdit {
+  claim if succeeds { @records(old self, item, none, place) } else { identical(self, old self) }
+
   @remember(@list_for(place, item))
   @item_edits.push(ItemEdit { number: @size, node: item, taken: none, place })
   @size += 1
@@ -19,6 +21,8 @@ pub fn Batch.add_item(edit self, place: Place<K>, item: Node<K>) fails WrongTree
 
 // Removes an item, with its comments and its separator.
 pub fn Batch.remove_item(edit self, item: Cursor<K>) fails WrongTree | BadListEdit {
+  claim if succeeds { @records(old self, item.node, item, none) } else { identical(self, old self) }
+
   @remember(@list_of(item))
   @item_edits.push(ItemEdit { number: @size, node: item.node, taken: item, place: none })
   @size += 1
@@ -26,6 +30,12 @@ pub fn Batch.remove_item(edit self, item: Cursor<K>) fails WrongTree | BadListEd
 
 // Moves an item and its comments, within its list or to another. Pointers to them follow.
 pub fn Batch.move_item(edit self, item: Cursor<K>, place: Place<K>) fails WrongTree | BadListEdit {
+  claim if succeeds {
+    @records(old self, item.node, item, place)
+  } else {
+    identical(self, old self)
+  }
+
   (from, to) = (@list_of(item), @list_for(place, item.node))
   @remember(from)
   @remember(to)
@@ -79,4 +89,21 @@ fn Place.span(self) -> Span {
     :after(item) => item.after().span()
     :end_of(list) => list.span_of_children(0, 0)
   }
+}
+
+// Says whether this batch is `before` with one more call on an item.
+spec fn Batch.records(
+  self,
+  before: Batch<K>,
+  node: Node<K>,
+  taken: Cursor<K>?,
+  place: Place<K>?,
+) -> Bool {
+  identical(@tree, before.tree)
+    and identical(@splices, before.splices)
+    and @size == before.size + 1
+    and identical(
+      @item_edits,
+      before.item_edits + [ItemEdit { number: before.size, node, taken, place }],
+    )
 }

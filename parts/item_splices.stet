@@ -3,11 +3,22 @@
 part of syntax
 
 // Returns the lists that the calls edit, in the order of the text.
-fn Batch.old_lists(self) -> List<OldList<K>> {
-  var lists = List<OldList<K>>(), near = @tree.root()
+fn Batch.edited_lists(self) -> List<Cursor<K>> {
+  claim every list in result { identical(list.tree, @tree) }
+
+  var lists = List<Cursor<K>>(), near = @tree.root()
   for position in @frames.keys().sorted() {
     near = near.seek(position)
-    lists.push(OldList.new(near, @frames[position], near.line(lists.last()?.first_line)))
+    lists.push(near)
+  }
+
+  lists
+}
+
+fn Batch.read_lists(self, cursors: [Cursor<K>]) -> List<OldList<K>> {
+  var lists = List<OldList<K>>()
+  for cursor in cursors {
+    lists.push(OldList.new(cursor, @frames[cursor.position], cursor.line(lists.last()?.first_line)))
   }
 
   lists
@@ -55,20 +66,34 @@ fn Requests.send(edit self, list: OldList<K>, place: Place<K>, take arrival: Arr
 
 // Applies a batch that has calls on items.
 fn Batch.apply_with_items(self) -> Rewrite<K> fails Overlap {
+  claim if succeeds { identical(result.edits.old_root, @tree.node) }
+  claim if succeeds and @is_for(@tree) { are_faithful(@tree.node.tour(), result.edits.splices) }
+
   @refuse_named_overlap()
-  lists = @old_lists()
+  cursors = @edited_lists()
+  lists = @read_lists(cursors)
   @refuse_edits_among_children(lists)
 
   new_lists = @lay_out(lists)
-  rewrite = @with_children(lists.map(list => list.cursor), new_lists).apply_splices()
-  spaced = rewrite.tidied(rewrite.tree.meet_needs(rewrite.place_needs(new_lists)))
-  bare = lists.filter_map(list => if list.has_loose_ends() {
-    spaced.carry_position(list.cursor.position)
-  } else {
-    none
+  @with_children(cursors, new_lists).apply_splices().tidied(new_lists)
+}
+
+fn Rewrite.tidied(self, lists: [NewList<K>]) -> Rewrite<K> {
+  proved require @tidying is none
+  claim identical(result.edits, @edits)
+
+  spaces = Pass.new(@tree.node, @tree.meet_needs(@place_needs(lists)).sorted_splices())
+  spaced = Tree { ..@tree, node: spaces.root }
+  loose = lists.filter_map(list => {
+    if list.has_loose_ends {
+      spaces.carry(try @breaks.carry(try @edits.carry(list.position)))
+    } else {
+      none
+    }
   })
 
-  spaced.tidied(spaced.tree.settle_ends(bare))
+  ends = Pass.new(spaced.node, spaced.settle_ends(loose).sorted_splices())
+  Rewrite { ..self, tree: Tree { ..@tree, node: ends.root }, tidying: Tidying { spaces, ends } }
 }
 
 // What becomes of the list at a position on the old tour.
@@ -79,6 +104,7 @@ type NewList<K: Kind> {
   needs: List<(Size, Need)>,
   // Whether it comes last in the file, and leaves no line open there.
   ends_last_line: Bool,
+  has_loose_ends: Bool,
   line_break: Node<K>,
   space: K,
 }
@@ -98,6 +124,7 @@ fn Batch.lay_out(self, lists: [OldList<K>]) -> List<NewList<K>> {
       children: writer.written,
       needs: writer.needs,
       ends_last_line: list.ends_file() and writer.is_line_empty,
+      has_loose_ends: list.has_loose_ends(),
       line_break,
       space,
     })
@@ -127,6 +154,10 @@ fn fates_of<K: Kind>(lists: [Cursor<K>], new_lists: [NewList<K>]) -> List<List<F
 
 // Returns a batch that has splices in place of this one's calls on items. Each list is one edit.
 fn Batch.with_children(self, lists: [Cursor<K>], new_lists: [NewList<K>]) -> Batch<K> {
+  proved require every list in lists { identical(list.tree, @tree) }
+  claim identical(result.tree, @tree)
+  claim if @is_for(@tree) { result.is_for(@tree) }
+
   var batch = Batch {
     tree: @tree,
     splices: @splices,
@@ -136,6 +167,8 @@ fn Batch.with_children(self, lists: [Cursor<K>], new_lists: [NewList<K>]) -> Bat
 
   fates = fates_of(lists, new_lists)
   for index, list in lists {
+    invariant batch.extends(self)
+
     batch.remove_children(list, fates[index])
     batch.add_children(lists, fates, list, new_lists[index].children)
     batch.size += 1
@@ -145,8 +178,12 @@ fn Batch.with_children(self, lists: [Cursor<K>], new_lists: [NewList<K>]) -> Bat
 }
 
 fn Batch.remove_children(edit self, list: Cursor<K>, fates: [Fate]) {
+  claim @extends(old self)
+
   var start = 0
-  for end in 0..=fates.size {
+  for end in 0..fates.size + 1 {
+    invariant @extends(old self)
+
     if fates.get(end) == :removed { continue }
     if start < end { @add_splice(list.span_of_children(start, end), []) }
     start = end + 1
@@ -161,8 +198,13 @@ fn Batch.add_children(
   list: Cursor<K>,
   pieces: [Piece<K>],
 ) {
+  proved require every source in lists { identical(source.tree, @tree) }
+  claim @extends(old self)
+
   var start = 0
-  for end in 0..=pieces.size {
+  for end in 0..pieces.size + 1 {
+    invariant @extends(old self)
+
     next_child = match pieces.get(end)?.source {
       some(:kept(child)) => child
       none => list.node.child_count()
@@ -190,8 +232,13 @@ fn Batch.add_pieces(
   slot: Slot,
   pieces: [Piece<K>],
 ) {
+  proved require every source in lists { identical(source.tree, @tree) }
+  claim @extends(old self)
+
   var start = 0
   while start < pieces.size {
+    invariant @extends(old self)
+
     origin = pieces[start].origin(fates)
     var end = start + 1
     while pieces.get(end) is some(next)
@@ -215,6 +262,8 @@ fn Piece.origin(self, fates: [List<Fate>]) -> (Size, Size)? {
 
 fn Batch.move_children(edit self, parent: Cursor<K>, start: Size, end: Size, slot: Slot) {
   require start < end
+  proved require identical(parent.tree, @tree)
+  claim @extends(old self)
 
   first = child_of(Frozen.of(parent), start)
   moved = first.siblings(start, end)

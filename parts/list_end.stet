@@ -10,6 +10,8 @@ type Nook<K: Kind> { parent: Cursor<K>, start: Size, end: Size }
 
 // Returns a batch that puts the trivia right at the ends of the lists at these positions, in order.
 fn Tree.settle_ends(self, lists: [Size]) -> Batch<K> {
+  claim result.is_for(self)
+
   var ends = List<Size>(), near = @root()
   for position in lists {
     near = near.seek(position)
@@ -19,6 +21,8 @@ fn Tree.settle_ends(self, lists: [Size]) -> Batch<K> {
   edited = Set.of(lists)
   var batch = Batch.new(self), done = 0
   for position in ends.sorted() {
+    invariant batch.is_for(self) and identical(near.tree, self)
+
     if position <= done { continue }
 
     near = near.seek(position)
@@ -35,6 +39,8 @@ fn Tree.settle_ends(self, lists: [Size]) -> Batch<K> {
 
 // Returns all the nooks between the tokens of code on both sides of a position.
 fn Cursor.nooks_around(self, position: Size) -> List<Nook<K>> {
+  claim every nook in result { identical(nook.parent.tree, @tree) }
+
   code = @token_before(position, node => not node.is_trivia())
   var parent = code?.parent() else @tree.root(), start = code.map(token => token.index + 1) else 0
   var nooks = List<Nook<K>>()
@@ -63,13 +69,20 @@ fn Nook.is_as_built(self) -> Bool {
 }
 
 fn Batch.share_out(edit self, nooks: [Nook<K>]) {
+  proved require every nook in nooks { identical(nook.parent.tree, @tree) }
+  claim @extends(old self)
+
   trivia = nooks.flat_map(
     nook => nook.parent.node.entries()[nook.start..nook.end].map(child => child.node)
   )
   counts = count_shares(nooks, trivia, @tree.layout.rule)
   var to = 0, room = counts[0]
   for from, nook in nooks {
+    invariant @extends(old self)
+
     for index in nook.start..nook.end {
+      invariant @extends(old self)
+
       while room == 0 {
         to += 1
         room = counts[to]

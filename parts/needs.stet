@@ -40,8 +40,12 @@ fn Rewrite.place_needs(self, lists: [NewList<K>]) -> List<PlacedNeed<K>> {
 
 // Returns a batch that adds what the needs call for.
 fn Tree.meet_needs(self, needs: [PlacedNeed<K>]) -> Batch<K> {
+  claim result.only_puts_spaces()
+
   var batch = Batch.new(self), near = @root(), is_pending = false
   for index, placed in needs {
+    invariant batch.only_puts_spaces()
+
     last = near.token_before(placed.position, node => node.width() > 0)
     near = last else near
     offset = last?.end() else 0
@@ -68,6 +72,8 @@ fn Demand.is_unmet<K: Kind>(self, near: Cursor<K>, offset: Size) -> Bool {
 
 // Makes a line start after the token `last`, or at the start of the text, unless one already does.
 fn Batch.start_line(edit self, near: Cursor<K>, last: Cursor<K>?, placed: PlacedNeed<K>) {
+  claim if (old self).only_puts_spaces() { @only_puts_spaces() }
+
   var position = placed.position
   offset = last?.end() else 0
   if last is some(token) and not token.node.ends_line() {
@@ -89,6 +95,8 @@ fn Batch.start_line(edit self, near: Cursor<K>, last: Cursor<K>?, placed: Placed
 
 // Takes out the spaces that end with `last`, if they only end the line of the code before them.
 fn Batch.rejoin_line(edit self, last: Cursor<K>?, placed: PlacedNeed<K>) -> Bool {
+  claim if (old self).only_puts_spaces() { @only_puts_spaces() }
+
   end = last else return false
   var code = end.previous_sibling() else return false
   while code.node.is_blank() { code = code.previous_sibling() else return false }
@@ -99,12 +107,18 @@ fn Batch.rejoin_line(edit self, last: Cursor<K>?, placed: PlacedNeed<K>) -> Bool
   if code.node.ends_in_comment() { return false }
 
   is_spaced = code.byte_near(code.end() - 1) is some(byte) and not needs_no_space.has(byte)
-  spaces: List<Node<K>> = if is_spaced { [Node.token(placed.space, " ")] } else { [] }
-  @add_splice(span_of(end.siblings(code.index + 1, end.index + 1)), spaces)
+  @add_splice(span_of(end.siblings(code.index + 1, end.index + 1)), [])
+  if is_spaced {
+    @add_space(end.after().position, end.end(), Node.token(placed.space, " "))
+  }
+
   true
 }
 
 fn Batch.add_space(edit self, position: Size, offset: Size, space: Node<K>) {
+  require space.role() == :space
+  claim if (old self).only_puts_spaces() { @only_puts_spaces() }
+
   @add_splice(Span { from: position, to: position, start: offset, end: offset }, [space])
 }
 
@@ -115,4 +129,8 @@ fn Cursor.is_indentation(self) -> Bool {
   }
 
   token.node.ends_line()
+}
+
+spec fn Batch.only_puts_spaces(self) -> Bool {
+  every splice in @splices { splice.only_puts_spaces() }
 }

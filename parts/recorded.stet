@@ -6,6 +6,7 @@ part of syntax
 spec fn Batch.follows(self, before: Batch<K>) -> Bool {
   identical(@tree, before.tree)
     and @size == before.size + 1
+    and identical(@item_edits, before.item_edits)
     and identical(@splices, before.splices + @added_to(before))
     and every splice in @added_to(before) { splice.edit_number == before.size }
 }
@@ -82,6 +83,11 @@ spec fn Splice.brings(self, run: [Cursor<K>]) -> Bool {
 // that they have there. Only a cursor of another tree with the same fingerprint could break that.
 pub spec fn Batch.is_for(self, tree: Tree<K>) -> Bool {
   identical(@tree, tree) and are_faithful(tree.node.tour(), @splices)
+}
+
+// Says whether this batch has the same tree as `before`, and is for it if that was.
+spec fn Batch.extends(self, before: Batch<K>) -> Bool {
+  identical(@tree, before.tree) and (not before.is_for(@tree) or @is_for(@tree))
 }
 
 spec fn are_faithful<K: Kind>(tour: [Stop<K>], splices: [Splice<K>]) -> Bool {

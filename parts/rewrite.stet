@@ -9,11 +9,26 @@ pub type Rewrite<K: Kind> {
   edits: Pass<K>,
   breaks: Pass<K>,
   // After calls on items, the spaces of their lists are then put right.
-  tidying: List<Pass<K>> = [],
+  tidying: Tidying<K>?,
 }
   claim @old_fingerprint == @edits.old_root.green.fingerprint
-  claim identical(@breaks.old_root, @edits.root) and identical(@tree.node, @breaks.root)
+  claim identical(@breaks.old_root, @edits.root)
+  claim match @tidying {
+    none => identical(@tree.node, @breaks.root)
+    some(tidying) =>
+      identical(tidying.spaces.old_root, @breaks.root) and identical(@tree.node, tidying.ends.root)
+  }
   claim every splice in @breaks.splices { splice.only_adds_break() }
+
+// Breaks and indentation are added, and then trivia moves across the ends of lists.
+type Tidying<K: Kind> { spaces: Pass<K>, ends: Pass<K> }
+  claim identical(@ends.old_root, @spaces.root)
+  claim every splice in @spaces.splices { splice.only_puts_spaces() }
+  claim are_faithful(@ends.old_root.tour(), @ends.splices)
+
+spec fn Splice.only_puts_spaces(self) -> Bool {
+  @origin is none and every node in @nodes { node.role() == :space }
+}
 
 // What one list of splices made of a tree.
 type Pass<K: Kind> {
@@ -46,25 +61,27 @@ fn Pass.new(old_root: Node<K>, splices: [Splice<K>]) -> Pass<K> {
   }
 }
 
-// Goes on to make the edits of a batch of the new tree, which mustn't overlap.
-fn Rewrite.tidied(take self, batch: Batch<K>) -> Rewrite<K> {
-  pass = Pass.new(@tree.node, batch.sorted_splices())
-  Rewrite { ..self, tree: Tree { ..@tree, node: pass.root }, tidying: @tidying + [pass] }
-}
-
 // Turns a pointer for the old tree into one for the new tree. Returns none if its node was removed
 // or replaced, or was inside one that was.
 pub fn Rewrite.carry(self, pointer: Pointer) -> Pointer? fails WrongTree {
   spec old_tour = @edits.old_root.tour()
   claim fails == (pointer.fingerprint != @edits.old_root.green.fingerprint)
-  claim if succeeds {
-    (result is not none) == survives(old_tour.size, @edits.splices, pointer.position)
+  claim if succeeds and result is not none {
+    survives(old_tour.size, @edits.splices, pointer.position)
+  }
+
+  // After calls on items, a space can also be taken out as the lines are put right.
+  claim if succeeds
+      and result is none
+      and survives(old_tour.size, @edits.splices, pointer.position) {
+    @tidying is not none
   }
 
   // It goes to where its own node went, and never to a twin.
   claim if succeeds and result is some(carried) {
     carried.fingerprint == @tree.node.green.fingerprint
-      and @breaks.source_of(carried.position) is some(edited)
+      and @untidied(carried.position) is some(untidied)
+      and @breaks.source_of(untidied) is some(edited)
       and @edits.source_of(edited) == pointer.position
   }
 
@@ -75,13 +92,26 @@ pub fn Rewrite.carry(self, pointer: Pointer) -> Pointer? fails WrongTree {
 
   if pointer.fingerprint != @old_fingerprint { fail WrongTree {} }
 
-  Pointer { fingerprint: @tree.fingerprint(), position: try @carry_position(pointer.position) }
+  var position = try @breaks.carry(try @edits.carry(pointer.position))
+  if @tidying is some(tidying) { position = try tidying.carry(position) }
+  Pointer { fingerprint: @tree.fingerprint(), position }
 }
 
-fn Rewrite.carry_position(self, old_position: Size) -> Size? {
-  var position = try @breaks.carry(try @edits.carry(old_position))
-  for pass in @tidying { position = try pass.carry(position) }
-  position
+fn Tidying.carry(self, position: Size) -> Size? {
+  claim if result is some(carried) {
+    @source_of(carried) == position
+      and are_alike(@spaces.old_root.tour()[position], @ends.root.tour()[carried])
+  }
+
+  @ends.carry(try @spaces.carry(position))
+}
+
+spec fn Tidying.source_of(self, position: Int) -> Int? {
+  @spaces.source_of(try @ends.source_of(position))
+}
+
+spec fn Rewrite.untidied(self, position: Int) -> Int? {
+  if @tidying is some(tidying) { tidying.source_of(position) } else { position }
 }
 
 fn Pass.carry(self, position: Size) -> Size? {
