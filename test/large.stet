@@ -1,7 +1,7 @@
 // Takes a large file and a very deep one through each job, checks the results, and prints the
 // times. An argument sets the number of entries.
 
-import syntax { Batch, Node, Tree }
+import syntax { Batch, ListStyle, Node, Tree }
 import ../demo/edits
 import ../demo/grammar { Kind }
 
@@ -119,6 +119,52 @@ fn try_shared(count: Int) {
   )
 }
 
+// One list has all of the entries, and one batch edits each of them.
+fn try_items(count: Int) {
+  Console.print("A section of {count} entries")
+  lines = List.filled_by(count, n => "# About {n}.\nkey{n} = {n}  # Why.\n")
+  tree = grammar.parse("[a]\n" + lines.join(""))
+  entries = tree.root().walk().filter(cursor => cursor.kind() == :entry)
+  list = entries[0].parent() else panic("an entry is in a list")
+  styles = [grammar.entries_style()]
+
+  var since = Clock.monotonic(), moves = Batch.new(tree, styles)
+  for entry in reverse entries { moves.move_item(entry, :end_of(list)) }
+  report(
+    edit since,
+    "reverse, and print",
+    moves.apply().tree.text() == "[a]\n" + lines.reversed().join(""),
+  )
+
+  var removals = Batch.new(tree, styles)
+  for entry in entries { removals.remove_item(entry) }
+  report(edit since, "empty", removals.apply().tree.text() == "[a]\n")
+
+  var addition = Batch.new(tree, styles)
+  addition.add_item(:end_of(list), entries[0].node)
+  report(
+    edit since,
+    "add one",
+    addition.apply().tree.root().end() == tree.root().end() + "key0 = 0\n".size,
+  )
+}
+
+fn try_commas(count: Int) {
+  Console.print("A line of {count} items with commas")
+  comma = Node.token(Kind.symbol, ",")
+  names = List.filled_by(count, n => "{n}")
+  nodes = names.flat_map(name => [Node.token(Kind.name, name), comma])
+  tree = Tree.new(Node.branch(Kind.sum, nodes[..nodes.size - 1]))
+
+  var since = Clock.monotonic()
+  var batch = Batch.new(tree, [ListStyle<Kind> { kind: :sum, separator: comma, space: :space }])
+  for item in reverse tree.root().children() {
+    if item.kind() == :name { batch.move_item(item, :end_of(tree.root())) }
+  }
+
+  report(edit since, "reverse, and print", batch.apply().tree.text() == names.reversed().join(","))
+}
+
 fn main() {
   count = if Env.args() is [arg] { arg.to_int() else fail BadCount {} } else { 100_000 }
   if count < 1 { fail BadCount {} }
@@ -126,4 +172,6 @@ fn main() {
   try_deep(count)
   try_open_end(count)
   try_shared(count)
+  try_items(count)
+  try_commas(count)
 }

@@ -1,7 +1,7 @@
 // Most of these trees share their subtrees, and have over a trillion tokens. So a test only ends if
 // each call keeps to the paths that it needs. The rest only end in time if no work is quadratic.
 
-import syntax { Batch, Builder, Node, Tree }
+import syntax { Batch, Builder, ListStyle, Node, Tree }
 import ./toy { Toy, group, space, word }
 
 const width = 1 << 40
@@ -139,4 +139,45 @@ test "the end of each shared line can be removed in a tree of any depth" {
   }
 
   expect batch.apply().tree.text() == "a \n".repeat(30_000)
+}
+
+fn group_style(separator: Node<Toy>?) -> ListStyle<Toy> {
+  ListStyle { kind: :group, separator, brackets: ("(", ")"), space: :space }
+}
+
+test "an item is moved without being searched, however large it is" {
+  long = huge_tree().root_node()
+  tree = Tree.new(group([word("("), long, word(","), word("b"), word(")")]))
+  var batch = Batch.new(tree, [group_style(word(","))])
+  batch.move_item(try tree.root().child(1), :end_of(tree.root()))
+  moved = batch.apply().tree
+  expect moved.root().end() == width + 4 and moved.token_at(1)?.text() == "b"
+}
+
+test "one batch can add to every list, if they share one line or are all nested" {
+  count = 30_000
+  is_nested = each(true, false)
+  var node = group([word("("), word(")")])
+  if is_nested {
+    for _ in 1..count { node = group([word("("), node, word(")")]) }
+  } else {
+    node = Node.branch(Toy.file, List.filled(count, node))
+  }
+
+  tree = Tree.new(node)
+  has_commas = each(true, false)
+  var batch = Batch.new(tree, [group_style(if has_commas { word(",") } else { none })])
+  for cursor in tree.root().walk() {
+    if cursor.kind() == :group { batch.add_item(:end_of(cursor), word("x")) }
+  }
+
+  innermost = if has_commas { "(x)" } else { "(\nx\n)" }
+  outer_end = if has_commas { ", x)" } else { "\nx\n)" }
+  expected = if is_nested {
+    "(".repeat(count - 1) + innermost + outer_end.repeat(count - 1)
+  } else {
+    innermost.repeat(count)
+  }
+
+  expect batch.apply().tree.text() == expected
 }

@@ -1,5 +1,5 @@
 import sim
-import syntax { Attachment, BadEdit, BuildError, Gap, WrongTree }
+import syntax { Attachment, BadEdit, BadListEdit, BuildError, Gap, WrongTree }
 import tasks
 import ./toy { Toy, find, parse }
 
@@ -23,4 +23,11 @@ test "a rule that gives one comment to two nodes is stopped" {
   expect tasks.isolated(
     () => find(parse("a<x>b", all_to_both), "a").comments().size
   ) fails tasks.StopReport { .. }
+}
+
+test "so does each failure of a call on an item" {
+  expect "{BadListEdit.not_a_list}" == "the batch has no style for that kind of list"
+  expect "{BadListEdit.not_an_item}"
+    == "only code that's neither a bracket nor a separator can be an item"
+  expect "{BadListEdit.not_alternating}" == "the list's items and separators don't alternate"
 }
