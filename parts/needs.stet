@@ -93,11 +93,13 @@ fn Batch.start_line(edit self, near: Cursor<K>, last: Cursor<K>?, placed: Placed
   }
 }
 
-// Takes out the spaces that end with `last`, if they only end the line of the code before them.
+// Takes out the spaces right before a list, if they only end the line of the code before them.
 fn Batch.rejoin_line(edit self, last: Cursor<K>?, placed: PlacedNeed<K>) -> Bool {
   claim if (old self).only_puts_spaces() { @only_puts_spaces() }
 
   end = last else return false
+  if end.after().position + 1 != placed.position { return false }
+
   var code = end.previous_sibling() else return false
   while code.node.is_blank() { code = code.previous_sibling() else return false }
   if end.node.role() != :space or code.node.is_trivia() or code.node.ending() != :code {

@@ -92,7 +92,7 @@ table Line         | spelling: Str {
 type Side = before | after | end
 
 // The numbers pick among the tree's entries, or its lists.
-type Change = add(Side, u8) | remove(u8) | move(u8, Side, u8)
+type Change = add(Side, u8) | remove(u8) | move(u8, Side, u8) | move_section(u8, u8)
 type Lines = List<Line> where it.size <= 10
 type Changes = List<Change> where it.size <= 4
 type History = List<Changes> where it.size <= 3
@@ -114,8 +114,15 @@ fn pick_place(tree: Tree<Kind>, side: Side, number: u8) -> Place<Kind>? {
 fn changed(tree: Tree<Kind>, changes: [Change]) -> Tree<Kind> {
   var batch = entries_batch(tree)
   for change in changes {
+    // This call has no kind for its break in a file with no space, as NOTES.md says.
+    if change is :move_section(_, _) and all_of(tree, :space).is_empty() { continue }
+
     match change {
       :add(side, at) => batch.add_item(pick_place(tree, side, at) else continue, entry("n = 2"))
+      :move_section(section, after) => batch.move_with_comments(
+        pick(tree, :section, section) else continue,
+        pick(tree, :section, after)?.after_comments() else continue,
+      )
       :remove(item) => batch.remove_item(pick(tree, :entry, item) else continue)
       :move(item, side, at) => batch.move_item(
         pick(tree, :entry, item) else continue,
@@ -132,7 +139,9 @@ test "editing entries gives the tree that parsing would" (lines: Lines, history:
   source = lines.map(line => line.spelling).join("")
   var tree = grammar.parse(each(source[..], source.trim_suffix("\n")))
   for changes in history {
+    fresh = changed(grammar.parse(tree.text()), changes)
     tree = changed(tree, changes)
+    expect tree.text() == fresh.text()
     expect outline(tree) == outline(grammar.parse(tree.text()))
   }
 }

@@ -220,8 +220,9 @@ fn expect_as_planned(tree: Tree<Commas>, plan: Plan, parsed: Tree<Commas>) {
 
 fn blank_lines(text: Str) -> Int { text.lines().count(line => line.is_blank()) }
 
-// Between an item and each of its comments, there's no other item.
-fn expect_comments_stay_near(tree: Tree<Commas>, plan: Plan, parsed: Tree<Commas>) {
+// Between an item and each of its comments, there's no other item. By default, one that ends its
+// line is still that item's.
+fn expect_comments_stay_near(tree: Tree<Commas>, plan: Plan, parsed: Tree<Commas>, rule: Rule) {
   for item in lists_of(tree).flat_map(items_of).filter(each => not plan.loses(each)) {
     now = lists_of(parsed).flat_map(items_of).first_where(other => name_of(other) == name_of(item))
       else panic("it's there")
@@ -232,8 +233,23 @@ fn expect_comments_stay_near(tree: Tree<Commas>, plan: Plan, parsed: Tree<Commas
       expect (at < now.index) == (comment.start < item.start)
       between = siblings[min(at, now.index) + 1..max(at, now.index)]
       expect not between.any(other => other.kind() is :word | :member)
+      if rule == :default and line_around(comment).1 == "" and not has_leading_comma(tree) {
+        expect comments_of(now).any(own => own.text() == comment.text())
+      }
     }
   }
+}
+
+// A comment above such a comma is the comma's, so it's only the item's while that comma is there.
+fn has_leading_comma(tree: Tree<Commas>) -> Bool {
+  tree.root().walk().any(token => {
+    var earlier = token.previous_sibling()
+    while earlier is some(trivia) and trivia.node.is_trivia() and not trivia.node.ends_line() {
+      earlier = trivia.previous_sibling()
+    }
+
+    token.node.token_text() == "," and earlier?.node.ends_line() == true
+  })
 }
 
 fn all_to_previous(gap: Gap<Commas>) -> Attachment { Attachment { to_before: gap.trivia.size } }
@@ -270,7 +286,7 @@ test "each list has the items that were asked for, and each comment stays whole 
     expect not plan.overlaps(tree)
     parsed = parse(rewrite.tree.text(), rule.rule(), lexer)
     expect_as_planned(tree, plan, parsed)
-    expect_comments_stay_near(tree, plan, parsed)
+    expect_comments_stay_near(tree, plan, parsed, rule)
 
     for node in tree.root()
         .walk()
