@@ -138,12 +138,37 @@ fn punctuate<K: Kind>(
   separator: Node<K>?,
   ends_in_one: Bool,
 ) -> List<Draft<K>> {
+  claim identical(items_in(result), items_in(drafts))
+  claim count_of(result, :separator) == match separator {
+    none => 0
+    some(_) => max(count_of(drafts, :item) - Int(not ends_in_one), 0)
+  }
+
+  // Each item has as many separators before it as items, so there's one between each two.
+  claim if separator is not none { is_punctuated(result) }
+
   var punctuated = List<Draft<K>>(), start = 0
   while start < drafts.size {
+    invariant start <= drafts.size
+    invariant start == 0 or start == drafts.size or drafts[start].is_part(:item)
+    invariant identical(items_in(punctuated), items_in(drafts[..start]))
+    invariant count_of(punctuated, :item) == count_of(drafts[..start], :item)
+    invariant count_of(punctuated, :separator) == match separator {
+      none => 0
+      some(_) => max(count_of(punctuated, :item) - Int(start == drafts.size and not ends_in_one), 0)
+    }
+
+    invariant if separator is not none { is_punctuated(punctuated) }
+
     next_item = drafts[start + 1..].find_where(next => next.is_part(:item))
     end = if next_item is some(distance) { start + 1 + distance } else { drafts.size }
     is_wanted = drafts[start].is_part(:item) and (next_item is not none or ends_in_one)
-    punctuate_item(edit punctuated, drafts[start..end], if is_wanted { separator } else { none })
+    segment = punctuate_item(drafts[start..end], if is_wanted { separator } else { none })
+    prove count_of(drafts[start + 1..end], :item) == 0
+    prove identical(drafts[start..end], [drafts[start]] + drafts[start + 1..end])
+    prove identical(drafts[..end], drafts[..start] + drafts[start..end])
+    proof stays_punctuated(punctuated, segment)
+    punctuated += segment
     start = end
   }
 
@@ -152,14 +177,59 @@ fn punctuate<K: Kind>(
 
 // The drafts go from an item up to the next. Of several separators the last is kept, since one that
 // begins a line is laid out with the item after it.
-fn punctuate_item<K: Kind>(edit out: List<Draft<K>>, drafts: [Draft<K>], wanted: Node<K>?) {
-  last = drafts.find_last_where(next => next.is_part(:separator))
-  item_end = if drafts.get(1) is some(:end_comment(_)) { 1 } else { 0 }
-  for at, next in drafts {
-    is_spare = next.is_part(:separator) and (wanted is none or last != at)
-    out.push(if is_spare { :gone } else { next })
-    if at == item_end and last is none and wanted is some(node) {
-      out.push(:piece(Piece { node, part: :separator }))
+fn punctuate_item<K: Kind>(drafts: [Draft<K>], wanted: Node<K>?) -> List<Draft<K>> {
+  proved require drafts.size > 0
+  claim identical(items_in(result), items_in(drafts))
+  claim count_of(result, :item) == count_of(drafts, :item)
+  claim count_of(result, :separator) == Int(wanted is not none)
+  claim if drafts[0].is_part(:item) { result.size > 0 and result[0].is_part(:item) }
+
+  node = wanted else return without_separators(drafts)
+  if drafts.find_last_where(next => next.is_part(:separator)) is some(last) {
+    prove identical(drafts, drafts[..last] + [drafts[last]] + drafts[last + 1..])
+    return without_separators(drafts[..last])
+      + [drafts[last]]
+      + without_separators(drafts[last + 1..])
+  }
+
+  item_end = if drafts.get(1) is some(:end_comment(_)) { 2 } else { 1 }
+  prove identical(drafts, drafts[..item_end] + drafts[item_end..])
+  separator: Draft<K> = :piece(Piece { node, part: :separator })
+  without_separators(drafts[..item_end]) + [separator] + without_separators(drafts[item_end..])
+}
+
+fn without_separators<K: Kind>(drafts: [Draft<K>]) -> List<Draft<K>> {
+  claim identical(items_in(result), items_in(drafts))
+  claim count_of(result, :item) == count_of(drafts, :item) and count_of(result, :separator) == 0
+  claim if drafts.first()?.is_part(:item) == true { result.first()?.is_part(:item) == true }
+
+  drafts.map(next => if next.is_part(:separator) { Draft<K>.gone } else { next })
+}
+
+spec fn items_in<K: Kind>(drafts: [Draft<K>]) -> [Draft<K>] {
+  drafts.filter(next => next.is_part(:item))
+}
+
+spec fn count_of<K: Kind>(drafts: [Draft<K>], part: Part) -> Int {
+  drafts.count(next => next.is_part(part))
+}
+
+spec fn is_punctuated<K: Kind>(drafts: [Draft<K>]) -> Bool {
+  every at, next in drafts {
+    if next.is_part(:item) {
+      count_of(drafts[..at], :separator) == count_of(drafts[..at], :item)
     }
   }
+}
+
+proof fn stays_punctuated<K: Kind>(done: [Draft<K>], segment: [Draft<K>]) {
+  spec first_items = Int(segment.first()?.is_part(:item) == true)
+  claim if is_punctuated(done)
+      and count_of(done, :separator) == count_of(done, :item)
+      and count_of(segment, :item) == first_items {
+    is_punctuated(done + segment)
+  }
+
+  if segment.size > 0 { prove identical(segment, [segment[0]] + segment[1..]) }
+  prove every at in 0..done.size + 1 { identical((done + segment)[..at], done[..at]) }
 }
