@@ -9,8 +9,8 @@
 - Does an item of several lines share its line, if only its last line has another item? It's taken
   to, so what's put beside the first item of `{\n}, {\n}` joins that line.
 - Should an inline comment hold on to an item that gets a new separator? The separator comes first,
-  as the ticket says. So adding c to `[[a] /* x */]` gives `[[a], /* x */ c]`, where the default rule
-  gives the comment to c.
+  as the ticket says. So adding c to `[[a] /* x */]` gives `[[a], /* x */ c]`, where the default
+  rule gives the comment to c.
 
 ## Rules that must always hold
 1. Printing my tree gives back my source, byte for byte, however broken it is.
@@ -87,5 +87,8 @@
   line takes those before it.
 - In an empty list, items go before any comment that isn't on the opening line, and `[ ]` becomes
   `[ c ]`. If it has no brackets, the opening line is that of the code before it.
+- An empty list with a separator token and no brackets gets its items on the line of the code before
+  it, with a space to part them from any code that they'd touch. If a comment ends that line, they
+  go on the next, one step further in.
 - Where breaks are the separator and an item doesn't start its line, what's put beside it gets that
   line's indentation.

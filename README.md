@@ -83,7 +83,9 @@ Offsets and widths count bytes of UTF-8. Spaces and comments are called *trivia*
 | `Tree` | One version of a file | `root`, `text`, `token_at`, `covering`, `find` |
 | `Cursor` | A node with its position and ancestry | `start`, `end`, `parent`, `children`, `find_child`, `next_sibling`, `ancestors`, `walk`, `comments`, `pointer` |
 | `Slot` | A place to insert or move to | A cursor's `before`, `after`, `before_comments`, `after_comments`, `slot_at` |
-| `Batch` | Edits of one tree | `replace`, `set_text`, `insert`, `remove`, `move`, `remove_with_comments`, `move_with_comments`, `apply` |
+| `Batch` | Edits of one tree | `replace`, `set_text`, `insert`, `remove`, `move`, `remove_with_comments`, `move_with_comments`, `add_item`, `remove_item`, `move_item`, `apply` |
+| `ListStyle` | What a kind of list looks like, for the calls on items | `Batch.new(tree, lists: […])` |
+| `Place` | Where an item goes | `:before(item)`, `:after(item)`, `:end_of(list)` |
 | `Pointer` | A name for a node, which you can store | `rewrite.carry`, `tree.find` |
 
 **Building.** Wrap from the same mark again to nest to the left, as in `a + b + c`. Trivia at a
@@ -99,17 +101,51 @@ line. A parsed tree only knows the kinds that its own parse gave to `wrap_list`.
 **Comments.** Pass a `CommentRule` to `Builder.new`. It's given each run of trivia with the nodes on
 both sides, and says how many of its tokens each one gets. The default, `by_lines`, gives a node its
 indentation, the comment lines right above it, and the rest of its last line. Only the calls that
-have `comments` in their names edit any trivia but what you name.
+have `comments` or `item` in their names edit any trivia but what you name.
 
 **Rewriting.** `apply` returns a new tree, and the old one stays usable. It fails with `Overlap` if
 two edits are of one node, or one is inside a node that another replaces, removes or moves. A batch
-doesn't know your grammar, so commas and other separators are yours to add.
+doesn't know your grammar, so only the calls on items look after commas.
 
-**Line breaks.** The only text that a batch adds by itself is a line break, and only for a call that
-has `comments` in its name. A node that's taken off a line leaves a break behind if earlier code
-stays there, so removing `b` from `a; b\nc` gives `a; \nc`. A last line that has no break gets one
-if it's moved, or a line is moved after it. The break goes where your parser would have put it, so
-you can go on editing without parsing again.
+**Items.** Describe each kind of list to the batch, and it keeps the separators, comments and layout
+right as you add, remove and move items:
+
+```stet fragment
+arrays = ListStyle<Kind> {
+  kind: :array,
+  separator: Node.token(Kind.comma, ","),  // With none, a line break is the separator.
+  brackets: ("[", "]"),
+  step: "  ",
+  space: :space,  // The kind of token for new spaces.
+}
+
+var batch = Batch.new(tree, lists: [arrays])
+batch.remove_item(first)
+batch.move_item(second, :after(third))
+batch.add_item(:end_of(list), Node.token(Kind.word, "new"))
+```
+
+- A list's items are its children that are code, apart from its brackets and separators. Places and
+  layout are judged on the old tree, and items that are sent to one place come in the order of the
+  calls. So to sort a list, move each item to its end.
+- Each item but the last ends up with one separator, and the last has one if the list ended in one.
+- An item takes along the comments that the rule gives to it or to the separator after it. Other
+  comments and blank lines stay.
+- Beside an item that has a line to itself, an item gets its own line too. Beside any other it joins
+  that line, spaced as the list's first two items that share one. In an empty list, items share the
+  opening line unless the closing bracket starts a line. Where breaks are the separator, an item
+  always gets a whole line.
+- A call fails with `BadListEdit` if it names no described list or item, or if that list's items and
+  separators don't alternate.
+- Two of these calls overlap only if they take one item, or one is inside an item that the other
+  takes. The other calls may replace an item that stays, or edit inside one. Any other edit among
+  that list's children is an overlap.
+
+**Line breaks.** Apart from the calls on items, the only text that a batch adds by itself is a line
+break, and only for a call that has `comments` in its name. A node that's taken off a line leaves a
+break behind if earlier code stays there, so removing `b` from `a; b\nc` gives `a; \nc`. A last line
+that has no break gets one if it's moved, or a line is moved after it. The break goes where your
+parser would have put it, so you can go on editing without parsing again.
 
 **Pointers.** Carry a pointer through each rewrite. It follows moves and `set_text`, and `carry`
 returns none once its node is removed or replaced. A pointer, cursor or slot that's used with
@@ -118,9 +154,20 @@ mistakes but wouldn't stop text that was crafted to collide.
 
 **Cost.** A batch rebuilds each branch on the paths from its edits to the root once, and shares the
 rest. Nothing recurses, so a tree can be any depth. On one core, a file of 50 MB with a million
-entries took about 1 s to parse, 0.25 s to print, and 0.3 ms for each edit.
+entries took about 1 s to parse, 0.25 s to print, and 0.3 ms for each edit. The calls on items
+lay out the whole of each list that they edit, once for each batch. For a list of 100,000 commented
+lines, that took 0.4 s to add one item, and 1 s to reverse them all, so put many calls in one batch.
 
 ## What may surprise you
+- A comment that ended its line still does after a call on items, and one that had a line to itself
+  still has. That can break a line: moving `a, // one` into `[b, c]` gives `[b, a, // one\nc]`. Some
+  grammars allow no break there, so check the result if yours is one.
+- A new separator comes before its item's comments. So adding c to `[[a] /* x */]` gives
+  `[[a], /* x */ c]`, where the default rule counts the comment as c's.
+- Wrap a list that has no brackets with `wrap_list`. Otherwise the comments of its first and last
+  items are outside it, and stay where they are.
+- The text inside an item is never indented anew. And if an item ends in a list with no brackets, a
+  comment that comes to follow it stays outside it, though a new parse would put it in that list.
 - `insert`, `move` and `replace` are exact, and never add a break. Inserting `b` after the comments
   of a last line `a #x` gives `a #xb`. A branch that ends in a list holds its last break, so its
   replacement needs one too.
@@ -130,8 +177,8 @@ entries took about 1 s to parse, 0.25 s to print, and 0.3 ms for each edit.
 - Source has to be UTF-8, and a lone "\r" ends no line.
 - `wrap_list` can't see the code that follows. If a list ends at `a` in `a /* on b */ b`, the
   comment is a's.
-- A separator owns the comment after it, so in `a, # on a` the comment stays when `a` moves. Wrap
-  the comma with its item to keep them together.
+- A separator owns the comment after it, so in `a, # on a` the comment stays when
+  `move_with_comments` moves `a`. `move_item` keeps them together.
 - A replaced node is gone, even if its replacement looks the same. An edit inside a node that's
   moved is an overlap, so the two need a batch each.
 - Pointers have no saved form. Trees with the same kinds, shape and text accept each other's, so
@@ -144,18 +191,26 @@ entries took about 1 s to parse, 0.25 s to print, and 0.3 ms for each edit.
 - **Positions.** A node's width is the size of its text, and a cursor's offset counts all the text
   before its node. `token_at` and `covering` find a node that holds what you ask for, whenever the
   text has it.
-- **Edits.** Each edit records just the node or slot that you name, along with that node's trivia if
-  it has `comments` in its name. It's refused only for another tree's node or slot, for the root or
-  a slot beside it, or for `set_text` on a branch, and then it leaves the batch as it was.
-- **Batches.** `apply` is refused exactly when two recorded ranges overlap. Otherwise the new tree
-  is the old one with those ranges replaced, and all the text, kinds and shape outside them kept.
-  The only text that a batch adds by itself is line breaks. Each is where a call with `comments` in
-  its name took out a break, or moved something to the end of the text, or is after a moved last
-  line that had none. When a break is needed, which branch it goes in, and whether it's "\n" or
-  "\r\n", is only tested. So it's only tested that lines don't run together.
+- **Edits.** Leaving aside the calls on items, each edit records just the node or slot that you
+  name, along with that node's trivia if it has `comments` in its name. It's refused only for
+  another tree's node or slot, for the root or a slot beside it, or for `set_text` on a branch, and
+  then it leaves the batch as it was.
+- **Batches.** With no calls on items, `apply` is refused exactly when two recorded ranges overlap.
+  Otherwise the new tree is the old one with those ranges replaced, and all the text, kinds and
+  shape outside them kept. The only text that a batch adds by itself is line breaks. Each is where a
+  call with `comments` in its name took out a break, or moved something to the end of the text, or
+  is after a moved last line that had none. When a break is needed, which branch it goes in, and
+  whether it's "\n" or "\r\n", is only tested. So it's only tested that lines don't run together.
 - **Pointers.** `find` returns the node at a pointer's place in its tree. `carry` returns none
   exactly when the node was removed or replaced, or was inside one that was. Otherwise it gives the
-  place that this node went to, and the new tree has a node of the same kind there.
+  place that this node went to, and the new tree has a node of the same kind there. After calls on
+  items, it's proved that a pointer finds the node that it was for, or none. That an item, its parts
+  and its comments are found is only tested.
+- **Items.** A call on an item records just what you name, and if it's refused it leaves the batch
+  as it was. The step that puts in separator tokens keeps the items in order, and leaves one between
+  each two, and one after the last just if it's told that the list ended in one. The steps before
+  and after it, which order the items and lay them out, are only tested. So is which calls are
+  refused, and which overlap.
 - **Comments.** A node only owns trivia that's right beside it, and no token is owned by two nodes.
   The default rule is proved not to give away more than a gap has. For a rule of your own, that's
   checked on every call, and one that does panics.
@@ -176,9 +231,14 @@ The rest is only tested:
 - Where an added break goes is compared with a new parse. That's done for runs of batches that move
   whole lines, for other edits at the end of the file, and for removals from shared lines. A tree
   from `Tree.new` is compared with a parsed one.
+- Runs of batches on items are compared with a model of each list's items, on generated lists with
+  commas, under three comment rules and three lexers. The new text is parsed, to see that each
+  comment is whole, is beside its item and still ends or has its line, and that the text outside the
+  lists is the same. Each batch is also compared with the same batch on a new parse. For the demo's
+  entries, the whole tree is compared with a new parse. The exact spaces are tested by examples.
 - The shape that `wrap` gives a tree, and when a mark goes stale, are compared with another model.
   `wrap_list` is compared with the same text in no list, and a parse that has absent parts with one
   that has none. So it's only tested that a branch doesn't hold its neighbor's comments.
 - Moving around with cursors is tested by examples and on generated text.
 - Cost is tested on trees that are too large to visit, and on large and deep files in
-  test/large.stet. Both include shared lines, and a last line with no break.
+  test/large.stet. Both include shared lines, a last line with no break, and calls on items.

@@ -107,3 +107,7 @@ test "an addition inside an item that's removed is an overlap" {
   batch.remove_item(find(tree, "("))
   expect batch.apply() fails Overlap { first: 0, second: 1, .. }
 }
+
+test "a new separator comes before a comment that's on its item's line" {
+  expect adding("c", "end [", "[[a] /* x */]") == "[[a], /* x */ c]"
+}
