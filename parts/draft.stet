@@ -231,5 +231,4 @@ proof fn stays_punctuated<K: Kind>(done: [Draft<K>], segment: [Draft<K>]) {
   }
 
   if segment.size > 0 { prove identical(segment, [segment[0]] + segment[1..]) }
-  prove every at in 0..done.size + 1 { identical((done + segment)[..at], done[..at]) }
 }

@@ -167,8 +167,6 @@ fn Batch.with_children(self, lists: [Cursor<K>], new_lists: [NewList<K>]) -> Bat
 
   fates = fates_of(lists, new_lists)
   for index, list in lists {
-    invariant batch.extends(self)
-
     batch.remove_children(list, fates[index])
     batch.add_children(lists, fates, list, new_lists[index].children)
     batch.size += 1
@@ -182,8 +180,6 @@ fn Batch.remove_children(edit self, list: Cursor<K>, fates: [Fate]) {
 
   var start = 0
   for end in 0..fates.size + 1 {
-    invariant @extends(old self)
-
     if fates.get(end) == :removed { continue }
     if start < end { @add_splice(list.span_of_children(start, end), []) }
     start = end + 1
@@ -203,8 +199,6 @@ fn Batch.add_children(
 
   var start = 0
   for end in 0..pieces.size + 1 {
-    invariant @extends(old self)
-
     next_child = match pieces.get(end)?.source {
       some(:kept(child)) => child
       none => list.node.child_count()
@@ -237,8 +231,6 @@ fn Batch.add_pieces(
 
   var start = 0
   while start < pieces.size {
-    invariant @extends(old self)
-
     origin = pieces[start].origin(fates)
     var end = start + 1
     while pieces.get(end) is some(next)

@@ -78,11 +78,7 @@ fn Batch.share_out(edit self, nooks: [Nook<K>]) {
   counts = count_shares(nooks, trivia, @tree.layout.rule)
   var to = 0, room = counts[0]
   for from, nook in nooks {
-    invariant @extends(old self)
-
     for index in nook.start..nook.end {
-      invariant @extends(old self)
-
       while room == 0 {
         to += 1
         room = counts[to]

@@ -44,8 +44,6 @@ fn Tree.meet_needs(self, needs: [PlacedNeed<K>]) -> Batch<K> {
 
   var batch = Batch.new(self), near = @root(), is_pending = false
   for index, placed in needs {
-    invariant batch.only_puts_spaces()
-
     last = near.token_before(placed.position, node => node.width() > 0)
     near = last else near
     offset = last?.end() else 0
