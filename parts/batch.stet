@@ -59,7 +59,8 @@ Overlap is Shown {
   fn text(self) -> Text { "edits {@first} and {@second} overlap at byte {@offset}" }
 }
 
-// `lists` describes the kinds of list whose items the batch may add, remove and move.
+// `lists` describes the kinds of list whose items the batch may add, remove and move. In each,
+// the separator has to be a token of code, the step has to be blanks, and `space` a kind of space.
 pub fn Batch.new(tree: Tree<K>, lists: [ListStyle<K>] = []) -> Batch<K> {
   require lists.all(style => style.is_usable())
   claim identical(result.tree, tree) and result.size == 0 and result.splices.is_empty()
@@ -276,7 +277,8 @@ fn span_of<K: Kind>(siblings: [Cursor<K>]) -> Span {
 }
 
 // Makes a new tree with all of the edits, or fails if any two overlap. The new tree shares every
-// node with the old one, except for those on the paths from the edits to the root.
+// node with the old one, except for those on the paths from the edits to the root. Two
+// calls on items overlap as item_overlap.stet says.
 pub fn Batch.apply(self) -> Rewrite<K> fails Overlap {
   claim if @item_edits.is_empty() { fails == has_overlap(@splices) }
   claim if succeeds and @item_edits.is_empty() {
