@@ -1,0 +1,92 @@
+// A label is a comment that follows its item, and has code after it on its line.
+
+import syntax { Batch, CommentRule, Node, Tree }
+import ./commas { Commas, batch_of, find, parse, place, word }
+
+// Parsers differ in whether a one-word item is a bare token, or has a branch around it.
+type Form = token | branch
+
+fn Form.item(self, text: Str) -> Node<Commas> {
+  if self == :token { word(text) } else { Node.branch(Commas.member, [word(text)]) }
+}
+
+fn Form.reshape(self, node: Node<Commas>) -> Node<Commas> {
+  if node.token_text() is some(text) {
+    return if node.kind() == :word { @item(text) } else { node }
+  }
+
+  Node.branch(node.kind(), node.children().map(child => @reshape(child)))
+}
+
+fn Form.tree(self, source: Str, take rule: CommentRule<Commas> = syntax.by_lines) -> Tree<Commas> {
+  Tree.new(@reshape(parse(source).root_node()), rule)
+}
+
+fn Form.add(self, item: Str, target: Str, tree: Tree<Commas>) -> Tree<Commas> {
+  var batch = batch_of(tree)
+  batch.add_item(place(tree, target), @item(item))
+  batch.apply().tree
+}
+
+fn without(items: Str, tree: Tree<Commas>) -> Text {
+  var batch = batch_of(tree)
+  for item in items.words() { batch.remove_item(find(tree, item)) }
+  batch.apply().tree.text()
+}
+
+fn moving(item: Str, target: Str, tree: Tree<Commas>) -> Text {
+  var batch = batch_of(tree)
+  batch.move_item(find(tree, item), place(tree, target))
+  batch.apply().tree.text()
+}
+
+const call = "f(true /* verbose */, false /* dry */)"
+
+test "an argument that's added comes after the last label, and leaves it when it's removed" {
+  form = each(Form.all)
+  added = form.add("x", "end (", form.tree(call))
+  expect added.text() == "f(true /* verbose */, false /* dry */, x)"
+  expect without("x", added) == call
+}
+
+test "labels move with their arguments, and pointers follow them" {
+  tree = each(Form.all).tree(call)
+  (item, target) = each(("true", "end ("), ("false", "before true"))
+  var batch = batch_of(tree)
+  batch.move_item(find(tree, item), place(tree, target))
+  rewrite = batch.apply()
+  expect rewrite.tree.text() == "f(false /* dry */, true /* verbose */)"
+  for label in ["/* verbose */", "/* dry */"] {
+    expect rewrite.carry(find(tree, label).pointer()) == find(rewrite.tree, label).pointer()
+  }
+}
+
+test "the last argument is removed with its label" {
+  tree = each(Form.all).tree(call)
+  expect without("false", tree) == "f(true /* verbose */)"
+  expect without("true false", tree) == "f()"
+}
+
+test "a new separator comes after all of an item's labels" {
+  form = each(Form.all)
+  expect form.add("b", "end \{", form.tree("\{ a /* one */ /* two */ }")).text()
+    == "\{ a /* one */ /* two */, b }"
+}
+
+test "a label stays before the separator, even if its item gets a line to itself" {
+  tree = each(Form.all).tree("[\n  a,\n  [b /* on b */]\n]")
+  expect moving("b", "before a", tree) == "[\n  b /* on b */,\n  a,\n  []\n]"
+}
+
+test "a new separator comes before a comment that ended its line" {
+  form = each(Form.all)
+  expect form.add("c", "end [", form.tree("[\n  a,\n  b /* on b */\n]")).text()
+    == "[\n  a,\n  b, /* on b */\n  c\n]"
+}
+
+test "a comment after a separator isn't a label" {
+  form = each(Form.all)
+  expect without("b", form.tree("[a, b, /* c */]")) == "[a, /* c */]"
+  expect moving("a", "end (", form.tree("f(/* on a */ a, /* on b */ b)"))
+    == "f(/* on b */ b, /* on a */ a)"
+}
