@@ -16,6 +16,8 @@ table Space  | spelling: Str {
   stray      | "\n // #\n\n  "
   inline     | " /* # */ "
   block_line | "\n  /* # */ /* # */\n"
+  tight      | "/* # *//* # */"
+  tall       | " /* #\n */"
 }
 
 type Shape = word | member | open | close
@@ -302,5 +304,52 @@ test "each list has the items that were asked for, and each comment stays whole 
     for change in changes { record(edit again, edit unused, fresh, change, round) }
     expect again.apply().tree.text() == rewrite.tree.text()
     tree = rewrite.tree
+  }
+}
+
+// The comments between an item and its comma or closing bracket, if they're all on one line.
+fn labels_of(item: Cursor<Commas>) -> List<Cursor<Commas>> {
+  later = item.parent()?.children()[item.index + 1..] else panic("an item is in a list")
+  gap = later[..later.find_where(next => not next.node.is_trivia()) else panic("a list is closed")]
+  if gap.any(token => token.text().has('\n')) { return [] }
+  gap.filter(token => token.kind() == :comment)
+}
+
+fn item_named(tree: Tree<Commas>, name: Str) -> Cursor<Commas>? {
+  lists_of(tree).flat_map(items_of).first_where(item => name_of(item) == name)
+}
+
+fn text_without(item: Cursor<Commas>) -> Text {
+  var batch = batch_of(item.tree)
+  batch.remove_item(item)
+  batch.apply().tree.text()
+}
+
+test "a label is its item's for as long as that's in the file, and is then removed with it" (
+  growths: Growths,
+  history: History,
+  lexer: Lexer,
+) {
+  var tree = parse(source_of(growths), lexer: lexer)
+  labels = lists_of(tree)
+    .flat_map(items_of)
+    .flat_map(item => labels_of(item).map(label => (name_of(item), label.text())))
+  for round, changes in history {
+    var batch = batch_of(tree), plan = Plan {}
+    for change in changes { record(edit batch, edit plan, tree, change, round) }
+    if not plan.overlaps(tree) { tree = batch.apply().tree }
+
+    text = tree.text()
+    for (name, label) in labels {
+      if item_named(tree, name) is some(item) {
+        at = text.bytes.find_bytes(label) else -1
+        expect at >= item.end()
+        between = parse(text[item.end()..at]).root().children()
+        expect between.all(token => token.node.is_trivia() or token.text() == ",")
+        expect not text_without(item).contains(label)
+      } else {
+        expect not text.contains(label)
+      }
+    }
   }
 }
