@@ -1,16 +1,9 @@
 # Notes
 
 ## Open questions about the spec
-- Are "after a" and "before b" one place, if b follows a? They're taken to be two, since a blank
-  line can lie between them, so what's sent after a comes first. After the last item and the list's
-  end are one.
-- Do two items on one line alternate with separators, where breaks are the separator? They're taken
-  not to, so that list is refused. Blank lines are fine.
-- Does an item of several lines share its line, if only its last line has another item? It's taken
-  to, so what's put beside the first item of `{\n}, {\n}` joins that line.
-- Should an inline comment hold on to an item that gets a new separator? The separator comes first,
-  as the ticket says. So adding c to `[[a] /* x */]` gives `[[a], /* x */ c]`, where the default
-  rule gives the comment to c.
+- Whose is a comment of several lines between the last item and its closing bracket? The two aren't
+  on one line then, so it's taken to stay where the rule puts it. The comments before it on the
+  item's line are still the item's, or rule 14 would break when a removal brings them together.
 
 ## Rules that must always hold
 1. Printing my tree gives back my source, byte for byte, however broken it is.
@@ -31,6 +24,8 @@
     separator between each two.
 12. After those calls, no comment swallows code, or is parted from its item.
 13. After those calls, later batches give the text that they'd give on a new parse.
+14. A comment that's between an item and its comma or closing bracket, all on one line, is still
+    that item's after any calls on items, under the default rule.
 
 ## Other rules that a user would notice
 - The builder cuts a space token after each "\n", and emits nothing for an empty one.
@@ -80,6 +75,14 @@
   a bracket can still be edited. Of several styles for one kind, the one with its opening bracket is
   used, or else the first.
 - A space, a comment or the list's own separator is refused as an item to add or move there.
+- "After a" and "before b" are two places, even if b follows a, and what's sent after a comes first.
+  After the last item and the list's end are one.
+- Where breaks are the separator, a list with two items on one line is refused. Blank lines are
+  fine.
+- An item of several lines shares its line even if only its last line has another item. So what's
+  put beside the first item of `{\n}, {\n}` joins that line.
+- A new separator also comes after a comment that's nobody's, if that's on the line of an item that
+  stays and has code after it. That code may be outside the list, as in `use a /* c */;`.
 - An item that's moved keeps its separator if that's on its line and suits the new list. It keeps
   the break of a line that it had to itself, if it arrives on a line of its own.
 - Where separators begin their lines, removing an item removes the one on its own line.

@@ -129,8 +129,12 @@ batch.add_item(:end_of(list), Node.token(Kind.word, "new"))
   layout are judged on the old tree, and items that are sent to one place come in the order of the
   calls. So to sort a list, move each item to its end.
 - Each item but the last ends up with one separator, and the last has one if the list ended in one.
-- An item takes along the comments that the rule gives to it or to the separator after it. Other
-  comments and blank lines stay.
+- An item takes along the comments that the rule gives to it or to the separator after it. If the
+  closing bracket comes next, on the line where the item ends, it takes those that the rule gives to
+  the bracket too. Other comments and blank lines stay.
+- A new separator comes after each comment that followed its item and had code after it on its line,
+  and before any other. So adding x to `f(a /* on a */)` gives `f(a /* on a */, x)`, while
+  `a // on a` becomes `a, // on a`.
 - Beside an item that has a line to itself, an item gets its own line too. Beside any other it joins
   that line, spaced as the list's first two items that share one. In an empty list, items share the
   opening line unless the closing bracket starts a line. Where breaks are the separator, an item
@@ -162,8 +166,8 @@ lines, that took 0.4 s to add one item, and 1 s to reverse them all, so put many
 - A comment that ended its line still does after a call on items, and one that had a line to itself
   still has. That can break a line: moving `a, // one` into `[b, c]` gives `[b, a, // one\nc]`. Some
   grammars allow no break there, so check the result if yours is one.
-- A new separator comes before its item's comments. So adding c to `[[a] /* x */]` gives
-  `[[a], /* x */ c]`, where the default rule counts the comment as c's.
+- Only the calls on items take a comment back from a closing bracket. In `f(a /* on a */)`, if a is
+  a token, `comments` and `move_with_comments` count it as the bracket's.
 - Wrap a list that has no brackets with `wrap_list`. Otherwise the comments of its first and last
   items are outside it, and stay where they are.
 - The text inside an item is never indented anew. And if an item ends in a list with no brackets, a

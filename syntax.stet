@@ -38,6 +38,7 @@ part parts/item_edit
 part parts/item_overlap
 part parts/line
 part parts/old_list
+part parts/label
 part parts/draft
 part parts/arrival
 part parts/writer

@@ -16,12 +16,13 @@ type Spot {
 // Returns the spot beside an item. If that stays, nothing comes between it and its comments.
 fn OldList.spot_beside(self, index: Size, side: Side, stays: Bool) -> Spot {
   item = @items[index]
+  end = if stays { @last_to_stay(index) } else { item.last }
   if @frame.style.separator is none or @is_alone(index) {
-    at = if side == :before { @line_start_before(item.first) } else { @line_end_after(item.last) }
+    at = if side == :before { @line_start_before(item.first) } else { @line_end_after(end) }
     return Spot { at, side, has_own_lines: true, indentation: @indentation_at(item.at) }
   }
 
-  (first, last) = if stays { (item.first, item.last) } else { @extent_on_line(index) }
+  (first, last) = if stays { (item.first, end) } else { @extent_on_line(index) }
   if side == :before {
     return Spot { at: first, side, has_own_lines: false, indentation: @indentation_at(item.at) }
   }
@@ -284,5 +285,6 @@ fn Drafter.bring_line_end(edit self, from: Size, last: Size) -> Bool {
 fn Drafter.bring_piece(edit self, from: Size, at: Size, leads: Bool = false) {
   piece = @lists[from].pieces[at]
   source: Source = if piece.child is some(child) { :moved(from, child) } else { :added }
-  @drafts.push(:piece(Piece { node: piece.node, part: piece.part, source, leads }))
+  is_label = piece.label_of is not none
+  @drafts.push(:piece(Piece { node: piece.node, part: piece.part, source, leads, is_label }))
 }

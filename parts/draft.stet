@@ -24,6 +24,8 @@ type Piece<K: Kind> {
   source: Source = :added,
   // Whether it's the first of an item and its comments.
   leads: Bool = false,
+  // Whether it's a label of the item before it.
+  is_label: Bool = false,
 }
 
 // Where a piece comes from. One that's kept has its index among the list's old children, and one
@@ -39,6 +41,8 @@ fn Source.follows(self, earlier: Source) -> Bool {
 }
 
 fn Draft.is_part(self, part: Part) -> Bool { self is :piece(piece) and piece.part == part }
+
+fn Draft.is_label(self) -> Bool { self is :piece(piece) and piece.is_label }
 
 // What a batch's calls ask of one list. Each item's index is the key for what arrives beside it.
 type Requests<K: Kind> {
@@ -110,8 +114,9 @@ fn Drafter.keep(edit self, list: OldList<K>, at: Size) {
   piece = list.pieces[at]
   source: Source = if piece.child is some(child) { :kept(child) } else { :added }
   leads = piece.owner is some(item) and list.items[item].first == at
+  is_label = piece.label_of is some(item) and not @is_taken[item]
   if list.starts_comment_line(at) { @drafts.push(:keep_line_start(list.indentation_at(at))) }
-  @drafts.push(:piece(Piece { node: piece.node, part: piece.part, source, leads }))
+  @drafts.push(:piece(Piece { node: piece.node, part: piece.part, source, leads, is_label }))
   if not piece.node.ends_line() and list.ends_line_in_comment(at) {
     @drafts.push(:end_comment(list.indentation_at(at)))
   }
@@ -176,7 +181,7 @@ fn punctuate<K: Kind>(
 }
 
 // The drafts go from an item up to the next. Of several separators the last is kept, since one that
-// begins a line is laid out with the item after it.
+// begins a line is laid out with the item after it. A new one goes right after the item's labels.
 fn punctuate_item<K: Kind>(drafts: [Draft<K>], wanted: Node<K>?) -> List<Draft<K>> {
   proved require drafts.size > 0
   claim identical(items_in(result), items_in(drafts))
@@ -192,7 +197,8 @@ fn punctuate_item<K: Kind>(drafts: [Draft<K>], wanted: Node<K>?) -> List<Draft<K
       + without_separators(drafts[last + 1..])
   }
 
-  item_end = if drafts.get(1) is some(:end_comment(_)) { 2 } else { 1 }
+  last_label = drafts.find_last_where(next => next.is_label()) else 0
+  item_end = last_label + if drafts.get(last_label + 1) is some(:end_comment(_)) { 2 } else { 1 }
   prove identical(drafts, drafts[..item_end] + drafts[item_end..])
   separator: Draft<K> = :piece(Piece { node, part: :separator })
   without_separators(drafts[..item_end]) + [separator] + without_separators(drafts[item_end..])

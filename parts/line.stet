@@ -85,6 +85,20 @@ fn Cursor.ahead_of(self, offset: Size) -> Ahead {
   if token.node.role() == :space { :line_break } else { :text }
 }
 
+fn Cursor.has_code_after_on_line(self) -> Bool {
+  var token = @token_holding(@end()) else return false
+  while token.node.is_trivia() and not token.node.has_line_break() {
+    token = token.token_holding(token.end()) else return false
+  }
+
+  token.node.is_visible_code()
+}
+
+// Some grammars have a token of code for the end of a line, or of the file.
+fn Node.is_visible_code(self) -> Bool {
+  not @is_trivia() and not (@token_text()?.is_blank() else (@width() == 0))
+}
+
 fn Node.is_blank(self) -> Bool { @role() == :space and not @has_line_break() }
 
 fn Node.ends_in_comment(self) -> Bool {

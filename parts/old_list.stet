@@ -18,6 +18,10 @@ type OldPiece<K: Kind> {
   child: Size?,
   // The item that this is, or whose comment or separator it is.
   owner: Size?,
+  // The side of a comment that has the code which it belongs to.
+  given_to: Side?,
+  // The item whose new separator would come after this comment.
+  label_of: Size? = none,
   // How many of the list's lines have ended before it. A break in the middle of a node ends none.
   row: Size,
   // The offset of the line that it starts on, which no break inside a comment changes.
@@ -39,9 +43,10 @@ fn OldList.new(cursor: Cursor<K>, frame: Frame<K>, first_line: Line) -> OldList<
   for index, entry in cursor.node.entries() {
     nodes = entry.node.cut_at_breaks()
     child: Size? = if nodes.size == 1 { index } else { none }
+    (owner, given_to) = owners[index]
     for node in nodes {
       part = frame.part_of(index, node)
-      list.add(OldPiece { node, part, child, owner: owners[index], row, line_start })
+      list.add(OldPiece { node, part, child, owner, given_to, row, line_start })
       if node.ends_line() { row += 1 }
       if node.ends_line() or (part == :item and node.has_line_break()) {
         line_start = offset + node.last_line()
@@ -51,7 +56,9 @@ fn OldList.new(cursor: Cursor<K>, frame: Frame<K>, first_line: Line) -> OldList<
     }
   }
 
+  list.take_comments_from_bracket()
   list.find_extents()
+  list.find_labels()
   list
 }
 
@@ -85,10 +92,11 @@ fn OldList.find_extents(edit self) {
 }
 
 // For each child that's a comment, returns the item that the rule gives it to, either directly or
-// through the separator after that item.
-fn comment_owners<K: Kind>(list: Cursor<K>, frame: Frame<K>) -> List<Size?> {
+// through the separator after that item. With it comes the side that it's given to, which may have
+// a bracket and no item.
+fn comment_owners<K: Kind>(list: Cursor<K>, frame: Frame<K>) -> List<(Size?, Side?)> {
   children = list.node.entries()
-  var owners = List<Size?>(), item_count = 0, earlier: Size? = none
+  var owners = List<(Size?, Side?)>(), item_count = 0, earlier: Size? = none
   while owners.size < children.size {
     start = owners.size
     end = start
@@ -102,13 +110,13 @@ fn comment_owners<K: Kind>(list: Cursor<K>, frame: Frame<K>) -> List<Size?> {
     attachment = if has_comment { list.attachment_at(start) } else { Attachment {} }
     for at in start..end {
       owners.push(match children[at].node.role() {
-        :comment if at < start + attachment.to_before => earlier
-        :comment if at >= end - attachment.to_after => later
-        else => none
+        :comment if start > 0 and at < start + attachment.to_before => (earlier, :before)
+        :comment if next is not none and at >= end - attachment.to_after => (later, :after)
+        else => (none, none)
       })
     }
 
-    if next is not none { owners.push(none) }
+    if next is not none { owners.push((none, none)) }
     earlier = later
   }
 

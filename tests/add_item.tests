@@ -20,7 +20,7 @@ test "the ticket's additions" {
 test adding {
   "x y", "after a", "[a,  b, c]"                   => "[a,  x,  y,  b, c]"
   "x y", "before a", "[ a ]"                       => "[ x, y, a ]"
-  "x", "end [", "[a /* on the bracket */]"         => "[a, x /* on the bracket */]"
+  "x", "end [", "[a /* on a */]"                   => "[a /* on a */, x]"
   "x", "end [", "[\n  a // on a\n  // Last.\n]"    => "[\n  a, // on a\n  x\n  // Last.\n]"
   "x", "before b", "[\n  a,\n\n\t// On b.\n\tb\n]" => "[\n  a,\n\n\tx,\n\t// On b.\n\tb\n]"
   "x", "after a", "[\n  a,\n\n  b\n]"              => "[\n  a,\n  x,\n\n  b\n]"
@@ -108,6 +108,6 @@ test "an addition inside an item that's removed is an overlap" {
   expect batch.apply() fails Overlap { first: 0, second: 1, .. }
 }
 
-test "a new separator comes before a comment that's on its item's line" {
-  expect adding("c", "end [", "[[a] /* x */]") == "[[a], /* x */ c]"
+test "a new separator comes after a comment that had code after it" {
+  expect adding("c", "end [", "[[a] /* x */]") == "[[a] /* x */, c]"
 }

@@ -208,6 +208,8 @@ test using {
   "use \n\nuse"     => "use x, y\n\nuse"
   "use // c\nuse"   => "use // c\n  x, y\nuse"
   "use a // c\nuse" => "use a, // c\nx, y\nuse"
+  "use a /* c */;"  => "use a /* c */, x, y;"
+  "use a /* c */"   => "use a, /* c */\nx, y"
 }
 
 test "a comment that's moved to the end of a list swallows nothing after it" {

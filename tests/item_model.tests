@@ -76,15 +76,19 @@ fn code_of(list: Cursor<Commas>) -> Text {
   list.children().filter(child => not child.node.is_trivia()).map(name_of).join(" ")
 }
 
-// The comments that the rule gives to an item, or to the comma after it.
+// The comments that the rule gives to an item, or to the comma after it. It also has those of a
+// closing bracket that comes next, as far as they're on the item's line.
 fn comments_of(item: Cursor<Commas>) -> List<Cursor<Commas>> {
   var next = item.next_sibling()
   while next is some(token) and token.node.is_trivia() { next = token.next_sibling() }
-  if next is some(comma) and comma.text() == "," {
-    item.comments() + comma.comments()
-  } else {
-    item.comments()
-  }
+  code = next else panic("a list is closed")
+  if code.text() == "," { return item.comments() + code.comments() }
+
+  gap = item.parent()?.children()[item.index + 1..code.index] else []
+  if gap.any(token => token.node.ends_line()) { return item.comments() }
+
+  text = item.tree.text()
+  item.comments() + code.comments().filter(own => not text[item.end()..own.end()].has('\n'))
 }
 
 type Side = before | after | end

@@ -1,7 +1,7 @@
 // A label is a comment that follows its item, and has code after it on its line.
 
-import syntax { Batch, CommentRule, Node, Tree }
-import ./commas { Commas, batch_of, find, parse, place, word }
+import syntax { Attachment, Batch, CommentRule, Gap, Node, Tree }
+import ./commas { Commas, batch_of, find, parse, place, style, symbol, word }
 
 // Parsers differ in whether a one-word item is a bare token, or has a branch around it.
 type Form = token | branch
@@ -89,4 +89,51 @@ test "a comment after a separator isn't a label" {
   expect without("b", form.tree("[a, b, /* c */]")) == "[a, /* c */]"
   expect moving("a", "end (", form.tree("f(/* on a */ a, /* on b */ b)"))
     == "f(/* on b */ b, /* on a */ a)"
+}
+
+fn to_nobody(_gap: Gap<Commas>) -> Attachment { Attachment {} }
+
+fn all_to_next(gap: Gap<Commas>) -> Attachment { Attachment { to_after: gap.trivia.size } }
+
+test "a label that's nobody's stays where it is, and a new separator still comes after it" {
+  form = each(Form.all)
+  tree = form.tree("[a, b /* c */]", to_nobody)
+  expect form.add("x", "end [", tree).text() == "[a, b /* c */, x]"
+  expect moving("b", "before a", tree) == "[b, a /* c */]"
+  expect without("b", tree) == "[a /* c */]"
+}
+
+test "a bracket keeps its comments if it's on a later line than the last item" {
+  form = each(Form.all)
+  expect without("b", form.tree("[a, b\n/* c */]")) == "[a\n/* c */]"
+  expect without("b", form.tree("[a, b /* c */\n]", all_to_next)) == "[a /* c */\n]"
+  expect without("b", form.tree("[a, b /* c */]", all_to_next)) == "[a]"
+  expect form.add("x", "end [", form.tree("[a, b\n/* c */]")).text() == "[a, b, x\n/* c */]"
+}
+
+test "it's the line that an item ends on that counts" {
+  tree = Form.token.tree("[a, (\n) /* c */]", all_to_next)
+  expect without("(", tree) == "[a]"
+}
+
+test "a bracket keeps a comment of several lines, but not a label before it" {
+  tree = Form.token.tree("[a, b /* 1 */ /* 2\n*/]")
+  expect without("b", tree) == "[a /* 2\n*/]"
+  expect Form.token.add("x", "end [", tree).text() == "[a, b /* 1 */ /* 2\n*/, x]"
+}
+
+test "another list's separator goes between an item's labels and the comment that ends its line" {
+  tree = each(Form.all).tree("[a /* 1 */, // 2\n] (b; c)")
+  var batch = Batch.new(tree, lists: [style("[", "]", symbol(",")), style("(", ")", symbol(";"))])
+  batch.move_item(find(tree, "a"), place(tree, "after b"))
+  expect batch.apply().tree.text() == "[\n] (b; a /* 1 */; // 2\nc)"
+}
+
+test "the comment rule and the older calls still give the last comment to the bracket" {
+  tree = Form.token.tree(call)
+  expect find(tree, "false").comments().is_empty() and find(tree, ")").comments().size == 1
+
+  var batch = Batch.new(tree)
+  batch.remove_with_comments(find(tree, "false"))
+  expect batch.apply().tree.text() == "f(true /* verbose */,  /* dry */)"
 }

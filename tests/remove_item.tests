@@ -34,7 +34,7 @@ test removing {
   "a b", "[a, b,]"                        => "[]"
   "b", "[a , b]"                          => "[a]"
   "a", "[a /* on a */ , b]"               => "[b]"
-  "b", "[a, b /* on the bracket */]"      => "[a /* on the bracket */]"
+  "b", "[a, b /* on b */]"                => "[a]"
   "b", "[\n  a, b, // on b\n  c\n]"       => "[\n  a,\n  c\n]"
   "a", "[\n  a, b,\n  c\n]"               => "[\n  b,\n  c\n]"
   "a b", "[\n  a, b,\n  c\n]"             => "[\n  c\n]"
