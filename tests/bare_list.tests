@@ -227,3 +227,8 @@ test "an item takes its line, even if the list doesn't hold the spaces at its en
   for name in ["a", "c"] { batch.remove_item(word_at(tree, name)) }
   expect batch.apply().tree.text() == "use\n  b\nuse"
 }
+
+test "an item that's added after a comment at the end of a list doesn't take that comment" {
+  expect using("use /* c */;") == "use /* c */\n  x, y;"
+  expect using("use a, /* c */;") == "use a, /* c */\nx,\ny,;"
+}

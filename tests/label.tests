@@ -137,3 +137,20 @@ test "the comment rule and the older calls still give the last comment to the br
   batch.remove_with_comments(find(tree, "false"))
   expect batch.apply().tree.text() == "f(true /* verbose */,  /* dry */)"
 }
+
+// Adds x, and then removes it in a second batch.
+fn there_and_back(target: Str, source: Str, form: Form) -> (Text, Text) {
+  added = form.add("x", target, form.tree(source))
+  (added.text(), without("x", added))
+}
+
+test "an item that's added to an empty list doesn't take the comment that was there" {
+  expect there_and_back("end (", "f(/* none */)", each(Form.all))
+    == ("f(\n  x\n/* none */)", "f(\n/* none */)")
+}
+
+test "an item that's added doesn't come between a comment and the separator that has it" {
+  source = "[\n  a\n  // On a.\n  , b\n]"
+  expect there_and_back("after a", source, each(Form.all))
+    == ("[\n  a\n  // On a.\n  , x, b\n]", source)
+}
