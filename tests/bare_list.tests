@@ -232,3 +232,59 @@ test "an item that's added after a comment at the end of a list doesn't take tha
   expect using("use /* c */;") == "use /* c */\n  x, y;"
   expect using("use a, /* c */;") == "use a, /* c */\nx,\ny,;"
 }
+
+table Filler | spelling: Str {
+  blank      | " "
+  line       | "\n"
+  inline     | "/* c */"
+  tall       | "/* c\n*/"
+  remark     | "// c\n"
+}
+
+type Fillers = List<Filler> where it.size <= 3
+type Gaps = List<Fillers> where it.size <= 4
+
+// Returns an item or a separator for each gap, in turn, with that gap after it.
+fn list_text(gaps: [Fillers], separator: Str) -> Text {
+  var text = ""
+  for index, gap in gaps {
+    text.add(if index % 2 == 0 { "a" } else { separator })
+    for filler in gap { text.add(filler.spelling) }
+  }
+
+  text
+}
+
+type Bounds = no_brackets | no_closer | no_separators
+
+test "in any kind of list, adding an item and then removing it loses no comment" (
+  first: Fillers,
+  gaps: Gaps,
+  bounds: Bounds,
+  is_last: Bool,
+) {
+  inside = first.map(filler => filler.spelling).join("")
+    + list_text(gaps, if bounds == :no_separators { "\n" } else { "," })
+  ending = if is_last { "" } else { ";" }
+  tree = match bounds {
+    :no_brackets => parse_uses("use {inside}{ending}", holds_trivia: true)
+    :no_closer => parse_uses("use [{inside}{ending}", holds_trivia: true)
+    :no_separators => commas.parse("[{inside}]{ending}")
+  }
+
+  styles = [style("[", "]", if bounds == :no_separators { none } else { symbol(",") })]
+  list = try tree.root().find_child(:list)
+  var places: List<Place<Commas>> = [:end_of(list)]
+  for item in list.children().filter(child => child.kind() == :word) {
+    places += [:before(item), :after(item)]
+  }
+
+  for target in places {
+    var addition = Batch.new(tree, styles)
+    addition.add_item(target, word("x"))
+    added = addition.apply().tree
+    var removal = Batch.new(added, styles)
+    removal.remove_item(word_at(added, "x"))
+    expect removal.apply().tree.text().count("c") == tree.text().count("c")
+  }
+}

@@ -1,7 +1,7 @@
 // Edits generated lists, and reads the new text with the parser. The model only knows each list as
 // the names of its items, and says nothing of spaces. Every word and comment in a text is unique.
 
-import syntax { Attachment, Batch, CommentRule, Cursor, Gap, Place, Tree }
+import syntax { Attachment, Batch, CommentRule, Cursor, Gap, Node, Place, Tree }
 import ./commas { Commas, Lexer, batch_of, parse, word }
 
 // What comes between two pieces of code. Each "#" is numbered.
@@ -355,5 +355,30 @@ test "a label is its item's for as long as that's in the file, and is then remov
         expect not text.contains(label)
       }
     }
+  }
+}
+
+fn comment_texts(tree: Tree<Commas>) -> List<Text> {
+  all_comments(tree).map(comment => Text(comment.text().trim()))
+}
+
+test "adding an item anywhere and then removing it loses no comment" (
+  growths: Growths,
+  rule: Rule,
+  lexer: Lexer,
+  is_branch: Bool,
+) {
+  tree = parse(source_of(growths), rule.rule(), lexer)
+  item = if is_branch { Node.branch(Commas.member, [word("new")]) } else { word("new") }
+  var places = lists_of(tree).map(list => Place<Commas>.end_of(list))
+  for old_item in lists_of(tree).flat_map(items_of) {
+    places += [:before(old_item), :after(old_item)]
+  }
+
+  for place in places {
+    var addition = batch_of(tree)
+    addition.add_item(place, item)
+    added = item_named(addition.apply().tree, "new") else panic("it was added")
+    expect comment_texts(parse(text_without(added), lexer: lexer)) == comment_texts(tree)
   }
 }
