@@ -4,6 +4,11 @@
 - Whose is a comment of several lines between the last item and its closing bracket? The two aren't
   on one line then, so it's taken to stay where the rule puts it. The comments before it on the
   item's line are still the item's, or rule 14 would break when a removal brings them together.
+- May an item that's added to `f(/* none */)` break the line? On one line the comment would be the
+  new item's, on either side of it, and rule 15 would break. So it's taken to get a line of its own.
+  A trailing separator would also do, but some grammars allow none.
+- Is rule 15 meant for any comment rule? One could give every comment to the new item, so it's only
+  promised for the default.
 
 ## Rules that must always hold
 1. Printing my tree gives back my source, byte for byte, however broken it is.
@@ -26,6 +31,7 @@
 13. After those calls, later batches give the text that they'd give on a new parse.
 14. A comment that's between an item and its comma or closing bracket, all on one line, is still
     that item's after any calls on items, under the default rule.
+15. Adding an item and then removing it loses no comment that was in the file.
 
 ## Other rules that a user would notice
 - The builder cuts a space token after each "\n", and emits nothing for an empty one.
@@ -88,10 +94,16 @@
 - Where separators begin their lines, removing an item removes the one on its own line.
 - An item that leaves from between two others on a line takes the spaces after it. The last on a
   line takes those before it.
-- In an empty list, items go before any comment that isn't on the opening line, and `[ ]` becomes
-  `[ c ]`. If it has no brackets, the opening line is that of the code before it.
+- An item that gets a line of its own leaves a bracket's comments on that bracket's side of it. So
+  under a rule that gives `]` the comment in `a // c\n]`, an item that's put after a comes before it.
+- In an empty list, items go after the opening bracket's comments and before any others that are the
+  closing bracket's or on a later line. `[ ]` becomes `[ c ]`. If it has no brackets, the opening
+  line is that of the code before it.
+- If an item's last comment comes before a separator on a later line, what's put after the item goes
+  after that separator, on its line. If the comment follows the last separator of a list with no
+  closing bracket, as in `use a, /* c */;`, what's put after it starts a new line.
 - An empty list with a separator token and no brackets gets its items on the line of the code before
-  it, with a space to part them from any code that they'd touch. If a comment ends that line, they
-  go on the next, one step further in.
+  it, with a space to part them from any code that they'd touch. If a comment follows that code,
+  they go on the next, one step further in.
 - Where breaks are the separator and an item doesn't start its line, what's put beside it gets that
   line's indentation.

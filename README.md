@@ -137,8 +137,8 @@ batch.add_item(:end_of(list), Node.token(Kind.word, "new"))
   `a // on a` becomes `a, // on a`.
 - Beside an item that has a line to itself, an item gets its own line too. Beside any other it joins
   that line, spaced as the list's first two items that share one. In an empty list, items share the
-  opening line unless the closing bracket starts a line. Where breaks are the separator, an item
-  always gets a whole line.
+  opening line unless the closing bracket starts a line or the list has a comment. Where breaks are
+  the separator, an item always gets a whole line.
 - A call fails with `BadListEdit` if it names no described list or item, or if that list's items and
   separators don't alternate.
 - Two of these calls overlap only if they take one item, or one is inside an item that the other
@@ -166,6 +166,8 @@ lines, that took 0.4 s to add one item, and 1 s to reverse them all, so put many
 - A comment that ended its line still does after a call on items, and one that had a line to itself
   still has. That can break a line: moving `a, // one` into `[b, c]` gives `[b, a, // one\nc]`. Some
   grammars allow no break there, so check the result if yours is one.
+- A new item is kept off the line of a comment that it would otherwise take, and lose when it's
+  removed. So adding x to `f(/* none */)` gives `f(\n  x\n/* none */)`.
 - Only the calls on items take a comment back from a closing bracket. In `f(a /* on a */)`, if a is
   a token, `comments` and `move_with_comments` count it as the bracket's.
 - Wrap a list that has no brackets with `wrap_list`. Otherwise the comments of its first and last

@@ -15,6 +15,8 @@ type Spot {
 
 // Returns the spot beside an item. If that stays, nothing comes between it and its comments.
 fn OldList.spot_beside(self, index: Size, side: Side, stays: Bool) -> Spot {
+  if stays and side == :after and @spot_after_late_comment(index) is some(spot) { return spot }
+
   item = @items[index]
   end = if stays { @last_to_stay(index) } else { item.last }
   if @frame.style.separator is none or @is_alone(index) {
@@ -36,6 +38,25 @@ fn OldList.spot_beside(self, index: Size, side: Side, stays: Bool) -> Spot {
   Spot { at, side, has_own_lines: false, indentation }
 }
 
+// Returns a spot if an item's last comment is only its own through its separator, and would go to
+// an item that came next.
+fn OldList.spot_after_late_comment(self, index: Size) -> Spot? {
+  last = @items[index].last
+  if @pieces[last].part != :comment { return none }
+
+  indentation = @indentation_at(last)
+  next = @pieces[last..].find_where(piece => not piece.node.is_trivia())
+  if @pieces[last].given_to == :after {
+    // It's before a separator on a later line, as in "a\n// c\n, b".
+    separator = last + (next else panic("the comment was given to it"))
+    return Spot { at: separator + 1, side: :after, has_own_lines: false, indentation }
+  }
+
+  // It ends a list with no closing bracket, as in "use a, /* c */;".
+  if next is not none or not @ends_in_separator() or @is_last_on_line(last) { return none }
+  Spot { at: @line_end_after(last), side: :after, has_own_lines: true, indentation }
+}
+
 // The first and last of an item's pieces that are on its own line.
 fn OldList.extent_on_line(self, index: Size) -> (Size, Size) {
   item = @items[index]
@@ -49,9 +70,9 @@ fn OldList.extent_on_line(self, index: Size) -> (Size, Size) {
   (first, last)
 }
 
-// Goes back to the start of a piece's line, if only spaces and nobody's comments are in the way.
+// Goes back to the start of a piece's line, if only spaces and stray comments are in the way.
 fn OldList.line_start_before(self, at: Size) -> Size {
-  start = (@pieces[..at].find_last_where(piece => not piece.is_filler()) else -1) + 1
+  start = (@pieces[..at].find_last_where(piece => not piece.is_filler(:before)) else -1) + 1
   if @is_line_start(start) { start } else { at }
 }
 
@@ -59,24 +80,31 @@ fn OldList.line_start_before(self, at: Size) -> Size {
 fn OldList.line_end_after(self, at: Size) -> Size {
   if @pieces[at].node.ends_line() { return at + 1 }
 
-  distance = @pieces[at + 1..].find_where(piece => not piece.is_filler())
+  distance = @pieces[at + 1..].find_where(piece => not piece.is_filler(:after))
     else return if @ends_file() { @pieces.size } else { at + 1 }
 
   end = @pieces[at + 1 + distance]
-  if end.is_stray() and end.node.ends_line() { at + distance + 2 } else { at + 1 }
+  if end.is_stray(:after) and end.node.ends_line() { at + distance + 2 } else { at + 1 }
 }
 
-fn OldPiece.is_stray(self) -> Bool { @node.is_trivia() and @owner is none }
+// Says whether a new item can go on this side of a piece, and not part it from an item or a
+// bracket.
+fn OldPiece.is_stray(self, side: Side) -> Bool {
+  @node.is_trivia() and @owner is none and @given_to != side
+}
 
-fn OldPiece.is_filler(self) -> Bool { @is_stray() and not @node.ends_line() }
+fn OldPiece.is_filler(self, side: Side) -> Bool { @is_stray(side) and not @node.ends_line() }
 
 // Returns the spot for the first items of a list that's empty.
 fn OldList.spot_in_empty(self) -> Spot {
   opener = @pieces.find_where(piece => piece.child == @frame.start - 1)
   inside = (opener else -1) + 1
   closer = @pieces[inside..].find_where(piece => piece.part == :bracket).map(at => inside + at)
-  has_own_lines =
-    @frame.style.separator is none or (closer is some(at) and @is_first_code_on_line(at))
+
+  // An item would take any comment that it shared a line with.
+  has_own_lines = @frame.style.separator is none
+    or (closer is some(at) and @is_first_code_on_line(at))
+    or @pieces.any(piece => piece.part == :comment)
   if opener is none {
     is_next_line = has_own_lines or @is_line_start(0)
     indentation = if is_next_line { @step_in_from_code() } else { @first_line.indentation }
@@ -89,7 +117,8 @@ fn OldList.spot_in_empty(self) -> Spot {
   }
 
   indentation = opening_line + @frame.style.step
-  Spot { at: @line_end_after(inside - 1), side: :after, has_own_lines, indentation }
+  opener_end = @pieces.find_last_where(piece => piece.given_to == :before) else (inside - 1)
+  Spot { at: @line_end_after(opener_end), side: :after, has_own_lines, indentation }
 }
 
 // A list with no brackets is opened by the code before it, such as a section's heading.
@@ -139,7 +168,8 @@ fn Drafter.arrive(edit self, list: OldList<K>, spot: Spot, arrivals: [Arrival<K>
 
   if not spot.has_own_lines {
     if starts_line and spot.side == :after { @drafts.push(:new_break) }
-  } else if not starts_line and (spot.side == :before or list.frame.style.separator is none) {
+  } else if not starts_line
+      and (spot.side == :before or list.frame.style.separator is none or list.items.is_empty()) {
     @drafts.push(:end_line(list.indentation_at(spot.at)))
   }
 }
@@ -168,6 +198,9 @@ fn Drafter.arrive_bare(edit self, list: OldList<K>, arrivals: [Arrival<K>]) {
         :start_line(spot.indentation)
       }
     )
+  } else if cursor.follows_comment_on_line() {
+    // The first item would take the comment if it joined that line.
+    @drafts.push(:start_line(list.step_in_from_code()))
   } else if cursor.byte_near(cursor.start - 1) is some(byte) and not needs_no_space.has(byte) {
     @add_blank(list, " ")
   }

@@ -85,6 +85,12 @@ fn Cursor.ahead_of(self, offset: Size) -> Ahead {
   if token.node.role() == :space { :line_break } else { :text }
 }
 
+fn Cursor.follows_comment_on_line(self) -> Bool {
+  last =
+    @token_before(@position, node => node.width() > 0 and not node.is_blank()) else return false
+  last.node.role() == :comment and not last.node.ends_line()
+}
+
 fn Cursor.has_code_after_on_line(self) -> Bool {
   var token = @token_holding(@end()) else return false
   while token.node.is_trivia() and not token.node.has_line_break() {

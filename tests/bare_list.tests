@@ -146,6 +146,17 @@ test "editing entries gives the tree that parsing would" (lines: Lines, history:
   }
 }
 
+test "adding an entry and then removing it loses no comment" (lines: Lines, side: Side, at: u8) {
+  source = lines.map(line => line.spelling).join("")
+  tree = grammar.parse(each(source[..], source.trim_suffix("\n")))
+  if pick_place(tree, side, at) is none { return }
+
+  added = changed(tree, [:add(side, at)])
+  var batch = entries_batch(added)
+  batch.remove_item(find_entry(added, "n"))
+  expect batch.apply().tree.text().count("#") == source.count("#")
+}
+
 fn adding_line(source: Str, target: Str) -> Text {
   tree = commas.parse(source)
   var batch = Batch.new(tree, lists: [style("\{", "}", none)])
@@ -255,7 +266,7 @@ fn list_text(gaps: [Fillers], separator: Str) -> Text {
   text
 }
 
-type Bounds = no_brackets | no_closer | no_separators
+type Bounds = no_brackets | no_opener | no_closer | no_separators
 
 test "in any kind of list, adding an item and then removing it loses no comment" (
   first: Fillers,
@@ -268,6 +279,7 @@ test "in any kind of list, adding an item and then removing it loses no comment"
   ending = if is_last { "" } else { ";" }
   tree = match bounds {
     :no_brackets => parse_uses("use {inside}{ending}", holds_trivia: true)
+    :no_opener => parse_uses("use {inside}]{ending}", holds_trivia: true)
     :no_closer => parse_uses("use [{inside}{ending}", holds_trivia: true)
     :no_separators => commas.parse("[{inside}]{ending}")
   }

@@ -154,3 +154,15 @@ test "an item that's added doesn't come between a comment and the separator that
   expect there_and_back("after a", source, each(Form.all))
     == ("[\n  a\n  // On a.\n  , x, b\n]", source)
 }
+
+fn all_to_previous(gap: Gap<Commas>) -> Attachment { Attachment { to_before: gap.trivia.size } }
+
+test "an item that's added doesn't come between a bracket and the comments that the rule gives it" {
+  form = each(Form.all)
+  expect form.add("x", "end [", form.tree("[\n  a // c\n]", all_to_next)).text()
+    == "[\n  a,\n  x // c\n]"
+  expect form.add("x", "before a", form.tree("[\n  /* c */ a\n]", all_to_previous)).text()
+    == "[\n  /* c */\n  x,\n  a\n]"
+  expect form.add("x", "end [", form.tree("[\n  // c\n]", all_to_previous)).text()
+    == "[\n  // c\n  x\n]"
+}
