@@ -1,7 +1,7 @@
 // Some grammars have a token of code for the end of a line. It can follow a list, close one, or be
 // its separator.
 
-import syntax { Batch, Builder, ListStyle, Tree }
+import syntax { Batch, Builder, Cursor, ListStyle, Overlap, Place, Tree }
 import ./commas { Commas, next_token, symbol, word }
 
 type Use = after_list | closer | separator
@@ -37,4 +37,47 @@ test "a comment before such a token doesn't swallow an item that's added" {
   var batch = batch_for(tree, use)
   batch.add_item(:end_of(try tree.root().child(0)), word("x"))
   expect batch.apply().tree.text() == "a, b, // c\nx\nd\n"
+}
+
+data Word { has_comment: Bool, ends_line: Bool }
+type Words = List<Word> where 1 <= it.size <= 5
+
+// The numbers pick among the words.
+type Change = add(u8) | move(u8, u8)
+type Changes = List<Change> where it.size <= 3
+
+fn all_of(tree: Tree<Commas>, kind: Commas) -> List<Cursor<Commas>> {
+  tree.root().walk().filter(cursor => cursor.kind() == kind)
+}
+
+test "no call on an item lets such a comment swallow anything" (
+  words: Words,
+  changes: Changes,
+  use: Use,
+  is_after: Bool,
+) {
+  var source = ""
+  for index, next in words {
+    ends_line = next.has_comment or next.ends_line or use == :separator or index == words.size - 1
+    source.add(
+      "w{if next.has_comment { " // c" } else { "" }}{if ends_line { "\n" } else { ", " }}"
+    )
+  }
+
+  tree = parse_lines(source, use)
+  items = all_of(tree, :word)
+  var batch = batch_for(tree, use)
+  for change in changes {
+    (:add(at) | :move(_, at)) = change
+    anchor = items[Int(at) % items.size]
+    place: Place<Commas> = if is_after { :after(anchor) } else { :before(anchor) }
+    match change {
+      :add(_) => batch.add_item(place, word("x"))
+      :move(item, _) => batch.move_item(items[Int(item) % items.size], place)
+    }
+  }
+
+  rewrite = batch.apply() catch Overlap(_) { return }
+  expect all_of(commas.parse(rewrite.tree.text()), :comment).map(comment => comment.text())
+    == all_of(tree, :comment).map(comment => comment.text())
 }
