@@ -82,7 +82,7 @@ fn Cursor.ahead_of(self, offset: Size) -> Ahead {
     token = token.token_holding(token.end()) else return :end_of_file
   }
 
-  if token.node.role() == :space { :line_break } else { :text }
+  if token.node.is_break() { :line_break } else { :text }
 }
 
 fn Cursor.follows_comment_on_line(self) -> Bool {
@@ -101,6 +101,10 @@ fn Cursor.has_code_after_on_line(self) -> Bool {
 }
 
 // Some grammars have a token of code for the end of a line, or of the file.
+fn Node.is_break(self) -> Bool {
+  @has_line_break() and (@role() == :space or @token_text()?.is_blank() == true)
+}
+
 fn Node.is_visible_code(self) -> Bool {
   not @is_trivia() and not (@token_text()?.is_blank() else (@width() == 0))
 }

@@ -169,7 +169,7 @@ fn OldList.is_last_on_line(self, at: Size) -> Bool {
   if @pieces[at].node.ends_line() { return true }
 
   next = @pieces.get(@skip_blanks(at + 1)) else return @cursor.ahead_of(@cursor.end()) != :text
-  next.part == :line_break
+  next.node.is_break()
 }
 
 fn OldList.skip_blanks(self, start: Size) -> Size {

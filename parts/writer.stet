@@ -82,7 +82,7 @@ fn Writer.would_pad_comment(self, line_break: Piece<K>?) -> Bool {
 }
 
 fn Writer.write_text(edit self, piece: Piece<K>) {
-  if @owed.take() is some(need) { @start_line(need.indentation) }
+  if @owed.take() is some(need) and not piece.node.is_break() { @start_line(need.indentation) }
   if @is_indented and @written.is_empty() and @has_dropped_line { @drop_blanks() }
   @write_blanks(keeps_earlier: piece.leads)
   @written.push(piece)
