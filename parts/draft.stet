@@ -189,6 +189,13 @@ fn punctuate_item<K: Kind>(drafts: [Draft<K>], wanted: Node<K>?) -> List<Draft<K
   claim count_of(result, :separator) == Int(wanted is not none)
   claim if drafts[0].is_part(:item) { result.size > 0 and result[0].is_part(:item) }
 
+  // No label comes after a new separator.
+  claim if not drafts.any(next => next.is_part(:separator)) {
+    every at, next in result {
+      if next.is_part(:separator) { not result[at + 1..].any(later => later.is_label()) }
+    }
+  }
+
   node = wanted else return without_separators(drafts)
   if drafts.find_last_where(next => next.is_part(:separator)) is some(last) {
     prove identical(drafts, drafts[..last] + [drafts[last]] + drafts[last + 1..])
