@@ -165,6 +165,28 @@ fn try_commas(count: Int) {
   report(edit since, "reverse, and print", batch.apply().tree.text() == names.reversed().join(","))
 }
 
+// Each item has a label, and the last has as many again before its bracket.
+fn try_labels(count: Int) {
+  Console.print("A line of {count} items with labels")
+  (comma, label) = (Node.token(Kind.symbol, ","), Node.token(Kind.comment, "/**/"))
+  names = List.filled_by(count, n => "{n}")
+  nodes = names.flat_map(name => [Node.token(Kind.name, name), label, comma])
+  inside = nodes[..nodes.size - 1] + List.filled(count, label)
+  (open, close) = (Node.token(Kind.symbol, "("), Node.token(Kind.symbol, ")"))
+  tree = Tree.new(Node.branch(Kind.sum, [open] + inside + [close]))
+  style = ListStyle<Kind> { kind: :sum, separator: comma, brackets: ("(", ")"), space: :space }
+  var items = names.map(name => "{name}/**/")
+  items[count - 1].add("/**/".repeat(count))
+
+  var since = Clock.monotonic(), batch = Batch.new(tree, [style])
+  for item in reverse tree.root().children() {
+    if item.kind() == :name { batch.move_item(item, :end_of(tree.root())) }
+  }
+
+  is_reversed = batch.apply().tree.text() == "({items.reversed().join(",")})"
+  report(edit since, "reverse, and print", is_reversed)
+}
+
 fn main() {
   count = if Env.args() is [arg] { arg.to_int() else fail BadCount {} } else { 100_000 }
   if count < 1 { fail BadCount {} }
@@ -174,4 +196,5 @@ fn main() {
   try_shared(count)
   try_items(count)
   try_commas(count)
+  try_labels(count)
 }
