@@ -130,8 +130,8 @@ batch.add_item(:end_of(list), Node.token(Kind.word, "new"))
   calls. So to sort a list, move each item to its end.
 - Each item but the last ends up with one separator, and the last has one if the list ended in one.
 - An item takes along the comments that the rule gives to it or to the separator after it. If the
-  closing bracket comes next, on the line where the item ends, it takes those that the rule gives to
-  the bracket too. Other comments and blank lines stay.
+  closing bracket comes next, on the line where the item ends, it also takes those that the rule
+  gives to the bracket, up to any of several lines. Other comments and blank lines stay.
 - A new separator comes after each comment that followed its item and had code after it on its line,
   and before any other. So adding x to `f(a /* on a */)` gives `f(a /* on a */, x)`, while
   `a // on a` becomes `a, // on a`.
@@ -171,7 +171,7 @@ lines, that took 0.4 s to add one item, and 1 s to reverse them all, so put many
 - Only the calls on items take a comment back from a closing bracket. In `f(a /* on a */)`, if a is
   a token, `comments` and `move_with_comments` count it as the bracket's.
 - Wrap a list that has no brackets with `wrap_list`. Otherwise the comments of its first and last
-  items are outside it, and stay where they are.
+  items are outside it and stay where they are, as does one that a batch moves to either end.
 - The text inside an item is never indented anew. And if an item ends in a list with no brackets, a
   comment that comes to follow it stays outside it, though a new parse would put it in that list.
 - `insert`, `move` and `replace` are exact, and never add a break. Inserting `b` after the comments
@@ -214,8 +214,9 @@ lines, that took 0.4 s to add one item, and 1 s to reverse them all, so put many
   and its comments are found is only tested.
 - **Items.** A call on an item records just what you name, and if it's refused it leaves the batch
   as it was. The step that puts in separator tokens keeps the items in order, and leaves one between
-  each two, and one after the last just if it's told that the list ended in one. The steps before
-  and after it, which order the items and lay them out, are only tested. So is which calls are
+  each two, and one after the last just if it's told that the list ended in one. It never puts a
+  new one before a comment that it's told has to come first. The steps before and after it, which
+  find those comments, order the items and lay them out, are only tested. So is which calls are
   refused, and which overlap.
 - **Comments.** A node only owns trivia that's right beside it, and no token is owned by two nodes.
   The default rule is proved not to give away more than a gap has. For a rule of your own, that's
@@ -242,6 +243,11 @@ The rest is only tested:
   comment is whole, is beside its item and still ends or has its line, and that the text outside the
   lists is the same. Each batch is also compared with the same batch on a new parse. For the demo's
   entries, the whole tree is compared with a new parse. The exact spaces are tested by examples.
+- Under the default rule, a comment between an item and its comma or bracket on one line is followed
+  through runs of batches, to see that it stays with that item and is removed with it.
+- An item is added to generated lists and removed again, to see that no comment is lost. That's done
+  under three rules for lists with brackets and commas, and under the default for other lists. A
+  rule of your own could still give an old comment to the new item.
 - The shape that `wrap` gives a tree, and when a mark goes stale, are compared with another model.
   `wrap_list` is compared with the same text in no list, and a parse that has absent parts with one
   that has none. So it's only tested that a branch doesn't hold its neighbor's comments.
