@@ -95,7 +95,7 @@
 - An item that leaves from between two others on a line takes the spaces after it. The last on a
   line takes those before it.
 - An item that gets a line of its own leaves a bracket's comments on that bracket's side of it. So
-  under a rule that gives `]` the comment in `a // c\n]`, an item that's put after a comes before it.
+  under a rule that gives `]` the comment in `a // c\n]`, what's put after a comes before it.
 - In an empty list, items go after the opening bracket's comments and before any others that are the
   closing bracket's or on a later line. `[ ]` becomes `[ c ]`. If it has no brackets, the opening
   line is that of the code before it.

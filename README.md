@@ -171,7 +171,7 @@ lines, that took 0.4 s to add one item, and 1 s to reverse them all, so put many
 - Only the calls on items take a comment back from a closing bracket. In `f(a /* on a */)`, if a is
   a token, `comments` and `move_with_comments` count it as the bracket's.
 - Wrap a list that has no brackets with `wrap_list`. Otherwise the comments of its first and last
-  items are outside it and stay where they are, as does one that a batch moves to either end.
+  items are outside it, and stay where they are. One that's moved to either end is left outside too.
 - The text inside an item is never indented anew. And if an item ends in a list with no brackets, a
   comment that comes to follow it stays outside it, though a new parse would put it in that list.
 - `insert`, `move` and `replace` are exact, and never add a break. Inserting `b` after the comments
