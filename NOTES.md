@@ -1,14 +1,18 @@
 # Notes
 
 ## Open questions about the spec
-- Whose is a comment of several lines between the last item and its closing bracket? The two aren't
-  on one line then, so it's taken to stay where the rule puts it. The comments before it on the
-  item's line are still the item's, or rule 14 would break when a removal brings them together.
-- May an item that's added to `f(/* none */)` break the line? On one line the comment would be the
-  new item's, on either side of it, and rule 15 would break. So it's taken to get a line of its own.
-  A trailing separator would also do, but some grammars allow none.
-- Is rule 15 meant for any comment rule? One could give every comment to the new item, so it's only
-  promised for the default.
+- Is a line shifted if it begins inside a string or a comment of several lines? Its blanks are that
+  token's text and not spaces, and changing them could change a setting's value. So it's taken to
+  stay. So does a line whose code comes right after other code that holds the break, as in a string
+  that's lexed in parts. A token of code that's only a break ends a line as a space does.
+- Which line does an item join, if the old one begins inside an item that leaves? Moving g after b
+  in `[g(\n  x), b]` would shift x, though g's first line is as far in as before, and rule 16 would
+  break. So it's taken to join the line where the item that leaves began.
+- Does rule 16 hold if another edit of the batch changes the indentation of the line that an item
+  joins, or puts a node of several lines before it there? The old tree is taken to decide, as the
+  ticket says, so two items that join one line are shifted alike. But an item isn't shifted if it
+  follows one that isn't, on a line that's indented as its old one was. Otherwise sorting a sorted
+  list could change it.
 
 ## Rules that must always hold
 1. Printing my tree gives back my source, byte for byte, however broken it is.
@@ -31,7 +35,10 @@
 13. After those calls, later batches give the text that they'd give on a new parse.
 14. A comment that's between an item and its comma or closing bracket, all on one line, is still
     that item's after any calls on items, under the default rule.
-15. Adding an item and then removing it loses no comment that was in the file.
+15. Adding an item and then removing it loses no comment that was in the file, under the default
+    rule.
+16. A line that's shifted is as far in from its item's first line as it was before.
+17. An item whose old and new indentation are the same keeps its text, byte for byte.
 
 ## Other rules that a user would notice
 - The builder cuts a space token after each "\n", and emits nothing for an empty one.
@@ -107,3 +114,8 @@
   they go on the next, one step further in.
 - Where breaks are the separator and an item doesn't start its line, what's put beside it gets that
   line's indentation.
+- An item that begins with a space of its own is given no indentation at the start of a line, so its
+  later lines aren't shifted there either.
+- An item that's moved with a comment of several lines, and begins on that comment's last line,
+  isn't shifted, since that line stays as it was.
+- Blanks that an item ends in, after its last break, aren't shifted.
