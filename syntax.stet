@@ -42,8 +42,10 @@ part parts/label
 part parts/draft
 part parts/arrival
 part parts/writer
+part parts/new_line
 part parts/item_splices
 part parts/needs
+part parts/shift
 part parts/list_end
 
 import splitmix

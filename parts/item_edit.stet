@@ -10,7 +10,8 @@ pub type Place<K: Kind> = before(Cursor<K>) | after(Cursor<K>) | end_of(Cursor<K
 type ItemEdit<K: Kind> { number: Size, node: Node<K>, taken: Cursor<K>?, place: Place<K>? }
 
 // Adds an item, with the separator, spaces and line break that it needs there. Items that are sent
-// to one place come in the order of the calls.
+// to one place come in the order of the calls. Write an item of several lines as if it stood at the
+// left margin, and they're all indented to suit.
 pub fn Batch.add_item(edit self, place: Place<K>, item: Node<K>) fails WrongTree | BadListEdit {
   claim if succeeds { @records(old self, item, none, place) } else { identical(self, old self) }
 
@@ -28,7 +29,8 @@ pub fn Batch.remove_item(edit self, item: Cursor<K>) fails WrongTree | BadListEd
   @size += 1
 }
 
-// Moves an item and its comments, within its list or to another. Pointers to them follow.
+// Moves an item and its comments, within its list or to another. Pointers to them follow. The
+// item's later lines are shifted as far as its first is.
 pub fn Batch.move_item(edit self, item: Cursor<K>, place: Place<K>) fails WrongTree | BadListEdit {
   claim if succeeds {
     @records(old self, item.node, item, place)

@@ -82,7 +82,9 @@ fn Rewrite.tidied(self, lists: [NewList<K>]) -> Rewrite<K> {
   proved require @tidying is none
   claim identical(result.edits, @edits)
 
-  spaces = Pass.new(@tree.node, @tree.meet_needs(@place_needs(lists)).sorted_splices())
+  var spacing = @tree.meet_needs(@place_needs(lists))
+  spacing.shift_items(self, lists)
+  spaces = Pass.new(@tree.node, spacing.sorted_splices())
   spaced = Tree { ..@tree, node: spaces.root }
   loose = lists.filter_map(list => {
     if list.has_loose_ends {
@@ -100,8 +102,9 @@ fn Rewrite.tidied(self, lists: [NewList<K>]) -> Rewrite<K> {
 type NewList<K: Kind> {
   position: Size,
   children: List<Piece<K>>,
-  // Each has how many of the children come before it.
+  // Each of these has how many of the children come before it.
   needs: List<(Size, Need)>,
+  shifts: List<(Size, Shift)>,
   // Whether it comes last in the file, and leaves no line open there.
   ends_last_line: Bool,
   has_loose_ends: Bool,
@@ -119,10 +122,12 @@ fn Batch.lay_out(self, lists: [OldList<K>]) -> List<NewList<K>> {
     var writer = Writer.new(list)
     for next in draft(lists, list, requests, line_break) { writer.write(next) }
     writer.finish(list)
+    shifts = writer.find_shifts(lists, list)
     new_lists.push(NewList {
       position: list.cursor.position,
       children: writer.written,
       needs: writer.needs,
+      shifts,
       ends_last_line: list.ends_file() and writer.is_line_empty,
       has_loose_ends: list.has_loose_ends(),
       line_break,

@@ -26,16 +26,26 @@ type PlacedNeed<K: Kind> { position: Size, need: Need, line_break: Node<K>, spac
 fn Rewrite.place_needs(self, lists: [NewList<K>]) -> List<PlacedNeed<K>> {
   var placed = List<PlacedNeed<K>>(), near = Tree { ..@tree, node: @edits.root }.root()
   for list in lists {
-    near = near.seek(@edits.carry(list.position) else panic("a list that's edited stays"))
+    near = @edited_list(list, near)
     for (index, need) in list.needs {
-      slot = near.span_of_children(index, index).from
-      position = @breaks.carry(slot) else panic("adding breaks takes nothing out")
+      position = @position_in(near, index)
       placed.push(PlacedNeed { position, need, line_break: list.line_break, space: list.space })
     }
   }
 
   placed.sort_by_int(each => each.position)
   placed
+}
+
+// Finds a list in the tree that the edits gave, setting out from another node of that tree.
+fn Rewrite.edited_list(self, list: NewList<K>, near: Cursor<K>) -> Cursor<K> {
+  near.seek(@edits.carry(list.position) else panic("a list that's edited stays"))
+}
+
+// The position after `count` of such a list's children, once the breaks have been added.
+fn Rewrite.position_in(self, list: Cursor<K>, count: Size) -> Size {
+  slot = list.span_of_children(count, count).from
+  @breaks.carry(slot) else panic("adding breaks takes nothing out")
 }
 
 // Returns a batch that adds what the needs call for.

@@ -39,7 +39,7 @@ test moving {
   "a", "before b", "[a /* on a */, (b)]"                   => "[(a /* on a */, b)]"
   "a", "end (", "[\n  a, // one\n  ()\n]"                  => "[\n  (a // one\n  )\n]"
   "a", "after b", "[\n\t// 1\n\t\t// 2\n\ta,\n  (b, c)\n]" => "[\n  (b,\n  // 1\n  // 2\n  a, c)\n]"
-  "k", "after b", "[\n k: [\n  1\n ],\n (\n    b\n )\n]"   => "[\n (\n    b,\n    k: [\n  1\n ]\n )\n]"
+  "k", "after b", "[\n k: [\n  1\n ],\n (\n    b\n )\n]"   => "[\n (\n    b,\n    k: [\n     1\n    ]\n )\n]"
   "b", "end (", "[a, b, // on b\n c] (\n)"                 => "[a,\n c] (\n   b // on b\n)"
   "a", "after b", "[ a\n, // on a\n  b]"                   => "[\n  b,\n  a // on a\n  ]"
 }

@@ -1,0 +1,117 @@
+// The later lines of an item that's added or moved.
+
+import syntax { Node, Tree }
+import ./commas { Commas, Lexer, batch_of, find, parse, place, symbol, word }
+
+fn moved(tree: Tree<Commas>, items: Str, target: Str) -> Tree<Commas> {
+  var batch = batch_of(tree)
+  for item in items.words() { batch.move_item(find(tree, item), place(tree, target)) }
+  batch.apply().tree
+}
+
+fn moving(items: Str, target: Str, source: Str) -> Text {
+  moved(parse(source), items, target).text()
+}
+
+fn member(nodes: [Node<Commas>]) -> Node<Commas> { Node.branch(Commas.member, nodes) }
+
+fn space(text: Str) -> Node<Commas> { Node.token(Commas.space, text) }
+
+fn item_of(text: Str) -> Node<Commas> { parse(text).root_node().children()[0] }
+
+fn added(tree: Tree<Commas>, item: Node<Commas>, target: Str) -> Tree<Commas> {
+  var batch = batch_of(tree)
+  batch.add_item(place(tree, target), item)
+  batch.apply().tree
+}
+
+fn adding(item: Str, target: Str, source: Str) -> Text {
+  added(parse(source), item_of(item), target).text()
+}
+
+test "a group that's moved in and out again is as it was" {
+  source = "\{\n  font: \{\n    size: 12\n  },\n  editor: \{\n    wrap: true\n  }\n}\n"
+  inside = moved(parse(source), "font", "after wrap")
+  expect inside.text()
+    == "\{\n  editor: \{\n    wrap: true,\n    font: \{\n      size: 12\n    }\n  }\n}\n"
+  expect moved(inside, "font", "before editor").text() == source
+}
+
+test "a comment's line is shifted, and a blank one isn't" {
+  source = "\{\n  editor: \{\n    // On font.\n    font: \{\n      // On size.\n      size: 12,\n\n      bold: true\n    },\n    wrap: true\n  }\n}\n"
+  expect moved(parse(source, lexer: each(Lexer.all)), "font", "before editor").text()
+    == "\{\n  // On font.\n  font: \{\n    // On size.\n    size: 12,\n\n    bold: true\n  },\n  editor: \{\n    wrap: true\n  }\n}\n"
+}
+
+test "an item is added as if it stood at the left margin" {
+  expect adding("\{\r\n\tx: 1\r\n}", "after b", "[\r\n\ta,\r\n\t[\r\n\t\tb\r\n\t]\r\n]")
+    == "[\r\n\ta,\r\n\t[\r\n\t\tb,\r\n\t\t\{\r\n\t\t\tx: 1\r\n\t\t}\r\n\t]\r\n]"
+}
+
+test "the ticket's other moves" {
+  expect moving("\{", "after a", "[\n  \{\n    x: 1\n  },\n  [\n    f(a, b)\n  ]\n]")
+    == "[\n  [\n    f(a, \{\n      x: 1\n    }, b)\n  ]\n]"
+  expect moving(
+    "\{",
+    "before [\n    a",
+    "[\n  [\n    a,\n    \{\n      x: 1,\n// y: 2,\n      z: 3\n    }\n  ]\n]",
+  ) == "[\n  \{\n    x: 1,\n// y: 2,\n    z: 3\n  },\n  [\n    a\n  ]\n]"
+  expect moving("\{", "end [\n  ]", "[\n  \{\n    x: 1\n  },\n  [\n  ]\n]")
+    == "[\n  [\n    \{\n      x: 1\n    }\n  ]\n]"
+  expect moving("\{", "after b", "[\n  \{\n       x: 1\n   },\n  b\n]")
+    == "[\n  b,\n  \{\n       x: 1\n   }\n]"
+}
+
+test "a tab matches only a tab" {
+  expect moving("\{", "after b", "[\n\t\{\n\t x,\n        y,\n \tz\n\t}\n] (\n  b\n)")
+    == "[\n] (\n  b,\n  \{\n   x,\n        y,\n \tz\n  }\n)"
+}
+
+test adding {
+  "(\n \n\r\n\t\r\nx)", "after a", "[\n  a\n]"   => "[\n  a,\n  (\n \n\r\n\t\r\n  x)\n]"
+  "(\n x\n)", "end [", "\tk: []"                 => "\tk: [(\n\t x\n\t)]"
+  "(\n x\n)", "after b", "[\n  a, b // c\n]"     => "[\n  a, b, // c\n  (\n   x\n  )\n]"
+  "(\n x\n)", "after \{", "[\{\n   a}, b]"       => "[\{\n   a}, (\n    x\n   ), b]"
+  "(\n x\n)", "before a", "[\n    // c\n  a, b]" => "[\n    (\n     x\n    ),\n    // c\n  a, b]"
+  "(\n/* c\n */\n)", "after a", "[\n  a\n]"      => "[\n  a,\n  (\n  /* c\n */\n  )\n]"
+}
+
+// The text of an item that's made by hand, once it's on a line that's indented by a tab.
+fn indented(nodes: [Node<Commas>]) -> Text {
+  list = find(added(parse("\t[a]"), member(nodes), "after a"), "[")
+  list.find_child(:member)?.text() else panic("it was added")
+}
+
+test "a string of several lines keeps its text, even if it's lexed in parts" {
+  expect indented([word("'x\n y\n'"), space("\n"), word("z")]) == "'x\n y\n'\n\tz"
+  expect indented([word("<<END\n"), word(" x\n"), word("END")]) == "<<END\n x\nEND"
+}
+
+test "a line is shifted however its spaces are cut into tokens" {
+  (x, y) = (word("x"), word("y"))
+  expect indented([x, space(" \n \n "), space(" "), y]) == "x \n \n\t  y"
+  expect indented([x, space("\n"), space(""), space(" "), member([space(" "), y])]) == "x\n\t  y"
+  expect indented([x, space("\n"), space("\r"), space("\n"), y]) == "x\n\r\n\ty"
+  expect indented([x, symbol("\n"), symbol("\n"), y]) == "x\n\n\ty"
+  expect indented([x, space("\n"), y, space("\n"), space(" ")]) == "x\n\ty\n "
+}
+
+test "pointers follow all of a shifted item but the spaces that are replaced" {
+  tree = parse("[\n  k: \{\n    // c\n    x: 1\n  },\n  (\n    b\n  )\n]")
+  var batch = batch_of(tree)
+  batch.move_item(find(tree, "k"), place(tree, "after b"))
+  rewrite = batch.apply()
+  parts = find(rewrite.tree, "k").walk().list()
+  for index, part in find(tree, "k").walk().list() {
+    is_indentation = part.text() is "  " | "    "
+    expect rewrite.carry(part.pointer())
+      == if is_indentation { none } else { parts[index].pointer() }
+  }
+}
+
+test "the older calls shift nothing" {
+  tree = parse("[\n  \{\n    x\n  }\n] (\n    b\n)")
+  var batch = batch_of(tree)
+  batch.move_with_comments(find(tree, "\{"), find(tree, "b").after_comments())
+  expect batch.apply().tree.text() == "[\n] (\n    b\n  \{\n    x\n  }\n)"
+}
