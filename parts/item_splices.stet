@@ -115,14 +115,16 @@ type NewList<K: Kind> {
 fn Batch.lay_out(self, lists: [OldList<K>]) -> List<NewList<K>> {
   var new_lists = List<NewList<K>>()
   last_break = @tree.last_break()
-  for index, requests in @requests(lists) {
-    list = lists[index]
+  requests = @requests(lists)
+  may_shift = @item_edits.any(change => change.place is not none and change.node.has_line_break())
+  merged = if may_shift { merged_lines(lists, requests) } else { Map<Size, Line>() }
+  for index, list in lists {
     space = list.frame.style.space
     line_break = @tree.break_like(last_break.kind else space, last_break.is_crlf)
     var writer = Writer.new(list)
-    for next in draft(lists, list, requests, line_break) { writer.write(next) }
+    for next in draft(lists, list, requests[index], line_break) { writer.write(next) }
     writer.finish(list)
-    shifts = writer.find_shifts(lists, list)
+    shifts = writer.find_shifts(lists, list, merged)
     new_lists.push(NewList {
       position: list.cursor.position,
       children: writer.written,

@@ -6,7 +6,7 @@ part of syntax
 // The offset of the text after the indentation counts from the list's start, so it may be negative.
 type NewLine { indentation: Text, text_start: Int }
 
-fn Line.seen_from(self, offset: Size) -> NewLine {
+fn Line.seen_from(self, offset: Int) -> NewLine {
   NewLine { indentation: @indentation, text_start: @start + @indentation.size - offset }
 }
 
@@ -14,40 +14,104 @@ fn Piece.is_tall_arrival(self) -> Bool {
   @part == :item and @source is not :kept(_) and @node.has_line_break()
 }
 
+// A line that begins in an item or a comment that leaves becomes a part of the line where that
+// began. Returns what each such line becomes a part of, by its start.
+fn merged_lines<K: Kind>(lists: [OldList<K>], requests: [Requests<K>]) -> Map<Size, Line> {
+  var leaving = List<(Size, Line)>()
+  for index, list in lists {
+    for piece in list.pieces {
+      if not piece.node.has_line_break() or piece.node.ends_line() { continue }
+      if piece.owner is some(item)
+          and requests[index].is_taken[item]
+          and piece.child is some(child) {
+        cursor = child_of(Frozen.of(list.cursor), child)
+        leaving.push((cursor.start + piece.node.last_line(), cursor.line(list.first_line)))
+      }
+    }
+  }
+
+  var merged = Map<Size, Line>()
+  leaving.sort_by_int(((start, _)) => start)
+  for (start, line) in leaving { merged[start] = merged.get(line.start) else line }
+  merged
+}
+
 // Returns the items whose indentation has changed, by their indexes among what was written.
-fn Writer.find_shifts(self, lists: [OldList<K>], list: OldList<K>) -> List<(Size, Shift)> {
+fn Writer.find_shifts(
+  self,
+  lists: [OldList<K>],
+  list: OldList<K>,
+  merged: Map<Size, Line>,
+) -> List<(Size, Shift)> {
   if not @written.any(piece => piece.is_tall_arrival()) { return [] }
 
   node = Node.branch(list.cursor.kind(), @written.map(piece => piece.node))
   laid_out = Frozen.of(Tree { ..list.cursor.tree, node }.root())
-  var shifts = List<(Size, Shift)>()
+  var shifts = List<(Size, Shift)>(), earlier: Cursor<K>? = none, joined = ""
   for index, piece in @written {
     if not piece.is_tall_arrival() { continue }
 
+    item = child_of(laid_out, index)
+    line = @line_of(item, list, merged)
     from = piece.source.old_indentation(lists)
-    to = @line_of(list, child_of(laid_out, index)).indentation
-    if from != to { shifts.push((index, Shift { from, to })) }
+    var stays = item.start <= line.text_start and item.begins_with_space()
+    if earlier is some(other) and other.start < line.text_start < other.end() {
+      // It's on the last line of another arrival, so it joins the old line that that one did.
+      stays = line.indentation == from and shifts.last()?.0 != other.index
+    } else {
+      joined = line.indentation
+    }
+
+    if from != joined and not stays { shifts.push((index, Shift { from, to: joined })) }
+    earlier = item
   }
 
   shifts
 }
+
+fn Cursor.begins_with_space(self) -> Bool { @token_holding(@start)?.node.role() == :space }
 
 fn Source.old_indentation<K: Kind>(self, lists: [OldList<K>]) -> Text {
   :moved(from, child) = self else return ""
   child_of(Frozen.of(lists[from].cursor), child).line(lists[from].first_line).indentation
 }
 
-// Returns the line that a child of the laid out list starts on, once the needs have been met.
-fn Writer.line_of(self, list: OldList<K>, child: Cursor<K>) -> NewLine {
-  line = child.line()
-  earlier_needs = @needs.partition_point(((index, _)) => index <= child.index)
-  if @needs.get(earlier_needs - 1) is some((index, need)) {
-    first = child.sibling(index) else panic("the need is before a child")
-    if first.start >= line.start {
-      return NewLine { indentation: need.indentation, text_start: first.start }
+// Returns the line that an item of the laid out list starts on, once the needs have been met.
+fn Writer.line_of(self, item: Cursor<K>, list: OldList<K>, merged: Map<Size, Line>) -> NewLine {
+  last_need = @needs.get(@needs.partition_point(((index, _)) => index <= item.index) - 1)
+  var child = item
+  loop {
+    if last_need is some((index, need)) and index == child.index {
+      return NewLine { indentation: need.indentation, text_start: child.start }
+    }
+
+    child = child.previous_sibling() else break
+    if @last_line_in(child, list, merged) is some(line) { return line }
+  }
+
+  if list.is_line_start(0) { return child.line_from(0) }
+  (merged.get(list.first_line.start) else list.first_line).seen_from(list.cursor.start)
+}
+
+// Returns the line after a child's last break, not counting those that leave from a list inside it.
+fn Writer.last_line_in(
+  self,
+  child: Cursor<K>,
+  list: OldList<K>,
+  merged: Map<Size, Line>,
+) -> NewLine? {
+  if not child.node.has_line_break() { return none }
+
+  if @written[child.index].source is :kept(index) {
+    old_start = list.cursor.span_of_children(index, index).start
+    if merged.get(old_start + child.node.last_line()) is some(line) {
+      return if line.start > old_start { line.seen_from(old_start - child.start) } else { none }
     }
   }
 
-  is_begun_outside = line.start == 0 and not list.is_line_start(0)
-  if is_begun_outside { list.first_line.seen_from(list.cursor.start) } else { line.seen_from(0) }
+  child.line_from(child.start + child.node.last_line())
+}
+
+fn Cursor.line_from(self, start: Size) -> NewLine {
+  Line { start, indentation: @indentation_at(start) }.seen_from(0)
 }

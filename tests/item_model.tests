@@ -1,7 +1,7 @@
 // Edits generated lists, and reads the new text with the parser. The model only knows each list as
 // the names of its items, and says nothing of spaces. Every word and comment in a text is unique.
 
-import syntax { Attachment, Batch, CommentRule, Cursor, Gap, Node, Place, Tree }
+import syntax { Attachment, Batch, CommentRule, Cursor, Gap, Node, Overlap, Place, Tree }
 import ./commas { Commas, Lexer, batch_of, parse, word }
 
 // What comes between two pieces of code. Each "#" is numbered.
@@ -362,6 +362,12 @@ fn comment_texts(tree: Tree<Commas>) -> List<Text> {
   all_comments(tree).map(comment => Text(comment.text().trim()))
 }
 
+fn places_in(tree: Tree<Commas>) -> List<Place<Commas>> {
+  var places = lists_of(tree).map(list => Place<Commas>.end_of(list))
+  for item in lists_of(tree).flat_map(items_of) { places += [:before(item), :after(item)] }
+  places
+}
+
 test "adding an item anywhere and then removing it loses no comment" (
   growths: Growths,
   rule: Rule,
@@ -370,15 +376,78 @@ test "adding an item anywhere and then removing it loses no comment" (
 ) {
   tree = parse(source_of(growths), rule.rule(), lexer)
   item = if is_branch { Node.branch(Commas.member, [word("new")]) } else { word("new") }
-  var places = lists_of(tree).map(list => Place<Commas>.end_of(list))
-  for old_item in lists_of(tree).flat_map(items_of) {
-    places += [:before(old_item), :after(old_item)]
-  }
-
-  for place in places {
+  for place in places_in(tree) {
     var addition = batch_of(tree)
     addition.add_item(place, item)
     added = item_named(addition.apply().tree, "new") else panic("it was added")
     expect comment_texts(parse(text_without(added), lexer: lexer)) == comment_texts(tree)
+  }
+}
+
+fn indentation_of(item: Cursor<Commas>) -> Text {
+  text = item.tree.text()
+  start = text[..item.start].bytes.find_last('\n').map(at => at + 1) else 0
+  text[start..text.bytes.skip(start, ascii_set(" \t"))]
+}
+
+// The item's text, with each later line as far in from `to` as it was from `from`.
+fn shifted_text(item: Cursor<Commas>, from: Str, to: Str) -> Text {
+  var lines = List<Text>(), offset = item.start
+  for line in item.text().split('\n') {
+    is_in_token = item.tree.token_at(offset)?.start != offset
+    stays = lines.is_empty() or line.is_blank() or is_in_token or not line.starts_with(from)
+    lines.push(if stays { Text(line) } else { "{to}{line[from.size..]}" })
+    offset += line.size + 1
+  }
+
+  lines.join("\n")
+}
+
+// The new indentation is read from the new text, so this doesn't depend on how lists are laid out.
+test "wherever an item goes, its later lines go as far as its first" (
+  growths: Growths,
+  rule: Rule,
+  lexer: Lexer,
+  is_crlf: Bool,
+) {
+  ending = if is_crlf { "\r\n" } else { "\n" }
+  tree = parse(source_of(growths).replace("\n", ending), rule.rule(), lexer)
+  new = try parse("new: [ // c\n\tx\n\n]".replace("\n", ending), lexer: lexer).root().child(0)
+  tall_items = lists_of(tree).flat_map(items_of).filter(item => item.text().has('\n'))
+  for item in tall_items + [new] {
+    for place in places_in(tree) {
+      var batch = batch_of(tree)
+      if name_of(item) == "new" {
+        batch.add_item(place, item.node)
+      } else {
+        batch.move_item(item, place)
+      }
+
+      rewrite = batch.apply() catch Overlap(_) { continue }
+
+      now = item_named(rewrite.tree, name_of(item)) else panic("it has arrived")
+      (from, to) = (indentation_of(item), indentation_of(now))
+      expect now.text() == if from == to { item.text() } else { shifted_text(item, from, to) }
+    }
+  }
+}
+
+test "sorting a sorted list changes none of its items" (
+  growths: Growths,
+  rule: Rule,
+  lexer: Lexer,
+) {
+  tree = parse(source_of(growths), rule.rule(), lexer)
+  for list in lists_of(tree) {
+    var batch = batch_of(tree)
+    for item in items_of(list) { batch.move_item(item, :end_of(list)) }
+    sorted = batch.apply().tree
+    for item in items_of(list) {
+      now = item_named(sorted, name_of(item)) else panic("it has arrived")
+
+      // Sorting lines up the items of a ragged list.
+      if indentation_of(now) != indentation_of(item) { break }
+      expect now.text() == item.text()
+    }
   }
 }

@@ -115,3 +115,40 @@ test "the older calls shift nothing" {
   batch.move_with_comments(find(tree, "\{"), find(tree, "b").after_comments())
   expect batch.apply().tree.text() == "[\n] (\n    b\n  \{\n    x\n  }\n)"
 }
+
+test "a line that begins in an item that leaves counts as the line where that began" {
+  expect moving("(", "after b", "[(\n  x), b]") == "[b, (\n  x)]"
+  expect moving("(", each("after (", "before b"), "[(\n  x), b]") == "[(\n  x), b]"
+  expect moving("(", "after b", "[(\n  x), [b]]") == "[[b, (\n  x)]]"
+  expect moving("(", "after b", "[(\n  x) /* c\n */, [b]]") == "[[b, (\n  x) /* c\n */]]"
+  expect moving("(", "after \{", "[\{(\n  x)}]") == "[\{}, (\n  x)]"
+  expect moving("(", "after \{", "[\{\n a, (\n  x)}]") == "[\{\n a}, (\n  x)]"
+  expect moving("( \{", "end [", "[(\n  x), \{\n  y}]") == "[(\n  x), \{\n  y}]"
+}
+
+test "an item that begins on its comment's last line isn't shifted" {
+  expect moving("\{", "after b", "[\n/* c\n*/ \{\n x\n}] (\n  b\n)")
+    == "[\n] (\n  b,\n  /* c\n*/ \{\n x\n}\n)"
+}
+
+test "two items that join one line are shifted alike" {
+  tree = parse("  [a]")
+  var batch = batch_of(tree)
+  for text in ["(\n x)", "(\n y)"] { batch.add_item(place(tree, "after a"), item_of(text)) }
+  expect batch.apply().tree.text() == "  [a, (\n   x), (\n   y)]"
+}
+
+test "the new indentation is judged on the old tree" {
+  tree = parse("  [a]")
+  var batch = batch_of(tree)
+  batch.set_text(find(tree, "  "), "\t")
+  batch.replace(find(tree, "a"), item_of("(\nb)"))
+  batch.add_item(place(tree, "after a"), item_of("(\n x)"))
+  expect batch.apply().tree.text() == "\t[(\nb), (\n   x)]"
+}
+
+test "an item that starts a line with a space of its own isn't shifted" {
+  item = member([space(" "), word("x"), space("\n"), space(" "), word("y")])
+  expect added(parse("[\n\ta\n]"), item, "after a").text() == "[\n\ta,\n x\n y\n]"
+  expect added(parse("\t[a]"), item, "after a").text() == "\t[a,  x\n\t y]"
+}
