@@ -106,16 +106,7 @@ fn Batch.rejoin_line(edit self, last: Cursor<K>?, placed: PlacedNeed<K>) -> Bool
   claim if (old self).only_puts_spaces() { @only_puts_spaces() }
 
   end = last else return false
-  if end.after().position + 1 != placed.position { return false }
-
-  var code = end.previous_sibling() else return false
-  while code.node.is_blank() { code = code.previous_sibling() else return false }
-  if end.node.role() != :space or code.node.is_trivia() or code.node.ending() != :code {
-    return false
-  }
-
-  if code.node.ends_in_comment() { return false }
-
+  code = end.code_to_rejoin(placed.position) else return false
   is_spaced = code.byte_near(code.end() - 1) is some(byte) and not needs_no_space.has(byte)
   @add_splice(span_of(end.siblings(code.index + 1, end.index + 1)), [])
   if is_spaced {
@@ -123,6 +114,15 @@ fn Batch.rejoin_line(edit self, last: Cursor<K>?, placed: PlacedNeed<K>) -> Bool
   }
 
   true
+}
+
+// Returns the code whose line this token ends, if the list that's open at `position` can join it.
+fn Cursor.code_to_rejoin(self, position: Size) -> Cursor<K>? {
+  if @after().position + 1 != position or @node.role() != :space { return none }
+
+  var code = try @previous_sibling()
+  while code.node.is_blank() { code = try code.previous_sibling() }
+  if code.node.ending() != :code or code.node.ends_in_comment() { none } else { code }
 }
 
 fn Batch.add_space(edit self, position: Size, offset: Size, space: Node<K>) {

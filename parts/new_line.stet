@@ -81,7 +81,11 @@ fn Writer.line_of(self, item: Cursor<K>, list: OldList<K>, merged: Map<Size, Lin
   last_need = @needs.get(@needs.partition_point(((index, _)) => index <= item.index) - 1)
   var child = item
   loop {
-    if last_need is some((index, need)) and index == child.index {
+    if last_need is some((index, need)) and index == child.index and not @has_indented(child) {
+      if need.demand == :same_line and list.rejoined_line() is some(line) {
+        return (merged.get(line.start) else line).seen_from(list.cursor.start)
+      }
+
       return NewLine { indentation: need.indentation, text_start: child.start }
     }
 
@@ -91,6 +95,18 @@ fn Writer.line_of(self, item: Cursor<K>, list: OldList<K>, merged: Map<Size, Lin
 
   if list.is_line_start(0) { return child.line_from(0) }
   (merged.get(list.first_line.start) else list.first_line).seen_from(list.cursor.start)
+}
+
+// Says whether a child already has an indentation before it, which a need would leave as it is.
+fn Writer.has_indented(self, child: Cursor<K>) -> Bool {
+  last = child.token_holding(child.start - 1) else return @is_indented
+  last.node.is_blank() and last.is_indentation()
+}
+
+// The line before an empty list, if its first items can go back on that.
+fn OldList.rejoined_line(self) -> Line? {
+  end = try @cursor.token_before(@cursor.position, node => node.width() > 0)
+  if end.code_to_rejoin(@cursor.position + 1) is none { none } else { end.line() }
 }
 
 // Returns the line after a child's last break, not counting those that leave from a list inside it.

@@ -268,35 +268,90 @@ fn list_text(gaps: [Fillers], separator: Str) -> Text {
 
 type Bounds = no_brackets | no_opener | no_closer | no_separators
 
+fn Bounds.source(self, first: [Filler], gaps: [Fillers], is_last: Bool) -> Text {
+  inside = first.map(filler => filler.spelling).join("")
+    + list_text(gaps, if self == :no_separators { "\n" } else { "," })
+  ending = if is_last { "" } else { ";" }
+  match self {
+    :no_brackets => "use {inside}{ending}"
+    :no_opener => "use {inside}]{ending}"
+    :no_closer => "use [{inside}{ending}"
+    :no_separators => "[{inside}]{ending}"
+  }
+}
+
+fn Bounds.parse(self, source: Str, holds_trivia: Bool) -> Tree<Commas> {
+  if self == :no_separators { commas.parse(source) } else { parse_uses(source, holds_trivia) }
+}
+
+fn Bounds.style(self) -> ListStyle<Commas> {
+  style("[", "]", if self == :no_separators { none } else { symbol(",") })
+}
+
+fn places_in(list: Cursor<Commas>) -> List<Place<Commas>> {
+  var places: List<Place<Commas>> = [:end_of(list)]
+  for item in list.children().filter(child => child.kind() == :word) {
+    places += [:before(item), :after(item)]
+  }
+
+  places
+}
+
 test "in any kind of list, adding an item and then removing it loses no comment" (
   first: Fillers,
   gaps: Gaps,
   bounds: Bounds,
   is_last: Bool,
 ) {
-  inside = first.map(filler => filler.spelling).join("")
-    + list_text(gaps, if bounds == :no_separators { "\n" } else { "," })
-  ending = if is_last { "" } else { ";" }
-  tree = match bounds {
-    :no_brackets => parse_uses("use {inside}{ending}", holds_trivia: true)
-    :no_opener => parse_uses("use {inside}]{ending}", holds_trivia: true)
-    :no_closer => parse_uses("use [{inside}{ending}", holds_trivia: true)
-    :no_separators => commas.parse("[{inside}]{ending}")
-  }
-
-  styles = [style("[", "]", if bounds == :no_separators { none } else { symbol(",") })]
-  list = try tree.root().find_child(:list)
-  var places: List<Place<Commas>> = [:end_of(list)]
-  for item in list.children().filter(child => child.kind() == :word) {
-    places += [:before(item), :after(item)]
-  }
-
-  for target in places {
+  tree = bounds.parse(bounds.source(first, gaps, is_last), holds_trivia: true)
+  styles = [bounds.style()]
+  for target in places_in(try tree.root().find_child(:list)) {
     var addition = Batch.new(tree, styles)
     addition.add_item(target, word("x"))
     added = addition.apply().tree
     var removal = Batch.new(added, styles)
     removal.remove_item(word_at(added, "x"))
     expect removal.apply().tree.text().count("c") == tree.text().count("c")
+  }
+}
+
+fn tall_item() -> Node<Commas> { commas.parse("x:\n\ty").root_node().children()[0] }
+
+fn using_tall(source: Str) -> Text {
+  tree = parse_uses(source, holds_trivia: true)
+  var batch = uses_batch(tree)
+  batch.add_item(:end_of(tree.root().find_child(:list) else panic("the text has one")), tall_item())
+  batch.apply().tree.text()
+}
+
+test using_tall {
+  " use;"       => " use x:\n \ty;"
+  " use\n"      => " use x:\n \ty\n"
+  " use // c\n" => " use // c\n   x:\n   \ty\n"
+}
+
+test "an item that takes over an indentation from outside its list is shifted by that" {
+  tree = parse_uses("use\n a,\n   b", holds_trivia: false)
+  var batch = uses_batch(tree)
+  batch.remove_item(word_at(tree, "a"))
+  batch.add_item(:before(word_at(tree, "b")), tall_item())
+  expect batch.apply().tree.text() == "use\n x:\n \ty,\n   b"
+}
+
+test "in any kind of list, an added item's second line stays as far in from its first" (
+  first: Fillers,
+  gaps: Gaps,
+  bounds: Bounds,
+  is_last: Bool,
+  holds_trivia: Bool,
+) {
+  tree = bounds.parse(" " + bounds.source(first, gaps, is_last), holds_trivia)
+  for target in places_in(try tree.root().find_child(:list)) {
+    var batch = Batch.new(tree, [bounds.style()])
+    batch.add_item(target, tall_item())
+    lines = batch.apply().tree.text().lines().map(line => Text(line))
+    at = try lines.find_where(line => line.ends_with("x:"))
+    indentation = lines[at][..lines[at].size - lines[at].trim_start().size]
+    expect lines[at + 1].starts_with("{indentation}\ty")
   }
 }
