@@ -83,6 +83,7 @@ fn Rewrite.tidied(self, lists: [NewList<K>]) -> Rewrite<K> {
   claim identical(result.edits, @edits)
 
   var spacing = @tree.meet_needs(@place_needs(lists))
+  first_shift = spacing.splices.size
   spacing.shift_items(self, lists)
   spaces = Pass.new(@tree.node, spacing.sorted_splices())
   spaced = Tree { ..@tree, node: spaces.root }
@@ -94,7 +95,11 @@ fn Rewrite.tidied(self, lists: [NewList<K>]) -> Rewrite<K> {
     }
   })
 
-  ends = Pass.new(spaced.node, spaced.settle_ends(loose).sorted_splices())
+  indented = spacing.splices[first_shift..].filter_map(splice => {
+    if splice.span.from == splice.span.to { spaces.carry(splice.span.to) } else { none }
+  })
+
+  ends = Pass.new(spaced.node, spaced.settle_ends(loose, indented).sorted_splices())
   Rewrite { ..self, tree: Tree { ..@tree, node: ends.root }, tidying: Tidying { spaces, ends } }
 }
 

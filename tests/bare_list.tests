@@ -355,3 +355,26 @@ test "in any kind of list, an added item's second line stays as far in from its 
     expect lines[at + 1].starts_with("{indentation}\ty")
   }
 }
+
+// Moves the first section after the second.
+fn swap_sections(tree: Tree<Kind>) -> Tree<Kind> {
+  sections = all_of(tree, :section)
+  var batch = Batch.new(tree, [ListStyle<Kind> { kind: :file, separator: none, space: :space }])
+  batch.move_item(sections[0], :after(sections[1]))
+  batch.apply().tree
+}
+
+test "an entry owns the indentation that it's given when its section is shifted" {
+  tree = swap_sections(grammar.parse("[a]\nx = 1\ny = 2\n  [b]\n"))
+  expect tree.text() == "  [b]\n  [a]\n  x = 1\n  y = 2\n"
+
+  var batch = Batch.new(tree)
+  batch.remove_with_comments(find_entry(tree, "x"))
+  expect batch.apply().tree.text() == "  [b]\n  [a]\n  y = 2\n"
+}
+
+test "shifting a section gives the tree that parsing would" (lines: Lines) {
+  (first, last) = each(("[a]\n", "  [b]\n"), ("  [a]\n", "[b]\n"))
+  tree = swap_sections(grammar.parse(first + lines.map(line => line.spelling).join("") + last))
+  expect outline(tree) == outline(grammar.parse(tree.text()))
+}
