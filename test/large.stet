@@ -187,6 +187,27 @@ fn try_labels(count: Int) {
   report(edit since, "reverse, and print", is_reversed)
 }
 
+// Moves each section but the last, which is indented, to the end of the file.
+fn with_sections_moved(tree: Tree<Kind>) -> Tree<Kind> {
+  sections = tree.root().children().filter(child => child.kind() == :section)
+  var batch = Batch.new(tree, [ListStyle<Kind> { kind: :file, separator: none, space: :space }])
+  for section in sections[..sections.size - 1] { batch.move_item(section, :end_of(tree.root())) }
+  batch.apply().tree
+}
+
+fn try_shifts(count: Int) {
+  Console.print("{count} entries that are moved further in")
+  one = grammar.parse("[a]\n" + "# c\nx = 1\n".repeat(count) + "  [z]\n")
+  many = grammar.parse("[a]\nx = 1\n".repeat(count) + "  [z]\n")
+
+  var since = Clock.monotonic()
+  is_shifted =
+    with_sections_moved(one).text() == "  [z]\n  [a]\n" + "  # c\n  x = 1\n".repeat(count)
+  report(edit since, "in one section, and print", is_shifted)
+  are_shifted = with_sections_moved(many).text() == "  [z]\n" + "  [a]\n  x = 1\n".repeat(count)
+  report(edit since, "a section each, and print", are_shifted)
+}
+
 fn main() {
   count = if Env.args() is [arg] { arg.to_int() else fail BadCount {} } else { 100_000 }
   if count < 1 { fail BadCount {} }
@@ -197,4 +218,5 @@ fn main() {
   try_items(count)
   try_commas(count)
   try_labels(count)
+  try_shifts(count)
 }

@@ -181,3 +181,57 @@ test "one batch can add to every list, if they share one line or are all nested"
 
   expect batch.apply().tree.text() == expected
 }
+
+// Moves an item from the start of "(item,\n b)" to its end, where b has this indentation.
+fn moved_down(item: Node<Toy>, indentation: Str) -> Node<Toy> {
+  rest = [word(","), space("\n"), space(indentation), word("b"), word(")")]
+  tree = Tree.new(group([word("("), item] + rest))
+  first = tree.root().children()[1]
+  var batch = Batch.new(tree, [group_style(word(","))])
+  batch.move_item(first, :end_of(tree.root()))
+  rewrite = batch.apply()
+  rewrite.tree.find(rewrite.carry(first.pointer()) else panic("it was moved")).node
+}
+
+test "an item's lines aren't visited if its indentation stays the same" {
+  var item = group([word("a"), space("\n"), word("a")])
+  for _ in 0..40 { item = group([item, item]) }
+  expect moved_down(item, "").width() == 3 * width
+}
+
+test "a line is shifted without being searched, however long it is" {
+  long = huge_tree().root_node()
+  expect moved_down(group([long, space("\n"), long]), " ").width() == 2 * width + 2
+}
+
+test "an item of any depth can be shifted" {
+  var item = word("a")
+  is_left_deep = each(true, false)
+  for _ in 0..30_000 {
+    item = group(
+      if is_left_deep { [item, space("\n"), word("a")] } else { [word("a"), space("\n"), item] }
+    )
+  }
+
+  expect moved_down(item, " ").text() == "a" + "\n a".repeat(30_000)
+}
+
+test "one batch can shift an item into every list, if they share one line or are all nested" {
+  count = 10_000
+  var node = group([word("("), word(")")])
+  if each(true, false) {
+    for _ in 1..count { node = group([word("("), node, word(")")]) }
+  } else {
+    node = Node.branch(Toy.file, List.filled(count, node))
+  }
+
+  tree = Tree.new(Node.branch(Toy.file, [space("\t"), node]))
+  var batch = Batch.new(tree, [group_style(word(","))])
+  for cursor in tree.root().walk() {
+    if cursor.kind() == :group {
+      batch.add_item(:end_of(cursor), group([word("x"), space("\n"), word("y")]))
+    }
+  }
+
+  expect batch.apply().tree.text().count("x\n\ty") == count
+}

@@ -3,7 +3,16 @@
 import syntax { Batch, Cursor, ListStyle, Node, Place, Tree }
 import ./commas { Commas, symbol, word }
 
-type Odd = word | missing | empty_token | holds_break | holds_comment | holds_indentation
+type Odd =
+  | word
+  | missing
+  | empty_token
+  | holds_break
+  | holds_comment
+  | holds_indentation
+  | tall
+  | holds_list
+
 type Filler = blank | line | lines | return_only | comment | comment_line | empty_space
 type Fillers = List<Filler> where it.size <= 3
 data Entry { odd: Odd, before: Fillers, after: Fillers }
@@ -27,6 +36,12 @@ fn odd_node(odd: Odd) -> Node<Commas> {
     :holds_break => Node.branch(Commas.member, [word("w"), space("\n")])
     :holds_comment => Node.branch(Commas.member, [word("w"), Node.token(Commas.comment, "//")])
     :holds_indentation => Node.branch(Commas.member, [space(" "), word("w")])
+    :tall =>
+      Node.branch(Commas.member, [word("w\n"), space("\n "), word("w"), space("\n"), space(" ")])
+    :holds_list => {
+      lines = Node.branch(Commas.list, [word("w"), space("\n")])
+      Node.branch(Commas.member, [space("\n"), Node.branch(Commas.member, []), lines])
+    }
   }
 }
 
