@@ -7,7 +7,15 @@ part of syntax
 type Shift { from: Text, to: Text }
 
 // Returns what becomes of the spaces that a line begins with, or none if the line stays as it is.
-fn Shift.applied_to(self, spaces: Str) -> Text? { @to + (try spaces.strip_prefix(@from)) }
+fn Shift.applied_to(self, spaces: Str) -> Text? {
+  claim (result is not none) == spaces.starts_with(@from)
+
+  // The line is as far in from the new indentation as it was from the old.
+  claim if result is some(shifted) { shifted.bytes == @to.bytes + spaces.bytes[@from.size..] }
+  claim if result is some(shifted) and @from == @to { shifted == spaces }
+
+  @to + (try spaces.strip_prefix(@from))
+}
 
 // Shifts the items that have arrived in these lists. The batch is of the rewrite's tree.
 fn Batch.shift_items(edit self, rewrite: Rewrite<K>, lists: [NewList<K>]) {
