@@ -86,6 +86,8 @@ fn Writer.line_of(self, item: Cursor<K>, list: OldList<K>, merged: Map<Size, Lin
         return (merged.get(line.start) else line).seen_from(list.cursor.start)
       }
 
+      // A line that has spaces of its own is given no more.
+      if child.begins_with_space() { return child.line_from(child.start) }
       return NewLine { indentation: need.indentation, text_start: child.start }
     }
 

@@ -293,6 +293,7 @@ test "each list has the items that were asked for, and each comment stays whole 
     parsed = parse(rewrite.tree.text(), rule.rule(), lexer)
     expect_as_planned(tree, plan, parsed)
     expect_comments_stay_near(tree, plan, parsed, rule)
+    expect_shifted(tree, plan, parsed)
 
     for node in tree.root()
         .walk()
@@ -401,6 +402,17 @@ fn shifted_text(item: Cursor<Commas>, from: Str, to: Str) -> Text {
   }
 
   lines.join("\n")
+}
+
+// Leaves out an item that joins a line, since the batch's other calls can change that line.
+fn expect_shifted(tree: Tree<Commas>, plan: Plan, parsed: Tree<Commas>) {
+  for name in plan.taken.filter(taken => not plan.removed.has(taken)) {
+    item = item_named(tree, name) else panic("it was moved")
+    now = item_named(parsed, name) else panic("it has arrived")
+    if line_around(now).0 == "" {
+      expect now.text() == shifted_text(item, indentation_of(item), indentation_of(now))
+    }
+  }
 }
 
 // The new indentation is read from the new text, so this doesn't depend on how lists are laid out.

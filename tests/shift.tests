@@ -1,6 +1,6 @@
 // The later lines of an item that's added or moved.
 
-import syntax { Node, Tree }
+import syntax { Attachment, Gap, Node, Tree }
 import ./commas { Commas, Lexer, batch_of, find, parse, place, symbol, word }
 
 fn moved(tree: Tree<Commas>, items: Str, target: Str) -> Tree<Commas> {
@@ -151,4 +151,11 @@ test "an item that starts a line with a space of its own isn't shifted" {
   item = member([space(" "), word("x"), space("\n"), space(" "), word("y")])
   expect added(parse("[\n\ta\n]"), item, "after a").text() == "[\n\ta,\n x\n y\n]"
   expect added(parse("\t[a]"), item, "after a").text() == "\t[a,  x\n\t y]"
+}
+
+fn all_to_previous(gap: Gap<Commas>) -> Attachment { Attachment { to_before: gap.trivia.size } }
+
+test "a line that's given a new break before it is joined with its old indentation" {
+  tree = parse("[ /* c */ (\n), \n  a, b]", all_to_previous)
+  expect moved(tree, "(", "after a").text() == "[ /* c */\n  a, (\n  ), b]"
 }
