@@ -5,9 +5,9 @@
   token's text and not spaces, and changing them could change a setting's value. So it's taken to
   stay. So does a line whose code comes right after other code that holds the break, as in a string
   that's lexed in parts. A token of code that's only a break ends a line as a space does.
-- Which line does an item join, if the old one begins inside an item that leaves? Moving g after b
-  in `[g(\n  x), b]` would shift x, though g's first line is as far in as before, and rule 16 would
-  break. So it's taken to join the line where the item that leaves began.
+- Which line does an item join, if the old one begins inside an item or a comment that leaves?
+  Moving g after b in `[g(\n  x), b]` would shift x, though g's first line is as far in as before,
+  and rule 16 would break. So it's taken to join the line where what leaves began.
 - Does rule 16 hold if another edit of the batch changes the indentation of the line that an item
   joins, or puts a node of several lines before it there? The old tree is taken to decide, as the
   ticket says, so two items that join one line are shifted alike. But an item isn't shifted if it

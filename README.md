@@ -139,6 +139,10 @@ batch.add_item(:end_of(list), Node.token(Kind.word, "new"))
   that line, spaced as the list's first two items that share one. In an empty list, items share the
   opening line unless the closing bracket starts a line or the list has a comment. Where breaks are
   the separator, an item always gets a whole line.
+- An item's later lines are shifted along with its first. Its old indentation is that of the line
+  where it began, or empty if it's added, so write a new item as if it stood at the left margin. Its
+  new indentation is that of the line that it's given or joins. Where a later line's spaces begin
+  with the old, compared as text, that much is replaced by the new. Other lines and blank ones stay.
 - A call fails with `BadListEdit` if it names no described list or item, or if that list's items and
   separators don't alternate.
 - Two of these calls overlap only if they take one item, or one is inside an item that the other
@@ -152,28 +156,35 @@ that has no break gets one if it's moved, or a line is moved after it. The break
 parser would have put it, so you can go on editing without parsing again.
 
 **Pointers.** Carry a pointer through each rewrite. It follows moves and `set_text`, and `carry`
-returns none once its node is removed or replaced. A pointer, cursor or slot that's used with
-another version of the tree fails with `WrongTree`. That's detected by a 64-bit hash, which catches
-mistakes but wouldn't stop text that was crafted to collide.
+returns none once its node is removed or replaced, as the indentation of a shifted line is. A
+pointer, cursor or slot that's used with another version of the tree fails with `WrongTree`. That's
+detected by a 64-bit hash, which catches mistakes but wouldn't stop text that was crafted to
+collide.
 
 **Cost.** A batch rebuilds each branch on the paths from its edits to the root once, and shares the
 rest. Nothing recurses, so a tree can be any depth. On one core, a file of 50 MB with a million
 entries took about 1 s to parse, 0.25 s to print, and 0.3 ms for each edit. The calls on items
 lay out the whole of each list that they edit, once for each batch. For a list of 100,000 commented
 lines, that took 0.4 s to add one item, and 1 s to reverse them all, so put many calls in one batch.
+An item's lines are only visited if its indentation changes, and shifting 200,000 took 0.3 s.
 
 ## What may surprise you
 - A comment that ended its line still does after a call on items, and one that had a line to itself
   still has. That can break a line: moving `a, // one` into `[b, c]` gives `[b, a, // one\nc]`. Some
   grammars allow no break there, so check the result if yours is one.
 - A new item is kept off the line of a comment that it would otherwise take, and lose when it's
-  removed. So adding x to `f(/* none */)` gives `f(\n  x\n/* none */)`.
+  removed. So adding x to `f(/* none */)` gives `f(\n  x\n/* none */)`. That adding and removing an
+  item loses no comment is only promised for the default rule.
 - Only the calls on items take a comment back from a closing bracket. In `f(a /* on a */)`, if a is
   a token, `comments` and `move_with_comments` count it as the bracket's.
 - Wrap a list that has no brackets with `wrap_list`. Otherwise the comments of its first and last
   items are outside it, and stay where they are. One that's moved to either end is left outside too.
-- The text inside an item is never indented anew. And if an item ends in a list with no brackets, a
-  comment that comes to follow it stays outside it, though a new parse would put it in that list.
+- Only spaces are shifted, so a line that begins inside a string or a block comment stays as it is.
+  If you lex a string in parts, make none of them a space or just a break, or it's taken for layout.
+- Layout is judged on the old tree. So if another edit of the batch changes the indentation of a
+  line that an item joins, the item's later lines still suit the old one.
+- If an item ends in a list with no brackets, a comment that comes to follow it stays outside it,
+  though a new parse would put it in that list.
 - `insert`, `move` and `replace` are exact, and never add a break. Inserting `b` after the comments
   of a last line `a #x` gives `a #xb`. A branch that ends in a list holds its last break, so its
   replacement needs one too.
@@ -218,6 +229,10 @@ lines, that took 0.4 s to add one item, and 1 s to reverse them all, so put many
   new one before a comment that it's told has to come first. The steps before and after it, which
   find those comments, order the items and lay them out, are only tested. So is which calls are
   refused, and which overlap.
+- **Shifting.** The step that works out one line's new spaces gives some exactly when the old ones
+  begin with the old indentation. They go as far past the new indentation as they went past the old,
+  and are unchanged if the two are the same. Finding an item's lines and its two indentations, and
+  putting the new spaces in the tree, are only tested.
 - **Comments.** A node only owns trivia that's right beside it, and no token is owned by two nodes.
   The default rule is proved not to give away more than a gap has. For a rule of your own, that's
   checked on every call, and one that does panics.
@@ -248,6 +263,10 @@ The rest is only tested:
 - An item is added to generated lists and removed again, to see that no comment is lost. That's done
   under three rules for lists with brackets and commas, and under the default for other lists. A
   rule of your own could still give an old comment to the new item.
+- Items of several lines are sent to every place in generated lists, and the new text is read, to
+  see that their later lines went as far as the first, and that none changed if that didn't. In
+  batches of several calls, that's checked for the items that start a line. A shifted section of the
+  demo's is compared with a new parse.
 - The shape that `wrap` gives a tree, and when a mark goes stale, are compared with another model.
   `wrap_list` is compared with the same text in no list, and a parse that has absent parts with one
   that has none. So it's only tested that a branch doesn't hold its neighbor's comments.
