@@ -212,38 +212,41 @@ An item's lines are only visited if its indentation changes, and shifting 200,00
   name, along with that node's trivia if it has `comments` in its name. It's refused only for
   another tree's node or slot, for the root or a slot beside it, or for `set_text` on a branch, and
   then it leaves the batch as it was.
-- **Batches.** With no calls on items, `apply` is refused exactly when two recorded ranges overlap.
-  Otherwise the new tree is the old one with those ranges replaced, and all the text, kinds and
-  shape outside them kept. The only text that a batch adds by itself is line breaks. Each is where a
-  call with `comments` in its name took out a break, or moved something to the end of the text, or
-  is after a moved last line that had none. When a break is needed, which branch it goes in, and
-  whether it's "\n" or "\r\n", is only tested. So it's only tested that lines don't run together.
-- **Pointers.** `find` returns the node at a pointer's place in its tree. `carry` returns none
-  exactly when the node was removed or replaced, or was inside one that was. Otherwise it gives the
-  place that this node went to, and the new tree has a node of the same kind there. After calls on
-  items, it's proved that a pointer finds the node that it was for, or none. That an item, its parts
-  and its comments are found is only tested.
+- **Batches with no calls on items.** `apply` is refused exactly when two edits overlap. If none do,
+  every edit is made, and all the text, kinds and shape outside them are kept. The only text that's
+  added by itself is a line break, and only for a call with `comments` in its name. It's where that
+  call took out a break or moved something to the end of the text, or after a moved last line that
+  had none. When a break is needed, which branch it goes in, and whether it's "\n" or "\r\n", is
+  only tested. So it's only tested that lines don't run together.
+- **Pointers.** `find` returns the node at a pointer's place in its tree. With no calls on items,
+  `carry` returns none exactly when the node was removed or replaced, or was inside one that was.
+  Otherwise it leads to that same node in the new tree. After calls on items, it's proved to lead to
+  a node of the same kind, or to none. It's only tested that an item, its parts and its comments
+  aren't reported gone, and that a pointer to a moved one finds that very node.
 - **Items.** A call on an item records just what you name, and if it's refused it leaves the batch
-  as it was. The step that puts in separator tokens keeps the items in order, and leaves one between
-  each two, and one after the last just if it's told that the list ended in one. It never puts a
-  new one before a comment that it's told has to come first. The steps before and after it, which
-  find those comments, order the items and lay them out, are only tested. So is which calls are
-  refused, and which overlap.
-- **Shifting.** The step that works out one line's new spaces gives some exactly when the old ones
-  begin with the old indentation. They go as far past the new indentation as they went past the old,
-  and are unchanged if the two are the same. Finding an item's lines and its two indentations, and
-  putting the new spaces in the tree, are only tested.
-- **Comments.** A node only owns trivia that's right beside it, and no token is owned by two nodes.
-  The default rule is proved not to give away more than a gap has. For a rule of your own, that's
-  checked on every call, and one that does panics.
+  as it was. Of what `apply` then does to a list, two steps are proved:
+  - Putting in separator tokens keeps the items in order, and leaves one between each two. The last
+    item gets one only if the list was found to end in one. A new separator never comes before a
+    comment that was found to belong ahead of it.
+  - Working out a shifted line's spaces replaces the old indentation with the new, and keeps the
+    rest. Spaces that don't begin with the old indentation are left as they are.
+- **Comments.** For `comments` and the edits that have it in their names, a node only owns trivia
+  that's right beside it, and no token is owned by two nodes. The default rule is proved not to give
+  away more than a gap has. For a rule of your own, that's checked on every call, and one that does
+  panics.
 
 Where the proofs stop:
-- They're about calls that return. `apply` checks on every call that each range is a run of siblings
-  whose byte offsets match, and panics if not. That it doesn't panic is only tested.
+- The rest of a batch that has calls on items is only tested. That includes which calls are refused
+  or overlap, the order of the items, whose each comment is, and the layout. So it's only tested
+  that the right lines are shifted by the right amount, that the text outside the lists is kept, and
+  that the batch's other edits are made.
+- The proofs are about calls that return. `apply` checks on every call that each edit covers a run
+  of siblings whose byte offsets match, and panics if not. That it doesn't panic is only tested.
 - "Another tree" means one with another 64-bit hash. That different trees get different hashes is
   only tested.
-- They're made for the demo's kinds, or for a sample type, and for the comment rules that this
-  package passes. To have one proved for yours, put a claim on your function that makes the call.
+- The proofs are made for the demo's kinds, or for a sample type, and for the comment rules that
+  this package passes. To have one proved for yours, put a claim on your function that makes the
+  call.
 
 The rest is only tested:
 - Batches are compared with a slow model, on generated trees with trivia, three comment rules, every
