@@ -77,8 +77,11 @@
 - An added break goes where a parser would have put it in the batch's result. That's in the
   innermost list that holds the line, and before any empty list or empty token. A list that the rule
   wouldn't give it to is passed over, so by default a blank line is in none. A branch that already
-  ended in the line's trivia holds the break too. A list is a branch of a kind that `wrap_list` or
-  `Tree.new` was given when the tree's first version was made.
+  ended in the line's trivia holds the break too.
+- A list, for that, is a branch that came from `wrap_list`, or is of a kind that `wrap_list` or
+  `Tree.new` was given when the tree's first version was made. So is one that was made by hand, once
+  a batch of that tree or an earlier version had styles for its kind, and none with brackets.
+  Describing a branch that came from `wrap` doesn't make it hold its first and last items' comments.
 - An added break has the kind of the break that it copies if that's a space, or else of the file's
   last space, or else of the last space in the tree's first version. Failing those, it has the kind
   of the token that held the shared line's break, or of the file's last token.

@@ -94,9 +94,10 @@ branch's ends stays outside it. For a list that has no brackets, such as a secti
 nothing: an empty token counts as code, and can draw a neighbor's comments into its branch.
 
 To put a tree together by hand, say which kinds are lists, as in
-`Tree.new(root, list_kinds: [Kind.entries])`, and it edits as a parsed one does. Without that it has
-no lists, so a line break that a batch adds can land outside one, and a later move can run into that
-line. A parsed tree only knows the kinds that its own parse gave to `wrap_list`.
+`Tree.new(root, list_kinds: [Kind.entries])`, and it edits as a parsed one does. Describing a kind to
+a batch, with no brackets, says so too. Without either, a line break that a batch adds can land
+outside such a list, and a later move can run into that line. What a parser gave to `wrap_list` is a
+list in any tree that it's put in.
 
 **Comments.** Pass a `CommentRule` to `Builder.new`. It's given each run of trivia with the nodes on
 both sides, and says how many of its tokens each one gets. The default, `by_lines`, gives a node its

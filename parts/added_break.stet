@@ -109,8 +109,6 @@ fn Cursor.place_for_break(self, breaks: [Node<K>], limit: Size) -> Size {
   last.after().position
 }
 
-fn Cursor.is_list(self) -> Bool { @tree.layout.list_kinds.has(@kind()) }
-
 fn Cursor.has_list(self) -> Bool { @walk().any(part => part.is_list()) }
 
 fn Cursor.has_token(self) -> Bool {

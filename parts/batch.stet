@@ -63,10 +63,10 @@ Overlap is Shown {
 // the separator has to be a token of code, the step has to be blanks, and `space` a kind of space.
 pub fn Batch.new(tree: Tree<K>, lists: [ListStyle<K>] = []) -> Batch<K> {
   require lists.all(style => style.is_usable())
-  claim identical(result.tree, tree) and result.size == 0 and result.splices.is_empty()
+  claim identical(result.tree.node, tree.node) and result.size == 0 and result.splices.is_empty()
   claim result.item_edits.is_empty()
 
-  Batch { tree, styles: copy lists }
+  Batch { tree: tree.described(lists), styles: copy lists }
 }
 
 // Puts another node in this one's place. The trivia around it stays.

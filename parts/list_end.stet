@@ -20,9 +20,9 @@ fn Tree.settle_ends(self, lists: [Size], indented: [Size]) -> Batch<K> {
   }
 
   edited = Set.of(lists)
-  var batch = Batch.new(self), done = 0
+  var batch = Batch { tree: self }, done = 0
   for position in ends.sorted() {
-    invariant batch.is_for(self) and identical(near.tree, self)
+    invariant batch.is_for(self) and identical(batch.tree, self) and identical(near.tree, self)
 
     if position <= done { continue }
 

@@ -29,6 +29,7 @@ type Green<K: Kind> {
   // The kind of the last space token. With these two, making a line break needs no search.
   space_kind: K?,
   ending: Ending,
+  wrapping: Wrapping,
   contents: Contents<K>,
 }
   claim @width == printed_contents(@contents).size
@@ -38,6 +39,10 @@ type Green<K: Kind> {
 
 // Which comes last in a text, of code and a line break. Blanks after a break aren't code.
 type Ending = neither | code | line_break
+
+// Whether a branch came from a Builder's `wrap`, from its `wrap_list` or from neither. A branch
+// that's rebuilt around an edit stays what it was.
+type Wrapping = plain | list | by_hand
 
 type Contents<K: Kind> = token(Text) | branch(List<Child<K>>)
 
@@ -57,6 +62,7 @@ pub fn Node.token(kind: K, text: Str) -> Node<K> {
     last_line_width: text.size - (text.bytes.find_last('\n') else -1) - 1,
     space_kind: if kind.role() == :space { kind } else { none },
     ending: token_ending(kind.role(), text),
+    wrapping: :plain,
     contents: :token(text),
   }
 
@@ -76,6 +82,14 @@ fn token_fingerprint<K: Kind>(kind: K, text: Str) -> u64 {
 }
 
 pub fn Node.branch(kind: K, nodes: [Node<K>]) -> Node<K> {
+  claim not result.is_token() and result.kind() == kind
+  claim result.printed() == printed_all(nodes)
+  claim identical(result.tour(), [:enter(kind)] + tour_all(nodes) + [:leave])
+
+  branch_of(kind, :by_hand, nodes)
+}
+
+fn branch_of<K: Kind>(kind: K, wrapping: Wrapping, nodes: [Node<K>]) -> Node<K> {
   claim not result.is_token() and result.kind() == kind
   claim result.printed() == printed_all(nodes)
   claim identical(result.tour(), [:enter(kind)] + tour_all(nodes) + [:leave])
@@ -109,6 +123,7 @@ pub fn Node.branch(kind: K, nodes: [Node<K>]) -> Node<K> {
     last_line_width,
     space_kind,
     ending: ending_of(nodes),
+    wrapping,
     contents: :branch(children),
   }
 

@@ -10,14 +10,17 @@ type Layout<K: Kind> {
   rule: CommentRule<K>,
   // The kinds of branch that hold the trivia of their last item, as those from `wrap_list` do.
   list_kinds: List<K>,
+  // The kinds that a batch was told are lists with no brackets.
+  bare_kinds: List<K> = [],
   // The kind of the first version's last space, in case a batch removes them all.
   space_kind: K?,
 }
 
 // Makes a tree of nodes that you put together by hand. To parse text, use a Builder.
 //
-// `list_kinds` are the kinds that a parser would give to `wrap_list`. If one is left out, a line
-// break that a batch adds can land outside its list, and a later move can run into that line.
+// `list_kinds` are the kinds that a parser would give to `wrap_list`. If one is left out, and isn't
+// described to a batch either, a line break that the batch adds can land outside its list, and a
+// later move can run into that line.
 pub fn Tree.new(
   root: Node<K>,
   take rule: CommentRule<K> = by_lines,
@@ -25,6 +28,31 @@ pub fn Tree.new(
 ) -> Tree<K> {
   layout = Layout { rule, list_kinds: copy list_kinds, space_kind: root.green.space_kind }
   Tree { node: root, layout: Frozen.of(layout) }
+}
+
+// The same tree, once it knows of these styles' lists.
+fn Tree.described(self, styles: [ListStyle<K>]) -> Tree<K> {
+  claim identical(result.node, @node)
+
+  if styles.is_empty() { return self }
+
+  var bare_kinds = @layout.bare_kinds
+  for style in styles {
+    has_brackets = styles.any(other => other.kind == style.kind and other.brackets is not none)
+    if not has_brackets { bare_kinds.push_unique(style.kind) }
+  }
+
+  Tree { node: @node, layout: Frozen.of(Layout { ..@layout.value, bare_kinds }) }
+}
+
+// Says whether this branch holds the trivia of its first and last items. One that an edit brought
+// in may be of a kind that the tree's own parse never met.
+fn Cursor.is_list(self) -> Bool {
+  @tree.layout.list_kinds.has(@kind()) or match @node.green.wrapping {
+    :plain => false
+    :list => true
+    :by_hand => @tree.layout.bare_kinds.has(@kind())
+  }
 }
 
 pub fn Tree.root_node(self) -> Node<K> { @node }

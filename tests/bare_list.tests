@@ -239,6 +239,13 @@ test "an item takes its line, even if the list doesn't hold the spaces at its en
   expect batch.apply().tree.text() == "use\n  b\nuse"
 }
 
+test "a list that was given to wrap leaves its last item's comment outside, though it's described" {
+  tree = parse_uses("use\n  a, // one\n  b\nuse", holds_trivia: false)
+  var batch = uses_batch(tree)
+  batch.move_item(word_at(tree, "a"), :after(word_at(tree, "b")))
+  expect batch.apply().tree.root().find_child(:list)?.text() == "b,\n  a"
+}
+
 test "an item that's added after a comment at the end of a list doesn't take that comment" {
   expect using("use /* c */;") == "use /* c */\n  x, y;"
   expect using("use a, /* c */;") == "use a, /* c */\nx,\ny,;"
