@@ -1,7 +1,7 @@
 // Lists whose separators, brackets or neighbors are words: `(a and b)`, `begin a; b end`, and
 // `use a, b` up to a ";" or "stop".
 
-import syntax { Batch, Builder, Cursor, ListStyle, Mark, Node, Place, Role, Tree }
+import syntax { Batch, Builder, Cursor, ListStyle, Mark, Node, Overlap, Place, Role, Tree }
 
 type Wordy = name | keyword | space | comment | terms | block | uses | file
 
@@ -127,4 +127,94 @@ test removing {
   "(a)", "use(a), b;"      => "use b;"
   "a", "use/* c */a, b;"   => "use b;"
   "(b)", "begin a; (b)end" => "begin a end"
+}
+
+table Value  | spelling: Str {
+  letter     | "a"
+  accent     | "é"
+  underscore | "_"
+  numbered   | "B2"
+  string     | `"s"`
+  terms      | "(t)"
+  block      | "begin(u)end"
+  empty      | "()"
+}
+
+// What follows a token. A tight one is a space only between two words.
+table Gap | spelling: Str {
+  tight   | ""
+  blank   | " "
+  line    | "\n"
+  remark  | "/* c */"
+}
+
+table Form | open: Str | separator: Str | close: Str {
+  terms    | "("       | "and"          | ")"
+  block    | "begin"   | ";"            | "end"
+  uses     | "use"     | ","            | "stop"
+}
+
+data Entry { before: Gap, value: Value, after: Gap }
+type Entries = List<Entry> where it.size <= 3
+data Sample { form: Form, entries: Entries, has_last_separator: Bool }
+
+fn append(edit text: Text, token: Str) {
+  is_word_open = text.size > 0 and not word_ends.has(text[text.size - 1])
+  text.add(if is_word_open and not word_ends.has(token[0]) { " {token}" } else { Text(token) })
+}
+
+fn Sample.source(self) -> Text {
+  var text = Text(@form.open)
+  for index, entry in @entries {
+    text.add(entry.before.spelling)
+    append(edit text, entry.value.spelling)
+    text.add(entry.after.spelling)
+    if index < @entries.size - 1 or @has_last_separator { append(edit text, @form.separator) }
+  }
+
+  append(edit text, @form.close)
+  text
+}
+
+// The numbers pick among the items, and among the places.
+type Change = add(Value, u8) | remove(u8) | move(u8, u8)
+type Changes = List<Change> where it.size <= 4
+type History = List<Changes> where it.size <= 3
+
+// Returns the tree as it was if the changes overlap.
+fn changed(tree: Tree<Wordy>, changes: [Change]) -> Tree<Wordy> {
+  items = lists_of(tree).flat_map(items_of)
+  var places = lists_of(tree).map(list => Place<Wordy>.end_of(list)), batch = batch_of(tree)
+  for each in items { places += [:before(each), :after(each)] }
+  for change in changes {
+    match change {
+      :add(value, at) => batch.add_item(places[Int(at) % places.size], parsed_item(value.spelling))
+      :remove(taken) => batch.remove_item(items.get(Int(taken % 8)) else continue)
+      :move(taken, at) =>
+        batch.move_item(items.get(Int(taken % 8)) else continue, places[Int(at) % places.size])
+    }
+  }
+
+  rewrite = batch.apply() catch Overlap(_) { return tree }
+  rewrite.tree
+}
+
+fn words_of(tree: Tree<Wordy>) -> List<Text> {
+  tokens = tree.root().walk().filter(each => each.node.is_token() and each.kind() != :space)
+  tokens.map(token => token.text())
+}
+
+// The lexer is the judge, so this doesn't ask where a space is added.
+test "after any calls on items, the text still reads as the tree's tokens" (
+  first: Sample,
+  second: Sample,
+  history: History,
+) {
+  var tree = parse("{first.source()}\n{second.source()}")
+  for changes in history {
+    fresh = changed(parse(tree.text()), changes)
+    tree = changed(tree, changes)
+    expect words_of(parse(tree.text())) == words_of(tree)
+    expect tree.text() == fresh.text()
+  }
 }
