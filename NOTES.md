@@ -39,6 +39,7 @@
     rule.
 16. A line that's shifted is as far in from its item's first line as it was before.
 17. An item whose old and new indentation are the same keeps its text, byte for byte.
+18. The calls on items never join two words into one.
 
 ## Other rules that a user would notice
 - The builder cuts a space token after each "\n", and emits nothing for an empty one.
@@ -101,6 +102,10 @@
   stays and has code after it. That code may be outside the list, as in `use a /* c */;`.
 - An item that's moved keeps its separator if that's on its line and suits the new list. It keeps
   the break of a line that it had to itself, if it arrives on a line of its own.
+- Two words that touched before, and still do, get no space, even if they've moved together. Nor do
+  two that only touch through one of the older calls.
+- A new last separator that's a word gets a space before a bracket too, so adding x to `(a and)`
+  gives `(a and x and )`.
 - Where separators begin their lines, removing an item removes the one on its own line.
 - An item that leaves from between two others on a line takes the spaces after it. The last on a
   line takes those before it.

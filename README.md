@@ -144,6 +144,10 @@ batch.add_item(:end_of(list), Node.token(Kind.word, "new"))
   where it began, or empty if it's added, so write a new item as if it stood at the left margin. Its
   new indentation is that of the line that it's given or joins. Where a later line's spaces begin
   with the old, compared as text, that much is replaced by the new. Other lines and blank ones stay.
+- A word character is a letter, a digit, an underscore or any character outside ASCII. Where these
+  calls would newly make two tokens of code touch, with one of those on both sides, a space goes
+  between them. A new separator that begins or ends in one gets a space on that side, unless a space
+  or a break is there. Other tokens can still touch, such as `-` and `-`, or a word and a string.
 - A call fails with `BadListEdit` if it names no described list or item, or if that list's items and
   separators don't alternate.
 - Two of these calls overlap only if they take one item, or one is inside an item that the other
@@ -264,6 +268,8 @@ The rest is only tested:
   entries, the whole tree is compared with a new parse. The exact spaces are tested by examples.
 - Under the default rule, a comment between an item and its comma or bracket on one line is followed
   through runs of batches, to see that it stays with that item and is removed with it.
+- Runs of batches on lists whose separators, brackets and neighbors are words are lexed again, to
+  see that no two words were joined.
 - An item is added to generated lists and removed again, to see that no comment is lost. That's done
   under three rules for lists with brackets and commas, and under the default for other lists. A
   rule of your own could still give an old comment to the new item.

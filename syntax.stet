@@ -45,6 +45,7 @@ part parts/writer
 part parts/new_line
 part parts/item_splices
 part parts/needs
+part parts/seam
 part parts/shift
 part parts/list_end
 

@@ -83,7 +83,8 @@ fn Rewrite.tidied(self, lists: [NewList<K>]) -> Rewrite<K> {
   claim identical(result.edits, @edits)
 
   var spacing = @tree.meet_needs(@place_needs(lists))
-  first_shift = spacing.splices.size
+  line_count = spacing.splices.size
+  spacing.space_seams(self, lists)
   spacing.shift_items(self, lists)
   spaces = Pass.new(@tree.node, spacing.sorted_splices())
   spaced = Tree { ..@tree, node: spaces.root }
@@ -95,11 +96,11 @@ fn Rewrite.tidied(self, lists: [NewList<K>]) -> Rewrite<K> {
     }
   })
 
-  indented = spacing.splices[first_shift..].filter_map(splice => {
+  new_spaces = spacing.splices[line_count..].filter_map(splice => {
     if splice.span.from == splice.span.to { spaces.carry(splice.span.to) } else { none }
   })
 
-  ends = Pass.new(spaced.node, spaced.settle_ends(loose, indented).sorted_splices())
+  ends = Pass.new(spaced.node, spaced.settle_ends(loose, new_spaces).sorted_splices())
   Rewrite { ..self, tree: Tree { ..@tree, node: ends.root }, tidying: Tidying { spaces, ends } }
 }
 
@@ -110,6 +111,7 @@ type NewList<K: Kind> {
   // Each of these has how many of the children come before it.
   needs: List<(Size, Need)>,
   shifts: List<(Size, Shift)>,
+  seams: List<Seam>,
   // Whether it comes last in the file, and leaves no line open there.
   ends_last_line: Bool,
   has_loose_ends: Bool,
@@ -130,11 +132,13 @@ fn Batch.lay_out(self, lists: [OldList<K>]) -> List<NewList<K>> {
     for next in draft(lists, list, requests[index], line_break) { writer.write(next) }
     writer.finish(list)
     shifts = writer.find_shifts(lists, list, merged)
+    seams = find_seams(lists, list, writer.written)
     new_lists.push(NewList {
       position: list.cursor.position,
       children: writer.written,
       needs: writer.needs,
       shifts,
+      seams,
       ends_last_line: list.ends_file() and writer.is_line_empty,
       has_loose_ends: list.has_loose_ends(),
       line_break,

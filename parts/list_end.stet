@@ -9,11 +9,11 @@ part of syntax
 type Nook<K: Kind> { parent: Cursor<K>, start: Size, end: Size }
 
 // Returns a batch that puts the trivia right at the ends of the lists at these positions, in order.
-// It does the same before the nodes at `indented`, whose new indentation may belong in a list.
-fn Tree.settle_ends(self, lists: [Size], indented: [Size]) -> Batch<K> {
+// It does the same at the positions in `spaced`, where a new space may belong in a list.
+fn Tree.settle_ends(self, lists: [Size], spaced: [Size]) -> Batch<K> {
   claim result.is_for(self)
 
-  var ends = copy indented, near = @root()
+  var ends = copy spaced, near = @root()
   for position in lists {
     near = near.seek(position)
     ends += [position + 1, position + near.node.steps() - 1]

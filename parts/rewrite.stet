@@ -20,7 +20,8 @@ pub type Rewrite<K: Kind> {
   }
   claim every splice in @breaks.splices { splice.only_adds_break() }
 
-// Lines are ended, indented and shifted, and then trivia moves across the ends of lists.
+// Lines are ended, indented and shifted, and words are parted. Then trivia moves across the ends of
+// lists.
 type Tidying<K: Kind> { spaces: Pass<K>, ends: Pass<K> }
   claim identical(@ends.old_root, @spaces.root)
   claim every splice in @spaces.splices { splice.only_puts_spaces() }

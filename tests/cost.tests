@@ -182,6 +182,19 @@ test "one batch can add to every list, if they share one line or are all nested"
   expect batch.apply().tree.text() == expected
 }
 
+test "words that meet at the ends of any number of nested lists get one space" {
+  count = 30_000
+  var node = word("a")
+  for _ in 0..count { node = group([node, word(","), word("!")]) }
+  tree = Tree.new(Node.branch(Toy.file, [node, word("b")]))
+  var batch = Batch.new(tree, [group_style(word(","))])
+  for cursor in tree.root().walk() {
+    if cursor.node.token_text() == "!" { batch.remove_item(cursor) }
+  }
+
+  expect batch.apply().tree.text() == "a b"
+}
+
 // Moves an item from the start of "(item,\n b)" to its end, where b has this indentation.
 fn moved_down(item: Node<Toy>, indentation: Str) -> Node<Toy> {
   rest = [word(","), space("\n"), space(indentation), word("b"), word(")")]

@@ -102,6 +102,12 @@ test adding {
   "x", "end", "(a and b)"         => "(a and b and x)"
   `"x"`, "end", `("a")`           => `("a" and "x")`
   "x", "before (a)", "use(a), b;" => "use x, (a), b;"
+  "x", "end", "(a/* c */)"        => "(a/* c */ and x)"
+  "x", "end", "(\n  a\n)"         => "(\n  a and\n  x\n)"
+  "x", "end", "(a and)"           => "(a and x and )"
+  "(x)", "end", `("a"and"b")`     => `("a"and"b" and (x))`
+  "é", "end", "begin(a)end"       => "begin(a); é end"
+  "x", "end", "(1and 2)"          => "(1and 2 and x)"
 }
 
 fn moving(text: Str, target: Str, source: Str) -> Text {
@@ -114,6 +120,8 @@ fn moving(text: Str, target: Str, source: Str) -> Text {
 test moving {
   "b", "before a", "(a and b)"    => "(b and a)"
   "b", "before (a)", "use(a), b;" => "use b, (a);"
+  "1", "after 2", "(1and 2and 3)" => "(2and 1and 3)"
+  "1", "before 1", "begin 1end"   => "begin 1end"
 }
 
 fn removing(text: Str, source: Str) -> Text {
@@ -124,9 +132,21 @@ fn removing(text: Str, source: Str) -> Text {
 }
 
 test removing {
-  "(a)", "use(a), b;"      => "use b;"
-  "a", "use/* c */a, b;"   => "use b;"
-  "(b)", "begin a; (b)end" => "begin a end"
+  "(a)", "use(a), b;"       => "use b;"
+  "a", "use/* c */a, b;"    => "use b;"
+  "(b)", "begin a; (b)end"  => "begin a end"
+  "(a)", "use(a)stop"       => "use stop"
+  "(a)", `use(a), "b";`     => `use"b";`
+  "(a)", "use(a),/* c */b;" => "use/* c */b;"
+}
+
+test "the words that are parted are those of the batch's result, but a replacement stays exact" {
+  tree = parse("use(a),(b),(c)stop")
+  var batch = batch_of(tree)
+  batch.remove_item(item(tree, "(a)"))
+  batch.replace(item(tree, "(b)"), parsed_item("b"))
+  batch.replace(item(tree, "(c)"), parsed_item("c"))
+  expect batch.apply().tree.text() == "use b,cstop"
 }
 
 table Value  | spelling: Str {
