@@ -1,9 +1,9 @@
 // A space that's made by hand may hold several lines, where a Builder would have cut it.
 
-import syntax { Batch, Cursor, Node }
+import syntax { Batch, Cursor, Node, Tree }
 import ../demo/edits { find_entry }
 import ../demo/grammar { Kind }
-import ./nested { Nested, entry, find, parse }
+import ./nested { Nested, all_of, entry, find, parse }
 
 fn moved_after<K: syntax.Kind>(target: Cursor<K>, anchor: Cursor<K>) -> Text {
   var batch = Batch.new(target.tree)
@@ -35,4 +35,73 @@ test "an inserted line has its own indentation" {
   edited = batch.apply().tree
   expect without(find(edited, "b")) == "k:\n  a\nz\n"
   expect moved_after(find(edited, "a"), find(edited, "b")) == "k:\n  b\n  a\nz\n"
+}
+
+table Line | spelling: Str {
+  setting  | "a: 1\n"
+  group    | "g:\n"
+  member   | "  b # c\n"
+  subgroup | "  h: \n"
+  deep     | "    c\n"
+  remark   | "  # r\n"
+  blank    | "\n"
+  blanks   | " \n"
+}
+
+type Lines = List<Line> where it.size <= 6
+
+// Returns each unbroken run of spaces that are siblings.
+fn runs_of(tree: Tree<Nested>) -> List<List<Cursor<Nested>>> {
+  var runs = List<List<Cursor<Nested>>>()
+  for token in all_of(tree, :space) {
+    if token.previous_sibling()?.kind() != :space { runs.push([]) }
+    runs[runs.size - 1].push(token)
+  }
+
+  runs
+}
+
+type Way = insert | replace | set_text | build
+
+// Makes the same text, with one space for each run. It's where one of the run's tokens was.
+fn remade(tree: Tree<Nested>, way: Way, choice: u8) -> Tree<Nested> {
+  var batch = Batch.new(tree), texts = Map<syntax.Pointer, Text>()
+  for run in runs_of(tree) {
+    (text, chosen) = (run.map(token => token.text()).join(""), run[Int(choice) % run.size])
+    texts[chosen.pointer()] = text
+    match way {
+      :insert => batch.insert(chosen.before(), [space(text)])
+      :replace => batch.replace(chosen, space(text))
+      :set_text => batch.set_text(chosen, text)
+      :build => {}
+    }
+
+    for token in run {
+      if way == :insert or token.start != chosen.start { batch.remove(token) }
+    }
+  }
+
+  if way != :build { return batch.apply().tree }
+  Tree.new(built(tree.root(), texts)[0], list_kinds: [Nested.settings, :block])
+}
+
+fn built(cursor: Cursor<Nested>, texts: Map<syntax.Pointer, Text>) -> List<Node<Nested>> {
+  if cursor.kind() == :space { return [space(texts.get(cursor.pointer()) else return [])] }
+  if cursor.node.is_token() { return [cursor.node] }
+  [Node.branch(cursor.kind(), cursor.children().flat_map(child => built(child, texts)))]
+}
+
+fn outline(tree: Tree<Nested>) -> List<(Int, Nested, Text)> {
+  tree.root().walk().map(cursor => (Int(cursor.depth), cursor.kind(), cursor.text()))
+}
+
+// Two trees that are the same edit the same, whatever the call.
+test "however its spaces were made, a tree is the one that parsing gives" (
+  lines: Lines,
+  way: Way,
+  choice: u8,
+) {
+  source = lines.map(line => line.spelling).join("")
+  tree = parse(each(source[..], source.trim_suffix("\n")))
+  expect outline(remade(tree, way, choice)) == outline(tree)
 }
