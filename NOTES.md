@@ -40,9 +40,13 @@
 16. A line that's shifted is as far in from its item's first line as it was before.
 17. An item whose old and new indentation are the same keeps its text, byte for byte.
 18. The calls on items never join two words into one.
+19. A space that I make by hand edits as the same text would in a parsed file.
 
 ## Other rules that a user would notice
 - The builder cuts a space token after each "\n", and emits nothing for an empty one.
+- A space that's made by hand is cut in the same way as it enters a branch, but an empty one is kept.
+  One that's the root stays whole. If `set_text` gives a space several lines, its pointer finds the
+  first. Replacing an item with such a space overlaps any call on that list's items.
 - Wrapping no code leaves an empty branch right after the last code. An empty `wrap_list` goes after
   the trivia that belongs to that code. A branch that begins with empty ones takes them up to its
   first real code, so that they bring no trivia in.

@@ -18,6 +18,7 @@ part parts/tour
 part parts/tree
 part parts/builder
 part parts/token_cache
+part parts/made_space
 part parts/cursor
 part parts/pointer
 part parts/slot

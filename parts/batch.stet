@@ -74,15 +74,16 @@ pub fn Batch.replace(edit self, target: Cursor<K>, node: Node<K>) fails WrongTre
   claim succeeds == @accepts_node(target)
   claim if succeeds { @follows(old self) } else { identical(self, old self) }
   claim if succeeds {
-    @added_to(old self) is [only] and only.replaces([target], [node])
+    @added_to(old self) is [only] and only.replaces([target], target.stand_ins(node))
   }
 
   @check_tree(target.tree.fingerprint())
-  @add_splice(target.span(), [node])
+  @add_splice(target.span(), target.stand_ins(node))
   @size += 1
 }
 
-// Changes a token's text, as in a rename. It stays the same node, so pointers to it survive.
+// Changes a token's text, as in a rename. It stays the same node, so pointers to it survive. If
+// it's a space that's cut into lines, they find the first.
 pub fn Batch.set_text(edit self, target: Cursor<K>, text: Str) fails WrongTree | BadEdit {
   claim succeeds == (@accepts_node(target) and target.node.is_token())
   claim if succeeds { @follows(old self) } else { identical(self, old self) }
@@ -91,14 +92,17 @@ pub fn Batch.set_text(edit self, target: Cursor<K>, text: Str) fails WrongTree |
       and only.span.covers([target])
       and only.origin == only.span
       and only.break_at is none
-      and identical(tour_all(only.nodes), [:token(target.kind(), text.bytes)])
+      and only.nodes.size > 0
+      and only.nodes.all(node => node.is_token() and identical(node.kind(), target.kind()))
+      and (only.nodes.size == 1 or target.node.role() == :space)
       and printed_all(only.nodes) == text.bytes
       and only.is_exact()
   }
 
   @check_tree(target.tree.fingerprint())
   if not target.node.is_token() { fail BadEdit.not_a_token }
-  @add_splice(target.span(), [Node.token(target.kind(), text)], origin: target.span())
+  tokens = target.stand_ins(Node.token(target.kind(), text))
+  @add_splice(target.span(), tokens, origin: target.span())
   @size += 1
 }
 
@@ -139,13 +143,13 @@ pub fn Batch.insert(edit self, slot: Slot, nodes: [Node<K>]) fails WrongTree | B
   claim if succeeds {
     @added_to(old self) is [only]
       and only.is_at(slot)
-      and identical(only.nodes, nodes)
+      and identical(only.nodes, cut_spaces(nodes))
       and only.origin is none
       and only.is_exact()
   }
 
   @check_slot(slot)
-  @add_splice(slot.span(), copy nodes, anchor: slot.anchor)
+  @add_splice(slot.span(), cut_spaces(nodes), anchor: slot.anchor)
   @size += 1
 }
 

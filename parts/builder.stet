@@ -78,10 +78,15 @@ fn push_lines<K: Kind>(edit nodes: List<Node<K>>, edit cache: TokenCache<K>, kin
 
   var start = 0
   while start < text.size {
-    end = if text[start..].bytes.find('\n') is some(at) { start + at + 1 } else { text.size }
+    end = start + first_line_size(text[start..])
     nodes.push(cache.token(kind, text[start..end]))
     start = end
   }
+}
+
+// This counts the line's break.
+fn first_line_size(text: Str) -> Size {
+  if text.bytes.find('\n') is some(at) { at + 1 } else { text.size }
 }
 
 // Marks the place after the last code that was emitted. So it makes no difference whether the

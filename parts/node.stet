@@ -81,12 +81,13 @@ fn token_fingerprint<K: Kind>(kind: K, text: Str) -> u64 {
   xxh.xxh64(text, u64.wrap(kind.number()))
 }
 
+// A space among the nodes is cut after each "\n", as a Builder's is.
 pub fn Node.branch(kind: K, nodes: [Node<K>]) -> Node<K> {
   claim not result.is_token() and result.kind() == kind
   claim result.printed() == printed_all(nodes)
-  claim identical(result.tour(), [:enter(kind)] + tour_all(nodes) + [:leave])
+  claim identical(result.tour(), [:enter(kind)] + tour_all(cut_spaces(nodes)) + [:leave])
 
-  branch_of(kind, :by_hand, nodes)
+  branch_of(kind, :by_hand, cut_spaces(nodes))
 }
 
 fn branch_of<K: Kind>(kind: K, wrapping: Wrapping, nodes: [Node<K>]) -> Node<K> {

@@ -43,7 +43,7 @@ test "the default rule sees line breaks in any kind of token" {
     word("c"),
   ]))
 
-  expect ["a", "b", "c"].map(name => owned_text(find(tree, name))) == ["a #1", "#2\nb\n  ", "c"]
+  expect ["a", "b", "c"].map(name => owned_text(find(tree, name))) == ["a #1", "#2\nb\n", "c"]
 }
 
 test "a gap at the start of a branch knows whether it starts a line" {

@@ -105,3 +105,25 @@ test "however its spaces were made, a tree is the one that parsing gives" (
   tree = parse(each(source[..], source.trim_suffix("\n")))
   expect outline(remade(tree, way, choice)) == outline(tree)
 }
+
+test "a pointer to a space whose text is set finds its first line" {
+  tree = parse("k:\n  a\n  b\n")
+  (gap, b) = (try find(tree, "a").next_sibling(), find(tree, "b"))
+  var batch = Batch.new(tree)
+  batch.set_text(gap, " \r\n\n")
+  rewrite = batch.apply()
+  expect rewrite.tree.find(try rewrite.carry(gap.pointer())).text() == " \r\n"
+  expect rewrite.carry(b.pointer()) == find(rewrite.tree, "b").pointer()
+}
+
+test "a space that's the root stays one token" {
+  tree = Tree.new(space("\n "))
+  var batch = Batch.new(tree)
+  if each(true, false) {
+    batch.set_text(tree.root(), "\n\n")
+  } else {
+    batch.replace(tree.root(), space("\n\n"))
+  }
+
+  expect batch.apply().tree.root_node().token_text() == "\n\n"
+}
