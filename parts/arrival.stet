@@ -97,15 +97,14 @@ fn OldPiece.is_filler(self, side: Side) -> Bool { @is_stray(side) and not @node.
 
 // Returns the spot for the first items of a list that's empty.
 fn OldList.spot_in_empty(self) -> Spot {
-  opener = @pieces.find_where(piece => piece.child == @frame.start - 1)
-  inside = (opener else -1) + 1
+  inside = @frame.start
   closer = @pieces[inside..].find_where(piece => piece.part == :bracket).map(at => inside + at)
 
   // An item would take any comment that it shared a line with.
   has_own_lines = @frame.style.separator is none
     or (closer is some(at) and @is_first_code_on_line(at))
     or @pieces.any(piece => piece.part == :comment)
-  if opener is none {
+  if inside == 0 {
     is_next_line = has_own_lines or @is_line_start(0)
     indentation = if is_next_line { @step_in_from_code() } else { @first_line.indentation }
     return Spot { at: 0, side: :after, has_own_lines, indentation }
@@ -317,7 +316,7 @@ fn Drafter.bring_line_end(edit self, from: Size, last: Size) -> Bool {
 
 fn Drafter.bring_piece(edit self, from: Size, at: Size, leads: Bool = false) {
   piece = @lists[from].pieces[at]
-  source: Source = if piece.child is some(child) { :moved(from, child) } else { :added }
+  source: Source = :moved(from, at)
   is_label = piece.label_of is not none
   @drafts.push(:piece(Piece { node: piece.node, part: piece.part, source, leads, is_label }))
 }

@@ -37,7 +37,7 @@ fn last_line_start<K: Kind>(trivia: [Node<K>]) -> Size {
   (trivia.find_last_where(token => line_breaks(token) > 0) else -1) + 1
 }
 
-// A space that didn't come from a Builder may have several. Those inside a comment don't count.
+// In a gap that isn't a tree's, a space may have several. Those inside a comment don't count.
 fn line_breaks<K: Kind>(token: Node<K>) -> Size {
   if token.role() == :space and token.token_text() is some(text) { return text.count("\n") }
   Int(token.ends_line())

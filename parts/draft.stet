@@ -112,11 +112,17 @@ fn Drafter.copy_until(edit self, list: OldList<K>, end: Size) {
 
 fn Drafter.keep(edit self, list: OldList<K>, at: Size) {
   piece = list.pieces[at]
-  source: Source = if piece.child is some(child) { :kept(child) } else { :added }
   leads = piece.owner is some(item) and list.items[item].first == at
   is_label = piece.label_of is some(item) and not @is_taken[item]
   if list.starts_comment_line(at) { @drafts.push(:keep_line_start(list.indentation_at(at))) }
-  @drafts.push(:piece(Piece { node: piece.node, part: piece.part, source, leads, is_label }))
+  @drafts.push(:piece(Piece {
+    node: piece.node,
+    part: piece.part,
+    source: :kept(at),
+    leads,
+    is_label,
+  }))
+
   if not piece.node.ends_line() and list.ends_line_in_comment(at) {
     @drafts.push(:end_comment(list.indentation_at(at)))
   }

@@ -29,7 +29,7 @@ fn find_list<K: Kind>(lists: [OldList<K>], position: Size) -> Size {
 }
 
 fn OldList.find_item(self, item: Cursor<K>) -> Size {
-  @items.partition_point(other => other.child < item.index)
+  @items.partition_point(other => other.at < item.index)
 }
 
 // Returns what the calls ask of each list.

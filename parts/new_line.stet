@@ -19,12 +19,10 @@ fn Piece.is_tall_arrival(self) -> Bool {
 fn merged_lines<K: Kind>(lists: [OldList<K>], requests: [Requests<K>]) -> Map<Size, Line> {
   var leaving = List<(Size, Line)>()
   for index, list in lists {
-    for piece in list.pieces {
+    for at, piece in list.pieces {
       if not piece.node.has_line_break() or piece.node.ends_line() { continue }
-      if piece.owner is some(item)
-          and requests[index].is_taken[item]
-          and piece.child is some(child) {
-        cursor = child_of(Frozen.of(list.cursor), child)
+      if piece.owner is some(item) and requests[index].is_taken[item] {
+        cursor = child_of(Frozen.of(list.cursor), at)
         leaving.push((cursor.start + piece.node.last_line(), cursor.line(list.first_line)))
       }
     }

@@ -10,12 +10,10 @@ type OldList<K: Kind> {
   items: List<Item> = [],
 }
 
-// One of a list's children, or one line of a space that was made by hand and has several.
+// One of a list's children.
 type OldPiece<K: Kind> {
   node: Node<K>,
   part: Part,
-  // Its index among the children, unless it's only a part of one.
-  child: Size?,
   // The item that this is, or whose comment or separator it is.
   owner: Size?,
   // The side of a comment that has the code which it belongs to.
@@ -29,7 +27,6 @@ type OldPiece<K: Kind> {
 }
 
 type Item {
-  child: Size,
   // The indexes of its own piece, and of the first and last that go where it goes.
   at: Size,
   first: Size,
@@ -37,22 +34,15 @@ type Item {
 }
 
 fn OldList.new(cursor: Cursor<K>, frame: Frame<K>, first_line: Line) -> OldList<K> {
-  var list = OldList { cursor, frame, first_line }, row = 0
-  var offset = cursor.start, line_start = first_line.start
+  var list = OldList { cursor, frame, first_line }, row = 0, line_start = first_line.start
   owners = comment_owners(cursor, frame)
   for index, entry in cursor.node.entries() {
-    nodes = entry.node.cut_at_breaks()
-    child: Size? = if nodes.size == 1 { index } else { none }
+    (node, part) = (entry.node, frame.part_of(index, entry.node))
     (owner, given_to) = owners[index]
-    for node in nodes {
-      part = frame.part_of(index, node)
-      list.add(OldPiece { node, part, child, owner, given_to, row, line_start })
-      if node.ends_line() { row += 1 }
-      if node.ends_line() or (part == :item and node.has_line_break()) {
-        line_start = offset + node.last_line()
-      }
-
-      offset += node.width()
+    list.add(OldPiece { node, part, owner, given_to, row, line_start })
+    if node.ends_line() { row += 1 }
+    if node.ends_line() or (part == :item and node.has_line_break()) {
+      line_start = cursor.start + entry.offset + node.last_line()
     }
   }
 
@@ -62,20 +52,11 @@ fn OldList.new(cursor: Cursor<K>, frame: Frame<K>, first_line: Line) -> OldList<
   list
 }
 
-// Cuts a space after each "\n", as a Builder would have.
-fn Node.cut_at_breaks(self) -> List<Node<K>> {
-  if @role() != :space or line_breaks(self) == Int(@ends_line()) { return [self] }
-
-  var lines = List<Node<K>>(), cache = TokenCache<K> {}
-  push_lines(edit lines, edit cache, @kind(), @text())
-  lines
-}
-
 fn OldList.add(edit self, take piece: OldPiece<K>) {
   at = @pieces.size
-  if piece.part == :item and piece.child is some(child) {
+  if piece.part == :item {
     piece.owner = @items.size
-    @items.push(Item { child, at, first: at, last: at })
+    @items.push(Item { at, first: at, last: at })
   } else if piece.part == :separator and @pieces[@items[@items.size - 1].at].row == piece.row {
     // A separator on a later line, as in "a\n, b", is left for whichever item needs it.
     piece.owner = @items.size - 1

@@ -50,22 +50,15 @@ fn Batch.shift_item(edit self, item: Cursor<K>, shift: Shift, space: K) {
 type Margin<K: Kind> {
   // The token that ends the line before.
   line_break: Cursor<K>,
-  // A space that was made by hand can be both that token and the first of these.
   tokens: List<Cursor<K>> = [],
 }
 
 // Returns the margin of the line after a token's last break. There's none if that line has no text
 // before the offset `end`, or may be the rest of a string or a comment.
 fn Cursor.margin_after(self, end: Size) -> Margin<K>? {
-  if not @node.is_token() { return none }
+  if not @node.is_token() or not @node.ends_line() { return none }
 
-  var margin = Margin { line_break: self }
-  if not @node.ends_line() {
-    if @node.role() != :space { return none }
-    margin.tokens.push(self)
-  }
-
-  var next = try @token_holding(@end())
+  var margin = Margin { line_break: self }, next = try @token_holding(@end())
   while next.start < end and next.node.is_blank() {
     margin.tokens.push(next)
     next = try next.token_holding(next.end())
@@ -80,11 +73,11 @@ fn Batch.shift_line(edit self, margin: Margin<K>, shift: Shift, space: K) {
   claim if (old self).only_puts_spaces() { @only_puts_spaces() }
 
   var old_spaces = ""
-  for token in margin.tokens { old_spaces.add(token.own_text()[token.node.last_line()..]) }
+  for token in margin.tokens { old_spaces.add(token.own_text()) }
   spaces = shift.applied_to(old_spaces) else return
 
   if margin.tokens.first() is some(first) {
-    @replace_space(first, first.own_text()[..first.node.last_line()] + spaces)
+    @replace_space(first, spaces)
     for token in margin.tokens[1..] { @replace_space(token, "") }
   } else {
     next = margin.line_break.next_with_token()
