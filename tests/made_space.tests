@@ -37,6 +37,24 @@ test "an inserted line has its own indentation" {
   expect moved_after(find(edited, "a"), find(edited, "b")) == "k:\n  b\n  a\nz\n"
 }
 
+test "a line owns its indentation, though that was made along with the break before its list" {
+  tree = grammar.parse("[s]\na = 1\nb = 2\n")
+  var batch = Batch.new(tree)
+  batch.set_text(try tree.token_at(3), "\n  ")
+  edited = batch.apply().tree
+  expect moved_after(find_entry(edited, "a"), find_entry(edited, "b")) == "[s]\nb = 2\n  a = 1\n"
+}
+
+test "a break that's inserted in an empty list ends the line before that list" {
+  tree = parse("z\nk:")
+  var batch = Batch.new(tree)
+  batch.insert(try all_of(tree, :block)[0].slot_at(0), [space("\n  "), entry("b")])
+  edited = batch.apply().tree
+  var later = Batch.new(edited)
+  later.move_with_comments(find(edited, "z"), try all_of(edited, :block)[0].slot_at(0))
+  expect later.apply().tree.text() == "k:\nz\n  b"
+}
+
 table Line | spelling: Str {
   setting  | "a: 1\n"
   group    | "g:\n"
