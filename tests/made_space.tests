@@ -1,6 +1,6 @@
 // A space that's made by hand may hold several lines, where a Builder would have cut it.
 
-import syntax { Batch, Cursor, Node, Tree }
+import syntax { Batch, Cursor, Node, Slot, Tree }
 import ../demo/edits { find_entry }
 import ../demo/grammar { Kind }
 import ./nested { Nested, all_of, entry, find, parse }
@@ -68,27 +68,40 @@ table Line | spelling: Str {
 
 type Lines = List<Line> where it.size <= 6
 
-// Returns each unbroken run of spaces that are siblings.
+// Returns each unbroken run of spaces, which may go into and out of lists.
 fn runs_of(tree: Tree<Nested>) -> List<List<Cursor<Nested>>> {
   var runs = List<List<Cursor<Nested>>>()
   for token in all_of(tree, :space) {
-    if token.previous_sibling()?.kind() != :space { runs.push([]) }
+    if runs.last()?.last()?.end() != token.start { runs.push([]) }
     runs[runs.size - 1].push(token)
   }
 
   runs
 }
 
+fn slots_of(tree: Tree<Nested>) -> List<Slot> {
+  tree.root().walk().list().flat_map(node => {
+    List
+      .filled_by(node.node.child_count() + 1, index => node.slot_at(index))
+      .filter_map(slot => slot)
+  })
+}
+
 type Way = insert | replace | set_text | build
 
-// Makes the same text, with one space for each run. It's where one of the run's tokens was.
+// Makes the same text, with one space for each run. It's where one of the run's tokens was, or if
+// it's inserted, in any branch that has a slot there.
 fn remade(tree: Tree<Nested>, way: Way, choice: u8) -> Tree<Nested> {
   var batch = Batch.new(tree), texts = Map<syntax.Pointer, Text>()
   for run in runs_of(tree) {
     (text, chosen) = (run.map(token => token.text()).join(""), run[Int(choice) % run.size])
     texts[chosen.pointer()] = text
     match way {
-      :insert => batch.insert(chosen.before(), [space(text)])
+      :insert => {
+        slots =
+          slots_of(tree).filter(slot => run[0].start <= slot.offset <= run[0].start + text.size)
+        batch.insert(slots[Int(choice) % slots.size], [space(text)])
+      }
       :replace => batch.replace(chosen, space(text))
       :set_text => batch.set_text(chosen, text)
       :build => {}
