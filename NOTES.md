@@ -47,6 +47,12 @@
 - A space that's made by hand is cut in the same way as it enters a branch, but an empty one is kept.
   One that's the root stays whole. If `set_text` gives a space several lines, its pointer finds the
   first. Replacing an item with such a space overlaps any call on that list's items.
+- Where `insert`, `replace` or `set_text` puts a space at the edge of a list, all the trivia between
+  the code on both sides goes into the branches that a Builder would have put it in. So does trivia
+  at a list's edge in a branch that's made by hand, once that's put in a tree or given to `Tree.new`
+  with its lists. The text stays the same, and pointers follow.
+  - It all stays where it is if a hand-made branch there that isn't a list begins or ends in some of
+    it, or has some right before a missing part.
 - Wrapping no code leaves an empty branch right after the last code. An empty `wrap_list` goes after
   the trivia that belongs to that code. A branch that begins with empty ones takes them up to its
   first real code, so that they bring no trivia in.

@@ -99,10 +99,14 @@ a batch, with no brackets, says so too. Without either, a line break that a batc
 outside such a list, and a later move can run into that line. What a parser gave to `wrap_list` is a
 list in any tree that it's put in.
 
+A space that you make edits as its text would in a parsed file, whether you insert it, replace a
+node with it, set its text or build a tree with it. So it's cut after each line break, and at the
+edge of a list, it and the trivia beside it go in or out as a parser would have put them.
+
 **Comments.** Pass a `CommentRule` to `Builder.new`. It's given each run of trivia with the nodes on
 both sides, and says how many of its tokens each one gets. The default, `by_lines`, gives a node its
 indentation, the comment lines right above it, and the rest of its last line. Only the calls that
-have `comments` or `item` in their names edit any trivia but what you name.
+have `comments` or `item` in their names change the text of any trivia but what you name.
 
 **Rewriting.** `apply` returns a new tree, and the old one stays usable. It fails with `Overlap` if
 two edits are of one node, or one is inside a node that another replaces, removes or moves. A batch

@@ -289,13 +289,21 @@ pub fn Batch.apply(self) -> Rewrite<K> fails Overlap {
     identical(result.edits.old_root, @tree.node)
       and identical(result.edits.splices, @sorted_splices())
       and are_paid_by(@owed_breaks(@sorted_splices()), @sorted_splices(), result.breaks.splices)
-      and result.tidying is none
+      and if result.tidying is some(tidying) {
+        tidying.spaces.splices.is_empty() and @splices.any(splice => splice.may_loosen())
+      } else {
+        true
+      }
   }
 
   claim if succeeds { identical(result.edits.old_root, @tree.node) }
   claim if succeeds and @is_for(@tree) { are_faithful(@tree.node.tour(), result.edits.splices) }
 
-  if @item_edits.is_empty() { @apply_splices() } else { @apply_with_items() }
+  if not @item_edits.is_empty() { return @apply_with_items() }
+
+  rewrite = @apply_splices()
+  made = @made_trivia(first_own: @size)
+  if made.is_empty() { rewrite } else { rewrite.tidied([], made) }
 }
 
 fn Batch.apply_splices(self) -> Rewrite<K> fails Overlap {

@@ -75,12 +75,17 @@ fn Batch.apply_with_items(self) -> Rewrite<K> fails Overlap {
   @refuse_edits_among_children(lists)
 
   new_lists = @lay_out(lists)
-  @with_children(cursors, new_lists).apply_splices().tidied(new_lists)
+  batch = @with_children(cursors, new_lists)
+  batch.apply_splices().tidied(new_lists, batch.made_trivia(first_own: @size))
 }
 
-fn Rewrite.tidied(self, lists: [NewList<K>]) -> Rewrite<K> {
+// Puts right the spaces of these lists, and the trivia at the positions that the edits `made`.
+fn Rewrite.tidied(self, lists: [NewList<K>], made: [Size]) -> Rewrite<K> {
   proved require @tidying is none
-  claim identical(result.edits, @edits)
+  claim identical(result.edits, @edits) and identical(result.breaks, @breaks)
+  claim if lists.is_empty() {
+    result.tidying is some(tidying) and tidying.spaces.splices.is_empty()
+  }
 
   var spacing = @tree.meet_needs(@place_needs(lists))
   line_count = spacing.splices.size
@@ -100,7 +105,8 @@ fn Rewrite.tidied(self, lists: [NewList<K>]) -> Rewrite<K> {
     if splice.span.from == splice.span.to { spaces.carry(splice.span.to) } else { none }
   })
 
-  ends = Pass.new(spaced.node, spaced.settle_ends(loose, new_spaces).sorted_splices())
+  made_spaces = made.filter_map(position => spaces.carry(try @breaks.carry(position)))
+  ends = spaced.settled(loose, new_spaces + made_spaces)
   Rewrite { ..self, tree: Tree { ..@tree, node: ends.root }, tidying: Tidying { spaces, ends } }
 }
 
@@ -272,6 +278,7 @@ fn Batch.move_children(edit self, parent: Cursor<K>, start: Size, end: Size, slo
   require start < end
   proved require identical(parent.tree, @tree)
   claim @extends(old self)
+  claim if lose_nothing(old @splices) { lose_nothing(@splices) }
 
   first = child_of(Frozen.of(parent), start)
   moved = first.siblings(start, end)

@@ -55,6 +55,8 @@ fn Cursor.own_text(self) -> Str { @node.token_text() else panic("it's a token") 
 
 // Like `Tree.token_at`, from this node.
 fn Cursor.token_holding(self, offset: Int) -> Cursor<K>? {
+  claim if result is some(token) { identical(token.tree, @tree) }
+
   if not 0 <= offset < @tree.node.width() { return none }
 
   var cursor = self

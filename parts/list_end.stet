@@ -1,17 +1,59 @@
 // A list with no brackets holds just the trivia of its first and last items. Once those have
-// changed, the trivia at its ends is shared out again as a Builder would have. The text stays the
-// same, but a later batch can tell: a blank line that was left in a section would move along with
-// it.
+// changed, or a space has been put there, the trivia at its ends is shared out again as a Builder
+// would have. The text stays the same, but a later batch can tell: a blank line that was left in a
+// section would move along with it.
 
 part of syntax
 
 // A run of one branch's children, maybe empty, that's all the trivia between two branches' edges.
 type Nook<K: Kind> { parent: Cursor<K>, start: Size, end: Size }
 
-// Returns a batch that puts the trivia right at the ends of the lists at these positions, in order.
+// Puts the trivia right at the ends of the lists at these positions, in order.
 // It does the same at the positions in `spaced`, where a new space may belong in a list.
+fn Tree.settled(self, lists: [Size], spaced: [Size]) -> Pass<K> {
+  claim identical(result.old_root, @node) and result.only_regroups()
+
+  splices = @settle_ends(lists, spaced).sorted_splices()
+  @check_text_kept(splices)
+  Pass.new(@node, splices)
+}
+
+// Panics unless each token that the splices put in lands on the same text, and the rest stays put.
+fn Tree.check_text_kept(self, splices: [Splice<K>]) {
+  spec text = @node.printed()
+  claim spliced(text, splices) == text
+
+  var near = @root(), old_end = 0, new_end = 0
+  for index, splice in splices {
+    invariant identical(near.tree, self) and old_end == end_of_last(splices[..index])
+    invariant 0 <= new_end <= text.size
+      and spliced_so_far(text, splices[..index]) == text[..new_end]
+
+    if splice.span.start != old_end {
+      if new_end != old_end or not old_end < splice.span.start <= @node.width() {
+        panic(text_moved)
+      }
+
+      new_end = splice.span.start
+    }
+
+    for node in splice.nodes {
+      if node.width() == 0 { continue }
+      near = near.token_holding(new_end) else panic(text_moved)
+      if near.start != new_end or near.text() != node.text() { panic(text_moved) }
+      new_end += node.width()
+    }
+
+    old_end = splice.span.end
+  }
+
+  if new_end != old_end { panic(text_moved) }
+}
+
+const text_moved = "sharing out trivia keeps the text"
+
 fn Tree.settle_ends(self, lists: [Size], spaced: [Size]) -> Batch<K> {
-  claim result.is_for(self)
+  claim result.is_for(self) and lose_nothing(result.splices)
 
   var ends = copy spaced, near = @root()
   for position in lists {
@@ -23,6 +65,7 @@ fn Tree.settle_ends(self, lists: [Size], spaced: [Size]) -> Batch<K> {
   var batch = Batch { tree: self }, done = 0
   for position in ends.sorted() {
     invariant batch.is_for(self) and identical(batch.tree, self) and identical(near.tree, self)
+    invariant lose_nothing(batch.splices)
 
     if position <= done { continue }
 
@@ -30,7 +73,8 @@ fn Tree.settle_ends(self, lists: [Size], spaced: [Size]) -> Batch<K> {
     nooks = near.nooks_around(position)
     last = nooks[nooks.size - 1]
     done = last.parent.span_of_children(last.end, last.end).from
-    if nooks.all(nook => nook.is_as_built() or edited.has(nook.parent.position)) {
+    if nooks.any(nook => nook.parent.is_list() or edited.has(nook.parent.position))
+        and nooks.all(nook => nook.is_movable() or edited.has(nook.parent.position)) {
       batch.share_out(nooks)
     }
   }
@@ -62,16 +106,22 @@ fn Cursor.nooks_around(self, position: Size) -> List<Nook<K>> {
   }
 }
 
-// A Builder leaves no trivia at the ends of a branch that isn't a list. If a tree that was made by
-// hand has some, there's no telling where the rest belongs.
-fn Nook.is_as_built(self) -> Bool {
+// A Builder leaves no trivia at the ends of a branch that isn't a list, or right before a missing
+// part. If a branch that was made by hand has some, there's no telling where the rest belongs.
+fn Nook.is_movable(self) -> Bool {
+  if @start == @end or @parent.node.green.wrapping != :by_hand { return true }
+  if @parent.child(@end) is some(next) and next.node.is_absent() and not next.has_list() {
+    return false
+  }
+
   is_inner = 0 < @start and @end < @parent.node.child_count()
-  @start == @end or is_inner or @parent.depth == 0 or @parent.is_list()
+  is_inner or @parent.depth == 0 or @parent.is_list()
 }
 
 fn Batch.share_out(edit self, nooks: [Nook<K>]) {
   proved require every nook in nooks { identical(nook.parent.tree, @tree) }
   claim @extends(old self)
+  claim if lose_nothing(old @splices) { lose_nothing(@splices) }
 
   trivia = nooks.flat_map(
     nook => nook.parent.node.entries()[nook.start..nook.end].map(child => child.node)

@@ -1,5 +1,6 @@
 // A space that a caller makes has to edit as a parsed one does. So wherever it enters a branch,
-// it's cut as a Builder would have cut it.
+// it's cut as a Builder would have cut it. Once it's in a tree, it's shared out between the
+// branches that meet there, as list_end.stet says.
 
 part of syntax
 
@@ -47,4 +48,56 @@ fn Node.cut(self) -> List<Node<K>> {
 // What takes this node's place if it's replaced. The root has to stay one node.
 fn Cursor.stand_ins(self, node: Node<K>) -> List<Node<K>> {
   if @depth == 0 { [node] } else { node.cut() }
+}
+
+// Says whether one of some siblings is trivia that's next to the start or the end of a branch.
+fn is_at_edge<K: Kind>(siblings: [Node<K>], index: Size) -> Bool {
+  siblings[index].is_trivia()
+    and [index - 1, index + 1].any(at => siblings.get(at)?.is_token() != true)
+}
+
+// Returns the positions of such trivia in what was made by hand, if this node is at `position`.
+fn Node.loose_trivia(self, position: Size) -> List<Size> {
+  var found = List<Size>(), waiting: List<(Node<K>, Size)> = [(self, position)]
+  while waiting.pop() is some((branch, start)) {
+    if not branch.green.has_loose_trivia { continue }
+
+    children = branch.children()
+    for index, child in branch.entries() {
+      if is_at_edge(children, index) { found.push(start + child.position) }
+      waiting.push((child.node, start + child.position))
+    }
+  }
+
+  found
+}
+
+// Says whether a splice puts in new nodes or text, that may leave a space in the wrong branch.
+fn Splice.may_loosen(self) -> Bool {
+  (@origin is none or @origin == @span)
+    and @nodes.any(node => node.role() == :space or node.green.has_loose_trivia)
+}
+
+// Returns where the edits put trivia that was made by hand, on the tour that they give. Those from
+// number `first_own` on lay out lists, and see to their own spaces.
+fn Batch.made_trivia(self, first_own: Size) -> List<Size> {
+  claim result.is_empty() or @splices.any(splice => splice.may_loosen())
+
+  if not @splices.any(splice => splice.may_loosen()) { return [] }
+
+  var found = List<Size>(), steps_gained = 0
+  for splice in @sorted_splices() {
+    if splice.may_loosen() {
+      var position = splice.span.from + steps_gained
+      for node in splice.nodes {
+        if node.role() == :space and splice.edit_number < first_own { found.push(position) }
+        if node.green.has_loose_trivia { found += node.loose_trivia(position) }
+        position += node.steps()
+      }
+    }
+
+    steps_gained += splice.steps_gained()
+  }
+
+  found
 }

@@ -30,6 +30,8 @@ type Green<K: Kind> {
   space_kind: K?,
   ending: Ending,
   wrapping: Wrapping,
+  // Whether `Node.branch` was given trivia that may belong in another branch. See made_space.stet.
+  has_loose_trivia: Bool,
   contents: Contents<K>,
 }
   claim @width == printed_contents(@contents).size
@@ -63,6 +65,7 @@ pub fn Node.token(kind: K, text: Str) -> Node<K> {
     space_kind: if kind.role() == :space { kind } else { none },
     ending: token_ending(kind.role(), text),
     wrapping: :plain,
+    has_loose_trivia: false,
     contents: :token(text),
   }
 
@@ -87,10 +90,21 @@ pub fn Node.branch(kind: K, nodes: [Node<K>]) -> Node<K> {
   claim result.printed() == printed_all(nodes)
   claim identical(result.tour(), [:enter(kind)] + tour_all(cut_spaces(nodes)) + [:leave])
 
-  branch_of(kind, :by_hand, cut_spaces(nodes))
+  children = cut_spaces(nodes)
+  var has_loose_trivia = false
+  for index, child in children {
+    if child.green.has_loose_trivia or is_at_edge(children, index) { has_loose_trivia = true }
+  }
+
+  branch_of(kind, :by_hand, children, has_loose_trivia)
 }
 
-fn branch_of<K: Kind>(kind: K, wrapping: Wrapping, nodes: [Node<K>]) -> Node<K> {
+fn branch_of<K: Kind>(
+  kind: K,
+  wrapping: Wrapping,
+  nodes: [Node<K>],
+  has_loose_trivia: Bool = false,
+) -> Node<K> {
   claim not result.is_token() and result.kind() == kind
   claim result.printed() == printed_all(nodes)
   claim identical(result.tour(), [:enter(kind)] + tour_all(nodes) + [:leave])
@@ -125,6 +139,7 @@ fn branch_of<K: Kind>(kind: K, wrapping: Wrapping, nodes: [Node<K>]) -> Node<K> 
     space_kind,
     ending: ending_of(nodes),
     wrapping,
+    has_loose_trivia,
     contents: :branch(children),
   }
 

@@ -8,7 +8,7 @@ pub type Rewrite<K: Kind> {
   // The batch's edits are made first, and then any line breaks are added.
   edits: Pass<K>,
   breaks: Pass<K>,
-  // After calls on items, the spaces of their lists are then put right.
+  // The spaces of edited lists, and those that were made by hand, are then put right.
   tidying: Tidying<K>?,
 }
   claim @old_fingerprint == @edits.old_root.green.fingerprint
@@ -25,7 +25,14 @@ pub type Rewrite<K: Kind> {
 type Tidying<K: Kind> { spaces: Pass<K>, ends: Pass<K> }
   claim identical(@ends.old_root, @spaces.root)
   claim every splice in @spaces.splices { splice.only_puts_spaces() }
-  claim are_faithful(@ends.old_root.tour(), @ends.splices)
+  claim @ends.only_regroups()
+
+// Says whether a pass keeps the text and every node, and at most changes which branches hold them.
+spec fn Pass.only_regroups(self) -> Bool {
+  @root.printed() == @old_root.printed()
+    and are_faithful(@old_root.tour(), @splices)
+    and lose_nothing(@splices)
+}
 
 spec fn Splice.only_puts_spaces(self) -> Bool {
   @origin is none and every node in @nodes { node.role() == :space }
@@ -75,7 +82,7 @@ pub fn Rewrite.carry(self, pointer: Pointer) -> Pointer? fails WrongTree {
   claim if succeeds
       and result is none
       and survives(old_tour.size, @edits.splices, pointer.position) {
-    @tidying is not none
+    @tidying is some(tidying) and not tidying.spaces.splices.is_empty()
   }
 
   // It goes to where its own node went, and never to a twin.
@@ -99,6 +106,10 @@ pub fn Rewrite.carry(self, pointer: Pointer) -> Pointer? fails WrongTree {
 }
 
 fn Tidying.carry(self, position: Size) -> Size? {
+  claim if @spaces.splices.is_empty() and position < @spaces.old_root.tour().size {
+    result is not none
+  }
+
   claim if result is some(carried) {
     @source_of(carried) == position
       and are_alike(@spaces.old_root.tour()[position], @ends.root.tour()[carried])

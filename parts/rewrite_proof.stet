@@ -10,6 +10,12 @@ spec fn are_accounted_for<K: Kind>(splices: [Splice<K>]) -> Bool {
   }
 }
 
+spec fn lose_nothing<K: Kind>(splices: [Splice<K>]) -> Bool {
+  every position: Int {
+    times_put_back(splices, position) >= times_taken(splices, position)
+  }
+}
+
 spec fn Splice.fits_origin(self) -> Bool {
   origin = @origin else return true
   has_room(@nodes, origin, @break_at)

@@ -20,14 +20,19 @@ type Layout<K: Kind> {
 //
 // `list_kinds` are the kinds that a parser would give to `wrap_list`. If one is left out, and isn't
 // described to a batch either, a line break that the batch adds can land outside its list, and a
-// later move can run into that line.
+// later move can run into that line. Trivia at their edges is moved in or out, as a Builder would
+// have put it.
 pub fn Tree.new(
   root: Node<K>,
   take rule: CommentRule<K> = by_lines,
   list_kinds: [K] = [],
 ) -> Tree<K> {
+  claim result.root_node().printed() == root.printed()
+
   layout = Layout { rule, list_kinds: copy list_kinds, space_kind: root.green.space_kind }
-  Tree { node: root, layout: Frozen.of(layout) }
+  tree = Tree { node: root, layout: Frozen.of(layout) }
+  if list_kinds.is_empty() { return tree }
+  Tree { ..tree, node: tree.settled([], root.loose_trivia(0)).root }
 }
 
 // The same tree, once it knows of these styles' lists.

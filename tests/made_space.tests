@@ -158,3 +158,8 @@ test "a space that's the root stays one token" {
 
   expect batch.apply().tree.root_node().token_text() == "\n\n"
 }
+
+test "a missing part that's put after a space by hand stays there" {
+  root = Node.branch(Nested.block, [entry("a"), space("\n"), Node.branch(Nested.entry, [])])
+  expect Tree.new(root, list_kinds: [Nested.block]).root().child(1)?.text() == "\n"
+}
