@@ -1,7 +1,7 @@
 // A language like that of a .env file. It has no spaces, and each entry holds its line's break as a
 // token of code.
 
-import syntax { Batch, Builder, Cursor, Role, Slot, Tree }
+import syntax { Batch, Builder, Cursor, Overlap, Role, Slot, Tree }
 
 type Env = word | symbol | newline | comment | entry | values | entries | file
 
@@ -25,7 +25,10 @@ fn emit(edit builder: Builder<Env>) {
   }
 }
 
-fn parse(source: Str) -> Tree<Env> {
+// Parsers differ in what they put around the entries, and around an entry's values.
+type Grammar = listed | wrapped | unwrapped | with_value_lists
+
+fn parse(source: Str, grammar: Grammar = :listed) -> Tree<Env> {
   var builder = Builder<Env>.new(source)
   entries = builder.mark()
   while builder.rest().get(0) is some(first) {
@@ -33,12 +36,25 @@ fn parse(source: Str) -> Tree<Env> {
     emit(edit builder)
     if first is '#' | '\r' | '\n' { continue }
 
+    if builder.rest().starts_with("=") { emit(edit builder) }
+    values = builder.mark()
     while builder.rest().get(0) is some(next) and next is not '\r' | '\n' { emit(edit builder) }
+    if grammar == :with_value_lists {
+      builder.wrap_list(values, :values)
+    } else {
+      builder.wrap(values, :values)
+    }
+
     if not builder.rest().is_empty() { emit(edit builder) }
     builder.wrap(entry, :entry)
   }
 
-  builder.wrap_list(entries, :entries)
+  match grammar {
+    :listed | :with_value_lists => builder.wrap_list(entries, :entries)
+    :wrapped => builder.wrap(entries, :entries)
+    :unwrapped => {}
+  }
+
   builder.finish(:file)
 }
 
@@ -60,4 +76,56 @@ test "the last entry takes its added break along when it's moved again" {
   [first, second] = entries_of(swapped) else panic("there are two")
   expect moved(second, first.after_comments()).text() == "B=2\nA=1\n"
   expect moved(first, second.after_comments()).text() == "A=1\nB=2\n"
+}
+
+table Line  | spelling: Str {
+  plain     | "B=2\n"
+  empty     | "C=\n"
+  several   | "D=3,4\n"
+  commented | "#c\nE=5\n"
+  set_apart | "\nF=6\n"
+}
+
+// The numbers pick among the entries, counting from the end.
+type Change = remove(u8) | move_before(u8, u8) | move_after(u8, u8)
+type Lines = List<Line> where 1 <= it.size <= 3
+type Changes = List<Change> where it.size <= 2
+type History = List<Changes> where it.size <= 4
+
+// Returns the tree as it was if the changes overlap.
+fn changed(tree: Tree<Env>, changes: [Change]) -> Tree<Env> {
+  entries = entries_of(tree).reversed()
+  if entries.is_empty() { return tree }
+
+  var batch = Batch.new(tree)
+  for change in changes {
+    (:remove(number) | :move_before(number, _) | :move_after(number, _)) = change
+    target = entries[Int(number) % entries.size]
+    match change {
+      :remove(_) => batch.remove_with_comments(target)
+      :move_before(_, at) =>
+        batch.move_with_comments(target, entries[Int(at) % entries.size].before_comments())
+      :move_after(_, at) =>
+        batch.move_with_comments(target, entries[Int(at) % entries.size].after_comments())
+    }
+  }
+
+  rewrite = batch.apply() catch Overlap(_) { return tree }
+  rewrite.tree
+}
+
+fn entry_texts(tree: Tree<Env>) -> List<Text> { entries_of(tree).map(entry => entry.text()) }
+
+test "after any moves of whole lines, each entry is one line and holds its own break" (
+  lines: Lines,
+  history: History,
+  grammar: Grammar,
+) {
+  source = "A=1\n" + lines.map(line => line.spelling).join("")
+  var ended = parse(source, grammar), open = parse(source.trim_suffix("\n"), grammar)
+  for changes in history {
+    (ended, open) = (changed(ended, changes), changed(open, changes))
+    expect open.text().trim_suffix("\n") == ended.text().trim_suffix("\n")
+    expect entry_texts(open) == entry_texts(parse(open.text(), grammar))
+  }
 }
