@@ -95,7 +95,12 @@
   Describing a branch that came from `wrap` doesn't make it hold its first and last items' comments.
 - An added break has the kind of the break that it copies if that's a space, or else of the file's
   last space, or else of the last space in the tree's first version. Failing those, it has the kind
-  of the token that held the shared line's break, or of the file's last token.
+  of the token that held the shared line's break. For the last line it has that of the break that
+  ends the last ended line of code, if that's a token of code of its own and the file ends in code,
+  or else of the file's last token.
+- An added break that's a token of code, and ends a line of code, goes in a branch of the kind that
+  holds that earlier break. Failing that, it goes at the end of the innermost branch that has its
+  whole line, or is a child of a list or of the root.
 - The root can be replaced, but not removed, moved or given a sibling.
 - An edit that's refused as it's added leaves the batch as it was.
 - A list's brackets are its first and last code, if those are the described tokens. One that lacks

@@ -264,7 +264,10 @@ The rest is only tested:
   tests read the new text, to see that no comment has swallowed code and no two lines were joined.
 - Where an added break goes is compared with a new parse. That's done for runs of batches that move
   whole lines, for other edits at the end of the file, and for removals from shared lines. A tree
-  from `Tree.new` is compared with a parsed one.
+  from `Tree.new` is compared with a parsed one. So are the entries of files that have no spaces,
+  and whose breaks are tokens of code.
+- Nested settings are compared with a new parse after each of a run of edits, whichever lists the
+  file began with. So are trees whose spaces were inserted, replaced, set or built by hand.
 - Runs of batches on items are compared with a model of each list's items, on generated lists with
   commas, under three comment rules and three lexers. The new text is parsed, to see that each
   comment is whole, is beside its item and still ends or has its line, and that the text outside the

@@ -34,6 +34,7 @@ part parts/by_lines
 part parts/last_line
 part parts/shared_line
 part parts/added_break
+part parts/code_break
 part parts/list
 part parts/item_edit
 part parts/item_overlap

@@ -34,8 +34,14 @@ fn Tree.break_like(self, kind: K, is_crlf: Bool) -> Node<K> {
 
 fn Tree.space_kind(self) -> K? { @node.green.space_kind else @layout.space_kind }
 
-// Turns breaks that are owed, in order, into splices of the tree that the edits gave.
-fn Tree.place_breaks(self, edits: [Splice<K>], owed: [OwedBreak<K>]) -> List<Splice<K>> {
+// Turns breaks that are owed, in order, into splices of the tree that the edits gave. `holder` is
+// as in code_break.stet.
+fn Tree.place_breaks(
+  self,
+  edits: [Splice<K>],
+  owed: [OwedBreak<K>],
+  holder: K?,
+) -> List<Splice<K>> {
   claim are_paid_by(owed, edits, result)
 
   var breaks = List<Splice<K>>(), in_a_row = List<Node<K>>(), near = @root()
@@ -52,7 +58,7 @@ fn Tree.place_breaks(self, edits: [Splice<K>], owed: [OwedBreak<K>]) -> List<Spl
 
     var position = debt.limit + steps_gained
     if near.token_before(position, node => node.width() > 0) is some(last) {
-      position = last.place_for_break(in_a_row, position)
+      position = last.place_for_break(in_a_row, position, holder)
       near = last
     } else if @node.entries().first_where(child => child.node.width() > 0) is some(first) {
       // It's a blank first line, which is nobody's.
@@ -84,7 +90,7 @@ fn bytes_gained_by<K: Kind>(splices: [Splice<K>]) -> Int {
 // Returns the position at which a Builder would have put the last of the breaks that follow this
 // token. It goes no further than `limit`, unless that would leave it with a list that has no claim
 // to it.
-fn Cursor.place_for_break(self, breaks: [Node<K>], limit: Size) -> Size {
+fn Cursor.place_for_break(self, breaks: [Node<K>], limit: Size, holder: K? = none) -> Size {
   // A comment that's left without the break could swallow what's moved to the end of its list.
   is_tied = @node.is_trivia() and not @node.ends_line() and breaks.size == 1
   var last = self, is_past_list = false
@@ -106,7 +112,9 @@ fn Cursor.place_for_break(self, breaks: [Node<K>], limit: Size) -> Size {
     last = last_passed
   }
 
-  last.after().position
+  usual = last.after().position
+  ends_code = breaks is [only] and not only.is_trivia() and @node.ending() == :code
+  if ends_code { @place_for_code_break(holder, usual, limit) } else { usual }
 }
 
 fn Cursor.has_list(self) -> Bool { @walk().any(part => part.is_list()) }

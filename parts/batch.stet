@@ -321,7 +321,9 @@ fn Batch.apply_splices(self) -> Rewrite<K> fails Overlap {
   refuse_overlap(sorted)
   edits = Pass.new(@tree.node, sorted)
   edited = Tree { node: edits.root, layout: @tree.layout }
-  breaks = Pass.new(edited.node, edited.place_breaks(sorted, @owed_breaks(sorted)))
+  owed = @owed_breaks(sorted)
+  holder = if owed.is_empty() { none } else { @tree.break_holder() }
+  breaks = Pass.new(edited.node, edited.place_breaks(sorted, owed, holder))
   Rewrite {
     tree: Tree { node: breaks.root, layout: @tree.layout },
     old_fingerprint: @tree.fingerprint(),

@@ -44,7 +44,9 @@ fn Tree.line_break(self) -> Node<K> {
   if @token_at(last_break) is some(token) and token.node.role() == :space {
     @break_like(token.kind(), is_crlf)
   } else {
-    @break_like(@last_token().kind(), is_crlf)
+    last = @last_token()
+    model = if last.node.is_trivia() { last } else { @last_code_break() else last }
+    @break_like(model.kind(), is_crlf)
   }
 }
 
@@ -53,7 +55,7 @@ fn Tree.line_break(self) -> Node<K> {
 fn Tree.place_for_break(self) -> Size {
   last = @last_token()
   limit = if last.node.is_trivia() { last.after().position } else { @node.steps() }
-  last.place_for_break([@line_break()], limit)
+  last.place_for_break([@line_break()], limit, @break_holder())
 }
 
 // Puts a break after all the text of a run of siblings, once the tour has taken `steps` in them.

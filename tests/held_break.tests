@@ -1,7 +1,7 @@
 // A language like that of a .env file. It has no spaces, and each entry holds its line's break as a
 // token of code.
 
-import syntax { Batch, Builder, Cursor, Overlap, Role, Slot, Tree }
+import syntax { Batch, Builder, Cursor, Node, Overlap, Role, Slot, Tree }
 
 type Env = word | symbol | newline | comment | entry | values | entries | file
 
@@ -128,4 +128,37 @@ test "after any moves of whole lines, each entry is one line and holds its own b
     expect open.text().trim_suffix("\n") == ended.text().trim_suffix("\n")
     expect entry_texts(open) == entry_texts(parse(open.text(), grammar))
   }
+}
+
+fn outline(tree: Tree<Env>) -> List<(Int, Env, Text)> {
+  tree.root().walk().map(cursor => (Int(cursor.depth), cursor.kind(), cursor.text()))
+}
+
+test "an added break has the kind and the place of the file's own" {
+  grammar = each(Grammar.all)
+  [a, b] = entries_of(parse("A=1\r\n\r\n#c\r\nB=2,3", grammar)) else panic("there are two")
+  swapped = moved(a, b.after_comments())
+  expect outline(swapped) == outline(parse("\r\n#c\r\nB=2,3\r\nA=1\r\n", grammar))
+}
+
+fn entry(texts: [Str]) -> Node<Env> {
+  Node.branch(
+    Env.entry,
+    texts.map(text => Node.token(if text == "\n" { Env.newline } else { :word }, text)),
+  )
+}
+
+test "a break goes beside an entry if the file's others do" {
+  line_break = Node.token(Env.newline, "\n")
+  tree = Tree.new(Node.branch(Env.file, [entry(["a"]), line_break, entry(["b"])]))
+  b = entries_of(tree)[1]
+  expect moved(b, b.after_comments()).root_node().children().map(child => child.kind())
+    == [:entry, :newline, :entry, :newline]
+}
+
+test "an entry holds the break that's left on its shared line" {
+  tree = Tree.new(Node.branch(Env.file, [entry(["a;"]), entry(["b", "\n"]), entry(["c", "\n"])]))
+  var batch = Batch.new(tree)
+  batch.remove_with_comments(entries_of(tree)[1])
+  expect entry_texts(batch.apply().tree) == ["a;\n", "c\n"]
 }

@@ -4,8 +4,9 @@
 import syntax { Batch, Cursor, Overlap, Slot, Tree }
 import ./model_line { Event, Part, has_open_code, leaves_break }
 import ./model_tree {
-  Growth, Model, added, break_place, flatten, grow, id_of, is_code, is_comment, is_whole_lines,
-  leaf, model_text, number, owned_range, place_of, settled, text_before, to_node, token_text,
+  Growth, Model, added, break_place, code_break, flatten, grow, id_of, is_code, is_comment,
+  is_whole_lines, leaf, model_text, number, owned_range, place_of, settled, text_before, to_node,
+  token_text, tucked,
 }
 import ./toy { Rule, Toy }
 
@@ -48,6 +49,8 @@ data Plan {
   edit_count: Int = 0,
   // Whether the text ends in a line that has no break, and that stays where it is.
   is_open: Bool,
+  // Where that line's break belongs, as a branch's id and an index in it.
+  own_place: (Int, Int)? = none,
   // The first of the siblings that end that line, if they're taken with comments.
   last_line: Int? = none,
   // Whether `rewritten` has met no edit since the place where that line's break belongs.
@@ -84,9 +87,7 @@ fn rewritten(model: Model, edit plan: Plan) -> List<Model> {
       plan.is_just_past_break = false
     }
 
-    if plan.is_open and break_place(plan.nodes) == (parent, index) {
-      plan.is_just_past_break = true
-    }
+    if plan.is_open and plan.own_place == (parent, index) { plan.is_just_past_break = true }
 
     if model.children.get(index) is some(child) { children.extend(rewritten(child, edit plan)) }
   }
@@ -172,7 +173,7 @@ fn outcome(model: Model, edit plan: Plan) -> Model {
   first_try = rewritten(model, edit plan)[0]
   if not plan.can_break_in_place { return first_try }
 
-  (parent, index) = break_place(plan.nodes) else panic("the first try passed that place")
+  (parent, index) = plan.own_place else panic("the first try passed that place")
   place = Place { parent, index, side: :before }
   plan.arrivals.push(Arrival { place, models: [Model { ..plan.line_break(), id: added }] })
   rewritten(model, edit plan)[0]
@@ -185,6 +186,14 @@ fn Plan.is_at_end(self, parent: Int, index: Int) -> Bool {
 fn Plan.line_break(self) -> Model {
   (earlier_lines, last_line) = token_text(@nodes).cut_last('\n')
   @break_after(if last_line is none { "" } else { earlier_lines }, @last_kind())
+}
+
+fn Plan.holder(self) -> Toy? { @nodes[place_of(@nodes, try code_break(@nodes)).0].kind }
+
+fn Plan.find_own_place(self) -> (Int, Int)? {
+  (branch, at) = try break_place(@nodes)
+  ended = with_child(@nodes[0], branch, at, Model { ..@line_break(), id: added })
+  place_of(flatten(tucked(ended, @holder())), added)
 }
 
 fn Plan.break_after(self, line: Str, kind_if_no_space: Toy) -> Model {
@@ -229,7 +238,7 @@ fn Plan.take_with_trivia(edit self, id: Int) -> List<Model> {
   if not (is_line and is_unended and @is_at_end(parent, end)) { return siblings[start..end] }
 
   (@is_open, @last_line) = (false, siblings[start].id)
-  (branch, at) = break_place(@nodes) else panic("the line has text")
+  (branch, at) = @own_place else panic("the line has text")
   is_inside = flatten(@nodes[id]).map(id_of).has(branch) or (branch == parent and at <= end)
   if not is_inside { return siblings[start..end] + [@line_break()] }
 
@@ -338,6 +347,7 @@ fn check_round(edit model: Model, edit tree: Tree<Toy>, first: Model, rule: Rule
     is_open: not is_whole_lines(old_text),
   }
 
+  plan.own_place = plan.find_own_place()
   cursors = tree.root().walk().list()
   for change in edits { add(change, cursors, edit batch, edit plan) }
   expect batch.size == plan.edit_count
@@ -347,7 +357,7 @@ fn check_round(edit model: Model, edit tree: Tree<Toy>, first: Model, rule: Rule
   }
 
   rewrite = batch.apply()
-  expected = settled(outcome(model, edit plan))
+  expected = tucked(settled(outcome(model, edit plan)), plan.holder())
   expect rewrite.tree.text() == model_text([expected]) and tree.text() == old_text
   expect toy.shape(rewrite.tree.root_node()) == toy.shape(to_node(expected))
 

@@ -132,6 +132,64 @@ pub fn settled(model: Model) -> Model {
   from_rows(rows)
 }
 
+// Moves each added break that's code, and ends a line of code, into a branch that has just ended.
+pub fn tucked(model: Model, holder: Toy?) -> Model {
+  var rows = rows_of(model, 0)
+  for at in 0..rows.size {
+    if rows[at].model.id != added or not is_code(rows[at].model) { continue }
+    last = rows[..at].find_last_where(has_text) else continue
+    if not is_code(rows[last].model) or model_text([rows[last].model]).ends_with("\n") { continue }
+
+    var chosen: Int? = none
+    for branch in reverse 0..last {
+      if end_of(rows, branch) <= last { continue }
+
+      has_ended = end_of(rows, branch) <= at
+      if rows[branch].model.kind == holder {
+        chosen = if has_ended { branch } else { none }
+        break
+      }
+
+      has_line = is_whole_lines(old_text(rows[..branch])) or old_text(rows[branch..last]).has('\n')
+      if chosen is none and has_ended and (has_line or rows[branch].depth == 1) { chosen = branch }
+      if old_text(rows[last + 1..end_of(rows, branch)]) != "" { break }
+    }
+
+    branch = chosen else continue
+    line_break = rows.remove(at).model
+    rows.insert(end_of(rows, branch), Row { depth: rows[branch].depth + 1, model: line_break })
+  }
+
+  from_rows(rows)
+}
+
+// The index of the first row after a node.
+fn end_of(rows: [Row], at: Int) -> Int {
+  rows[at + 1..].find_where(row => row.depth <= rows[at].depth).map(n => at + 1 + n) else rows.size
+}
+
+fn old_text(rows: [Row]) -> Text {
+  token_text(rows.map(row => row.model).filter(model => model.id != added))
+}
+
+// The id of the token of code that's only a break, if one ends the last ended line of code.
+pub fn code_break(nodes: [Model]) -> Int? {
+  var found: Int? = none, has_code = false
+  for id, node in nodes {
+    text = node.text else continue
+    is_break = text.has('\n') and text.is_blank()
+    has_code = has_code or (is_code(node) and text != "" and not is_break)
+    if not text.has('\n') { continue }
+    if has_code {
+      found = if is_code(node) and is_break { id } else { none }
+    }
+
+    has_code = false
+  }
+
+  found
+}
+
 fn has_text(row: Row) -> Bool { (row.model.text else "") != "" }
 
 pub fn is_whole_lines(text: Str) -> Bool { text.is_empty() or text.ends_with("\n") }
