@@ -359,6 +359,54 @@ test "a label is its item's for as long as that's in the file, and is then remov
   }
 }
 
+// The comments that have their own lines, right above a line that begins with a comma and this
+// item.
+fn headings_of(item: Cursor<Commas>) -> List<Text> {
+  if line_around(item).0 == "," { comments_above(item) } else { [] }
+}
+
+// Reads the text alone, as far up as a line that has more or less than a comment.
+fn comments_above(item: Cursor<Commas>) -> List<Text> {
+  lines = item.tree.text()[..item.start].split('\n').map(line => Text(line.trim()))
+  above = lines[..lines.size - 1]
+  other = above.find_last_where(line => {
+    not line.starts_with("//") and not (line.starts_with("/*") and line.ends_with("*/"))
+  })
+
+  above[(other else -1) + 1..]
+}
+
+// Drawn lists seldom have such a comment, so this puts one before most of their commas.
+test "a comment above an item's leading comma stays right above that item, and leaves with it" (
+  growths: Growths,
+  history: History,
+  lexer: Lexer,
+) {
+  headed = growths.map(growth => {
+    if growth.has_last_comma { return growth }
+    Growth { ..growth, before_comma: :above, after_comma: :blank }
+  })
+
+  var tree = parse(source_of(headed), lexer: lexer)
+  headings = lists_of(tree)
+    .flat_map(items_of)
+    .flat_map(item => headings_of(item).map(heading => (name_of(item), heading)))
+  for round, changes in history {
+    var batch = batch_of(tree), plan = Plan {}
+    for change in changes { record(edit batch, edit plan, tree, change, round) }
+    if not plan.overlaps(tree) { tree = batch.apply().tree }
+
+    for (name, heading) in headings {
+      if item_named(tree, name) is some(item) {
+        expect comments_above(item).has(heading) and line_around(item).0 is "" | ","
+        expect not comment_texts(parse(text_without(item))).has(heading)
+      } else {
+        expect not comment_texts(tree).has(heading)
+      }
+    }
+  }
+}
+
 fn comment_texts(tree: Tree<Commas>) -> List<Text> {
   all_comments(tree).map(comment => Text(comment.text().trim()))
 }
