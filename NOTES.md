@@ -13,6 +13,8 @@
   ticket says, so two items that join one line are shifted alike. But an item isn't shifted if it
   follows one that isn't, on a line that's indented as its old one was. Otherwise sorting a sorted
   list could change it.
+- Is a separator first on its line if a comment comes before it there, as in `/* c */ , b`? It's
+  taken to be, as an item or a bracket is, so that comment is b's.
 
 ## Rules that must always hold
 1. Printing my tree gives back my source, byte for byte, however broken it is.
@@ -41,6 +43,8 @@
 17. An item whose old and new indentation are the same keeps its text, byte for byte.
 18. The calls on items never join two words into one.
 19. A space that I make by hand edits as the same text would in a parsed file.
+20. Under the default rule, a comment that has its own line, right above a line that begins with a
+    separator and an item, stays that item's, after any calls on items.
 
 ## Other rules that a user would notice
 - The builder cuts a space token after each "\n", and emits nothing for an empty one.
@@ -130,8 +134,13 @@
   closing bracket's or on a later line. `[ ]` becomes `[ c ]`. If it has no brackets, the opening
   line is that of the code before it.
 - If an item's last comment comes before a separator on a later line, what's put after the item goes
-  after that separator, on its line. If the comment follows the last separator of a list with no
-  closing bracket, as in `use a, /* c */;`, what's put after it starts a new line.
+  after that separator, on a new line. That separator stays as long as the item does and needs one.
+  If the comment follows the last separator of a list with no closing bracket, as in
+  `use a, /* c */;`, what's put after it starts a new line.
+- What's put before an item that has comments above its leading separator takes over that line. The
+  item and its comments go on to the next, with a separator in front as before.
+- When such an item is moved, its comments go right above it. If it arrives right after a separator
+  that begins a line, they go above that.
 - An empty list with a separator token and no brackets gets its items on the line of the code before
   it, with a space to part them from any code that they'd touch. If a comment follows that code,
   they go on the next, one step further in.

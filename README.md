@@ -137,6 +137,9 @@ batch.add_item(:end_of(list), Node.token(Kind.word, "new"))
 - An item takes along the comments that the rule gives to it or to the separator after it. If the
   closing bracket comes next, on the line where the item ends, it also takes those that the rule
   gives to the bracket, up to any of several lines. Other comments and blank lines stay.
+- Where a separator is first on its line and an item follows there, the comments before the
+  separator that the rule gives to it are that item's instead. So in `[ a\n// on b\n, b\n]`, the
+  comment moves with b and is removed with it, and no other item that arrives or leaves takes it.
 - A new separator comes after each comment that followed its item and had code after it on its line,
   and before any other. So adding x to `f(a /* on a */)` gives `f(a /* on a */, x)`, while
   `a // on a` becomes `a, // on a`.
@@ -274,7 +277,8 @@ The rest is only tested:
   lists is the same. Each batch is also compared with the same batch on a new parse. For the demo's
   entries, the whole tree is compared with a new parse. The exact spaces are tested by examples.
 - Under the default rule, a comment between an item and its comma or bracket on one line is followed
-  through runs of batches, to see that it stays with that item and is removed with it.
+  through runs of batches, to see that it stays with that item and is removed with it. So is one
+  that's above a line which begins with a comma and an item.
 - Runs of batches on lists whose separators, brackets and neighbors are words are lexed again, to
   see that no two words were joined.
 - An item is added to generated lists and removed again, to see that no comment is lost. That's done

@@ -41,6 +41,7 @@ part parts/item_overlap
 part parts/line
 part parts/old_list
 part parts/label
+part parts/heading
 part parts/draft
 part parts/arrival
 part parts/writer

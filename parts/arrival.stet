@@ -47,7 +47,7 @@ fn OldList.spot_after_late_comment(self, index: Size) -> Spot? {
   indentation = @indentation_at(last)
   next = @pieces[last..].find_where(piece => not piece.node.is_trivia())
   if @pieces[last].given_to == :after {
-    // It's before a separator on a later line, as in "a\n// c\n, b".
+    // It's before a separator on a later line, as in "a\n// c\n,\nb".
     separator = last + (next else panic("the comment was given to it"))
     return Spot { at: separator + 1, side: :after, has_own_lines: false, indentation }
   }
@@ -146,6 +146,7 @@ fn OldList.blanks_from(self, start: Size) -> Text {
 }
 
 fn Drafter.arrive(edit self, list: OldList<K>, spot: Spot, arrivals: [Arrival<K>]) {
+  if list.item_parted_at(spot.at) is some(item) and not @is_taken[item] { @parted.add(item) }
   @copy_until(list, spot.at)
 
   // The blanks at the end of a last line with no break stay on it.
@@ -154,8 +155,9 @@ fn Drafter.arrive(edit self, list: OldList<K>, spot: Spot, arrivals: [Arrival<K>
     @drafts.push(:new_break)
   }
 
+  needs_line = (starts_line and spot.side == :after) or @is_on_pinned_line()
   for index, arrival in arrivals {
-    if spot.has_own_lines or (index == 0 and starts_line and spot.side == :after) {
+    if spot.has_own_lines or (index == 0 and needs_line) {
       @drafts.push(:start_line(spot.indentation))
     } else if spot.side == :after {
       @add_blank(list, if index == 0 and list.items.is_empty() { list.padding() } else { @spacing })
@@ -255,18 +257,39 @@ fn Drafter.bring_moved(
 ) {
   source = @lists[from]
   item = source.items[index]
+  leads_with_separator = item.heading is not none and @follows_leading_separator(list)
+  @bring_owned(list, from, index, item.last, indentation, leads_with_separator)
+  if gets_break and not (source.is_alone(index) and @bring_line_end(from, item.last)) {
+    @drafts.push(:new_break)
+  }
+}
+
+// Brings an item's pieces as far as `last`, and the separator after its heading if that's wanted.
+fn Drafter.bring_owned(
+  edit self,
+  list: OldList<K>,
+  from: Size,
+  index: Size,
+  last: Size,
+  indentation: Str,
+  leads_with_separator: Bool,
+) {
+  source = @lists[from]
+  item = source.items[index]
   var previous: Size? = none
-  for at in item.first..=item.last {
-    piece = source.pieces[at]
-    if piece.owner != index { continue }
+  for at in (item.heading?.first else item.first)..=last {
+    (piece, is_leading) = (source.pieces[at], at == item.heading?.separator)
+    if piece.owner != index and not is_leading { continue }
 
     if previous is some(earlier) {
       @bring_gap(list, from, earlier, at, indentation)
-    } else if source.starts_comment_line(at) {
+    } else if source.starts_comment_line(at)
+        or (leads_with_separator and source.is_first_code_on_line(at)) {
       @drafts.push(:start_line(indentation))
     }
 
-    if piece.part == :separator and not list.frame.style.is_separator(piece.node) {
+    is_unsuited = piece.part == :separator and not list.frame.style.is_separator(piece.node)
+    if is_unsuited or (is_leading and not leads_with_separator) {
       @drafts.push(:gone)
     } else {
       @bring_piece(from, at, leads: previous is none)
@@ -274,10 +297,6 @@ fn Drafter.bring_moved(
 
     if source.ends_line_in_comment(at) { @drafts.push(:end_comment(indentation)) }
     previous = at
-  }
-
-  if gets_break and not (source.is_alone(index) and @bring_line_end(from, item.last)) {
-    @drafts.push(:new_break)
   }
 }
 

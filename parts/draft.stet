@@ -26,6 +26,8 @@ type Piece<K: Kind> {
   leads: Bool = false,
   // Whether it's a label of the item before it.
   is_label: Bool = false,
+  // Whether it's a separator that has to be the one which is kept.
+  is_pinned: Bool = false,
 }
 
 // Where a piece comes from. One that's kept has its index among the list's old children, and one
@@ -60,6 +62,8 @@ type Drafter<K: Kind> {
   line_break: Node<K>,
   spacing: Text,
   drafts: List<Draft<K>> = [],
+  // The items that stay, whose headings have to move down past what arrives.
+  parted: Set<Size> = Set(),
   // How many of the old pieces have been drafted.
   done: Size = 0,
 }
@@ -95,11 +99,15 @@ fn Drafter.copy_until(edit self, list: OldList<K>, end: Size) {
 
   for at in @done..end {
     piece = list.pieces[at]
-    if @is_leaving(piece) {
+    if piece.owner is some(item) and @parted.has(item) and at == list.items[item].first {
+      @lower_heading(list, item)
+    }
+
+    if @is_leaving(list, at) {
       @drop(piece.node)
     } else if piece.part == :line_break
         and list.pieces.get(at - 1) is some(last)
-        and @is_leaving(last)
+        and @is_leaving(list, at - 1)
         and last.node.ends_in_return() {
       @drafts.push(:piece(Piece { node: Node.token(piece.node.kind(), "\r\n"), part: :line_break }))
     } else {
@@ -121,6 +129,7 @@ fn Drafter.keep(edit self, list: OldList<K>, at: Size) {
     source: :kept(at),
     leads,
     is_label,
+    is_pinned: @is_pinned(list, at),
   }))
 
   if not piece.node.ends_line() and list.ends_line_in_comment(at) {
@@ -128,8 +137,9 @@ fn Drafter.keep(edit self, list: OldList<K>, at: Size) {
   }
 }
 
-fn Drafter.is_leaving(self, piece: OldPiece<K>) -> Bool {
-  piece.owner is some(item) and @is_taken[item]
+fn Drafter.is_leaving(self, list: OldList<K>, at: Size) -> Bool {
+  item = list.pieces[at].owner else return false
+  @is_taken[item] or (at < list.items[item].first and @parted.has(item))
 }
 
 // A node may hold the end of its line, which other code could still need.
@@ -186,8 +196,9 @@ fn punctuate<K: Kind>(
   punctuated
 }
 
-// The drafts go from an item up to the next. Of several separators the last is kept, since one that
-// begins a line is laid out with the item after it. A new one goes right after the item's labels.
+// The drafts go from an item up to the next. Of several separators, a pinned one is kept. Or else
+// the last is, since one that begins a line is laid out with the item after it. A new one goes
+// right after the item's labels.
 fn punctuate_item<K: Kind>(drafts: [Draft<K>], wanted: Node<K>?) -> List<Draft<K>> {
   proved require drafts.size > 0
   claim identical(items_in(result), items_in(drafts))
@@ -203,11 +214,12 @@ fn punctuate_item<K: Kind>(drafts: [Draft<K>], wanted: Node<K>?) -> List<Draft<K
   }
 
   node = wanted else return without_separators(drafts)
-  if drafts.find_last_where(next => next.is_part(:separator)) is some(last) {
-    prove identical(drafts, drafts[..last] + [drafts[last]] + drafts[last + 1..])
-    return without_separators(drafts[..last])
-      + [drafts[last]]
-      + without_separators(drafts[last + 1..])
+  pinned = drafts.find_where(next => next.is_pinned())
+  if (pinned else drafts.find_last_where(next => next.is_part(:separator))) is some(kept) {
+    prove identical(drafts, drafts[..kept] + [drafts[kept]] + drafts[kept + 1..])
+    return without_separators(drafts[..kept])
+      + [drafts[kept]]
+      + without_separators(drafts[kept + 1..])
   }
 
   last_label = drafts.find_last_where(next => next.is_label()) else 0

@@ -27,10 +27,12 @@ type OldPiece<K: Kind> {
 }
 
 type Item {
-  // The indexes of its own piece, and of the first and last that go where it goes.
+  // The indexes of its own piece, and of the first and last that go where it goes, but for those of
+  // its heading.
   at: Size,
   first: Size,
   last: Size,
+  heading: Heading? = none,
 }
 
 fn OldList.new(cursor: Cursor<K>, frame: Frame<K>, first_line: Line) -> OldList<K> {
@@ -47,6 +49,7 @@ fn OldList.new(cursor: Cursor<K>, frame: Frame<K>, first_line: Line) -> OldList<
   }
 
   list.take_comments_from_bracket()
+  list.find_headings()
   list.find_extents()
   list.find_labels()
   list
@@ -68,6 +71,7 @@ fn OldList.add(edit self, take piece: OldPiece<K>) {
 fn OldList.find_extents(edit self) {
   for at, piece in @pieces {
     edit item = @items[piece.owner else continue]
+    if item.heading is some(heading) and at < heading.separator { continue }
     (item.first, item.last) = (min(item.first, at), max(item.last, at))
   }
 }

@@ -77,18 +77,37 @@ fn code_of(list: Cursor<Commas>) -> Text {
 }
 
 // The comments that the rule gives to an item, or to the comma after it. It also has those of a
-// closing bracket that comes next, as far as they're on the item's line.
+// closing bracket that comes next, as far as they're on the item's line. But where a comma begins
+// an item's line, those before the comma are that item's.
 fn comments_of(item: Cursor<Commas>) -> List<Cursor<Commas>> {
-  var next = item.next_sibling()
-  while next is some(token) and token.node.is_trivia() { next = token.next_sibling() }
-  code = next else panic("a list is closed")
-  if code.text() == "," { return item.comments() + code.comments() }
-
-  gap = item.parent()?.children()[item.index + 1..code.index] else []
-  if gap.any(token => token.node.ends_line()) { return item.comments() }
+  (before, code) = (code_beside(item, -1), code_beside(item, 1))
+  own = heading_at(before) + item.comments()
+  if code.text() == "," { return own + code.comments()[heading_at(code).size..] }
+  if not share_line(item, code) { return own }
 
   text = item.tree.text()
-  item.comments() + code.comments().filter(own => not text[item.end()..own.end()].has('\n'))
+  own + code.comments().filter(label => not text[item.end()..label.end()].has('\n'))
+}
+
+fn heading_at(code: Cursor<Commas>) -> List<Cursor<Commas>> {
+  if code.text() != "," or share_line(code_beside(code, -1), code) { return [] }
+
+  next = code_beside(code, 1)
+  if next.kind() == :symbol or not share_line(code, next) { return [] }
+  code.comments().filter(comment => comment.start < code.start)
+}
+
+fn code_beside(node: Cursor<Commas>, step: Int) -> Cursor<Commas> {
+  var next = node
+  loop {
+    next = node.parent()?.child(next.index + step) else panic("a list has both brackets")
+    if not next.node.is_trivia() { return next }
+  }
+}
+
+fn share_line(earlier: Cursor<Commas>, later: Cursor<Commas>) -> Bool {
+  gap = earlier.parent()?.children()[earlier.index + 1..later.index] else []
+  not gap.any(token => token.node.ends_line())
 }
 
 type Side = before | after | end
@@ -246,7 +265,7 @@ fn expect_comments_stay_near(tree: Tree<Commas>, plan: Plan, parsed: Tree<Commas
   }
 }
 
-// A comment above such a comma is the comma's, so it's only the item's while that comma is there.
+// A comment after such a comma, or above one with no item, is only its item's while that's there.
 fn has_leading_comma(tree: Tree<Commas>) -> Bool {
   tree.root().walk().any(token => {
     var earlier = token.previous_sibling()

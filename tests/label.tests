@@ -150,9 +150,9 @@ test "an item that's added to an empty list doesn't take the comment that was th
 }
 
 test "an item that's added doesn't come between a comment and the separator that has it" {
-  source = "[\n  a\n  // On a.\n  , b\n]"
+  source = "[\n  a\n  // On a.\n  ,\n  b\n]"
   expect there_and_back("after a", source, each(Form.all))
-    == ("[\n  a\n  // On a.\n  , x, b\n]", source)
+    == ("[\n  a\n  // On a.\n  ,\n  x,\n  b\n]", source)
 }
 
 fn all_to_previous(gap: Gap<Commas>) -> Attachment { Attachment { to_before: gap.trivia.size } }

@@ -1,7 +1,7 @@
 // Where a separator begins an item's line, the comments above it are that item's.
 
-import syntax { Tree }
-import ./commas { Commas, Lexer, batch_of, find, parse, place }
+import syntax { Attachment, Gap, Tree }
+import ./commas { Commas, Lexer, batch_of, find, parse, place, word }
 
 fn without(item: Str, tree: Tree<Commas>) -> Text {
   var batch = batch_of(tree)
@@ -30,4 +30,57 @@ test "the item before it leaves that comment where it is" {
 test "an item is moved with the comment above its comma" {
   tree = parse("[\n  [ a\n  // on b\n  , b\n  ],\n  z\n]", lexer: each(Lexer.all))
   expect moved("b", "after z", tree).text() == "[\n  [ a\n  ],\n  z,\n  // on b\n  b\n]"
+}
+
+fn with_x(target: Str, tree: Tree<Commas>) -> Tree<Commas> {
+  var batch = batch_of(tree)
+  batch.add_item(place(tree, target), word("x"))
+  batch.apply().tree
+}
+
+fn adding(target: Str, source: Str) -> Text { with_x(target, parse(source)).text() }
+
+test adding {
+  "after a", commented                     => "[ a, x\n// on b\n, b\n, c\n]"
+  "before b", commented                    => "[ a\n, x\n// on b\n, b\n, c\n]"
+  "after b", commented                     => "[ a\n// on b\n, b, x\n, c\n]"
+  "before b", "[ a\n  /* on b */ , b\n]"   => "[ a\n  , x\n  /* on b */ , b\n]"
+  "after a", "[\n  a\n  // on b\n  , b\n]" => "[\n  a,\n  x\n  // on b\n  , b\n]"
+}
+
+fn moving(item: Str, target: Str, source: Str) -> Text { moved(item, target, parse(source)).text() }
+
+test moving {
+  "b", "before b", commented                            => commented
+  "b", "after b", commented                             => commented
+  "b", "before a", commented                            => "[\n// on b\nb, a\n, c\n]"
+  "b", "after c", commented                             => "[ a\n, c,\n// on b\nb\n]"
+  "c", "before b", "[ a\n// on b\n, b\n// on c\n, c\n]" => "[ a\n// on c\n, c\n// on b\n, b\n]"
+}
+
+fn removing(item: Str, source: Str) -> Text { without(item, parse(source)) }
+
+test removing {
+  "b", "[ a // on a\n// stray\n\n// 1\n// 2\n, b, c\n]" => "[ a // on a\n// stray\n\n, c\n]"
+  "a", "[ a\n// on a\n,\n  b\n]"                        => "[\n  b\n]"
+  "b", "[ a\n// on a\n,\n  b\n, c\n]"                   => "[ a\n// on a\n,\nc\n]"
+}
+
+// Gives the earlier node the rest of its line, even if more code follows.
+fn trailing_first(gap: Gap<Commas>) -> Attachment {
+  to_before = gap.trivia.find_where(token => token.ends_line()) else gap.trivia.size
+  Attachment { to_before, to_after: gap.trivia.size - to_before }
+}
+
+test "a comment that the rule gives to the comma from after it is still the earlier item's" {
+  tree = parse("[ a\n// on b\n, /* on a */ b\n]", trailing_first)
+  expect without("a", tree) == "[\n// on b\nb\n]"
+  expect with_x("before b", tree).text() == "[ a\n, /* on a */ x\n// on b\n, b\n]"
+}
+
+fn all_to_next(gap: Gap<Commas>) -> Attachment { Attachment { to_after: gap.trivia.size } }
+
+test "a new item stays off the line of a comma that has the earlier item's comment" {
+  tree = parse("[a // 1\n, // 2\nb, c]", all_to_next)
+  expect with_x("before b", tree).text() == "[a // 1\n,\nx, // 2\nb, c]"
 }
