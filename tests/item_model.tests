@@ -530,3 +530,35 @@ test "sorting a sorted list changes none of its items" (
     }
   }
 }
+
+// Makes each byte of a space a token, with an empty one before it.
+fn crumbled(node: Node<Commas>) -> List<Node<Commas>> {
+  if not node.is_token() {
+    return [Node.branch(node.kind(), node.children().flat_map(crumbled))]
+  }
+
+  if node.kind() != :space { return [node] }
+  node.text().char_list().flat_map(c => ["", "{c}"].map(text => Node.token(Commas.space, text)))
+}
+
+fn text_after(changes: [Change], tree: Tree<Commas>) -> Text? {
+  var batch = batch_of(tree), plan = Plan {}
+  for change in changes { record(edit batch, edit plan, tree, change, 0) }
+  if plan.overlaps(tree) { none } else { batch.apply().tree.text() }
+}
+
+test "spaces that are made by hand edit as parsed ones do, even if some are empty" (
+  growths: Growths,
+  changes: Changes,
+  lexer: Lexer,
+  is_crlf: Bool,
+) {
+  tree = parse(source_of(growths).replace("\n", if is_crlf { "\r\n" } else { "\n" }), lexer: lexer)
+  expect text_after(changes, Tree.new(crumbled(tree.root_node())[0])) == text_after(changes, tree)
+}
+
+test "an empty space neither pads a comment nor hides a return" {
+  tree = parse("[a \r\n, // c\r\nb]", lexer: each(Lexer.all))
+  change = each(Change.move(0, :after, 0), :remove(0))
+  expect text_after([change], Tree.new(crumbled(tree.root_node())[0])) == text_after([change], tree)
+}
