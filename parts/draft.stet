@@ -106,9 +106,9 @@ fn Drafter.copy_until(edit self, list: OldList<K>, end: Size) {
     if @is_leaving(list, at) {
       @drop(piece.node)
     } else if piece.part == :line_break
-        and list.pieces.get(at - 1) is some(last)
-        and @is_leaving(list, at - 1)
-        and last.node.ends_in_return() {
+        and list.pieces[..at].find_last_where(other => other.node.width() > 0) is some(last)
+        and @is_leaving(list, last)
+        and list.pieces[last].node.ends_in_return() {
       @drafts.push(:piece(Piece { node: Node.token(piece.node.kind(), "\r\n"), part: :line_break }))
     } else {
       @keep(list, at)

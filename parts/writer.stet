@@ -74,7 +74,8 @@ fn Writer.write_break(edit self, piece: Piece<K>?) {
 fn Writer.would_pad_comment(self, line_break: Piece<K>?) -> Bool {
   comment = @written.last() else return false
   next = (@blanks.first() else line_break) else return false
-  is_padded = next.node.token_text()?.get(0) is some(byte) and blanks.has(byte)
+  text = (@blanks.first_where(blank => blank.node.width() > 0) else line_break)?.node.token_text()
+  is_padded = text?.get(0) is some(byte) and blanks.has(byte)
   not @is_line_empty
     and comment.part == :comment
     and is_padded
