@@ -37,7 +37,11 @@ fn Tree.check_text_kept(self, splices: [Splice<K>]) {
       new_end = splice.span.start
     }
 
-    for node in splice.nodes {
+    spec start = new_end
+    for at, node in splice.nodes {
+      invariant identical(near.tree, self) and start <= new_end <= text.size
+      invariant text[..new_end] == text[..start] + printed_all(splice.nodes[..at])
+
       if node.width() == 0 { continue }
       near = near.token_holding(new_end) else panic(text_moved)
       if near.start != new_end or near.text() != node.text() { panic(text_moved) }

@@ -115,7 +115,10 @@ fn Tidying.carry(self, position: Size) -> Size? {
       and are_alike(@spaces.old_root.tour()[position], @ends.root.tour()[carried])
   }
 
-  @ends.carry(try @spaces.carry(position))
+  spaced = try @spaces.carry(position)
+  prove times_put_back(@ends.splices, spaced) >= times_taken(@ends.splices, spaced)
+  prove survives(@ends.old_root.tour().size, @ends.splices, spaced)
+  @ends.carry(spaced)
 }
 
 spec fn Tidying.source_of(self, position: Int) -> Int? {
