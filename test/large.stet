@@ -208,6 +208,43 @@ fn try_shifts(count: Int) {
   report(edit since, "a section each, and print", are_shifted)
 }
 
+// Each entry is followed by an inserted line, whose break and indentation are one space.
+fn try_made_spaces(count: Int) {
+  Console.print("{count} lines that are inserted")
+  tree = grammar.parse("[a]\nx = 1\n".repeat(count))
+  entries = tree.root().walk().filter(cursor => cursor.kind() == :entry)
+  line = [Node.token(Kind.space, "\n  "), entries[0].node, Node.token(Kind.space, "\n")]
+
+  var since = Clock.monotonic(), batch = Batch.new(tree)
+  for entry in entries { batch.insert(entry.after(), line) }
+  edited = batch.apply().tree
+  report(edit since, "insert, and print", edited.text() == "[a]\nx = 1\n  x = 1\n\n".repeat(count))
+  report(edit since, "leave blank lines out", edited.root_node().child_count() == 1 + 2 * count)
+}
+
+// Each line begins with a separator that's a word, and has a comment above it.
+fn try_headings(count: Int) {
+  Console.print("{count} lines that begin with a separator")
+  (separator, name) = (Node.token(Kind.symbol, "and"), Node.token(Kind.name, "a"))
+  (blank, line_break) = (Node.token(Kind.space, " "), Node.token(Kind.space, "\n"))
+  var nodes: List<Node<Kind>> = [name]
+  for _ in 0..count {
+    nodes.extend([line_break, Node.token(Kind.comment, "#"), line_break, separator, blank, name])
+  }
+
+  tree = Tree.new(Node.branch(Kind.sum, nodes))
+  var since = Clock.monotonic()
+  var batch = Batch.new(tree, [ListStyle<Kind> { kind: :sum, separator, space: :space }])
+  for item in tree.root().children()[1..] {
+    if item.kind() != :name { continue }
+    batch.add_item(:before(item), Node.token(Kind.name, "x"))
+    batch.add_item(:after(item), Node.token(Kind.name, "y"))
+  }
+
+  is_right = batch.apply().tree.text() == "a" + "\nand x\n#\nand a and y".repeat(count)
+  report(edit since, "add beside each, and print", is_right)
+}
+
 fn main() {
   count = if Env.args() is [arg] { arg.to_int() else fail BadCount {} } else { 100_000 }
   if count < 1 { fail BadCount {} }
@@ -219,4 +256,6 @@ fn main() {
   try_commas(count)
   try_labels(count)
   try_shifts(count)
+  try_made_spaces(count)
+  try_headings(count)
 }

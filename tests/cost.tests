@@ -67,6 +67,15 @@ test "a file that's all one line isn't searched for a break" {
   expect batch.apply().tree.token_at(width)?.text() == "\n"
 }
 
+test "a tree that's made by hand isn't searched for spaces that are far from any list's edge" {
+  var node = group([word("a"), space("\n "), word("a")])
+  for _ in 0..40 { node = group([node, node]) }
+  tree = Tree.new(group([node]), list_kinds: [Toy.group])
+  var batch = Batch.new(tree)
+  batch.insert(try tree.root().slot_at(0), [node, space("\n ")])
+  expect batch.apply().tree.root().end() == 8 * width + 2
+}
+
 // As in `a + b + c`, each branch is the first child of the next.
 fn chain(depth: Int) -> Tree<Toy> {
   var node = word("a")
