@@ -1,18 +1,9 @@
 # Notes
 
 ## Open questions about the spec
-- Is a line shifted if it begins inside a string or a comment of several lines? Its blanks are that
-  token's text and not spaces, and changing them could change a setting's value. So it's taken to
-  stay. So does a line whose code comes right after other code that holds the break, as in a string
-  that's lexed in parts. A token of code that's only a break ends a line as a space does.
-- Which line does an item join, if the old one begins inside an item or a comment that leaves?
-  Moving g after b in `[g(\n  x), b]` would shift x, though g's first line is as far in as before,
-  and rule 16 would break. So it's taken to join the line where what leaves began.
-- Does rule 16 hold if another edit of the batch changes the indentation of the line that an item
-  joins, or puts a node of several lines before it there? The old tree is taken to decide, as the
-  ticket says, so two items that join one line are shifted alike. But an item isn't shifted if it
-  follows one that isn't, on a line that's indented as its old one was. Otherwise sorting a sorted
-  list could change it.
+- Does rule 19 clash with rule 2? To edit as parsed, a space that's made at a list's edge can take
+  the old trivia beside it into or out of that list, which no call named. Rule 2 is taken to allow
+  that, since no text changes and no pointer is lost.
 - Is a separator first on its line if a comment comes before it there, as in `/* c */ , b`? It's
   taken to be, as an item or a bracket is, so that comment is b's.
 
@@ -151,3 +142,11 @@
 - An item that's moved with a comment of several lines, and begins on that comment's last line,
   isn't shifted, since that line stays as it was.
 - Blanks that an item ends in, after its last break, aren't shifted.
+- A line that begins inside a string or a comment of several lines isn't shifted. Nor is one whose
+  code comes right after other code that holds the break, as in a string that's lexed in parts. A
+  token of code that's only a break ends a line as a space does.
+- If the line that an item joins begins inside an item or a comment that leaves, it joins the line
+  where that began. So moving g after b in `[g(\n  x), b]` doesn't shift x.
+- For rule 16, the old tree says how the line that an item joins is indented, whatever the batch's
+  other edits do to it. So two items that join one line are shifted alike. But an item isn't shifted
+  if it follows one that isn't, on a line that's indented as its old one was.

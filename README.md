@@ -191,18 +191,12 @@ An item's lines are only visited if its indentation changes, and shifting 200,00
   a token, `comments` and `move_with_comments` count it as the bracket's.
 - Wrap a list that has no brackets with `wrap_list`. Otherwise the comments of its first and last
   items are outside it, and stay where they are. One that's moved to either end is left outside too.
-- Only spaces are shifted, so a line that begins inside a string or a block comment stays as it is.
-  If you lex a string in parts, make none of them a space or just a break, or it's taken for layout.
+- If you lex a string in parts, make none of them a space or just a break, or it's taken for layout.
 - Layout is judged on the old tree. So if another edit of the batch changes the indentation of a
   line that an item joins, the item's later lines still suit the old one.
 - If an item ends in a list with no brackets, a comment that comes to follow it stays outside it,
   though a new parse would put it in that list.
-- `insert`, `move` and `replace` are exact, and never add a break. Inserting `b` after the comments
-  of a last line `a #x` gives `a #xb`. A branch that ends in a list holds its last break, so its
-  replacement needs one too.
 - Moving a last line gives it a break even if it stays where it is, as in sorting a sorted file.
-- Lines only move whole if the comment rule gives each node its indentation and its break, as the
-  default does.
 - Source has to be UTF-8, and a lone "\r" ends no line.
 - `wrap_list` can't see the code that follows. If a list ends at `a` in `a /* on b */ b`, the
   comment is a's.
@@ -212,6 +206,47 @@ An item's lines are only visited if its indentation changes, and shifting 200,00
   moved is an overlap, so the two need a batch each.
 - Pointers have no saved form. Trees with the same kinds, shape and text accept each other's, so
   after two identical lines are swapped, a pointer that wasn't carried finds the twin.
+
+## Limits
+Each of these can give text that you didn't want, with no warning.
+
+**Code can end up in a comment.**
+- `insert`, `move` and `replace` are exact, and never add a break. Inserting `b` after the comments
+  of a last line `a #x` gives `a #xb`. A branch that ends in a list holds its last break, so its
+  replacement needs one too.
+- If a break is a token of code that's beside a node, and not in it, the default rule gives the node
+  its line comment but not that break. In `a\nb // c\n`, `move_with_comments` of b before a gives
+  `b // ca\n\n`.
+
+**A comment can go with the wrong node.**
+- A comment that's an item's only through its separator can become another item's after a move, and
+  be removed with that one. That's one above a separator with no item on its line, or after the last
+  separator of a list with no closing bracket. In `use a, b, /* c */;`, moving b before a gives
+  `use b, /* c */ a,;`.
+- Where the separator is a "\n" token, a last line with no break is parted from its comment. Adding
+  x to `a\nb // on b` gives `a\nb\n // on b\nx`.
+- By default, a file's header goes with the first node unless a blank line follows it, even if it's
+  a `#!` line.
+
+**Indentation can be wrong.**
+- Only spaces are shifted, so a line that begins inside a string or a block comment keeps its text.
+  That leaves such a comment ragged, and an item that begins on its last line isn't shifted at all.
+  A string that has to be further in than its key, as after YAML's `run: |`, may no longer be.
+- Two items of several lines that join one line are shifted alike. Adding `f(\n  x)` and `g(\n  y)`
+  to `[]` gives `[f(\n  x), g(\n  y)]`.
+- An item that begins with a list with no brackets, as a CSS rule begins with its selectors, holds
+  its own indentation once it's parsed. It keeps that when it's moved, so the result can differ from
+  that on a tree which wasn't parsed again.
+- Lines only move whole if the comment rule gives each node its indentation and its break, as the
+  default does. Under one that gives all trivia to the earlier node, removing a from
+  `k:\n  a: 1\nb: 2\n` gives `k:\n  b: 2\n`, which changes the nesting.
+
+**The end of a list can be wrong.**
+- A list that was emptied forgets that its items ended in a separator, and a style can't ask for
+  one. Removing a from `{\n  a;\n}` and then adding x gives `{\n  x\n}`.
+- A line comment that's moved to the end of a list with no brackets can gain a blank. In
+  `use a, // c\n b ;`, moving a after b leaves the comment as `// c `. A later move can then differ
+  from that on a new parse.
 
 ## What's proved
 - **Printing.** Whatever calls a parser makes, a tree that it finishes prints exactly its source. A
@@ -223,9 +258,11 @@ An item's lines are only visited if its indentation changes, and shifting 200,00
 - **Edits.** Leaving aside the calls on items, each edit records just the node or slot that you
   name, along with that node's trivia if it has `comments` in its name. It's refused only for
   another tree's node or slot, for the root or a slot beside it, or for `set_text` on a branch, and
-  then it leaves the batch as it was.
+  then it leaves the batch as it was. A space that you pass is cut into tokens of its kind, which
+  have the same text and no break but at their ends, unless it's to be the root.
 - **Batches with no calls on items.** `apply` is refused exactly when two edits overlap. If none do,
-  every edit is made, and all the text, kinds and shape outside them are kept. The only text that's
+  every edit is made, and all the text and kinds outside them are kept. So is the shape, unless an
+  edit puts in a space or a hand-made branch, whose trivia is then shared out. The only text that's
   added by itself is a line break, and only for a call with `comments` in its name. It's where that
   call took out a break or moved something to the end of the text, or after a moved last line that
   had none. When a break is needed, which branch it goes in, and whether it's "\n" or "\r\n", is
@@ -254,6 +291,9 @@ Where the proofs stop:
   that the batch's other edits are made.
 - The proofs are about calls that return. `apply` checks on every call that each edit covers a run
   of siblings whose byte offsets match, and panics if not. That it doesn't panic is only tested.
+- Sharing out trivia at a list's edge is proved to lose no node. That it keeps the text is checked
+  on every call, which panics if not. That only trivia changes branches, and goes where a parser
+  would put it, is only tested. So it's only tested that a space you make edits as a parsed one.
 - "Another tree" means one with another 64-bit hash. That different trees get different hashes is
   only tested.
 - The proofs are made for the demo's kinds, or for a sample type, and for the comment rules that
@@ -293,4 +333,5 @@ The rest is only tested:
   that has none. So it's only tested that a branch doesn't hold its neighbor's comments.
 - Moving around with cursors is tested by examples and on generated text.
 - Cost is tested on trees that are too large to visit, and on large and deep files in
-  test/large.stet. Both include shared lines, a last line with no break, and calls on items.
+  test/large.stet. Both include shared lines, a last line with no break, spaces that are made by
+  hand, and calls on items.

@@ -1,4 +1,5 @@
 # Reviews
+Each says what was so on its day. What remains of them is under "Limits" in README.md.
 
 ## 2027-01-07, after "Indent all of an item's lines"
 Tried through a caller that isn't committed, with parsers of its own in the styles of JSON, HCL,
