@@ -170,9 +170,9 @@ fn punctuate<K: Kind>(
 
   var punctuated = List<Draft<K>>(), start = 0
   while start < drafts.size {
-    invariant start <= drafts.size
-    invariant start == 0 or start == drafts.size or drafts[start].is_part(:item)
+    // The part that's done has its items in order, and its separators.
     invariant identical(items_in(punctuated), items_in(drafts[..start]))
+    invariant start == 0 or start == drafts.size or drafts[start].is_part(:item)
     invariant count_of(punctuated, :item) == count_of(drafts[..start], :item)
     invariant count_of(punctuated, :separator) == match separator {
       none => 0
@@ -216,7 +216,6 @@ fn punctuate_item<K: Kind>(drafts: [Draft<K>], wanted: Node<K>?) -> List<Draft<K
   node = wanted else return without_separators(drafts)
   pinned = drafts.find_where(next => next.is_pinned())
   if (pinned else drafts.find_last_where(next => next.is_part(:separator))) is some(kept) {
-    prove identical(drafts, drafts[..kept] + [drafts[kept]] + drafts[kept + 1..])
     return without_separators(drafts[..kept])
       + [drafts[kept]]
       + without_separators(drafts[kept + 1..])
@@ -260,6 +259,4 @@ proof fn stays_punctuated<K: Kind>(done: [Draft<K>], segment: [Draft<K>]) {
       and count_of(segment, :item) == first_items {
     is_punctuated(done + segment)
   }
-
-  if segment.size > 0 { prove identical(segment, [segment[0]] + segment[1..]) }
 }

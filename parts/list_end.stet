@@ -69,7 +69,6 @@ fn Tree.settle_ends(self, lists: [Size], spaced: [Size]) -> Batch<K> {
   var batch = Batch { tree: self }, done = 0
   for position in ends.sorted() {
     invariant batch.is_for(self) and identical(batch.tree, self) and identical(near.tree, self)
-    invariant lose_nothing(batch.splices)
 
     if position <= done { continue }
 

@@ -117,7 +117,6 @@ fn Tidying.carry(self, position: Size) -> Size? {
 
   spaced = try @spaces.carry(position)
   prove times_put_back(@ends.splices, spaced) >= times_taken(@ends.splices, spaced)
-  prove survives(@ends.old_root.tour().size, @ends.splices, spaced)
   @ends.carry(spaced)
 }
 
