@@ -179,6 +179,7 @@ entries took about 1 s to parse, 0.25 s to print, and 0.3 ms for each edit. The 
 lay out the whole of each list that they edit, once for each batch. For a list of 100,000 commented
 lines, that took 0.4 s to add one item, and 1 s to reverse them all, so put many calls in one batch.
 An item's lines are only visited if its indentation changes, and shifting 200,000 took 0.3 s.
+What you make by hand is looked through for trivia at a list's edge as it enters a tree with lists.
 
 ## What may surprise you
 - A comment that ended its line still does after a call on items, and one that had a line to itself

@@ -56,9 +56,11 @@ fn is_at_edge<K: Kind>(siblings: [Node<K>], index: Size) -> Bool {
     and [index - 1, index + 1].any(at => siblings.get(at)?.is_token() != true)
 }
 
-// Returns the positions of such trivia in what was made by hand, if this node is at `position`.
-fn Node.loose_trivia(self, position: Size) -> List<Size> {
-  var found = List<Size>(), waiting: List<(Node<K>, Size)> = [(self, position)]
+// Returns the positions of such trivia in what was made by hand, if `node` is put at `position`.
+fn Layout.loose_trivia(self, node: Node<K>, position: Size) -> List<Size> {
+  if @list_kinds.is_empty() and @bare_kinds.is_empty() { return [] }
+
+  var found = List<Size>(), waiting: List<(Node<K>, Size)> = [(node, position)]
   while waiting.pop() is some((branch, start)) {
     if not branch.green.has_loose_trivia { continue }
 
@@ -91,7 +93,7 @@ fn Batch.made_trivia(self, first_own: Size) -> List<Size> {
       var position = splice.span.from + steps_gained
       for node in splice.nodes {
         if node.role() == :space and splice.edit_number < first_own { found.push(position) }
-        if node.green.has_loose_trivia { found += node.loose_trivia(position) }
+        if node.green.has_loose_trivia { found += @tree.layout.loose_trivia(node, position) }
         position += node.steps()
       }
     }

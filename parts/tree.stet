@@ -30,9 +30,9 @@ pub fn Tree.new(
   claim result.root_node().printed() == root.printed()
 
   layout = Layout { rule, list_kinds: copy list_kinds, space_kind: root.green.space_kind }
+  loose = layout.loose_trivia(root, 0)
   tree = Tree { node: root, layout: Frozen.of(layout) }
-  if list_kinds.is_empty() { return tree }
-  Tree { ..tree, node: tree.settled([], root.loose_trivia(0)).root }
+  if loose.is_empty() { tree } else { Tree { ..tree, node: tree.settled([], loose).root } }
 }
 
 // The same tree, once it knows of these styles' lists.

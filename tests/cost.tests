@@ -76,6 +76,15 @@ test "a tree that's made by hand isn't searched for spaces that are far from any
   expect batch.apply().tree.root().end() == 8 * width + 2
 }
 
+test "what's made by hand isn't searched at all if its tree has no lists" {
+  var node = word("a")
+  for _ in 0..40 { node = group([node, space("\n "), node]) }
+  tree = Tree.new(group([node]))
+  var batch = Batch.new(tree)
+  batch.insert(try tree.root().slot_at(0), [node])
+  expect batch.apply().tree.root().end() == 2 * node.width()
+}
+
 // As in `a + b + c`, each branch is the first child of the next.
 fn chain(depth: Int) -> Tree<Toy> {
   var node = word("a")
