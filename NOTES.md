@@ -39,7 +39,7 @@
 
 ## Other rules that a user would notice
 - The builder cuts a space token after each "\n", and emits nothing for an empty one.
-- A space that's made by hand is cut in the same way as it enters a branch, but an empty one is kept.
+- A space that's made by hand is cut like that when it enters a branch, but an empty one is kept.
   One that's the root stays whole. If `set_text` gives a space several lines, its pointer finds the
   first. Replacing an item with such a space overlaps any call on that list's items.
 - Where `insert`, `replace` or `set_text` puts a space at the edge of a list, all the trivia between

@@ -94,10 +94,10 @@ branch's ends stays outside it. For a list that has no brackets, such as a secti
 nothing: an empty token counts as code, and can draw a neighbor's comments into its branch.
 
 To put a tree together by hand, say which kinds are lists, as in
-`Tree.new(root, list_kinds: [Kind.entries])`, and it edits as a parsed one does. Describing a kind to
-a batch, with no brackets, says so too. Without either, a line break that a batch adds can land
-outside such a list, and a later move can run into that line. What a parser gave to `wrap_list` is a
-list in any tree that it's put in.
+`Tree.new(root, list_kinds: [Kind.entries])`, and it edits as a parsed one does. Describing a kind
+to a batch, with no brackets, makes it a list from then on. Without either, a line break that a
+batch adds can land outside such a list, and a later move can run into that line. What a parser gave
+to `wrap_list` is a list in any tree that it's put in.
 
 A space that you make edits as its text would in a parsed file, whether you insert it, replace a
 node with it, set its text or build a tree with it. So it's cut after each line break, and at the
@@ -259,8 +259,8 @@ Each of these can give text that you didn't want, with no warning.
 - **Edits.** Leaving aside the calls on items, each edit records just the node or slot that you
   name, along with that node's trivia if it has `comments` in its name. It's refused only for
   another tree's node or slot, for the root or a slot beside it, or for `set_text` on a branch, and
-  then it leaves the batch as it was. A space that you pass is cut into tokens of its kind, which
-  have the same text and no break but at their ends, unless it's to be the root.
+  then it leaves the batch as it was. A space that you pass is cut into spaces that have the same
+  text, and no break but at their ends, unless it's to be the root.
 - **Batches with no calls on items.** `apply` is refused exactly when two edits overlap. If none do,
   every edit is made, and all the text and kinds outside them are kept. So is the shape, unless an
   edit puts in a space or a hand-made branch, whose trivia is then shared out. The only text that's

@@ -86,6 +86,9 @@ fn push_lines<K: Kind>(edit nodes: List<Node<K>>, edit cache: TokenCache<K>, kin
 
 // This counts the line's break.
 fn first_line_size(text: Str) -> Size {
+  claim result == text.size or (0 < result < text.size and text[result - 1] == '\n')
+  claim every at in 0..result - 1 { text[at] != '\n' }
+
   if text.bytes.find('\n') is some(at) { at + 1 } else { text.size }
 }
 

@@ -8,13 +8,20 @@ fn cut_spaces<K: Kind>(nodes: [Node<K>]) -> List<Node<K>> {
   claim printed_all(result) == printed_all(nodes)
   claim if nodes.all(node => not node.needs_cut()) { identical(result, nodes) }
   claim result.all(node => not node.needs_cut())
+  claim identical(all_but_spaces(result), all_but_spaces(nodes))
 
   var pieces = List<Node<K>>()
-  for node in nodes {
+  for index, node in nodes {
+    invariant identical(all_but_spaces(pieces), all_but_spaces(nodes[..index]))
+
     if node.needs_cut() { pieces += node.cut() } else { pieces.push(node) }
   }
 
   pieces
+}
+
+spec fn all_but_spaces<K: Kind>(nodes: [Node<K>]) -> [Node<K>] {
+  nodes.filter(node => node.role() != :space)
 }
 
 fn Node.needs_cut(self) -> Bool {
