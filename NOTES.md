@@ -1,16 +1,10 @@
 # Notes
 
-## Open questions about the spec
-- Does rule 19 clash with rule 2? To edit as parsed, a space that's made at a list's edge can take
-  the old trivia beside it into or out of that list, which no call named. Rule 2 is taken to allow
-  that, since no text changes and no pointer is lost.
-- Is a separator first on its line if a comment comes before it there, as in `/* c */ , b`? It's
-  taken to be, as an item or a bracket is, so that comment is b's.
-
 ## Rules that must always hold
 1. Printing my tree gives back my source, byte for byte, however broken it is.
 2. A rewrite changes nothing outside the nodes that I told it to touch. A call on an item changes no
-   text outside the lists that it edits.
+   text outside the lists that it edits. A space that I put at a list's edge can take the old trivia
+   beside it into or out of that list, but no text changes and no pointer is lost.
 3. If two of my edits overlap, none of the batch happens. If none do, all of it does.
 4. My old tree, with its cursors and pointers, works after a rewrite as it did before.
 5. A pointer finds the node that I made it for, or says that it can't. It never finds another.
@@ -128,6 +122,8 @@
   after that separator, on a new line. That separator stays as long as the item does and needs one.
   If the comment follows the last separator of a list with no closing bracket, as in
   `use a, /* c */;`, what's put after it starts a new line.
+- A separator is first on its line even if a comment comes before it there, as an item or a bracket
+  is. So in `/* c */ , b`, the comment is b's.
 - What's put before an item that has comments above its leading separator takes over that line. The
   item and its comments go on to the next, with a separator in front as before.
 - When such an item is moved, its comments go right above it. If it arrives right after a separator
