@@ -3,7 +3,7 @@
 import syntax { Batch, Builder, Cursor, ListStyle, Node, Place, Tree }
 import ../demo/edits { find_entry }
 import ../demo/grammar { Kind, entries_style }
-import ./commas { Commas, find, next_token, place, style, symbol, word }
+import ./commas { Commas, batch_of, find, next_token, place, style, symbol, word }
 
 fn entries_batch(tree: Tree<Kind>) -> Batch<Kind> { Batch.new(tree, lists: [entries_style()]) }
 
@@ -384,4 +384,44 @@ test "shifting a section gives the tree that parsing would" (lines: Lines) {
   (first, last) = each(("[a]\n", "  [b]\n"), ("  [a]\n", "[b]\n"))
   tree = swap_sections(grammar.parse(first + lines.map(line => line.spelling).join("") + last))
   expect outline(tree) == outline(grammar.parse(tree.text()))
+}
+
+// Wraps all that's between `before` and `after` as one list.
+fn parse_between(before: Str, inside: Str, after: Str) -> Tree<Commas> {
+  source = "{before}{inside}{after}"
+  var builder = Builder<Commas>.new(source)
+  if before != "" { builder.token(:symbol, before.size) }
+  items = builder.mark()
+  while builder.rest().size > after.size {
+    start = builder.mark()
+    is_group = builder.rest().starts_with("(")
+    for _ in 0..if is_group { 3 } else { 1 } { emit(edit builder) }
+    if is_group { builder.wrap(start, :member) }
+  }
+
+  builder.wrap_list(items, :list)
+  if after != "" { builder.token(:symbol, after.size) }
+  builder.finish(:file)
+}
+
+test "a list that lacks its closing bracket can still be edited" {
+  tree = parse_between("", "[a, b", "")
+  var addition = batch_of(tree), removal = batch_of(tree), move = batch_of(tree)
+  addition.add_item(place(tree, "end ["), word("x"))
+  removal.remove_item(find(tree, "a"))
+  move.move_item(find(tree, "a"), place(tree, "after b"))
+  expect [addition, removal, move].map(batch => batch.apply().tree.text())
+    == ["[a, b, x", "[b", "[b, a"]
+}
+
+test "a first item is parted from a symbol before its list, but one that becomes first isn't" {
+  empty = parse_between("-", "", ";")
+  var addition = uses_batch(empty)
+  addition.add_item(:end_of(try empty.root().find_child(:list)), word("-b"))
+  expect addition.apply().tree.text() == "- -b;"
+
+  tree = parse_between("-", "(a), -b", ";")
+  var removal = uses_batch(tree)
+  removal.remove_item(try tree.root().find_child(:list)?.child(0))
+  expect removal.apply().tree.text() == "--b;"
 }

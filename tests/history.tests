@@ -2,7 +2,7 @@
 
 import syntax { Batch, Cursor, Node, Slot, Tree }
 import ../demo/edits { find_entry }
-import ../demo/grammar { Kind, parse }
+import ../demo/grammar { Kind, entries_style, parse }
 
 fn all_of(tree: Tree<Kind>, kind: Kind) -> List<Cursor<Kind>> {
   tree.root().walk().filter(cursor => cursor.kind() == kind)
@@ -283,4 +283,17 @@ test "a tree that wasn't parsed edits as a parsed one does" (lines: Lines, histo
     (parsed, built) = (changed(parsed, changes), changed(built, changes))
     expect outline(built) == outline(parsed)
   }
+}
+
+fn remade(node: Node<Kind>) -> Node<Kind> {
+  if node.is_token() { node } else { Node.branch(node.kind(), node.children().map(remade)) }
+}
+
+test "a kind that one batch described is still a list for later batches that have no styles" {
+  built = Tree.new(remade(parse("[a]\nx = 1\n[b]\ny = 2").root_node()))
+  tree = Batch.new(built, [entries_style()]).apply().tree
+  [a, b] = all_of(tree, :section) else panic("there are two")
+  swapped = moved(b, a.before_comments())
+  (x, y) = (find_entry(swapped, "x"), find_entry(swapped, "y"))
+  expect moved(x, y.after_comments()).text() == "[b]\ny = 2\nx = 1\n[a]\n"
 }

@@ -1,5 +1,5 @@
-import syntax { Overlap }
-import ./commas { batch_of, find, parse, word }
+import syntax { Node, Overlap }
+import ./commas { Commas, batch_of, find, parse, word }
 
 test "an older call can't remove an item's neighbor" {
   tree = parse("[a, b]")
@@ -83,4 +83,12 @@ test "a list and one inside an item that stays are edited together" {
   var batch = batch_of(tree)
   for name in ["c", "a", "d"] { batch.remove_item(find(tree, name)) }
   expect batch.apply().tree.text() == "[(b)]"
+}
+
+test "an item that stays can't be replaced with a space of several lines" {
+  tree = parse("[a, b]")
+  var batch = batch_of(tree)
+  batch.remove_item(find(tree, "a"))
+  batch.replace(find(tree, "b"), Node.token(Commas.space, "\n\n"))
+  expect batch.apply() fails Overlap { first: 0, second: 1, offset: 4 }
 }

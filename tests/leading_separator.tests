@@ -1,7 +1,7 @@
 // Where a separator begins an item's line, the comments above it are that item's.
 
-import syntax { Attachment, Gap, Tree }
-import ./commas { Commas, Lexer, batch_of, find, parse, place, word }
+import syntax { Attachment, Batch, Gap, Tree }
+import ./commas { Commas, Lexer, batch_of, find, parse, place, style, word }
 
 fn without(item: Str, tree: Tree<Commas>) -> Text {
   var batch = batch_of(tree)
@@ -83,4 +83,21 @@ fn all_to_next(gap: Gap<Commas>) -> Attachment { Attachment { to_after: gap.triv
 test "a new item stays off the line of a comma that has the earlier item's comment" {
   tree = parse("[a // 1\n, // 2\nb, c]", all_to_next)
   expect with_x("before b", tree).text() == "[a // 1\n,\nx, // 2\nb, c]"
+}
+
+test "a comma is first on its line even if a comment comes before it there" {
+  source = "[ a\n/* on b */ , b\n, c\n]"
+  expect removing("b", source) == "[ a\n, c\n]"
+  expect removing("a", source) == "[\n/* on b */ b\n, c\n]"
+}
+
+test "a separator that's a word has the same comments as a comma" {
+  tree = parse("(a\n// on b\nand b\nand c\n)")
+  styles = [style("(", ")", word("and"))]
+  var removal = Batch.new(tree, styles), move = Batch.new(tree, styles)
+  removal.remove_item(find(tree, "b"))
+  expect removal.apply().tree.text() == "(a\nand c\n)"
+
+  move.move_item(find(tree, "c"), place(tree, "before b"))
+  expect move.apply().tree.text() == "(a\nand c\n// on b\nand b\n)"
 }

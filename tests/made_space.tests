@@ -163,3 +163,20 @@ test "a missing part that's put after a space by hand stays there" {
   root = Node.branch(Nested.block, [entry("a"), space("\n"), Node.branch(Nested.entry, [])])
   expect Tree.new(root, list_kinds: [Nested.block]).root().child(1)?.text() == "\n"
 }
+
+test "a blank line that's put between a comment and the first entry leaves both outside the list" {
+  tree = grammar.parse("[s]\n# on a\na = 1\nb = 2\n")
+  var batch = Batch.new(tree)
+  batch.insert(find_entry(tree, "a").before(), [Node.token(Kind.space, "\n")])
+  rewrite = batch.apply()
+  expect rewrite.tree.text() == "[s]\n# on a\n\na = 1\nb = 2\n"
+
+  comment = try tree.token_at(4)
+  carried = rewrite.tree.find(try rewrite.carry(comment.pointer()))
+  expect comment.parent()?.kind() == :entries
+  expect carried.text() == "# on a" and carried.parent()?.kind() == :section
+
+  var later = Batch.new(rewrite.tree)
+  later.remove_with_comments(find_entry(rewrite.tree, "a"))
+  expect later.apply().tree.text() == "[s]\n# on a\n\nb = 2\n"
+}

@@ -1,7 +1,7 @@
 // The later lines of an item that's added or moved.
 
-import syntax { Attachment, Gap, Node, Tree }
-import ./commas { Commas, Lexer, batch_of, find, parse, place, symbol, word }
+import syntax { Attachment, Batch, Gap, Node, Tree }
+import ./commas { Commas, Lexer, batch_of, find, parse, place, style, symbol, word }
 
 fn moved(tree: Tree<Commas>, items: Str, target: Str) -> Tree<Commas> {
   var batch = batch_of(tree)
@@ -158,4 +158,14 @@ fn all_to_previous(gap: Gap<Commas>) -> Attachment { Attachment { to_before: gap
 test "a line that's given a new break before it is joined with its old indentation" {
   tree = parse("[ /* c */ (\n), \n  a, b]", all_to_previous)
   expect moved(tree, "(", "after a").text() == "[ /* c */\n  a, (\n  ), b]"
+}
+
+test "one batch shifts an item, parts two words and takes in a space that was made by hand" {
+  tree = parse("[\n  \{\n    x\n  },\n  [\n    b\n  ]\n]\n(p and q)")
+  var batch = Batch.new(tree, [style("[", "]", symbol(",")), style("(", ")", word("and"))])
+  batch.move_item(find(tree, "\{"), place(tree, "after b"))
+  batch.add_item(place(tree, "end ("), word("r"))
+  batch.insert(find(tree, "(").after(), [space("\n  "), word("z")])
+  expect batch.apply().tree.text()
+    == "[\n  [\n    b,\n    \{\n      x\n    }\n  ]\n]\n(p and q and r)\n  z"
 }
