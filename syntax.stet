@@ -24,6 +24,7 @@ part parts/pointer
 part parts/slot
 part parts/batch
 part parts/recorded
+part parts/apply
 part parts/spliced
 part parts/rebuild
 part parts/rebuild_proof
@@ -46,6 +47,7 @@ part parts/draft
 part parts/arrival
 part parts/writer
 part parts/new_line
+part parts/lay_out
 part parts/item_splices
 part parts/needs
 part parts/seam

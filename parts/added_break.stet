@@ -23,6 +23,16 @@ fn Batch.owed_breaks(self, sorted: [Splice<K>]) -> List<OwedBreak<K>> {
   owed
 }
 
+// What the file's last break is like. It only has a kind if it's a space.
+type LastBreak<K: Kind> { kind: K?, is_crlf: Bool }
+
+fn Tree.last_break(self) -> LastBreak<K> {
+  offset = @node.last_line() - 1
+  is_space = @token_at(offset)?.node.role() == :space
+  kind = if is_space { @token_at(offset)?.kind() } else { none }
+  LastBreak { kind, is_crlf: @byte_at(offset - 1) == '\r' }
+}
+
 // Makes a break for a line that ends in a token of this kind, as a space if the file shows what
 // kind that is.
 fn Tree.break_like(self, kind: K, is_crlf: Bool) -> Node<K> {

@@ -271,110 +271,34 @@ fn Batch.add_move(
   @add_splice(slot.span(), nodes, span, slot.anchor, break_at, wants_break)
 }
 
+fn Batch.move_children(edit self, parent: Cursor<K>, start: Size, end: Size, slot: Slot) {
+  require start < end
+  proved require identical(parent.tree, @tree)
+  claim @extends(old self)
+  claim if lose_nothing(old @splices) { lose_nothing(@splices) }
+
+  first = child_of(Frozen.of(parent), start)
+  moved = first.siblings(start, end)
+  proof run_has_no_holes(first, start, moved)
+  @add_move(span_of(moved), moved.map(cursor => cursor.node), slot)
+}
+
 fn Cursor.span(self) -> Span {
   Span { from: @position, to: @position + @node.steps(), start: @start, end: @end() }
+}
+
+fn Cursor.span_of_children(self, start: Size, end: Size) -> Span {
+  children = @node.entries()
+  (first, after) = (children.get(start), children.get(end))
+  Span {
+    from: @position + (first?.position else (@node.steps() - 1)),
+    to: @position + (after?.position else (@node.steps() - 1)),
+    start: @start + (first?.offset else @node.width()),
+    end: @start + (after?.offset else @node.width()),
+  }
 }
 
 fn span_of<K: Kind>(siblings: [Cursor<K>]) -> Span {
   (first, last) = (siblings[0], siblings[siblings.size - 1])
   Span { ..last.span(), from: first.position, start: first.start }
-}
-
-// Makes a new tree with all of the edits, or fails if any two overlap. The new tree shares every
-// node with the old one, except for those on the paths from the edits to the root. Two
-// calls on items overlap as item_overlap.stet says.
-pub fn Batch.apply(self) -> Rewrite<K> fails Overlap {
-  claim if @item_edits.is_empty() { fails == has_overlap(@splices) }
-  claim if succeeds and @item_edits.is_empty() {
-    identical(result.edits.old_root, @tree.node)
-      and identical(result.edits.splices, @sorted_splices())
-      and are_paid_by(@owed_breaks(@sorted_splices()), @sorted_splices(), result.breaks.splices)
-      and if result.tidying is some(tidying) {
-        tidying.spaces.splices.is_empty() and @splices.any(splice => splice.may_loosen())
-      } else {
-        true
-      }
-  }
-
-  claim if succeeds { identical(result.edits.old_root, @tree.node) }
-  claim if succeeds and @is_for(@tree) { are_faithful(@tree.node.tour(), result.edits.splices) }
-
-  if not @item_edits.is_empty() { return @apply_with_items() }
-
-  rewrite = @apply_splices()
-  made = @made_trivia(first_own: @size)
-  if made.is_empty() { rewrite } else { rewrite.tidied([], made) }
-}
-
-fn Batch.apply_splices(self) -> Rewrite<K> fails Overlap {
-  claim fails == has_overlap(@splices)
-  claim if succeeds {
-    identical(result.edits.old_root, @tree.node)
-      and identical(result.edits.splices, @sorted_splices())
-      and are_paid_by(@owed_breaks(@sorted_splices()), @sorted_splices(), result.breaks.splices)
-      and result.tidying is none
-  }
-
-  claim if succeeds and @is_for(@tree) { are_faithful(@tree.node.tour(), result.edits.splices) }
-
-  sorted = @sorted_splices()
-  refuse_overlap(sorted)
-  edits = Pass.new(@tree.node, sorted)
-  edited = Tree { node: edits.root, layout: @tree.layout }
-  owed = @owed_breaks(sorted)
-  holder = if owed.is_empty() { none } else { @tree.break_holder() }
-  breaks = Pass.new(edited.node, edited.place_breaks(sorted, owed, holder))
-  Rewrite {
-    tree: Tree { node: breaks.root, layout: @tree.layout },
-    old_fingerprint: @tree.fingerprint(),
-    edits,
-    breaks,
-    tidying: none,
-  }
-}
-
-fn Batch.sorted_splices(self) -> List<Splice<K>> {
-  claim is_permutation(result, @splices) and is_in_order(result)
-  claim has_overlap(result) == has_overlap(@splices) and are_accounted_for(result)
-  claim every splice in result { splice.may_be_in(@tree) }
-
-  @splices.sorted_by(splice => (splice.span.from, splice.span.to, Int(splice.anchor)))
-}
-
-// In sorted splices, if any two overlap then so do two neighbors.
-fn refuse_overlap<K: Kind>(splices: [Splice<K>]) fails Overlap {
-  claim if is_in_order(splices) { fails == has_overlap(splices) }
-
-  for index in 1..splices.size {
-    // So far, each splice ends before any later one begins.
-    invariant every j in 0..index {
-      every i in 0..j { splices[i].span.to <= splices[j].span.from }
-    }
-
-    (earlier, later) = (splices[index - 1], splices[index])
-    if later.span.from < earlier.span.to {
-      fail Overlap {
-        first: min(earlier.edit_number, later.edit_number),
-        second: max(earlier.edit_number, later.edit_number),
-        offset: later.span.start,
-      }
-    }
-  }
-}
-
-// Two spans overlap if they share a step, or if one is a slot that's inside the other.
-spec fn has_overlap<K: Kind>(splices: [Splice<K>]) -> Bool {
-  any j in 0..splices.size {
-    any i in 0..j {
-      splices[i].span.from < splices[j].span.to and splices[j].span.from < splices[i].span.to
-    }
-  }
-}
-
-spec fn is_in_order<K: Kind>(splices: [Splice<K>]) -> Bool {
-  every j in 0..splices.size {
-    every i in 0..j {
-      (splices[i].span.from, splices[i].span.to) <= (splices[j].span.from, splices[j].span.to)
-    }
-  }
 }
