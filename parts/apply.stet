@@ -78,18 +78,15 @@ fn Rewrite.tidied(self, lists: [NewList<K>], made: [Size]) -> Rewrite<K> {
     result.tidying is some(tidying) and tidying.spaces.splices.is_empty()
   }
 
-  var spacing = @tree.meet_needs(@place_needs(lists))
+  landed = @find_landed(lists)
+  var spacing = @tree.meet_needs(place_needs(landed))
   line_count = spacing.splices.size
-  spacing.space_seams(self, lists)
-  spacing.shift_items(self, lists)
+  spacing.space_seams(landed)
+  spacing.shift_items(landed)
   spaces = Pass.new(@tree.node, spacing.sorted_splices())
   spaced = Tree { ..@tree, node: spaces.root }
-  loose = lists.filter_map(list => {
-    if list.has_loose_ends {
-      spaces.carry(try @breaks.carry(try @edits.carry(list.position)))
-    } else {
-      none
-    }
+  loose = landed.filter_map(list => {
+    if list.plan.has_loose_ends { spaces.carry(list.position()) } else { none }
   })
 
   new_spaces = spacing.splices[line_count..].filter_map(splice => {

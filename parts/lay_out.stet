@@ -110,3 +110,33 @@ fn Batch.lay_out(self, lists: [OldList<K>]) -> List<NewList<K>> {
 
   new_lists
 }
+
+// A new list, once the edits have been made. It turns the indexes in its plan into positions on the
+// tour of the rewrite's tree.
+type LandedList<K: Kind> {
+  plan: read NewList<K>,
+  // This is of the tree that has no added breaks yet, since one would throw the indexes off.
+  cursor: Cursor<K>,
+  breaks: read Pass<K>,
+}
+
+fn Rewrite.find_landed(self, lists: [NewList<K>]) -> List<LandedList<K>> {
+  var landed = List<LandedList<K>>(), near = Tree { ..@tree, node: @edits.root }.root()
+  for plan in lists {
+    near = near.seek(@edits.carry(plan.position) else panic("a list that's edited stays"))
+    landed.push(LandedList { plan, cursor: near, breaks: @breaks })
+  }
+
+  landed
+}
+
+fn LandedList.position(self) -> Size { @past_breaks(@cursor.position) }
+
+// The position after `count` of the list's new children.
+fn LandedList.position_after(self, count: Size) -> Size {
+  @past_breaks(@cursor.span_of_children(count, count).from)
+}
+
+fn LandedList.past_breaks(self, position: Size) -> Size {
+  @breaks.carry(position) else panic("adding breaks takes nothing out")
+}

@@ -22,30 +22,18 @@ type Demand =
 
 type PlacedNeed<K: Kind> { position: Size, need: Need, line_break: Node<K>, space: K }
 
-// Finds each need's position on the tour that the edits and their breaks gave.
-fn Rewrite.place_needs(self, lists: [NewList<K>]) -> List<PlacedNeed<K>> {
-  var placed = List<PlacedNeed<K>>(), near = Tree { ..@tree, node: @edits.root }.root()
+// Returns the needs of all these lists, in the order of the text.
+fn place_needs<K: Kind>(lists: [LandedList<K>]) -> List<PlacedNeed<K>> {
+  var placed = List<PlacedNeed<K>>()
   for list in lists {
-    near = @edited_list(list, near)
-    for (index, need) in list.needs {
-      position = @position_in(near, index)
-      placed.push(PlacedNeed { position, need, line_break: list.line_break, space: list.space })
+    (line_break, space) = (list.plan.line_break, list.plan.space)
+    for (index, need) in list.plan.needs {
+      placed.push(PlacedNeed { position: list.position_after(index), need, line_break, space })
     }
   }
 
   placed.sort_by_int(each => each.position)
   placed
-}
-
-// Finds a list in the tree that the edits gave, setting out from another node of that tree.
-fn Rewrite.edited_list(self, list: NewList<K>, near: Cursor<K>) -> Cursor<K> {
-  near.seek(@edits.carry(list.position) else panic("a list that's edited stays"))
-}
-
-// The position after `count` of such a list's children, once the breaks have been added.
-fn Rewrite.position_in(self, list: Cursor<K>, count: Size) -> Size {
-  slot = list.span_of_children(count, count).from
-  @breaks.carry(slot) else panic("adding breaks takes nothing out")
 }
 
 // Returns a batch that adds what the needs call for.

@@ -53,25 +53,24 @@ fn Piece.old_start(self, lists: [OldList<K>], list: OldList<K>) -> Size? {
   }
 }
 
-// Adds the spaces that these lists' seams need. The batch is of the rewrite's tree, and already has
-// the breaks that its lines need.
-fn Batch.space_seams(edit self, rewrite: Rewrite<K>, lists: [NewList<K>]) {
+// Adds the spaces that these lists' seams need. The batch already has the breaks that their lines
+// need.
+fn Batch.space_seams(edit self, lists: [LandedList<K>]) {
   claim if (old self).only_puts_spaces() { @only_puts_spaces() }
 
   // Nested lists can have any number of seams at one offset.
   var spaced = Set.of(@splices.map(splice => splice.span.start)), seen = Set<(Size, Bool)>()
-  var edited = Tree { ..@tree, node: rewrite.edits.root }.root(), near = @tree.root()
+  var near = @tree.root()
   for list in lists {
-    for seam in list.seams {
-      edited = rewrite.edited_list(list, edited)
-      position = rewrite.position_in(edited, seam.index)
+    for seam in list.plan.seams {
+      position = list.position_after(seam.index)
       near = near.seek(position)
       offset = if near.position == position { near.start } else { near.end() }
       if spaced.has(offset) or seen.has((offset, seam.is_always_spaced)) { continue }
 
       seen.add((offset, seam.is_always_spaced))
       if seam.needs_space(near, offset) {
-        @add_space(position, offset, Node.token(list.space, " "))
+        @add_space(position, offset, Node.token(list.plan.space, " "))
         spaced.add(offset)
       }
     }

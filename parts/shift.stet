@@ -17,16 +17,15 @@ fn Shift.applied_to(self, spaces: Str) -> Text? {
   @to + (try spaces.strip_prefix(@from))
 }
 
-// Shifts the items that have arrived in these lists. The batch is of the rewrite's tree.
-fn Batch.shift_items(edit self, rewrite: Rewrite<K>, lists: [NewList<K>]) {
+// Shifts the items that have arrived in these lists.
+fn Batch.shift_items(edit self, lists: [LandedList<K>]) {
   claim if (old self).only_puts_spaces() { @only_puts_spaces() }
 
-  var edited = Tree { ..@tree, node: rewrite.edits.root }.root(), item = @tree.root()
+  var item = @tree.root()
   for list in lists {
-    for (index, shift) in list.shifts {
-      edited = rewrite.edited_list(list, edited)
-      item = item.seek(rewrite.position_in(edited, index))
-      @shift_item(item, shift, list.space)
+    for (index, shift) in list.plan.shifts {
+      item = item.seek(list.position_after(index))
+      @shift_item(item, shift, list.plan.space)
     }
   }
 }
