@@ -152,6 +152,7 @@ fn break_splice<K: Kind>(line_break: Node<K>, position: Size, offset: Size) -> S
     edit_number: 0,
     wants_break: false,
     break_left: none,
+    is_placed: true,
   }
 }
 

@@ -12,7 +12,7 @@ pub fn Batch.apply(self) -> Rewrite<K> fails Overlap {
       and identical(result.edits.splices, @sorted_splices())
       and are_paid_by(@owed_breaks(@sorted_splices()), @sorted_splices(), result.breaks.splices)
       and if result.tidying is some(tidying) {
-        tidying.spaces.splices.is_empty() and @splices.any(splice => splice.may_loosen())
+        tidying.spaces.splices.is_empty() and @splices.any(splice => splice.may_misplace())
       } else {
         true
       }
@@ -24,7 +24,7 @@ pub fn Batch.apply(self) -> Rewrite<K> fails Overlap {
   if not @item_edits.is_empty() { return @apply_with_items() }
 
   rewrite = @apply_splices()
-  made = @made_trivia(first_own: @size)
+  made = @tree.layout.unplaced_trivia(@sorted_splices())
   if made.is_empty() { rewrite } else { rewrite.tidied([], made) }
 }
 
@@ -67,7 +67,7 @@ fn Batch.apply_with_items(self) -> Rewrite<K> fails Overlap {
 
   new_lists = @lay_out(lists)
   batch = @with_children(cursors, new_lists)
-  batch.apply_splices().tidied(new_lists, batch.made_trivia(first_own: @size))
+  batch.apply_splices().tidied(new_lists, @tree.layout.unplaced_trivia(batch.sorted_splices()))
 }
 
 // Puts right the spaces of these lists, and the trivia at the positions that the edits `made`.
@@ -80,19 +80,16 @@ fn Rewrite.tidied(self, lists: [NewList<K>], made: [Size]) -> Rewrite<K> {
 
   landed = @find_landed(lists)
   var spacing = @tree.meet_needs(place_needs(landed))
-  line_count = spacing.splices.size
   spacing.space_seams(landed)
   spacing.shift_items(landed)
-  spaces = Pass.new(@tree.node, spacing.sorted_splices())
+  sorted = spacing.sorted_splices()
+  spaces = Pass.new(@tree.node, sorted)
   spaced = Tree { ..@tree, node: spaces.root }
   loose = landed.filter_map(list => {
     if list.plan.has_loose_ends { spaces.carry(list.position()) } else { none }
   })
 
-  new_spaces = spacing.splices[line_count..].filter_map(splice => {
-    if splice.span.from == splice.span.to { spaces.carry(splice.span.to) } else { none }
-  })
-
+  new_spaces = @tree.layout.unplaced_trivia(sorted)
   made_spaces = made.filter_map(position => spaces.carry(try @breaks.carry(position)))
   ends = spaced.settled(loose, new_spaces + made_spaces)
   Rewrite { ..self, tree: Tree { ..@tree, node: ends.root }, tidying: Tidying { spaces, ends } }

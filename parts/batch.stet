@@ -33,6 +33,8 @@ type Splice<K: Kind> {
   wants_break: Bool,
   // The break that takes the old nodes' place if code stays on their line. See shared_line.stet.
   break_left: Node<K>?,
+  // Whether its spaces were put in the branch where they belong. Any others are seen to afterward.
+  is_placed: Bool,
 }
 
 // A run of siblings, as positions on the tour and as bytes.
@@ -233,6 +235,7 @@ fn Batch.add_splice(
   break_at: Size? = none,
   wants_break: Bool = false,
   break_left: Node<K>? = none,
+  is_placed: Bool = false,
 ) {
   proved require not wants_break or span.is_end_of(@tree)
   proved require if break_left is some(token) { token.is_line_break() }
@@ -251,6 +254,7 @@ fn Batch.add_splice(
     edit_number: @size,
     wants_break,
     break_left,
+    is_placed,
   })
 }
 

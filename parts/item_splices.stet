@@ -111,7 +111,7 @@ fn Batch.add_pieces(
     if origin is some((from, child)) {
       @move_children(lists[from], child, child + end - start, slot)
     } else {
-      @add_splice(slot.span(), pieces[start..end].map(piece => piece.node))
+      @add_splice(slot.span(), pieces[start..end].map(piece => piece.node), is_placed: true)
     }
 
     start = end

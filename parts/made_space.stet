@@ -82,25 +82,29 @@ fn Layout.loose_trivia(self, node: Node<K>, position: Size) -> List<Size> {
 }
 
 // Says whether a splice puts in new nodes or text, that may leave a space in the wrong branch.
-fn Splice.may_loosen(self) -> Bool {
+fn Splice.may_misplace(self) -> Bool {
   (@origin is none or @origin == @span)
-    and @nodes.any(node => node.role() == :space or node.green.has_loose_trivia)
+    and @nodes.any(node => @is_unplaced_space(node) or node.green.has_loose_trivia)
 }
 
-// Returns where the edits put trivia that was made by hand, on the tour that they give. Those from
-// number `first_own` on lay out lists, and see to their own spaces.
-fn Batch.made_trivia(self, first_own: Size) -> List<Size> {
-  claim result.is_empty() or @splices.any(splice => splice.may_loosen())
+fn Splice.is_unplaced_space(self, node: Node<K>) -> Bool {
+  not @is_placed and node.role() == :space
+}
 
-  if not @splices.any(splice => splice.may_loosen()) { return [] }
+// Returns where some splices put trivia that may be in the wrong branch, on the tour that they
+// give.
+fn Layout.unplaced_trivia(self, sorted: [Splice<K>]) -> List<Size> {
+  claim result.is_empty() or sorted.any(splice => splice.may_misplace())
+
+  if not sorted.any(splice => splice.may_misplace()) { return [] }
 
   var found = List<Size>(), steps_gained = 0
-  for splice in @sorted_splices() {
-    if splice.may_loosen() {
+  for splice in sorted {
+    if splice.may_misplace() {
       var position = splice.span.from + steps_gained
       for node in splice.nodes {
-        if node.role() == :space and splice.edit_number < first_own { found.push(position) }
-        if node.green.has_loose_trivia { found += @tree.layout.loose_trivia(node, position) }
+        if splice.is_unplaced_space(node) { found.push(position) }
+        if node.green.has_loose_trivia { found += @loose_trivia(node, position) }
         position += node.steps()
       }
     }

@@ -78,14 +78,14 @@ fn Batch.start_line(edit self, near: Cursor<K>, last: Cursor<K>?, placed: Placed
     var line_break = placed.line_break
     if token.node.ends_in_return() { line_break = Node.token(line_break.kind(), "\n") }
     break_position = token.place_for_break([line_break], position)
-    @add_space(break_position, offset, line_break)
+    @add_space(break_position, offset, line_break, is_placed: true)
     position = max(position, break_position)
   }
 
   // An item that begins with a list may hold its own indentation.
   indentation = placed.need.indentation
   if not indentation.is_empty() and near.token_holding(offset)?.node.role() is :code | :comment {
-    @add_space(position, offset, Node.token(placed.space, indentation))
+    @add_space(position, offset, Node.token(placed.space, indentation), is_placed: true)
   }
 }
 
@@ -98,7 +98,7 @@ fn Batch.rejoin_line(edit self, last: Cursor<K>?, placed: PlacedNeed<K>) -> Bool
   is_spaced = code.byte_near(code.end() - 1) is some(byte) and not needs_no_space.has(byte)
   @add_splice(span_of(end.siblings(code.index + 1, end.index + 1)), [])
   if is_spaced {
-    @add_space(end.after().position, end.end(), Node.token(placed.space, " "))
+    @add_space(end.after().position, end.end(), Node.token(placed.space, " "), is_placed: true)
   }
 
   true
@@ -113,11 +113,12 @@ fn Cursor.code_to_rejoin(self, position: Size) -> Cursor<K>? {
   if code.node.ending() != :code or code.node.ends_in_comment() { none } else { code }
 }
 
-fn Batch.add_space(edit self, position: Size, offset: Size, space: Node<K>) {
+fn Batch.add_space(edit self, position: Size, offset: Size, space: Node<K>, is_placed: Bool) {
   require space.role() == :space
   claim if (old self).only_puts_spaces() { @only_puts_spaces() }
 
-  @add_splice(Span { from: position, to: position, start: offset, end: offset }, [space])
+  span = Span { from: position, to: position, start: offset, end: offset }
+  @add_splice(span, [space], is_placed: is_placed)
 }
 
 fn Cursor.is_indentation(self) -> Bool {

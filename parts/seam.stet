@@ -70,7 +70,8 @@ fn Batch.space_seams(edit self, lists: [LandedList<K>]) {
 
       seen.add((offset, seam.is_always_spaced))
       if seam.needs_space(near, offset) {
-        @add_space(position, offset, Node.token(list.plan.space, " "))
+        // A seam may be at the edge of a list, and its space then belongs outside.
+        @add_space(position, offset, Node.token(list.plan.space, " "), is_placed: false)
         spaced.add(offset)
       }
     }

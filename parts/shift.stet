@@ -79,8 +79,9 @@ fn Batch.shift_line(edit self, margin: Margin<K>, shift: Shift, space: K) {
     @replace_space(first, spaces)
     for token in margin.tokens[1..] { @replace_space(token, "") }
   } else {
+    // If the line begins with a list, its indentation belongs inside that.
     next = margin.line_break.next_with_token()
-    @add_space(next.position, next.start, Node.token(space, spaces))
+    @add_space(next.position, next.start, Node.token(space, spaces), is_placed: false)
   }
 }
 
@@ -88,7 +89,8 @@ fn Batch.replace_space(edit self, token: Cursor<K>, text: Str) {
   require token.kind().role() == :space
   claim if (old self).only_puts_spaces() { @only_puts_spaces() }
 
-  @add_splice(token.span(), if text.is_empty() { [] } else { [Node.token(token.kind(), text)] })
+  spaces: List<Node<K>> = if text.is_empty() { [] } else { [Node.token(token.kind(), text)] }
+  @add_splice(token.span(), spaces, is_placed: true)
 }
 
 // Returns the outermost node that begins with the token after this one.
