@@ -1,4 +1,14 @@
 // The steps that take a batch to its new tree.
+//
+//   1. Calls on items become splices, as the other edits already are (lay_out.stet).
+//   2. The splices are made (rebuild.stet).
+//   3. Lines that would run together are given breaks (added_break.stet).
+//   4. The edited lists get the spaces that depend on the text around them (needs.stet, seam.stet
+//      and shift.stet).
+//   5. Trivia at the edges of lists goes into the branches where it belongs (list_end.stet).
+//
+// Each step from the second on is a Pass over the tree that the one before it gave, since it has to
+// read that text. A pointer is carried through the passes in turn.
 
 part of syntax
 
@@ -21,20 +31,27 @@ pub fn Batch.apply(self) -> Rewrite<K> fails Overlap {
   claim if succeeds { identical(result.edits.old_root, @tree.node) }
   claim if succeeds and @is_for(@tree) { are_faithful(@tree.node.tour(), result.edits.splices) }
 
-  if not @item_edits.is_empty() { return @apply_with_items() }
+  if @item_edits.is_empty() { return @apply_splices([]) }
 
-  rewrite = @apply_splices()
-  made = @tree.layout.unplaced_trivia(@sorted_splices())
-  if made.is_empty() { rewrite } else { rewrite.tidied([], made) }
+  @refuse_named_overlap()
+  cursors = @edited_lists()
+  old_lists = @read_lists(cursors)
+  @refuse_edits_among_children(old_lists)
+  new_lists = @lay_out(old_lists)
+  @with_children(cursors, new_lists).apply_splices(new_lists)
 }
 
-fn Batch.apply_splices(self) -> Rewrite<K> fails Overlap {
+// Takes steps 2 to 5. `lists` are those that step 1 laid out.
+fn Batch.apply_splices(self, lists: [NewList<K>]) -> Rewrite<K> fails Overlap {
   claim fails == has_overlap(@splices)
   claim if succeeds {
     identical(result.edits.old_root, @tree.node)
       and identical(result.edits.splices, @sorted_splices())
       and are_paid_by(@owed_breaks(@sorted_splices()), @sorted_splices(), result.breaks.splices)
-      and result.tidying is none
+  }
+
+  claim if succeeds and lists.is_empty() and result.tidying is some(tidying) {
+    tidying.spaces.splices.is_empty() and @splices.any(splice => splice.may_misplace())
   }
 
   claim if succeeds and @is_for(@tree) { are_faithful(@tree.node.tour(), result.edits.splices) }
@@ -42,57 +59,39 @@ fn Batch.apply_splices(self) -> Rewrite<K> fails Overlap {
   sorted = @sorted_splices()
   refuse_overlap(sorted)
   edits = Pass.new(@tree.node, sorted)
-  edited = Tree { node: edits.root, layout: @tree.layout }
+
+  edited = @tree.with_root(edits.root)
   owed = @owed_breaks(sorted)
   holder = if owed.is_empty() { none } else { @tree.break_holder() }
-  breaks = Pass.new(edited.node, edited.place_breaks(sorted, owed, holder))
-  Rewrite {
-    tree: Tree { node: breaks.root, layout: @tree.layout },
-    old_fingerprint: @tree.fingerprint(),
-    edits,
-    breaks,
-    tidying: none,
-  }
+  breaks = Pass.new(edits.root, edited.place_breaks(sorted, owed, holder))
+
+  unplaced = @tree.layout.unplaced_trivia(sorted)
+  if lists.is_empty() and unplaced.is_empty() { return Rewrite.new(@tree, edits, breaks, none) }
+
+  landed = find_landed(lists, edited, edits, breaks)
+  spacing = @tree.with_root(breaks.root).spacing_for(landed)
+  spaces = Pass.new(breaks.root, spacing)
+
+  loose = landed.filter(list => list.plan.has_loose_ends).map(list => list.position())
+  ends = @tree.with_root(spaces.root).settled(
+    spaces.carry_all(loose),
+    spaces.carry_all(breaks.carry_all(unplaced)) + @tree.layout.unplaced_trivia(spacing),
+  )
+
+  Rewrite.new(@tree, edits, breaks, Tidying { spaces, ends })
 }
 
-// Applies a batch that has calls on items.
-fn Batch.apply_with_items(self) -> Rewrite<K> fails Overlap {
-  claim if succeeds { identical(result.edits.old_root, @tree.node) }
-  claim if succeeds and @is_for(@tree) { are_faithful(@tree.node.tour(), result.edits.splices) }
+// Returns the splices of step 4, in order. Lines are started first, since a break also parts words.
+fn Tree.spacing_for(self, lists: [LandedList<K>]) -> List<Splice<K>> {
+  claim are_accounted_for(result) and every splice in result { splice.only_puts_spaces() }
+  claim if lists.is_empty() { result.is_empty() }
 
-  @refuse_named_overlap()
-  cursors = @edited_lists()
-  lists = @read_lists(cursors)
-  @refuse_edits_among_children(lists)
+  if lists.is_empty() { return [] }
 
-  new_lists = @lay_out(lists)
-  batch = @with_children(cursors, new_lists)
-  batch.apply_splices().tidied(new_lists, @tree.layout.unplaced_trivia(batch.sorted_splices()))
-}
-
-// Puts right the spaces of these lists, and the trivia at the positions that the edits `made`.
-fn Rewrite.tidied(self, lists: [NewList<K>], made: [Size]) -> Rewrite<K> {
-  proved require @tidying is none
-  claim identical(result.edits, @edits) and identical(result.breaks, @breaks)
-  claim if lists.is_empty() {
-    result.tidying is some(tidying) and tidying.spaces.splices.is_empty()
-  }
-
-  landed = @find_landed(lists)
-  var spacing = @tree.meet_needs(place_needs(landed))
-  spacing.space_seams(landed)
-  spacing.shift_items(landed)
-  sorted = spacing.sorted_splices()
-  spaces = Pass.new(@tree.node, sorted)
-  spaced = Tree { ..@tree, node: spaces.root }
-  loose = landed.filter_map(list => {
-    if list.plan.has_loose_ends { spaces.carry(list.position()) } else { none }
-  })
-
-  new_spaces = @tree.layout.unplaced_trivia(sorted)
-  made_spaces = made.filter_map(position => spaces.carry(try @breaks.carry(position)))
-  ends = spaced.settled(loose, new_spaces + made_spaces)
-  Rewrite { ..self, tree: Tree { ..@tree, node: ends.root }, tidying: Tidying { spaces, ends } }
+  var batch = @meet_needs(place_needs(lists))
+  batch.space_seams(lists)
+  batch.shift_items(lists)
+  batch.sorted_splices()
 }
 
 fn Batch.sorted_splices(self) -> List<Splice<K>> {

@@ -112,19 +112,27 @@ fn Batch.lay_out(self, lists: [OldList<K>]) -> List<NewList<K>> {
 }
 
 // A new list, once the edits have been made. It turns the indexes in its plan into positions on the
-// tour of the rewrite's tree.
+// tour of the tree that also has the added breaks.
 type LandedList<K: Kind> {
   plan: read NewList<K>,
-  // This is of the tree that has no added breaks yet, since one would throw the indexes off.
+  // This is of the tree that doesn't have them yet, since one would throw the indexes off.
   cursor: Cursor<K>,
   breaks: read Pass<K>,
 }
 
-fn Rewrite.find_landed(self, lists: [NewList<K>]) -> List<LandedList<K>> {
-  var landed = List<LandedList<K>>(), near = Tree { ..@tree, node: @edits.root }.root()
+// Finds the lists in `edited`, which is the tree that `edits` gave.
+fn find_landed<K: Kind>(
+  lists: [NewList<K>],
+  edited: Tree<K>,
+  edits: Pass<K>,
+  breaks: Pass<K>,
+) -> List<LandedList<K>> {
+  claim result.size == lists.size
+
+  var landed = List<LandedList<K>>(), near = edited.root()
   for plan in lists {
-    near = near.seek(@edits.carry(plan.position) else panic("a list that's edited stays"))
-    landed.push(LandedList { plan, cursor: near, breaks: @breaks })
+    near = near.seek(edits.carry(plan.position) else panic("a list that's edited stays"))
+    landed.push(LandedList { plan, cursor: near, breaks })
   }
 
   landed

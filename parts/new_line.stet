@@ -44,7 +44,7 @@ fn Writer.find_shifts(
   if not @written.any(piece => piece.is_tall_arrival()) { return [] }
 
   node = branch_of(list.cursor.kind(), :plain, @written.map(piece => piece.node))
-  laid_out = Frozen.of(Tree { ..list.cursor.tree, node }.root())
+  laid_out = Frozen.of(list.cursor.tree.with_root(node).root())
   var shifts = List<(Size, Shift)>(), earlier: Cursor<K>? = none, joined = ""
   for index, piece in @written {
     if not piece.is_tall_arrival() { continue }

@@ -5,10 +5,9 @@ part of syntax
 pub type Rewrite<K: Kind> {
   pub readonly tree: Tree<K>,
   old_fingerprint: u64,
-  // The batch's edits are made first, and then any line breaks are added.
+  // The passes of apply.stet, in order. Most batches need none of the tidying.
   edits: Pass<K>,
   breaks: Pass<K>,
-  // The spaces of edited lists, and those that were made by hand, are then put right.
   tidying: Tidying<K>?,
 }
   claim @old_fingerprint == @edits.old_root.green.fingerprint
@@ -19,6 +18,20 @@ pub type Rewrite<K: Kind> {
       identical(tidying.spaces.old_root, @breaks.root) and identical(@tree.node, tidying.ends.root)
   }
   claim every splice in @breaks.splices { splice.only_adds_break() }
+
+fn Rewrite.new(
+  old_tree: Tree<K>,
+  take edits: Pass<K>,
+  take breaks: Pass<K>,
+  take tidying: Tidying<K>?,
+) -> Rewrite<K> {
+  proved require identical(edits.old_root, old_tree.node) and identical(breaks.old_root, edits.root)
+  proved require every splice in breaks.splices { splice.only_adds_break() }
+  proved require if tidying is some(passes) { identical(passes.spaces.old_root, breaks.root) }
+
+  tree = old_tree.with_root(tidying?.ends.root else breaks.root)
+  Rewrite { tree, old_fingerprint: old_tree.fingerprint(), edits, breaks, tidying }
+}
 
 // Lines are ended, indented and shifted, and words are parted. Then trivia moves across the ends of
 // lists.
@@ -151,6 +164,11 @@ fn Pass.carry(self, position: Size) -> Size? {
   }
 
   survivor.new_from + (position - survivor.from)
+}
+
+// Leaves out those that are gone.
+fn Pass.carry_all(self, positions: [Size]) -> List<Size> {
+  positions.filter_map(position => @carry(position))
 }
 
 spec fn Pass.source_of(self, position: Int) -> Int? {

@@ -32,8 +32,11 @@ pub fn Tree.new(
   layout = Layout { rule, list_kinds: copy list_kinds, space_kind: root.green.space_kind }
   loose = layout.loose_trivia(root, 0)
   tree = Tree { node: root, layout: Frozen.of(layout) }
-  if loose.is_empty() { tree } else { Tree { ..tree, node: tree.settled([], loose).root } }
+  if loose.is_empty() { tree } else { tree.with_root(tree.settled([], loose).root) }
 }
+
+// Another version of the same file.
+fn Tree.with_root(self, node: Node<K>) -> Tree<K> { Tree { node, layout: @layout } }
 
 // The same tree, once it knows of these styles' lists.
 fn Tree.described(self, styles: [ListStyle<K>]) -> Tree<K> {
