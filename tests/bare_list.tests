@@ -4,12 +4,9 @@ import syntax { Batch, Builder, Cursor, ListStyle, Node, Place, Tree }
 import ../demo/edits { find_entry }
 import ../demo/grammar { Kind, entries_style }
 import ./commas { Commas, batch_of, find, next_token, place, style, symbol, word }
+import ./helpers { all_of, outline, pick }
 
 fn entries_batch(tree: Tree<Kind>) -> Batch<Kind> { Batch.new(tree, lists: [entries_style()]) }
-
-fn all_of(tree: Tree<Kind>, kind: Kind) -> List<Cursor<Kind>> {
-  tree.root().walk().filter(cursor => cursor.kind() == kind)
-}
 
 fn entry(text: Str) -> Node<Kind> { all_of(grammar.parse(text), :entry)[0].node }
 
@@ -66,10 +63,6 @@ test "the last line gets one break, whatever else its batch puts after it" {
   }
 }
 
-fn outline(tree: Tree<Kind>) -> List<(Int, Kind, Text)> {
-  tree.root().walk().map(cursor => (Int(cursor.depth), cursor.kind(), cursor.text()))
-}
-
 test "comments and blank lines that are left at a list's end are no longer in it" {
   tree = grammar.parse("[a]\n\nx = 1\n\n# Stray.\n\ny = 2\n[b]")
   var batch = entries_batch(tree)
@@ -97,16 +90,11 @@ type Lines = List<Line> where it.size <= 10
 type Changes = List<Change> where it.size <= 4
 type History = List<Changes> where it.size <= 3
 
-fn pick(tree: Tree<Kind>, kind: Kind, number: u8) -> Cursor<Kind>? {
-  found = all_of(tree, kind)
-  if found.is_empty() { none } else { found[Int(number) % found.size] }
-}
-
 fn pick_place(tree: Tree<Kind>, side: Side, number: u8) -> Place<Kind>? {
   match side {
-    :before => :before(try pick(tree, :entry, number))
-    :after => :after(try pick(tree, :entry, number))
-    :end => :end_of(try pick(tree, :entries, number))
+    :before => :before(try pick(all_of(tree, :entry), number))
+    :after => :after(try pick(all_of(tree, :entry), number))
+    :end => :end_of(try pick(all_of(tree, :entries), number))
   }
 }
 
@@ -120,12 +108,12 @@ fn changed(tree: Tree<Kind>, changes: [Change]) -> Tree<Kind> {
     match change {
       :add(side, at) => batch.add_item(pick_place(tree, side, at) else continue, entry("n = 2"))
       :move_section(section, after) => batch.move_with_comments(
-        pick(tree, :section, section) else continue,
-        pick(tree, :section, after)?.after_comments() else continue,
+        pick(all_of(tree, :section), section) else continue,
+        pick(all_of(tree, :section), after)?.after_comments() else continue,
       )
-      :remove(item) => batch.remove_item(pick(tree, :entry, item) else continue)
+      :remove(item) => batch.remove_item(pick(all_of(tree, :entry), item) else continue)
       :move(item, side, at) => batch.move_item(
-        pick(tree, :entry, item) else continue,
+        pick(all_of(tree, :entry), item) else continue,
         pick_place(tree, side, at) else continue,
       )
     }

@@ -1,8 +1,9 @@
 // Some grammars have a token of code for the end of a line. It can follow a list, close one, or be
 // its separator.
 
-import syntax { Batch, Builder, Cursor, ListStyle, Overlap, Place, Tree }
+import syntax { Batch, Builder, ListStyle, Overlap, Place, Tree }
 import ./commas { Commas, next_token, symbol, word }
+import ./helpers { all_of }
 
 type Use = after_list | closer | separator
 
@@ -45,10 +46,6 @@ type Words = List<Word> where 1 <= it.size <= 5
 // The numbers pick among the words.
 type Change = add(u8) | move(u8, u8)
 type Changes = List<Change> where it.size <= 3
-
-fn all_of(tree: Tree<Commas>, kind: Commas) -> List<Cursor<Commas>> {
-  tree.root().walk().filter(cursor => cursor.kind() == kind)
-}
 
 test "no call on an item lets such a comment swallow anything" (
   words: Words,

@@ -1,7 +1,6 @@
 import syntax { Batch, Tree }
-import ./toy {
-  Piece, all_to_previous, comment, find, group, owned_text, parse, source_of, space, word,
-}
+import ./helpers { all_to_previous }
+import ./toy { Piece, comment, find, group, owned_text, parse, source_of, space, word }
 
 // The text that belongs to one node of a source, by the default rule.
 fn owned(source: Str, node: Str) -> Text { owned_text(find(parse(source), node)) }

@@ -1,7 +1,8 @@
 // A parser leaves an empty branch for a part that's absent, such as a declaration's modifiers.
 
 import syntax { Batch, Builder, Cursor, Tree }
-import ./toy { Piece, Rule, Toy, next_token, owned_text, parse, source_of }
+import ./helpers { Rule, all_of }
+import ./toy { Piece, Toy, next_token, owned_text, parse, source_of }
 
 // How a parser makes an absent part, and whether it has emitted the trivia ahead of it by then.
 data Absent { is_list: Bool, is_after_trivia: Bool }
@@ -33,9 +34,7 @@ fn declare(edit builder: Builder<Toy>, parts: [Absent]) {
   builder.wrap(start, :group)
 }
 
-fn declarations(tree: Tree<Toy>) -> List<Cursor<Toy>> {
-  tree.root().walk().filter(cursor => cursor.kind() == :group)
-}
+fn declarations(tree: Tree<Toy>) -> List<Cursor<Toy>> { all_of(tree, :group) }
 
 test "a declaration with no modifiers has its own comments, and nobody else's" {
   modifiers = Absent { is_list: each(true, false), is_after_trivia: true }

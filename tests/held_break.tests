@@ -1,7 +1,8 @@
 // A language like that of a .env file. It has no spaces, and each entry holds its line's break as a
 // token of code.
 
-import syntax { Batch, Builder, Cursor, Node, Overlap, Role, Slot, Tree }
+import syntax { Batch, Builder, Cursor, Node, Overlap, Role, Tree }
+import ./helpers { all_of, moved_with_comments, outline }
 
 type Env = word | symbol | newline | comment | entry | values | entries | file
 
@@ -58,24 +59,16 @@ fn parse(source: Str, grammar: Grammar = :listed) -> Tree<Env> {
   builder.finish(:file)
 }
 
-fn entries_of(tree: Tree<Env>) -> List<Cursor<Env>> {
-  tree.root().walk().filter(cursor => cursor.kind() == :entry)
-}
-
-fn moved(target: Cursor<Env>, slot: Slot) -> Tree<Env> {
-  var batch = Batch.new(target.tree)
-  batch.move_with_comments(target, slot)
-  batch.apply().tree
-}
+fn entries_of(tree: Tree<Env>) -> List<Cursor<Env>> { all_of(tree, :entry) }
 
 test "the last entry takes its added break along when it's moved again" {
   [a, b] = entries_of(parse("A=1\nB=2")) else panic("there are two")
-  swapped = moved(b, a.before_comments())
+  swapped = moved_with_comments(b, a.before_comments())
   expect swapped.text() == "B=2\nA=1\n"
 
   [first, second] = entries_of(swapped) else panic("there are two")
-  expect moved(second, first.after_comments()).text() == "B=2\nA=1\n"
-  expect moved(first, second.after_comments()).text() == "A=1\nB=2\n"
+  expect moved_with_comments(second, first.after_comments()).text() == "B=2\nA=1\n"
+  expect moved_with_comments(first, second.after_comments()).text() == "A=1\nB=2\n"
 }
 
 table Line  | spelling: Str {
@@ -130,14 +123,10 @@ test "after any moves of whole lines, each entry is one line and holds its own b
   }
 }
 
-fn outline(tree: Tree<Env>) -> List<(Int, Env, Text)> {
-  tree.root().walk().map(cursor => (Int(cursor.depth), cursor.kind(), cursor.text()))
-}
-
 test "an added break has the kind and the place of the file's own" {
   grammar = each(Grammar.all)
   [a, b] = entries_of(parse("A=1\r\n\r\n#c\r\nB=2,3", grammar)) else panic("there are two")
-  swapped = moved(a, b.after_comments())
+  swapped = moved_with_comments(a, b.after_comments())
   expect outline(swapped) == outline(parse("\r\n#c\r\nB=2,3\r\nA=1\r\n", grammar))
 }
 
@@ -152,7 +141,10 @@ test "a break goes beside an entry if the file's others do" {
   line_break = Node.token(Env.newline, "\n")
   tree = Tree.new(Node.branch(Env.file, [entry(["a"]), line_break, entry(["b"])]))
   b = entries_of(tree)[1]
-  expect moved(b, b.after_comments()).root_node().children().map(child => child.kind())
+  expect moved_with_comments(b, b.after_comments())
+      .root_node()
+      .children()
+      .map(child => child.kind())
     == [:entry, :newline, :entry, :newline]
 }
 

@@ -1,37 +1,28 @@
 // A tool goes on to edit the tree that a batch gave it, without parsing the text again.
 
-import syntax { Batch, Cursor, Node, Slot, Tree }
+import syntax { Batch, Cursor, Node, Tree }
 import ../demo/edits { find_entry }
 import ../demo/grammar { Kind, entries_style, parse }
-
-fn all_of(tree: Tree<Kind>, kind: Kind) -> List<Cursor<Kind>> {
-  tree.root().walk().filter(cursor => cursor.kind() == kind)
-}
-
-fn moved(target: Cursor<Kind>, slot: Slot) -> Tree<Kind> {
-  var batch = Batch.new(target.tree)
-  batch.move_with_comments(target, slot)
-  batch.apply().tree
-}
+import ./helpers { all_of, by_hand, moved_with_comments, outline, pick }
 
 test "the last entry owns the break that its section was given" {
   ending = each("", " # c")
   [a, b] = all_of(parse("[a]\nx = 1\n[b]\ny = 2{ending}"), :section) else panic("there are two")
   swapped = if each(true, false) {
-    moved(b, a.before_comments())
+    moved_with_comments(b, a.before_comments())
   } else {
-    moved(a, b.after_comments())
+    moved_with_comments(a, b.after_comments())
   }
 
   (x, y) = (find_entry(swapped, "x"), find_entry(swapped, "y"))
-  expect moved(y, x.before_comments()).text() == "[b]\n[a]\ny = 2{ending}\nx = 1\n"
-  expect moved(x, y.after_comments()).text() == "[b]\ny = 2{ending}\nx = 1\n[a]\n"
+  expect moved_with_comments(y, x.before_comments()).text() == "[b]\n[a]\ny = 2{ending}\nx = 1\n"
+  expect moved_with_comments(x, y.after_comments()).text() == "[b]\ny = 2{ending}\nx = 1\n[a]\n"
 }
 
 test "a last heading gets its break before its empty list" {
   tree = parse("x = 1\ny = 2\n[a] # c")
-  first = moved(find_entry(tree, "x"), try all_of(tree, :entries)[1].slot_at(0))
-  second = moved(find_entry(first, "y"), try all_of(first, :entries)[1].slot_at(0))
+  first = moved_with_comments(find_entry(tree, "x"), try all_of(tree, :entries)[1].slot_at(0))
+  second = moved_with_comments(find_entry(first, "y"), try all_of(first, :entries)[1].slot_at(0))
   expect second.text() == "[a] # c\ny = 2\nx = 1\n"
 }
 
@@ -49,7 +40,7 @@ test "an added break is a space even after a batch has removed every other" {
   var batch = Batch.new(tree)
   batch.remove_with_comments(find_entry(tree, "top"))
   section = all_of(batch.apply().tree, :section)[0]
-  expect moved(section, section.after_comments()).token_at(3)?.kind() == :space
+  expect moved_with_comments(section, section.after_comments()).token_at(3)?.kind() == :space
 }
 
 fn last_of(tree: Tree<Kind>, kind: Kind) -> Cursor<Kind> {
@@ -70,11 +61,14 @@ test "the last entry of a replacement owns the break that it was given" {
   kind = each(Kind.section, :entries)
   commented = replaced_and_swapped("[a]\nx = 1\n[b]\ny = 2 # c", kind, "[b]\ny = 3 # c")
   expect commented.text() == "[b]\ny = 3 # c\n[a]\nx = 1\n"
-  expect moved(find_entry(commented, "x"), find_entry(commented, "y").after_comments()).text()
-    == "[b]\ny = 3 # c\nx = 1\n[a]\n"
+  expect moved_with_comments(
+    find_entry(commented, "x"),
+    find_entry(commented, "y").after_comments(),
+  ).text() == "[b]\ny = 3 # c\nx = 1\n[a]\n"
 
   plain = replaced_and_swapped("[a]\nx = 1\n[b]\ny = 2", kind, "[b]\ny = 3")
-  expect moved(find_entry(plain, "y"), find_entry(plain, "x").before_comments()).text()
+  expect moved_with_comments(find_entry(plain, "y"), find_entry(plain, "x").before_comments())
+      .text()
     == "[b]\n[a]\ny = 3\nx = 1\n"
 }
 
@@ -116,19 +110,18 @@ type Lines = List<Line> where it.size <= 6
 type Changes = List<Change> where it.size <= 3
 type History = List<Changes> where it.size <= 4
 
-fn pick(tree: Tree<Kind>, kind: Kind, number: u8) -> Cursor<Kind>? {
-  found = all_of(tree, kind)
-  if found.is_empty() { none } else { found[found.size - 1 - Int(number) % found.size] }
+fn from_end(tree: Tree<Kind>, kind: Kind, number: u8) -> Cursor<Kind>? {
+  pick(all_of(tree, kind).reversed(), number)
 }
 
 fn add(edit batch: Batch<Kind>, tree: Tree<Kind>, change: Change) {
   kind: Kind = if change.is_section { :section } else { :entry }
-  target = pick(tree, kind, change.target) else return
-  anchor = pick(tree, kind, change.anchor) else return
+  target = from_end(tree, kind, change.target) else return
+  anchor = from_end(tree, kind, change.anchor) else return
   list = if change.is_section {
     tree.root()
   } else {
-    pick(tree, :entries, change.anchor) else return
+    from_end(tree, :entries, change.anchor) else return
   }
 
   // A file's first child is the list of entries that have no heading.
@@ -155,10 +148,6 @@ fn changed(tree: Tree<Kind>, changes: [Change]) -> Tree<Kind> {
   }
 
   rewrite.tree
-}
-
-fn outline(tree: Tree<Kind>) -> List<(Int, Kind, Text)> {
-  tree.root().walk().map(cursor => (Int(cursor.depth), cursor.kind(), cursor.text()))
 }
 
 // The parser is the judge, so this doesn't ask when a break is added, or where.
@@ -194,16 +183,19 @@ fn add_exact(edit batch: Batch<Kind>, tree: Tree<Kind>, other: Tree<Kind>, chang
   end = list.slot_at(list.node.child_count()) else panic("a list has an end")
   match change {
     :replace(part) => batch.replace(
-      pick(tree, part.kind, 0) else return,
-      pick(other, part.kind, 0)?.node else return,
+      from_end(tree, part.kind, 0) else return,
+      from_end(other, part.kind, 0)?.node else return,
     )
-    :remove(part) => batch.remove(pick(tree, part.kind, 0) else return)
+    :remove(part) => batch.remove(from_end(tree, part.kind, 0) else return)
     :move_in_place(part) => {
-      target = pick(tree, part.kind, 0) else return
+      target = from_end(tree, part.kind, 0) else return
       batch.move(target, target.after())
     }
     :add_entry => {
-      batch.insert(end, [Node.token(Kind.space, "\n"), pick(other, :entry, 0)?.node else return])
+      batch.insert(end, [
+        Node.token(Kind.space, "\n"),
+        from_end(other, :entry, 0)?.node else return,
+      ])
     }
     :add_comment => batch.insert(end, [Node.token(Kind.comment, "# new")])
   }
@@ -260,40 +252,36 @@ test "a line that's moved after a replacement is on a line of its own, however e
 fn sorted_lines(text: Str) -> List<Str> { text.lines().filter(line => line != "").sorted() }
 
 // The same nodes, as if they'd been put together by hand.
-fn by_hand(tree: Tree<Kind>) -> Tree<Kind> {
+fn unparsed(tree: Tree<Kind>) -> Tree<Kind> {
   Tree.new(tree.root_node(), list_kinds: [Kind.entries])
 }
 
 test "the last entry owns its added break in a tree that wasn't parsed" {
-  [a, b] = all_of(by_hand(parse("[a]\nx = 1\n[b]\ny = 2")), :section) else panic("there are two")
+  [a, b] = all_of(unparsed(parse("[a]\nx = 1\n[b]\ny = 2")), :section) else panic("there are two")
   swapped = if each(true, false) {
-    moved(b, a.before_comments())
+    moved_with_comments(b, a.before_comments())
   } else {
-    moved(a, b.after_comments())
+    moved_with_comments(a, b.after_comments())
   }
 
   (x, y) = (find_entry(swapped, "x"), find_entry(swapped, "y"))
-  expect moved(x, y.after_comments()).text() == "[b]\ny = 2\nx = 1\n[a]\n"
+  expect moved_with_comments(x, y.after_comments()).text() == "[b]\ny = 2\nx = 1\n[a]\n"
 }
 
 test "a tree that wasn't parsed edits as a parsed one does" (lines: Lines, history: History) {
   source = "top = 0\n" + lines.map(line_text).join("")
-  var parsed = parse(source.trim_suffix("\n")), built = by_hand(parsed)
+  var parsed = parse(source.trim_suffix("\n")), built = unparsed(parsed)
   for changes in history {
     (parsed, built) = (changed(parsed, changes), changed(built, changes))
     expect outline(built) == outline(parsed)
   }
 }
 
-fn remade(node: Node<Kind>) -> Node<Kind> {
-  if node.is_token() { node } else { Node.branch(node.kind(), node.children().map(remade)) }
-}
-
 test "a kind that one batch described is still a list for later batches that have no styles" {
-  built = Tree.new(remade(parse("[a]\nx = 1\n[b]\ny = 2").root_node()))
+  built = Tree.new(by_hand(parse("[a]\nx = 1\n[b]\ny = 2").root_node()))
   tree = Batch.new(built, [entries_style()]).apply().tree
   [a, b] = all_of(tree, :section) else panic("there are two")
-  swapped = moved(b, a.before_comments())
+  swapped = moved_with_comments(b, a.before_comments())
   (x, y) = (find_entry(swapped, "x"), find_entry(swapped, "y"))
-  expect moved(x, y.after_comments()).text() == "[b]\ny = 2\nx = 1\n[a]\n"
+  expect moved_with_comments(x, y.after_comments()).text() == "[b]\ny = 2\nx = 1\n[a]\n"
 }

@@ -1,8 +1,9 @@
 // Edits generated lists, and reads the new text with the parser. The model only knows each list as
 // the names of its items, and says nothing of spaces. Every word and comment in a text is unique.
 
-import syntax { Attachment, Batch, CommentRule, Cursor, Gap, Node, Overlap, Place, Tree }
+import syntax { Batch, Cursor, Node, Overlap, Place, Tree }
 import ./commas { Commas, Lexer, batch_of, parse, word }
+import ./helpers { Rule, all_of }
 
 // What comes between two pieces of code. Each "#" is numbered.
 table Space  | spelling: Str {
@@ -51,10 +52,6 @@ fn source_of(growths: [Growth]) -> Text {
   }
 
   numbered
-}
-
-fn lists_of(tree: Tree<Commas>) -> List<Cursor<Commas>> {
-  tree.root().walk().filter(node => node.kind() == :list)
 }
 
 fn items_of(list: Cursor<Commas>) -> List<Cursor<Commas>> {
@@ -127,7 +124,7 @@ fn record(
   change: Change,
   round: Int,
 ) {
-  lists = lists_of(tree)
+  lists = all_of(tree, :list)
   items = lists.flat_map(items_of)
   item = match change {
     :add(_, _) => none
@@ -187,7 +184,7 @@ fn Plan.code_for(self, list: Cursor<Commas>) -> Text {
 }
 
 fn Plan.overlaps(self, tree: Tree<Commas>) -> Bool {
-  is_in_taken = lists_of(tree).any(list => {
+  is_in_taken = all_of(tree, :list).any(list => {
     is_edited = not @sent_to(:end, name_of(list)).is_empty()
       or items_of(list).map(name_of).any(name => {
         @taken.has(name) or @sent.any(sent => sent.0 != :end and sent.1 == name)
@@ -202,15 +199,11 @@ fn Plan.overlaps(self, tree: Tree<Commas>) -> Bool {
 
 // Says whether a node goes with an item that's removed.
 fn Plan.loses(self, node: Cursor<Commas>) -> Bool {
-  lists_of(node.tree).flat_map(items_of).any(item => {
+  all_of(node.tree, :list).flat_map(items_of).any(item => {
     @removed.has(name_of(item))
       and (item.start <= node.start < item.end()
         or comments_of(item).any(own => own.start == node.start))
   })
-}
-
-fn all_comments(tree: Tree<Commas>) -> List<Cursor<Commas>> {
-  tree.root().walk().filter(node => node.kind() == :comment)
 }
 
 // The text on a comment's line before it, and after it.
@@ -222,16 +215,17 @@ fn line_around(comment: Cursor<Commas>) -> (Text, Text) {
 }
 
 fn expect_as_planned(tree: Tree<Commas>, plan: Plan, parsed: Tree<Commas>) {
-  kept_lists = lists_of(tree).filter(list => not plan.loses(list))
-  expect lists_of(parsed).map(list => (name_of(list), code_of(list))).sorted()
+  kept_lists = all_of(tree, :list).filter(list => not plan.loses(list))
+  expect all_of(parsed, :list).map(list => (name_of(list), code_of(list))).sorted()
     == kept_lists.map(list => (name_of(list), plan.code_for(list))).sorted()
 
   // A comment that had swallowed code would have a new text.
-  kept = all_comments(tree).filter(comment => not plan.loses(comment))
-  expect all_comments(parsed).map(comment => comment.text()).sorted()
+  kept = all_of(tree, :comment).filter(comment => not plan.loses(comment))
+  expect all_of(parsed, :comment).map(comment => comment.text()).sorted()
     == kept.map(comment => comment.text()).sorted()
   for comment in kept {
-    now = all_comments(parsed).first_where(other => other.text() == comment.text()) else continue
+    now = all_of(parsed, :comment).first_where(other => other.text() == comment.text())
+      else continue
     (before, after) = line_around(comment)
     if after == "" { expect line_around(now).1 == "" }
     if before == "" and after == "" { expect line_around(now).0 == "" }
@@ -248,8 +242,10 @@ fn blank_lines(text: Str) -> Int { text.lines().count(line => line.is_blank()) }
 // Between an item and each of its comments, there's no other item. By default, one that ends its
 // line is still that item's.
 fn expect_comments_stay_near(tree: Tree<Commas>, plan: Plan, parsed: Tree<Commas>, rule: Rule) {
-  for item in lists_of(tree).flat_map(items_of).filter(each => not plan.loses(each)) {
-    now = lists_of(parsed).flat_map(items_of).first_where(other => name_of(other) == name_of(item))
+  for item in all_of(tree, :list).flat_map(items_of).filter(each => not plan.loses(each)) {
+    now = all_of(parsed, :list)
+        .flat_map(items_of)
+        .first_where(other => name_of(other) == name_of(item))
       else panic("it's there")
     siblings = now.parent()?.children() else []
     for comment in comments_of(item) {
@@ -275,20 +271,6 @@ fn has_leading_comma(tree: Tree<Commas>) -> Bool {
 
     token.node.token_text() == "," and earlier?.node.ends_line() == true
   })
-}
-
-fn all_to_previous(gap: Gap<Commas>) -> Attachment { Attachment { to_before: gap.trivia.size } }
-
-fn all_to_next(gap: Gap<Commas>) -> Attachment { Attachment { to_after: gap.trivia.size } }
-
-type Rule = default | previous | next
-
-fn Rule.rule(self) -> CommentRule<Commas> {
-  match self {
-    :default => syntax.by_lines
-    :previous => all_to_previous
-    :next => all_to_next
-  }
 }
 
 test "each list has the items that were asked for, and each comment stays whole and with its item" (
@@ -340,7 +322,7 @@ fn labels_of(item: Cursor<Commas>) -> List<Cursor<Commas>> {
 }
 
 fn item_named(tree: Tree<Commas>, name: Str) -> Cursor<Commas>? {
-  lists_of(tree).flat_map(items_of).first_where(item => name_of(item) == name)
+  all_of(tree, :list).flat_map(items_of).first_where(item => name_of(item) == name)
 }
 
 fn text_without(item: Cursor<Commas>) -> Text {
@@ -355,7 +337,7 @@ test "a label is its item's for as long as that's in the file, and is then remov
   lexer: Lexer,
 ) {
   var tree = parse(source_of(growths), lexer: lexer)
-  labels = lists_of(tree)
+  labels = all_of(tree, :list)
     .flat_map(items_of)
     .flat_map(item => labels_of(item).map(label => (name_of(item), label.text())))
   for round, changes in history {
@@ -407,7 +389,7 @@ test "a comment above an item's leading comma stays right above that item, and l
   })
 
   var tree = parse(source_of(headed), lexer: lexer)
-  headings = lists_of(tree)
+  headings = all_of(tree, :list)
     .flat_map(items_of)
     .flat_map(item => headings_of(item).map(heading => (name_of(item), heading)))
   for round, changes in history {
@@ -427,12 +409,12 @@ test "a comment above an item's leading comma stays right above that item, and l
 }
 
 fn comment_texts(tree: Tree<Commas>) -> List<Text> {
-  all_comments(tree).map(comment => Text(comment.text().trim()))
+  all_of(tree, :comment).map(comment => Text(comment.text().trim()))
 }
 
 fn places_in(tree: Tree<Commas>) -> List<Place<Commas>> {
-  var places = lists_of(tree).map(list => Place<Commas>.end_of(list))
-  for item in lists_of(tree).flat_map(items_of) { places += [:before(item), :after(item)] }
+  var places = all_of(tree, :list).map(list => Place<Commas>.end_of(list))
+  for item in all_of(tree, :list).flat_map(items_of) { places += [:before(item), :after(item)] }
   places
 }
 
@@ -492,7 +474,7 @@ test "wherever an item goes, its later lines go as far as its first" (
   ending = if is_crlf { "\r\n" } else { "\n" }
   tree = parse(source_of(growths).replace("\n", ending), rule.rule(), lexer)
   new = try parse("new: [ // c\n\tx\n\n]".replace("\n", ending), lexer: lexer).root().child(0)
-  tall_items = lists_of(tree).flat_map(items_of).filter(item => item.text().has('\n'))
+  tall_items = all_of(tree, :list).flat_map(items_of).filter(item => item.text().has('\n'))
   for item in tall_items + [new] {
     for place in places_in(tree) {
       var batch = batch_of(tree)
@@ -517,7 +499,7 @@ test "sorting a sorted list changes none of its items" (
   lexer: Lexer,
 ) {
   tree = parse(source_of(growths), rule.rule(), lexer)
-  for list in lists_of(tree) {
+  for list in all_of(tree, :list) {
     var batch = batch_of(tree)
     for item in items_of(list) { batch.move_item(item, :end_of(list)) }
     sorted = batch.apply().tree

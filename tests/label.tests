@@ -1,7 +1,8 @@
 // A label is a comment that follows its item, and has code after it on its line.
 
-import syntax { Attachment, Batch, CommentRule, Gap, Node, Tree }
+import syntax { Batch, CommentRule, Node, Tree }
 import ./commas { Commas, batch_of, find, parse, place, style, symbol, word }
+import ./helpers { all_to_next, all_to_previous, to_nobody }
 
 // Parsers differ in whether a one-word item is a bare token, or has a branch around it.
 type Form = token | branch
@@ -91,10 +92,6 @@ test "a comment after a separator isn't a label" {
     == "f(/* on b */ b, /* on a */ a)"
 }
 
-fn to_nobody(_gap: Gap<Commas>) -> Attachment { Attachment {} }
-
-fn all_to_next(gap: Gap<Commas>) -> Attachment { Attachment { to_after: gap.trivia.size } }
-
 test "a label that's nobody's stays where it is, and a new separator still comes after it" {
   form = each(Form.all)
   tree = form.tree("[a, b /* c */]", to_nobody)
@@ -154,8 +151,6 @@ test "an item that's added doesn't come between a comment and the separator that
   expect there_and_back("after a", source, each(Form.all))
     == ("[\n  a\n  // On a.\n  ,\n  x,\n  b\n]", source)
 }
-
-fn all_to_previous(gap: Gap<Commas>) -> Attachment { Attachment { to_before: gap.trivia.size } }
 
 test "an item that's added doesn't come between a bracket and the comments that the rule gives it" {
   form = each(Form.all)

@@ -1,5 +1,6 @@
 import syntax { Batch, Node, Role, Tree }
-import ./toy { all_to_next, comment, find, group, parse, space, word }
+import ./helpers { all_to_next }
+import ./toy { comment, find, group, parse, space, word }
 
 // Moves each of the nodes in turn to just after `anchor` and its comments.
 fn moved_after(source: Str, names: [Str], anchor: Str) -> Text {

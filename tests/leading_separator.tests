@@ -2,6 +2,7 @@
 
 import syntax { Attachment, Batch, Gap, Tree }
 import ./commas { Commas, Lexer, batch_of, find, parse, place, style, word }
+import ./helpers { all_to_next }
 
 fn without(item: Str, tree: Tree<Commas>) -> Text {
   var batch = batch_of(tree)
@@ -77,8 +78,6 @@ test "a comment that the rule gives to the comma from after it is still the earl
   expect without("a", tree) == "[\n// on b\nb\n]"
   expect with_x("before b", tree).text() == "[ a\n, /* on a */ x\n// on b\n, b\n]"
 }
-
-fn all_to_next(gap: Gap<Commas>) -> Attachment { Attachment { to_after: gap.trivia.size } }
 
 test "a new item stays off the line of a comma that has the earlier item's comment" {
   tree = parse("[a // 1\n, // 2\nb, c]", all_to_next)

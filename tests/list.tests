@@ -1,8 +1,6 @@
-import syntax { Attachment, Batch, Builder, CommentRule, Cursor, Gap, Tree }
-import ./toy {
-  Piece, Rule, Toy, all_to_next, all_to_previous, find, next_token, owned_text, parse, shape,
-  source_of, word,
-}
+import syntax { Batch, Builder, CommentRule, Cursor, Tree }
+import ./helpers { Rule, all_to_next, all_to_previous, to_nobody }
+import ./toy { Piece, Toy, find, next_token, owned_text, parse, shape, source_of, word }
 
 // Each capital letter is a heading, and the words up to the next one are its list.
 fn parse_sections(source: Str, take rule: CommentRule<Toy> = syntax.by_lines) -> Tree<Toy> {
@@ -58,8 +56,6 @@ test "the builder's own rule says what a list holds at each end" {
   expect shape(parse_sections(source, all_to_next).root_node())
     == "[[A|[ |#1|\n|#2|\n|b]]| |#3|\n|#4|\n|[C|[]]| |#5|\n|#6|\n]"
 }
-
-fn to_nobody(_gap: Gap<Toy>) -> Attachment { Attachment {} }
 
 test "the tree's own rule says whether a list holds an added break" {
   rule: CommentRule<Toy> = if each(true, false) { all_to_previous } else { syntax.by_lines }
@@ -166,7 +162,7 @@ test "a list neither hides its items' trivia nor takes its neighbors'" (
 ) {
   source = source_of(pieces.filter(piece => piece is not :open | :close))
   choice = each(Rule.all)
-  rule = choice.rule()
+  rule = choice.rule<Toy>()
   flat = parse(source, rule)
   tokens = flat.root().children()
   words = tokens.filter(token => not token.node.is_trivia())

@@ -3,18 +3,11 @@
 import syntax { Batch, Cursor, Node, Slot, Tree }
 import ../demo/edits { find_entry }
 import ../demo/grammar { Kind }
-import ./nested { Nested, all_of, entry, find, parse }
+import ./helpers { all_of, moved_with_comments, outline, removed_with_comments }
+import ./nested { Nested, entry, find, parse }
 
 fn moved_after<K: syntax.Kind>(target: Cursor<K>, anchor: Cursor<K>) -> Text {
-  var batch = Batch.new(target.tree)
-  batch.move_with_comments(target, anchor.after_comments())
-  batch.apply().tree.text()
-}
-
-fn without(target: Cursor<Nested>) -> Text {
-  var batch = Batch.new(target.tree)
-  batch.remove_with_comments(target)
-  batch.apply().tree.text()
+  moved_with_comments(target, anchor.after_comments()).text()
 }
 
 test "a setting that's moved after an inserted line keeps a line of its own" {
@@ -33,7 +26,7 @@ test "an inserted line has its own indentation" {
   var batch = Batch.new(tree)
   batch.insert(find(tree, "a").after(), [space("\n  "), entry("b")])
   edited = batch.apply().tree
-  expect without(find(edited, "b")) == "k:\n  a\nz\n"
+  expect removed_with_comments(find(edited, "b")).text() == "k:\n  a\nz\n"
   expect moved_after(find(edited, "a"), find(edited, "b")) == "k:\n  b\n  a\nz\n"
 }
 
@@ -122,10 +115,6 @@ fn built(cursor: Cursor<Nested>, texts: Map<syntax.Pointer, Text>) -> List<Node<
   [Node.branch(cursor.kind(), cursor.children().flat_map(child => built(child, texts)))]
 }
 
-fn outline(tree: Tree<Nested>) -> List<(Int, Nested, Text)> {
-  tree.root().walk().map(cursor => (Int(cursor.depth), cursor.kind(), cursor.text()))
-}
-
 // Two trees that are the same edit the same, whatever the call.
 test "however its spaces were made, a tree is the one that parsing gives" (
   lines: Lines,
@@ -176,7 +165,5 @@ test "a blank line that's put between a comment and the first entry leaves both 
   expect comment.parent()?.kind() == :entries
   expect carried.text() == "# on a" and carried.parent()?.kind() == :section
 
-  var later = Batch.new(rewrite.tree)
-  later.remove_with_comments(find_entry(rewrite.tree, "a"))
-  expect later.apply().tree.text() == "[s]\n# on a\n\nb = 2\n"
+  expect removed_with_comments(find_entry(rewrite.tree, "a")).text() == "[s]\n# on a\n\nb = 2\n"
 }

@@ -2,13 +2,14 @@
 // knows nothing of offsets or positions.
 
 import syntax { Batch, Cursor, Overlap, Slot, Tree }
+import ./helpers { Rule, pick }
 import ./model_line { Event, Part, has_open_code, leaves_break }
 import ./model_tree {
   Growth, Model, added, break_place, code_break, flatten, grow, id_of, is_code, is_comment,
   is_whole_lines, leaf, model_text, number, owned_range, place_of, settled, text_before, to_node,
   token_text, tucked,
 }
-import ./toy { Rule, Toy }
+import ./toy { Toy }
 
 // The numbers in an edit pick among the tree's nodes.
 type Edit =
@@ -378,7 +379,7 @@ test "batches agree with the model on overlaps, text, shape and pointers" (
   rule: Rule,
   rounds: Rounds,
 ) {
-  var model = grow(growth), tree = Tree.new(to_node(model), rule.rule())
+  var model = grow(growth), tree = Tree.new(to_node(model), rule.rule<Toy>())
   for edits in rounds {
     check_round(edit model, edit tree, grow(growth), rule, edits)
   }
@@ -407,7 +408,7 @@ test "batches on shared lines agree with the model" (ending: Growth, rule: Rule,
 
   // Each node in turn is removed as well.
   for target in 0..flatten(start).size - 1 {
-    var model = copy start, tree = Tree.new(to_node(start), rule.rule())
+    var model = copy start, tree = Tree.new(to_node(start), rule.rule<Toy>())
     check_round(edit model, edit tree, start, rule, edits + [:remove_with_comments(u8(2 * target))])
   }
 }
@@ -421,7 +422,7 @@ test "each move with comments in a small tree agrees with the model" (growth: Sh
   for target in picks {
     for node in picks {
       for side in Side.all {
-        var model = copy start, tree = Tree.new(to_node(start), rule.rule())
+        var model = copy start, tree = Tree.new(to_node(start), rule.rule<Toy>())
         change: Edit = :move_with_comments(target, SlotPick { side, node, index: 1 })
         check_round(edit model, edit tree, start, rule, [change])
       }
@@ -433,7 +434,7 @@ test "each node owns the trivia that the model gives it" (growth: List<Growth>, 
   var model = grow(growth), next_id = 0
   number(edit model, edit next_id)
   nodes = flatten(model)
-  for id, cursor in Tree.new(to_node(model), rule.rule()).root().walk().list() {
+  for id, cursor in Tree.new(to_node(model), rule.rule<Toy>()).root().walk().list() {
     if id == 0 { continue }
     start = cursor.index - cursor.leading_trivia().size
     end = cursor.index + 1 + cursor.trailing_trivia().size

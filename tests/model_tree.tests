@@ -1,7 +1,8 @@
 // The slow model's trees, in which every node has an id, and its reading of the comment rules.
 
 import syntax { Node }
-import ./toy { Rule, Toy }
+import ./helpers { Rule }
+import ./toy { Toy }
 
 // A token has text, and a branch doesn't. A node that an edit made has no id.
 pub data Model { kind: Toy, id: Int? = none, text: Text? = none, children: List<Model> = [] }

@@ -2,6 +2,7 @@
 // may be empty. `key: value` and a bare word have none.
 
 import syntax { Batch, Builder, Cursor, ListStyle, Node, Role, Tree }
+import ./helpers { all_of }
 
 pub type Nested = word | colon | space | comment | entry | block | settings | file
 
@@ -68,10 +69,6 @@ pub fn batch_of(tree: Tree<Nested>) -> Batch<Nested> {
     ListStyle { kind: :settings, separator: none, space: :space },
     ListStyle { kind: :block, separator: none, step: "  ", space: :space },
   ])
-}
-
-pub fn all_of(tree: Tree<Nested>, kind: Nested) -> List<Cursor<Nested>> {
-  tree.root().walk().filter(cursor => cursor.kind() == kind)
 }
 
 // Returns the first entry that has this key.

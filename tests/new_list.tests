@@ -1,7 +1,8 @@
 // An edit can bring in a kind of list that the file didn't have when it was parsed.
 
 import syntax { Cursor, Node, Overlap, Place, Tree }
-import ./nested { Nested, all_of, batch_of, entry, find, parse }
+import ./helpers { all_of, by_hand, outline, pick }
+import ./nested { Nested, batch_of, entry, find, parse }
 
 fn end_of(tree: Tree<Nested>, key: Str) -> Place<Nested> {
   :end_of(find(tree, key).find_child(:block) else panic("the test names a group"))
@@ -47,8 +48,7 @@ table Setting | spelling: Str {
 type Maker = parser | hand
 
 fn Maker.make(self, node: Node<Nested>) -> Node<Nested> {
-  if self == :parser or node.is_token() { return node }
-  Node.branch(node.kind(), node.children().map(child => @make(child)))
+  if self == :parser { node } else { by_hand(node) }
 }
 
 type Side = before | after | end
@@ -62,10 +62,6 @@ type Change =
 
 type Settings = List<Setting> where it.size <= 2
 type History = List<Change> where it.size <= 6
-
-fn pick(cursors: [Cursor<Nested>], number: u8) -> Cursor<Nested>? {
-  if cursors.is_empty() { none } else { cursors[Int(number) % cursors.size] }
-}
 
 fn pick_place(tree: Tree<Nested>, side: Side, number: u8) -> Place<Nested>? {
   match side {
@@ -94,10 +90,6 @@ fn changed(tree: Tree<Nested>, change: Change) -> Tree<Nested>? {
 
   rewrite = batch.apply() catch Overlap(_) { return none }
   rewrite.tree
-}
-
-fn outline(tree: Tree<Nested>) -> List<(Int, Nested, Text)> {
-  tree.root().walk().map(cursor => (Int(cursor.depth), cursor.kind(), cursor.text()))
 }
 
 test "edits give the tree that parsing would, whatever lists the file began with" (

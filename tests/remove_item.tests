@@ -1,5 +1,6 @@
-import syntax { Attachment, Batch, Gap, Node, Tree, WrongTree }
+import syntax { Batch, Node, Tree, WrongTree }
 import ./commas { Commas, Lexer, batch_of, find, parse, settings, style, symbol, word }
+import ./helpers { all_to_next, to_nobody }
 
 fn without(tree: Tree<Commas>, items: Str) -> Text {
   var batch = batch_of(tree)
@@ -52,10 +53,6 @@ test "code keeps its line's break, however much of that was in the comment" {
   tree = parse("[a, b, // on b\r\n c, // on c\r\n d]", lexer: each(Lexer.all))
   expect without(tree, "b c") == "[a,\r\n d]"
 }
-
-fn all_to_next(gap: Gap<Commas>) -> Attachment { Attachment { to_after: gap.trivia.size } }
-
-fn to_nobody(_gap: Gap<Commas>) -> Attachment { Attachment {} }
 
 test "the tree's rule says which comments go, and blank lines stay under any" {
   source = "[\n  a, // 1\n\n  // 2\n  b, // 3\n  c\n]"

@@ -1,7 +1,8 @@
 // Removing or moving a node that has other code before it on its line.
 
 import syntax { Batch, Builder, CommentRule, Tree }
-import ./toy { Rule, Toy, find, group, space, word }
+import ./helpers { Rule, pick }
+import ./toy { Toy, find, group, space, word }
 
 const spaces = ascii_set(" \r\n")
 

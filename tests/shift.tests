@@ -1,7 +1,8 @@
 // The later lines of an item that's added or moved.
 
-import syntax { Attachment, Batch, Gap, Node, Tree }
+import syntax { Batch, Node, Tree }
 import ./commas { Commas, Lexer, batch_of, find, parse, place, style, symbol, word }
+import ./helpers { all_to_previous }
 
 fn moved(tree: Tree<Commas>, items: Str, target: Str) -> Tree<Commas> {
   var batch = batch_of(tree)
@@ -152,8 +153,6 @@ test "an item that starts a line with a space of its own isn't shifted" {
   expect added(parse("[\n\ta\n]"), item, "after a").text() == "[\n\ta,\n x\n y\n]"
   expect added(parse("\t[a]"), item, "after a").text() == "\t[a,  x\n\t y]"
 }
-
-fn all_to_previous(gap: Gap<Commas>) -> Attachment { Attachment { to_before: gap.trivia.size } }
 
 test "a line that's given a new break before it is joined with its old indentation" {
   tree = parse("[ /* c */ (\n), \n  a, b]", all_to_previous)

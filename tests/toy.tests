@@ -1,7 +1,7 @@
 // A toy language that the tests share. It has words, (groups), # line comments and <block
 // comments>.
 
-import syntax { Attachment, Builder, CommentRule, Cursor, Gap, Mark, Node, Role, Tree }
+import syntax { Builder, CommentRule, Cursor, Mark, Node, Role, Tree }
 
 pub type Toy = word | space | comment | group | list | file
 
@@ -64,21 +64,6 @@ pub fn find(tree: Tree<Toy>, text: Str) -> Cursor<Toy> {
 // The text of a node and of the trivia that belongs to it.
 pub fn owned_text(cursor: Cursor<Toy>) -> Text {
   (cursor.leading_trivia() + [cursor] + cursor.trailing_trivia()).map(part => part.text()).join("")
-}
-
-// Two comment rules that differ from the default as much as they can.
-pub fn all_to_previous(gap: Gap<Toy>) -> Attachment { Attachment { to_before: gap.trivia.size } }
-
-pub fn all_to_next(gap: Gap<Toy>) -> Attachment { Attachment { to_after: gap.trivia.size } }
-
-pub type Rule = default | previous | next
-
-pub fn Rule.rule(self) -> CommentRule<Toy> {
-  match self {
-    :default => syntax.by_lines
-    :previous => all_to_previous
-    :next => all_to_next
-  }
 }
 
 // Random text seldom nests, so generated tests build their source from pieces.

@@ -1,5 +1,6 @@
 import syntax { Batch, Overlap, Tree }
-import ./toy { Piece, Toy, all_to_next, find, parse, source_of, word }
+import ./helpers { all_to_next }
+import ./toy { Piece, Toy, find, parse, source_of, word }
 
 const source = "#title\n\n#about a\na #after a\n\n  #about b\n  b\nc #after c\n"
 
