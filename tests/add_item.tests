@@ -1,13 +1,5 @@
-import syntax { Node, Overlap, Tree, WrongTree }
-import ./commas { Commas, Lexer, batch_of, find, parse, place, symbol, word }
-
-fn with_items(tree: Tree<Commas>, items: Str, target: Str) -> Text {
-  var batch = batch_of(tree)
-  for item in items.words() { batch.add_item(place(tree, target), word(item)) }
-  batch.apply().tree.text()
-}
-
-fn adding(items: Str, target: Str, source: Str) -> Text { with_items(parse(source), items, target) }
+import syntax { Node, Overlap, WrongTree }
+import ./commas { Commas, Lexer, adding, batch_of, find, parse, place, symbol, with_added, word }
 
 test "the ticket's additions" {
   expect adding("c", "end [", "[\r\n\ta,\r\n\tb, // on b\r\n]")
@@ -38,8 +30,10 @@ test adding {
 
 test "a new line is ended once, however much of a break its neighbor's comment holds" {
   tree = parse("[\r\n  a, b, // on b\r\n  c // on c\r\n]", lexer: each(Lexer.all))
-  expect with_items(tree, "x", "after b") == "[\r\n  a, b, // on b\r\n  x,\r\n  c // on c\r\n]"
-  expect with_items(tree, "x", "after c") == "[\r\n  a, b, // on b\r\n  c, // on c\r\n  x\r\n]"
+  expect with_added([word("x")], "after b", tree).text()
+    == "[\r\n  a, b, // on b\r\n  x,\r\n  c // on c\r\n]"
+  expect with_added([word("x")], "after c", tree).text()
+    == "[\r\n  a, b, // on b\r\n  c, // on c\r\n  x\r\n]"
 }
 
 test "the end of a list is the place after its last item, and comes before no other" {
@@ -77,11 +71,8 @@ test "an item that's put after a comment that leaves gets all of that comment's 
 }
 
 test "a new item's own comment swallows nothing" {
-  tree = parse("[a]")
-  var batch = batch_of(tree)
   item = Node.branch(Commas.member, [word("x"), Node.token(Commas.comment, "// c")])
-  batch.add_item(place(tree, "before a"), item)
-  expect batch.apply().tree.text() == "[x// c\n, a]"
+  expect with_added([item], "before a", parse("[a]")).text() == "[x// c\n, a]"
 }
 
 test "an addition is refused unless it names a place, and brings an item" {

@@ -310,7 +310,7 @@ test "in any kind of list, adding an item and then removing it loses no comment"
   }
 }
 
-fn tall_item() -> Node<Commas> { commas.parse("x:\n\ty").root_node().children()[0] }
+fn tall_item() -> Node<Commas> { commas.parse_items("x:\n\ty")[0] }
 
 fn using_tall(source: Str) -> Text {
   tree = parse_uses(source, holds_trivia: true)

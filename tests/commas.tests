@@ -21,6 +21,8 @@ pub fn word(text: Str) -> Node<Commas> { Node.token(Commas.word, text) }
 
 pub fn symbol(text: Str) -> Node<Commas> { Node.token(Commas.symbol, text) }
 
+pub fn space(text: Str) -> Node<Commas> { Node.token(Commas.space, text) }
+
 pub fn style(open: Str, close: Str, separator: Node<Commas>?) -> ListStyle<Commas> {
   ListStyle {
     kind: :list,
@@ -106,6 +108,44 @@ pub fn place(tree: Tree<Commas>, words: Str) -> Place<Commas> {
 }
 
 pub fn batch_of(tree: Tree<Commas>) -> Batch<Commas> { Batch.new(tree, lists: styles()) }
+
+// Returns the code at the top level of a text, as new items.
+pub fn parse_items(source: Str) -> List<Node<Commas>> {
+  parse(source).root_node().children().filter(node => not node.is_trivia())
+}
+
+// Each of these applies one batch. It takes the items first, then any place as `place` reads it,
+// and last what's edited. Old items are named as for `find`, with spaces between them.
+
+pub fn with_added(items: [Node<Commas>], target: Str, tree: Tree<Commas>) -> Tree<Commas> {
+  var batch = batch_of(tree)
+  for item in items { batch.add_item(place(tree, target), item) }
+  batch.apply().tree
+}
+
+pub fn with_moved(items: Str, target: Str, tree: Tree<Commas>) -> Tree<Commas> {
+  var batch = batch_of(tree)
+  for item in items.words() { batch.move_item(find(tree, item), place(tree, target)) }
+  batch.apply().tree
+}
+
+pub fn without(items: Str, tree: Tree<Commas>) -> Tree<Commas> {
+  var batch = batch_of(tree)
+  for item in items.words() { batch.remove_item(find(tree, item)) }
+  batch.apply().tree
+}
+
+// The same, from text to text.
+
+pub fn adding(items: Str, target: Str, source: Str) -> Text {
+  with_added(parse_items(items), target, parse(source)).text()
+}
+
+pub fn moving(items: Str, target: Str, source: Str) -> Text {
+  with_moved(items, target, parse(source)).text()
+}
+
+pub fn removing(items: Str, source: Str) -> Text { without(items, parse(source)).text() }
 
 // The ticket's J.
 pub const settings = "\{\n  // Size.\n  \"size\": 12, // points\n  \"font\": \"Mono\", // fixed\n  \"wrap\": true // soft\n}\n"

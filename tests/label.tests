@@ -1,7 +1,9 @@
 // A label is a comment that follows its item, and has code after it on its line.
 
 import syntax { Batch, CommentRule, Node, Tree }
-import ./commas { Commas, batch_of, find, parse, place, style, symbol, word }
+import ./commas {
+  Commas, batch_of, find, parse, place, style, symbol, with_added, with_moved, without, word,
+}
 import ./helpers { all_to_next, all_to_previous, to_nobody }
 
 // Parsers differ in whether a one-word item is a bare token, or has a branch around it.
@@ -24,21 +26,7 @@ fn Form.tree(self, source: Str, take rule: CommentRule<Commas> = syntax.by_lines
 }
 
 fn Form.add(self, item: Str, target: Str, tree: Tree<Commas>) -> Tree<Commas> {
-  var batch = batch_of(tree)
-  batch.add_item(place(tree, target), @item(item))
-  batch.apply().tree
-}
-
-fn without(items: Str, tree: Tree<Commas>) -> Text {
-  var batch = batch_of(tree)
-  for item in items.words() { batch.remove_item(find(tree, item)) }
-  batch.apply().tree.text()
-}
-
-fn moving(item: Str, target: Str, tree: Tree<Commas>) -> Text {
-  var batch = batch_of(tree)
-  batch.move_item(find(tree, item), place(tree, target))
-  batch.apply().tree.text()
+  with_added([@item(item)], target, tree)
 }
 
 const call = "f(true /* verbose */, false /* dry */)"
@@ -47,7 +35,7 @@ test "an argument that's added comes after the last label, and leaves it when it
   form = each(Form.all)
   added = form.add("x", "end (", form.tree(call))
   expect added.text() == "f(true /* verbose */, false /* dry */, x)"
-  expect without("x", added) == call
+  expect without("x", added).text() == call
 }
 
 test "labels move with their arguments, and pointers follow them" {
@@ -64,8 +52,8 @@ test "labels move with their arguments, and pointers follow them" {
 
 test "the last argument is removed with its label" {
   tree = each(Form.all).tree(call)
-  expect without("false", tree) == "f(true /* verbose */)"
-  expect without("true false", tree) == "f()"
+  expect without("false", tree).text() == "f(true /* verbose */)"
+  expect without("true false", tree).text() == "f()"
 }
 
 test "a new separator comes after all of an item's labels" {
@@ -76,7 +64,7 @@ test "a new separator comes after all of an item's labels" {
 
 test "a label stays before the separator, even if its item gets a line to itself" {
   tree = each(Form.all).tree("[\n  a,\n  [b /* on b */]\n]")
-  expect moving("b", "before a", tree) == "[\n  b /* on b */,\n  a,\n  []\n]"
+  expect with_moved("b", "before a", tree).text() == "[\n  b /* on b */,\n  a,\n  []\n]"
 }
 
 test "a new separator comes before a comment that ended its line" {
@@ -87,8 +75,8 @@ test "a new separator comes before a comment that ended its line" {
 
 test "a comment after a separator isn't a label" {
   form = each(Form.all)
-  expect without("b", form.tree("[a, b, /* c */]")) == "[a, /* c */]"
-  expect moving("a", "end (", form.tree("f(/* on a */ a, /* on b */ b)"))
+  expect without("b", form.tree("[a, b, /* c */]")).text() == "[a, /* c */]"
+  expect with_moved("a", "end (", form.tree("f(/* on a */ a, /* on b */ b)")).text()
     == "f(/* on b */ b, /* on a */ a)"
 }
 
@@ -96,26 +84,26 @@ test "a label that's nobody's stays where it is, and a new separator still comes
   form = each(Form.all)
   tree = form.tree("[a, b /* c */]", to_nobody)
   expect form.add("x", "end [", tree).text() == "[a, b /* c */, x]"
-  expect moving("b", "before a", tree) == "[b, a /* c */]"
-  expect without("b", tree) == "[a /* c */]"
+  expect with_moved("b", "before a", tree).text() == "[b, a /* c */]"
+  expect without("b", tree).text() == "[a /* c */]"
 }
 
 test "a bracket keeps its comments if it's on a later line than the last item" {
   form = each(Form.all)
-  expect without("b", form.tree("[a, b\n/* c */]")) == "[a\n/* c */]"
-  expect without("b", form.tree("[a, b /* c */\n]", all_to_next)) == "[a /* c */\n]"
-  expect without("b", form.tree("[a, b /* c */]", all_to_next)) == "[a]"
+  expect without("b", form.tree("[a, b\n/* c */]")).text() == "[a\n/* c */]"
+  expect without("b", form.tree("[a, b /* c */\n]", all_to_next)).text() == "[a /* c */\n]"
+  expect without("b", form.tree("[a, b /* c */]", all_to_next)).text() == "[a]"
   expect form.add("x", "end [", form.tree("[a, b\n/* c */]")).text() == "[a, b, x\n/* c */]"
 }
 
 test "it's the line that an item ends on that counts" {
   tree = Form.token.tree("[a, (\n) /* c */]", all_to_next)
-  expect without("(", tree) == "[a]"
+  expect without("(", tree).text() == "[a]"
 }
 
 test "a bracket keeps a comment of several lines, but not a label before it" {
   tree = Form.token.tree("[a, b /* 1 */ /* 2\n*/]")
-  expect without("b", tree) == "[a /* 2\n*/]"
+  expect without("b", tree).text() == "[a /* 2\n*/]"
   expect Form.token.add("x", "end [", tree).text() == "[a, b /* 1 */ /* 2\n*/, x]"
 }
 
@@ -138,7 +126,7 @@ test "the comment rule and the older calls still give the last comment to the br
 // Adds x, and then removes it in a second batch.
 fn there_and_back(target: Str, source: Str, form: Form) -> (Text, Text) {
   added = form.add("x", target, form.tree(source))
-  (added.text(), without("x", added))
+  (added.text(), without("x", added).text())
 }
 
 test "an item that's added to an empty list doesn't take the comment that was there" {

@@ -1,55 +1,36 @@
 // Where a separator begins an item's line, the comments above it are that item's.
 
-import syntax { Attachment, Batch, Gap, Tree }
-import ./commas { Commas, Lexer, batch_of, find, parse, place, style, word }
+import syntax { Attachment, Batch, Gap }
+import ./commas {
+  Commas, Lexer, adding, find, moving, parse, place, removing, style, with_added, with_moved,
+  without, word,
+}
 import ./helpers { all_to_next }
-
-fn without(item: Str, tree: Tree<Commas>) -> Text {
-  var batch = batch_of(tree)
-  batch.remove_item(find(tree, item))
-  batch.apply().tree.text()
-}
-
-fn moved(item: Str, target: Str, tree: Tree<Commas>) -> Tree<Commas> {
-  var batch = batch_of(tree)
-  batch.move_item(find(tree, item), place(tree, target))
-  batch.apply().tree
-}
 
 const commented = "[ a\n// on b\n, b\n, c\n]"
 
 test "an item is removed with the comment above its comma" {
-  expect without("b", parse(commented, lexer: each(Lexer.all))) == "[ a\n, c\n]"
+  expect without("b", parse(commented, lexer: each(Lexer.all))).text() == "[ a\n, c\n]"
 }
 
 test "the item before it leaves that comment where it is" {
   tree = parse(commented, lexer: each(Lexer.all))
-  expect without("a", tree) == "[\n// on b\nb\n, c\n]"
-  expect without("c", moved("a", "before c", tree)) == "[\n// on b\nb\n, a\n]"
+  expect without("a", tree).text() == "[\n// on b\nb\n, c\n]"
+  expect without("c", with_moved("a", "before c", tree)).text() == "[\n// on b\nb\n, a\n]"
 }
 
 test "an item is moved with the comment above its comma" {
   tree = parse("[\n  [ a\n  // on b\n  , b\n  ],\n  z\n]", lexer: each(Lexer.all))
-  expect moved("b", "after z", tree).text() == "[\n  [ a\n  ],\n  z,\n  // on b\n  b\n]"
+  expect with_moved("b", "after z", tree).text() == "[\n  [ a\n  ],\n  z,\n  // on b\n  b\n]"
 }
-
-fn with_x(target: Str, tree: Tree<Commas>) -> Tree<Commas> {
-  var batch = batch_of(tree)
-  batch.add_item(place(tree, target), word("x"))
-  batch.apply().tree
-}
-
-fn adding(target: Str, source: Str) -> Text { with_x(target, parse(source)).text() }
 
 test adding {
-  "after a", commented                     => "[ a, x\n// on b\n, b\n, c\n]"
-  "before b", commented                    => "[ a\n, x\n// on b\n, b\n, c\n]"
-  "after b", commented                     => "[ a\n// on b\n, b, x\n, c\n]"
-  "before b", "[ a\n  /* on b */ , b\n]"   => "[ a\n  , x\n  /* on b */ , b\n]"
-  "after a", "[\n  a\n  // on b\n  , b\n]" => "[\n  a,\n  x\n  // on b\n  , b\n]"
+  "x", "after a", commented                     => "[ a, x\n// on b\n, b\n, c\n]"
+  "x", "before b", commented                    => "[ a\n, x\n// on b\n, b\n, c\n]"
+  "x", "after b", commented                     => "[ a\n// on b\n, b, x\n, c\n]"
+  "x", "before b", "[ a\n  /* on b */ , b\n]"   => "[ a\n  , x\n  /* on b */ , b\n]"
+  "x", "after a", "[\n  a\n  // on b\n  , b\n]" => "[\n  a,\n  x\n  // on b\n  , b\n]"
 }
-
-fn moving(item: Str, target: Str, source: Str) -> Text { moved(item, target, parse(source)).text() }
 
 test moving {
   "b", "before b", commented                            => commented
@@ -58,8 +39,6 @@ test moving {
   "b", "after c", commented                             => "[ a\n, c,\n// on b\nb\n]"
   "c", "before b", "[ a\n// on b\n, b\n// on c\n, c\n]" => "[ a\n// on c\n, c\n// on b\n, b\n]"
 }
-
-fn removing(item: Str, source: Str) -> Text { without(item, parse(source)) }
 
 test removing {
   "b", "[ a // on a\n// stray\n\n// 1\n// 2\n, b, c\n]" => "[ a // on a\n// stray\n\n, c\n]"
@@ -75,13 +54,13 @@ fn trailing_first(gap: Gap<Commas>) -> Attachment {
 
 test "a comment that the rule gives to the comma from after it is still the earlier item's" {
   tree = parse("[ a\n// on b\n, /* on a */ b\n]", trailing_first)
-  expect without("a", tree) == "[\n// on b\nb\n]"
-  expect with_x("before b", tree).text() == "[ a\n, /* on a */ x\n// on b\n, b\n]"
+  expect without("a", tree).text() == "[\n// on b\nb\n]"
+  expect with_added([word("x")], "before b", tree).text() == "[ a\n, /* on a */ x\n// on b\n, b\n]"
 }
 
 test "a new item stays off the line of a comma that has the earlier item's comment" {
   tree = parse("[a // 1\n, // 2\nb, c]", all_to_next)
-  expect with_x("before b", tree).text() == "[a // 1\n,\nx, // 2\nb, c]"
+  expect with_added([word("x")], "before b", tree).text() == "[a // 1\n,\nx, // 2\nb, c]"
 }
 
 test "a comma is first on its line even if a comment comes before it there" {

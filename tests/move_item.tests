@@ -1,13 +1,5 @@
-import syntax { Batch, Overlap, Tree, WrongTree }
-import ./commas { Commas, Lexer, batch_of, find, parse, place, settings, style, symbol }
-
-fn with_moves(tree: Tree<Commas>, items: Str, target: Str) -> Text {
-  var batch = batch_of(tree)
-  for item in items.words() { batch.move_item(find(tree, item), place(tree, target)) }
-  batch.apply().tree.text()
-}
-
-fn moving(items: Str, target: Str, source: Str) -> Text { with_moves(parse(source), items, target) }
+import syntax { Batch, Overlap, WrongTree }
+import ./commas { Lexer, batch_of, find, moving, parse, place, settings, style, symbol, with_moved }
 
 test "a member that's moved last loses its comma, and pointers follow it" {
   tree = parse(settings)
@@ -56,11 +48,11 @@ test "a move to where the item already is changes nothing" {
 
 test "a moved comment's line is ended once, however much of its break it holds" {
   tree = parse("[\r\n  // On a.\r\n  a, // one\r\n  (b, c),\r\n  d, e\r\n]", lexer: each(Lexer.all))
-  expect with_moves(tree, "a", "after b")
+  expect with_moved("a", "after b", tree).text()
     == "[\r\n  (b,\r\n  // On a.\r\n  a, // one\r\n  c),\r\n  d, e\r\n]"
-  expect with_moves(tree, "a", "after e")
+  expect with_moved("a", "after e", tree).text()
     == "[\r\n  (b, c),\r\n  d, e,\r\n  // On a.\r\n  a // one\r\n]"
-  expect with_moves(tree, "a", "after (")
+  expect with_moved("a", "after (", tree).text()
     == "[\r\n  (b, c),\r\n  // On a.\r\n  a, // one\r\n  d, e\r\n]"
 }
 

@@ -1,7 +1,7 @@
 // Lists that are put together by hand from odd parts, which no parser of these tests would make.
 
 import syntax { Batch, Cursor, ListStyle, Node, Place, Tree }
-import ./commas { Commas, symbol, word }
+import ./commas { Commas, space, symbol, word }
 
 type Odd =
   | word
@@ -25,8 +25,6 @@ data OddList {
   has_closer: Bool,
   outside: Fillers,
 }
-
-fn space(text: Str) -> Node<Commas> { Node.token(Commas.space, text) }
 
 fn odd_node(odd: Odd) -> Node<Commas> {
   match odd {

@@ -1,14 +1,8 @@
 import syntax { Batch, Node, Tree, WrongTree }
-import ./commas { Commas, Lexer, batch_of, find, parse, settings, style, symbol, word }
-import ./helpers { all_to_next, to_nobody }
-
-fn without(tree: Tree<Commas>, items: Str) -> Text {
-  var batch = batch_of(tree)
-  for item in items.words() { batch.remove_item(find(tree, item)) }
-  batch.apply().tree.text()
+import ./commas {
+  Commas, Lexer, batch_of, find, parse, removing, settings, style, symbol, without, word,
 }
-
-fn removing(items: Str, source: Str) -> Text { without(parse(source), items) }
+import ./helpers { all_to_next, to_nobody }
 
 test "a member takes its comments, its comma and its lines" {
   expect removing(`"size"`, settings)
@@ -51,19 +45,19 @@ test removing {
 
 test "code keeps its line's break, however much of that was in the comment" {
   tree = parse("[a, b, // on b\r\n c, // on c\r\n d]", lexer: each(Lexer.all))
-  expect without(tree, "b c") == "[a,\r\n d]"
+  expect without("b c", tree).text() == "[a,\r\n d]"
 }
 
 test "the tree's rule says which comments go, and blank lines stay under any" {
   source = "[\n  a, // 1\n\n  // 2\n  b, // 3\n  c\n]"
-  expect without(parse(source, all_to_next), "b") == "[\n  a,\n\n  // 3\n  c\n]"
-  expect without(parse(source, to_nobody), "b") == "[\n  a, // 1\n\n  // 2\n  // 3\n  c\n]"
+  expect without("b", parse(source, all_to_next)).text() == "[\n  a,\n\n  // 3\n  c\n]"
+  expect without("b", parse(source, to_nobody)).text() == "[\n  a, // 1\n\n  // 2\n  // 3\n  c\n]"
 }
 
 test "a space that was made by hand may hold several lines" {
   gap = Node.token(Commas.space, "\n\n  ")
   children = [symbol("["), gap, word("a"), symbol(","), gap, word("b"), gap, symbol("]")]
-  expect without(Tree.new(Node.branch(Commas.list, children)), "a") == "[\n\n\n  b\n\n  ]"
+  expect without("a", Tree.new(Node.branch(Commas.list, children))).text() == "[\n\n\n  b\n\n  ]"
 }
 
 test "a list whose items and separators don't alternate is refused" {

@@ -1,46 +1,25 @@
 // The later lines of an item that's added or moved.
 
-import syntax { Batch, Node, Tree }
-import ./commas { Commas, Lexer, batch_of, find, parse, place, style, symbol, word }
+import syntax { Batch, Node }
+import ./commas {
+  Commas, Lexer, adding, batch_of, find, moving, parse, parse_items, place, space, style, symbol,
+  with_added, with_moved, word,
+}
 import ./helpers { all_to_previous }
-
-fn moved(tree: Tree<Commas>, items: Str, target: Str) -> Tree<Commas> {
-  var batch = batch_of(tree)
-  for item in items.words() { batch.move_item(find(tree, item), place(tree, target)) }
-  batch.apply().tree
-}
-
-fn moving(items: Str, target: Str, source: Str) -> Text {
-  moved(parse(source), items, target).text()
-}
 
 fn member(nodes: [Node<Commas>]) -> Node<Commas> { Node.branch(Commas.member, nodes) }
 
-fn space(text: Str) -> Node<Commas> { Node.token(Commas.space, text) }
-
-fn item_of(text: Str) -> Node<Commas> { parse(text).root_node().children()[0] }
-
-fn added(tree: Tree<Commas>, item: Node<Commas>, target: Str) -> Tree<Commas> {
-  var batch = batch_of(tree)
-  batch.add_item(place(tree, target), item)
-  batch.apply().tree
-}
-
-fn adding(item: Str, target: Str, source: Str) -> Text {
-  added(parse(source), item_of(item), target).text()
-}
-
 test "a group that's moved in and out again is as it was" {
   source = "\{\n  font: \{\n    size: 12\n  },\n  editor: \{\n    wrap: true\n  }\n}\n"
-  inside = moved(parse(source), "font", "after wrap")
+  inside = with_moved("font", "after wrap", parse(source))
   expect inside.text()
     == "\{\n  editor: \{\n    wrap: true,\n    font: \{\n      size: 12\n    }\n  }\n}\n"
-  expect moved(inside, "font", "before editor").text() == source
+  expect with_moved("font", "before editor", inside).text() == source
 }
 
 test "a comment's line is shifted, and a blank one isn't" {
   source = "\{\n  editor: \{\n    // On font.\n    font: \{\n      // On size.\n      size: 12,\n\n      bold: true\n    },\n    wrap: true\n  }\n}\n"
-  expect moved(parse(source, lexer: each(Lexer.all)), "font", "before editor").text()
+  expect with_moved("font", "before editor", parse(source, lexer: each(Lexer.all))).text()
     == "\{\n  // On font.\n  font: \{\n    // On size.\n    size: 12,\n\n    bold: true\n  },\n  editor: \{\n    wrap: true\n  }\n}\n"
 }
 
@@ -79,7 +58,7 @@ test adding {
 
 // The text of an item that's made by hand, once it's on a line that's indented by a tab.
 fn indented(nodes: [Node<Commas>]) -> Text {
-  list = find(added(parse("\t[a]"), member(nodes), "after a"), "[")
+  list = find(with_added([member(nodes)], "after a", parse("\t[a]")), "[")
   list.find_child(:member)?.text() else panic("it was added")
 }
 
@@ -135,7 +114,7 @@ test "an item that begins on its comment's last line isn't shifted" {
 test "two items that join one line are shifted alike" {
   tree = parse("  [a]")
   var batch = batch_of(tree)
-  for text in ["(\n x)", "(\n y)"] { batch.add_item(place(tree, "after a"), item_of(text)) }
+  for text in ["(\n x)", "(\n y)"] { batch.add_item(place(tree, "after a"), parse_items(text)[0]) }
   expect batch.apply().tree.text() == "  [a, (\n   x), (\n   y)]"
 }
 
@@ -143,20 +122,20 @@ test "the new indentation is judged on the old tree" {
   tree = parse("  [a]")
   var batch = batch_of(tree)
   batch.set_text(find(tree, "  "), "\t")
-  batch.replace(find(tree, "a"), item_of("(\nb)"))
-  batch.add_item(place(tree, "after a"), item_of("(\n x)"))
+  batch.replace(find(tree, "a"), parse_items("(\nb)")[0])
+  batch.add_item(place(tree, "after a"), parse_items("(\n x)")[0])
   expect batch.apply().tree.text() == "\t[(\nb), (\n   x)]"
 }
 
 test "an item that starts a line with a space of its own isn't shifted" {
   item = member([space(" "), word("x"), space("\n"), space(" "), word("y")])
-  expect added(parse("[\n\ta\n]"), item, "after a").text() == "[\n\ta,\n x\n y\n]"
-  expect added(parse("\t[a]"), item, "after a").text() == "\t[a,  x\n\t y]"
+  expect with_added([item], "after a", parse("[\n\ta\n]")).text() == "[\n\ta,\n x\n y\n]"
+  expect with_added([item], "after a", parse("\t[a]")).text() == "\t[a,  x\n\t y]"
 }
 
 test "a line that's given a new break before it is joined with its old indentation" {
   tree = parse("[ /* c */ (\n), \n  a, b]", all_to_previous)
-  expect moved(tree, "(", "after a").text() == "[ /* c */\n  a, (\n  ), b]"
+  expect with_moved("(", "after a", tree).text() == "[ /* c */\n  a, (\n  ), b]"
 }
 
 test "one batch shifts an item, parts two words and takes in a space that was made by hand" {
