@@ -4,6 +4,7 @@ import syntax { Batch, Builder, Cursor, ListStyle, Node, Place, Tree }
 import ../demo/edits { find_entry }
 import ../demo/grammar { Kind, entries_style }
 import ./commas { Commas, batch_of, find, next_token, place, style, symbol, word }
+import ./drawn { Alike, Change, Choices, Target }
 import ./helpers { all_of, outline, pick }
 
 fn entries_batch(tree: Tree<Kind>) -> Batch<Kind> { Batch.new(tree, lists: [entries_style()]) }
@@ -82,40 +83,28 @@ table Line         | spelling: Str {
   blank            | "\n"
 }
 
-type Side = before | after | end
+// With `is_of_sections`, a move takes a section and its comments to after another.
+data Step { change: Change<Alike>, is_of_sections: Bool = false }
 
-// The numbers pick among the tree's entries, or its lists.
-type Change = add(Side, u8) | remove(u8) | move(u8, Side, u8) | move_section(u8, u8)
 type Lines = List<Line> where it.size <= 10
-type Changes = List<Change> where it.size <= 4
-type History = List<Changes> where it.size <= 3
+type Steps = List<Step> where it.size <= 4
+type History = List<Steps> where it.size <= 4
 
-fn pick_place(tree: Tree<Kind>, side: Side, number: u8) -> Place<Kind>? {
-  match side {
-    :before => :before(try pick(all_of(tree, :entry), number))
-    :after => :after(try pick(all_of(tree, :entry), number))
-    :end => :end_of(try pick(all_of(tree, :entries), number))
-  }
-}
-
-// Returns the tree as it was if the changes overlap.
-fn changed(tree: Tree<Kind>, changes: [Change]) -> Tree<Kind> {
+// Returns the tree as it was if the steps overlap.
+fn changed(tree: Tree<Kind>, steps: [Step]) -> Tree<Kind> {
+  choices = Choices { lists: all_of(tree, :entries), items: all_of(tree, :entry) }
+  sections = all_of(tree, :section)
   var batch = entries_batch(tree)
-  for change in changes {
-    // This call has no kind for its break in a file with no space, as NOTES.md says.
-    if change is :move_section(_, _) and all_of(tree, :space).is_empty() { continue }
+  for step in steps {
+    if step.is_of_sections and step.change is :move(section, after) {
+      // In a file with no space, this call's break would be code, which a parse wouldn't give.
+      if all_of(tree, :space).is_empty() { continue }
 
-    match change {
-      :add(side, at) => batch.add_item(pick_place(tree, side, at) else continue, entry("n = 2"))
-      :move_section(section, after) => batch.move_with_comments(
-        pick(all_of(tree, :section), section) else continue,
-        pick(all_of(tree, :section), after)?.after_comments() else continue,
-      )
-      :remove(item) => batch.remove_item(pick(all_of(tree, :entry), item) else continue)
-      :move(item, side, at) => batch.move_item(
-        pick(all_of(tree, :entry), item) else continue,
-        pick_place(tree, side, at) else continue,
-      )
+      slot = pick(sections, after.number)?.after_comments() else continue
+      batch.move_with_comments(pick(sections, section) else continue, slot)
+    } else {
+      call = choices.call(step.change, _ => entry("n = 2")) else continue
+      call.add_to(edit batch)
     }
   }
 
@@ -126,20 +115,18 @@ fn changed(tree: Tree<Kind>, changes: [Change]) -> Tree<Kind> {
 test "editing entries gives the tree that parsing would" (lines: Lines, history: History) {
   source = lines.map(line => line.spelling).join("")
   var tree = grammar.parse(each(source[..], source.trim_suffix("\n")))
-  for changes in history {
-    fresh = changed(grammar.parse(tree.text()), changes)
-    tree = changed(tree, changes)
+  for steps in history {
+    fresh = changed(grammar.parse(tree.text()), steps)
+    tree = changed(tree, steps)
     expect tree.text() == fresh.text()
     expect outline(tree) == outline(grammar.parse(tree.text()))
   }
 }
 
-test "adding an entry and then removing it loses no comment" (lines: Lines, side: Side, at: u8) {
+test "adding an entry and then removing it loses no comment" (lines: Lines, target: Target) {
   source = lines.map(line => line.spelling).join("")
   tree = grammar.parse(each(source[..], source.trim_suffix("\n")))
-  if pick_place(tree, side, at) is none { return }
-
-  added = changed(tree, [:add(side, at)])
+  added = changed(tree, [Step { change: :add(Alike {}, target) }])
   var batch = entries_batch(added)
   batch.remove_item(find_entry(added, "n"))
   expect batch.apply().tree.text().count("#") == source.count("#")
@@ -284,12 +271,7 @@ fn Bounds.style(self) -> ListStyle<Commas> {
 }
 
 fn places_in(list: Cursor<Commas>) -> List<Place<Commas>> {
-  var places: List<Place<Commas>> = [:end_of(list)]
-  for item in list.children().filter(child => child.kind() == :word) {
-    places += [:before(item), :after(item)]
-  }
-
-  places
+  Choices { lists: [list], items: list.children().filter(child => child.kind() == :word) }.places()
 }
 
 test "in any kind of list, adding an item and then removing it loses no comment" (

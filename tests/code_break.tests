@@ -1,8 +1,9 @@
 // Some grammars have a token of code for the end of a line. It can follow a list, close one, or be
 // its separator.
 
-import syntax { Batch, Builder, ListStyle, Overlap, Place, Tree }
+import syntax { Batch, Builder, ListStyle, Overlap, Tree }
 import ./commas { Commas, next_token, symbol, word }
+import ./drawn { Alike, Change, Choices }
 import ./helpers { all_of }
 
 type Use = after_list | closer | separator
@@ -43,15 +44,12 @@ test "a comment before such a token doesn't swallow an item that's added" {
 data Word { has_comment: Bool, ends_line: Bool }
 type Words = List<Word> where 1 <= it.size <= 5
 
-// The numbers pick among the words.
-type Change = add(u8) | move(u8, u8)
-type Changes = List<Change> where it.size <= 3
+type Changes = List<Change<Alike>> where it.size <= 4
 
 test "no call on an item lets such a comment swallow anything" (
   words: Words,
   changes: Changes,
   use: Use,
-  is_after: Bool,
 ) {
   var source = ""
   for index, next in words {
@@ -62,19 +60,15 @@ test "no call on an item lets such a comment swallow anything" (
   }
 
   tree = parse_lines(source, use)
-  items = all_of(tree, :word)
-  var batch = batch_for(tree, use)
+  choices = Choices { lists: all_of(tree, :list), items: all_of(tree, :word) }
+  var batch = batch_for(tree, use), count = words.count(next => next.has_comment)
   for change in changes {
-    (:add(at) | :move(_, at)) = change
-    anchor = items[Int(at) % items.size]
-    place: Place<Commas> = if is_after { :after(anchor) } else { :before(anchor) }
-    match change {
-      :add(_) => batch.add_item(place, word("x"))
-      :move(item, _) => batch.move_item(items[Int(item) % items.size], place)
-    }
+    call = choices.call(change, _ => word("x")) else continue
+    call.add_to(edit batch)
+    if change is :remove(item) and words[Int(item) % words.size].has_comment { count -= 1 }
   }
 
   rewrite = batch.apply() catch Overlap(_) { return }
   expect all_of(commas.parse(rewrite.tree.text()), :comment).map(comment => comment.text())
-    == all_of(tree, :comment).map(comment => comment.text())
+    == List.filled(count, Text("// c"))
 }

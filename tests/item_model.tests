@@ -3,6 +3,7 @@
 
 import syntax { Batch, Cursor, Node, Overlap, Place, Tree }
 import ./commas { Commas, Lexer, batch_of, parse, word }
+import ./drawn { Alike, Change, Choices, Side, Target }
 import ./helpers { Rule, all_of }
 
 // What comes between two pieces of code. Each "#" is numbered.
@@ -58,6 +59,11 @@ fn items_of(list: Cursor<Commas>) -> List<Cursor<Commas>> {
   list.children().filter(child => child.kind() is :word | :member)
 }
 
+fn choices_in(tree: Tree<Commas>) -> Choices<Commas> {
+  lists = all_of(tree, :list)
+  Choices { lists, items: lists.flat_map(items_of) }
+}
+
 // An item is named by its first word, and a list by the item that it's in.
 fn name_of(node: Cursor<Commas>) -> Text {
   match node.kind() {
@@ -107,11 +113,7 @@ fn share_line(earlier: Cursor<Commas>, later: Cursor<Commas>) -> Bool {
   not gap.any(token => token.node.ends_line())
 }
 
-type Side = before | after | end
-
-// The numbers pick among the tree's items, or its lists.
-type Change = add(Side, u8) | remove(u8) | move(u8, Side, u8)
-type Changes = List<Change> where it.size <= 5
+type Changes = List<Change<Alike>> where it.size <= 5
 type History = List<Changes> where it.size <= 3
 
 // What the calls ask for, by name. A place is a side and an item, or the end and an empty list.
@@ -121,50 +123,33 @@ fn record(
   edit batch: Batch<Commas>,
   edit plan: Plan,
   tree: Tree<Commas>,
-  change: Change,
+  change: Change<Alike>,
   round: Int,
 ) {
-  lists = all_of(tree, :list)
-  items = lists.flat_map(items_of)
-  item = match change {
-    :add(_, _) => none
-    :remove(number) | :move(number, _, _) => items.get(Int(number) % max(items.size, 1)) else return
-  }
-
-  (side, at) = match change {
-    :add(to, number) | :move(_, to, number) => (to, Int(number))
-    :remove(_) => (Side.end, 0)
-  }
-
-  anchor = if side == :end {
-    lists[at % lists.size]
-  } else {
-    items.get(at % max(items.size, 1)) else return
-  }
-
-  place: Place<Commas> = match side {
-    :before => :before(anchor)
-    :after => :after(anchor)
-    :end => :end_of(anchor)
-  }
-
-  name = item.map(name_of) else "new{round}_{batch.size}"
-  if item is some(taken) {
-    plan.taken.push(name)
-    if change is :remove(_) {
-      plan.removed.push(name)
-      return batch.remove_item(taken)
+  call = choices_in(tree).call(change, _ => word("new{round}_{batch.size}")) else return
+  call.add_to(edit batch)
+  match call {
+    :add(node, place) => plan.send(node.text(), place)
+    :remove(item) => {
+      plan.taken.push(name_of(item))
+      plan.removed.push(name_of(item))
     }
-
-    batch.move_item(taken, place)
-  } else {
-    batch.add_item(place, word(name))
+    :move(item, place) => {
+      plan.taken.push(name_of(item))
+      plan.send(name_of(item), place)
+    }
   }
+}
 
-  last = if side == :end { items_of(anchor).last() } else { none }
-  plan.sent.push(
-    if last is some(end) { (:after, name_of(end), name) } else { (side, name_of(anchor), name) }
-  )
+fn Plan.send(edit self, take name: Text, place: Place<Commas>) {
+  @sent.push(match place {
+    :before(item) => (:before, name_of(item), name)
+    :after(item) => (:after, name_of(item), name)
+    :end_of(list) => match items_of(list).last() {
+      some(last) => (:after, name_of(last), name)
+      none => (:end, name_of(list), name)
+    }
+  })
 }
 
 fn Plan.sent_to(self, side: Side, anchor: Str) -> List<Text> {
@@ -412,12 +397,6 @@ fn comment_texts(tree: Tree<Commas>) -> List<Text> {
   all_of(tree, :comment).map(comment => Text(comment.text().trim()))
 }
 
-fn places_in(tree: Tree<Commas>) -> List<Place<Commas>> {
-  var places = all_of(tree, :list).map(list => Place<Commas>.end_of(list))
-  for item in all_of(tree, :list).flat_map(items_of) { places += [:before(item), :after(item)] }
-  places
-}
-
 test "adding an item anywhere and then removing it loses no comment" (
   growths: Growths,
   rule: Rule,
@@ -426,7 +405,7 @@ test "adding an item anywhere and then removing it loses no comment" (
 ) {
   tree = parse(source_of(growths), rule.rule(), lexer)
   item = if is_branch { Node.branch(Commas.member, [word("new")]) } else { word("new") }
-  for place in places_in(tree) {
+  for place in choices_in(tree).places() {
     var addition = batch_of(tree)
     addition.add_item(place, item)
     added = item_named(addition.apply().tree, "new") else panic("it was added")
@@ -476,7 +455,7 @@ test "wherever an item goes, its later lines go as far as its first" (
   new = try parse("new: [ // c\n\tx\n\n]".replace("\n", ending), lexer: lexer).root().child(0)
   tall_items = all_of(tree, :list).flat_map(items_of).filter(item => item.text().has('\n'))
   for item in tall_items + [new] {
-    for place in places_in(tree) {
+    for place in choices_in(tree).places() {
       var batch = batch_of(tree)
       if name_of(item) == "new" {
         batch.add_item(place, item.node)
@@ -523,7 +502,7 @@ fn crumbled(node: Node<Commas>) -> List<Node<Commas>> {
   node.text().char_list().flat_map(c => ["", "{c}"].map(text => Node.token(Commas.space, text)))
 }
 
-fn text_after(changes: [Change], tree: Tree<Commas>) -> Text? {
+fn text_after(changes: [Change<Alike>], tree: Tree<Commas>) -> Text? {
   var batch = batch_of(tree), plan = Plan {}
   for change in changes { record(edit batch, edit plan, tree, change, 0) }
   if plan.overlaps(tree) { none } else { batch.apply().tree.text() }
@@ -541,6 +520,6 @@ test "spaces that are made by hand edit as parsed ones do, even if some are empt
 
 test "an empty space neither pads a comment nor hides a return" {
   tree = parse("[a \r\n, // c\r\nb]", lexer: each(Lexer.all))
-  change = each(Change.move(0, :after, 0), :remove(0))
+  change = each(Change<Alike>.move(0, Target { side: :after, number: 0 }), :remove(0))
   expect text_after([change], Tree.new(crumbled(tree.root_node())[0])) == text_after([change], tree)
 }

@@ -1,6 +1,7 @@
 // An edit can bring in a kind of list that the file didn't have when it was parsed.
 
 import syntax { Cursor, Node, Overlap, Place, Tree }
+import ./drawn { Change, Choices }
 import ./helpers { all_of, by_hand, outline, pick }
 import ./nested { Nested, batch_of, entry, find, parse }
 
@@ -51,36 +52,24 @@ fn Maker.make(self, node: Node<Nested>) -> Node<Nested> {
   if self == :parser { node } else { by_hand(node) }
 }
 
-type Side = before | after | end
+data NewItem { setting: Setting, maker: Maker }
 
-// The numbers pick among the tree's entries, or its lists.
-type Change =
-  | add(Setting, Maker, Side, u8)
-  | remove(u8)
-  | move(u8, Side, u8)
-  | move_with_comments(u8)
+// The number picks an entry, which goes to the end of its own list.
+type Step = on_item(Change<NewItem>) | move_with_comments(u8)
 
 type Settings = List<Setting> where it.size <= 2
-type History = List<Change> where it.size <= 6
+type History = List<Step> where it.size <= 9
 
-fn pick_place(tree: Tree<Nested>, side: Side, number: u8) -> Place<Nested>? {
-  match side {
-    :before => :before(try pick(all_of(tree, :entry), number))
-    :after => :after(try pick(all_of(tree, :entry), number))
-    :end => :end_of(try pick(all_of(tree, :block) + all_of(tree, :settings), number))
-  }
-}
-
-// Returns none if the tree has nothing for the change, or it's a move into the item itself.
-fn changed(tree: Tree<Nested>, change: Change) -> Tree<Nested>? {
+// Returns none if the tree has nothing for the step, or it's a move into the item itself.
+fn changed(tree: Tree<Nested>, step: Step) -> Tree<Nested>? {
   var batch = batch_of(tree)
   entries = all_of(tree, :entry)
-  match change {
-    :add(setting, maker, side, at) =>
-      batch.add_item(try pick_place(tree, side, at), maker.make(entry(setting.spelling)))
-    :remove(item) => batch.remove_item(try pick(entries, item))
-    :move(item, side, at) =>
-      batch.move_item(try pick(entries, item), try pick_place(tree, side, at))
+  match step {
+    :on_item(change) => {
+      choices = Choices { lists: all_of(tree, :block) + all_of(tree, :settings), items: entries }
+      call = try choices.call(change, new => new.maker.make(entry(new.setting.spelling)))
+      call.add_to(edit batch)
+    }
     :move_with_comments(item) => {
       target = try pick(entries, item)
       list = try target.parent()
@@ -98,9 +87,9 @@ test "edits give the tree that parsing would, whatever lists the file began with
 ) {
   source = "top: 0\n" + settings.map(setting => setting.spelling).join("")
   var tree = parse(each(source[..], source.trim_suffix("\n")))
-  for change in history {
-    edited = changed(tree, change) else continue
-    expect edited.text() == changed(parse(tree.text()), change)?.text()
+  for step in history {
+    edited = changed(tree, step) else continue
+    expect edited.text() == changed(parse(tree.text()), step)?.text()
     expect outline(edited) == outline(parse(edited.text()))
     tree = edited
   }

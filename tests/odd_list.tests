@@ -1,7 +1,8 @@
 // Lists that are put together by hand from odd parts, which no parser of these tests would make.
 
-import syntax { Batch, Cursor, ListStyle, Node, Place, Tree }
+import syntax { Batch, Cursor, ListStyle, Node, Tree }
 import ./commas { Commas, space, symbol, word }
+import ./drawn { Change, Choices }
 
 type Odd =
   | word
@@ -72,9 +73,7 @@ fn items_of(list: Cursor<Commas>) -> List<Cursor<Commas>> {
   list.children().filter(child => child.kind() is :word | :member)
 }
 
-// The numbers pick among the items, and among the places.
-type Change = add(Odd, u8) | remove(u8) | move(u8, u8)
-type Changes = List<Change> where it.size <= 4
+type Changes = List<Change<Odd>> where it.size <= 4
 
 test "any list that's accepted keeps its items, with one comma between each two" (
   first: OddList,
@@ -89,8 +88,7 @@ test "any list that's accepted keeps its items, with one comma between each two"
   tree = Tree.new(root, list_kinds: list_kinds)
   lists = tree.root().children().filter(child => child.kind() == :list)
   items = lists.flat_map(items_of)
-  var places = lists.map(list => Place<Commas>.end_of(list))
-  for item in items { places += [:before(item), :after(item)] }
+  choices = Choices { lists, items }
 
   style = ListStyle<Commas> {
     kind: :list,
@@ -100,27 +98,19 @@ test "any list that's accepted keeps its items, with one comma between each two"
     space: :space,
   }
 
-  var batch = Batch.new(tree, [style]), count = items.size, removed = Set<Int>()
+  var batch = Batch.new(tree, [style]), count = items.size, removed = Set<syntax.Pointer>()
   for change in changes {
-    match change {
-      :add(odd, at) => {
-        batch.add_item(places[Int(at) % places.size], odd_node(odd))
-        count += 1
-      }
-      :remove(item) => {
-        batch.remove_item(items.get(Int(item % 6)) else continue)
-        removed.add(Int(item % 6))
-      }
-      :move(item, at) =>
-        batch.move_item(items.get(Int(item % 6)) else continue, places[Int(at) % places.size])
-    }
+    call = choices.call(change, odd_node) else continue
+    call.add_to(edit batch)
+    if call is :add(_, _) { count += 1 }
+    if call is :remove(item) { removed.add(item.pointer()) }
   }
 
   rewrite = batch.apply() catch _ { return }
   edited = rewrite.tree.root().children().filter(child => child.kind() == :list)
   expect edited.flat_map(items_of).size == count - removed.size
-  for index, item in items {
-    expect (rewrite.carry(item.pointer()) is none) == removed.has(index)
+  for item in items {
+    expect (rewrite.carry(item.pointer()) is none) == removed.has(item.pointer())
   }
 
   for list in edited {

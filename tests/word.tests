@@ -2,6 +2,7 @@
 // `use a, b` up to a ";" or "stop".
 
 import syntax { Batch, Builder, Cursor, ListStyle, Mark, Node, Overlap, Place, Role, Tree }
+import ./drawn { Change, Choices }
 
 type Wordy = name | keyword | space | comment | terms | block | uses | file
 
@@ -196,23 +197,16 @@ fn Sample.source(self) -> Text {
   text
 }
 
-// The numbers pick among the items, and among the places.
-type Change = add(Value, u8) | remove(u8) | move(u8, u8)
-type Changes = List<Change> where it.size <= 4
+type Changes = List<Change<Value>> where it.size <= 4
 type History = List<Changes> where it.size <= 3
 
 // Returns the tree as it was if the changes overlap.
-fn changed(tree: Tree<Wordy>, changes: [Change]) -> Tree<Wordy> {
-  items = lists_of(tree).flat_map(items_of)
-  var places = lists_of(tree).map(list => Place<Wordy>.end_of(list)), batch = batch_of(tree)
-  for each in items { places += [:before(each), :after(each)] }
+fn changed(tree: Tree<Wordy>, changes: [Change<Value>]) -> Tree<Wordy> {
+  choices = Choices { lists: lists_of(tree), items: lists_of(tree).flat_map(items_of) }
+  var batch = batch_of(tree)
   for change in changes {
-    match change {
-      :add(value, at) => batch.add_item(places[Int(at) % places.size], parsed_item(value.spelling))
-      :remove(taken) => batch.remove_item(items.get(Int(taken % 8)) else continue)
-      :move(taken, at) =>
-        batch.move_item(items.get(Int(taken % 8)) else continue, places[Int(at) % places.size])
-    }
+    call = choices.call(change, value => parsed_item(value.spelling)) else continue
+    call.add_to(edit batch)
   }
 
   rewrite = batch.apply() catch Overlap(_) { return tree }
