@@ -149,42 +149,34 @@ fn try_items(count: Int) {
   )
 }
 
-fn try_commas(count: Int) {
-  Console.print("A line of {count} items with commas")
-  comma = Node.token(Kind.symbol, ",")
-  names = List.filled_by(count, n => "{n}")
-  nodes = names.flat_map(name => [Node.token(Kind.name, name), comma])
-  tree = Tree.new(Node.branch(Kind.sum, nodes[..nodes.size - 1]))
-
-  var since = Clock.monotonic()
-  var batch = Batch.new(tree, [ListStyle<Kind> { kind: :sum, separator: comma, space: :space }])
-  for item in reverse tree.root().children() {
-    if item.kind() == :name { batch.move_item(item, :end_of(tree.root())) }
+// Reverses a line of items with commas. With `has_labels`, it's in brackets, each item has a label,
+// and the last has as many again. Otherwise it has neither.
+fn try_commas(count: Int, has_labels: Bool) {
+  Console.print("A line of {count} items with {if has_labels { "labels" } else { "commas" }}")
+  (comma, label) = (Node.token(Kind.symbol, ","), Node.token(Kind.comment, "/**/"))
+  var nodes = List<Node<Kind>>(), items = List<Text>()
+  for n in 0..count {
+    label_count = if not has_labels { 0 } else if n == count - 1 { 1 + count } else { 1 }
+    if n > 0 { nodes.push(comma) }
+    nodes += [Node.token(Kind.name, "{n}")] + List.filled(label_count, label)
+    items.push("{n}" + "/**/".repeat(label_count))
   }
 
-  report(edit since, "reverse, and print", batch.apply().tree.text() == names.reversed().join(","))
-}
+  var style = ListStyle<Kind> { kind: :sum, separator: comma, space: :space }
+  var expected = items.reversed().join(",")
+  if has_labels {
+    style.brackets = ("(", ")")
+    nodes = [Node.token(Kind.symbol, "(")] + nodes + [Node.token(Kind.symbol, ")")]
+    expected = "({expected})"
+  }
 
-// Each item has a label, and the last has as many again before its bracket.
-fn try_labels(count: Int) {
-  Console.print("A line of {count} items with labels")
-  (comma, label) = (Node.token(Kind.symbol, ","), Node.token(Kind.comment, "/**/"))
-  names = List.filled_by(count, n => "{n}")
-  nodes = names.flat_map(name => [Node.token(Kind.name, name), label, comma])
-  inside = nodes[..nodes.size - 1] + List.filled(count, label)
-  (open, close) = (Node.token(Kind.symbol, "("), Node.token(Kind.symbol, ")"))
-  tree = Tree.new(Node.branch(Kind.sum, [open] + inside + [close]))
-  style = ListStyle<Kind> { kind: :sum, separator: comma, brackets: ("(", ")"), space: :space }
-  var items = names.map(name => "{name}/**/")
-  items[count - 1].add("/**/".repeat(count))
-
+  tree = Tree.new(Node.branch(Kind.sum, nodes))
   var since = Clock.monotonic(), batch = Batch.new(tree, [style])
   for item in reverse tree.root().children() {
     if item.kind() == :name { batch.move_item(item, :end_of(tree.root())) }
   }
 
-  is_reversed = batch.apply().tree.text() == "({items.reversed().join(",")})"
-  report(edit since, "reverse, and print", is_reversed)
+  report(edit since, "reverse, and print", batch.apply().tree.text() == expected)
 }
 
 // Moves each section but the last, which is indented, to the end of the file.
@@ -253,8 +245,8 @@ fn main() {
   try_open_end(count)
   try_shared(count)
   try_items(count)
-  try_commas(count)
-  try_labels(count)
+  try_commas(count, has_labels: false)
+  try_commas(count, has_labels: true)
   try_shifts(count)
   try_made_spaces(count)
   try_headings(count)
