@@ -1,7 +1,7 @@
 import syntax { Node, Overlap, WrongTree }
 import ./commas { Commas, Lexer, adding, batch_of, find, parse, place, symbol, with_added, word }
 
-test "the ticket's additions" {
+test "a new item follows its list's breaks, indentation and spacing" {
   expect adding("c", "end [", "[\r\n\ta,\r\n\tb, // on b\r\n]")
     == "[\r\n\ta,\r\n\tb, // on b\r\n\tc,\r\n]"
   expect adding("c d", "end [", "[\n]") == "[\n  c,\n  d\n]"

@@ -147,5 +147,5 @@ pub fn moving(items: Str, target: Str, source: Str) -> Text {
 
 pub fn removing(items: Str, source: Str) -> Text { without(items, parse(source)).text() }
 
-// The ticket's J.
+// A settings file in the style of JSON, with comments above its members and beside them.
 pub const settings = "\{\n  // Size.\n  \"size\": 12, // points\n  \"font\": \"Mono\", // fixed\n  \"wrap\": true // soft\n}\n"

@@ -1,7 +1,7 @@
 import syntax { Node, Overlap }
 import ./commas { Commas, batch_of, find, parse, word }
 
-test "an older call can't remove an item's neighbor" {
+test "a plain remove of an item's neighbor is an overlap" {
   tree = parse("[a, b]")
   var batch = batch_of(tree)
   batch.remove_item(find(tree, "a"))
@@ -9,7 +9,7 @@ test "an older call can't remove an item's neighbor" {
   expect batch.apply() fails Overlap { first: 0, second: 1, offset: 4 }
 }
 
-test "an older call can replace an item that stays" {
+test "replace and set_text can change an item that stays" {
   tree = parse("[a, b]")
   var batch = batch_of(tree)
   batch.remove_item(find(tree, "a"))

@@ -114,7 +114,7 @@ test "another list's separator goes between an item's labels and the comment tha
   expect batch.apply().tree.text() == "[\n] (b; a /* 1 */; // 2\nc)"
 }
 
-test "the comment rule and the older calls still give the last comment to the bracket" {
+test "the comment rule and remove_with_comments give the last comment to the bracket" {
   tree = Form.token.tree(call)
   expect find(tree, "false").comments().is_empty() and find(tree, ")").comments().size == 1
 

@@ -15,7 +15,7 @@ test "a member that's moved last loses its comma, and pointers follow it" {
   }
 }
 
-test "the ticket's moves" {
+test "an item takes its comments along, within its list or into one inside it" {
   expect moving("a b c", "end (", "f(c, a, /* on b */ b)") == "f(a, /* on b */ b, c)"
   expect moving("a", "after b", "[\n  // On a.\n  a, // one\n  [\n    b\n  ]\n]\n")
     == "[\n  [\n    b,\n    // On a.\n    a // one\n  ]\n]\n"

@@ -28,7 +28,7 @@ test "an item is added as if it stood at the left margin" {
     == "[\r\n\ta,\r\n\t[\r\n\t\tb,\r\n\t\t\{\r\n\t\t\tx: 1\r\n\t\t}\r\n\t]\r\n]"
 }
 
-test "the ticket's other moves" {
+test "a moved item's later lines go as far as its first, unless they're less indented" {
   expect moving("\{", "after a", "[\n  \{\n    x: 1\n  },\n  [\n    f(a, b)\n  ]\n]")
     == "[\n  [\n    f(a, \{\n      x: 1\n    }, b)\n  ]\n]"
   expect moving(
@@ -89,7 +89,7 @@ test "pointers follow all of a shifted item but the spaces that are replaced" {
   }
 }
 
-test "the older calls shift nothing" {
+test "a move with comments shifts nothing" {
   tree = parse("[\n  \{\n    x\n  }\n] (\n    b\n)")
   var batch = batch_of(tree)
   batch.move_with_comments(find(tree, "\{"), find(tree, "b").after_comments())
