@@ -7,7 +7,7 @@ part of syntax
 // A break that has to come right before the text of the sorted splice at `index`. `limit` is a
 // position on the old tour that has the same offset, and isn't inside or before an earlier splice.
 type OwedBreak<K: Kind> { token: Node<K>, index: Size, limit: Size }
-  claim @token.is_line_break()
+  claim @token.is_newline()
 
 fn Batch.owed_breaks(self, sorted: [Splice<K>]) -> List<OwedBreak<K>> {
   proved require every splice in sorted { splice.may_be_in(@tree) }
@@ -30,13 +30,13 @@ fn Tree.last_break(self) -> LastBreak<K> {
   offset = @node.last_line() - 1
   is_space = @token_at(offset)?.node.role() == :space
   kind = if is_space { @token_at(offset)?.kind() } else { none }
-  LastBreak { kind, is_crlf: @byte_at(offset - 1) == '\r' }
+  LastBreak { kind, is_crlf: @root().byte_at(offset - 1) == '\r' }
 }
 
 // Makes a break for a line that ends in a token of this kind, as a space if the file shows what
 // kind that is.
 fn Tree.break_like(self, kind: K, is_crlf: Bool) -> Node<K> {
-  claim result.is_line_break()
+  claim result.is_newline()
 
   space_kind = if kind.role() == :space { kind } else { @space_kind() else kind }
   Node.token(space_kind, if is_crlf { "\r\n" } else { "\n" })
@@ -123,7 +123,7 @@ fn Cursor.place_for_break(self, breaks: [Node<K>], limit: Size, holder: K? = non
   }
 
   usual = last.after().position
-  ends_code = breaks is [only] and not only.is_trivia() and @node.ending() == :code
+  ends_code = breaks is [only] and not only.is_trivia() and @node.code_or_break() == :code
   if ends_code { @place_for_code_break(holder, usual, limit) } else { usual }
 }
 
@@ -180,9 +180,5 @@ spec fn Splice.only_adds_break(self) -> Bool {
     and @span.start == @span.end
     and @origin is none
     and @nodes is [only]
-    and only.is_line_break()
+    and only.is_newline()
 }
-
-spec fn Node.is_line_break(self) -> Bool { @is_token() and is_break(@printed()) }
-
-spec fn is_break(text: [u8]) -> Bool { text == "\n".bytes or text == "\r\n".bytes }

@@ -202,7 +202,7 @@ fn Drafter.arrive_bare(edit self, list: OldList<K>, arrivals: [Arrival<K>]) {
   } else if cursor.follows_comment_on_line() {
     // The first item would take the comment if it joined that line.
     @drafts.push(:start_line(list.step_in_from_code()))
-  } else if cursor.byte_near(cursor.start - 1) is some(byte) and not needs_no_space.has(byte) {
+  } else if cursor.byte_at(cursor.start - 1) is some(byte) and not needs_no_space.has(byte) {
     @add_blank(list, " ")
   }
 
@@ -213,7 +213,7 @@ fn Drafter.arrive_bare(edit self, list: OldList<K>, arrivals: [Arrival<K>]) {
 
   if has_line {
     @drafts.push(:new_break)
-  } else if cursor.byte_near(cursor.start) is some(byte) and not takes_no_space.has(byte) {
+  } else if cursor.byte_at(cursor.start) is some(byte) and not takes_no_space.has(byte) {
     @add_blank(list, " ")
   }
 }

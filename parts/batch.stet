@@ -238,7 +238,7 @@ fn Batch.add_splice(
   is_placed: Bool = false,
 ) {
   proved require not wants_break or span.is_end_of(@tree)
-  proved require if break_left is some(token) { token.is_line_break() }
+  proved require if break_left is some(token) { token.is_newline() }
   proved require if origin is some(taken) {
     has_room(nodes, taken, break_at) and every at in taken.from..taken.to {
       taken == span or times_put_back(@splices, at) < times_taken(@splices, at)
@@ -268,7 +268,7 @@ fn Batch.add_move(
   break_left: Node<K>? = none,
 ) {
   proved require not wants_break or slot.span().is_end_of(@tree)
-  proved require if break_left is some(token) { token.is_line_break() }
+  proved require if break_left is some(token) { token.is_newline() }
   proved require has_room(nodes, span, break_at)
 
   @add_splice(span, [], break_left: break_left)

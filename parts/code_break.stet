@@ -9,7 +9,7 @@ fn Tree.last_code_break(self) -> Cursor<K>? {
 
   var token = try @token_at(@node.last_line() - 1)
   while not token.node.is_visible_code()
-      and token.code_or_break_before(token.position)?.node.ending() != :code {
+      and token.code_or_break_before(token.position)?.node.code_or_break() != :code {
     token = try token.token_before(token.position, node => node.has_line_break())
   }
 

@@ -37,10 +37,10 @@ fn needs_own_line<K: Kind>(target: Cursor<K>, moved: [Node<K>]) -> Bool {
 
 // Makes a line break like the file's last one, as a space if the file shows what kind that is.
 fn Tree.line_break(self) -> Node<K> {
-  claim result.is_line_break()
+  claim result.is_newline()
 
   last_break = @node.width() - @node.green.last_line_width - 1
-  is_crlf = @byte_at(last_break - 1) == '\r'
+  is_crlf = @root().byte_at(last_break - 1) == '\r'
   if @token_at(last_break) is some(token) and token.node.role() == :space {
     @break_like(token.kind(), is_crlf)
   } else {
@@ -60,7 +60,7 @@ fn Tree.place_for_break(self) -> Size {
 
 // Puts a break after all the text of a run of siblings, once the tour has taken `steps` in them.
 fn with_break<K: Kind>(nodes: [Node<K>], steps: Size, line_break: Node<K>) -> List<Node<K>> {
-  proved require line_break.is_line_break() and steps <= tour_all(nodes).size
+  proved require line_break.is_newline() and steps <= tour_all(nodes).size
   claim is_given_break(nodes, steps, result)
 
   // The kind of this root makes no difference, since only its children are kept.
@@ -70,11 +70,6 @@ fn with_break<K: Kind>(nodes: [Node<K>], steps: Size, line_break: Node<K>) -> Li
 
 fn Tree.last_token(self) -> Cursor<K> {
   @token_at(@node.width() - 1) else panic("a line with no break isn't empty")
-}
-
-fn Tree.byte_at(self, offset: Int) -> u8? {
-  token = try @token_at(offset)
-  (try token.node.token_text()).get(offset - token.start)
 }
 
 // Returns the break that ends the last line before the first of the moves that would run into it.
@@ -123,7 +118,7 @@ spec fn is_given_break<K: Kind>(before: [Node<K>], steps: Int, after: [Node<K>])
   steps <= tour.size
     and identical(tour_all(after), tour[..steps] + [added] + tour[steps..])
     and added is :token(_, text)
-    and is_break(text)
+    and is_newline_text(text)
     and printed_all(after) == printed_all(before) + text
 }
 

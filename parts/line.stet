@@ -70,7 +70,7 @@ fn Cursor.token_holding(self, offset: Int) -> Cursor<K>? {
   cursor
 }
 
-fn Cursor.byte_near(self, offset: Int) -> u8? {
+fn Cursor.byte_at(self, offset: Int) -> u8? {
   token = try @token_holding(offset)
   token.own_text().get(offset - token.start)
 }
@@ -102,11 +102,7 @@ fn Cursor.has_code_after_on_line(self) -> Bool {
   token.node.is_visible_code()
 }
 
-// Some grammars have a token of code for the end of a line, or of the file.
-fn Node.is_break(self) -> Bool {
-  @has_line_break() and (@role() == :space or @token_text()?.is_blank() == true)
-}
-
+// A token of code for the end of a line, or of the file, isn't visible.
 fn Node.is_visible_code(self) -> Bool {
   not @is_trivia() and not (@token_text()?.is_blank() else (@width() == 0))
 }

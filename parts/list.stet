@@ -79,7 +79,8 @@ fn ListStyle.alternates(self, children: [Child<K>]) -> Bool {
       if @separator is none and line_breaks(node) > 0 { is_item_due = true }
     } else {
       if not is_item_due { return false }
-      is_item_due = @separator is none and (node.ending() == :line_break or node.width() == 0)
+      is_item_due =
+        @separator is none and (node.code_or_break() == :line_break or node.width() == 0)
     }
   }
 

@@ -95,7 +95,7 @@ fn Batch.rejoin_line(edit self, last: Cursor<K>?, placed: PlacedNeed<K>) -> Bool
 
   end = last else return false
   code = end.code_to_rejoin(placed.position) else return false
-  is_spaced = code.byte_near(code.end() - 1) is some(byte) and not needs_no_space.has(byte)
+  is_spaced = code.byte_at(code.end() - 1) is some(byte) and not needs_no_space.has(byte)
   @add_splice(span_of(end.siblings(code.index + 1, end.index + 1)), [])
   if is_spaced {
     @add_space(end.after().position, end.end(), Node.token(placed.space, " "), is_placed: true)
@@ -110,7 +110,7 @@ fn Cursor.code_to_rejoin(self, position: Size) -> Cursor<K>? {
 
   var code = try @previous_sibling()
   while code.node.is_blank() { code = try code.previous_sibling() }
-  if code.node.ending() != :code or code.node.ends_in_comment() { none } else { code }
+  if code.node.code_or_break() != :code or code.node.ends_in_comment() { none } else { code }
 }
 
 fn Batch.add_space(edit self, position: Size, offset: Size, space: Node<K>, is_placed: Bool) {

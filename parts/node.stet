@@ -28,7 +28,7 @@ type Green<K: Kind> {
   last_line_width: Size,
   // The kind of the last space token. With these two, making a line break needs no search.
   space_kind: K?,
-  ending: Ending,
+  code_or_break: CodeOrBreak,
   wrapping: Wrapping,
   // Whether `Node.branch` was given trivia that may belong in another branch. See made_space.stet.
   has_loose_trivia: Bool,
@@ -40,7 +40,7 @@ type Green<K: Kind> {
   claim if @contents is :branch(children) { is_laid_out(children) }
 
 // Which comes last in a text, of code and a line break. Blanks after a break aren't code.
-type Ending = neither | code | line_break
+type CodeOrBreak = neither | code | line_break
 
 // Whether a branch came from a Builder's `wrap`, from its `wrap_list` or from neither. A branch
 // that's rebuilt around an edit stays what it was.
@@ -63,7 +63,7 @@ pub fn Node.token(kind: K, text: Str) -> Node<K> {
     fingerprint,
     last_line_width: text.size - (text.bytes.find_last('\n') else -1) - 1,
     space_kind: if kind.role() == :space { kind } else { none },
-    ending: token_ending(kind.role(), text),
+    code_or_break: code_or_break_in(kind.role(), text),
     wrapping: :plain,
     has_loose_trivia: false,
     contents: :token(text),
@@ -72,7 +72,7 @@ pub fn Node.token(kind: K, text: Str) -> Node<K> {
   Node { green: Frozen.of(green) }
 }
 
-fn token_ending(role: Role, text: Str) -> Ending {
+fn code_or_break_in(role: Role, text: Str) -> CodeOrBreak {
   if text.cut_last('\n').1 is some(last_line) and (role != :code or last_line.is_blank()) {
     return :line_break
   }
@@ -137,7 +137,7 @@ fn branch_of<K: Kind>(
     fingerprint,
     last_line_width,
     space_kind,
-    ending: ending_of(nodes),
+    code_or_break: last_code_or_break(nodes),
     wrapping,
     has_loose_trivia,
     contents: :branch(children),
@@ -157,6 +157,11 @@ pub fn Node.width(self) -> Size {
 
 fn Node.steps(self) -> Size { @green.steps }
 
+// There are five things to ask of a node about line breaks, and none of them needs a search.
+
+// Says whether the node's text has a "\n" anywhere.
+fn Node.has_line_break(self) -> Bool { @green.last_line_width < @green.width }
+
 // Says whether the node's text ends with "\n".
 pub fn Node.ends_line(self) -> Bool {
   claim result == (@printed().last() == '\n')
@@ -169,13 +174,24 @@ fn last_ends_line<K: Kind>(nodes: [Node<K>]) -> Bool? {
   nodes.last_where(node => node.width() > 0)?.ends_line()
 }
 
-fn Node.ending(self) -> Ending { @green.ending }
+// Says which of the two comes last in the node's text. Unlike `ends_line`, it looks past trivia.
+fn Node.code_or_break(self) -> CodeOrBreak { @green.code_or_break }
 
-fn ending_of<K: Kind>(nodes: [Node<K>]) -> Ending {
-  nodes.last_where(node => node.ending() != :neither)?.ending() else :neither
+// The same for a run of nodes.
+fn last_code_or_break<K: Kind>(nodes: [Node<K>]) -> CodeOrBreak {
+  nodes.last_where(node => node.code_or_break() != :neither)?.code_or_break() else :neither
 }
 
-fn Node.has_line_break(self) -> Bool { @green.last_line_width < @green.width }
+// Says whether this is a token that's there to end a line. It may have blanks too, and in some
+// grammars it's code.
+fn Node.is_break(self) -> Bool {
+  @has_line_break() and (@role() == :space or @token_text()?.is_blank() == true)
+}
+
+// Says whether this is a token that's exactly "\n" or "\r\n", as any break that a batch adds is.
+spec fn Node.is_newline(self) -> Bool { @is_token() and is_newline_text(@printed()) }
+
+spec fn is_newline_text(text: [u8]) -> Bool { text == "\n".bytes or text == "\r\n".bytes }
 
 pub fn Node.is_token(self) -> Bool { @green.contents is :token(_) }
 

@@ -56,7 +56,7 @@ spec fn Splice.is_exact(self) -> Bool { not @wants_break and @break_left is none
 // Says whether a splice only wants a break at the text's end, and leaves nothing but a break.
 spec fn Splice.may_be_in(self, tree: Tree<K>) -> Bool {
   (not @wants_break or @span.is_end_of(tree))
-    and if @break_left is some(token) { token.is_line_break() } else { true }
+    and if @break_left is some(token) { token.is_newline() } else { true }
 }
 
 spec fn Splice.is_at(self, slot: Slot) -> Bool {

@@ -81,7 +81,7 @@ fn Batch.space_seams(edit self, lists: [LandedList<K>]) {
 fn Seam.needs_space<K: Kind>(self, near: Cursor<K>, offset: Size) -> Bool {
   sides = [offset - 1, offset]
   if @is_always_spaced {
-    return not sides.any(at => near.byte_near(at)?.is_space() == true)
+    return not sides.any(at => near.byte_at(at)?.is_space() == true)
   }
 
   sides.all(at => near.has_word_at(at))

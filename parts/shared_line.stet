@@ -6,12 +6,12 @@ part of syntax
 // Returns a break like the first in a run of siblings, if the run ends a line that code began.
 fn break_left_by<K: Kind>(run: [Cursor<K>]) -> Node<K>? {
   claim if result is some(line_break) {
-    line_break.is_line_break() and run.any(cursor => cursor.node.printed().has('\n'))
+    line_break.is_newline() and run.any(cursor => cursor.node.printed().has('\n'))
   }
 
-  last = try run.last_where(cursor => cursor.node.ending() != :neither)
-  if last.node.ending() != :line_break { return none }
-  if run[0].code_or_break_before(run[0].position)?.node.ending() != :code { return none }
+  last = try run.last_where(cursor => cursor.node.code_or_break() != :neither)
+  if last.node.code_or_break() != :line_break { return none }
+  if run[0].code_or_break_before(run[0].position)?.node.code_or_break() != :code { return none }
 
   var token = run.first_where(cursor => cursor.node.has_line_break()) else panic("it ends in one")
   while token.node.entries().find_where(child => child.node.has_line_break()) is some(index) {
@@ -31,7 +31,7 @@ fn Cursor.first_break_is_crlf(self, start: Size) -> Bool {
 }
 
 fn Cursor.code_or_break_before(self, position: Size) -> Cursor<K>? {
-  @token_before(position, node => node.ending() != :neither)
+  @token_before(position, node => node.code_or_break() != :neither)
 }
 
 // Returns the breaks that are left behind, now that all of the batch's edits are known.
@@ -73,19 +73,19 @@ fn leaves_code_open<K: Kind>(splices: [Splice<K>], nearest: Cursor<K>?, end: Siz
   for splice in reverse splices {
     if last is some(token) and splice.span.to <= token.position { break }
 
-    (ending, is_touching) = (ending_of(splice.nodes), empty_from == splice.span.end)
-    if is_touching and ending == :line_break { return false }
+    (comes_last, is_touching) = (last_code_or_break(splice.nodes), empty_from == splice.span.end)
+    if is_touching and comes_last == :line_break { return false }
     empty_from = if is_touching and not splice.adds_text() { splice.span.start } else { none }
-    if ending == :code { arrived.add(splice.edit_number) }
+    if comes_last == :code { arrived.add(splice.edit_number) }
 
     token = last else continue
     if token.position < splice.span.from { continue }
-    if token.node.ending() == :line_break or not splice.nodes.is_empty() { break }
+    if token.node.code_or_break() == :line_break or not splice.nodes.is_empty() { break }
     departed.add(splice.edit_number)
     last = token.code_or_break_before(splice.span.from)
   }
 
-  last?.node.ending() == :code or departed.has_any(arrived)
+  last?.node.code_or_break() == :code or departed.has_any(arrived)
 }
 
 fn Splice.adds_text(self) -> Bool { @nodes.any(node => node.width() > 0) }
