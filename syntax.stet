@@ -32,9 +32,9 @@ part parts/rewrite
 part parts/rewrite_proof
 part parts/comments
 part parts/by_lines
+part parts/added_break
 part parts/last_line
 part parts/shared_line
-part parts/added_break
 part parts/code_break
 part parts/list
 part parts/item_edit

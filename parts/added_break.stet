@@ -1,6 +1,21 @@
-// Where a line break that a batch adds goes in the tree. A later batch only finds it among a line's
-// trivia if it's where a Builder would have put it. Any edit may have changed the end of that line,
-// so the edits are made first, and the breaks are added to the tree that they give.
+// The line breaks that a batch adds, so that a call with `comments` in its name never runs two
+// lines together.
+//
+// When. There are two causes, and each has a file that says just when it applies.
+//   - A node takes its line's break away, and earlier code stays there (shared_line.stet).
+//   - The last line has no break, and it's moved or something is moved after it (last_line.stet).
+// A last line that's moved is given its break at once, and takes it along. Any other break depends
+// on the rest of the batch, so the call only notes it in its splice. `apply` then works out which
+// are owed, and adds them to the tree that the edits gave.
+//
+// What. It's "\n" or "\r\n" like the break that was taken away, or else like the file's last. It's
+// a space if the file shows what kind that is, and otherwise a token of code.
+//
+// Where. A later batch only finds a break among its line's trivia if it's where a Builder would
+// have put it, which may be inside a list. One that's code has to be inside the branch that it ends
+// (code_break.stet).
+//
+// The calls on items decide on their own breaks (needs.stet), but make and place them by this file.
 
 part of syntax
 
@@ -23,16 +38,6 @@ fn Batch.owed_breaks(self, sorted: [Splice<K>]) -> List<OwedBreak<K>> {
   owed
 }
 
-// What the file's last break is like. It only has a kind if it's a space.
-type LastBreak<K: Kind> { kind: K?, is_crlf: Bool }
-
-fn Tree.last_break(self) -> LastBreak<K> {
-  offset = @node.last_line() - 1
-  is_space = @token_at(offset)?.node.role() == :space
-  kind = if is_space { @token_at(offset)?.kind() } else { none }
-  LastBreak { kind, is_crlf: @root().byte_at(offset - 1) == '\r' }
-}
-
 // Makes a break for a line that ends in a token of this kind, as a space if the file shows what
 // kind that is.
 fn Tree.break_like(self, kind: K, is_crlf: Bool) -> Node<K> {
@@ -44,17 +49,50 @@ fn Tree.break_like(self, kind: K, is_crlf: Bool) -> Node<K> {
 
 fn Tree.space_kind(self) -> K? { @node.green.space_kind else @layout.space_kind }
 
-// Turns breaks that are owed, in order, into splices of the tree that the edits gave. `holder` is
-// as in code_break.stet.
+// What the file's last break is like. It only has a kind if it's a space.
+type LastBreak<K: Kind> { kind: K?, is_crlf: Bool }
+
+fn Tree.last_break(self) -> LastBreak<K> {
+  offset = @node.last_line() - 1
+  token = @token_at(offset) else return LastBreak { kind: none, is_crlf: false }
+  kind = if token.node.role() == :space { token.kind() } else { none }
+  LastBreak { kind, is_crlf: token.byte_at(offset - 1) == '\r' }
+}
+
+// Makes the break that the last line lacks.
+fn Tree.break_for_last_line(self) -> Node<K> {
+  claim result.is_newline()
+
+  last_break = @last_break()
+  if last_break.kind is some(kind) { return @break_like(kind, last_break.is_crlf) }
+
+  last = @last_token()
+  model = if last.node.is_trivia() { last } else { @last_code_break() else last }
+  @break_like(model.kind(), last_break.is_crlf)
+}
+
+// Returns the position at which a Builder would have put that break. If the line ends in trivia,
+// its branch evidently holds that, whether or not it's known to be a list.
+fn Tree.place_for_last_break(self) -> Size {
+  last = @last_token()
+  limit = if last.node.is_trivia() { last.after().position } else { @node.steps() }
+  @break_placer().place(last, [@break_for_last_line()], limit)
+}
+
+// Turns breaks that are owed, in order, into splices of `edited`. That's what the edits made of
+// this tree.
 fn Tree.place_breaks(
   self,
   edits: [Splice<K>],
   owed: [OwedBreak<K>],
-  holder: K?,
+  edited: Tree<K>,
 ) -> List<Splice<K>> {
   claim are_paid_by(owed, edits, result)
 
-  var breaks = List<Splice<K>>(), in_a_row = List<Node<K>>(), near = @root()
+  if owed.is_empty() { return [] }
+
+  placer = @break_placer()
+  var breaks = List<Splice<K>>(), in_a_row = List<Node<K>>(), near = edited.root()
   var done = 0, steps_gained = 0, bytes_gained = 0
   for debt in owed {
     invariant 0 <= done <= edits.size and bytes_gained == growth(edits[..done])
@@ -68,9 +106,9 @@ fn Tree.place_breaks(
 
     var position = debt.limit + steps_gained
     if near.token_before(position, node => node.width() > 0) is some(last) {
-      position = last.place_for_break(in_a_row, position, holder)
+      position = placer.place(last, in_a_row, position)
       near = last
-    } else if @node.entries().first_where(child => child.node.width() > 0) is some(first) {
+    } else if edited.node.entries().first_where(child => child.node.width() > 0) is some(first) {
       // It's a blank first line, which is nobody's.
       position = first.position
     }
@@ -82,8 +120,6 @@ fn Tree.place_breaks(
 
   breaks
 }
-
-fn Splice.steps_gained(self) -> Int { @nodes.sum(node => node.steps()) - (@span.to - @span.from) }
 
 fn bytes_gained_by<K: Kind>(splices: [Splice<K>]) -> Int {
   claim result == growth(splices)
@@ -98,9 +134,9 @@ fn bytes_gained_by<K: Kind>(splices: [Splice<K>]) -> Int {
 }
 
 // Returns the position at which a Builder would have put the last of the breaks that follow this
-// token. It goes no further than `limit`, unless that would leave it with a list that has no claim
-// to it.
-fn Cursor.place_for_break(self, breaks: [Node<K>], limit: Size, holder: K? = none) -> Size {
+// token, if they're spaces. It goes no further than `limit`, unless that would leave it with a list
+// that has no claim to it.
+fn Cursor.place_for_space_break(self, breaks: [Node<K>], limit: Size) -> Size {
   // A comment that's left without the break could swallow what's moved to the end of its list.
   is_tied = @node.is_trivia() and not @node.ends_line() and breaks.size == 1
   var last = self, is_past_list = false
@@ -122,15 +158,7 @@ fn Cursor.place_for_break(self, breaks: [Node<K>], limit: Size, holder: K? = non
     last = last_passed
   }
 
-  usual = last.after().position
-  ends_code = breaks is [only] and not only.is_trivia() and @node.code_or_break() == :code
-  if ends_code { @place_for_code_break(holder, usual, limit) } else { usual }
-}
-
-fn Cursor.has_list(self) -> Bool { @walk().any(part => part.is_list()) }
-
-fn Cursor.has_token(self) -> Bool {
-  @node.width() > 0 or @walk().any(part => part.node.is_token())
+  last.after().position
 }
 
 // Asks the rule, as `wrap_list` would, whether breaks after this node belong to earlier code.
@@ -154,6 +182,16 @@ fn break_splice<K: Kind>(line_break: Node<K>, position: Size, offset: Size) -> S
     break_left: none,
     is_placed: true,
   }
+}
+
+// Puts a break after all the text of a run of siblings, once the tour has taken `steps` in them.
+fn with_break<K: Kind>(nodes: [Node<K>], steps: Size, line_break: Node<K>) -> List<Node<K>> {
+  proved require line_break.is_newline() and steps <= tour_all(nodes).size
+  claim is_given_break(nodes, steps, result)
+
+  // The kind of this root makes no difference, since only its children are kept.
+  run = branch_of(line_break.kind(), :plain, nodes)
+  rebuild(run, [break_splice(line_break, 1 + steps, run.width())]).children()
 }
 
 // Says whether the splices add just the breaks that are owed, each at its own place in the text.
@@ -181,4 +219,15 @@ spec fn Splice.only_adds_break(self) -> Bool {
     and @origin is none
     and @nodes is [only]
     and only.is_newline()
+}
+
+// Says whether `after` is `before` with one more token, which is a line break that ends the text.
+spec fn is_given_break<K: Kind>(before: [Node<K>], steps: Int, after: [Node<K>]) -> Bool {
+  tour = tour_all(before)
+  added = tour_all(after).get(steps) else return false
+  steps <= tour.size
+    and identical(tour_all(after), tour[..steps] + [added] + tour[steps..])
+    and added is :token(_, text)
+    and is_newline_text(text)
+    and printed_all(after) == printed_all(before) + text
 }

@@ -61,9 +61,7 @@ fn Batch.apply_splices(self, lists: [NewList<K>]) -> Rewrite<K> fails Overlap {
   edits = Pass.new(@tree.node, sorted)
 
   edited = @tree.with_root(edits.root)
-  owed = @owed_breaks(sorted)
-  holder = if owed.is_empty() { none } else { @tree.break_holder() }
-  breaks = Pass.new(edits.root, edited.place_breaks(sorted, owed, holder))
+  breaks = Pass.new(edits.root, @tree.place_breaks(sorted, @owed_breaks(sorted), edited))
 
   unplaced = @tree.layout.unplaced_trivia(sorted)
   if lists.is_empty() and unplaced.is_empty() { return Rewrite.new(@tree, edits, breaks, none) }

@@ -40,6 +40,10 @@ type Splice<K: Kind> {
 // A run of siblings, as positions on the tour and as bytes.
 type Span { from: Size, to: Size, start: Size, end: Size } where from <= to
 
+fn Splice.steps_gained(self) -> Int { @nodes.sum(node => node.steps()) - (@span.to - @span.from) }
+
+fn Splice.adds_text(self) -> Bool { @nodes.any(node => node.width() > 0) }
+
 // An edit that makes no sense for its node.
 pub type BadEdit = outside_root | not_a_token
 
@@ -201,8 +205,8 @@ pub fn Batch.move_with_comments(edit self, target: Cursor<K>, slot: Slot)
   var nodes = moved.map(cursor => cursor.node)
   var break_at: Size? = none
   if lacks_line_break(target, moved) {
-    position = min(@tree.place_for_break(), span.to)
-    nodes = with_break(nodes, position - span.from, @tree.line_break())
+    position = min(@tree.place_for_last_break(), span.to)
+    nodes = with_break(nodes, position - span.from, @tree.break_for_last_line())
     break_at = position
     @takes_last_line = true
   }

@@ -139,6 +139,10 @@ fn Cursor.token_before(self, position: Size, suits: fn(Node<K>) -> Bool) -> Curs
   cursor
 }
 
+fn Cursor.has_token(self) -> Bool {
+  @node.width() > 0 or @walk().any(part => part.node.is_token())
+}
+
 // Returns the deepest node that has a step of the tour. The search sets out from this node.
 fn Cursor.seek(self, position: Size) -> Cursor<K> {
   claim identical(result.tree, @tree)

@@ -1,6 +1,6 @@
 // A file's last line may have no line break. If that line were moved, or something were moved after
 // it, two lines could run together, or a comment could swallow code. So in just those cases,
-// `move_with_comments` acts as if the break were there.
+// `move_with_comments` acts as if the break were there. See added_break.stet for the rest.
 
 part of syntax
 
@@ -35,39 +35,6 @@ fn needs_own_line<K: Kind>(target: Cursor<K>, moved: [Node<K>]) -> Bool {
   is_line or (not target.node.is_trivia() and not tree.node.ends_line() and tree.ends_in_comment())
 }
 
-// Makes a line break like the file's last one, as a space if the file shows what kind that is.
-fn Tree.line_break(self) -> Node<K> {
-  claim result.is_newline()
-
-  last_break = @node.width() - @node.green.last_line_width - 1
-  is_crlf = @root().byte_at(last_break - 1) == '\r'
-  if @token_at(last_break) is some(token) and token.node.role() == :space {
-    @break_like(token.kind(), is_crlf)
-  } else {
-    last = @last_token()
-    model = if last.node.is_trivia() { last } else { @last_code_break() else last }
-    @break_like(model.kind(), is_crlf)
-  }
-}
-
-// Returns the position at which a Builder would have put the last line's break. If the line ends in
-// trivia, its branch evidently holds that, whether or not it's known to be a list.
-fn Tree.place_for_break(self) -> Size {
-  last = @last_token()
-  limit = if last.node.is_trivia() { last.after().position } else { @node.steps() }
-  last.place_for_break([@line_break()], limit, @break_holder())
-}
-
-// Puts a break after all the text of a run of siblings, once the tour has taken `steps` in them.
-fn with_break<K: Kind>(nodes: [Node<K>], steps: Size, line_break: Node<K>) -> List<Node<K>> {
-  proved require line_break.is_newline() and steps <= tour_all(nodes).size
-  claim is_given_break(nodes, steps, result)
-
-  // The kind of this root makes no difference, since only its children are kept.
-  run = branch_of(line_break.kind(), :plain, nodes)
-  rebuild(run, [break_splice(line_break, 1 + steps, run.width())]).children()
-}
-
 fn Tree.last_token(self) -> Cursor<K> {
   @token_at(@node.width() - 1) else panic("a line with no break isn't empty")
 }
@@ -89,9 +56,13 @@ fn Batch.last_line_break(self, sorted: [Splice<K>]) -> OwedBreak<K>? {
   if not is_open and not @tree.is_left_open(sorted[..index], sorted[index]) { return none }
 
   // The break goes no further than its own place, unless another edit comes after that.
-  (own, arrival) = (@tree.place_for_break(), sorted[index].span.from)
+  (own, arrival) = (@tree.place_for_last_break(), sorted[index].span.from)
   is_free = (sorted.get(index - 1)?.span.to else 0) <= own <= arrival
-  OwedBreak { token: @tree.line_break(), index, limit: if is_free { own } else { arrival } }
+  OwedBreak {
+    token: @tree.break_for_last_line(),
+    index,
+    limit: if is_free { own } else { arrival },
+  }
 }
 
 // Says whether a line would run into what the earlier splices make of the end of the text.
@@ -109,17 +80,6 @@ fn Tree.is_left_open(self, earlier: [Splice<K>], line: Splice<K>) -> Bool {
 
   is_branch = last.span.to - last.span.from > 1
   is_branch and last.span.end == end.start and last_ends_line(last.nodes) == false
-}
-
-// Says whether `after` is `before` with one more token, which is a line break that ends the text.
-spec fn is_given_break<K: Kind>(before: [Node<K>], steps: Int, after: [Node<K>]) -> Bool {
-  tour = tour_all(before)
-  added = tour_all(after).get(steps) else return false
-  steps <= tour.size
-    and identical(tour_all(after), tour[..steps] + [added] + tour[steps..])
-    and added is :token(_, text)
-    and is_newline_text(text)
-    and printed_all(after) == printed_all(before) + text
 }
 
 // Says whether this is a slot at the end of the text.

@@ -77,7 +77,7 @@ fn Batch.start_line(edit self, near: Cursor<K>, last: Cursor<K>?, placed: Placed
 
     var line_break = placed.line_break
     if token.node.ends_in_return() { line_break = Node.token(line_break.kind(), "\n") }
-    break_position = token.place_for_break([line_break], position)
+    break_position = token.place_for_space_break([line_break], position)
     @add_space(break_position, offset, line_break, is_placed: true)
     position = max(position, break_position)
   }

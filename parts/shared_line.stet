@@ -1,5 +1,6 @@
 // A node that's removed or moved with its comments takes its line's break along. If other code
-// stays on that line, the next line would be joined to it. So the node leaves a break behind.
+// stays on that line, the next line would be joined to it. So the node leaves a break behind. See
+// added_break.stet for the rest.
 
 part of syntax
 
@@ -87,5 +88,3 @@ fn leaves_code_open<K: Kind>(splices: [Splice<K>], nearest: Cursor<K>?, end: Siz
 
   last?.node.code_or_break() == :code or departed.has_any(arrived)
 }
-
-fn Splice.adds_text(self) -> Bool { @nodes.any(node => node.width() > 0) }

@@ -63,6 +63,8 @@ fn Cursor.is_list(self) -> Bool {
   }
 }
 
+fn Cursor.has_list(self) -> Bool { @walk().any(part => part.is_list()) }
+
 pub fn Tree.root_node(self) -> Node<K> { @node }
 
 fn Tree.fingerprint(self) -> u64 { @node.green.fingerprint }
