@@ -16,6 +16,7 @@ pub module
 part parts/node
 part parts/tour
 part parts/tree
+part parts/known_lists
 part parts/builder
 part parts/token_cache
 part parts/made_space

@@ -190,7 +190,7 @@ fn with_break<K: Kind>(nodes: [Node<K>], steps: Size, line_break: Node<K>) -> Li
   claim is_given_break(nodes, steps, result)
 
   // The kind of this root makes no difference, since only its children are kept.
-  run = branch_of(line_break.kind(), :plain, nodes)
+  run = branch_of(line_break.kind(), :wrap, nodes)
   rebuild(run, [break_splice(line_break, 1 + steps, run.width())]).children()
 }
 

@@ -110,7 +110,7 @@ pub fn Builder.wrap(edit self, mark: Mark, kind: K) fails BuildError {
   claim if succeeds { @accepts(mark) and @ends_in_branch(kind) } else { identical(self, old self) }
 
   (start, end) = @code_since(mark)
-  @wrap_range(mark, kind, :plain, @begin_branch(start, @first_real_code(start, end), 0), end)
+  @wrap_range(mark, kind, :wrap, @begin_branch(start, @first_real_code(start, end), 0), end)
 }
 
 // Like `wrap`, for a list with no brackets of its own, such as a section's entries or an indented
@@ -126,11 +126,11 @@ pub fn Builder.wrap_list(edit self, mark: Mark, kind: K) fails BuildError {
   trailing = @attachment(end, @pending.size).to_before
   if start == end {
     // An empty list goes where its first item would, after what belongs to the code before it.
-    @wrap_range(mark, kind, :list, end + trailing, end + trailing)
+    @wrap_range(mark, kind, :wrap_list, end + trailing, end + trailing)
   } else {
     (from, first) = (@end_of_code(mark.code_count), @first_real_code(start, end))
     leading = @attachment(from, first).to_after
-    @wrap_range(mark, kind, :list, @begin_branch(from, first, leading), end + trailing)
+    @wrap_range(mark, kind, :wrap_list, @begin_branch(from, first, leading), end + trailing)
   }
 }
 
@@ -192,19 +192,19 @@ fn Builder.end_of_code(self, count: Size) -> Size {
   if count == 0 { 0 } else { @pending_code[count - 1].index + 1 }
 }
 
-fn Builder.wrap_range(edit self, mark: Mark, kind: K, wrapping: Wrapping, start: Size, end: Size) {
+fn Builder.wrap_range(edit self, mark: Mark, kind: K, maker: Maker, start: Size, end: Size) {
   claim @whole_source() == (old self).whole_source() and @offset == old @offset
   claim @ends_in_branch(kind)
   claim if (old self).accepts(mark) { @accepts(mark) }
 
-  gather(edit @pending, kind, wrapping, start, end)
+  gather(edit @pending, kind, maker, start, end)
   @last_serial += 1
   @pending_code.truncate(mark.code_count)
   @pending_code.push(PendingCode { index: start, serial: @last_serial })
 }
 
 // Replaces a range of nodes with one branch that holds them.
-fn gather<K: Kind>(edit nodes: List<Node<K>>, kind: K, wrapping: Wrapping, start: Size, end: Size) {
+fn gather<K: Kind>(edit nodes: List<Node<K>>, kind: K, maker: Maker, start: Size, end: Size) {
   require start <= end <= nodes.size
   claim printed_all(nodes) == printed_all(old nodes)
   claim start < nodes.size and nodes[start].kind() == kind and not nodes[start].is_token()
@@ -217,7 +217,7 @@ fn gather<K: Kind>(edit nodes: List<Node<K>>, kind: K, wrapping: Wrapping, start
   spec before = nodes[..start]
   spec inside = nodes[start..end]
   spec after = nodes[end..]
-  branch = branch_of(kind, wrapping, nodes[start..end])
+  branch = branch_of(kind, maker, nodes[start..end])
   prove identical(nodes, before + inside + after)
   nodes.remove_range(start, end)
   nodes.insert(start, branch)
@@ -230,7 +230,7 @@ pub fn Builder.finish(self, kind: K) -> Tree<K> fails BuildError {
   claim if succeeds { result.root_node().printed() == @whole_source() }
 
   if @offset < @source.size { fail :unread_source(@offset) }
-  Tree.new(branch_of(kind, :plain, @pending), @rule, @list_kinds)
+  Tree.new(branch_of(kind, :wrap, @pending), @rule, @list_kinds)
 }
 
 pub spec fn Builder.whole_source(self) -> [u8] { @source.bytes }

@@ -112,7 +112,7 @@ fn Cursor.nooks_around(self, position: Size) -> List<Nook<K>> {
 // A Builder leaves no trivia at the ends of a branch that isn't a list, or right before a missing
 // part. If a branch that was made by hand has some, there's no telling where the rest belongs.
 fn Nook.is_movable(self) -> Bool {
-  if @start == @end or @parent.node.green.wrapping != :by_hand { return true }
+  if @start == @end or @parent.node.green.maker != :hand { return true }
   if @parent.child(@end) is some(next) and next.node.is_absent() and not next.has_list() {
     return false
   }

@@ -65,7 +65,7 @@ fn is_at_edge<K: Kind>(siblings: [Node<K>], index: Size) -> Bool {
 
 // Returns the positions of such trivia in what was made by hand, if `node` is put at `position`.
 fn Layout.loose_trivia(self, node: Node<K>, position: Size) -> List<Size> {
-  if @list_kinds.is_empty() and @bare_kinds.is_empty() { return [] }
+  if @lists.has_no_kinds() { return [] }
 
   var found = List<Size>(), waiting: List<(Node<K>, Size)> = [(node, position)]
   while waiting.pop() is some((branch, start)) {

@@ -43,7 +43,7 @@ fn Writer.find_shifts(
 ) -> List<(Size, Shift)> {
   if not @written.any(piece => piece.is_tall_arrival()) { return [] }
 
-  node = branch_of(list.cursor.kind(), :plain, @written.map(piece => piece.node))
+  node = branch_of(list.cursor.kind(), :wrap, @written.map(piece => piece.node))
   laid_out = Frozen.of(list.cursor.tree.with_root(node).root())
   var shifts = List<(Size, Shift)>(), earlier: Cursor<K>? = none, joined = ""
   for index, piece in @written {

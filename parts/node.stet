@@ -29,7 +29,7 @@ type Green<K: Kind> {
   // The kind of the last space token. With these two, making a line break needs no search.
   space_kind: K?,
   code_or_break: CodeOrBreak,
-  wrapping: Wrapping,
+  maker: Maker,
   // Whether `Node.branch` was given trivia that may belong in another branch. See made_space.stet.
   has_loose_trivia: Bool,
   contents: Contents<K>,
@@ -41,10 +41,6 @@ type Green<K: Kind> {
 
 // Which comes last in a text, of code and a line break. Blanks after a break aren't code.
 type CodeOrBreak = neither | code | line_break
-
-// Whether a branch came from a Builder's `wrap`, from its `wrap_list` or from neither. A branch
-// that's rebuilt around an edit stays what it was.
-type Wrapping = plain | list | by_hand
 
 type Contents<K: Kind> = token(Text) | branch(List<Child<K>>)
 
@@ -64,7 +60,7 @@ pub fn Node.token(kind: K, text: Str) -> Node<K> {
     last_line_width: text.size - (text.bytes.find_last('\n') else -1) - 1,
     space_kind: if kind.role() == :space { kind } else { none },
     code_or_break: code_or_break_in(kind.role(), text),
-    wrapping: :plain,
+    maker: :wrap,
     has_loose_trivia: false,
     contents: :token(text),
   }
@@ -96,12 +92,12 @@ pub fn Node.branch(kind: K, nodes: [Node<K>]) -> Node<K> {
     if child.green.has_loose_trivia or is_at_edge(children, index) { has_loose_trivia = true }
   }
 
-  branch_of(kind, :by_hand, children, has_loose_trivia)
+  branch_of(kind, :hand, children, has_loose_trivia)
 }
 
 fn branch_of<K: Kind>(
   kind: K,
-  wrapping: Wrapping,
+  maker: Maker,
   nodes: [Node<K>],
   has_loose_trivia: Bool = false,
 ) -> Node<K> {
@@ -138,7 +134,7 @@ fn branch_of<K: Kind>(
     last_line_width,
     space_kind,
     code_or_break: last_code_or_break(nodes),
-    wrapping,
+    maker,
     has_loose_trivia,
     contents: :branch(children),
   }

@@ -20,7 +20,7 @@ type Rebuilder<K: Kind> {
 
 // A branch that's being rebuilt. It ends when `ahead` is back down to `ahead_size`, and its new
 // children start at `built_size`.
-type Entered<K: Kind> { kind: K, wrapping: Wrapping, ahead_size: Size, built_size: Size }
+type Entered<K: Kind> { kind: K, maker: Maker, ahead_size: Size, built_size: Size }
 
 // The splices have to be in order, and not overlap.
 fn rebuild<K: Kind>(root: Node<K>, splices: [Splice<K>]) -> Node<K> {
@@ -64,7 +64,7 @@ fn Rebuilder.keep_until(edit self, position: Size, offset: Size) {
 
     if @entered.last() is some(branch) and branch.ahead_size == @ahead.size {
       spec earlier = @built[..branch.built_size]
-      gather(edit @built, branch.kind, branch.wrapping, branch.built_size, @built.size)
+      gather(edit @built, branch.kind, branch.maker, branch.built_size, @built.size)
       _ = @entered.pop()
       proof built_grows(earlier, @entered, [@built[@built.size - 1]])
       @position += 1
@@ -81,7 +81,7 @@ fn Rebuilder.keep_until(edit self, position: Size, offset: Size) {
     } else {
       @entered.push(Entered {
         kind: node.kind(),
-        wrapping: node.green.wrapping,
+        maker: node.green.maker,
         ahead_size: @ahead.size,
         built_size: @built.size,
       })

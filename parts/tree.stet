@@ -8,10 +8,7 @@ pub type Tree<K: Kind> { node: Node<K>, layout: Frozen<Layout<K>> }
 // What a tree and all of its rewrites know about where trivia belongs.
 type Layout<K: Kind> {
   rule: CommentRule<K>,
-  // The kinds of branch that hold the trivia of their last item, as those from `wrap_list` do.
-  list_kinds: List<K>,
-  // The kinds that a batch was told are lists with no brackets.
-  bare_kinds: List<K> = [],
+  lists: KnownLists<K>,
   // The kind of the first version's last space, in case a batch removes them all.
   space_kind: K?,
 }
@@ -29,7 +26,8 @@ pub fn Tree.new(
 ) -> Tree<K> {
   claim result.root_node().printed() == root.printed()
 
-  layout = Layout { rule, list_kinds: copy list_kinds, space_kind: root.green.space_kind }
+  lists = KnownLists { declared: copy list_kinds }
+  layout = Layout { rule, lists, space_kind: root.green.space_kind }
   loose = layout.loose_trivia(root, 0)
   tree = Tree { node: root, layout: Frozen.of(layout) }
   if loose.is_empty() { tree } else { tree.with_root(tree.settled([], loose).root) }
@@ -44,26 +42,10 @@ fn Tree.described(self, styles: [ListStyle<K>]) -> Tree<K> {
 
   if styles.is_empty() { return self }
 
-  var bare_kinds = @layout.bare_kinds
-  for style in styles {
-    has_brackets = styles.any(other => other.kind == style.kind and other.brackets is not none)
-    if not has_brackets { bare_kinds.push_unique(style.kind) }
-  }
-
-  Tree { node: @node, layout: Frozen.of(Layout { ..@layout.value, bare_kinds }) }
+  var lists = @layout.lists
+  lists.describe(styles)
+  Tree { node: @node, layout: Frozen.of(Layout { ..@layout.value, lists }) }
 }
-
-// Says whether this branch holds the trivia of its first and last items. One that an edit brought
-// in may be of a kind that the tree's own parse never met.
-fn Cursor.is_list(self) -> Bool {
-  @tree.layout.list_kinds.has(@kind()) or match @node.green.wrapping {
-    :plain => false
-    :list => true
-    :by_hand => @tree.layout.bare_kinds.has(@kind())
-  }
-}
-
-fn Cursor.has_list(self) -> Bool { @walk().any(part => part.is_list()) }
 
 pub fn Tree.root_node(self) -> Node<K> { @node }
 
