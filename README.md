@@ -263,7 +263,7 @@ Each of these can give text that you didn't want, with no warning.
   text, and no break but at their ends, unless it's to be the root.
 - **Batches with no calls on items.** `apply` is refused exactly when two edits overlap. If none do,
   every edit is made, and all the text and kinds outside them are kept. So is the shape, unless an
-  edit puts in a space or a hand-made branch, whose trivia is then shared out. The only text that's
+  edit puts in a space or a hand-made branch, whose trivia is then regrouped. The only text that's
   added by itself is a line break, and only for a call with `comments` in its name. It's where that
   call took out a break or moved something to the end of the text, or after a moved last line that
   had none. When a break is needed, which branch it goes in, and whether it's "\n" or "\r\n", is
@@ -292,7 +292,7 @@ Where the proofs stop:
   that the batch's other edits are made.
 - The proofs are about calls that return. `apply` checks on every call that each edit covers a run
   of siblings whose byte offsets match, and panics if not. That it doesn't panic is only tested.
-- Sharing out trivia at a list's edge is proved to lose no node. That it keeps the text is checked
+- Regrouping trivia at a list's edge is proved to lose no node. That it keeps the text is checked
   on every call, which panics if not. That only trivia changes branches, and goes where a parser
   would put it, is only tested. So it's only tested that a space you make edits as a parsed one.
 - "Another tree" means one with another 64-bit hash. That different trees get different hashes is

@@ -53,7 +53,7 @@ part parts/item_splices
 part parts/needs
 part parts/seam
 part parts/shift
-part parts/list_end
+part parts/regroup
 
 import splitmix
 import xxh

@@ -5,7 +5,7 @@
 //   3. Lines that would run together are given breaks (added_break.stet).
 //   4. The edited lists get the spaces that depend on the text around them (needs.stet, seam.stet
 //      and shift.stet).
-//   5. Trivia at the edges of lists goes into the branches where it belongs (list_end.stet).
+//   5. Trivia at the edges of lists is regrouped into the branches where it belongs (regroup.stet).
 //
 // Each step from the second on is a Pass over the tree that the one before it gave, since it has to
 // read that text. A pointer is carried through the passes in turn.
@@ -70,13 +70,13 @@ fn Batch.apply_splices(self, lists: [NewList<K>]) -> Rewrite<K> fails Overlap {
   spacing = @tree.with_root(breaks.root).spacing_for(landed)
   spaces = Pass.new(breaks.root, spacing)
 
-  loose = landed.filter(list => list.plan.has_loose_ends).map(list => list.position())
-  ends = @tree.with_root(spaces.root).settled(
-    spaces.carry_all(loose),
+  ends = landed.filter(list => list.plan.regroups_ends).map(list => list.position())
+  regrouping = @tree.with_root(spaces.root).regroup(
+    spaces.carry_all(ends),
     spaces.carry_all(breaks.carry_all(unplaced)) + @tree.layout.unplaced_trivia(spacing),
   )
 
-  Rewrite.new(@tree, edits, breaks, Tidying { spaces, ends })
+  Rewrite.new(@tree, edits, breaks, Tidying { spaces, regrouping })
 }
 
 // Returns the splices of step 4, in order. Lines are started first, since a break also parts words.

@@ -33,7 +33,7 @@ type Splice<K: Kind> {
   wants_break: Bool,
   // The break that takes the old nodes' place if code stays on their line. See shared_line.stet.
   break_left: Node<K>?,
-  // Whether its spaces were put in the branch where they belong. Any others are seen to afterward.
+  // Whether its spaces were put in the branch where they belong. Any others are regrouped.
   is_placed: Bool,
 }
 

@@ -14,7 +14,7 @@ type NewList<K: Kind> {
   seams: List<Seam>,
   // Whether it comes last in the file, and leaves no line open there.
   ends_last_line: Bool,
-  has_loose_ends: Bool,
+  regroups_ends: Bool,
   line_break: Node<K>,
   space: K,
 }
@@ -102,7 +102,7 @@ fn Batch.lay_out(self, lists: [OldList<K>]) -> List<NewList<K>> {
       shifts,
       seams,
       ends_last_line: list.ends_file() and writer.is_line_empty,
-      has_loose_ends: list.has_loose_ends(),
+      regroups_ends: list.regroups_ends(),
       line_break,
       space,
     })

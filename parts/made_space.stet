@@ -1,6 +1,6 @@
 // A space that a caller makes has to edit as a parsed one does. So wherever it enters a branch,
-// it's cut as a Builder would have cut it. Once it's in a tree, it's shared out between the
-// branches that meet there, as list_end.stet says.
+// it's cut as a Builder would have cut it. Once it's in a tree, this finds it for regroup.stet,
+// along with any trivia that may be at the edge of a list in a branch that was made by hand.
 
 part of syntax
 
@@ -64,12 +64,12 @@ fn is_at_edge<K: Kind>(siblings: [Node<K>], index: Size) -> Bool {
 }
 
 // Returns the positions of such trivia in what was made by hand, if `node` is put at `position`.
-fn Layout.loose_trivia(self, node: Node<K>, position: Size) -> List<Size> {
+fn Layout.edge_trivia(self, node: Node<K>, position: Size) -> List<Size> {
   if @lists.has_no_kinds() { return [] }
 
   var found = List<Size>(), waiting: List<(Node<K>, Size)> = [(node, position)]
   while waiting.pop() is some((branch, start)) {
-    if not branch.green.has_loose_trivia { continue }
+    if not branch.green.has_edge_trivia { continue }
 
     children = branch.children()
     for index, child in branch.entries() {
@@ -84,7 +84,7 @@ fn Layout.loose_trivia(self, node: Node<K>, position: Size) -> List<Size> {
 // Says whether a splice puts in new nodes or text, that may leave a space in the wrong branch.
 fn Splice.may_misplace(self) -> Bool {
   (@origin is none or @origin == @span)
-    and @nodes.any(node => @is_unplaced_space(node) or node.green.has_loose_trivia)
+    and @nodes.any(node => @is_unplaced_space(node) or node.green.has_edge_trivia)
 }
 
 fn Splice.is_unplaced_space(self, node: Node<K>) -> Bool {
@@ -104,7 +104,7 @@ fn Layout.unplaced_trivia(self, sorted: [Splice<K>]) -> List<Size> {
       var position = splice.span.from + steps_gained
       for node in splice.nodes {
         if splice.is_unplaced_space(node) { found.push(position) }
-        if node.green.has_loose_trivia { found += @loose_trivia(node, position) }
+        if node.green.has_edge_trivia { found += @edge_trivia(node, position) }
         position += node.steps()
       }
     }

@@ -30,8 +30,9 @@ type Green<K: Kind> {
   space_kind: K?,
   code_or_break: CodeOrBreak,
   maker: Maker,
-  // Whether `Node.branch` was given trivia that may belong in another branch. See made_space.stet.
-  has_loose_trivia: Bool,
+  // Whether `Node.branch` was given trivia at the edge of a branch, here or further in. That may
+  // have to be regrouped.
+  has_edge_trivia: Bool,
   contents: Contents<K>,
 }
   claim @width == printed_contents(@contents).size
@@ -61,7 +62,7 @@ pub fn Node.token(kind: K, text: Str) -> Node<K> {
     space_kind: if kind.role() == :space { kind } else { none },
     code_or_break: code_or_break_in(kind.role(), text),
     maker: :wrap,
-    has_loose_trivia: false,
+    has_edge_trivia: false,
     contents: :token(text),
   }
 
@@ -87,19 +88,19 @@ pub fn Node.branch(kind: K, nodes: [Node<K>]) -> Node<K> {
   claim identical(result.tour(), [:enter(kind)] + tour_all(cut_spaces(nodes)) + [:leave])
 
   children = cut_spaces(nodes)
-  var has_loose_trivia = false
+  var has_edge_trivia = false
   for index, child in children {
-    if child.green.has_loose_trivia or is_at_edge(children, index) { has_loose_trivia = true }
+    if child.green.has_edge_trivia or is_at_edge(children, index) { has_edge_trivia = true }
   }
 
-  branch_of(kind, :hand, children, has_loose_trivia)
+  branch_of(kind, :hand, children, has_edge_trivia)
 }
 
 fn branch_of<K: Kind>(
   kind: K,
   maker: Maker,
   nodes: [Node<K>],
-  has_loose_trivia: Bool = false,
+  has_edge_trivia: Bool = false,
 ) -> Node<K> {
   claim not result.is_token() and result.kind() == kind
   claim result.printed() == printed_all(nodes)
@@ -135,7 +136,7 @@ fn branch_of<K: Kind>(
     space_kind,
     code_or_break: last_code_or_break(nodes),
     maker,
-    has_loose_trivia,
+    has_edge_trivia,
     contents: :branch(children),
   }
 

@@ -112,8 +112,9 @@ fn OldList.ends_in_separator(self) -> Bool {
   @pieces.last_where(piece => piece.part is :item | :separator)?.part == :separator
 }
 
-// Says whether the list lacks a bracket, and holds the trivia at its ends as a Builder's would.
-fn OldList.has_loose_ends(self) -> Bool {
+// Says whether the trivia at the list's ends is regrouped after an edit. That's so if it lacks a
+// bracket, and holds that trivia as a Builder's would.
+fn OldList.regroups_ends(self) -> Bool {
   children = @cursor.node.entries()
   holds_trivia =
     children.first()?.node.is_trivia() == true or children.last()?.node.is_trivia() == true

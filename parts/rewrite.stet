@@ -14,8 +14,8 @@ pub type Rewrite<K: Kind> {
   claim identical(@breaks.old_root, @edits.root)
   claim match @tidying {
     none => identical(@tree.node, @breaks.root)
-    some(tidying) =>
-      identical(tidying.spaces.old_root, @breaks.root) and identical(@tree.node, tidying.ends.root)
+    some(tidying) => identical(tidying.spaces.old_root, @breaks.root)
+      and identical(@tree.node, tidying.regrouping.root)
   }
   claim every splice in @breaks.splices { splice.only_adds_break() }
 
@@ -29,16 +29,15 @@ fn Rewrite.new(
   proved require every splice in breaks.splices { splice.only_adds_break() }
   proved require if tidying is some(passes) { identical(passes.spaces.old_root, breaks.root) }
 
-  tree = old_tree.with_root(tidying?.ends.root else breaks.root)
+  tree = old_tree.with_root(tidying?.regrouping.root else breaks.root)
   Rewrite { tree, old_fingerprint: old_tree.fingerprint(), edits, breaks, tidying }
 }
 
-// Lines are ended, indented and shifted, and words are parted. Then trivia moves across the ends of
-// lists.
-type Tidying<K: Kind> { spaces: Pass<K>, ends: Pass<K> }
-  claim identical(@ends.old_root, @spaces.root)
+// Lines are ended, indented and shifted, and words are parted. Then trivia is regrouped.
+type Tidying<K: Kind> { spaces: Pass<K>, regrouping: Pass<K> }
+  claim identical(@regrouping.old_root, @spaces.root)
   claim every splice in @spaces.splices { splice.only_puts_spaces() }
-  claim @ends.only_regroups()
+  claim @regrouping.only_regroups()
 
 // Says whether a pass keeps the text and every node, and at most changes which branches hold them.
 spec fn Pass.only_regroups(self) -> Bool {
@@ -125,16 +124,16 @@ fn Tidying.carry(self, position: Size) -> Size? {
 
   claim if result is some(carried) {
     @source_of(carried) == position
-      and are_alike(@spaces.old_root.tour()[position], @ends.root.tour()[carried])
+      and are_alike(@spaces.old_root.tour()[position], @regrouping.root.tour()[carried])
   }
 
   spaced = try @spaces.carry(position)
-  prove times_put_back(@ends.splices, spaced) >= times_taken(@ends.splices, spaced)
-  @ends.carry(spaced)
+  prove times_put_back(@regrouping.splices, spaced) >= times_taken(@regrouping.splices, spaced)
+  @regrouping.carry(spaced)
 }
 
 spec fn Tidying.source_of(self, position: Int) -> Int? {
-  @spaces.source_of(try @ends.source_of(position))
+  @spaces.source_of(try @regrouping.source_of(position))
 }
 
 spec fn Rewrite.untidied(self, position: Int) -> Int? {

@@ -28,9 +28,9 @@ pub fn Tree.new(
 
   lists = KnownLists { declared: copy list_kinds }
   layout = Layout { rule, lists, space_kind: root.green.space_kind }
-  loose = layout.loose_trivia(root, 0)
+  unplaced = layout.edge_trivia(root, 0)
   tree = Tree { node: root, layout: Frozen.of(layout) }
-  if loose.is_empty() { tree } else { tree.with_root(tree.settled([], loose).root) }
+  if unplaced.is_empty() { tree } else { tree.with_root(tree.regroup([], unplaced).root) }
 }
 
 // Another version of the same file.

@@ -5,8 +5,8 @@ import syntax { Batch, Cursor, Overlap, Slot, Tree }
 import ./helpers { Rule, pick }
 import ./model_line { Event, Part, has_open_code, leaves_break }
 import ./model_tree {
-  Growth, Model, added, break_place, code_break, flatten, grow, id_of, is_code, is_comment,
-  is_whole_lines, leaf, model_text, number, owned_range, place_of, settled, text_before, to_node,
+  Growth, Model, added, backed_up, break_place, code_break, flatten, grow, id_of, is_code,
+  is_comment, is_whole_lines, leaf, model_text, number, owned_range, place_of, text_before, to_node,
   token_text, tucked,
 }
 import ./toy { Toy }
@@ -358,7 +358,7 @@ fn check_round(edit model: Model, edit tree: Tree<Toy>, first: Model, rule: Rule
   }
 
   rewrite = batch.apply()
-  expected = tucked(settled(outcome(model, edit plan)), plan.holder())
+  expected = tucked(backed_up(outcome(model, edit plan)), plan.holder())
   expect rewrite.tree.text() == model_text([expected]) and tree.text() == old_text
   expect toy.shape(rewrite.tree.root_node()) == toy.shape(to_node(expected))
 

@@ -109,7 +109,7 @@ fn from_rows(rows: [Row]) -> Model {
 // Moves each added break back over the empty tokens since the last text, and out of the branches
 // that have begun since then. One that starts the text is a child of the root, right before the
 // rest.
-pub fn settled(model: Model) -> Model {
+pub fn backed_up(model: Model) -> Model {
   var rows = rows_of(model, 0)
   for at in 0..rows.size {
     if rows[at].model.id != added { continue }

@@ -1,19 +1,19 @@
 // A list with no brackets holds just the trivia of its first and last items. Once those have
-// changed, or a space has been put there, the trivia at its ends is shared out again as a Builder
-// would have. The text stays the same, but a later batch can tell: a blank line that was left in a
-// section would move along with it.
+// changed, or a space has been put there, the trivia at its ends is regrouped: it goes into the
+// branches that a Builder would have put it in. The text stays the same, but a later batch can
+// tell. A blank line that was left in a section would move along with it.
 
 part of syntax
 
 // A run of one branch's children, maybe empty, that's all the trivia between two branches' edges.
 type Nook<K: Kind> { parent: Cursor<K>, start: Size, end: Size }
 
-// Puts the trivia right at the ends of the lists at these positions, in order.
-// It does the same at the positions in `spaced`, where a new space may belong in a list.
-fn Tree.settled(self, lists: [Size], spaced: [Size]) -> Pass<K> {
+// Regroups the trivia at both ends of the lists at these positions, which are in order. It does the
+// same around each position in `unplaced`, if a list begins or ends there.
+fn Tree.regroup(self, lists: [Size], unplaced: [Size]) -> Pass<K> {
   claim identical(result.old_root, @node) and result.only_regroups()
 
-  splices = @settle_ends(lists, spaced).sorted_splices()
+  splices = @regrouping_moves(lists, unplaced).sorted_splices()
   @check_text_kept(splices)
   Pass.new(@node, splices)
 }
@@ -54,12 +54,12 @@ fn Tree.check_text_kept(self, splices: [Splice<K>]) {
   if new_end != old_end { panic(text_moved) }
 }
 
-const text_moved = "sharing out trivia keeps the text"
+const text_moved = "regrouping keeps the text"
 
-fn Tree.settle_ends(self, lists: [Size], spaced: [Size]) -> Batch<K> {
+fn Tree.regrouping_moves(self, lists: [Size], unplaced: [Size]) -> Batch<K> {
   claim result.is_for(self) and lose_nothing(result.splices)
 
-  var ends = copy spaced, near = @root()
+  var ends = copy unplaced, near = @root()
   for position in lists {
     near = near.seek(position)
     ends += [position + 1, position + near.node.steps() - 1]
@@ -78,7 +78,7 @@ fn Tree.settle_ends(self, lists: [Size], spaced: [Size]) -> Batch<K> {
     done = last.parent.span_of_children(last.end, last.end).from
     if nooks.any(nook => nook.parent.is_list() or edited.has(nook.parent.position))
         and nooks.all(nook => nook.is_movable() or edited.has(nook.parent.position)) {
-      batch.share_out(nooks)
+      batch.regroup_nooks(nooks)
     }
   }
 
@@ -121,7 +121,7 @@ fn Nook.is_movable(self) -> Bool {
   is_inner or @parent.depth == 0 or @parent.is_list()
 }
 
-fn Batch.share_out(edit self, nooks: [Nook<K>]) {
+fn Batch.regroup_nooks(edit self, nooks: [Nook<K>]) {
   proved require every nook in nooks { identical(nook.parent.tree, @tree) }
   claim @extends(old self)
   claim if lose_nothing(old @splices) { lose_nothing(@splices) }
@@ -129,7 +129,7 @@ fn Batch.share_out(edit self, nooks: [Nook<K>]) {
   trivia = nooks.flat_map(
     nook => nook.parent.node.entries()[nook.start..nook.end].map(child => child.node)
   )
-  counts = count_shares(nooks, trivia, @tree.layout.rule)
+  counts = count_per_nook(nooks, trivia, @tree.layout.rule)
   var to = 0, room = counts[0]
   for from, nook in nooks {
     for index in nook.start..nook.end {
@@ -148,7 +148,7 @@ fn Batch.share_out(edit self, nooks: [Nook<K>]) {
 
 // Says how many of the tokens each nook gets. The lists that end here take theirs first, from the
 // innermost, and then those that begin here. The rest lies between the outermost branches.
-fn count_shares<K: Kind>(
+fn count_per_nook<K: Kind>(
   nooks: [Nook<K>],
   trivia: [Node<K>],
   rule: fn(Gap<K>) -> Attachment,
