@@ -65,7 +65,7 @@ pub fn Builder.token(edit self, kind: K, size: Int) fails BuildError {
   }
 
   if kind.role() == :space {
-    push_lines(edit @pending, edit @cache, kind, text)
+    push_lines(edit @pending, text, line => @cache.token(kind, line))
   } else {
     @pending.push(@cache.token(kind, text))
   }
@@ -73,13 +73,14 @@ pub fn Builder.token(edit self, kind: K, size: Int) fails BuildError {
   @offset += size
 }
 
-fn push_lines<K: Kind>(edit nodes: List<Node<K>>, edit cache: TokenCache<K>, kind: K, text: Str) {
+// Cuts a space after each "\n", and pushes the token that `make` gives for each piece.
+fn push_lines<K: Kind>(edit nodes: List<Node<K>>, text: Str, make: fn(Str) -> Node<K>) {
   claim printed_all(nodes) == printed_all(old nodes) + text.bytes
 
   var start = 0
   while start < text.size {
     end = start + first_line_size(text[start..])
-    nodes.push(cache.token(kind, text[start..end]))
+    nodes.push(make(text[start..end]))
     start = end
   }
 }

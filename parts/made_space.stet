@@ -42,13 +42,8 @@ fn Node.cut(self) -> List<Node<K>> {
   if not @needs_cut() { return [self] }
 
   text = @token_text() else panic("a space is a token")
-  var lines = List<Node<K>>(), start = 0
-  while start < text.size {
-    end = start + first_line_size(text[start..])
-    lines.push(Node.token(@kind(), text[start..end]))
-    start = end
-  }
-
+  var lines = List<Node<K>>()
+  push_lines(edit lines, text, line => Node.token(@kind(), line))
   lines
 }
 
