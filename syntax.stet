@@ -45,7 +45,9 @@ part parts/old_list
 part parts/label
 part parts/heading
 part parts/draft
+part parts/spot
 part parts/arrival
+part parts/bring
 part parts/writer
 part parts/new_line
 part parts/lay_out

@@ -142,6 +142,11 @@ fn Drafter.is_leaving(self, list: OldList<K>, at: Size) -> Bool {
   @is_taken[item] or (at < list.items[item].first and @parted.has(item))
 }
 
+fn Drafter.add_blank(edit self, list: OldList<K>, text: Str) {
+  if text.is_empty() { return }
+  @drafts.push(:piece(Piece { node: Node.token(list.frame.style.space, text), part: :blank }))
+}
+
 // A node may hold the end of its line, which other code could still need.
 fn Drafter.drop(edit self, node: Node<K>) {
   if node.width() > 0 { @drafts.push(:gone) }

@@ -162,6 +162,10 @@ fn OldList.skip_blanks(self, start: Size) -> Size {
   @pieces[start..].find_where(piece => piece.part != :blank).map(at => start + at) else @pieces.size
 }
 
+fn OldList.blanks_from(self, start: Size) -> Text {
+  @pieces[start..@skip_blanks(start)].map(piece => piece.node.text()).join("")
+}
+
 // Says whether an item starts its line, and shares it with no other.
 fn OldList.is_alone(self, index: Size) -> Bool {
   at = @items[index].at
