@@ -34,16 +34,16 @@ fn Drafter.arrive(edit self, list: OldList<K>, spot: Spot, arrivals: [Arrival<K>
 }
 
 // Gives its first items to a list that has a separator token, and no brackets to keep them apart
-// from the code around it.
+// from the code around it. seam.stet says when they get a space.
 fn Drafter.arrive_bare(edit self, list: OldList<K>, arrivals: [Arrival<K>]) {
   cursor = list.cursor
   spot = list.spot_in_empty()
   is_after_sibling = cursor.gap_start() > 0
   has_line = list.is_line_start(0) and (is_after_sibling or cursor.depth <= 1)
   if has_line {
-    // A Builder puts an empty list after the break of the line that opens it.
-    is_item = @lists.get(find_list(@lists, cursor.above?.position else 0))?.cursor.position
-      == cursor.above?.position
+    // A Builder puts an empty list after the break of the line that opens it, so the items go back
+    // on that line. But if the list is itself an item of an edited list, it keeps its own.
+    is_item = cursor.above is some(parent) and has_list_at(@lists, parent.position)
     @drafts.push(
       if is_after_sibling and not is_item {
         :rejoin_line(spot.indentation)
@@ -54,7 +54,7 @@ fn Drafter.arrive_bare(edit self, list: OldList<K>, arrivals: [Arrival<K>]) {
   } else if cursor.follows_comment_on_line() {
     // The first item would take the comment if it joined that line.
     @drafts.push(:start_line(list.step_in_from_code()))
-  } else if cursor.byte_at(cursor.start - 1) is some(byte) and not needs_no_space.has(byte) {
+  } else if cursor.needs_space_before_list(cursor.start) {
     @add_blank(list, " ")
   }
 
@@ -65,14 +65,10 @@ fn Drafter.arrive_bare(edit self, list: OldList<K>, arrivals: [Arrival<K>]) {
 
   if has_line {
     @drafts.push(:new_break)
-  } else if cursor.byte_at(cursor.start) is some(byte) and not takes_no_space.has(byte) {
+  } else if cursor.needs_space_after_list(cursor.start) {
     @add_blank(list, " ")
   }
 }
-
-// What an item can come right after, and right before, without becoming one token with it.
-const needs_no_space = ascii_set(" \t\r\n([\{<")
-const takes_no_space = ascii_set(" \t\r\n)]}>,;:")
 
 // The blanks after the separator of the first two items that share a line, or else one space.
 fn OldList.spacing(self) -> Text {

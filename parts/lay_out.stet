@@ -45,6 +45,10 @@ fn find_list<K: Kind>(lists: [OldList<K>], position: Size) -> Size {
   lists.partition_point(list => list.cursor.position < position)
 }
 
+fn has_list_at<K: Kind>(lists: [OldList<K>], position: Size) -> Bool {
+  lists.get(find_list(lists, position))?.cursor.position == position
+}
+
 fn OldList.find_item(self, item: Cursor<K>) -> Size {
   @items.partition_point(other => other.at < item.index)
 }

@@ -95,7 +95,7 @@ fn Batch.rejoin_line(edit self, last: Cursor<K>?, placed: PlacedNeed<K>) -> Bool
 
   end = last else return false
   code = end.code_to_rejoin(placed.position) else return false
-  is_spaced = code.byte_at(code.end() - 1) is some(byte) and not needs_no_space.has(byte)
+  is_spaced = code.needs_space_before_list(code.end())
   @add_splice(span_of(end.siblings(code.index + 1, end.index + 1)), [])
   if is_spaced {
     @add_space(end.after().position, end.end(), Node.token(placed.space, " "), is_placed: true)

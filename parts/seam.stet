@@ -1,9 +1,27 @@
-// Keeps words apart where the calls on items have brought them together. One of them may be outside
-// the list, or come from another edit, so they're read in the tree that the edits give.
+// When the calls on items put a space between two pieces of code. There are two rules.
+//
+// An empty list with no brackets has no spacing to copy, so its first items are set off from the
+// code around them, unless that's punctuation that usually touches. So `-;` becomes `- -b;`.
+//
+// Anywhere else the old spacing is trusted, and only words that have been brought together are
+// parted. So removing `(a)` from `-(a), -b;` gives `--b;`. One of the words may be outside the
+// list, or come from another edit, so they're read in the tree that the edits give.
 
 part of syntax
 
-// A place among a list's new children that may need a space.
+const openers_and_spaces = ascii_set(" \t\r\n([\{<")
+const closers_and_spaces = ascii_set(" \t\r\n)]}>,;:")
+
+// The first rule, for an empty list at this offset. The search sets out from this node.
+fn Cursor.needs_space_before_list(self, offset: Size) -> Bool {
+  @byte_at(offset - 1) is some(byte) and not openers_and_spaces.has(byte)
+}
+
+fn Cursor.needs_space_after_list(self, offset: Size) -> Bool {
+  @byte_at(offset) is some(byte) and not closers_and_spaces.has(byte)
+}
+
+// A place among a list's new children that may need a space, by the second rule.
 type Seam {
   // How many of the children come before it.
   index: Size,
