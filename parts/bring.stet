@@ -12,7 +12,7 @@ fn Drafter.bring(
 ) {
   match arrival {
     :new(node) => @bring_new(node, indentation, gets_break)
-    :moved(from, item) => @bring_moved(list, from, item, indentation, gets_break)
+    :moved(from) => @bring_moved(list, from.list, from.item, indentation, gets_break)
   }
 }
 
@@ -111,7 +111,7 @@ fn Drafter.bring_line_end(edit self, from: Size, last: Size) -> Bool {
 
 fn Drafter.bring_piece(edit self, from: Size, at: Size, leads: Bool = false) {
   piece = @lists[from].pieces[at]
-  source: Source = :moved(from, at)
+  source: Source = :moved(ChildIndex { list: from, child: at })
   is_label = piece.label_of is not none
   @drafts.push(:piece(Piece { node: piece.node, part: piece.part, source, leads, is_label }))
 }

@@ -30,14 +30,21 @@ type Piece<K: Kind> {
   is_pinned: Bool = false,
 }
 
-// Where a piece comes from. One that's kept has its index among the list's old children, and one
-// that's moved has the index of its old list before that.
-type Source = kept(Size) | moved(Size, Size) | added
+// Where a piece comes from. One that's kept has its index among the list's old children.
+type Source = kept(Size) | moved(ChildIndex) | added
+
+// The index of one of the batch's old lists, and of a child or an item in that.
+type ChildIndex { list: Size, child: Size }
+type ItemIndex { list: Size, item: Size }
+
+fn ChildIndex.later_by(self, count: Size) -> ChildIndex {
+  ChildIndex { list: @list, child: @child + count }
+}
 
 fn Source.follows(self, earlier: Source) -> Bool {
   match earlier {
     :kept(child) => self == :kept(child + 1)
-    :moved(list, child) => self == :moved(list, child + 1)
+    :moved(from) => self == :moved(from.later_by(1))
     :added => false
   }
 }
@@ -53,8 +60,7 @@ type Requests<K: Kind> {
   into_empty: List<Arrival<K>> = [],
 }
 
-// A new node, or the indexes of an old list and of one of its items.
-type Arrival<K: Kind> = new(Node<K>) | moved(Size, Size)
+type Arrival<K: Kind> = new(Node<K>) | moved(ItemIndex)
 
 type Drafter<K: Kind> {
   lists: [OldList<K>],

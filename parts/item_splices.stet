@@ -13,7 +13,10 @@ fn fates_of<K: Kind>(lists: [Cursor<K>], new_lists: [NewList<K>]) -> List<List<F
     for piece in list.children {
       match piece.source {
         :kept(child) => fates[index][child] = :kept
-        :moved(from, child) => if fates[from][child] == :removed { fates[from][child] = :moved }
+        :moved(from) => {
+          edit fate = fates[from.list][from.child]
+          if fate == :removed { fate = :moved }
+        }
         :added => {}
       }
     }
@@ -103,13 +106,12 @@ fn Batch.add_pieces(
   while start < pieces.size {
     origin = pieces[start].origin(fates)
     var end = start + 1
-    while pieces.get(end) is some(next)
-        and next.origin(fates) == origin.map(((from, child)) => (from, Size(child + end - start))) {
+    while pieces.get(end) is some(next) and next.origin(fates) == origin?.later_by(end - start) {
       end += 1
     }
 
-    if origin is some((from, child)) {
-      @move_children(lists[from], child, child + end - start, slot)
+    if origin is some(from) {
+      @move_children(lists[from.list], from.child, from.child + end - start, slot)
     } else {
       @add_splice(slot.span(), pieces[start..end].map(piece => piece.node), is_placed: true)
     }
@@ -118,6 +120,6 @@ fn Batch.add_pieces(
   }
 }
 
-fn Piece.origin(self, fates: [List<Fate>]) -> (Size, Size)? {
-  if @source is :moved(from, child) and fates[from][child] == :moved { (from, child) } else { none }
+fn Piece.origin(self, fates: [List<Fate>]) -> ChildIndex? {
+  if @source is :moved(from) and fates[from.list][from.child] == :moved { from } else { none }
 }

@@ -62,7 +62,7 @@ fn Batch.requests(self, lists: [OldList<K>]) -> List<Requests<K>> {
       list = find_list(lists, item.list_position())
       index = lists[list].find_item(item)
       requests[list].is_taken[index] = true
-      arrival = :moved(list, index)
+      arrival = :moved(ItemIndex { list, item: index })
     }
 
     if change.place is some(place) {

@@ -70,8 +70,9 @@ fn Writer.find_shifts(
 fn Cursor.begins_with_space(self) -> Bool { @token_holding(@start)?.node.role() == :space }
 
 fn Source.old_indentation<K: Kind>(self, lists: [OldList<K>]) -> Text {
-  :moved(from, child) = self else return ""
-  child_of(Frozen.of(lists[from].cursor), child).line(lists[from].first_line).indentation
+  :moved(from) = self else return ""
+  list = lists[from.list]
+  child_of(Frozen.of(list.cursor), from.child).line(list.first_line).indentation
 }
 
 // Returns the line that an item of the laid out list starts on, once the needs have been met.

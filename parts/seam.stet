@@ -66,7 +66,7 @@ fn Piece.is_new_separator(self) -> Bool { @part == :separator and @source == :ad
 fn Piece.old_start(self, lists: [OldList<K>], list: OldList<K>) -> Size? {
   match @source {
     :kept(child) => list.cursor.span_of_children(child, child).start
-    :moved(from, child) => lists[from].cursor.span_of_children(child, child).start
+    :moved(from) => lists[from.list].cursor.span_of_children(from.child, from.child).start
     :added => none
   }
 }
