@@ -29,6 +29,7 @@ pub fn Batch.apply(self) -> Rewrite<K> fails Overlap {
   }
 
   claim if succeeds { identical(result.edits.old_root, @tree.node) }
+  claim if succeeds { identical(result.tree.layout.rule, @tree.layout.rule) }
   claim if succeeds and @is_for(@tree) { are_faithful(@tree.node.tour(), result.edits.splices) }
 
   if @item_edits.is_empty() { return @apply_splices([]) }
@@ -46,6 +47,7 @@ fn Batch.apply_splices(self, lists: [NewList<K>]) -> Rewrite<K> fails Overlap {
   claim fails == has_overlap(@splices)
   claim if succeeds {
     identical(result.edits.old_root, @tree.node)
+      and identical(result.tree.layout, @tree.layout)
       and identical(result.edits.splices, @sorted_splices())
       and are_paid_by(@owed_breaks(@sorted_splices()), @sorted_splices(), result.breaks.splices)
   }

@@ -69,7 +69,7 @@ Overlap is Shown {
 // the separator has to be a token of code, the step has to be blanks, and `space` a kind of space.
 pub fn Batch.new(tree: Tree<K>, lists: [ListStyle<K>] = []) -> Batch<K> {
   require lists.all(style => style.is_usable())
-  claim identical(result.tree.node, tree.node) and result.size == 0 and result.splices.is_empty()
+  claim result.tree.has_root_and_rule_of(tree) and result.size == 0 and result.splices.is_empty()
   claim result.item_edits.is_empty()
 
   Batch { tree: tree.described(lists), styles: copy lists }

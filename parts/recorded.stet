@@ -82,7 +82,7 @@ spec fn Splice.brings(self, run: [Cursor<K>]) -> Bool {
 // Says whether this is a batch of `tree`, whose moved and renamed nodes have the kinds and shape
 // that they have there. Only a cursor of another tree with the same fingerprint could break that.
 pub spec fn Batch.is_for(self, tree: Tree<K>) -> Bool {
-  identical(@tree.node, tree.node) and are_faithful(tree.node.tour(), @splices)
+  @tree.has_root_and_rule_of(tree) and are_faithful(tree.node.tour(), @splices)
 }
 
 // Says whether this batch has the same tree as `before`, and is for it if that was.

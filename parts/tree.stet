@@ -38,13 +38,17 @@ fn Tree.with_root(self, node: Node<K>) -> Tree<K> { Tree { node, layout: @layout
 
 // The same tree, once it knows of these styles' lists.
 fn Tree.described(self, styles: [ListStyle<K>]) -> Tree<K> {
-  claim identical(result.node, @node)
+  claim result.has_root_and_rule_of(self)
 
   if styles.is_empty() { return self }
 
   var lists = @layout.lists
   lists.describe(styles)
   Tree { node: @node, layout: Frozen.of(Layout { ..@layout.value, lists }) }
+}
+
+spec fn Tree.has_root_and_rule_of(self, other: Tree<K>) -> Bool {
+  identical(@node, other.node) and identical(@layout.rule, other.layout.rule)
 }
 
 pub fn Tree.root_node(self) -> Node<K> { @node }
