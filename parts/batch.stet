@@ -91,6 +91,7 @@ pub fn Batch.replace(edit self, target: Cursor<K>, node: Node<K>) fails WrongTre
 // Changes a token's text, as in a rename. It stays the same node, so pointers to it survive. If
 // it's a space that's cut into lines, they find the first.
 pub fn Batch.set_text(edit self, target: Cursor<K>, text: Str) fails WrongTree | BadEdit {
+  spec is_cut = target.node.role() == :space and target.above is not none
   claim succeeds == (@accepts_node(target) and target.node.is_token())
   claim if succeeds { @follows(old self) } else { identical(self, old self) }
   claim if succeeds {
@@ -100,7 +101,7 @@ pub fn Batch.set_text(edit self, target: Cursor<K>, text: Str) fails WrongTree |
       and only.break_at is none
       and only.nodes.size > 0
       and only.nodes.all(node => node.is_token() and identical(node.kind(), target.kind()))
-      and (only.nodes.size == 1 or target.node.role() == :space)
+      and (if is_cut { are_lines(only.nodes) } else { only.nodes.size == 1 })
       and printed_all(only.nodes) == text.bytes
       and only.is_exact()
   }

@@ -76,9 +76,18 @@ pub fn Builder.token(edit self, kind: K, size: Int) fails BuildError {
 // Cuts a space after each "\n", and pushes the token that `make` gives for each piece.
 fn push_lines<K: Kind>(edit nodes: List<Node<K>>, text: Str, make: fn(Str) -> Node<K>) {
   claim printed_all(nodes) == printed_all(old nodes) + text.bytes
+  claim nodes.size >= old nodes.size and are_lines(nodes[old nodes.size..])
 
   var start = 0
   while start < text.size {
+    invariant nodes.size >= old nodes.size and every node in nodes[old nodes.size..] {
+      node.printed().size > 0 and is_one_line(node.printed())
+    }
+
+    invariant every index in old nodes.size..nodes.size {
+      nodes[index].printed().last() == '\n' or (index == nodes.size - 1 and start == text.size)
+    }
+
     end = start + first_line_size(text[start..])
     nodes.push(make(text[start..end]))
     start = end

@@ -24,6 +24,19 @@ spec fn all_but_spaces<K: Kind>(nodes: [Node<K>]) -> [Node<K>] {
   nodes.filter(node => node.role() != :space)
 }
 
+// Says whether some nodes' text is cut right after each "\n" that doesn't end it, and nowhere else.
+spec fn are_lines<K: Kind>(nodes: [Node<K>]) -> Bool {
+  every index, node in nodes {
+    is_one_line(node.printed())
+      and (index == nodes.size - 1 or node.printed().last() == '\n')
+      and (nodes.size == 1 or node.printed().size > 0)
+  }
+}
+
+spec fn is_one_line(text: [u8]) -> Bool {
+  every at in 0..text.size - 1 { text[at] != '\n' }
+}
+
 fn Node.needs_cut(self) -> Bool {
   text = @token_text() else return false
   @role() == :space and first_line_size(text) < text.size
@@ -33,6 +46,7 @@ fn Node.needs_cut(self) -> Bool {
 fn Node.cut(self) -> List<Node<K>> {
   claim printed_all(result) == @printed() and result.size > 0
   claim result.all(line => not line.needs_cut())
+  claim if @role() == :space { are_lines(result) }
   claim if @needs_cut() {
     result.all(line => line.is_token() and identical(line.kind(), @kind()))
   } else {
