@@ -56,6 +56,7 @@ part parts/needs
 part parts/seam
 part parts/shift
 part parts/regroup
+part parts/regroup_proof
 
 import splitmix
 import xxh

@@ -28,6 +28,11 @@ pub fn Batch.apply(self) -> Rewrite<K> fails Overlap {
       }
   }
 
+  // Whatever is put in, all the code stays in the branches that the edits and their breaks gave it.
+  claim if succeeds and @item_edits.is_empty() {
+    identical(without_trivia(result.tree.node.tour()), without_trivia(result.breaks.root.tour()))
+  }
+
   claim if succeeds { identical(result.edits.old_root, @tree.node) }
   claim if succeeds { identical(result.tree.layout.rule, @tree.layout.rule) }
   claim if succeeds and @is_for(@tree) { are_faithful(@tree.node.tour(), result.edits.splices) }

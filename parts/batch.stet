@@ -285,11 +285,21 @@ fn Batch.move_children(edit self, parent: Cursor<K>, start: Size, end: Size, slo
   proved require identical(parent.tree, @tree)
   claim @extends(old self)
   claim if lose_nothing(old @splices) { lose_nothing(@splices) }
+  claim if (old self).only_edits_trivia() and parent.has_only_trivia(start, end) {
+    @only_edits_trivia()
+  }
 
   first = child_of(Frozen.of(parent), start)
   moved = first.siblings(start, end)
   proof run_has_no_holes(first, start, moved)
-  @add_move(span_of(moved), moved.map(cursor => cursor.node), slot)
+  nodes = moved.map(cursor => cursor.node)
+  prove if parent.has_only_trivia(start, end) { nodes.all(node => node.is_trivia()) }
+  proof trivia_has_no_code(nodes)
+  prove identical(
+    between(@tree.node.tour(), span_of(moved).from, span_of(moved).to),
+    tour_all(nodes),
+  )
+  @add_move(span_of(moved), nodes, slot)
 }
 
 fn Cursor.span(self) -> Span {

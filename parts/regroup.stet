@@ -7,6 +7,7 @@ part of syntax
 
 // A run of one branch's children, maybe empty, that's all the trivia between two branches' edges.
 type Nook<K: Kind> { parent: Cursor<K>, start: Size, end: Size }
+  claim @parent.has_only_trivia(@start, @end)
 
 // Regroups the trivia at both ends of the lists at these positions, which are in order. It does the
 // same around each position in `unplaced`, if a list begins or ends there.
@@ -15,7 +16,9 @@ fn Tree.regroup(self, lists: [Size], unplaced: [Size]) -> Pass<K> {
 
   splices = @regrouping_moves(lists, unplaced).sorted_splices()
   @check_text_kept(splices)
-  Pass.new(@node, splices)
+  pass = Pass.new(@node, splices)
+  proof code_stays(@node.tour(), splices)
+  pass
 }
 
 // Panics unless each token that the splices put in lands on the same text, and the rest stays put.
@@ -57,7 +60,7 @@ fn Tree.check_text_kept(self, splices: [Splice<K>]) {
 const text_moved = "regrouping keeps the text"
 
 fn Tree.regrouping_moves(self, lists: [Size], unplaced: [Size]) -> Batch<K> {
-  claim result.is_for(self) and lose_nothing(result.splices)
+  claim result.is_for(self) and lose_nothing(result.splices) and result.only_edits_trivia()
 
   var ends = copy unplaced, near = @root()
   for position in lists {
@@ -125,6 +128,7 @@ fn Batch.regroup_nooks(edit self, nooks: [Nook<K>]) {
   proved require every nook in nooks { identical(nook.parent.tree, @tree) }
   claim @extends(old self)
   claim if lose_nothing(old @splices) { lose_nothing(@splices) }
+  claim if (old self).only_edits_trivia() { @only_edits_trivia() }
 
   trivia = nooks.flat_map(
     nook => nook.parent.node.entries()[nook.start..nook.end].map(child => child.node)

@@ -39,9 +39,11 @@ type Tidying<K: Kind> { spaces: Pass<K>, regrouping: Pass<K> }
   claim every splice in @spaces.splices { splice.only_puts_spaces() }
   claim @regrouping.only_regroups()
 
-// Says whether a pass keeps the text and every node, and at most changes which branches hold them.
+// Says whether a pass keeps the text and every node, and at most changes which branches hold
+// trivia.
 spec fn Pass.only_regroups(self) -> Bool {
   @root.printed() == @old_root.printed()
+    and identical(without_trivia(@root.tour()), without_trivia(@old_root.tour()))
     and are_faithful(@old_root.tour(), @splices)
     and lose_nothing(@splices)
 }

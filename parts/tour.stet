@@ -32,6 +32,11 @@ spec fn starts_node<K: Kind>(tour: [Stop<K>], position: Int) -> Bool {
   0 <= position < tour.size and tour[position] is not :leave
 }
 
+// A tour without its spaces and comments. It still shows which branches hold each token of code.
+spec fn without_trivia<K: Kind>(tour: [Stop<K>]) -> [Stop<K>] {
+  tour.filter(stop => not (stop is :token(kind, _) and kind.role() != :code))
+}
+
 // Says whether each child's offset and position count all of the children before it.
 spec fn is_laid_out<K: Kind>(children: [Child<K>]) -> Bool {
   every i in 0..children.size {
