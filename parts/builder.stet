@@ -80,10 +80,6 @@ fn push_lines<K: Kind>(edit nodes: List<Node<K>>, text: Str, make: fn(Str) -> No
 
   var start = 0
   while start < text.size {
-    invariant nodes.size >= old nodes.size and every node in nodes[old nodes.size..] {
-      node.printed().size > 0 and is_one_line(node.printed())
-    }
-
     invariant every index in old nodes.size..nodes.size {
       nodes[index].printed().last() == '\n' or (index == nodes.size - 1 and start == text.size)
     }

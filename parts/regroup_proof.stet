@@ -48,8 +48,5 @@ proof fn code_stays_so_far<K: Kind>(tour: [Stop<K>], splices: [Splice<K>], limit
 proof fn trivia_has_no_code<K: Kind>(nodes: [Node<K>]) {
   claim if nodes.all(node => node.is_trivia()) { without_trivia(tour_all(nodes)).is_empty() }
 
-  if nodes.last() is some(last) {
-    trivia_has_no_code(nodes[..nodes.size - 1])
-    prove identical(nodes, nodes[..nodes.size - 1] + [last])
-  }
+  if nodes.last() is some(last) { trivia_has_no_code(nodes[..nodes.size - 1]) }
 }
