@@ -21,18 +21,18 @@ Each exception here is under "Limits" in README.md.
    - Adding an item and then removing it loses no comment that was in the file.
 
    The exceptions are under "A comment can go with the wrong node".
-8. Moving or removing nodes with their comments never makes two lines run together, in this batch or
-   a later one. Code that stays keeps its line's break when a later node on that line goes. The
-   exceptions are a break of code that's beside its node, a hand-made list that the tree wasn't told
-   of, and a comment rule that doesn't give a node its break.
+8. Moving or removing whole lines never makes two of them run together, in this batch or a later
+   one. Code that stays keeps its line's break when a later node on that line is moved or removed
+   with comments. The exceptions are a break of code that's beside its node, a hand-made list that
+   the tree wasn't told of, and a comment rule that doesn't give a node its break.
 9. A list that the calls on items change has just the items that I asked for, in order, with one
    separator between each two. Those calls never join two words into one.
 10. After calls on items, or once I've made a space by hand, later batches give the text that they'd
     give on a new parse. The exceptions are an item that begins or ends in a list with no brackets,
     a line comment that's moved to the end of such a list, and a list that the tree wasn't told of.
-11. A line that's shifted is as far in from its item's first line as it was before, and an item whose
-    indentation stays the same keeps its text, byte for byte. The exceptions are under "Indentation
-    can be wrong".
+11. A line that's shifted is as far in from its item's first line as it was before, and an item
+    whose indentation stays the same keeps its text, byte for byte. The exceptions are under
+    "Indentation can be wrong".
 
 ## Other rules that a user would notice
 
@@ -48,13 +48,13 @@ Each exception here is under "Limits" in README.md.
 - A branch holds its first and last items' trivia, as a list with no brackets, in three cases:
   - Its kind was given to `wrap_list` or `Tree.new` when the tree's first version was made.
   - It came from `wrap_list`, whichever tree it's in now.
-  - It was made by hand, and a batch of this tree or an earlier version had styles for its kind, none
-    with brackets.
+  - It was made by hand, and a batch of this tree or an earlier version had styles for its kind,
+    none with brackets.
 - Where `insert`, `replace` or `set_text` puts a space at the edge of such a list, all the trivia
   between the code on both sides is regrouped into the branches that a Builder would have put it in.
   So is trivia at a list's edge in a hand-made branch, as that enters a tree that knows any kind of
-  list. It all stays where it is if a hand-made branch there that isn't a list begins or ends in some
-  of it, or has some right before a missing part.
+  list. It all stays where it is if a hand-made branch there that isn't a list begins or ends in
+  some of it, or has some right before a missing part.
 
 ### Whose a comment is
 - Comments only belong to their siblings, and the rule is asked anew for each version of a tree.
@@ -100,8 +100,8 @@ Each exception here is under "Limits" in README.md.
     code of its own and the file ends in code, or else that of the file's last token.
 - It goes where a parser would have put it in the batch's result. That's in the innermost list that
   holds the line, or a branch that already ended in the line's trivia, and before any empty list or
-  empty token. A list that the rule wouldn't give it to is passed over, so by default a blank line is
-  in none. A break of code that ends a line of code goes in a branch of the kind that holds that
+  empty token. A list that the rule wouldn't give it to is passed over, so by default a blank line
+  is in none. A break of code that ends a line of code goes in a branch of the kind that holds that
   earlier break of code. Failing that, it goes at the end of the innermost branch that has its whole
   line, or is a child of a list or of the root.
 
@@ -143,8 +143,8 @@ Each exception here is under "Limits" in README.md.
 - An item that leaves from between two others on a line takes the spaces after it. The last on a
   line takes those before it.
 - In an empty list, items share the opening line unless the closing bracket starts a line or the
-  list has a comment. `[ ]` becomes `[ c ]`. They go after the opening bracket's comments, and before
-  any others that are the closing bracket's or on a later line.
+  list has a comment. `[ ]` becomes `[ c ]`. They go after the opening bracket's comments, and
+  before any others that are the closing bracket's or on a later line.
 - If an empty list has no brackets, its opening line is that of the code before it. With a separator
   token, its items go on that line, or on the next and one step further in if a comment follows that
   code. A space parts them from any code that they'd touch, but for an opening bracket before them,
