@@ -13,8 +13,8 @@
 part of syntax
 
 // Makes a new tree with all of the edits, or fails if any two overlap. The new tree shares every
-// node with the old one, except for those on the paths from the edits to the root. Two
-// calls on items overlap as item_overlap.stet says.
+// node with the old one, except for those on the paths from the edits to the root. Two calls on
+// items overlap as item_overlap.stet says.
 pub fn Batch.apply(self) -> Rewrite<K> fails Overlap {
   claim if @item_edits.is_empty() { fails == has_overlap(@splices) }
   claim if succeeds and @item_edits.is_empty() {
